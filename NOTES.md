@@ -1,0 +1,12 @@
+# Notes
+
+## Open questions about the spec
+- The spec asks for "a fixed rule" for ties, and doesn't say which. Operations at equal times happen in the order they were recorded. Of equal items, the one whose insertion is earlier in the history is removed first.
+
+## Rules that must always hold
+1. The queue holds exactly what I'd get by replaying my amended history from the start.
+2. Each amendment that's accepted makes exactly one item enter or leave the present queue, and tells me which.
+3. An amendment is refused exactly when it would leave some removal facing an empty queue, or when it withdraws something that isn't in the history.
+4. An amendment that's refused changes nothing.
+5. An id only ever withdraws the operation that it was given for, and only once.
+6. An amendment takes time logarithmic in the history's length, whatever order my records arrive in.

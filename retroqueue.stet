@@ -1,0 +1,3 @@
+// A priority queue whose history stays open to correction.
+
+pub module
