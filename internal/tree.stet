@@ -1,5 +1,5 @@
 // A sequence of steps in an AVL tree, which finds, adds or removes the step at any position in
-// logarithmic time.
+// logarithmic time, and finds the bridges on either side of a gap.
 import ./steps { Step }
 
 pub type Tree<Item: Owned, Label: Owned> { root: Box<Node<Item, Label>>? = none }
@@ -11,11 +11,17 @@ type Node<Item: Owned, Label: Owned> {
   // These sum up the node's whole subtree, and `refresh` works them out.
   size: Size = 0,
   height: Size = 0,
+  rise: Int = 0,    // This is the level at its last gap, taking the level at its first to be 0.
+  lowest: Int = 0,  // This is the lowest level at any of its gaps, measured in the same way.
 }
 
 pub fn Tree.size(self) -> Size { @root?.size else 0 }
 
 fn Tree.height(self) -> Size { @root?.height else 0 }
+
+fn Tree.rise(self) -> Int { @root?.rise else 0 }
+
+fn Tree.lowest(self) -> Int { @root?.lowest else 0 }
 
 pub fn Tree.step(self, at: Size) -> read Step<Item, Label> {
   node = @root else panic("a position is inside the tree")
@@ -30,6 +36,28 @@ pub fn Tree.partition_point(self, passes: fn(Label) -> Bool) -> Size {
   node = @root else return 0
   if not passes(node.step.label) { return node.left.partition_point(passes) }
   node.left.size() + 1 + node.right.partition_point(passes)
+}
+
+// Returns the last gap, up to and including `to`, whose level is at most 0. `start` is the level at
+// this tree's first gap.
+pub fn Tree.last_bridge(self, to: Size, start: Int = 0) -> Size? {
+  if start + @lowest() > 0 { return none }
+  node = @root else return 0
+  past = node.left.size() + 1
+  if to >= past and node.right.last_bridge(to - past, start + node.middle()) is some(gap) {
+    return past + gap
+  }
+
+  node.left.last_bridge(to, start)
+}
+
+// Returns the first gap, from `from` on, whose level is at most 0.
+pub fn Tree.first_bridge(self, from: Int, start: Int = 0) -> Size? {
+  if from > @size() or start + @lowest() > 0 { return none }
+  node = @root else return 0
+  if node.left.first_bridge(from, start) is some(gap) { return gap }
+  past = node.left.size() + 1
+  past + try node.right.first_bridge(from - past, start + node.middle())
 }
 
 pub fn Tree.insert(edit self, at: Size, take step: Step<Item, Label>) {
@@ -105,7 +133,12 @@ fn rotate_right<Item: Owned, Label: Owned>(edit node: Box<Node<Item, Label>>) {
   node.refresh()
 }
 
+// How much the level rises from the subtree's first gap to the one just after the node's own step.
+fn Node.middle(self) -> Int { @left.rise() + @step.rise() }
+
 fn Node.refresh(edit self) {
   @size = @left.size() + 1 + @right.size()
   @height = max(@left.height(), @right.height()) + 1
+  @rise = @middle() + @right.rise()
+  @lowest = min(@left.lowest(), @middle() + @right.lowest())
 }

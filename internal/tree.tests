@@ -55,3 +55,17 @@ test "partition_point counts the steps that pass" {
   for label in 0..20 { tree.insert(label, Step { label, action: :removal }) }
   for limit in 0..=20 { expect tree.partition_point(label => label < limit) == limit }
 }
+
+test "the bridges on either side of each gap are those that a scan finds" (edits: List<Edit>) {
+  (tree, list) = build(edits)
+  var bridges = List<Int>()
+  for gap in 0..=list.size {
+    inserted = list[..gap].count(step => step.action is :insertion(_, :removed))
+    if inserted <= list[..gap].count(step => step.action is :removal) { bridges.push(gap) }
+  }
+
+  for gap in 0..=list.size {
+    expect tree.last_bridge(gap) == bridges.filter(bridge => bridge <= gap).last()
+    expect tree.first_bridge(gap) == bridges.filter(bridge => bridge >= gap).first()
+  }
+}
