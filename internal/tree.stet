@@ -1,6 +1,12 @@
 // A sequence of steps in an AVL tree, which finds, adds or removes the step at any position in
-// logarithmic time, and finds the bridges on either side of a gap.
-import ./steps { Step }
+// logarithmic time. It's as quick to find the bridges on either side of a gap, or the least kept
+// item or greatest removed one in a range.
+//
+// `before` compares two items, and every call on one tree has to pass the same function.
+import ./steps { Fate, Step }
+
+// An item, and the position of the step that inserted it.
+pub data Pick<Item: Owned> { at: Size, item: Frozen<Item> }
 
 pub type Tree<Item: Owned, Label: Owned> { root: Box<Node<Item, Label>>? = none }
 
@@ -13,6 +19,8 @@ type Node<Item: Owned, Label: Owned> {
   height: Size = 0,
   rise: Int = 0,    // This is the level at its last gap, taking the level at its first to be 0.
   lowest: Int = 0,  // This is the lowest level at any of its gaps, measured in the same way.
+  least_kept: Pick<Item>? = none,
+  greatest_removed: Pick<Item>? = none,
 }
 
 pub fn Tree.size(self) -> Size { @root?.size else 0 }
@@ -60,20 +68,70 @@ pub fn Tree.first_bridge(self, from: Int, start: Int = 0) -> Size? {
   past + try node.right.first_bridge(from - past, start + node.middle())
 }
 
-pub fn Tree.insert(edit self, at: Size, take step: Step<Item, Label>) {
+// Of the items with this fate that are inserted in from..to, returns the one that's closest to
+// having the other fate. That's the least kept item, or the greatest removed one.
+pub fn Tree.pick(
+  self,
+  fate: Fate,
+  from: Int,
+  to: Int,
+  before: fn(Item, Item) -> Bool,
+) -> Pick<Item>? {
+  node = try @root
+  if to <= 0 or from >= node.size { return none }
+  if from <= 0 and to >= node.size { return @summary(fate) }
+  here = node.left.size()
+  left = node.left.pick(fate, from, to, before)
+  own = if from <= here < to { node.own_pick(fate) } else { none }
+  right = node.right.pick(fate, from - here - 1, to - here - 1, before)
+  closer(fate, closer(fate, left, own, before), shifted(right, here + 1), before)
+}
+
+fn Tree.summary(self, fate: Fate) -> Pick<Item>? {
+  node = try @root
+  if fate is :kept { node.least_kept } else { node.greatest_removed }
+}
+
+// Changes the fate of the item that's inserted at this position.
+pub fn Tree.set_fate(edit self, at: Size, fate: Fate, before: fn(Item, Item) -> Bool) {
+  edit node = @root else panic("a position is inside the tree")
+  here = node.left.size()
+  if at < here {
+    node.left.set_fate(at, fate, before)
+  } else if at > here {
+    node.right.set_fate(at - here - 1, fate, before)
+  } else {
+    :insertion(item, _) = node.step.action else panic("only an insertion has a fate")
+    node.step.action = :insertion(item, fate)
+  }
+
+  node.refresh(before)
+}
+
+pub fn Tree.insert(
+  edit self,
+  at: Size,
+  take step: Step<Item, Label>,
+  before: fn(Item, Item) -> Bool,
+) {
   edit node = @root else {
     var leaf = Box.of(Node { step })
-    leaf.refresh()
+    leaf.refresh(before)
     @root = leaf
     return
   }
 
   here = node.left.size()
-  if at <= here { node.left.insert(at, step) } else { node.right.insert(at - here - 1, step) }
-  rebalance(edit node)
+  if at <= here {
+    node.left.insert(at, step, before)
+  } else {
+    node.right.insert(at - here - 1, step, before)
+  }
+
+  rebalance(edit node, before)
 }
 
-pub fn Tree.remove(edit self, at: Size) -> Step<Item, Label> {
+pub fn Tree.remove(edit self, at: Size, before: fn(Item, Item) -> Bool) -> Step<Item, Label> {
   var node = @root.take() else panic("a position is inside the tree")
   here = node.left.size()
   if at == here and node.right.root is none {
@@ -83,62 +141,101 @@ pub fn Tree.remove(edit self, at: Size) -> Step<Item, Label> {
   }
 
   step = if at < here {
-    node.left.remove(at)
+    node.left.remove(at, before)
   } else if at > here {
-    node.right.remove(at - here - 1)
+    node.right.remove(at - here - 1, before)
   } else {
-    next = node.right.remove(0)
+    next = node.right.remove(0, before)
     replace(edit node.step, next)
   }
 
-  rebalance(edit node)
+  rebalance(edit node, before)
   @root = node
   step
 }
 
 // Mends a node after one of its sides has grown or shrunk by at most one level.
-fn rebalance<Item: Owned, Label: Owned>(edit node: Box<Node<Item, Label>>) {
+fn rebalance<Item: Owned, Label: Owned>(
+  edit node: Box<Node<Item, Label>>,
+  before: fn(Item, Item) -> Bool,
+) {
   if node.left.height() > node.right.height() + 1 {
     if edit node.left.root is some(child) and child.right.height() > child.left.height() {
-      rotate_left(edit child)
+      rotate_left(edit child, before)
     }
 
-    rotate_right(edit node)
+    rotate_right(edit node, before)
   } else if node.right.height() > node.left.height() + 1 {
     if edit node.right.root is some(child) and child.left.height() > child.right.height() {
-      rotate_right(edit child)
+      rotate_right(edit child, before)
     }
 
-    rotate_left(edit node)
+    rotate_left(edit node, before)
   } else {
-    node.refresh()
+    node.refresh(before)
   }
 }
 
-fn rotate_left<Item: Owned, Label: Owned>(edit node: Box<Node<Item, Label>>) {
+fn rotate_left<Item: Owned, Label: Owned>(
+  edit node: Box<Node<Item, Label>>,
+  before: fn(Item, Item) -> Bool,
+) {
   var other = node.right.root.take() else panic("the taller side has a node")
   swap(edit node.right, edit other.left)
-  node.refresh()
+  node.refresh(before)
   swap(edit node, edit other)
   node.left.root = other
-  node.refresh()
+  node.refresh(before)
 }
 
-fn rotate_right<Item: Owned, Label: Owned>(edit node: Box<Node<Item, Label>>) {
+fn rotate_right<Item: Owned, Label: Owned>(
+  edit node: Box<Node<Item, Label>>,
+  before: fn(Item, Item) -> Bool,
+) {
   var other = node.left.root.take() else panic("the taller side has a node")
   swap(edit node.left, edit other.right)
-  node.refresh()
+  node.refresh(before)
   swap(edit node, edit other)
   node.right.root = other
-  node.refresh()
+  node.refresh(before)
 }
 
 // How much the level rises from the subtree's first gap to the one just after the node's own step.
 fn Node.middle(self) -> Int { @left.rise() + @step.rise() }
 
-fn Node.refresh(edit self) {
+fn Node.refresh(edit self, before: fn(Item, Item) -> Bool) {
   @size = @left.size() + 1 + @right.size()
   @height = max(@left.height(), @right.height()) + 1
   @rise = @middle() + @right.rise()
   @lowest = min(@left.lowest(), @middle() + @right.lowest())
+  @least_kept = @summarize(:kept, before)
+  @greatest_removed = @summarize(:removed, before)
+}
+
+fn Node.summarize(self, fate: Fate, before: fn(Item, Item) -> Bool) -> Pick<Item>? {
+  so_far = closer(fate, @left.summary(fate), @own_pick(fate), before)
+  closer(fate, so_far, shifted(@right.summary(fate), @left.size() + 1), before)
+}
+
+fn Node.own_pick(self, fate: Fate) -> Pick<Item>? {
+  :insertion(item, own_fate) = @step.action else return none
+  if own_fate == fate { Pick { at: @left.size(), item } } else { none }
+}
+
+fn shifted<Item: Owned>(take pick: Pick<Item>?, by: Size) -> Pick<Item>? {
+  Pick { at, item } = try pick
+  Pick { at: at + by, item }
+}
+
+// Chooses the lesser of two kept items, or the greater of two removed ones. Of two equal items, the
+// earlier counts as the lesser.
+fn closer<Item: Owned>(
+  fate: Fate,
+  take earlier: Pick<Item>?,
+  take later: Pick<Item>?,
+  before: fn(Item, Item) -> Bool,
+) -> Pick<Item>? {
+  first = earlier else return later
+  second = later else return first
+  if before(second.item.value, first.item.value) == (fate is :kept) { second } else { first }
 }
