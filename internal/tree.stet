@@ -23,6 +23,8 @@ type Node<Item: Owned, Label: Owned> {
   greatest_removed: Pick<Item>? = none,
 }
 
+pub fn Tree.new() -> Tree<Item, Label> { Tree {} }
+
 pub fn Tree.size(self) -> Size { @root?.size else 0 }
 
 fn Tree.height(self) -> Size { @root?.height else 0 }
