@@ -1,5 +1,6 @@
 // A priority queue whose history stays open to correction. You can add an insertion or a removal of
-// the minimum at any time, and learn which item enters or leaves the present queue.
+// the minimum at any time, or withdraw one, and learn which item enters or leaves the present
+// queue.
 //
 // Operations at equal times happen in the order they were recorded. Of equal items, the one whose
 // insertion is earlier in the history is removed first.
@@ -25,12 +26,13 @@ pub type Change<Item: Owned, Time: Owned> = entered(Entry<Item, Time>) | left(En
 // The id of an operation that has just been recorded, and what it did to the present queue.
 pub data Receipt<Item: Owned, Time: Owned> { id: Id<Time>, change: Change<Item, Time> }
 
-pub type Refusal = empty_queue
+pub type Refusal = empty_queue | unknown_id
 
 Refusal is Shown {
   fn text(self) -> Text {
     match self {
       :empty_queue => "a removal would face an empty queue"
+      :unknown_id => "the history has no operation with that id"
     }
   }
 }
@@ -79,6 +81,41 @@ pub fn RetroQueue.remove_min(edit self, take time: Time) -> Receipt<Item, Time> 
   @add_step(at, Step { label: id, action: :removal })
   @size -= 1
   Receipt { id, change: :left(entry) }
+}
+
+// Takes an operation out of the history. Withdrawing a removal makes an item enter the present
+// queue, and withdrawing an insertion makes one leave.
+pub fn RetroQueue.withdraw(edit self, id: Id<Time>) -> Change<Item, Time> fails Refusal {
+  at = @position_of(id) else fail Refusal.unknown_id
+  change: Change<Item, Time> = match @history.step(at).action {
+    :insertion(_, :kept) => :left(entry_of(@history.step(at)))
+    :insertion(_, :removed) => {
+      leaver = @next_to_leave(at + 1) else fail Refusal.empty_queue
+      :left(@set_fate(leaver.at, :removed))
+    }
+    :removal => {
+      spared = @next_to_return(at) else panic("a removal has taken an item")
+      :entered(@set_fate(spared.at, :kept))
+    }
+  }
+
+  _ = @history.remove(at, @item_before)
+  @size += if change is :entered(_) { 1 } else { -1 }
+  change
+}
+
+fn RetroQueue.position_of(self, id: Id<Time>) -> Size? {
+  at = @history.partition_point(other => precedes(other, id, @time_before))
+  if at == @history.size() or precedes(id, @history.step(at).label, @time_before) {
+    none
+  } else {
+    at
+  }
+}
+
+// The order of the history, which is by time, and then by the order of recording.
+fn precedes<Time: Owned>(a: Id<Time>, b: Id<Time>, time_before: fn(Time, Time) -> Bool) -> Bool {
+  if a.serial < b.serial { not time_before(b.time, a.time) } else { time_before(a.time, b.time) }
 }
 
 // Where a new operation at this time belongs, which is after any others at the same time.

@@ -1,4 +1,4 @@
-import retroqueue { Change, RetroQueue }
+import retroqueue { Change, Refusal, RetroQueue }
 
 fn less(a: Int, b: Int) -> Bool { a < b }
 
@@ -55,3 +55,44 @@ test "of equal items, the earliest in the history is removed first" {
   expect shown(queue.remove_min(30).change) == "-5 from 10"
   expect shown(queue.insert(5, 5).change) == "+5 from 10"
 }
+
+test "withdrawing a removal shifts each later one back by an item" {
+  var queue = new_queue()
+  for item in [1, 2, 3] { _ = queue.insert(10, item) }
+  first = queue.remove_min(20)
+  _ = queue.remove_min(30)
+  expect shown(queue.withdraw(first.id)) == "+2 from 10"
+}
+
+test "withdrawing an insertion takes out its item, or the one that's removed in its place" {
+  var queue = new_queue()
+  one = queue.insert(10, 1)
+  _ = queue.insert(11, 2)
+  three = queue.insert(12, 3)
+  _ = queue.remove_min(20)
+  expect shown(queue.withdraw(three.id)) == "-3 from 12"
+  expect shown(queue.withdraw(one.id)) == "-2 from 11"
+}
+
+test "an insertion that a removal depends on can only be withdrawn after it" {
+  var queue = new_queue()
+  insertion = queue.insert(10, 1)
+  removal = queue.remove_min(20)
+  _ = queue.insert(30, 2)
+  expect queue.withdraw(insertion.id) fails :empty_queue
+  expect shown(queue.withdraw(removal.id)) == "+1 from 10"
+  expect shown(queue.withdraw(insertion.id)) == "-1 from 10"
+}
+
+test "a withdrawn id doesn't reach an identical operation that's recorded later" {
+  var queue = new_queue()
+  first = queue.insert(10, 1)
+  _ = queue.withdraw(first.id)
+  second = queue.insert(10, 1)
+  expect second.id != first.id
+  expect queue.withdraw(first.id) fails :unknown_id
+  expect queue.size == 1
+}
+
+expect "{Refusal.empty_queue}" == "a removal would face an empty queue"
+expect "{Refusal.unknown_id}" == "the history has no operation with that id"
