@@ -104,6 +104,27 @@ pub fn RetroQueue.withdraw(edit self, id: Id<Time>) -> Change<Item, Time> fails 
   change
 }
 
+pub fn RetroQueue.is_empty(self) -> Bool { @size == 0 }
+
+// Whether this is the id of an insertion whose item is in the present queue.
+pub fn RetroQueue.has(self, id: Id<Time>) -> Bool {
+  @position_of(id) is some(at) and @history.step(at).action is :insertion(_, :kept)
+}
+
+// The least item in the present queue.
+pub fn RetroQueue.min(self) -> Entry<Item, Time>? {
+  least = try @history.pick(:kept, 0, @history.size(), @item_before)
+  entry_of(@history.step(least.at))
+}
+
+// All that's in the present queue, in the order that it would be removed.
+pub fn RetroQueue.entries(self) -> List<Entry<Item, Time>> {
+  var found = List<Entry<Item, Time>>()
+  @history.each_kept(step => found.push(entry_of(step)))
+  found.sort_with((a, b) => @item_before(a.item, b.item))
+  found
+}
+
 fn RetroQueue.position_of(self, id: Id<Time>) -> Size? {
   at = @history.partition_point(other => precedes(other, id, @time_before))
   if at == @history.size() or precedes(id, @history.step(at).label, @time_before) {

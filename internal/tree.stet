@@ -94,6 +94,15 @@ fn Tree.summary(self, fate: Fate) -> Pick<Item>? {
   if fate is :kept { node.least_kept } else { node.greatest_removed }
 }
 
+// Visits the insertions whose items are kept, in order, and skips the subtrees that have none.
+pub fn Tree.each_kept(self, visit: fn(Step<Item, Label>)) {
+  node = @root else return
+  if node.least_kept is none { return }
+  node.left.each_kept(visit)
+  if node.step.action is :insertion(_, :kept) { visit(node.step) }
+  node.right.each_kept(visit)
+}
+
 // Changes the fate of the item that's inserted at this position.
 pub fn Tree.set_fate(edit self, at: Size, fate: Fate, before: fn(Item, Item) -> Bool) {
   edit node = @root else panic("a position is inside the tree")

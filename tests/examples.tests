@@ -96,3 +96,28 @@ test "a withdrawn id doesn't reach an identical operation that's recorded later"
 
 expect "{Refusal.empty_queue}" == "a removal would face an empty queue"
 expect "{Refusal.unknown_id}" == "the history has no operation with that id"
+
+test "queries cover only the present" {
+  var queue = new_queue()
+  expect queue.is_empty() and queue.min() is none and queue.entries().is_empty()
+  ids = [(10, 4), (20, 1), (5, 4), (15, 2)].map(((time, item)) => queue.insert(time, item).id)
+  removal = queue.remove_min(17)
+  expect not queue.is_empty() and queue.min()?.item == 1
+  expect queue.entries().map(entry => (entry.id.time, entry.item)) == [(20, 1), (5, 4), (10, 4)]
+  expect ids.map(id => queue.has(id)) == [true, true, true, false] and not queue.has(removal.id)
+}
+
+data Job { name: Text, urgency: Int }
+
+fn more_urgent(a: Job, b: Job) -> Bool { a.urgency > b.urgency }
+
+fn earlier_date(a: Text, b: Text) -> Bool { a < b }
+
+test "items and times can be any type, in any order, and ids can be keys" {
+  var queue = RetroQueue<Job, Text>.new(more_urgent, earlier_date)
+  sweep = queue.insert("2027-01-04", Job { name: "sweep", urgency: 1 })
+  _ = queue.remove_min("2027-01-06")
+  leak = queue.insert("2027-01-05", Job { name: "fix the leak", urgency: 9 })
+  expect queue.entries().map(entry => entry.item.name) == ["sweep"]
+  expect Set.of([sweep.id, leak.id, sweep.id]).size == 2
+}
