@@ -1,0 +1,136 @@
+// Compares the queue with a model that replays the whole history after every amendment.
+import random
+import retroqueue { Change, Entry, Id, RetroQueue }
+
+// Times and items are compared by their tens, so that ones that tie can still be told apart.
+fn by_tens(a: Int, b: Int) -> Bool { a / 10 < b / 10 }
+
+// An operation's number says when it was recorded. A removal has no item.
+data Operation { number: Int, time: Int, item: Int? }
+
+// Returns what a history leaves in the queue, least first, or none if a removal finds it empty.
+fn replay(recorded: [Operation]) -> List<Operation>? {
+  var queue = List<Operation>()
+  for operation in recorded.sorted_by(each => (each.time / 10, each.number)) {
+    if operation.item is some(item) {
+      ahead = queue.count(other => other.item is some(rival) and rival / 10 <= item / 10)
+      queue.insert(ahead, operation)
+    } else {
+      if queue.is_empty() { return none }
+      _ = queue.remove(0)
+    }
+  }
+
+  queue
+}
+
+type Trial {
+  queue: RetroQueue<Int, Int> = RetroQueue<Int, Int>.new(by_tens, by_tens),
+  recorded: List<Operation> = [],
+  // Every id that the queue has given, by its operation's number, even if it's been withdrawn.
+  ids: List<Id<Int>> = [],
+}
+
+fn Trial.replayed(self) -> List<Entry<Int, Int>> {
+  present = replay(@recorded) else panic("the model only accepts a history that replays")
+  present.map(each => Entry { id: @ids[each.number], item: each.item else panic("it's inserted") })
+}
+
+fn Trial.record(edit self, time: Int, item: Int?) {
+  amended = @recorded + [Operation { number: @ids.size, time, item }]
+  if replay(amended) is none {
+    expect @queue.remove_min(time) fails :empty_queue
+    return @compare()
+  }
+
+  receipt = if item is some(new) { @queue.insert(time, new) } else { @queue.remove_min(time) }
+  expect receipt.id.time == time and not @ids.has(receipt.id)
+  @ids.push(receipt.id)
+  @accept(amended, receipt.change)
+}
+
+fn Trial.withdraw(edit self, number: Int) {
+  id = @ids.get(number) else return
+  amended = @recorded.filter(operation => operation.number != number)
+  if amended.size == @recorded.size {
+    expect @queue.withdraw(id) fails :unknown_id
+  } else if replay(amended) is none {
+    expect @queue.withdraw(id) fails :empty_queue
+  } else {
+    change = @queue.withdraw(id)
+    return @accept(amended, change)
+  }
+
+  @compare()
+}
+
+// Expects the reported change to be the only difference between the two replays.
+fn Trial.accept(edit self, take amended: List<Operation>, change: Change<Int, Int>) {
+  was = @replayed()
+  @recorded = amended
+  now = @replayed()
+  match change {
+    :entered(entry) => expect now.has(entry) and now.filter(other => other != entry) == was
+    :left(entry) => expect was.has(entry) and was.filter(other => other != entry) == now
+  }
+
+  @compare()
+}
+
+fn Trial.compare(self) {
+  present = @replayed()
+  expect @queue.entries() == present and @queue.min() == present.first()
+  expect @queue.size == present.size and @queue.is_empty() == present.is_empty()
+  for id in @ids {
+    expect @queue.has(id) == present.any(entry => entry.id == id)
+  }
+}
+
+type Small = Int where 0 <= it < 60
+type Amendment = insert(Small, Small) | remove_min(Small) | withdraw(Small)
+
+test "any amendments agree with a replay" (amendments: List<Amendment>) {
+  var trial = Trial {}
+  for amendment in amendments {
+    match amendment {
+      :insert(time, item) => trial.record(time, item)
+      :remove_min(time) => trial.record(time, none)
+      :withdraw(pick) => trial.withdraw(pick % (trial.ids.size + 1))
+    }
+  }
+}
+
+// Tries every amendment of a trial, with three times and two items, and then every one of those.
+fn explore(trial: Trial, depth: Int) {
+  if depth == 0 { return }
+  for time in [0, 10, 20] {
+    for item in [none, some(0), some(10)] {
+      var next = copy trial
+      next.record(time, item)
+      if next.ids.size > trial.ids.size { explore(next, depth - 1) }
+    }
+  }
+
+  for number in 0..trial.ids.size {
+    var next = copy trial
+    next.withdraw(number)
+    explore(next, depth - 1)
+  }
+}
+
+test "every run of five amendments in a small world agrees with a replay" { explore(Trial {}, 5) }
+
+// With few removals the queue is long, and with many it's often empty and amendments are refused.
+test "a long history agrees with a replay" {
+  (removal_share, spread) = (each(20, 40, 60), each(30, 10_000))
+  var trial = Trial {}, rng = random.new(removal_share + spread)
+  for _ in 0..400 {
+    if rng.below(5) == 0 {
+      trial.withdraw(rng.below(trial.ids.size + 1))
+    } else if rng.below(100) < removal_share {
+      trial.record(rng.below(spread), none)
+    } else {
+      trial.record(rng.below(spread), rng.below(spread))
+    }
+  }
+}
