@@ -1,0 +1,92 @@
+// The three ways to amend a history, by position. Each changes the fate of at most one other item,
+// and returns the insertion whose item enters or leaves the present queue. If it would leave some
+// removal facing an empty queue, it changes nothing and returns none.
+//
+// The method is from Demaine, Iacono and Langerman, "Retroactive data structures" (2007).
+import ./steps { Fate, Step }
+import ./tree { Pick, Tree }
+
+pub fn add_insertion<Item: Owned, Label: Owned + Copy>(
+  edit history: Tree<Item, Label>,
+  gap: Size,
+  label: Label,
+  item: Frozen<Item>,
+  before: fn(Item, Item) -> Bool,
+) -> Step<Item, Label> {
+  if next_to_enter(history, gap, before) is some(rival) and outlasts(rival, item, gap, before) {
+    history.set_fate(rival.at, :kept, before)
+    spared = copy history.step(rival.at)
+    history.insert(gap, Step { label, action: :insertion(item, :removed) }, before)
+    return spared
+  }
+
+  step = Step { label, action: :insertion(item, :kept) }
+  history.insert(gap, step, before)
+  step
+}
+
+pub fn add_removal<Item: Owned, Label: Owned + Copy>(
+  edit history: Tree<Item, Label>,
+  gap: Size,
+  label: Label,
+  before: fn(Item, Item) -> Bool,
+) -> Step<Item, Label>? {
+  leaver = try next_to_leave(history, gap, before)
+  history.set_fate(leaver.at, :removed, before)
+  taken = copy history.step(leaver.at)
+  history.insert(gap, Step { label, action: :removal }, before)
+  taken
+}
+
+pub fn withdraw<Item: Owned, Label: Owned + Copy>(
+  edit history: Tree<Item, Label>,
+  at: Size,
+  before: fn(Item, Item) -> Bool,
+) -> Step<Item, Label>? {
+  (other, fate): (Pick<Item>, Fate) = match history.step(at).action {
+    :insertion(_, :kept) => return history.remove(at, before)
+    :insertion(_, :removed) => (try next_to_leave(history, at + 1, before), :removed)
+    :removal => (next_to_enter(history, at, before) else panic("a removal takes an item"), :kept)
+  }
+
+  history.set_fate(other.at, fate, before)
+  changed = copy history.step(other.at)
+  _ = history.remove(at, before)
+  changed
+}
+
+// The item that would be spared if there were one removal fewer at this gap. It's the greatest
+// removed item that's inserted after the last bridge.
+fn next_to_enter<Item: Owned, Label: Owned>(
+  history: Tree<Item, Label>,
+  gap: Size,
+  before: fn(Item, Item) -> Bool,
+) -> Pick<Item>? {
+  bridge = history.last_bridge(gap) else panic("the start of the history is a bridge")
+  history.pick(:removed, bridge, history.size(), before)
+}
+
+// The item that would leave if there were one more removal at this gap. It's the least kept item
+// that's inserted before the next bridge. If there's none, the queue is empty at that bridge.
+fn next_to_leave<Item: Owned, Label: Owned>(
+  history: Tree<Item, Label>,
+  gap: Size,
+  before: fn(Item, Item) -> Bool,
+) -> Pick<Item>? {
+  bridge = history.first_bridge(gap) else panic("the end of the history is a bridge")
+  history.pick(:kept, 0, bridge, before)
+}
+
+// Whether a recorded item would be removed after a new one that's inserted at this gap.
+fn outlasts<Item: Owned>(
+  rival: Pick<Item>,
+  item: Frozen<Item>,
+  gap: Size,
+  before: fn(Item, Item) -> Bool,
+) -> Bool {
+  if rival.at < gap {
+    before(item.value, rival.item.value)
+  } else {
+    not before(rival.item.value, item.value)
+  }
+}
