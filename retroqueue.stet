@@ -8,7 +8,7 @@
 pub module
 
 import ./internal/amend
-import ./internal/steps { Step }
+import ./internal/steps { Order, Step }
 import ./internal/tree { Tree }
 
 // Identifies a recorded operation. Use it only with the queue that it came from.
@@ -37,20 +37,27 @@ Refusal is Shown {
 }
 
 pub type RetroQueue<Item: Owned + Copy, Time: Owned + Copy> {
-  item_before: fn(Item, Item) -> Bool,
-  time_before: fn(Time, Time) -> Bool,
+  item_order: Order<Item>,
+  time_order: Order<Time>,
   history: Tree<Item, Id<Time>>,
   next_serial: Int,
   // How many items the queue holds now.
   pub readonly size: Size,
 }
+  claim @history.is_sound(@item_order)
 
 // Each function says whether its first argument comes strictly before its second, as `<` does.
 pub fn RetroQueue.new(
   take item_before: fn(Item, Item) -> Bool,
   take time_before: fn(Time, Time) -> Bool,
 ) -> RetroQueue<Item, Time> {
-  RetroQueue { item_before, time_before, history: Tree.new(), next_serial: 0, size: 0 }
+  RetroQueue {
+    item_order: Order { before: item_before },
+    time_order: Order { before: time_before },
+    history: Tree.new(),
+    next_serial: 0,
+    size: 0,
+  }
 }
 
 // Records that an item was inserted at this time. The item that enters the present queue is either
@@ -58,7 +65,7 @@ pub fn RetroQueue.new(
 pub fn RetroQueue.insert(edit self, take time: Time, take item: Item) -> Receipt<Item, Time> {
   gap = @gap_after(time)
   id = Id { time, serial: @next_serial }
-  entered = amend.add_insertion(edit @history, gap, id, Frozen.of(item), @item_before)
+  entered = amend.add_insertion(edit @history, gap, id, Frozen.of(item), @item_order)
   @next_serial += 1
   @size += 1
   Receipt { id, change: :entered(entry_of(entered)) }
@@ -67,9 +74,11 @@ pub fn RetroQueue.insert(edit self, take time: Time, take item: Item) -> Receipt
 // Records that the minimum was removed at this time. The item that leaves the present queue needn't
 // be the one that this removal takes, since each later removal may now take a different one too.
 pub fn RetroQueue.remove_min(edit self, take time: Time) -> Receipt<Item, Time> fails Refusal {
+  claim if fails { identical(self, old self) }
+
   gap = @gap_after(time)
   id = Id { time, serial: @next_serial }
-  left = amend.add_removal(edit @history, gap, id, @item_before) else fail Refusal.empty_queue
+  left = amend.add_removal(edit @history, gap, id, @item_order) else fail Refusal.empty_queue
   @next_serial += 1
   @size -= 1
   Receipt { id, change: :left(entry_of(left)) }
@@ -78,9 +87,11 @@ pub fn RetroQueue.remove_min(edit self, take time: Time) -> Receipt<Item, Time> 
 // Takes an operation out of the history. Withdrawing a removal makes an item enter the present
 // queue, and withdrawing an insertion makes one leave.
 pub fn RetroQueue.withdraw(edit self, id: Id<Time>) -> Change<Item, Time> fails Refusal {
+  claim if fails { identical(self, old self) }
+
   at = @position_of(id) else fail Refusal.unknown_id
   is_removal = @history.step(at).action is :removal
-  changed = amend.withdraw(edit @history, at, @item_before) else fail Refusal.empty_queue
+  changed = amend.withdraw(edit @history, at, @item_order) else fail Refusal.empty_queue
   @size += if is_removal { 1 } else { -1 }
   if is_removal { :entered(entry_of(changed)) } else { :left(entry_of(changed)) }
 }
@@ -94,7 +105,7 @@ pub fn RetroQueue.has(self, id: Id<Time>) -> Bool {
 
 // The least item in the present queue.
 pub fn RetroQueue.min(self) -> Entry<Item, Time>? {
-  least = try @history.pick(:kept, 0, @history.size(), @item_before)
+  least = try @history.pick(:kept, 0, @history.size(), @item_order)
   entry_of(@history.step(least.at))
 }
 
@@ -102,13 +113,13 @@ pub fn RetroQueue.min(self) -> Entry<Item, Time>? {
 pub fn RetroQueue.entries(self) -> List<Entry<Item, Time>> {
   var found = List<Entry<Item, Time>>()
   @history.each_kept(step => found.push(entry_of(step)))
-  found.sort_with((a, b) => @item_before(a.item, b.item))
+  found.sort_with((a, b) => @item_order.before(a.item, b.item))
   found
 }
 
 fn RetroQueue.position_of(self, id: Id<Time>) -> Size? {
-  at = @history.partition_point(other => precedes(other, id, @time_before))
-  if at == @history.size() or precedes(id, @history.step(at).label, @time_before) {
+  at = @history.partition_point(other => precedes(other, id, @time_order))
+  if at == @history.size() or precedes(id, @history.step(at).label, @time_order) {
     none
   } else {
     at
@@ -116,13 +127,13 @@ fn RetroQueue.position_of(self, id: Id<Time>) -> Size? {
 }
 
 // The order of the history, which is by time, and then by the order of recording.
-fn precedes<Time: Owned>(a: Id<Time>, b: Id<Time>, time_before: fn(Time, Time) -> Bool) -> Bool {
-  if a.serial < b.serial { not time_before(b.time, a.time) } else { time_before(a.time, b.time) }
+fn precedes<Time: Owned>(a: Id<Time>, b: Id<Time>, order: Order<Time>) -> Bool {
+  if a.serial < b.serial { not order.before(b.time, a.time) } else { order.before(a.time, b.time) }
 }
 
 // Where a new operation at this time belongs, which is after any others at the same time.
 fn RetroQueue.gap_after(self, time: Time) -> Size {
-  @history.partition_point(id => not @time_before(time, id.time))
+  @history.partition_point(id => not @time_order.before(time, id.time))
 }
 
 fn entry_of<Item: Owned + Copy, Time: Owned + Copy>(

@@ -3,7 +3,7 @@
 // removal facing an empty queue, it changes nothing and returns none.
 //
 // The method is from Demaine, Iacono and Langerman, "Retroactive data structures" (2007).
-import ./steps { Fate, Step }
+import ./steps { Fate, Order, Step }
 import ./tree { Pick, Tree }
 
 pub fn add_insertion<Item: Owned, Label: Owned + Copy>(
@@ -11,17 +11,20 @@ pub fn add_insertion<Item: Owned, Label: Owned + Copy>(
   gap: Size,
   label: Label,
   item: Frozen<Item>,
-  before: fn(Item, Item) -> Bool,
+  order: Order<Item>,
 ) -> Step<Item, Label> {
-  if next_to_enter(history, gap, before) is some(rival) and outlasts(rival, item, gap, before) {
-    history.set_fate(rival.at, :kept, before)
+  proved require history.is_sound(order) and gap <= history.size()
+  claim history.is_sound(order)
+
+  if next_to_enter(history, gap, order) is some(rival) and outlasts(rival, item, gap, order) {
+    history.set_fate(rival.at, :kept, order)
     spared = copy history.step(rival.at)
-    history.insert(gap, Step { label, action: :insertion(item, :removed) }, before)
+    history.insert(gap, Step { label, action: :insertion(item, :removed) }, order)
     return spared
   }
 
   step = Step { label, action: :insertion(item, :kept) }
-  history.insert(gap, step, before)
+  history.insert(gap, step, order)
   step
 }
 
@@ -29,29 +32,37 @@ pub fn add_removal<Item: Owned, Label: Owned + Copy>(
   edit history: Tree<Item, Label>,
   gap: Size,
   label: Label,
-  before: fn(Item, Item) -> Bool,
+  order: Order<Item>,
 ) -> Step<Item, Label>? {
-  leaver = try next_to_leave(history, gap, before)
-  history.set_fate(leaver.at, :removed, before)
+  proved require history.is_sound(order) and gap <= history.size()
+  claim history.is_sound(order)
+  claim if result is none { identical(history, old history) }
+
+  leaver = try next_to_leave(history, gap, order)
+  history.set_fate(leaver.at, :removed, order)
   taken = copy history.step(leaver.at)
-  history.insert(gap, Step { label, action: :removal }, before)
+  history.insert(gap, Step { label, action: :removal }, order)
   taken
 }
 
 pub fn withdraw<Item: Owned, Label: Owned + Copy>(
   edit history: Tree<Item, Label>,
   at: Size,
-  before: fn(Item, Item) -> Bool,
+  order: Order<Item>,
 ) -> Step<Item, Label>? {
+  proved require history.is_sound(order)
+  claim history.is_sound(order)
+  claim if result is none { identical(history, old history) }
+
   (other, fate): (Pick<Item>, Fate) = match history.step(at).action {
-    :insertion(_, :kept) => return history.remove(at, before)
-    :insertion(_, :removed) => (try next_to_leave(history, at + 1, before), :removed)
-    :removal => (next_to_enter(history, at, before) else panic("a removal takes an item"), :kept)
+    :insertion(_, :kept) => return history.remove(at, order)
+    :insertion(_, :removed) => (try next_to_leave(history, at + 1, order), :removed)
+    :removal => (next_to_enter(history, at, order) else panic("a removal takes an item"), :kept)
   }
 
-  history.set_fate(other.at, fate, before)
+  history.set_fate(other.at, fate, order)
   changed = copy history.step(other.at)
-  _ = history.remove(at, before)
+  _ = history.remove(at, order)
   changed
 }
 
@@ -60,10 +71,10 @@ pub fn withdraw<Item: Owned, Label: Owned + Copy>(
 fn next_to_enter<Item: Owned, Label: Owned>(
   history: Tree<Item, Label>,
   gap: Size,
-  before: fn(Item, Item) -> Bool,
+  order: Order<Item>,
 ) -> Pick<Item>? {
   bridge = history.last_bridge(gap) else panic("the start of the history is a bridge")
-  history.pick(:removed, bridge, history.size(), before)
+  history.pick(:removed, bridge, history.size(), order)
 }
 
 // The item that would leave if there were one more removal at this gap. It's the least kept item
@@ -71,10 +82,10 @@ fn next_to_enter<Item: Owned, Label: Owned>(
 fn next_to_leave<Item: Owned, Label: Owned>(
   history: Tree<Item, Label>,
   gap: Size,
-  before: fn(Item, Item) -> Bool,
+  order: Order<Item>,
 ) -> Pick<Item>? {
   bridge = history.first_bridge(gap) else panic("the end of the history is a bridge")
-  history.pick(:kept, 0, bridge, before)
+  history.pick(:kept, 0, bridge, order)
 }
 
 // Whether a recorded item would be removed after a new one that's inserted at this gap.
@@ -82,11 +93,11 @@ fn outlasts<Item: Owned>(
   rival: Pick<Item>,
   item: Frozen<Item>,
   gap: Size,
-  before: fn(Item, Item) -> Bool,
+  order: Order<Item>,
 ) -> Bool {
   if rival.at < gap {
-    before(item.value, rival.item.value)
+    order.before(item.value, rival.item.value)
   } else {
-    not before(rival.item.value, item.value)
+    not order.before(rival.item.value, item.value)
   }
 }

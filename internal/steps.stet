@@ -4,6 +4,9 @@
 // before it. The *level* at a gap is how many of the items in the queue at that moment are removed
 // later on. A gap whose level is 0 is a *bridge*: all that's in the queue there is still in it now.
 
+// A comparison, which says whether one value comes strictly before another.
+pub data Order<T: Owned> { before: fn(T, T) -> Bool }
+
 // Whether an inserted item is still in the present queue, or some removal has taken it.
 pub type Fate = kept | removed
 
@@ -19,4 +22,9 @@ pub fn Step.rise(self) -> Int {
     :insertion(_, :removed) => 1
     :removal => -1
   }
+}
+
+pub spec fn Step.with_fate(self, fate: Fate) -> Step<Item, Label> {
+  :insertion(item, _) = @action else return self
+  Step { label: @label, action: :insertion(item, fate) }
 }

@@ -2,8 +2,8 @@
 // logarithmic time. It's as quick to find the bridges on either side of a gap, or the least kept
 // item or greatest removed one in a range.
 //
-// `before` compares two items, and every call on one tree has to pass the same function.
-import ./steps { Fate, Step }
+// Every call on one tree has to pass the same order.
+import ./steps { Fate, Order, Step }
 
 // An item, and the position of the step that inserted it.
 pub data Pick<Item: Owned> { at: Size, item: Frozen<Item> }
@@ -23,6 +23,43 @@ type Node<Item: Owned, Label: Owned> {
   greatest_removed: Pick<Item>? = none,
 }
 
+// The steps that a tree holds, in order.
+pub spec fn Tree.steps(self) -> [Step<Item, Label>] {
+  node = @root else return []
+  node.left.steps() + [node.step] + node.right.steps()
+}
+
+spec fn Node.steps(self) -> [Step<Item, Label>] { @left.steps() + [@step] + @right.steps() }
+
+// Whether every node knows the size of its subtree.
+pub spec fn Tree.is_counted(self) -> Bool {
+  claim if result { @size() == @steps().size }
+
+  node = @root else return true
+  node.left.is_counted() and node.right.is_counted() and node.size == node.steps().size
+}
+
+// Whether every node is in balance, and sums up its subtree correctly.
+pub spec fn Tree.is_sound(self, order: Order<Item>) -> Bool {
+  claim if result { @is_counted() }
+
+  node = @root else return true
+  node.left.is_sound(order)
+    and node.right.is_sound(order)
+    and node.is_fresh(order)
+    and -1 <= node.tilt() <= 1
+}
+
+spec fn Node.has_sound_sides(self, order: Order<Item>) -> Bool {
+  @left.is_sound(order) and @right.is_sound(order)
+}
+
+spec fn Node.tilt(self) -> Int { @right.height() - @left.height() }
+
+spec fn Node.is_fresh(self, _order: Order<Item>) -> Bool {
+  @size == @steps().size and @height == max(@left.height(), @right.height()) + 1
+}
+
 pub fn Tree.new() -> Tree<Item, Label> { Tree {} }
 
 pub fn Tree.size(self) -> Size { @root?.size else 0 }
@@ -34,6 +71,9 @@ fn Tree.rise(self) -> Int { @root?.rise else 0 }
 fn Tree.lowest(self) -> Int { @root?.lowest else 0 }
 
 pub fn Tree.step(self, at: Size) -> read Step<Item, Label> {
+  proved require @is_counted()
+  claim at < @size() and identical(result, @steps()[at])
+
   node = @root else panic("a position is inside the tree")
   here = node.left.size()
   if at < here { return node.left.step(at) }
@@ -43,6 +83,11 @@ pub fn Tree.step(self, at: Size) -> read Step<Item, Label> {
 
 // Returns how many steps pass the test, all of which have to come before those that don't.
 pub fn Tree.partition_point(self, passes: fn(Label) -> Bool) -> Size {
+  proved require @is_counted()
+  claim result <= @size()
+  claim result == 0 or passes(@steps()[result - 1].label)
+  claim result == @size() or not passes(@steps()[result].label)
+
   node = @root else return 0
   if not passes(node.step.label) { return node.left.partition_point(passes) }
   node.left.size() + 1 + node.right.partition_point(passes)
@@ -72,21 +117,15 @@ pub fn Tree.first_bridge(self, from: Int, start: Int = 0) -> Size? {
 
 // Of the items with this fate that are inserted in from..to, returns the one that's closest to
 // having the other fate. That's the least kept item, or the greatest removed one.
-pub fn Tree.pick(
-  self,
-  fate: Fate,
-  from: Int,
-  to: Int,
-  before: fn(Item, Item) -> Bool,
-) -> Pick<Item>? {
+pub fn Tree.pick(self, fate: Fate, from: Int, to: Int, order: Order<Item>) -> Pick<Item>? {
   node = try @root
   if to <= 0 or from >= node.size { return none }
   if from <= 0 and to >= node.size { return @summary(fate) }
   here = node.left.size()
-  left = node.left.pick(fate, from, to, before)
+  left = node.left.pick(fate, from, to, order)
   own = if from <= here < to { node.own_pick(fate) } else { none }
-  right = node.right.pick(fate, from - here - 1, to - here - 1, before)
-  closer(fate, closer(fate, left, own, before), shifted(right, here + 1), before)
+  right = node.right.pick(fate, from - here - 1, to - here - 1, order)
+  closer(fate, closer(fate, left, own, order), shifted(right, here + 1), order)
 }
 
 fn Tree.summary(self, fate: Fate) -> Pick<Item>? {
@@ -104,45 +143,60 @@ pub fn Tree.each_kept(self, visit: fn(Step<Item, Label>)) {
 }
 
 // Changes the fate of the item that's inserted at this position.
-pub fn Tree.set_fate(edit self, at: Size, fate: Fate, before: fn(Item, Item) -> Bool) {
+pub fn Tree.set_fate(edit self, at: Size, fate: Fate, order: Order<Item>) {
+  spec was = (old self).steps()
+
+  proved require @is_sound(order)
+  claim at < was.size
+  claim @is_sound(order) and @height() == (old self).height()
+  claim identical(@steps(), was.with_item_at(at, was[at].with_fate(fate)))
+
   edit node = @root else panic("a position is inside the tree")
   here = node.left.size()
   if at < here {
-    node.left.set_fate(at, fate, before)
+    node.left.set_fate(at, fate, order)
   } else if at > here {
-    node.right.set_fate(at - here - 1, fate, before)
+    node.right.set_fate(at - here - 1, fate, order)
   } else {
     :insertion(item, _) = node.step.action else panic("only an insertion has a fate")
     node.step.action = :insertion(item, fate)
   }
 
-  node.refresh(before)
+  node.refresh(order)
 }
 
-pub fn Tree.insert(
-  edit self,
-  at: Size,
-  take step: Step<Item, Label>,
-  before: fn(Item, Item) -> Bool,
-) {
+pub fn Tree.insert(edit self, at: Size, take step: Step<Item, Label>, order: Order<Item>) {
+  spec was = (old self).steps()
+
+  proved require @is_sound(order) and at <= was.size
+  claim @is_sound(order) and 0 <= @height() - (old self).height() <= 1
+  claim identical(@steps(), was[..at] + [old step] + was[at..])
+
   edit node = @root else {
     var leaf = Box.of(Node { step })
-    leaf.refresh(before)
+    leaf.refresh(order)
     @root = leaf
     return
   }
 
   here = node.left.size()
   if at <= here {
-    node.left.insert(at, step, before)
+    node.left.insert(at, step, order)
   } else {
-    node.right.insert(at - here - 1, step, before)
+    node.right.insert(at - here - 1, step, order)
   }
 
-  rebalance(edit node, before)
+  rebalance(edit node, order)
 }
 
-pub fn Tree.remove(edit self, at: Size, before: fn(Item, Item) -> Bool) -> Step<Item, Label> {
+pub fn Tree.remove(edit self, at: Size, order: Order<Item>) -> Step<Item, Label> {
+  spec was = (old self).steps()
+
+  proved require @is_sound(order)
+  claim at < was.size
+  claim @is_sound(order) and 0 <= (old self).height() - @height() <= 1
+  claim identical(@steps(), was.without(at)) and identical(result, was[at])
+
   var node = @root.take() else panic("a position is inside the tree")
   here = node.left.size()
   if at == here and node.right.root is none {
@@ -152,80 +206,84 @@ pub fn Tree.remove(edit self, at: Size, before: fn(Item, Item) -> Bool) -> Step<
   }
 
   step = if at < here {
-    node.left.remove(at, before)
+    node.left.remove(at, order)
   } else if at > here {
-    node.right.remove(at - here - 1, before)
+    node.right.remove(at - here - 1, order)
   } else {
-    next = node.right.remove(0, before)
+    next = node.right.remove(0, order)
     replace(edit node.step, next)
   }
 
-  rebalance(edit node, before)
+  rebalance(edit node, order)
   @root = node
   step
 }
 
 // Mends a node after one of its sides has grown or shrunk by at most one level.
-fn rebalance<Item: Owned, Label: Owned>(
-  edit node: Box<Node<Item, Label>>,
-  before: fn(Item, Item) -> Bool,
-) {
+fn rebalance<Item: Owned, Label: Owned>(edit node: Box<Node<Item, Label>>, order: Order<Item>) {
+  spec was = (old node).value
+  spec taller = max(was.left.height(), was.right.height())
+
+  proved require was.has_sound_sides(order) and -2 <= was.tilt() <= 2
+  claim node.has_sound_sides(order) and node.is_fresh(order) and -1 <= node.tilt() <= 1
+  claim node.height == taller + 1 or (node.height == taller and was.tilt().abs() == 2)
+  claim identical(node.steps(), was.steps())
+
   if node.left.height() > node.right.height() + 1 {
     if edit node.left.root is some(child) and child.right.height() > child.left.height() {
-      rotate_left(edit child, before)
+      rotate_left(edit child, order)
     }
 
-    rotate_right(edit node, before)
+    rotate_right(edit node, order)
   } else if node.right.height() > node.left.height() + 1 {
     if edit node.right.root is some(child) and child.left.height() > child.right.height() {
-      rotate_right(edit child, before)
+      rotate_right(edit child, order)
     }
 
-    rotate_left(edit node, before)
+    rotate_left(edit node, order)
   } else {
-    node.refresh(before)
+    node.refresh(order)
   }
 }
 
-fn rotate_left<Item: Owned, Label: Owned>(
-  edit node: Box<Node<Item, Label>>,
-  before: fn(Item, Item) -> Bool,
-) {
+fn rotate_left<Item: Owned, Label: Owned>(edit node: Box<Node<Item, Label>>, order: Order<Item>) {
   var other = node.right.root.take() else panic("the taller side has a node")
   swap(edit node.right, edit other.left)
-  node.refresh(before)
+  node.refresh(order)
   swap(edit node, edit other)
   node.left.root = other
-  node.refresh(before)
+  node.refresh(order)
 }
 
-fn rotate_right<Item: Owned, Label: Owned>(
-  edit node: Box<Node<Item, Label>>,
-  before: fn(Item, Item) -> Bool,
-) {
+fn rotate_right<Item: Owned, Label: Owned>(edit node: Box<Node<Item, Label>>, order: Order<Item>) {
   var other = node.left.root.take() else panic("the taller side has a node")
   swap(edit node.left, edit other.right)
-  node.refresh(before)
+  node.refresh(order)
   swap(edit node, edit other)
   node.right.root = other
-  node.refresh(before)
+  node.refresh(order)
 }
 
 // How much the level rises from the subtree's first gap to the one just after the node's own step.
 fn Node.middle(self) -> Int { @left.rise() + @step.rise() }
 
-fn Node.refresh(edit self, before: fn(Item, Item) -> Bool) {
+fn Node.refresh(edit self, order: Order<Item>) {
+  claim if (old self).has_sound_sides(order) { @is_fresh(order) }
+  claim identical(@step, old @step)
+    and identical(@left, old @left)
+    and identical(@right, old @right)
+
   @size = @left.size() + 1 + @right.size()
   @height = max(@left.height(), @right.height()) + 1
   @rise = @middle() + @right.rise()
   @lowest = min(@left.lowest(), @middle() + @right.lowest())
-  @least_kept = @summarize(:kept, before)
-  @greatest_removed = @summarize(:removed, before)
+  @least_kept = @summarize(:kept, order)
+  @greatest_removed = @summarize(:removed, order)
 }
 
-fn Node.summarize(self, fate: Fate, before: fn(Item, Item) -> Bool) -> Pick<Item>? {
-  so_far = closer(fate, @left.summary(fate), @own_pick(fate), before)
-  closer(fate, so_far, shifted(@right.summary(fate), @left.size() + 1), before)
+fn Node.summarize(self, fate: Fate, order: Order<Item>) -> Pick<Item>? {
+  so_far = closer(fate, @left.summary(fate), @own_pick(fate), order)
+  closer(fate, so_far, shifted(@right.summary(fate), @left.size() + 1), order)
 }
 
 fn Node.own_pick(self, fate: Fate) -> Pick<Item>? {
@@ -244,9 +302,20 @@ fn closer<Item: Owned>(
   fate: Fate,
   take earlier: Pick<Item>?,
   take later: Pick<Item>?,
-  before: fn(Item, Item) -> Bool,
+  order: Order<Item>,
 ) -> Pick<Item>? {
   first = earlier else return later
   second = later else return first
-  if before(second.item.value, first.item.value) == (fate is :kept) { second } else { first }
+  if order.before(second.item.value, first.item.value) == (fate is :kept) { second } else { first }
+}
+
+// A sound tree of n steps has at most 2 * log2(n + 1) levels.
+pub proof fn is_shallow<Item: Owned, Label: Owned>(tree: Tree<Item, Label>, order: Order<Item>) {
+  require tree.is_sound(order)
+  claim 1 << ((tree.height() + 1) / 2) <= tree.steps().size + 1
+
+  if tree.root is some(node) {
+    is_shallow(node.left, order)
+    is_shallow(node.right, order)
+  }
 }

@@ -6,6 +6,8 @@ type Edit = insert(u8, Action<u8>) | remove(u8) | set_fate(u8, Fate)
 // Many items tie under this order, and can still be told apart.
 fn by_last_bits(a: u8, b: u8) -> Bool { a % 4 < b % 4 }
 
+fn order() -> Order<u8> { Order { before: by_last_bits } }
+
 // Makes the same edits to a tree and to a list. Each step is labeled with the number of its edit.
 fn build(edits: [Edit]) -> (Tree<u8, Int>, List<Step<u8, Int>>) {
   var tree = Tree<u8, Int> {}, list = List<Step<u8, Int>>()
@@ -13,17 +15,17 @@ fn build(edits: [Edit]) -> (Tree<u8, Int>, List<Step<u8, Int>>) {
     match change {
       :insert(pick, action) => {
         at = Int(pick) % (list.size + 1)
-        tree.insert(at, Step { label, action }, by_last_bits)
+        tree.insert(at, Step { label, action }, order())
         list.insert(at, Step { label, action })
       }
       :remove(pick) => if not list.is_empty() {
         at = Int(pick) % list.size
-        expect tree.remove(at, by_last_bits) == list.remove(at)
+        expect tree.remove(at, order()) == list.remove(at)
       }
       :set_fate(pick, fate) => {
         at = Int(pick) % (list.size + 1)
         if list.get(at)?.action is some(:insertion(item, _)) {
-          tree.set_fate(at, fate, by_last_bits)
+          tree.set_fate(at, fate, order())
           list[at].action = :insertion(item, fate)
         }
       }
@@ -52,13 +54,11 @@ test "a tree stays in balance when every edit is at the front, the middle or the
   (grow_at, shrink_at) = (each(0..=2), each(0..=2))
   var tree = Tree<u8, Int> {}
   for label in 0..1000 {
-    tree.insert(tree.size() * grow_at / 2, Step { label, action: :removal }, by_last_bits)
+    tree.insert(tree.size() * grow_at / 2, Step { label, action: :removal }, order())
   }
 
   expect measured_height(tree) <= 14
-  for _ in 0..900 {
-    _ = tree.remove((tree.size() - 1) * shrink_at / 2, by_last_bits)
-  }
+  for _ in 0..900 { _ = tree.remove((tree.size() - 1) * shrink_at / 2, order()) }
 
   expect measured_height(tree) <= 9
 }
@@ -66,7 +66,7 @@ test "a tree stays in balance when every edit is at the front, the middle or the
 test "partition_point counts the steps that pass" {
   var tree = Tree<u8, Int> {}
   for label in 0..20 {
-    tree.insert(label, Step { label, action: :removal }, by_last_bits)
+    tree.insert(label, Step { label, action: :removal }, order())
   }
 
   for limit in 0..=20 { expect tree.partition_point(label => label < limit) == limit }
@@ -97,7 +97,7 @@ test "each range's picks are the ends of a stable sort" (edits: List<Edit>, from
       picks.sort_by(pick => pick.item.value % 4)
     }
 
-    expect tree.pick(:kept, start, at + 1, by_last_bits) == kept.first()
-    expect tree.pick(:removed, start, at + 1, by_last_bits) == removed.last()
+    expect tree.pick(:kept, start, at + 1, order()) == kept.first()
+    expect tree.pick(:removed, start, at + 1, order()) == removed.last()
   }
 }
