@@ -73,6 +73,8 @@ fn next_to_enter<Item: Owned, Label: Owned>(
   gap: Size,
   order: Order<Item>,
 ) -> Pick<Item>? {
+  proved require history.is_sound(order)
+
   bridge = history.last_bridge(gap) else panic("the start of the history is a bridge")
   history.pick(:removed, bridge, history.size(), order)
 }
@@ -84,6 +86,8 @@ fn next_to_leave<Item: Owned, Label: Owned>(
   gap: Size,
   order: Order<Item>,
 ) -> Pick<Item>? {
+  proved require history.is_sound(order)
+
   bridge = history.first_bridge(gap) else panic("the end of the history is a bridge")
   history.pick(:kept, 0, bridge, order)
 }

@@ -3,7 +3,7 @@
 // item or greatest removed one in a range.
 //
 // Every call on one tree has to pass the same order.
-import ./steps { Fate, Order, Step }
+import ./steps { Fate, Order, Step, is_lowest, level, levels_around }
 
 // An item, and the position of the step that inserted it.
 pub data Pick<Item: Owned> { at: Size, item: Frozen<Item> }
@@ -39,9 +39,24 @@ pub spec fn Tree.is_counted(self) -> Bool {
   node.left.is_counted() and node.right.is_counted() and node.size == node.steps().size
 }
 
+// Whether every node knows the levels in its subtree.
+pub spec fn Tree.is_leveled(self) -> Bool {
+  claim if result { @is_counted() }
+  claim if result {
+    @rise() == level(@steps(), @size()) and is_lowest(@steps(), @lowest())
+  }
+
+  node = @root else return true
+  node.left.is_leveled() and node.right.is_leveled() and node.has_right_levels()
+}
+
+spec fn Node.has_right_levels(self) -> Bool {
+  @size == @steps().size and @rise == level(@steps(), @size) and is_lowest(@steps(), @lowest)
+}
+
 // Whether every node is in balance, and sums up its subtree correctly.
 pub spec fn Tree.is_sound(self, order: Order<Item>) -> Bool {
-  claim if result { @is_counted() }
+  claim if result { @is_leveled() }
 
   node = @root else return true
   node.left.is_sound(order)
@@ -57,7 +72,7 @@ spec fn Node.has_sound_sides(self, order: Order<Item>) -> Bool {
 spec fn Node.tilt(self) -> Int { @right.height() - @left.height() }
 
 spec fn Node.is_fresh(self, _order: Order<Item>) -> Bool {
-  @size == @steps().size and @height == max(@left.height(), @right.height()) + 1
+  @height == max(@left.height(), @right.height()) + 1 and @has_right_levels()
 }
 
 pub fn Tree.new() -> Tree<Item, Label> { Tree {} }
@@ -96,8 +111,18 @@ pub fn Tree.partition_point(self, passes: fn(Label) -> Bool) -> Size {
 // Returns the last gap, up to and including `to`, whose level is at most 0. `start` is the level at
 // this tree's first gap.
 pub fn Tree.last_bridge(self, to: Size, start: Int = 0) -> Size? {
+  proved require @is_leveled()
+  claim if result is some(gap) {
+    gap <= min(to, @size()) and start + level(@steps(), gap) <= 0
+  }
+
+  claim every gap in 0..=min(to, @size()) {
+    if start + level(@steps(), gap) <= 0 { result is some(last) and gap <= last }
+  }
+
   if start + @lowest() > 0 { return none }
   node = @root else return 0
+  proof levels_around(node.left.steps(), node.step, node.right.steps())
   past = node.left.size() + 1
   if to >= past and node.right.last_bridge(to - past, start + node.middle()) is some(gap) {
     return past + gap
@@ -108,8 +133,15 @@ pub fn Tree.last_bridge(self, to: Size, start: Int = 0) -> Size? {
 
 // Returns the first gap, from `from` on, whose level is at most 0.
 pub fn Tree.first_bridge(self, from: Int, start: Int = 0) -> Size? {
+  proved require @is_leveled()
+  claim if result is some(gap) { from <= gap <= @size() and start + level(@steps(), gap) <= 0 }
+  claim every gap in max(from, 0)..=@size() {
+    if start + level(@steps(), gap) <= 0 { result is some(first) and first <= gap }
+  }
+
   if from > @size() or start + @lowest() > 0 { return none }
   node = @root else return 0
+  proof levels_around(node.left.steps(), node.step, node.right.steps())
   if node.left.first_bridge(from, start) is some(gap) { return gap }
   past = node.left.size() + 1
   past + try node.right.first_bridge(from - past, start + node.middle())
@@ -273,6 +305,7 @@ fn Node.refresh(edit self, order: Order<Item>) {
     and identical(@left, old @left)
     and identical(@right, old @right)
 
+  proof levels_around(@left.steps(), @step, @right.steps())
   @size = @left.size() + 1 + @right.size()
   @height = max(@left.height(), @right.height()) + 1
   @rise = @middle() + @right.rise()
