@@ -3,8 +3,9 @@
 // removal facing an empty queue, it changes nothing and returns none.
 //
 // The method is from Demaine, Iacono and Langerman, "Retroactive data structures" (2007).
+import ./picks { Pick }
 import ./steps { Fate, Order, Step }
-import ./tree { Pick, Tree }
+import ./tree { Tree }
 
 pub fn add_insertion<Item: Owned, Label: Owned + Copy>(
   edit history: Tree<Item, Label>,

@@ -7,6 +7,22 @@
 // A comparison, which says whether one value comes strictly before another.
 pub data Order<T: Owned> { before: fn(T, T) -> Bool }
 
+// Whether this is a strict weak order, as a sort needs.
+pub spec fn Order.is_valid(self) -> Bool {
+  opaque
+
+  (every a: T {
+    every b: T { not (@before(a, b) and @before(b, a)) }
+  })
+    and every a: T {
+      every b: T {
+        every c: T {
+          if @before(a, c) { @before(a, b) or @before(b, c) }
+        }
+      }
+    }
+}
+
 // Whether an inserted item is still in the present queue, or some removal has taken it.
 pub type Fate = kept | removed
 
@@ -29,8 +45,86 @@ pub spec fn Step.with_fate(self, fate: Fate) -> Step<Item, Label> {
   Step { label: @label, action: :insertion(item, fate) }
 }
 
-pub spec fn Step.has_fate(self, fate: Fate) -> Bool {
-  @action is :insertion(_, own) and own == fate
+// Whether the item that's inserted at `i` would be removed ahead of the one at `j`. The lesser goes
+// first, and of two equal items, the earlier.
+pub spec fn goes_first<Item: Owned, Label: Owned>(
+  steps: [Step<Item, Label>],
+  i: Int,
+  j: Int,
+  order: Order<Item>,
+) -> Bool {
+  0 <= i < steps.size
+    and 0 <= j < steps.size
+    and steps[i].action is :insertion(a, _)
+    and steps[j].action is :insertion(b, _)
+    and if i < j { not order.before(b.value, a.value) } else { order.before(a.value, b.value) }
+}
+
+// Of two insertions, exactly one goes first.
+pub proof fn one_goes_first<Item: Owned, Label: Owned>(
+  steps: [Step<Item, Label>],
+  i: Int,
+  j: Int,
+  order: Order<Item>,
+) {
+  require order.is_valid()
+  claim not (goes_first(steps, i, j, order) and goes_first(steps, j, i, order))
+
+  unfold order.is_valid()
+}
+
+pub proof fn going_first_is_transitive<Item: Owned, Label: Owned>(
+  steps: [Step<Item, Label>],
+  i: Int,
+  j: Int,
+  k: Int,
+  order: Order<Item>,
+) {
+  require order.is_valid()
+  claim if goes_first(steps, i, j, order) and goes_first(steps, j, k, order) {
+    goes_first(steps, i, k, order)
+  }
+
+  unfold order.is_valid()
+}
+
+// Whether the step at this position inserts an item that has this fate.
+pub spec fn has_fate<Item: Owned, Label: Owned>(
+  steps: [Step<Item, Label>],
+  at: Int,
+  fate: Fate,
+) -> Bool {
+  0 <= at < steps.size and steps[at].action is :insertion(_, own) and own == fate
+}
+
+// Whether this is the position of the least kept item, or the greatest removed one, of those that
+// are inserted in from..to.
+pub spec fn is_closest<Item: Owned, Label: Owned>(
+  steps: [Step<Item, Label>],
+  fate: Fate,
+  from: Int,
+  to: Int,
+  at: Int,
+  order: Order<Item>,
+) -> Bool {
+  from <= at < to and has_fate(steps, at, fate) and every other in 0..steps.size {
+    if from <= other < to and other != at and has_fate(steps, other, fate) {
+      if fate is :kept {
+        goes_first(steps, at, other, order)
+      } else {
+        goes_first(steps, other, at, order)
+      }
+    }
+  }
+}
+
+pub spec fn has_none<Item: Owned, Label: Owned>(
+  steps: [Step<Item, Label>],
+  fate: Fate,
+  from: Int,
+  to: Int,
+) -> Bool {
+  every at in 0..steps.size { not (from <= at < to and has_fate(steps, at, fate)) }
 }
 
 pub spec fn level<Item: Owned, Label: Owned>(steps: [Step<Item, Label>], gap: Int) -> Int {

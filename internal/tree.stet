@@ -3,10 +3,8 @@
 // item or greatest removed one in a range.
 //
 // Every call on one tree has to pass the same order.
+import ./picks { Pick, closer, is_pick, pick_of_both, pick_of_part, same_range, shifted }
 import ./steps { Fate, Order, Step, is_lowest, level, levels_around }
-
-// An item, and the position of the step that inserted it.
-pub data Pick<Item: Owned> { at: Size, item: Frozen<Item> }
 
 pub type Tree<Item: Owned, Label: Owned> { root: Box<Node<Item, Label>>? = none }
 
@@ -71,8 +69,11 @@ spec fn Node.has_sound_sides(self, order: Order<Item>) -> Bool {
 
 spec fn Node.tilt(self) -> Int { @right.height() - @left.height() }
 
-spec fn Node.is_fresh(self, _order: Order<Item>) -> Bool {
-  @height == max(@left.height(), @right.height()) + 1 and @has_right_levels()
+spec fn Node.is_fresh(self, order: Order<Item>) -> Bool {
+  @height == max(@left.height(), @right.height()) + 1
+    and @has_right_levels()
+    and is_pick(@steps(), :kept, 0, @size, @least_kept, order)
+    and is_pick(@steps(), :removed, 0, @size, @greatest_removed, order)
 }
 
 pub fn Tree.new() -> Tree<Item, Label> { Tree {} }
@@ -150,14 +151,20 @@ pub fn Tree.first_bridge(self, from: Int, start: Int = 0) -> Size? {
 // Of the items with this fate that are inserted in from..to, returns the one that's closest to
 // having the other fate. That's the least kept item, or the greatest removed one.
 pub fn Tree.pick(self, fate: Fate, from: Int, to: Int, order: Order<Item>) -> Pick<Item>? {
+  proved require @is_sound(order)
+  claim is_pick(@steps(), fate, from, to, result, order)
+
   node = try @root
   if to <= 0 or from >= node.size { return none }
+  proof if from <= 0 and to >= node.size {
+    same_range(@steps(), fate, from, to, @summary(fate), order)
+  }
+
   if from <= 0 and to >= node.size { return @summary(fate) }
-  here = node.left.size()
+  past = node.left.size() + 1
   left = node.left.pick(fate, from, to, order)
-  own = if from <= here < to { node.own_pick(fate) } else { none }
-  right = node.right.pick(fate, from - here - 1, to - here - 1, order)
-  closer(fate, closer(fate, left, own, order), shifted(right, here + 1), order)
+  right = node.right.pick(fate, from - past, to - past, order)
+  node.combine(fate, from, to, left, right, order)
 }
 
 fn Tree.summary(self, fate: Fate) -> Pick<Item>? {
@@ -279,6 +286,16 @@ fn rebalance<Item: Owned, Label: Owned>(edit node: Box<Node<Item, Label>>, order
 }
 
 fn rotate_left<Item: Owned, Label: Owned>(edit node: Box<Node<Item, Label>>, order: Order<Item>) {
+  proved require node.left.is_sound(order)
+    and node.right.root is some(child)
+    and child.has_sound_sides(order)
+    and (child.left.height() - node.left.height()).abs() <= 1
+  claim node.has_sound_sides(order) and node.is_fresh(order)
+  claim identical(node.steps(), (old node).steps())
+  claim (old node).right.root is some(child)
+    and node.right.height() == child.right.height()
+    and node.left.height() == max((old node).left.height(), child.left.height()) + 1
+
   var other = node.right.root.take() else panic("the taller side has a node")
   swap(edit node.right, edit other.left)
   node.refresh(order)
@@ -288,6 +305,16 @@ fn rotate_left<Item: Owned, Label: Owned>(edit node: Box<Node<Item, Label>>, ord
 }
 
 fn rotate_right<Item: Owned, Label: Owned>(edit node: Box<Node<Item, Label>>, order: Order<Item>) {
+  proved require node.right.is_sound(order)
+    and node.left.root is some(child)
+    and child.has_sound_sides(order)
+    and (child.right.height() - node.right.height()).abs() <= 1
+  claim node.has_sound_sides(order) and node.is_fresh(order)
+  claim identical(node.steps(), (old node).steps())
+  claim (old node).left.root is some(child)
+    and node.left.height() == child.left.height()
+    and node.right.height() == max((old node).right.height(), child.right.height()) + 1
+
   var other = node.left.root.take() else panic("the taller side has a node")
   swap(edit node.left, edit other.right)
   node.refresh(order)
@@ -300,7 +327,8 @@ fn rotate_right<Item: Owned, Label: Owned>(edit node: Box<Node<Item, Label>>, or
 fn Node.middle(self) -> Int { @left.rise() + @step.rise() }
 
 fn Node.refresh(edit self, order: Order<Item>) {
-  claim if (old self).has_sound_sides(order) { @is_fresh(order) }
+  proved require @has_sound_sides(order)
+  claim @is_fresh(order)
   claim identical(@step, old @step)
     and identical(@left, old @left)
     and identical(@right, old @right)
@@ -315,31 +343,63 @@ fn Node.refresh(edit self, order: Order<Item>) {
 }
 
 fn Node.summarize(self, fate: Fate, order: Order<Item>) -> Pick<Item>? {
-  so_far = closer(fate, @left.summary(fate), @own_pick(fate), order)
-  closer(fate, so_far, shifted(@right.summary(fate), @left.size() + 1), order)
+  proved require @has_sound_sides(order) and @size == @steps().size
+  claim is_pick(@steps(), fate, 0, @size, result, order)
+
+  (left, right) = (@left.summary(fate), @right.summary(fate))
+  proof same_range(@left.steps(), fate, 0, @size, left, order)
+  proof same_range(@right.steps(), fate, -@left.size() - 1, @right.size(), right, order)
+  @combine(fate, 0, @size, left, right, order)
 }
 
-fn Node.own_pick(self, fate: Fate) -> Pick<Item>? {
-  :insertion(item, own_fate) = @step.action else return none
-  if own_fate == fate { Pick { at: @left.size(), item } } else { none }
-}
-
-fn shifted<Item: Owned>(take pick: Pick<Item>?, by: Size) -> Pick<Item>? {
-  Pick { at, item } = try pick
-  Pick { at: at + by, item }
-}
-
-// Chooses the lesser of two kept items, or the greater of two removed ones. Of two equal items, the
-// earlier counts as the lesser.
-fn closer<Item: Owned>(
+// Chooses among the picks from a node's two sides, and its own step if that's in the range.
+inline fn Node.combine(
+  self,
   fate: Fate,
-  take earlier: Pick<Item>?,
-  take later: Pick<Item>?,
+  from: Int,
+  to: Int,
+  take left: Pick<Item>?,
+  take right: Pick<Item>?,
   order: Order<Item>,
 ) -> Pick<Item>? {
-  first = earlier else return later
-  second = later else return first
-  if order.before(second.item.value, first.item.value) == (fate is :kept) { second } else { first }
+  proved require @left.is_counted() and is_pick(@left.steps(), fate, from, to, left, order)
+  proved require is_pick(
+    @right.steps(),
+    fate,
+    from - @left.size() - 1,
+    to - @left.size() - 1,
+    right,
+    order,
+  )
+  claim is_pick(@steps(), fate, from, to, result, order)
+
+  here = @left.size()
+  own: Pick<Item>? = if @step.action is :insertion(item, own_fate)
+      and own_fate == fate
+      and from <= here < to {
+    Pick { at: here, item }
+  } else {
+    none
+  }
+
+  moved = shifted(right, here + 1)
+  spec all = @steps()
+  spec own_was = own
+  spec moved_was = moved
+  proof {
+    pick_of_part(all, @left.steps(), 0, fate, from, to, left, left, order)
+    pick_of_part(all, @right.steps(), here + 1, fate, from, to, old right, moved, order)
+    prove is_pick(all, fate, from, min(here, to), left, order)
+    prove is_pick(all, fate, max(from, here), min(here + 1, to), own, order)
+    prove is_pick(all, fate, max(from, here + 1), to, moved, order)
+  }
+
+  so_far = closer(fate, left, own, order)
+  spec so_far_was = so_far
+  proof pick_of_both(all, fate, from, here, min(here + 1, to), old left, own_was, so_far, order)
+  chosen = closer(fate, so_far, moved, order)
+  proof pick_of_both(all, fate, from, here + 1, to, so_far_was, moved_was, chosen, order)
+  chosen
 }
 
 // A sound tree of n steps has at most 2 * log2(n + 1) levels.
