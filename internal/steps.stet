@@ -45,6 +45,22 @@ pub spec fn Step.with_fate(self, fate: Fate) -> Step<Item, Label> {
   Step { label: @label, action: :insertion(item, fate) }
 }
 
+pub spec fn refated<Item: Owned, Label: Owned>(
+  steps: [Step<Item, Label>],
+  at: Int,
+  fate: Fate,
+) -> [Step<Item, Label>] {
+  if 0 <= at < steps.size { steps.with_item_at(at, steps[at].with_fate(fate)) } else { steps }
+}
+
+pub spec fn inserted<Item: Owned, Label: Owned>(
+  steps: [Step<Item, Label>],
+  gap: Int,
+  step: Step<Item, Label>,
+) -> [Step<Item, Label>] {
+  if 0 <= gap <= steps.size { steps[..gap] + [step] + steps[gap..] } else { steps }
+}
+
 // Whether the item that's inserted at `i` would be removed ahead of the one at `j`. The lesser goes
 // first, and of two equal items, the earlier.
 pub spec fn goes_first<Item: Owned, Label: Owned>(
@@ -125,68 +141,4 @@ pub spec fn has_none<Item: Owned, Label: Owned>(
   to: Int,
 ) -> Bool {
   every at in 0..steps.size { not (from <= at < to and has_fate(steps, at, fate)) }
-}
-
-pub spec fn level<Item: Owned, Label: Owned>(steps: [Step<Item, Label>], gap: Int) -> Int {
-  opaque
-
-  if 0 < gap <= steps.size { level(steps, gap - 1) + steps[gap - 1].rise() } else { 0 }
-}
-
-pub proof fn levels_of_join<Item: Owned, Label: Owned>(
-  a: [Step<Item, Label>],
-  b: [Step<Item, Label>],
-) {
-  claim every gap in 0..=a.size { level(a + b, gap) == level(a, gap) }
-  claim every gap in 0..=b.size {
-    level(a + b, a.size + gap) == level(a, a.size) + level(b, gap)
-  }
-
-  prove every gap in 0..=a.size { level(a + b, gap) == level(a, gap) } by {
-    level_of_join(a, b, gap)
-  }
-
-  prove every gap in 0..=b.size {
-    level(a + b, a.size + gap) == level(a, a.size) + level(b, gap)
-  } by {
-    level_of_join(a, b, a.size + gap)
-  }
-}
-
-proof fn level_of_join<Item: Owned, Label: Owned>(
-  a: [Step<Item, Label>],
-  b: [Step<Item, Label>],
-  gap: Int,
-) {
-  require 0 <= gap <= a.size + b.size
-  decreases gap
-  claim level(a + b, gap)
-    == if gap <= a.size { level(a, gap) } else { level(a, a.size) + level(b, gap - a.size) }
-
-  if gap > 0 { level_of_join(a, b, gap - 1) }
-}
-
-// The levels of a sequence, in terms of those on either side of one of its steps.
-pub proof fn levels_around<Item: Owned, Label: Owned>(
-  left: [Step<Item, Label>],
-  step: Step<Item, Label>,
-  right: [Step<Item, Label>],
-) {
-  spec all = left + [step] + right
-  spec past = left.size + 1
-  spec middle = level(left, left.size) + step.rise()
-
-  claim every gap in 0..past { level(all, gap) == level(left, gap) }
-  claim every gap in past..=all.size { level(all, gap) == middle + level(right, gap - past) }
-  claim every gap in 0..=right.size { level(all, past + gap) == middle + level(right, gap) }
-
-  levels_of_join(left, [step])
-  levels_of_join(left + [step], right)
-  prove level([step], 1) == step.rise() by { unfold level([step], 1) 2 }
-}
-
-// Whether this is the lowest level at any gap.
-pub spec fn is_lowest<Item: Owned, Label: Owned>(steps: [Step<Item, Label>], lowest: Int) -> Bool {
-  (every gap in 0..=steps.size { lowest <= level(steps, gap) })
-    and any gap in 0..=steps.size { lowest == level(steps, gap) }
 }

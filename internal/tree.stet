@@ -3,8 +3,9 @@
 // item or greatest removed one in a range.
 //
 // Every call on one tree has to pass the same order.
+import ./levels { is_lowest, level, levels_around }
 import ./picks { Pick, closer, is_pick, pick_of_both, pick_of_part, same_range, shifted }
-import ./steps { Fate, Order, Step, is_lowest, level, levels_around }
+import ./steps { Fate, Order, Step, inserted, refated }
 
 pub type Tree<Item: Owned, Label: Owned> { root: Box<Node<Item, Label>>? = none }
 
@@ -188,7 +189,7 @@ pub fn Tree.set_fate(edit self, at: Size, fate: Fate, order: Order<Item>) {
   proved require @is_sound(order)
   claim at < was.size
   claim @is_sound(order) and @height() == (old self).height()
-  claim identical(@steps(), was.with_item_at(at, was[at].with_fate(fate)))
+  claim identical(@steps(), refated(was, at, fate))
 
   edit node = @root else panic("a position is inside the tree")
   here = node.left.size()
@@ -209,7 +210,7 @@ pub fn Tree.insert(edit self, at: Size, take step: Step<Item, Label>, order: Ord
 
   proved require @is_sound(order) and at <= was.size
   claim @is_sound(order) and 0 <= @height() - (old self).height() <= 1
-  claim identical(@steps(), was[..at] + [old step] + was[at..])
+  claim identical(@steps(), inserted(was, at, old step))
 
   edit node = @root else {
     var leaf = Box.of(Node { step })

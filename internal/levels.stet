@@ -1,0 +1,102 @@
+// The level at each gap of a history, and how edits change it. Only proofs use this.
+import ./steps { Fate, Step, refated }
+
+pub spec fn level<Item: Owned, Label: Owned>(steps: [Step<Item, Label>], gap: Int) -> Int {
+  opaque
+
+  if 0 < gap <= steps.size { level(steps, gap - 1) + steps[gap - 1].rise() } else { 0 }
+}
+
+pub proof fn levels_of_join<Item: Owned, Label: Owned>(
+  a: [Step<Item, Label>],
+  b: [Step<Item, Label>],
+) {
+  claim every gap in 0..=a.size { level(a + b, gap) == level(a, gap) }
+  claim every gap in 0..=b.size {
+    level(a + b, a.size + gap) == level(a, a.size) + level(b, gap)
+  }
+
+  prove every gap in 0..=a.size { level(a + b, gap) == level(a, gap) } by {
+    level_of_join(a, b, gap)
+  }
+
+  prove every gap in 0..=b.size {
+    level(a + b, a.size + gap) == level(a, a.size) + level(b, gap)
+  } by {
+    level_of_join(a, b, a.size + gap)
+  }
+}
+
+proof fn level_of_join<Item: Owned, Label: Owned>(
+  a: [Step<Item, Label>],
+  b: [Step<Item, Label>],
+  gap: Int,
+) {
+  require 0 <= gap <= a.size + b.size
+  decreases gap
+  claim level(a + b, gap)
+    == if gap <= a.size { level(a, gap) } else { level(a, a.size) + level(b, gap - a.size) }
+
+  if gap > 0 { level_of_join(a, b, gap - 1) }
+}
+
+// The levels of a sequence, in terms of those on either side of one of its steps.
+pub proof fn levels_around<Item: Owned, Label: Owned>(
+  left: [Step<Item, Label>],
+  step: Step<Item, Label>,
+  right: [Step<Item, Label>],
+) {
+  spec all = left + [step] + right
+  spec past = left.size + 1
+  spec middle = level(left, left.size) + step.rise()
+
+  claim every gap in 0..past { level(all, gap) == level(left, gap) }
+  claim every gap in past..=all.size { level(all, gap) == middle + level(right, gap - past) }
+  claim every gap in 0..=right.size { level(all, past + gap) == middle + level(right, gap) }
+
+  levels_of_join(left, [step])
+  levels_of_join(left + [step], right)
+  prove level([step], 1) == step.rise() by { unfold level([step], 1) 2 }
+}
+
+// Whether this is the lowest level at any gap.
+pub spec fn is_lowest<Item: Owned, Label: Owned>(steps: [Step<Item, Label>], lowest: Int) -> Bool {
+  (every gap in 0..=steps.size { lowest <= level(steps, gap) })
+    and any gap in 0..=steps.size { lowest == level(steps, gap) }
+}
+
+pub proof fn levels_of_refated<Item: Owned, Label: Owned>(
+  steps: [Step<Item, Label>],
+  at: Int,
+  fate: Fate,
+) {
+  spec now = refated(steps, at, fate)
+
+  require 0 <= at < steps.size
+
+  claim every gap in 0..=steps.size {
+    level(now, gap)
+      == level(steps, gap) + if gap > at { now[at].rise() - steps[at].rise() } else { 0 }
+  }
+
+  prove identical(steps, steps[..at] + [steps[at]] + steps[at + 1..])
+  prove identical(now, steps[..at] + [now[at]] + steps[at + 1..])
+  levels_around(steps[..at], steps[at], steps[at + 1..])
+  levels_around(steps[..at], now[at], steps[at + 1..])
+}
+
+// Compares the levels of two histories, where no step of the first rises more than the second's.
+pub proof fn compare_levels<Item: Owned, Label: Owned>(
+  low: [Step<Item, Label>],
+  high: [Step<Item, Label>],
+  gap: Int,
+) {
+  require 0 <= gap <= min(low.size, high.size),
+    every at in 0..gap { low[at].rise() <= high[at].rise() }
+  decreases gap
+  claim level(low, gap) <= level(high, gap)
+  claim (level(low, gap) == level(high, gap))
+    == every at in 0..gap { low[at].rise() == high[at].rise() }
+
+  if gap > 0 { compare_levels(low, high, gap - 1) }
+}

@@ -1,0 +1,68 @@
+// What it means to replay a history. Only claims use this, so none of it is ever run.
+import ./steps { Order, Step, goes_first, has_fate, refated }
+
+// Runs the first `count` steps in order, whatever fates they have, and returns them with the fates
+// that they get. The items that are kept are those in the queue at that point.
+pub spec fn replay<Item: Owned, Label: Owned>(
+  steps: [Step<Item, Label>],
+  count: Int,
+  order: Order<Item>,
+) -> [Step<Item, Label>] {
+  claim if 0 <= count <= steps.size { have_same_operations(result, steps[..count]) }
+
+  if not 0 < count <= steps.size { return [] }
+  done = replay(steps, count - 1, order)
+  step = steps[count - 1]
+  if step.action is not :removal { return done + [step.with_fate(:kept)] }
+  least = least_kept(done, done.size, order)
+  if least < 0 { done + [step] } else { refated(done, least, :removed) + [step] }
+}
+
+// Whether a removal among the first `count` steps faces an empty queue.
+pub spec fn starves<Item: Owned, Label: Owned>(
+  steps: [Step<Item, Label>],
+  count: Int,
+  order: Order<Item>,
+) -> Bool {
+  if not 0 < count <= steps.size { return false }
+  done = replay(steps, count - 1, order)
+  starves(steps, count - 1, order)
+    or (steps[count - 1].action is :removal and least_kept(done, done.size, order) < 0)
+}
+
+// Whether replaying `amended` meets no empty queue, and gives exactly `steps`.
+pub spec fn is_replay_of<Item: Owned, Label: Owned>(
+  steps: [Step<Item, Label>],
+  amended: [Step<Item, Label>],
+  order: Order<Item>,
+) -> Bool {
+  not starves(amended, amended.size, order)
+    and identical(steps, replay(amended, amended.size, order))
+}
+
+// The position of the least kept item in the first `count` steps, or -1 if there's none.
+pub spec fn least_kept<Item: Owned, Label: Owned>(
+  steps: [Step<Item, Label>],
+  count: Int,
+  order: Order<Item>,
+) -> Int {
+  claim if result >= 0 {
+    result < count and has_fate(steps, result, :kept)
+  } else {
+    every at in 0..count { not has_fate(steps, at, :kept) }
+  }
+
+  if count <= 0 { return -1 }
+  (least, last) = (least_kept(steps, count - 1, order), count - 1)
+  is_less = has_fate(steps, last, :kept) and (least < 0 or goes_first(steps, last, least, order))
+  if is_less { last } else { least }
+}
+
+// Whether two histories differ in nothing but their items' fates.
+pub spec fn have_same_operations<Item: Owned, Label: Owned>(
+  a: [Step<Item, Label>],
+  b: [Step<Item, Label>],
+) -> Bool {
+  a.size == b.size
+    and every at in 0..a.size { identical(a[at].with_fate(:kept), b[at].with_fate(:kept)) }
+}
