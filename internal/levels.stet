@@ -1,5 +1,5 @@
 // The level at each gap of a history, and how edits change it. Only proofs use this.
-import ./steps { Fate, Step, refated }
+import ./steps { Fate, Step, inserted, refated }
 
 pub spec fn level<Item: Owned, Label: Owned>(steps: [Step<Item, Label>], gap: Int) -> Int {
   opaque
@@ -83,6 +83,42 @@ pub proof fn levels_of_refated<Item: Owned, Label: Owned>(
   prove identical(now, steps[..at] + [now[at]] + steps[at + 1..])
   levels_around(steps[..at], steps[at], steps[at + 1..])
   levels_around(steps[..at], now[at], steps[at + 1..])
+}
+
+pub proof fn levels_of_inserted<Item: Owned, Label: Owned>(
+  steps: [Step<Item, Label>],
+  at: Int,
+  step: Step<Item, Label>,
+) {
+  spec now = inserted(steps, at, step)
+
+  require 0 <= at <= steps.size
+
+  claim every gap in 0..=at { level(now, gap) == level(steps, gap) }
+  claim every gap in at..=steps.size { level(now, gap + 1) == level(steps, gap) + step.rise() }
+  claim every gap in at + 1..=now.size { level(now, gap) == level(steps, gap - 1) + step.rise() }
+
+  prove identical(steps, steps[..at] + steps[at..])
+  levels_of_join(steps[..at], steps[at..])
+  levels_around(steps[..at], step, steps[at..])
+  prove every gap in at..=steps.size {
+    level(steps, gap) == level(steps, at) + level(steps[at..], gap - at)
+  }
+}
+
+pub proof fn levels_without<Item: Owned, Label: Owned>(steps: [Step<Item, Label>], at: Int) {
+  spec now = steps.without(at)
+
+  require 0 <= at < steps.size
+
+  claim every gap in 0..=at { level(now, gap) == level(steps, gap) }
+  claim every gap in at..=now.size { level(now, gap) == level(steps, gap + 1) - steps[at].rise() }
+  claim every gap in at + 1..=steps.size {
+    level(now, gap - 1) == level(steps, gap) - steps[at].rise()
+  }
+
+  prove identical(steps, inserted(now, at, steps[at]))
+  levels_of_inserted(now, at, steps[at])
 }
 
 // Compares the levels of two histories, where no step of the first rises more than the second's.

@@ -1,0 +1,263 @@
+// Why each amendment leaves a settled history settled. Only proofs use this.
+import ./levels { level, levels_of_inserted, levels_of_refated, levels_without }
+import ./settled { is_fair, is_settled }
+import ./steps {
+  Order, Step, goes_first, going_first_is_transitive, has_fate, has_none, inserted, is_closest,
+  one_goes_first, refated,
+}
+
+pub spec fn is_last_bridge<Item: Owned, Label: Owned>(
+  steps: [Step<Item, Label>],
+  bridge: Int,
+  gap: Int,
+) -> Bool {
+  0 <= bridge <= gap <= steps.size
+    and level(steps, bridge) == 0
+    and every later in bridge + 1..=gap { level(steps, later) > 0 }
+}
+
+pub spec fn is_first_bridge<Item: Owned, Label: Owned>(
+  steps: [Step<Item, Label>],
+  bridge: Int,
+  gap: Int,
+) -> Bool {
+  0 <= gap <= bridge <= steps.size
+    and level(steps, bridge) == 0
+    and every earlier in gap..bridge { level(steps, earlier) > 0 }
+}
+
+// A new item is kept if it's greater than every removed item since the last bridge.
+pub proof fn new_item_is_kept<Item: Owned, Label: Owned>(
+  steps: [Step<Item, Label>],
+  gap: Int,
+  step: Step<Item, Label>,
+  bridge: Int,
+  rival: Int,
+  order: Order<Item>,
+) {
+  spec now = inserted(steps, gap, step)
+
+  require order.is_valid(), is_settled(steps, order), is_last_bridge(steps, bridge, gap)
+  require step.action is :insertion(_, :kept)
+  require has_none(steps, :removed, bridge, steps.size)
+    or (is_closest(steps, :removed, bridge, steps.size, rival, order)
+      and goes_first(now, if rival < gap { rival } else { rival + 1 }, gap, order))
+
+  claim is_settled(now, order)
+
+  levels_of_inserted(steps, gap, step)
+  prove every kept in 0..now.size {
+    every removed in 0..now.size { is_fair(now, kept, removed, order) }
+  } by {
+    unfold is_fair(now, kept, removed, order)
+    (p, r) = (origin(kept, gap), origin(removed, gap))
+    if kept == gap {
+      moved = if rival < gap { rival } else { rival + 1 }
+      going_first_is_transitive(now, removed, moved, gap, order)
+      one_goes_first(now, gap, removed, order)
+      prove has_fate(steps, r, :removed)
+      prove r < bridge and level(now, bridge) == 0
+    } else {
+      prove is_fair(steps, p, r, order)
+      unfold is_fair(steps, p, r, order)
+      prove goes_first(steps, p, r, order)
+    }
+  }
+}
+
+// Otherwise the new item is removed, and the greatest of those is spared.
+pub proof fn new_item_spares<Item: Owned, Label: Owned>(
+  steps: [Step<Item, Label>],
+  gap: Int,
+  step: Step<Item, Label>,
+  bridge: Int,
+  spared: Int,
+  order: Order<Item>,
+) {
+  spec now = inserted(refated(steps, spared, :kept), gap, step)
+  spec moved = if spared < gap { spared } else { spared + 1 }
+
+  require order.is_valid(), is_settled(steps, order), is_last_bridge(steps, bridge, gap)
+  require step.action is :insertion(_, :removed), goes_first(now, gap, moved, order)
+  require is_closest(steps, :removed, bridge, steps.size, spared, order)
+
+  claim is_settled(now, order)
+
+  levels_of_refated(steps, spared, :kept)
+  levels_of_inserted(refated(steps, spared, :kept), gap, step)
+  prove every kept in 0..now.size {
+    every removed in 0..now.size { is_fair(now, kept, removed, order) }
+  } by {
+    unfold is_fair(now, kept, removed, order)
+    (p, r) = (origin(kept, gap), origin(removed, gap))
+    if removed == gap {
+      going_first_is_transitive(now, kept, gap, moved, order)
+      one_goes_first(now, gap, moved, order)
+      prove has_fate(steps, p, :kept) and goes_first(steps, p, spared, order)
+      prove is_fair(steps, p, spared, order)
+      unfold is_fair(steps, p, spared, order)
+    } else {
+      prove goes_first(steps, p, r, order)
+      bridge_outlives_entry(steps, bridge, spared, p, r, order)
+    }
+  }
+}
+
+pub proof fn withdrawn_removal_spares<Item: Owned, Label: Owned>(
+  steps: [Step<Item, Label>],
+  at: Int,
+  bridge: Int,
+  spared: Int,
+  order: Order<Item>,
+) {
+  spec now = refated(steps, spared, :kept).without(at)
+
+  require order.is_valid(), is_settled(steps, order), is_last_bridge(steps, bridge, at)
+  require at < steps.size, steps[at].action is :removal
+  require is_closest(steps, :removed, bridge, steps.size, spared, order)
+
+  claim is_settled(now, order)
+
+  levels_of_refated(steps, spared, :kept)
+  levels_without(refated(steps, spared, :kept), at)
+  prove every kept in 0..now.size {
+    every removed in 0..now.size { is_fair(now, kept, removed, order) }
+  } by {
+    unfold is_fair(now, kept, removed, order)
+    (p, r) =
+      (if kept < at { kept } else { kept + 1 }, if removed < at { removed } else { removed + 1 })
+    prove goes_first(steps, p, r, order)
+    bridge_outlives_entry(steps, bridge, spared, p, r, order)
+  }
+}
+
+pub proof fn new_removal_takes<Item: Owned, Label: Owned>(
+  steps: [Step<Item, Label>],
+  gap: Int,
+  step: Step<Item, Label>,
+  bridge: Int,
+  taken: Int,
+  order: Order<Item>,
+) {
+  spec now = inserted(refated(steps, taken, :removed), gap, step)
+
+  require order.is_valid(), is_settled(steps, order), is_first_bridge(steps, bridge, gap)
+  require step.action is :removal, is_closest(steps, :kept, 0, bridge, taken, order)
+
+  claim is_settled(now, order)
+
+  levels_of_refated(steps, taken, :removed)
+  levels_of_inserted(refated(steps, taken, :removed), gap, step)
+  prove every kept in 0..now.size {
+    every removed in 0..now.size { is_fair(now, kept, removed, order) }
+  } by {
+    unfold is_fair(now, kept, removed, order)
+    (p, r) = (origin(kept, gap), origin(removed, gap))
+    prove goes_first(steps, p, r, order)
+    bridge_outlives_exit(steps, bridge, taken, p, r, order)
+  }
+}
+
+// If the withdrawn item had been removed, another is taken in its place.
+pub proof fn withdrawn_item_is_replaced<Item: Owned, Label: Owned>(
+  steps: [Step<Item, Label>],
+  at: Int,
+  bridge: Int,
+  taken: Int,
+  order: Order<Item>,
+) {
+  spec now = refated(steps, taken, :removed).without(at)
+
+  require order.is_valid(), is_settled(steps, order), is_first_bridge(steps, bridge, at + 1)
+  require has_fate(steps, at, :removed), is_closest(steps, :kept, 0, bridge, taken, order)
+
+  claim is_settled(now, order)
+
+  levels_of_refated(steps, taken, :removed)
+  levels_without(refated(steps, taken, :removed), at)
+  prove every kept in 0..now.size {
+    every removed in 0..now.size { is_fair(now, kept, removed, order) }
+  } by {
+    unfold is_fair(now, kept, removed, order)
+    (p, r) =
+      (if kept < at { kept } else { kept + 1 }, if removed < at { removed } else { removed + 1 })
+    prove goes_first(steps, p, r, order)
+    bridge_outlives_exit(steps, bridge, taken, p, r, order)
+  }
+}
+
+pub proof fn withdrawn_item_leaves<Item: Owned, Label: Owned>(
+  steps: [Step<Item, Label>],
+  at: Int,
+  order: Order<Item>,
+) {
+  spec now = steps.without(at)
+
+  require is_settled(steps, order), has_fate(steps, at, :kept)
+
+  claim is_settled(now, order)
+
+  levels_without(steps, at)
+  prove every kept in 0..now.size {
+    every removed in 0..now.size { is_fair(now, kept, removed, order) }
+  } by {
+    unfold is_fair(now, kept, removed, order)
+    (p, r) =
+      (if kept < at { kept } else { kept + 1 }, if removed < at { removed } else { removed + 1 })
+    prove is_fair(steps, p, r, order)
+    unfold is_fair(steps, p, r, order)
+    prove goes_first(steps, p, r, order)
+  }
+}
+
+// Where a step was before another was inserted at this gap.
+spec fn origin(at: Int, gap: Int) -> Int {
+  if at < gap { at } else { at - 1 }
+}
+
+// Sparing an item only costs the bridges between `bridge` and that item. Any two items that need a
+// bridge between them have one elsewhere.
+proof fn bridge_outlives_entry<Item: Owned, Label: Owned>(
+  steps: [Step<Item, Label>],
+  bridge: Int,
+  spared: Int,
+  kept: Int,
+  removed: Int,
+  order: Order<Item>,
+) {
+  require order.is_valid(), is_settled(steps, order), 0 <= bridge, level(steps, bridge) == 0
+  require is_closest(steps, :removed, bridge, steps.size, spared, order)
+  require has_fate(steps, kept, :kept) or kept == spared
+  require has_fate(steps, removed, :removed),
+    removed != spared,
+    goes_first(steps, kept, removed, order)
+  claim any gap in removed + 1..=kept { level(steps, gap) == 0 and not bridge < gap <= spared }
+
+  one_goes_first(steps, kept, removed, order)
+  going_first_is_transitive(steps, kept, removed, spared, order)
+  prove is_fair(steps, kept, removed, order) and is_fair(steps, kept, spared, order)
+  unfold is_fair(steps, kept, removed, order)
+  unfold is_fair(steps, kept, spared, order)
+}
+
+// Likewise, taking an item only costs the bridges between that item and `bridge`.
+proof fn bridge_outlives_exit<Item: Owned, Label: Owned>(
+  steps: [Step<Item, Label>],
+  bridge: Int,
+  taken: Int,
+  kept: Int,
+  removed: Int,
+  order: Order<Item>,
+) {
+  require order.is_valid(), is_settled(steps, order), level(steps, bridge) == 0
+  require is_closest(steps, :kept, 0, bridge, taken, order)
+  require has_fate(steps, removed, :removed) or removed == taken
+  require has_fate(steps, kept, :kept), kept != taken, goes_first(steps, kept, removed, order)
+  claim any gap in removed + 1..=kept { level(steps, gap) == 0 and not taken < gap < bridge }
+
+  one_goes_first(steps, kept, removed, order)
+  going_first_is_transitive(steps, taken, kept, removed, order)
+  prove is_fair(steps, kept, removed, order) and is_fair(steps, taken, removed, order)
+  unfold is_fair(steps, kept, removed, order)
+  unfold is_fair(steps, taken, removed, order)
+}
