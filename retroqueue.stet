@@ -44,7 +44,7 @@ pub type RetroQueue<Item: Owned + Copy, Time: Owned + Copy> {
   // How many items the queue holds now.
   pub readonly size: Size,
 }
-  claim @history.is_sound(@item_order)
+  claim amend.is_consistent(@history, @item_order)
 
 // Each function says whether its first argument comes strictly before its second, as `<` does.
 pub fn RetroQueue.new(

@@ -3,9 +3,21 @@
 // removal facing an empty queue, it changes nothing and returns none.
 //
 // The method is from Demaine, Iacono and Langerman, "Retroactive data structures" (2007).
-import ./picks { Pick }
-import ./steps { Fate, Order, Step }
+import ./exchange
+import ./levels { first_bridge, last_bridge }
+import ./picks { Pick, is_pick }
+import ./replay { have_same_operations, keeps_one_more, present_after_withdrawal, starves }
+import ./settled { is_settled }
+import ./steps { Fate, Order, Step, inserted }
 import ./tree { Tree }
+
+// What each amendment needs of a history, and leaves true of it.
+pub spec fn is_consistent<Item: Owned, Label: Owned>(
+  history: Tree<Item, Label>,
+  order: Order<Item>,
+) -> Bool {
+  history.is_sound(order) and if order.is_valid() { is_settled(history.steps(), order) }
+}
 
 pub fn add_insertion<Item: Owned, Label: Owned + Copy>(
   edit history: Tree<Item, Label>,
@@ -14,17 +26,28 @@ pub fn add_insertion<Item: Owned, Label: Owned + Copy>(
   item: Frozen<Item>,
   order: Order<Item>,
 ) -> Step<Item, Label> {
-  proved require history.is_sound(order) and gap <= history.size()
-  claim history.is_sound(order)
+  spec was = (old history).steps()
+  spec amended = inserted(was, gap, Step { label, action: :insertion(item, :kept) })
 
-  if next_to_enter(history, gap, order) is some(rival) and outlasts(rival, item, gap, order) {
+  proved require is_consistent(history, order) and gap <= history.size()
+  claim is_consistent(history, order) and have_same_operations(history.steps(), amended)
+  claim keeps_one_more(history.steps(), was, result)
+
+  greatest = next_to_enter(history, gap, order)
+  if greatest is some(rival) and outlasts(rival, item, gap, order) {
+    step = Step { label, action: :insertion(item, :removed) }
+    proof if order.is_valid() { exchange.new_item_spares(was, gap, step, rival.at, order) }
     history.set_fate(rival.at, :kept, order)
     spared = copy history.step(rival.at)
-    history.insert(gap, Step { label, action: :insertion(item, :removed) }, order)
+    history.insert(gap, step, order)
     return spared
   }
 
   step = Step { label, action: :insertion(item, :kept) }
+  proof if order.is_valid() {
+    exchange.new_item_is_kept(was, gap, step, greatest?.at else 0, order)
+  }
+
   history.insert(gap, step, order)
   step
 }
@@ -35,14 +58,28 @@ pub fn add_removal<Item: Owned, Label: Owned + Copy>(
   label: Label,
   order: Order<Item>,
 ) -> Step<Item, Label>? {
-  proved require history.is_sound(order) and gap <= history.size()
-  claim history.is_sound(order)
-  claim if result is none { identical(history, old history) }
+  spec was = (old history).steps()
+  spec amended = inserted(was, gap, Step<Item, Label> { label, action: :removal })
 
-  leaver = try next_to_leave(history, gap, order)
+  proved require is_consistent(history, order) and gap <= history.size()
+  claim is_consistent(history, order)
+  claim if result is some(left) {
+    have_same_operations(history.steps(), amended) and keeps_one_more(was, history.steps(), left)
+  } else {
+    identical(history, old history)
+      and if order.is_valid() { starves(amended, amended.size, order) }
+  }
+
+  step = Step<Item, Label> { label, action: :removal }
+  leaver = next_to_leave(history, gap, order) else {
+    proof if order.is_valid() { exchange.new_removal_starves(was, gap, step, order) }
+    return none
+  }
+
+  proof if order.is_valid() { exchange.new_removal_takes(was, gap, step, leaver.at, order) }
   history.set_fate(leaver.at, :removed, order)
   taken = copy history.step(leaver.at)
-  history.insert(gap, Step { label, action: :removal }, order)
+  history.insert(gap, step, order)
   taken
 }
 
@@ -51,16 +88,48 @@ pub fn withdraw<Item: Owned, Label: Owned + Copy>(
   at: Size,
   order: Order<Item>,
 ) -> Step<Item, Label>? {
-  proved require history.is_sound(order)
-  claim history.is_sound(order)
-  claim if result is none { identical(history, old history) }
+  spec was = (old history).steps()
+  spec amended = was.without(at)
 
-  (other, fate): (Pick<Item>, Fate) = match history.step(at).action {
-    :insertion(_, :kept) => return history.remove(at, order)
-    :insertion(_, :removed) => (try next_to_leave(history, at + 1, order), :removed)
-    :removal => (next_to_enter(history, at, order) else panic("a removal takes an item"), :kept)
+  proved require is_consistent(history, order) and at < history.size()
+  claim is_consistent(history, order)
+  claim if result is some(changed) {
+    have_same_operations(history.steps(), amended)
+      and if was[at].action is :removal {
+        keeps_one_more(history.steps(), was, changed)
+      } else {
+        keeps_one_more(was, history.steps(), changed)
+      }
+  } else {
+    identical(history, old history)
+      and if order.is_valid() { starves(amended, amended.size, order) }
   }
 
+  (other, fate): (Pick<Item>, Fate) = match history.step(at).action {
+    :insertion(_, :kept) => {
+      proof if order.is_valid() { exchange.withdrawn_item_leaves(was, at, order) }
+      return history.remove(at, order)
+    }
+    :insertion(_, :removed) => {
+      leaver = next_to_leave(history, at + 1, order) else {
+        proof if order.is_valid() { exchange.withdrawn_item_starves(was, at, order) }
+        return none
+      }
+
+      proof if order.is_valid() {
+        exchange.withdrawn_item_is_replaced(was, at, leaver.at, order)
+      }
+
+      (leaver, :removed)
+    }
+    :removal => {
+      spared = next_to_enter(history, at, order) else panic("a removal takes an item")
+      proof if order.is_valid() { exchange.withdrawn_removal_spares(was, at, spared.at, order) }
+      (spared, :kept)
+    }
+  }
+
+  proof present_after_withdrawal(was, other.at, fate, at)
   history.set_fate(other.at, fate, order)
   changed = copy history.step(other.at)
   _ = history.remove(at, order)
@@ -74,7 +143,10 @@ fn next_to_enter<Item: Owned, Label: Owned>(
   gap: Size,
   order: Order<Item>,
 ) -> Pick<Item>? {
-  proved require history.is_sound(order)
+  spec all = history.steps()
+
+  proved require history.is_sound(order) and gap <= history.size()
+  claim is_pick(all, :removed, last_bridge(all, gap), all.size, result, order)
 
   bridge = history.last_bridge(gap) else panic("the start of the history is a bridge")
   history.pick(:removed, bridge, history.size(), order)
@@ -87,7 +159,10 @@ fn next_to_leave<Item: Owned, Label: Owned>(
   gap: Size,
   order: Order<Item>,
 ) -> Pick<Item>? {
-  proved require history.is_sound(order)
+  spec all = history.steps()
+
+  proved require history.is_sound(order) and gap <= history.size()
+  claim is_pick(all, :kept, 0, first_bridge(all, gap), result, order)
 
   bridge = history.first_bridge(gap) else panic("the end of the history is a bridge")
   history.pick(:kept, 0, bridge, order)

@@ -1,29 +1,12 @@
 // Why each amendment leaves a settled history settled. Only proofs use this.
-import ./levels { level, levels_of_inserted, levels_of_refated, levels_without }
-import ./settled { is_fair, is_settled }
+import ./levels {
+  first_bridge, last_bridge, level, levels_of_inserted, levels_of_refated, levels_without,
+}
+import ./replay { starves }
+import ./settled { is_fair, is_settled, shortfall_starves }
 import ./steps {
   Order, Step, goes_first, going_first_is_transitive, has_fate, has_none, inserted, is_closest,
   one_goes_first, refated,
-}
-
-pub spec fn is_last_bridge<Item: Owned, Label: Owned>(
-  steps: [Step<Item, Label>],
-  bridge: Int,
-  gap: Int,
-) -> Bool {
-  0 <= bridge <= gap <= steps.size
-    and level(steps, bridge) == 0
-    and every later in bridge + 1..=gap { level(steps, later) > 0 }
-}
-
-pub spec fn is_first_bridge<Item: Owned, Label: Owned>(
-  steps: [Step<Item, Label>],
-  bridge: Int,
-  gap: Int,
-) -> Bool {
-  0 <= gap <= bridge <= steps.size
-    and level(steps, bridge) == 0
-    and every earlier in gap..bridge { level(steps, earlier) > 0 }
 }
 
 // A new item is kept if it's greater than every removed item since the last bridge.
@@ -31,13 +14,13 @@ pub proof fn new_item_is_kept<Item: Owned, Label: Owned>(
   steps: [Step<Item, Label>],
   gap: Int,
   step: Step<Item, Label>,
-  bridge: Int,
   rival: Int,
   order: Order<Item>,
 ) {
+  spec bridge = last_bridge(steps, gap)
   spec now = inserted(steps, gap, step)
 
-  require order.is_valid(), is_settled(steps, order), is_last_bridge(steps, bridge, gap)
+  require order.is_valid(), is_settled(steps, order), 0 <= gap <= steps.size
   require step.action is :insertion(_, :kept)
   require has_none(steps, :removed, bridge, steps.size)
     or (is_closest(steps, :removed, bridge, steps.size, rival, order)
@@ -70,14 +53,14 @@ pub proof fn new_item_spares<Item: Owned, Label: Owned>(
   steps: [Step<Item, Label>],
   gap: Int,
   step: Step<Item, Label>,
-  bridge: Int,
   spared: Int,
   order: Order<Item>,
 ) {
+  spec bridge = last_bridge(steps, gap)
   spec now = inserted(refated(steps, spared, :kept), gap, step)
   spec moved = if spared < gap { spared } else { spared + 1 }
 
-  require order.is_valid(), is_settled(steps, order), is_last_bridge(steps, bridge, gap)
+  require order.is_valid(), is_settled(steps, order), 0 <= gap <= steps.size
   require step.action is :insertion(_, :removed), goes_first(now, gap, moved, order)
   require is_closest(steps, :removed, bridge, steps.size, spared, order)
 
@@ -106,14 +89,14 @@ pub proof fn new_item_spares<Item: Owned, Label: Owned>(
 pub proof fn withdrawn_removal_spares<Item: Owned, Label: Owned>(
   steps: [Step<Item, Label>],
   at: Int,
-  bridge: Int,
   spared: Int,
   order: Order<Item>,
 ) {
+  spec bridge = last_bridge(steps, at)
   spec now = refated(steps, spared, :kept).without(at)
 
-  require order.is_valid(), is_settled(steps, order), is_last_bridge(steps, bridge, at)
-  require at < steps.size, steps[at].action is :removal
+  require order.is_valid(), is_settled(steps, order), 0 <= at < steps.size
+  require steps[at].action is :removal
   require is_closest(steps, :removed, bridge, steps.size, spared, order)
 
   claim is_settled(now, order)
@@ -135,13 +118,13 @@ pub proof fn new_removal_takes<Item: Owned, Label: Owned>(
   steps: [Step<Item, Label>],
   gap: Int,
   step: Step<Item, Label>,
-  bridge: Int,
   taken: Int,
   order: Order<Item>,
 ) {
+  spec bridge = first_bridge(steps, gap)
   spec now = inserted(refated(steps, taken, :removed), gap, step)
 
-  require order.is_valid(), is_settled(steps, order), is_first_bridge(steps, bridge, gap)
+  require order.is_valid(), is_settled(steps, order), 0 <= gap <= steps.size
   require step.action is :removal, is_closest(steps, :kept, 0, bridge, taken, order)
 
   claim is_settled(now, order)
@@ -162,13 +145,13 @@ pub proof fn new_removal_takes<Item: Owned, Label: Owned>(
 pub proof fn withdrawn_item_is_replaced<Item: Owned, Label: Owned>(
   steps: [Step<Item, Label>],
   at: Int,
-  bridge: Int,
   taken: Int,
   order: Order<Item>,
 ) {
+  spec bridge = first_bridge(steps, at + 1)
   spec now = refated(steps, taken, :removed).without(at)
 
-  require order.is_valid(), is_settled(steps, order), is_first_bridge(steps, bridge, at + 1)
+  require order.is_valid(), is_settled(steps, order), 0 <= at < steps.size
   require has_fate(steps, at, :removed), is_closest(steps, :kept, 0, bridge, taken, order)
 
   claim is_settled(now, order)
@@ -208,6 +191,41 @@ pub proof fn withdrawn_item_leaves<Item: Owned, Label: Owned>(
     unfold is_fair(steps, p, r, order)
     prove goes_first(steps, p, r, order)
   }
+}
+
+// With no kept item before the next bridge, the queue is empty there, so it can't spare another.
+pub proof fn new_removal_starves<Item: Owned, Label: Owned>(
+  steps: [Step<Item, Label>],
+  gap: Int,
+  step: Step<Item, Label>,
+  order: Order<Item>,
+) {
+  spec bridge = first_bridge(steps, gap)
+  spec now = inserted(steps, gap, step)
+
+  require is_settled(steps, order), 0 <= gap <= steps.size
+  require step.action is :removal, has_none(steps, :kept, 0, bridge)
+
+  claim starves(now, now.size, order)
+
+  levels_of_inserted(steps, gap, step)
+  shortfall_starves(now, bridge + 1, order)
+}
+
+pub proof fn withdrawn_item_starves<Item: Owned, Label: Owned>(
+  steps: [Step<Item, Label>],
+  at: Int,
+  order: Order<Item>,
+) {
+  spec bridge = first_bridge(steps, at + 1)
+  spec now = steps.without(at)
+
+  require is_settled(steps, order), has_fate(steps, at, :removed), has_none(steps, :kept, 0, bridge)
+
+  claim starves(now, now.size, order)
+
+  levels_without(steps, at)
+  shortfall_starves(now, bridge - 1, order)
 }
 
 // Where a step was before another was inserted at this gap.

@@ -7,6 +7,24 @@ pub spec fn level<Item: Owned, Label: Owned>(steps: [Step<Item, Label>], gap: In
   if 0 < gap <= steps.size { level(steps, gap - 1) + steps[gap - 1].rise() } else { 0 }
 }
 
+// The last bridge up to and including this gap.
+pub spec fn last_bridge<Item: Owned, Label: Owned>(steps: [Step<Item, Label>], gap: Int) -> Int {
+  claim if gap >= 0 { 0 <= result <= gap and level(steps, result) <= 0 }
+  claim every later in result + 1..=gap { level(steps, later) > 0 }
+
+  if gap <= 0 or level(steps, gap) <= 0 { gap } else { last_bridge(steps, gap - 1) }
+}
+
+// The first bridge from this gap on, or else the end.
+pub spec fn first_bridge<Item: Owned, Label: Owned>(steps: [Step<Item, Label>], gap: Int) -> Int {
+  decreases steps.size - gap
+  claim gap <= result <= max(gap, steps.size)
+    and (result >= steps.size or level(steps, result) <= 0)
+  claim every earlier in gap..result { level(steps, earlier) > 0 }
+
+  if gap >= steps.size or level(steps, gap) <= 0 { gap } else { first_bridge(steps, gap + 1) }
+}
+
 pub proof fn levels_of_join<Item: Owned, Label: Owned>(
   a: [Step<Item, Label>],
   b: [Step<Item, Label>],

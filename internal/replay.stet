@@ -1,5 +1,5 @@
 // What it means to replay a history. Only claims use this, so none of it is ever run.
-import ./steps { Order, Step, goes_first, has_fate, refated }
+import ./steps { Fate, Order, Step, goes_first, has_fate, refated }
 
 // Runs the first `count` steps in order, whatever fates they have, and returns them with the fates
 // that they get. The items that are kept are those in the queue at that point.
@@ -65,4 +65,41 @@ pub spec fn have_same_operations<Item: Owned, Label: Owned>(
 ) -> Bool {
   a.size == b.size
     and every at in 0..a.size { identical(a[at].with_fate(:kept), b[at].with_fate(:kept)) }
+}
+
+// The insertions whose items are in the queue at the end, in the history's order.
+pub spec fn present<Item: Owned, Label: Owned>(steps: [Step<Item, Label>]) -> [Step<Item, Label>] {
+  steps.filter(step => step.action is :insertion(_, :kept))
+}
+
+// Whether one history keeps just the items that another does, and this step's as well.
+pub spec fn keeps_one_more<Item: Owned, Label: Owned>(
+  more: [Step<Item, Label>],
+  fewer: [Step<Item, Label>],
+  step: Step<Item, Label>,
+) -> Bool {
+  step.action is not :removal
+    and is_permutation(present(more), present(fewer) + [step.with_fate(:kept)])
+}
+
+// How the present changes when one item gets a new fate, and one step is then taken out.
+pub proof fn present_after_withdrawal<Item: Owned, Label: Owned>(
+  steps: [Step<Item, Label>],
+  other: Int,
+  fate: Fate,
+  at: Int,
+) {
+  spec between = refated(steps, other, fate)
+  spec now = between.without(at)
+
+  require 0 <= at < steps.size, at != other, not has_fate(steps, at, :kept)
+  require has_fate(steps, other, if fate is :kept { :removed } else { :kept })
+
+  claim if fate is :kept {
+    keeps_one_more(now, steps, between[other])
+  } else {
+    keeps_one_more(steps, now, between[other])
+  }
+
+  prove identical(present(now), present(between))
 }
