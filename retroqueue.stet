@@ -7,8 +7,12 @@
 
 pub module
 
+part internal/chronology
+
 import ./internal/amend
-import ./internal/steps { Order, Step }
+import ./internal/replay { have_same_operations, is_replay_of, keeps_one_more, present, starves }
+import ./internal/settled { settled_is_replay }
+import ./internal/steps { Action, Order, Step, inserted }
 import ./internal/tree { Tree }
 
 // Identifies a recorded operation. Use it only with the queue that it came from.
@@ -44,13 +48,27 @@ pub type RetroQueue<Item: Owned + Copy, Time: Owned + Copy> {
   // How many items the queue holds now.
   pub readonly size: Size,
 }
+  // The queue holds what a replay of its history leaves, and no removal in that finds it empty.
+  claim if @item_order.is_valid() {
+    is_replay_of(@history.steps(), @history.steps(), @item_order)
+  }
+  claim @size == present(@history.steps()).size
+  claim if @time_order.is_valid() { is_chronological(@history.steps(), @time_order) }
+  claim has_unique_serials(@history.steps(), @next_serial)
   claim amend.is_consistent(@history, @item_order)
+  claim every method {
+    identical(@item_order, old @item_order) and identical(@time_order, old @time_order)
+  }
 
 // Each function says whether its first argument comes strictly before its second, as `<` does.
 pub fn RetroQueue.new(
   take item_before: fn(Item, Item) -> Bool,
   take time_before: fn(Time, Time) -> Bool,
 ) -> RetroQueue<Item, Time> {
+  claim result.steps().size == 0 and result.next_serial == 0
+  claim identical(result.item_order.before, old item_before)
+  claim identical(result.time_order.before, old time_before)
+
   RetroQueue {
     item_order: Order { before: item_before },
     time_order: Order { before: time_before },
@@ -63,9 +81,19 @@ pub fn RetroQueue.new(
 // Records that an item was inserted at this time. The item that enters the present queue is either
 // that one, or one that a later removal no longer takes.
 pub fn RetroQueue.insert(edit self, take time: Time, take item: Item) -> Receipt<Item, Time> {
+  spec amended = (old self).with_operation(old time, :insertion(Frozen.of(old item), :kept))
+
+  claim if @has_valid_orders() { is_replay_of(@steps(), amended, @item_order) }
+  claim result.change is :entered(_) and is_only_change(result.change, (old self).steps(), @steps())
+  claim identical(result.id, Id { time: old time, serial: old @next_serial })
+    and @next_serial == old @next_serial + 1
+
   gap = @gap_after(time)
-  id = Id { time, serial: @next_serial }
+  id = @next_id(time)
+  spec was = @steps()
+  spec step = Step<Item, Id<Time>> { label: id, action: :insertion(Frozen.of(item), :kept) }
   entered = amend.add_insertion(edit @history, gap, id, Frozen.of(item), @item_order)
+  proof recorded(was, @history.steps(), gap, step, @item_order, @time_order)
   @next_serial += 1
   @size += 1
   Receipt { id, change: :entered(entry_of(entered)) }
@@ -74,11 +102,39 @@ pub fn RetroQueue.insert(edit self, take time: Time, take item: Item) -> Receipt
 // Records that the minimum was removed at this time. The item that leaves the present queue needn't
 // be the one that this removal takes, since each later removal may now take a different one too.
 pub fn RetroQueue.remove_min(edit self, take time: Time) -> Receipt<Item, Time> fails Refusal {
+  spec amended = (old self).with_operation(old time, :removal)
+
+  claim if @has_valid_orders() {
+    if starves(amended, amended.size, @item_order) {
+      fails :empty_queue
+    } else {
+      succeeds and is_replay_of(@steps(), amended, @item_order)
+    }
+  }
+
+  claim if succeeds {
+    result.change is :left(_) and is_only_change(result.change, (old self).steps(), @steps())
+  }
+
+  claim if succeeds {
+    identical(result.id, Id { time: old time, serial: old @next_serial })
+      and @next_serial == old @next_serial + 1
+  }
+
   claim if fails { identical(self, old self) }
 
   gap = @gap_after(time)
-  id = Id { time, serial: @next_serial }
+  id = @next_id(time)
+  spec was = @steps()
   left = amend.add_removal(edit @history, gap, id, @item_order) else fail Refusal.empty_queue
+  proof recorded(
+    was,
+    @history.steps(),
+    gap,
+    Step<Item, Id<Time>> { label: id, action: :removal },
+    @item_order,
+    @time_order,
+  )
   @next_serial += 1
   @size -= 1
   Receipt { id, change: :left(entry_of(left)) }
@@ -87,11 +143,30 @@ pub fn RetroQueue.remove_min(edit self, take time: Time) -> Receipt<Item, Time> 
 // Takes an operation out of the history. Withdrawing a removal makes an item enter the present
 // queue, and withdrawing an insertion makes one leave.
 pub fn RetroQueue.withdraw(edit self, id: Id<Time>) -> Change<Item, Time> fails Refusal {
+  spec was = (old self).steps()
+
+  claim every at in 0..was.size {
+    if @has_valid_orders() and identical(was[at].label, id) {
+      if starves(was.without(at), was.size - 1, @item_order) {
+        fails :empty_queue
+      } else {
+        succeeds and is_replay_of(@steps(), was.without(at), @item_order)
+      }
+    }
+  }
+
+  claim if not has_serial(was, id.serial) { fails :unknown_id }
+  claim if succeeds {
+    is_only_change(result, was, @steps()) and not has_serial(@steps(), id.serial)
+  }
+
   claim if fails { identical(self, old self) }
+  claim @next_serial == old @next_serial
 
   at = @position_of(id) else fail Refusal.unknown_id
   is_removal = @history.step(at).action is :removal
   changed = amend.withdraw(edit @history, at, @item_order) else fail Refusal.empty_queue
+  proof withdrawn(was, @history.steps(), at, @item_order, @time_order)
   @size += if is_removal { 1 } else { -1 }
   if is_removal { :entered(entry_of(changed)) } else { :left(entry_of(changed)) }
 }
@@ -118,6 +193,15 @@ pub fn RetroQueue.entries(self) -> List<Entry<Item, Time>> {
 }
 
 fn RetroQueue.position_of(self, id: Id<Time>) -> Size? {
+  claim if result is some(at) {
+    at < @steps().size and @steps()[at].label.serial == id.serial
+  }
+
+  claim every at in 0..@steps().size {
+    if @time_order.is_valid() and identical(@steps()[at].label, id) { result == at }
+  }
+
+  proof unfold @time_order.is_valid()
   at = @history.partition_point(other => precedes(other, id, @time_order))
   if at == @history.size() or precedes(id, @history.step(at).label, @time_order) {
     none
@@ -133,12 +217,88 @@ fn precedes<Time: Owned>(a: Id<Time>, b: Id<Time>, order: Order<Time>) -> Bool {
 
 // Where a new operation at this time belongs, which is after any others at the same time.
 fn RetroQueue.gap_after(self, time: Time) -> Size {
+  claim result <= @steps().size
+  claim if @time_order.is_valid() { result == gap_for(@steps(), time, @time_order) }
+
+  proof unfold @time_order.is_valid()
   @history.partition_point(id => not @time_order.before(time, id.time))
 }
+
+fn RetroQueue.next_id(self, take time: Time) -> Id<Time> { Id { time, serial: @next_serial } }
 
 fn entry_of<Item: Owned + Copy, Time: Owned + Copy>(
   step: Step<Item, Id<Time>>,
 ) -> Entry<Item, Time> {
   :insertion(item, _) = step.action else panic("only an insertion has an item")
   Entry { id: step.label, item: item.value }
+}
+
+// The claims above are written in terms of these definitions, and those in internal/replay.stet.
+
+spec fn RetroQueue.steps(self) -> [Step<Item, Id<Time>>] { @history.steps() }
+
+spec fn RetroQueue.has_valid_orders(self) -> Bool {
+  @item_order.is_valid() and @time_order.is_valid()
+}
+
+// The history with one more operation in it.
+spec fn RetroQueue.with_operation(
+  self,
+  time: Time,
+  action: Action<Item>,
+) -> [Step<Item, Id<Time>>] {
+  step = Step { label: Id { time, serial: @next_serial }, action }
+  inserted(@steps(), gap_for(@steps(), time, @time_order), step)
+}
+
+// A new operation goes just before the first one that has a later time.
+spec fn gap_for<Item: Owned, Time: Owned>(
+  steps: [Step<Item, Id<Time>>],
+  time: Time,
+  order: Order<Time>,
+) -> Int {
+  steps.find_where(step => order.before(time, step.label.time)) else steps.size
+}
+
+// Whether the steps are in order of time, and those at equal times in the order of recording.
+spec fn is_chronological<Item: Owned, Time: Owned>(
+  steps: [Step<Item, Id<Time>>],
+  order: Order<Time>,
+) -> Bool {
+  every later in 0..steps.size {
+    every earlier in 0..later {
+      (a, b) = (steps[earlier].label, steps[later].label)
+      not order.before(b.time, a.time) and (order.before(a.time, b.time) or a.serial < b.serial)
+    }
+  }
+}
+
+spec fn has_unique_serials<Item: Owned, Time: Owned>(
+  steps: [Step<Item, Id<Time>>],
+  limit: Int,
+) -> Bool {
+  every later in 0..steps.size {
+    steps[later].label.serial < limit
+      and every earlier in 0..later { steps[earlier].label.serial != steps[later].label.serial }
+  }
+}
+
+spec fn has_serial<Item: Owned, Time: Owned>(steps: [Step<Item, Id<Time>>], serial: Int) -> Bool {
+  any step in steps { step.label.serial == serial }
+}
+
+// Whether this is the whole difference between what two histories leave in the queue.
+spec fn is_only_change<Item: Owned + Copy, Time: Owned + Copy>(
+  change: Change<Item, Time>,
+  was: [Step<Item, Id<Time>>],
+  now: [Step<Item, Id<Time>>],
+) -> Bool {
+  match change {
+    :entered(entry) => keeps_one_more(now, was, entry.step())
+    :left(entry) => keeps_one_more(was, now, entry.step())
+  }
+}
+
+spec fn Entry.step<Item: Owned + Copy, Time: Owned + Copy>(self) -> Step<Item, Id<Time>> {
+  Step { label: @id, action: :insertion(Frozen.of(@item), :kept) }
 }
