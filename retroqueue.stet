@@ -12,7 +12,7 @@ part internal/chronology
 import ./internal/amend
 import ./internal/replay { have_same_operations, is_replay_of, keeps_one_more, present, starves }
 import ./internal/settled { settled_is_replay }
-import ./internal/steps { Action, Order, Step, inserted }
+import ./internal/steps { Action, Order, Step, inserted, is_closest }
 import ./internal/tree { Tree }
 
 // Identifies a recorded operation. Use it only with the queue that it came from.
@@ -175,19 +175,44 @@ pub fn RetroQueue.is_empty(self) -> Bool { @size == 0 }
 
 // Whether this is the id of an insertion whose item is in the present queue.
 pub fn RetroQueue.has(self, id: Id<Time>) -> Bool {
+  claim if result { has_serial(present(@steps()), id.serial) }
+  claim every step in present(@steps()) {
+    if @time_order.is_valid() and identical(step.label, id) { result }
+  }
+
   @position_of(id) is some(at) and @history.step(at).action is :insertion(_, :kept)
 }
 
 // The least item in the present queue.
 pub fn RetroQueue.min(self) -> Entry<Item, Time>? {
+  claim (result is none) == (@size == 0)
+  claim if @item_order.is_valid() and result is some(entry) {
+    any at, step in @steps() {
+      identical(step, entry.step())
+        and is_closest(@steps(), :kept, 0, @steps().size, at, @item_order)
+    }
+  }
+
   least = try @history.pick(:kept, 0, @history.size(), @item_order)
   entry_of(@history.step(least.at))
 }
 
 // All that's in the present queue, in the order that it would be removed.
 pub fn RetroQueue.entries(self) -> List<Entry<Item, Time>> {
-  var found = List<Entry<Item, Time>>()
-  @history.each_kept(step => found.push(entry_of(step)))
+  claim is_permutation(result.map(entry => entry.step()), present(@steps()))
+  claim every later in 0..result.size {
+    every earlier in 0..later {
+      if @item_order.is_valid() {
+        not @item_order.before(result[later].item, result[earlier].item)
+      }
+    }
+  }
+
+  var kept = List<Step<Item, Id<Time>>>()
+  @history.collect_kept(edit kept, proof_only(@item_order))
+  var found = kept.map(step => entry_of(step))
+  prove identical(found.map(entry => entry.step()), kept)
+  proof unfold @item_order.is_valid()
   found.sort_with((a, b) => @item_order.before(a.item, b.item))
   found
 }

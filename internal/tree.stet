@@ -5,7 +5,8 @@
 // Every call on one tree has to pass the same order.
 import ./levels { is_lowest, level, levels_around }
 import ./picks { Pick, closer, is_pick, pick_of_both, pick_of_part, same_range, shifted }
-import ./steps { Fate, Order, Step, inserted, refated }
+import ./replay { present }
+import ./steps { Fate, Order, Step, has_fate, inserted, refated }
 
 pub type Tree<Item: Owned, Label: Owned> { root: Box<Node<Item, Label>>? = none }
 
@@ -173,13 +174,25 @@ fn Tree.summary(self, fate: Fate) -> Pick<Item>? {
   if fate is :kept { node.least_kept } else { node.greatest_removed }
 }
 
-// Visits the insertions whose items are kept, in order, and skips the subtrees that have none.
-pub fn Tree.each_kept(self, visit: fn(Step<Item, Label>)) {
+// Adds the insertions whose items are kept to a list, in order. It skips subtrees that have none.
+pub fn Tree.collect_kept<Item: Owned, Label: Owned + Copy>(
+  self,
+  edit found: List<Step<Item, Label>>,
+  order: ProofOnly<Order<Item>>,
+) {
+  proved require @is_sound(order)
+  claim identical(found, old found + present(@steps()))
+
   node = @root else return
-  if node.least_kept is none { return }
-  node.left.each_kept(visit)
-  if node.step.action is :insertion(_, :kept) { visit(node.step) }
-  node.right.each_kept(visit)
+  if node.least_kept is none {
+    prove every at in 0..node.size { not has_fate(@steps(), at, :kept) }
+    prove every step in @steps() { step.action is not :insertion(_, :kept) }
+    return
+  }
+
+  node.left.collect_kept(edit found, order)
+  if node.step.action is :insertion(_, :kept) { found.push(node.step) }
+  node.right.collect_kept(edit found, order)
 }
 
 // Changes the fate of the item that's inserted at this position.
