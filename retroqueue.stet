@@ -53,6 +53,8 @@ pub type RetroQueue<Item: Owned + Copy, Time: Owned + Copy> {
     is_replay_of(@history.steps(), @history.steps(), @item_order)
   }
   claim @size == present(@history.steps()).size
+  // No item is lost or made up, whatever the comparisons do.
+  claim @size == @history.steps().sum(step => if step.action is :removal { -1 } else { 1 })
   claim if @time_order.is_valid() { is_chronological(@history.steps(), @time_order) }
   claim has_unique_serials(@history.steps(), @next_serial)
   claim amend.is_consistent(@history, @item_order)
