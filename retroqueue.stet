@@ -62,7 +62,9 @@ pub type RetroQueue<Item: Owned + Copy, Time: Owned + Copy> {
     identical(@item_order, old @item_order) and identical(@time_order, old @time_order)
   }
 
-// Each function says whether its first argument comes strictly before its second, as `<` does.
+// Each function says whether its first argument comes strictly before its second, as `<` does. A
+// comparison such as `<=` would give wrong answers, so recording an operation panics if it sees
+// one.
 pub fn RetroQueue.new(
   take item_before: fn(Item, Item) -> Bool,
   take time_before: fn(Time, Time) -> Bool,
@@ -85,6 +87,7 @@ pub fn RetroQueue.new(
 pub fn RetroQueue.insert(edit self, take time: Time, take item: Item) -> Receipt<Item, Time> {
   spec amended = (old self).with_operation(old time, :insertion(Frozen.of(old item), :kept))
 
+  require not @item_order.before(item, item) and not @time_order.before(time, time)
   claim if @has_valid_orders() { is_replay_of(@steps(), amended, @item_order) }
   claim result.change is :entered(_) and is_only_change(result.change, (old self).steps(), @steps())
   claim identical(result.id, Id { time: old time, serial: old @next_serial })
@@ -106,6 +109,7 @@ pub fn RetroQueue.insert(edit self, take time: Time, take item: Item) -> Receipt
 pub fn RetroQueue.remove_min(edit self, take time: Time) -> Receipt<Item, Time> fails Refusal {
   spec amended = (old self).with_operation(old time, :removal)
 
+  require not @time_order.before(time, time)
   claim if @has_valid_orders() {
     if starves(amended, amended.size, @item_order) {
       fails :empty_queue

@@ -1,4 +1,6 @@
 import retroqueue { Change, Refusal, RetroQueue }
+import sim
+import tasks
 
 fn less(a: Int, b: Int) -> Bool { a < b }
 
@@ -120,4 +122,29 @@ test "items and times can be any type, in any order, and ids can be keys" {
   leak = queue.insert("2027-01-05", Job { name: "fix the leak", urgency: 9 })
   expect queue.entries().map(entry => entry.item.name) == ["sweep"]
   expect Set.of([sweep.id, leak.id, sweep.id]).size == 2
+}
+
+fn at_most(a: Int, b: Int) -> Bool { a <= b }
+
+test "a comparison that isn't strict panics at the first operation" {
+  sim.allow_panics(2)
+  expect tasks.isolated(() => {
+    var queue = RetroQueue<Int, Int>.new(at_most, less)
+    _ = queue.insert(1, 1)
+  }) fails tasks.StopReport { .. }
+
+  is_insertion = each(true, false)
+  expect tasks.isolated(() => {
+    var queue = RetroQueue<Int, Int>.new(less, at_most)
+    _ = if is_insertion { queue.insert(1, 1) } else { queue.remove_min(1) }
+  }) fails tasks.StopReport { .. }
+}
+
+test "the extremes of a type are ordinary items and times" {
+  (low, high) = (Int.min_value(), Int.max_value())
+  var queue = new_queue()
+  _ = queue.insert(high, low)
+  _ = queue.insert(low, high)
+  expect shown(queue.remove_min(high).change) == "-{low} from {high}"
+  expect shown(queue.remove_min(low).change) == "-{high} from {low}"
 }
