@@ -32,7 +32,6 @@ pub proof fn new_item_is_kept<Item: Owned, Label: Owned>(
   prove every kept in 0..now.size {
     every removed in 0..now.size { is_fair(now, kept, removed, order) }
   } by {
-    unfold is_fair(now, kept, removed, order)
     (p, r) = (origin(kept, gap), origin(removed, gap))
     if kept == gap {
       moved = if rival < gap { rival } else { rival + 1 }
@@ -42,8 +41,6 @@ pub proof fn new_item_is_kept<Item: Owned, Label: Owned>(
       prove r < bridge and level(now, bridge) == 0
     } else {
       prove is_fair(steps, p, r, order)
-      unfold is_fair(steps, p, r, order)
-      prove goes_first(steps, p, r, order)
     }
   }
 }
@@ -71,16 +68,13 @@ pub proof fn new_item_spares<Item: Owned, Label: Owned>(
   prove every kept in 0..now.size {
     every removed in 0..now.size { is_fair(now, kept, removed, order) }
   } by {
-    unfold is_fair(now, kept, removed, order)
     (p, r) = (origin(kept, gap), origin(removed, gap))
     if removed == gap {
       going_first_is_transitive(now, kept, gap, moved, order)
       one_goes_first(now, gap, moved, order)
       prove has_fate(steps, p, :kept) and goes_first(steps, p, spared, order)
       prove is_fair(steps, p, spared, order)
-      unfold is_fair(steps, p, spared, order)
     } else {
-      prove goes_first(steps, p, r, order)
       bridge_outlives_entry(steps, bridge, spared, p, r, order)
     }
   }
@@ -106,7 +100,6 @@ pub proof fn withdrawn_removal_spares<Item: Owned, Label: Owned>(
   prove every kept in 0..now.size {
     every removed in 0..now.size { is_fair(now, kept, removed, order) }
   } by {
-    unfold is_fair(now, kept, removed, order)
     (p, r) =
       (if kept < at { kept } else { kept + 1 }, if removed < at { removed } else { removed + 1 })
     prove goes_first(steps, p, r, order)
@@ -134,7 +127,6 @@ pub proof fn new_removal_takes<Item: Owned, Label: Owned>(
   prove every kept in 0..now.size {
     every removed in 0..now.size { is_fair(now, kept, removed, order) }
   } by {
-    unfold is_fair(now, kept, removed, order)
     (p, r) = (origin(kept, gap), origin(removed, gap))
     prove goes_first(steps, p, r, order)
     bridge_outlives_exit(steps, bridge, taken, p, r, order)
@@ -161,7 +153,6 @@ pub proof fn withdrawn_item_is_replaced<Item: Owned, Label: Owned>(
   prove every kept in 0..now.size {
     every removed in 0..now.size { is_fair(now, kept, removed, order) }
   } by {
-    unfold is_fair(now, kept, removed, order)
     (p, r) =
       (if kept < at { kept } else { kept + 1 }, if removed < at { removed } else { removed + 1 })
     prove goes_first(steps, p, r, order)
@@ -184,11 +175,9 @@ pub proof fn withdrawn_item_leaves<Item: Owned, Label: Owned>(
   prove every kept in 0..now.size {
     every removed in 0..now.size { is_fair(now, kept, removed, order) }
   } by {
-    unfold is_fair(now, kept, removed, order)
     (p, r) =
       (if kept < at { kept } else { kept + 1 }, if removed < at { removed } else { removed + 1 })
     prove is_fair(steps, p, r, order)
-    unfold is_fair(steps, p, r, order)
     prove goes_first(steps, p, r, order)
   }
 }
@@ -254,8 +243,6 @@ proof fn bridge_outlives_entry<Item: Owned, Label: Owned>(
   one_goes_first(steps, kept, removed, order)
   going_first_is_transitive(steps, kept, removed, spared, order)
   prove is_fair(steps, kept, removed, order) and is_fair(steps, kept, spared, order)
-  unfold is_fair(steps, kept, removed, order)
-  unfold is_fair(steps, kept, spared, order)
 }
 
 // Likewise, taking an item only costs the bridges between that item and `bridge`.
@@ -276,6 +263,4 @@ proof fn bridge_outlives_exit<Item: Owned, Label: Owned>(
   one_goes_first(steps, kept, removed, order)
   going_first_is_transitive(steps, taken, kept, removed, order)
   prove is_fair(steps, kept, removed, order) and is_fair(steps, taken, removed, order)
-  unfold is_fair(steps, kept, removed, order)
-  unfold is_fair(steps, taken, removed, order)
 }

@@ -37,12 +37,6 @@ pub proof fn levels_of_join<Item: Owned, Label: Owned>(
   prove every gap in 0..=a.size { level(a + b, gap) == level(a, gap) } by {
     level_of_join(a, b, gap)
   }
-
-  prove every gap in 0..=b.size {
-    level(a + b, a.size + gap) == level(a, a.size) + level(b, gap)
-  } by {
-    level_of_join(a, b, a.size + gap)
-  }
 }
 
 proof fn level_of_join<Item: Owned, Label: Owned>(
@@ -74,7 +68,6 @@ pub proof fn levels_around<Item: Owned, Label: Owned>(
 
   levels_of_join(left, [step])
   levels_of_join(left + [step], right)
-  prove level([step], 1) == step.rise() by { unfold level([step], 1) 2 }
 }
 
 // Whether this is the lowest level at any gap.
@@ -97,8 +90,6 @@ pub proof fn levels_of_refated<Item: Owned, Label: Owned>(
       == level(steps, gap) + if gap > at { now[at].rise() - steps[at].rise() } else { 0 }
   }
 
-  prove identical(steps, steps[..at] + [steps[at]] + steps[at + 1..])
-  prove identical(now, steps[..at] + [now[at]] + steps[at + 1..])
   levels_around(steps[..at], steps[at], steps[at + 1..])
   levels_around(steps[..at], now[at], steps[at + 1..])
 }
@@ -116,12 +107,8 @@ pub proof fn levels_of_inserted<Item: Owned, Label: Owned>(
   claim every gap in at..=steps.size { level(now, gap + 1) == level(steps, gap) + step.rise() }
   claim every gap in at + 1..=now.size { level(now, gap) == level(steps, gap - 1) + step.rise() }
 
-  prove identical(steps, steps[..at] + steps[at..])
   levels_of_join(steps[..at], steps[at..])
   levels_around(steps[..at], step, steps[at..])
-  prove every gap in at..=steps.size {
-    level(steps, gap) == level(steps, at) + level(steps[at..], gap - at)
-  }
 }
 
 pub proof fn levels_without<Item: Owned, Label: Owned>(steps: [Step<Item, Label>], at: Int) {

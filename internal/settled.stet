@@ -49,7 +49,6 @@ pub proof fn settled_is_replay<Item: Owned, Label: Owned>(
   replay_follows(steps, amended, steps.size, order)
   replay_is_level(amended, steps.size, order)
   compare_levels(done, steps, steps.size)
-  prove every at in 0..steps.size { identical(done[at], steps[at]) }
 }
 
 // A replay never removes an item that the settled history keeps, and by each bridge it has removed
@@ -81,14 +80,9 @@ proof fn replay_follows<Item: Owned, Label: Owned>(
   replay_is_level(amended, last, order)
   if amended[last].action is :removal {
     prove level(steps, last) > 0 by { unfold level(steps, count) }
-    compare_levels(was, steps, last)
     least_is_removed(steps, was, order)
   }
 
-  prove not starves(amended, count, order)
-  prove every at in 0..count { done[at].rise() <= steps[at].rise() }
-  prove every at in 0..last { was[at].rise() <= done[at].rise() }
-  replay_is_level(amended, count, order)
   compare_levels(done, steps, count)
 }
 
@@ -112,13 +106,14 @@ proof fn least_is_removed<Item: Owned, Label: Owned>(
   claim has_fate(steps, least, :removed)
 
   least_kept_is_least(done, done.size, order)
+
+  // If the least item were kept, a bridge would lie between it and the one that's due, and the
+  // replay would have removed that one by then.
   prove every at in 0..done.size {
     if done[at].rise() < steps[at].rise() { has_fate(steps, least, :removed) }
   } by {
-    prove has_fate(done, at, :kept) and has_fate(steps, at, :removed)
     prove at == least or goes_first(steps, least, at, order)
     prove is_fair(steps, least, at, order)
-    unfold is_fair(steps, least, at, order)
   }
 }
 
@@ -136,14 +131,6 @@ proof fn least_kept_is_least<Item: Owned, Label: Owned>(
 
   if count == 0 { return }
   least_kept_is_least(steps, count - 1, order)
-  was = least_kept(steps, count - 1, order)
-  prove every at in 0..count {
-    if goes_first(steps, count - 1, was, order) and goes_first(steps, was, at, order) {
-      goes_first(steps, count - 1, at, order)
-    }
-  } by {
-    going_first_is_transitive(steps, count - 1, was, at, order)
-  }
 }
 
 // Each removal that a replay has passed took exactly one item.
@@ -164,10 +151,8 @@ proof fn replay_is_level<Item: Owned, Label: Owned>(
     least = least_kept(was, was.size, order)
     levels_of_refated(was, least, :removed)
     levels_of_join(refated(was, least, :removed), [step])
-    prove level([step], 1) == -1 by { unfold level([step], 1) 2 }
   } else {
     levels_of_join(was, [step.with_fate(:kept)])
-    prove level([step.with_fate(:kept)], 1) == 0 by { unfold level([step.with_fate(:kept)], 1) 2 }
   }
 }
 
@@ -184,6 +169,4 @@ pub proof fn shortfall_starves<Item: Owned, Label: Owned>(
     replay_is_level(steps, gap, order)
     compare_levels(replay(steps, gap, order), steps, gap)
   }
-
-  prove every count in gap..=steps.size { starves(steps, count, order) }
 }
