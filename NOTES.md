@@ -2,6 +2,7 @@
 
 ## Open questions about the spec
 - The spec asks for "a fixed rule" for ties, and doesn't say which. Operations at equal times happen in the order they were recorded. Of equal items, the one whose insertion is earlier in the history is removed first.
+- The spec says that the present changes by exactly one item. Equal items count as different items here, so a change names the insertion that its item came from.
 
 ## Rules that must always hold
 1. The queue holds exactly what I'd get by replaying my amended history from the start.
@@ -10,3 +11,7 @@
 4. An amendment that's refused changes nothing.
 5. An id only ever withdraws the operation that it was given for, and only once.
 6. An amendment takes time logarithmic in the history's length, whatever order my records arrive in.
+
+## Other rules
+- The queue has no clock. The present is whatever follows the last operation, so one with a time far in the future counts at once.
+- The history is never trimmed, so an item's memory is held until its insertion is withdrawn, even after it's been removed.

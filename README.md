@@ -44,4 +44,22 @@ A change is `:entered(entry)` or `:left(entry)`. An entry has a copy of the `ite
 - **Cost.** `size` and `is_empty` take constant time, `entries` takes O(log n) for each item that it lists, and the other calls take O(log n) at worst, for a history of n operations. In bench/main.stet, with Ints, an amendment took about 1 µs with a thousand operations and 1 to 10 µs with five million. The whole benchmark used about 200 bytes for each operation.
 
 ## What's proved and what's tested
-Nothing is proved yet. The tests compare every call with a full replay, on generated amendments, on every run of five amendments in a small world, and on histories of 500,000 operations.
+These are proved for any history, with Ints as items and times, under any valid comparisons. They cover the calls that return.
+- After each amendment, the queue holds exactly what a replay of the amended history leaves, with ties settled as above.
+- Each accepted amendment makes exactly one item enter or leave, and reports that item.
+- An amendment is refused with `:empty_queue` exactly when a removal in that replay would face an empty queue. A refusal changes nothing.
+- An id withdraws the operation that it was given for. After that it's refused with `:unknown_id`, and it's never given again.
+- `size` counts the present items, which is the number of insertions less the number of removals. `has` says whether an item is one of them, `min` returns the next to be removed, and `entries` lists them all, least first.
+- The tree that holds a history of n operations has at most 2 log2(n + 1) levels.
+
+These are only tested: that no call panics or runs forever, that `entries` lists equal items earliest first, and that other types work as Ints do. The tests compare every call with a separate replay, on generated amendments and on every run of five amendments in a small world, and check the contents of histories of 500,000 operations. The time that a call takes is only measured.
+
+## How it works
+The history is an AVL tree, in which each insertion is marked with whether its item is still in the queue. An amendment changes at most one other mark, and each node sums up enough of its subtree to find which. The method is from Demaine, Iacono and Langerman, "Retroactive data structures" (2007).
+
+| Files | What they hold |
+|-|-|
+| retroqueue.stet | The interface, with its claims |
+| internal/steps, amend, tree and picks | The terms, the three amendments, and the tree with its summaries |
+| internal/replay | The definition of a replay, which the claims rest on |
+| internal/levels, settled, exchange and chronology, and proved.stet | Proofs only |
