@@ -87,12 +87,12 @@ pub fn RetroQueue.new(
 pub fn RetroQueue.insert(edit self, take time: Time, take item: Item) -> Receipt<Item, Time> {
   spec amended = (old self).with_operation(old time, :insertion(Frozen.of(old item), :kept))
 
-  require not @item_order.before(item, item) and not @time_order.before(time, time)
   claim if @has_valid_orders() { is_replay_of(@steps(), amended, @item_order) }
   claim result.change is :entered(_) and is_only_change(result.change, (old self).steps(), @steps())
   claim identical(result.id, Id { time: old time, serial: old @next_serial })
     and @next_serial == old @next_serial + 1
 
+  if @item_order.before(item, item) { panic("item_before has to be strict, as < is") }
   gap = @gap_after(time)
   id = @next_id(time)
   spec was = @steps()
@@ -109,7 +109,6 @@ pub fn RetroQueue.insert(edit self, take time: Time, take item: Item) -> Receipt
 pub fn RetroQueue.remove_min(edit self, take time: Time) -> Receipt<Item, Time> fails Refusal {
   spec amended = (old self).with_operation(old time, :removal)
 
-  require not @time_order.before(time, time)
   claim if @has_valid_orders() {
     if starves(amended, amended.size, @item_order) {
       fails :empty_queue
@@ -251,6 +250,7 @@ fn RetroQueue.gap_after(self, time: Time) -> Size {
   claim result <= @steps().size
   claim if @time_order.is_valid() { result == gap_for(@steps(), time, @time_order) }
 
+  if @time_order.before(time, time) { panic("time_before has to be strict, as < is") }
   proof unfold @time_order.is_valid()
   @history.partition_point(id => not @time_order.before(time, id.time))
 }
