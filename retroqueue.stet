@@ -54,7 +54,7 @@ pub type RetroQueue<Item: Owned + Copy, Time: Owned + Copy> {
   }
   claim @size == present(@history.steps()).size
   // No item is lost or made up, whatever the comparisons do.
-  claim @size == @history.steps().sum(step => if step.action is :removal { -1 } else { 1 })
+  claim @size == net_insertions(@history.steps())
   claim if @time_order.is_valid() { is_chronological(@history.steps(), @time_order) }
   claim has_unique_serials(@history.steps(), @next_serial)
   claim amend.is_consistent(@history, @item_order)
@@ -312,6 +312,12 @@ spec fn has_unique_serials<Item: Owned, Time: Owned>(
     steps[later].label.serial < limit
       and every earlier in 0..later { steps[earlier].label.serial != steps[later].label.serial }
   }
+}
+
+spec fn net_insertions<Item: Owned, Time: Owned>(steps: [Step<Item, Id<Time>>]) -> Int {
+  opaque
+
+  steps.sum(step => if step.action is :removal { -1 } else { 1 })
 }
 
 spec fn has_serial<Item: Owned, Time: Owned>(steps: [Step<Item, Id<Time>>], serial: Int) -> Bool {

@@ -6,9 +6,12 @@
 import ./exchange
 import ./levels { first_bridge, last_bridge }
 import ./picks { Pick, is_pick }
-import ./replay { have_same_operations, keeps_one_more, present_after_withdrawal, starves }
+import ./replay {
+  have_same_operations, keeps_one_more, present_of_inserted, present_of_refated, present_without,
+  starves,
+}
 import ./settled { is_settled }
-import ./steps { Fate, Order, Step, inserted }
+import ./steps { Fate, Order, Step, inserted, refated }
 import ./tree { Tree }
 
 // What each amendment needs of a history, and leaves true of it.
@@ -28,15 +31,26 @@ pub fn add_insertion<Item: Owned, Label: Owned + Copy>(
 ) -> Step<Item, Label> {
   spec was = (old history).steps()
   spec amended = inserted(was, gap, Step { label, action: :insertion(item, :kept) })
+  spec is_ready = is_consistent(old history, order) and gap <= was.size
 
-  proved require is_consistent(history, order) and gap <= history.size()
-  claim is_consistent(history, order) and have_same_operations(history.steps(), amended)
-  claim keeps_one_more(history.steps(), was, result)
+  claim if is_ready {
+    is_consistent(history, order) and have_same_operations(history.steps(), amended)
+  }
+
+  claim if is_ready { keeps_one_more(history.steps(), was, result) }
 
   greatest = next_to_enter(history, gap, order)
   if greatest is some(rival) and outlasts(rival, item, gap, order) {
     step = Step { label, action: :insertion(item, :removed) }
-    proof if order.is_valid() { exchange.new_item_spares(was, gap, step, rival.at, order) }
+    proof if is_ready and order.is_valid() {
+      exchange.new_item_spares(was, gap, step, rival.at, order)
+    }
+
+    proof if is_ready {
+      present_of_refated(was, rival.at, :kept)
+      present_of_inserted(refated(was, rival.at, :kept), gap, step)
+    }
+
     history.set_fate(rival.at, :kept, order)
     spared = copy history.step(rival.at)
     history.insert(gap, step, order)
@@ -44,10 +58,11 @@ pub fn add_insertion<Item: Owned, Label: Owned + Copy>(
   }
 
   step = Step { label, action: :insertion(item, :kept) }
-  proof if order.is_valid() {
+  proof if is_ready and order.is_valid() {
     exchange.new_item_is_kept(was, gap, step, greatest?.at else 0, order)
   }
 
+  proof if is_ready { present_of_inserted(was, gap, step) }
   history.insert(gap, step, order)
   step
 }
@@ -60,23 +75,33 @@ pub fn add_removal<Item: Owned, Label: Owned + Copy>(
 ) -> Step<Item, Label>? {
   spec was = (old history).steps()
   spec amended = inserted(was, gap, Step<Item, Label> { label, action: :removal })
+  spec is_ready = is_consistent(old history, order) and gap <= was.size
 
-  proved require is_consistent(history, order) and gap <= history.size()
-  claim is_consistent(history, order)
-  claim if result is some(left) {
-    have_same_operations(history.steps(), amended) and keeps_one_more(was, history.steps(), left)
-  } else {
-    identical(history, old history)
-      and if order.is_valid() { starves(amended, amended.size, order) }
+  claim if is_ready { is_consistent(history, order) }
+  claim if is_ready {
+    if result is some(left) {
+      have_same_operations(history.steps(), amended) and keeps_one_more(was, history.steps(), left)
+    } else {
+      identical(history, old history)
+        and if order.is_valid() { starves(amended, amended.size, order) }
+    }
   }
 
   step = Step<Item, Label> { label, action: :removal }
   leaver = next_to_leave(history, gap, order) else {
-    proof if order.is_valid() { exchange.new_removal_starves(was, gap, step, order) }
+    proof if is_ready and order.is_valid() { exchange.new_removal_starves(was, gap, step, order) }
     return none
   }
 
-  proof if order.is_valid() { exchange.new_removal_takes(was, gap, step, leaver.at, order) }
+  proof if is_ready and order.is_valid() {
+    exchange.new_removal_takes(was, gap, step, leaver.at, order)
+  }
+
+  proof if is_ready {
+    present_of_refated(was, leaver.at, :removed)
+    present_of_inserted(refated(was, leaver.at, :removed), gap, step)
+  }
+
   history.set_fate(leaver.at, :removed, order)
   taken = copy history.step(leaver.at)
   history.insert(gap, step, order)
@@ -90,33 +115,36 @@ pub fn withdraw<Item: Owned, Label: Owned + Copy>(
 ) -> Step<Item, Label>? {
   spec was = (old history).steps()
   spec amended = was.without(at)
+  spec is_ready = is_consistent(old history, order) and at < was.size
 
-  proved require is_consistent(history, order) and at < history.size()
-  claim is_consistent(history, order)
-  claim if result is some(changed) {
-    have_same_operations(history.steps(), amended)
-      and if was[at].action is :removal {
-        keeps_one_more(history.steps(), was, changed)
-      } else {
-        keeps_one_more(was, history.steps(), changed)
-      }
-  } else {
-    identical(history, old history)
-      and if order.is_valid() { starves(amended, amended.size, order) }
+  claim if is_ready { is_consistent(history, order) }
+  claim if is_ready {
+    if result is some(changed) {
+      have_same_operations(history.steps(), amended)
+        and if was[at].action is :removal {
+          keeps_one_more(history.steps(), was, changed)
+        } else {
+          keeps_one_more(was, history.steps(), changed)
+        }
+    } else {
+      identical(history, old history)
+        and if order.is_valid() { starves(amended, amended.size, order) }
+    }
   }
 
   (other, fate): (Pick<Item>, Fate) = match history.step(at).action {
     :insertion(_, :kept) => {
-      proof if order.is_valid() { exchange.withdrawn_item_leaves(was, at, order) }
+      proof if is_ready and order.is_valid() { exchange.withdrawn_item_leaves(was, at, order) }
+      proof if is_ready { present_without(was, at) }
       return history.remove(at, order)
     }
     :insertion(_, :removed) => {
       leaver = next_to_leave(history, at + 1, order) else {
-        proof if order.is_valid() { exchange.withdrawn_item_starves(was, at, order) }
+        proof if is_ready and order.is_valid() { exchange.withdrawn_item_starves(was, at, order) }
         return none
       }
 
-      proof if order.is_valid() {
+      proof if is_ready and order.is_valid() {
         exchange.withdrawn_item_is_replaced(was, at, leaver.at, order)
       }
 
@@ -124,12 +152,19 @@ pub fn withdraw<Item: Owned, Label: Owned + Copy>(
     }
     :removal => {
       spared = next_to_enter(history, at, order) else panic("a removal takes an item")
-      proof if order.is_valid() { exchange.withdrawn_removal_spares(was, at, spared.at, order) }
+      proof if is_ready and order.is_valid() {
+        exchange.withdrawn_removal_spares(was, at, spared.at, order)
+      }
+
       (spared, :kept)
     }
   }
 
-  proof present_after_withdrawal(was, other.at, fate, at)
+  proof if is_ready {
+    present_of_refated(was, other.at, fate)
+    present_without(refated(was, other.at, fate), at)
+  }
+
   history.set_fate(other.at, fate, order)
   changed = copy history.step(other.at)
   _ = history.remove(at, order)
@@ -144,9 +179,11 @@ fn next_to_enter<Item: Owned, Label: Owned>(
   order: Order<Item>,
 ) -> Pick<Item>? {
   spec all = history.steps()
+  spec is_ready = history.is_sound(order) and gap <= history.size()
 
-  proved require history.is_sound(order) and gap <= history.size()
-  claim is_pick(all, :removed, last_bridge(all, gap), all.size, result, order)
+  claim if is_ready {
+    is_pick(all, :removed, last_bridge(all, gap), all.size, result, order)
+  }
 
   bridge = history.last_bridge(gap) else panic("the start of the history is a bridge")
   history.pick(:removed, bridge, history.size(), order)
@@ -160,9 +197,11 @@ fn next_to_leave<Item: Owned, Label: Owned>(
   order: Order<Item>,
 ) -> Pick<Item>? {
   spec all = history.steps()
+  spec is_ready = history.is_sound(order) and gap <= history.size()
 
-  proved require history.is_sound(order) and gap <= history.size()
-  claim is_pick(all, :kept, 0, first_bridge(all, gap), result, order)
+  claim if is_ready {
+    is_pick(all, :kept, 0, first_bridge(all, gap), result, order)
+  }
 
   bridge = history.first_bridge(gap) else panic("the end of the history is a bridge")
   history.pick(:kept, 0, bridge, order)

@@ -18,6 +18,7 @@ proof fn recorded<Item: Owned, Time: Owned>(
     is_chronological(was, times) and gap == gap_for(was, step.label.time, times)
   }
 
+  claim net_insertions(now) == net_insertions(was) + if step.action is :removal { -1 } else { 1 }
   claim has_unique_serials(now, step.label.serial + 1)
   claim if items.is_valid() {
     is_replay_of(now, amended, items) and is_replay_of(now, now, items)
@@ -62,6 +63,7 @@ proof fn withdrawn<Item: Owned, Time: Owned>(
     is_replay_of(now, amended, items) and is_replay_of(now, now, items)
   }
 
+  claim net_insertions(was) == net_insertions(now) + if was[at].action is :removal { -1 } else { 1 }
   claim if is_chronological(was, times) { is_chronological(now, times) }
 
   prove every other in 0..now.size { identical(now[other].label, amended[other].label) }

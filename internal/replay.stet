@@ -1,5 +1,5 @@
 // What it means to replay a history. Only claims use this, so none of it is ever run.
-import ./steps { Fate, Order, Step, goes_first, has_fate, refated }
+import ./steps { Fate, Order, Step, goes_first, has_fate, inserted, refated }
 
 // Runs the first `count` steps in order, whatever fates they have, and returns them with the fates
 // that they get. The items that are kept are those in the queue at that point.
@@ -78,28 +78,60 @@ pub spec fn keeps_one_more<Item: Owned, Label: Owned>(
   fewer: [Step<Item, Label>],
   step: Step<Item, Label>,
 ) -> Bool {
-  step.action is not :removal
-    and is_permutation(present(more), present(fewer) + [step.with_fate(:kept)])
+  step.action is not :removal and is_one_more(present(more), present(fewer), step.with_fate(:kept))
 }
 
-// How the present changes when one item gets a new fate, and one step is then taken out.
-pub proof fn present_after_withdrawal<Item: Owned, Label: Owned>(
+spec fn is_one_more<T: Exact>(more: [T], fewer: [T], extra: T) -> Bool {
+  opaque
+
+  claim if result { more.size == fewer.size + 1 }
+
+  is_permutation(more, fewer + [extra])
+}
+
+// Giving one item the other fate changes the present by that item.
+pub proof fn present_of_refated<Item: Owned, Label: Owned>(
   steps: [Step<Item, Label>],
-  other: Int,
-  fate: Fate,
   at: Int,
+  fate: Fate,
 ) {
-  spec between = refated(steps, other, fate)
-  spec now = between.without(at)
+  spec now = refated(steps, at, fate)
 
-  require 0 <= at < steps.size, at != other, not has_fate(steps, at, :kept)
-  require has_fate(steps, other, if fate is :kept { :removed } else { :kept })
+  require has_fate(steps, at, if fate is :kept { :removed } else { :kept })
 
+  claim have_same_operations(now, steps)
   claim if fate is :kept {
-    keeps_one_more(now, steps, between[other])
+    keeps_one_more(now, steps, now[at])
   } else {
-    keeps_one_more(steps, now, between[other])
+    keeps_one_more(steps, now, now[at])
+  }
+}
+
+// A step only matters to the present if its item is kept.
+pub proof fn present_without<Item: Owned, Label: Owned>(steps: [Step<Item, Label>], at: Int) {
+  require 0 <= at < steps.size
+  claim if has_fate(steps, at, :kept) {
+    keeps_one_more(steps, steps.without(at), steps[at])
+  } else {
+    identical(present(steps), present(steps.without(at)))
+  }
+}
+
+pub proof fn present_of_inserted<Item: Owned, Label: Owned>(
+  steps: [Step<Item, Label>],
+  gap: Int,
+  step: Step<Item, Label>,
+) {
+  spec now = inserted(steps, gap, step)
+
+  require 0 <= gap <= steps.size
+
+  claim if step.action is :insertion(_, :kept) {
+    keeps_one_more(now, steps, step)
+  } else {
+    identical(present(now), present(steps))
   }
 
-  prove identical(present(now), present(between))
+  prove identical(now.without(gap), steps)
+  present_without(now, gap)
 }

@@ -3,6 +3,9 @@
 // item or greatest removed one in a range.
 //
 // Every call on one tree has to pass the same order.
+//
+// The claims here and in amend.stet say `if` in place of a `proved require`, which every program
+// that imports the package would have to prove again for its own types.
 import ./levels { is_lowest, level, levels_around }
 import ./picks { Pick, closer, is_pick, pick_of_both, pick_of_part, same_range, shifted }
 import ./replay { present }
@@ -89,8 +92,7 @@ fn Tree.rise(self) -> Int { @root?.rise else 0 }
 fn Tree.lowest(self) -> Int { @root?.lowest else 0 }
 
 pub fn Tree.step(self, at: Size) -> read Step<Item, Label> {
-  proved require @is_counted()
-  claim at < @size() and identical(result, @steps()[at])
+  claim if @is_counted() { at < @size() and identical(result, @steps()[at]) }
 
   node = @root else panic("a position is inside the tree")
   here = node.left.size()
@@ -101,10 +103,9 @@ pub fn Tree.step(self, at: Size) -> read Step<Item, Label> {
 
 // Returns how many steps pass the test, all of which have to come before those that don't.
 pub fn Tree.partition_point(self, passes: fn(Label) -> Bool) -> Size {
-  proved require @is_counted()
-  claim result <= @size()
-  claim result == 0 or passes(@steps()[result - 1].label)
-  claim result == @size() or not passes(@steps()[result].label)
+  claim if @is_counted() { result <= @size() }
+  claim if @is_counted() { result == 0 or passes(@steps()[result - 1].label) }
+  claim if @is_counted() { result == @size() or not passes(@steps()[result].label) }
 
   node = @root else return 0
   if not passes(node.step.label) { return node.left.partition_point(passes) }
@@ -114,13 +115,16 @@ pub fn Tree.partition_point(self, passes: fn(Label) -> Bool) -> Size {
 // Returns the last gap, up to and including `to`, whose level is at most 0. `start` is the level at
 // this tree's first gap.
 pub fn Tree.last_bridge(self, to: Size, start: Int = 0) -> Size? {
-  proved require @is_leveled()
-  claim if result is some(gap) {
-    gap <= min(to, @size()) and start + level(@steps(), gap) <= 0
+  claim if @is_leveled() {
+    if result is some(gap) {
+      gap <= min(to, @size()) and start + level(@steps(), gap) <= 0
+    }
   }
 
-  claim every gap in 0..=min(to, @size()) {
-    if start + level(@steps(), gap) <= 0 { result is some(last) and gap <= last }
+  claim if @is_leveled() {
+    every gap in 0..=min(to, @size()) {
+      if start + level(@steps(), gap) <= 0 { result is some(last) and gap <= last }
+    }
   }
 
   if start + @lowest() > 0 { return none }
@@ -136,10 +140,14 @@ pub fn Tree.last_bridge(self, to: Size, start: Int = 0) -> Size? {
 
 // Returns the first gap, from `from` on, whose level is at most 0.
 pub fn Tree.first_bridge(self, from: Int, start: Int = 0) -> Size? {
-  proved require @is_leveled()
-  claim if result is some(gap) { from <= gap <= @size() and start + level(@steps(), gap) <= 0 }
-  claim every gap in max(from, 0)..=@size() {
-    if start + level(@steps(), gap) <= 0 { result is some(first) and first <= gap }
+  claim if @is_leveled() {
+    if result is some(gap) { from <= gap <= @size() and start + level(@steps(), gap) <= 0 }
+  }
+
+  claim if @is_leveled() {
+    every gap in max(from, 0)..=@size() {
+      if start + level(@steps(), gap) <= 0 { result is some(first) and first <= gap }
+    }
   }
 
   if from > @size() or start + @lowest() > 0 { return none }
@@ -153,12 +161,13 @@ pub fn Tree.first_bridge(self, from: Int, start: Int = 0) -> Size? {
 // Of the items with this fate that are inserted in from..to, returns the one that's closest to
 // having the other fate. That's the least kept item, or the greatest removed one.
 pub fn Tree.pick(self, fate: Fate, from: Int, to: Int, order: Order<Item>) -> Pick<Item>? {
-  proved require @is_sound(order)
-  claim is_pick(@steps(), fate, from, to, result, order)
+  spec is_ready = @is_sound(order)
+
+  claim if is_ready { is_pick(@steps(), fate, from, to, result, order) }
 
   node = try @root
   if to <= 0 or from >= node.size { return none }
-  proof if from <= 0 and to >= node.size {
+  proof if is_ready and from <= 0 and to >= node.size {
     same_range(@steps(), fate, from, to, @summary(fate), order)
   }
 
@@ -180,13 +189,15 @@ pub fn Tree.collect_kept<Item: Owned, Label: Owned + Copy>(
   edit found: List<Step<Item, Label>>,
   order: ProofOnly<Order<Item>>,
 ) {
-  proved require @is_sound(order)
-  claim identical(found, old found + present(@steps()))
+  claim if @is_sound(order) { identical(found, old found + present(@steps())) }
 
   node = @root else return
   if node.least_kept is none {
-    prove every at in 0..node.size { not has_fate(@steps(), at, :kept) }
-    prove every step in @steps() { step.action is not :insertion(_, :kept) }
+    proof if @is_sound(order) {
+      prove every at in 0..node.size { not has_fate(@steps(), at, :kept) }
+      prove every step in @steps() { step.action is not :insertion(_, :kept) }
+    }
+
     return
   }
 
@@ -198,11 +209,11 @@ pub fn Tree.collect_kept<Item: Owned, Label: Owned + Copy>(
 // Changes the fate of the item that's inserted at this position.
 pub fn Tree.set_fate(edit self, at: Size, fate: Fate, order: Order<Item>) {
   spec was = (old self).steps()
+  spec is_ready = (old self).is_sound(order)
 
-  proved require @is_sound(order)
-  claim at < was.size
-  claim @is_sound(order) and @height() == (old self).height()
-  claim identical(@steps(), refated(was, at, fate))
+  claim if is_ready { at < was.size }
+  claim if is_ready { @is_sound(order) and @height() == (old self).height() }
+  claim if is_ready { identical(@steps(), refated(was, at, fate)) }
 
   edit node = @root else panic("a position is inside the tree")
   here = node.left.size()
@@ -220,10 +231,13 @@ pub fn Tree.set_fate(edit self, at: Size, fate: Fate, order: Order<Item>) {
 
 pub fn Tree.insert(edit self, at: Size, take step: Step<Item, Label>, order: Order<Item>) {
   spec was = (old self).steps()
+  spec is_ready = (old self).is_sound(order) and at <= was.size
 
-  proved require @is_sound(order) and at <= was.size
-  claim @is_sound(order) and 0 <= @height() - (old self).height() <= 1
-  claim identical(@steps(), inserted(was, at, old step))
+  claim if is_ready {
+    @is_sound(order) and 0 <= @height() - (old self).height() <= 1
+  }
+
+  claim if is_ready { identical(@steps(), inserted(was, at, old step)) }
 
   edit node = @root else {
     var leaf = Box.of(Node { step })
@@ -244,11 +258,16 @@ pub fn Tree.insert(edit self, at: Size, take step: Step<Item, Label>, order: Ord
 
 pub fn Tree.remove(edit self, at: Size, order: Order<Item>) -> Step<Item, Label> {
   spec was = (old self).steps()
+  spec is_ready = (old self).is_sound(order)
 
-  proved require @is_sound(order)
-  claim at < was.size
-  claim @is_sound(order) and 0 <= (old self).height() - @height() <= 1
-  claim identical(@steps(), was.without(at)) and identical(result, was[at])
+  claim if is_ready { at < was.size }
+  claim if is_ready {
+    @is_sound(order) and 0 <= (old self).height() - @height() <= 1
+  }
+
+  claim if is_ready {
+    identical(@steps(), was.without(at)) and identical(result, was[at])
+  }
 
   var node = @root.take() else panic("a position is inside the tree")
   here = node.left.size()
@@ -276,11 +295,17 @@ pub fn Tree.remove(edit self, at: Size, order: Order<Item>) -> Step<Item, Label>
 fn rebalance<Item: Owned, Label: Owned>(edit node: Box<Node<Item, Label>>, order: Order<Item>) {
   spec was = (old node).value
   spec taller = max(was.left.height(), was.right.height())
+  spec is_ready = was.has_sound_sides(order) and -2 <= was.tilt() <= 2
 
-  proved require was.has_sound_sides(order) and -2 <= was.tilt() <= 2
-  claim node.has_sound_sides(order) and node.is_fresh(order) and -1 <= node.tilt() <= 1
-  claim node.height == taller + 1 or (node.height == taller and was.tilt().abs() == 2)
-  claim identical(node.steps(), was.steps())
+  claim if is_ready {
+    node.has_sound_sides(order) and node.is_fresh(order) and -1 <= node.tilt() <= 1
+  }
+
+  claim if is_ready {
+    node.height == taller + 1 or (node.height == taller and was.tilt().abs() == 2)
+  }
+
+  claim if is_ready { identical(node.steps(), was.steps()) }
 
   if node.left.height() > node.right.height() + 1 {
     if edit node.left.root is some(child) and child.right.height() > child.left.height() {
@@ -300,15 +325,18 @@ fn rebalance<Item: Owned, Label: Owned>(edit node: Box<Node<Item, Label>>, order
 }
 
 fn rotate_left<Item: Owned, Label: Owned>(edit node: Box<Node<Item, Label>>, order: Order<Item>) {
-  proved require node.left.is_sound(order)
-    and node.right.root is some(child)
+  spec is_ready = (old node).left.is_sound(order)
+    and (old node).right.root is some(child)
     and child.has_sound_sides(order)
-    and (child.left.height() - node.left.height()).abs() <= 1
-  claim node.has_sound_sides(order) and node.is_fresh(order)
-  claim identical(node.steps(), (old node).steps())
-  claim (old node).right.root is some(child)
-    and node.right.height() == child.right.height()
-    and node.left.height() == max((old node).left.height(), child.left.height()) + 1
+    and (child.left.height() - (old node).left.height()).abs() <= 1
+
+  claim if is_ready { node.has_sound_sides(order) and node.is_fresh(order) }
+  claim if is_ready { identical(node.steps(), (old node).steps()) }
+  claim if is_ready {
+    (old node).right.root is some(child)
+      and node.right.height() == child.right.height()
+      and node.left.height() == max((old node).left.height(), child.left.height()) + 1
+  }
 
   var other = node.right.root.take() else panic("the taller side has a node")
   swap(edit node.right, edit other.left)
@@ -319,15 +347,18 @@ fn rotate_left<Item: Owned, Label: Owned>(edit node: Box<Node<Item, Label>>, ord
 }
 
 fn rotate_right<Item: Owned, Label: Owned>(edit node: Box<Node<Item, Label>>, order: Order<Item>) {
-  proved require node.right.is_sound(order)
-    and node.left.root is some(child)
+  spec is_ready = (old node).right.is_sound(order)
+    and (old node).left.root is some(child)
     and child.has_sound_sides(order)
-    and (child.right.height() - node.right.height()).abs() <= 1
-  claim node.has_sound_sides(order) and node.is_fresh(order)
-  claim identical(node.steps(), (old node).steps())
-  claim (old node).left.root is some(child)
-    and node.left.height() == child.left.height()
-    and node.right.height() == max((old node).right.height(), child.right.height()) + 1
+    and (child.right.height() - (old node).right.height()).abs() <= 1
+
+  claim if is_ready { node.has_sound_sides(order) and node.is_fresh(order) }
+  claim if is_ready { identical(node.steps(), (old node).steps()) }
+  claim if is_ready {
+    (old node).left.root is some(child)
+      and node.left.height() == child.left.height()
+      and node.right.height() == max((old node).right.height(), child.right.height()) + 1
+  }
 
   var other = node.left.root.take() else panic("the taller side has a node")
   swap(edit node.left, edit other.right)
@@ -341,11 +372,12 @@ fn rotate_right<Item: Owned, Label: Owned>(edit node: Box<Node<Item, Label>>, or
 fn Node.middle(self) -> Int { @left.rise() + @step.rise() }
 
 fn Node.refresh(edit self, order: Order<Item>) {
-  proved require @has_sound_sides(order)
-  claim @is_fresh(order)
-  claim identical(@step, old @step)
-    and identical(@left, old @left)
-    and identical(@right, old @right)
+  spec is_ready = (old self).has_sound_sides(order)
+
+  claim if is_ready { @is_fresh(order) }
+  claim if is_ready {
+    identical(@step, old @step) and identical(@left, old @left) and identical(@right, old @right)
+  }
 
   proof levels_around(@left.steps(), @step, @right.steps())
   @size = @left.size() + 1 + @right.size()
@@ -357,12 +389,16 @@ fn Node.refresh(edit self, order: Order<Item>) {
 }
 
 fn Node.summarize(self, fate: Fate, order: Order<Item>) -> Pick<Item>? {
-  proved require @has_sound_sides(order) and @size == @steps().size
-  claim is_pick(@steps(), fate, 0, @size, result, order)
+  spec is_ready = @has_sound_sides(order) and @size == @steps().size
+
+  claim if is_ready { is_pick(@steps(), fate, 0, @size, result, order) }
 
   (left, right) = (@left.summary(fate), @right.summary(fate))
-  proof same_range(@left.steps(), fate, 0, @size, left, order)
-  proof same_range(@right.steps(), fate, -@left.size() - 1, @right.size(), right, order)
+  proof if is_ready { same_range(@left.steps(), fate, 0, @size, left, order) }
+  proof if is_ready {
+    same_range(@right.steps(), fate, -@left.size() - 1, @right.size(), right, order)
+  }
+
   @combine(fate, 0, @size, left, right, order)
 }
 
@@ -376,16 +412,18 @@ inline fn Node.combine(
   take right: Pick<Item>?,
   order: Order<Item>,
 ) -> Pick<Item>? {
-  proved require @left.is_counted() and is_pick(@left.steps(), fate, from, to, left, order)
-  proved require is_pick(
-    @right.steps(),
-    fate,
-    from - @left.size() - 1,
-    to - @left.size() - 1,
-    right,
-    order,
-  )
-  claim is_pick(@steps(), fate, from, to, result, order)
+  spec is_ready = @left.is_counted()
+    and is_pick(@left.steps(), fate, from, to, old left, order)
+    and is_pick(
+      @right.steps(),
+      fate,
+      from - @left.size() - 1,
+      to - @left.size() - 1,
+      old right,
+      order,
+    )
+
+  claim if is_ready { is_pick(@steps(), fate, from, to, result, order) }
 
   here = @left.size()
   own: Pick<Item>? = if @step.action is :insertion(item, own_fate)
@@ -400,7 +438,7 @@ inline fn Node.combine(
   spec all = @steps()
   spec own_was = own
   spec moved_was = moved
-  proof {
+  proof if is_ready {
     pick_of_part(all, @left.steps(), 0, fate, from, to, left, left, order)
     pick_of_part(all, @right.steps(), here + 1, fate, from, to, old right, moved, order)
     prove is_pick(all, fate, from, min(here, to), left, order)
@@ -410,9 +448,15 @@ inline fn Node.combine(
 
   so_far = closer(fate, left, own, order)
   spec so_far_was = so_far
-  proof pick_of_both(all, fate, from, here, min(here + 1, to), old left, own_was, so_far, order)
+  proof if is_ready {
+    pick_of_both(all, fate, from, here, min(here + 1, to), old left, own_was, so_far, order)
+  }
+
   chosen = closer(fate, so_far, moved, order)
-  proof pick_of_both(all, fate, from, here + 1, to, so_far_was, moved_was, chosen, order)
+  proof if is_ready {
+    pick_of_both(all, fate, from, here + 1, to, so_far_was, moved_was, chosen, order)
+  }
+
   chosen
 }
 
