@@ -217,7 +217,6 @@ pub fn RetroQueue.entries(self) -> List<Entry<Item, Time>> {
   @history.collect_kept(edit kept, proof_only(@item_order))
   var found = kept.map(step => entry_of(step))
   prove identical(found.map(entry => entry.step()), kept)
-  proof unfold @item_order.is_valid()
   found.sort_with((a, b) => @item_order.before(a.item, b.item))
   found
 }
@@ -231,7 +230,6 @@ fn RetroQueue.position_of(self, id: Id<Time>) -> Size? {
     if @time_order.is_valid() and identical(@steps()[at].label, id) { result == at }
   }
 
-  proof unfold @time_order.is_valid()
   at = @history.partition_point(other => precedes(other, id, @time_order))
   if at == @history.size() or precedes(id, @history.step(at).label, @time_order) {
     none
@@ -251,7 +249,6 @@ fn RetroQueue.gap_after(self, time: Time) -> Size {
   claim if @time_order.is_valid() { result == gap_for(@steps(), time, @time_order) }
 
   if @time_order.before(time, time) { panic("time_before has to be strict, as < is") }
-  proof unfold @time_order.is_valid()
   @history.partition_point(id => not @time_order.before(time, id.time))
 }
 

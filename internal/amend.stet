@@ -46,10 +46,7 @@ pub fn add_insertion<Item: Owned, Label: Owned + Copy>(
       exchange.new_item_spares(was, gap, step, rival.at, order)
     }
 
-    proof if is_ready {
-      present_of_refated(was, rival.at, :kept)
-      present_of_inserted(refated(was, rival.at, :kept), gap, step)
-    }
+    proof if is_ready { present_of_refated(was, rival.at, :kept) }
 
     history.set_fate(rival.at, :kept, order)
     spared = copy history.step(rival.at)

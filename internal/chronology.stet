@@ -66,9 +66,5 @@ proof fn withdrawn<Item: Owned, Time: Owned>(
   claim net_insertions(was) == net_insertions(now) + if was[at].action is :removal { -1 } else { 1 }
   claim if is_chronological(was, times) { is_chronological(now, times) }
 
-  prove every other in 0..now.size { identical(now[other].label, amended[other].label) }
-  if items.is_valid() {
-    settled_is_replay(now, amended, items)
-    settled_is_replay(now, now, items)
-  }
+  if items.is_valid() { settled_is_replay(now, amended, items) }
 }

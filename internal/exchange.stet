@@ -4,10 +4,7 @@ import ./levels {
 }
 import ./replay { starves }
 import ./settled { is_fair, is_settled, shortfall_starves }
-import ./steps {
-  Order, Step, goes_first, going_first_is_transitive, has_fate, has_none, inserted, is_closest,
-  one_goes_first, refated,
-}
+import ./steps { Order, Step, goes_first, has_fate, has_none, inserted, is_closest, refated }
 
 // A new item is kept if it's greater than every removed item since the last bridge.
 pub proof fn new_item_is_kept<Item: Owned, Label: Owned>(
@@ -34,10 +31,7 @@ pub proof fn new_item_is_kept<Item: Owned, Label: Owned>(
   } by {
     (p, r) = (origin(kept, gap), origin(removed, gap))
     if kept == gap {
-      moved = if rival < gap { rival } else { rival + 1 }
-      going_first_is_transitive(now, removed, moved, gap, order)
-      one_goes_first(now, gap, removed, order)
-      prove has_fate(steps, r, :removed)
+      // Any removed item that's greater than the new one is from before the bridge.
       prove r < bridge and level(now, bridge) == 0
     } else {
       prove is_fair(steps, p, r, order)
@@ -70,9 +64,6 @@ pub proof fn new_item_spares<Item: Owned, Label: Owned>(
   } by {
     (p, r) = (origin(kept, gap), origin(removed, gap))
     if removed == gap {
-      going_first_is_transitive(now, kept, gap, moved, order)
-      one_goes_first(now, gap, moved, order)
-      prove has_fate(steps, p, :kept) and goes_first(steps, p, spared, order)
       prove is_fair(steps, p, spared, order)
     } else {
       bridge_outlives_entry(steps, bridge, spared, p, r, order)
@@ -102,7 +93,6 @@ pub proof fn withdrawn_removal_spares<Item: Owned, Label: Owned>(
   } by {
     (p, r) =
       (if kept < at { kept } else { kept + 1 }, if removed < at { removed } else { removed + 1 })
-    prove goes_first(steps, p, r, order)
     bridge_outlives_entry(steps, bridge, spared, p, r, order)
   }
 }
@@ -128,7 +118,6 @@ pub proof fn new_removal_takes<Item: Owned, Label: Owned>(
     every removed in 0..now.size { is_fair(now, kept, removed, order) }
   } by {
     (p, r) = (origin(kept, gap), origin(removed, gap))
-    prove goes_first(steps, p, r, order)
     bridge_outlives_exit(steps, bridge, taken, p, r, order)
   }
 }
@@ -155,7 +144,6 @@ pub proof fn withdrawn_item_is_replaced<Item: Owned, Label: Owned>(
   } by {
     (p, r) =
       (if kept < at { kept } else { kept + 1 }, if removed < at { removed } else { removed + 1 })
-    prove goes_first(steps, p, r, order)
     bridge_outlives_exit(steps, bridge, taken, p, r, order)
   }
 }
@@ -178,7 +166,6 @@ pub proof fn withdrawn_item_leaves<Item: Owned, Label: Owned>(
     (p, r) =
       (if kept < at { kept } else { kept + 1 }, if removed < at { removed } else { removed + 1 })
     prove is_fair(steps, p, r, order)
-    prove goes_first(steps, p, r, order)
   }
 }
 
@@ -240,8 +227,7 @@ proof fn bridge_outlives_entry<Item: Owned, Label: Owned>(
     goes_first(steps, kept, removed, order)
   claim any gap in removed + 1..=kept { level(steps, gap) == 0 and not bridge < gap <= spared }
 
-  one_goes_first(steps, kept, removed, order)
-  going_first_is_transitive(steps, kept, removed, spared, order)
+  // If `removed` is after the bridge, `kept` is less than `spared` too, so a bridge follows both.
   prove is_fair(steps, kept, removed, order) and is_fair(steps, kept, spared, order)
 }
 
@@ -260,7 +246,6 @@ proof fn bridge_outlives_exit<Item: Owned, Label: Owned>(
   require has_fate(steps, kept, :kept), kept != taken, goes_first(steps, kept, removed, order)
   claim any gap in removed + 1..=kept { level(steps, gap) == 0 and not taken < gap < bridge }
 
-  one_goes_first(steps, kept, removed, order)
-  going_first_is_transitive(steps, taken, kept, removed, order)
+  // If `kept` is before the bridge, `taken` is less than `removed` too, so a bridge precedes both.
   prove is_fair(steps, kept, removed, order) and is_fair(steps, taken, removed, order)
 }

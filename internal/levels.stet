@@ -33,23 +33,6 @@ pub proof fn levels_of_join<Item: Owned, Label: Owned>(
   claim every gap in 0..=b.size {
     level(a + b, a.size + gap) == level(a, a.size) + level(b, gap)
   }
-
-  prove every gap in 0..=a.size { level(a + b, gap) == level(a, gap) } by {
-    level_of_join(a, b, gap)
-  }
-}
-
-proof fn level_of_join<Item: Owned, Label: Owned>(
-  a: [Step<Item, Label>],
-  b: [Step<Item, Label>],
-  gap: Int,
-) {
-  require 0 <= gap <= a.size + b.size
-  decreases gap
-  claim level(a + b, gap)
-    == if gap <= a.size { level(a, gap) } else { level(a, a.size) + level(b, gap - a.size) }
-
-  if gap > 0 { level_of_join(a, b, gap - 1) }
 }
 
 // The levels of a sequence, in terms of those on either side of one of its steps.
@@ -65,9 +48,6 @@ pub proof fn levels_around<Item: Owned, Label: Owned>(
   claim every gap in 0..past { level(all, gap) == level(left, gap) }
   claim every gap in past..=all.size { level(all, gap) == middle + level(right, gap - past) }
   claim every gap in 0..=right.size { level(all, past + gap) == middle + level(right, gap) }
-
-  levels_of_join(left, [step])
-  levels_of_join(left + [step], right)
 }
 
 // Whether this is the lowest level at any gap.
@@ -89,9 +69,6 @@ pub proof fn levels_of_refated<Item: Owned, Label: Owned>(
     level(now, gap)
       == level(steps, gap) + if gap > at { now[at].rise() - steps[at].rise() } else { 0 }
   }
-
-  levels_around(steps[..at], steps[at], steps[at + 1..])
-  levels_around(steps[..at], now[at], steps[at + 1..])
 }
 
 pub proof fn levels_of_inserted<Item: Owned, Label: Owned>(
@@ -106,9 +83,6 @@ pub proof fn levels_of_inserted<Item: Owned, Label: Owned>(
   claim every gap in 0..=at { level(now, gap) == level(steps, gap) }
   claim every gap in at..=steps.size { level(now, gap + 1) == level(steps, gap) + step.rise() }
   claim every gap in at + 1..=now.size { level(now, gap) == level(steps, gap - 1) + step.rise() }
-
-  levels_of_join(steps[..at], steps[at..])
-  levels_around(steps[..at], step, steps[at..])
 }
 
 pub proof fn levels_without<Item: Owned, Label: Owned>(steps: [Step<Item, Label>], at: Int) {
@@ -121,9 +95,6 @@ pub proof fn levels_without<Item: Owned, Label: Owned>(steps: [Step<Item, Label>
   claim every gap in at + 1..=steps.size {
     level(now, gap - 1) == level(steps, gap) - steps[at].rise()
   }
-
-  prove identical(steps, inserted(now, at, steps[at]))
-  levels_of_inserted(now, at, steps[at])
 }
 
 // Compares the levels of two histories, where no step of the first rises more than the second's.

@@ -132,6 +132,5 @@ pub proof fn present_of_inserted<Item: Owned, Label: Owned>(
     identical(present(now), present(steps))
   }
 
-  prove identical(now.without(gap), steps)
   present_without(now, gap)
 }

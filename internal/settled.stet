@@ -2,9 +2,7 @@
 // comes to the same thing. Only proofs use this.
 import ./levels { compare_levels, level, levels_of_join, levels_of_refated }
 import ./replay { have_same_operations, is_replay_of, least_kept, replay, starves }
-import ./steps {
-  Order, Step, goes_first, going_first_is_transitive, has_fate, has_none, is_closest, refated,
-}
+import ./steps { Order, Step, goes_first, has_fate, has_none, is_closest, refated }
 
 // A history is settled if there's a removed item in the queue for each removal to take, every such
 // item is taken in the end, and no removal passes over a kept item that it should have taken.
@@ -45,10 +43,7 @@ pub proof fn settled_is_replay<Item: Owned, Label: Owned>(
   require order.is_valid(), is_settled(steps, order), have_same_operations(steps, amended)
   claim is_replay_of(steps, amended, order)
 
-  done = replay(amended, steps.size, order)
   replay_follows(steps, amended, steps.size, order)
-  replay_is_level(amended, steps.size, order)
-  compare_levels(done, steps, steps.size)
 }
 
 // A replay never removes an item that the settled history keeps, and by each bridge it has removed
@@ -111,9 +106,6 @@ proof fn least_is_removed<Item: Owned, Label: Owned>(
   // replay would have removed that one by then.
   prove every at in 0..done.size {
     if done[at].rise() < steps[at].rise() { has_fate(steps, least, :removed) }
-  } by {
-    prove at == least or goes_first(steps, least, at, order)
-    prove is_fair(steps, least, at, order)
   }
 }
 
@@ -165,8 +157,5 @@ pub proof fn shortfall_starves<Item: Owned, Label: Owned>(
   require 0 <= gap <= steps.size, level(steps, gap) < 0, has_none(steps, :kept, 0, gap)
   claim starves(steps, steps.size, order)
 
-  if not starves(steps, gap, order) {
-    replay_is_level(steps, gap, order)
-    compare_levels(replay(steps, gap, order), steps, gap)
-  }
+  if not starves(steps, gap, order) { replay_is_level(steps, gap, order) }
 }

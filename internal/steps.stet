@@ -76,34 +76,6 @@ pub spec fn goes_first<Item: Owned, Label: Owned>(
     and if i < j { not order.before(b.value, a.value) } else { order.before(a.value, b.value) }
 }
 
-// Of two insertions, exactly one goes first.
-pub proof fn one_goes_first<Item: Owned, Label: Owned>(
-  steps: [Step<Item, Label>],
-  i: Int,
-  j: Int,
-  order: Order<Item>,
-) {
-  require order.is_valid()
-  claim not (goes_first(steps, i, j, order) and goes_first(steps, j, i, order))
-
-  unfold order.is_valid()
-}
-
-pub proof fn going_first_is_transitive<Item: Owned, Label: Owned>(
-  steps: [Step<Item, Label>],
-  i: Int,
-  j: Int,
-  k: Int,
-  order: Order<Item>,
-) {
-  require order.is_valid()
-  claim if goes_first(steps, i, j, order) and goes_first(steps, j, k, order) {
-    goes_first(steps, i, k, order)
-  }
-
-  unfold order.is_valid()
-}
-
 // Whether the step at this position inserts an item that has this fate.
 pub spec fn has_fate<Item: Owned, Label: Owned>(
   steps: [Step<Item, Label>],

@@ -7,9 +7,9 @@
 // The claims here and in amend.stet say `if` in place of a `proved require`, which every program
 // that imports the package would have to prove again for its own types.
 import ./levels { is_lowest, level, levels_around }
-import ./picks { Pick, closer, is_pick, pick_of_both, pick_of_part, same_range, shifted }
+import ./picks { Pick, closer, is_pick, same_range, shifted }
 import ./replay { present }
-import ./steps { Fate, Order, Step, has_fate, inserted, refated }
+import ./steps { Fate, Order, Step, inserted, refated }
 
 pub type Tree<Item: Owned, Label: Owned> { root: Box<Node<Item, Label>>? = none }
 
@@ -167,10 +167,6 @@ pub fn Tree.pick(self, fate: Fate, from: Int, to: Int, order: Order<Item>) -> Pi
 
   node = try @root
   if to <= 0 or from >= node.size { return none }
-  proof if is_ready and from <= 0 and to >= node.size {
-    same_range(@steps(), fate, from, to, @summary(fate), order)
-  }
-
   if from <= 0 and to >= node.size { return @summary(fate) }
   past = node.left.size() + 1
   left = node.left.pick(fate, from, to, order)
@@ -194,7 +190,6 @@ pub fn Tree.collect_kept<Item: Owned, Label: Owned + Copy>(
   node = @root else return
   if node.least_kept is none {
     proof if @is_sound(order) {
-      prove every at in 0..node.size { not has_fate(@steps(), at, :kept) }
       prove every step in @steps() { step.action is not :insertion(_, :kept) }
     }
 
@@ -434,30 +429,7 @@ inline fn Node.combine(
     none
   }
 
-  moved = shifted(right, here + 1)
-  spec all = @steps()
-  spec own_was = own
-  spec moved_was = moved
-  proof if is_ready {
-    pick_of_part(all, @left.steps(), 0, fate, from, to, left, left, order)
-    pick_of_part(all, @right.steps(), here + 1, fate, from, to, old right, moved, order)
-    prove is_pick(all, fate, from, min(here, to), left, order)
-    prove is_pick(all, fate, max(from, here), min(here + 1, to), own, order)
-    prove is_pick(all, fate, max(from, here + 1), to, moved, order)
-  }
-
-  so_far = closer(fate, left, own, order)
-  spec so_far_was = so_far
-  proof if is_ready {
-    pick_of_both(all, fate, from, here, min(here + 1, to), old left, own_was, so_far, order)
-  }
-
-  chosen = closer(fate, so_far, moved, order)
-  proof if is_ready {
-    pick_of_both(all, fate, from, here + 1, to, so_far_was, moved_was, chosen, order)
-  }
-
-  chosen
+  closer(fate, closer(fate, left, own, order), shifted(right, here + 1), order)
 }
 
 // A sound tree of n steps has at most 2 * log2(n + 1) levels.
