@@ -41,7 +41,7 @@ A change is `:entered(entry)` or `:left(entry)`. An entry has a copy of the `ite
 - **Ties.** Operations at equal times happen in the order they were recorded. Of equal items, the one whose insertion is earlier in the history is removed first.
 - **Comparisons.** Each has to be a strict weak order, as a sort's does. `<` and `>` will do, but not `<=`, nor `<` on floats that may be NaN. Recording an operation panics if its item or time comes before itself, but no other mistake is caught.
 - **Ids.** An id is never reused, but nothing ties it to one queue, so use it only with the queue that it came from.
-- **Cost.** `size` and `is_empty` take constant time, `entries` takes O(log n) for each item that it lists, and the other calls take O(log n) at worst, for a history of n operations. In bench/main.stet, with Ints, an amendment took about 1 µs with a thousand operations and 1 to 10 µs with five million. The whole benchmark used about 200 bytes for each operation.
+- **Cost.** `size` and `is_empty` take constant time, `entries` takes O(log n) for each item that it lists, and the other calls take O(log n) at worst, for a history of n operations. In bench/main.stet, with Ints, an amendment took about 1 to 3 µs with a thousand operations, and up to about 10 µs with five million. The whole benchmark used about 200 bytes for each operation.
 
 ## What's proved and what's tested
 These are proved for any history, with Ints as items and times, under any valid comparisons. They cover the calls that return.
