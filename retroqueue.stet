@@ -16,9 +16,11 @@ import ./internal/steps { Action, Order, Step, inserted, is_closest }
 import ./internal/tree { Tree }
 
 // Identifies a recorded operation. Use it only with the queue that it came from.
-pub type Id<Time: Owned> { pub readonly time: Time, serial: Int }
+pub type Id<Time: Owned> { pub readonly time: Time, internal serial: Int }
 
 Id is Equal
+
+internal fn Id.new(take time: Time, serial: Int) -> Id<Time> { Id { time, serial } }
 
 // An item, and the id of the insertion that brought it, which tells it from any equal item.
 pub data Entry<Item: Owned, Time: Owned> { id: Id<Time>, item: Item }

@@ -1,0 +1,254 @@
+// A short run of the history. A step's *slot* is its position in the run, and an item's *rank* is
+// its position in the order that a replay would remove them. Whatever is known of each slot, rank
+// or gap fits in one vector or one mask, so that a search or a change of fate needs no loop.
+import masks { bitmask_x64 }
+import /retroqueue { Entry, Id }
+import ./bits { Lane, Side, below, first_bit, last_bit, nearest_bit }
+import ./steps { Fate, Order, Step }
+
+pub const slot_bits = 6
+const lanes = 1 << slot_bits
+
+// The most steps that a leaf can hold, since it has one gap more than it has steps.
+pub const leaf_capacity = lanes - 1
+
+pub type Leaf<Item: Owned + Copy, Time: Owned + Copy> {
+  items: List<Item> = [],    // By rank.
+  ids: List<Id<Time>> = [],  // By slot.
+  kept: u64 = 0,             // A bit for each rank whose item is kept.
+  // The lowest of `levels`.
+  pub readonly lowest: Int = 0,
+  // The slot that inserted each item, by rank. The lanes past the last rank mean nothing.
+  slots: [u8; lanes] = [0; lanes],
+  // The level at each gap, taking the first to be 0. The lanes past the last gap repeat its level.
+  levels: [i8; lanes] = [0; lanes],
+}
+
+// What an edit did to a part of the history, which is all that the part above it has to know.
+pub data Effect {
+  rise: Int,    // This was added to the level at its last gap.
+  lowest: Int,  // This was added to its lowest level.
+  has_new_least: Bool,
+  has_new_greatest: Bool,
+}
+
+pub fn Leaf.new() -> Leaf<Item, Time> { Leaf {} }
+
+pub inline fn Leaf.size(self) -> Size { @ids.size }
+
+// The level at the last gap.
+pub inline fn Leaf.rise(self) -> Int { Int(@levels[lanes - 1]) }
+
+pub inline fn Leaf.id(self, slot: Lane) -> read Id<Time> { @ids[slot] }
+
+// Returns how many ids pass the test, all of which have to come before those that don't.
+pub inline fn Leaf.partition_point(self, passes: fn(Id<Time>) -> Bool) -> Lane {
+  @ids.partition_point(passes)
+}
+
+// The fate of the item that's inserted at this slot, or none if the step is a removal.
+pub inline fn Leaf.fate(self, slot: Lane) -> Fate? {
+  rise = @rise_at(slot)
+  if rise < 0 { none } else if rise == 0 { :kept } else { :removed }
+}
+
+pub inline fn Leaf.item(self, slot: Lane) -> read Item { @items[@rank_of(slot)] }
+
+pub inline fn Leaf.entry(self, slot: Lane) -> Entry<Item, Time> {
+  Entry { id: @ids[slot], item: @item(slot) }
+}
+
+// Of the gaps at the lowest level, returns the first from this one on, or the last up to it.
+pub inline fn Leaf.nearest_low(self, side: Side, gap: Lane) -> Lane? {
+  lowest = i8(@lowest)
+  lows = bitmask_x64(at => @levels[at] == lowest)
+  nearest_bit(lows, side, gap)
+}
+
+// The least kept item, or the greatest removed one.
+pub inline fn Leaf.closest(self, fate: Fate) -> read Item? {
+  @items[try closest_rank(@ranks(fate), fate)]
+}
+
+// The slot of the least kept item, or the greatest removed one.
+pub inline fn Leaf.pick(self, fate: Fate) -> Lane? {
+  Int(@slots[try closest_rank(@ranks(fate), fate)])
+}
+
+// The slot of the least kept item before this gap, or the greatest removed one after it.
+pub inline fn Leaf.pick_beside(self, fate: Fate, gap: Lane) -> Lane? {
+  earlier = @ranks_before(gap)
+  ranks = @ranks(fate) & if fate is :kept { earlier } else { ~earlier }
+  Int(@slots[try closest_rank(ranks, fate)])
+}
+
+// Adds the kept items to a list, least first.
+pub inline fn Leaf.collect_kept(self, edit found: List<Entry<Item, Time>>) {
+  var rest = @kept
+  while rest != 0 {
+    rank = rest.trailing_zeros()
+    found.push(Entry { id: @ids[@slots[rank]], item: @items[rank] })
+    rest &= rest - 1
+  }
+}
+
+// Gives this fate to the item that's inserted at this slot, which has to have the other.
+pub inline fn Leaf.set_fate(edit self, slot: Lane, fate: Fate) -> Effect {
+  rank = @rank_of(slot)
+  rise: i8 = if fate is :kept { -1 } else { 1 }
+  var levels = copy @levels
+  for gap in 0..lanes {
+    levels[gap] +%= if u8(gap) > u8(slot) { rise } else { 0 }
+  }
+
+  @kept ^= u64(1) << rank
+  Effect {
+    rise,
+    lowest: @set_levels(levels),
+    has_new_least: (@kept & below(rank)) == 0,
+    has_new_greatest: (@ranks(:removed) >> rank) <= 1,
+  }
+}
+
+pub inline fn Leaf.add_removal(edit self, gap: Lane, take id: Id<Time>) -> Effect {
+  lowest = @open_slot(gap, id, -1)
+  Effect { rise: -1, lowest, has_new_least: false, has_new_greatest: false }
+}
+
+pub inline fn Leaf.add_insertion(
+  edit self,
+  gap: Lane,
+  take entry: Entry<Item, Time>,
+  fate: Fate,
+  order: Order<Item>,
+) -> Effect {
+  Entry { id, item } = take entry
+  var rank: Lane = @items.partition_point(other => not order.before(item, other))
+  while rank > 0 and @slots[rank - 1] >= gap and not order.before(@items[rank - 1], item) {
+    rank -= 1
+  }
+
+  rise: i8 = if fate is :kept { 0 } else { 1 }
+  lowest = @open_slot(gap, id, rise)
+  @items.insert(rank, item)
+  @slots.copy_items(rank, rank + 1, lanes - 1 - rank)
+  @slots[rank] = u8(gap)
+  @kept = (@kept & below(rank)) | ((@kept & ~below(rank)) << 1) | (u64(fate is :kept) << rank)
+  @effect_of(rank, rise, lowest)
+}
+
+pub inline fn Leaf.remove(edit self, slot: Lane) -> Effect {
+  rise = -@rise_at(slot)
+  var effect = Effect { rise, lowest: 0, has_new_least: false, has_new_greatest: false }
+  if rise <= 0 {
+    rank = @rank_of(slot)
+    effect = @effect_of(rank, rise, 0)
+    @items.remove(rank)
+    @slots.copy_items(rank + 1, rank, lanes - 1 - rank)
+    @kept = (@kept & below(rank)) | ((@kept >> 1) & ~below(rank))
+  }
+
+  @ids.remove(slot)
+  for edit other in @slots { other -%= u8(other > u8(slot)) }
+  @levels.copy_items(slot + 1, slot, lanes - 1 - slot)
+  var levels = copy @levels
+  for gap in 0..lanes {
+    levels[gap] +%= if u8(gap) >= u8(slot) { rise } else { 0 }
+  }
+
+  Effect { ..effect, lowest: @set_levels(levels) }
+}
+
+// Removes the steps after this gap, and returns them.
+pub fn Leaf.split_off(edit self, gap: Lane) -> Leaf<Item, Time> {
+  var earlier = Leaf<Item, Time> {}, later = Leaf<Item, Time> { ids: @ids.split_off(gap) }
+  earlier.ids = @ids.take()
+  for rank, item in take @items.take() {
+    slot = Int(@slots[rank])
+    edit side = if slot < gap { earlier } else { later }
+    side.slots[side.items.size] = u8(if slot < gap { slot } else { slot - gap })
+    side.kept |= ((@kept >> rank) & 1) << side.items.size
+    side.items.push(item)
+  }
+
+  for at in 0..lanes {
+    earlier.levels[at] = @levels[min(at, gap)]
+    later.levels[at] = @levels[min(gap + at, lanes - 1)] - @levels[gap]
+  }
+
+  _ = earlier.set_levels(earlier.levels)
+  _ = later.set_levels(later.levels)
+  self = earlier
+  later
+}
+
+// Adds the steps of the leaf that follows this one. They have to fit.
+pub fn Leaf.append(edit self, later: Leaf<Item, Time>, order: Order<Item>) {
+  for slot, id in later.ids {
+    _ = match later.fate(slot) {
+      some(fate) => @add_insertion(@size(), later.entry(slot), fate, order)
+      none => @add_removal(@size(), id)
+    }
+  }
+}
+
+pub spec fn Leaf.steps(self) -> [Step<Item, Id<Time>>] {
+  range_list(0, @size()).map(slot => Step {
+    label: @ids[slot],
+    action: if @fate(slot) is some(fate) {
+      :insertion(Frozen.of(@item(slot)), fate)
+    } else {
+      :removal
+    },
+  })
+}
+
+inline fn Leaf.rise_at(self, slot: Lane) -> i8 { @levels[slot + 1] - @levels[slot] }
+
+// A bit for each rank whose item has this fate.
+inline fn Leaf.ranks(self, fate: Fate) -> u64 {
+  if fate is :kept { @kept } else { below(@items.size) & ~@kept }
+}
+
+inline fn Leaf.ranks_before(self, gap: Lane) -> u64 { bitmask_x64(rank => @slots[rank] < u8(gap)) }
+
+inline fn Leaf.rank_of(self, slot: Lane) -> Lane {
+  bitmask_x64(rank => @slots[rank] == u8(slot)).trailing_zeros()
+}
+
+// The effect of adding or removing the item at this rank, which has to be there at the time.
+inline fn Leaf.effect_of(self, rank: Lane, rise: Int, lowest: Int) -> Effect {
+  Effect {
+    rise,
+    lowest,
+    has_new_least: @kept.trailing_zeros() == rank,
+    has_new_greatest: (@ranks(:removed) >> rank) == 1,
+  }
+}
+
+// Makes a slot for a step with this rise, and returns what that adds to the lowest level.
+inline fn Leaf.open_slot(edit self, gap: Lane, take id: Id<Time>, rise: i8) -> Int {
+  require @size() < leaf_capacity
+
+  @ids.insert(gap, id)
+  for edit slot in @slots { slot +%= u8(slot >= u8(gap)) }
+  @levels.copy_items(gap, gap + 1, lanes - 1 - gap)
+  var levels = copy @levels
+  for at in 0..lanes {
+    levels[at] +%= if u8(at) > u8(gap) { rise } else { 0 }
+  }
+
+  @set_levels(levels)
+}
+
+// Returns what the new levels add to the lowest.
+inline fn Leaf.set_levels(edit self, levels: [i8; lanes]) -> Int {
+  var lowest: i8 = 0
+  for gap in 0..lanes { lowest = min(lowest, levels[gap]) }
+  @levels = levels
+  Int(lowest) - replace(edit @lowest, Int(lowest))
+}
+
+inline fn closest_rank(ranks: u64, fate: Fate) -> Lane? {
+  if fate is :kept { first_bit(ranks) } else { last_bit(ranks) }
+}

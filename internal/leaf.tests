@@ -1,0 +1,117 @@
+import ./steps { Action }
+
+// An edit's first number picks a position.
+type Edit = insert(u8, Action<u8>) | remove(u8) | flip(u8) | split_and_join(u8)
+
+// Many items tie under this order, and can still be told apart.
+fn by_last_bits(a: u8, b: u8) -> Bool { a % 4 < b % 4 }
+
+fn order() -> Order<u8> { Order { before: by_last_bits } }
+
+// A leaf, and a list that gets the same edits.
+type Trial { leaf: Leaf<u8, Int> = Leaf.new(), list: List<Step<u8, Id<Int>>> = [], serial: Int = 0 }
+
+fn Trial.levels(self) -> List<Int> {
+  List.filled_by(@list.size + 1, gap => @list[..gap].sum(step => step.rise()))
+}
+
+// The slots in from..to whose items have this fate, in the order that they'd be removed.
+fn Trial.ranked(self, fate: Fate, from: Int, to: Int) -> List<Int> {
+  var found = List<(u8, Int)>()
+  for slot in from..to {
+    if @list[slot].action is :insertion(item, own) and own == fate {
+      found.push((item.value % 4, slot))
+    }
+  }
+
+  found.sorted().map(pair => pair.1)
+}
+
+fn Trial.closest_id(self, fate: Fate) -> Id<Int>? { @leaf.id(try @leaf.pick(fate)) }
+
+// Returns none if the edit doesn't apply, or reports no effect.
+fn Trial.apply(edit self, change: Edit) -> Effect? {
+  match change {
+    :insert(pick, action) => {
+      if @list.size == leaf_capacity { return none }
+      (gap, id) = (Int(pick) % (@list.size + 1), Id.new(0, @serial))
+      @serial += 1
+      @list.insert(gap, Step { label: id, action })
+      :insertion(item, fate) = action else return @leaf.add_removal(gap, id)
+      @leaf.add_insertion(gap, Entry { id, item: item.value }, fate, order())
+    }
+    :remove(pick) => {
+      if pick >= @list.size { return none }
+      @list.remove(pick)
+      @leaf.remove(pick)
+    }
+    :flip(pick) => {
+      slot = Int(pick) % (@list.size + 1)
+      some(:insertion(item, was)) = @list.get(slot)?.action else return none
+      fate: Fate = if was is :kept { :removed } else { :kept }
+      @list[slot].action = :insertion(item, fate)
+      @leaf.set_fate(slot, fate)
+    }
+    :split_and_join(pick) => {
+      gap = Int(pick) % (@list.size + 1)
+      later = @leaf.split_off(gap)
+      Trial { leaf: later, list: copy @list[gap..] }.compare()
+      @leaf.append(later, order())
+      none
+    }
+  }
+}
+
+fn Trial.check(edit self, change: Edit) {
+  was = copy self
+  if @apply(change) is some(effect) {
+    expect effect == Effect {
+      rise: @leaf.rise() - was.leaf.rise(),
+      lowest: @leaf.lowest - was.leaf.lowest,
+      has_new_least: @closest_id(:kept) != was.closest_id(:kept),
+      has_new_greatest: @closest_id(:removed) != was.closest_id(:removed),
+    }
+  }
+
+  @compare()
+}
+
+fn Trial.compare(self) {
+  levels = @levels()
+  expect @leaf.size() == @list.size
+  expect @leaf.rise() == levels.last() and @leaf.lowest == levels.min()
+  for slot, step in @list {
+    expect @leaf.id(slot) == step.label
+    match step.action {
+      :insertion(item, fate) => expect @leaf.fate(slot) == fate and @leaf.item(slot) == item.value
+      :removal => expect @leaf.fate(slot) is none
+    }
+  }
+
+  for gap in 0..levels.size {
+    later = levels[gap..].find(@leaf.lowest).map(distance => gap + distance)
+    expect @leaf.nearest_low(:later, gap) == later
+    expect @leaf.nearest_low(:earlier, gap) == levels[..gap + 1].find_last(@leaf.lowest)
+    expect @leaf.pick_beside(:kept, gap) == @ranked(:kept, 0, gap).first()
+    expect @leaf.pick_beside(:removed, gap) == @ranked(:removed, gap, @list.size).last()
+  }
+
+  var kept = List<Entry<u8, Int>>()
+  @leaf.collect_kept(edit kept)
+  expect kept == @ranked(:kept, 0, @list.size).map(slot => @leaf.entry(slot))
+}
+
+test "a leaf agrees with a list, and reports each edit's effect" (edits: List<Edit>) {
+  var trial = Trial {}
+  for change in edits { trial.check(change) }
+}
+
+test "a leaf can be filled with one kind of step, and emptied" {
+  item = Frozen.of(u8(7))
+  action: Action<u8> = each(:removal, :insertion(item, :kept), :insertion(item, :removed))
+  var trial = Trial {}
+  for size in 0..leaf_capacity { trial.check(:insert(u8(size * size % 251), action)) }
+  trial.check(:flip(u8(leaf_capacity - 1)))
+  for size in reverse 0..leaf_capacity { trial.check(:remove(u8(size * (size % 2)))) }
+  expect trial.leaf.size() == 0
+}
