@@ -1,0 +1,79 @@
+// Finds which of a branch's children has the least kept item, or the greatest removed one. Every
+// call on one tournament has to pass the same fate and order.
+import ./steps { Fate, Order }
+
+pub const child_bits = 5
+pub const fanout = 1 << child_bits
+
+pub type Child = Int where 0 <= it < fanout
+
+// This wins a match only if neither side has an item.
+const nobody: u8 = fanout
+type Player = u8 where it <= nobody
+
+pub type Tournament<Item: Owned + Copy> {
+  // Match 1 is the final, and match m is between the winners of 2m and 2m + 1. The second half has
+  // each child, or nobody if it has no item.
+  winners: [Player; 2 * fanout] = [nobody; 2 * fanout],
+  // A copy of each child's item.
+  items: [Item?; fanout] = [none; fanout],
+}
+
+pub fn Tournament.new() -> Tournament<Item> { Tournament {} }
+
+pub inline fn Tournament.winner(self) -> Child? { Child.of(@winners[1]) }
+
+pub inline fn Tournament.item(self, child: Child) -> read Item? { @items[child] }
+
+// The winner among the children before this one if the items are kept, or else those after it.
+pub inline fn Tournament.winner_beside(
+  self,
+  child: Child,
+  fate: Fate,
+  order: Order<Item>,
+) -> Child? {
+  var best: Player = nobody
+  for round in 0..child_bits {
+    at = (fanout + child) >> round
+    if ((at & 1) == 1) == (fate is :kept) { best = @play(best, @winners[at ^ 1], fate, order) }
+  }
+
+  Child.of(best)
+}
+
+// Changes a child's item. Returns false if the winner and its item are still the same.
+pub inline fn Tournament.set(
+  edit self,
+  child: Child,
+  item: read Item?,
+  fate: Fate,
+  order: Order<Item>,
+) -> Bool {
+  had_won = @winners[1] == child
+  is_tie = item is some(now)
+    and @items[child] is some(was)
+    and not (order.before(was, now) | order.before(now, was))
+  @items[child] = item
+  if is_tie { return had_won }
+
+  var best: Player = if item is none { nobody } else { u8(child) }
+  @winners[fanout + child] = best
+  for round in 0..child_bits {
+    at = (fanout + child) >> round
+    best = @play(best, @winners[at ^ 1], fate, order)
+    @winners[at >> 1] = best
+  }
+
+  had_won | (best == child)
+}
+
+// Of two equal items, the earlier counts as the lesser.
+inline fn Tournament.play(self, a: Player, b: Player, fate: Fate, order: Order<Item>) -> Player {
+  (earlier, later) = (min(a, b), max(a, b))
+  if later == nobody { return earlier }
+  if order.before(@entrant(later), @entrant(earlier)) == (fate is :kept) { later } else { earlier }
+}
+
+inline fn Tournament.entrant(self, player: Player) -> read Item {
+  @items[player] else panic("a child only plays if it has an item")
+}
