@@ -12,6 +12,9 @@ const lanes = 1 << slot_bits
 // The most steps that a leaf can hold, since it has one gap more than it has steps.
 pub const leaf_capacity = lanes - 1
 
+// A leaf that's filled from its end takes this many steps, so it has room for some late ones.
+pub const sealed_size = lanes * 3 / 4
+
 pub type Leaf<Item: Owned + Copy, Time: Owned + Copy> {
   items: List<Item> = [],    // By rank.
   ids: List<Id<Time>> = [],  // By slot.

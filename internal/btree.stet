@@ -1,0 +1,329 @@
+// A sequence of steps in a B-tree, in the order of their ids. Each branch knows the lowest level
+// and the closest items of each of its children. Every call on one tree has to pass the same order.
+import /retroqueue { Entry, Id }
+import ./bits { Lane }
+import ./leaf { Effect, Leaf, leaf_capacity, slot_bits }
+import ./steps { Fate, Order, Step }
+import ./tournament { Child, Tournament, child_bits, fanout }
+
+// The way to a step or a gap, with a digit for the child at each branch and a last one for the
+// slot. Places compare as their steps do, and last until a step is added or removed.
+pub type Place = Int where it >= 0
+
+pub inline fn slot_of(place: Place) -> Lane { place & ((1 << slot_bits) - 1) }
+
+// Only a root or an unused child is empty.
+pub type Node<Item: Owned + Copy, Time: Owned + Copy> =
+  | empty
+  | leaf(Box<Leaf<Item, Time>>)
+  | branch(Box<Branch<Item, Time>>)
+
+type Branch<Item: Owned + Copy, Time: Owned + Copy> {
+  size: Int,
+  shift: Lane,  // Where this branch's digit is in a place.
+  rise: Int = 0,  // The level at its last gap, taking the level at its first to be 0.
+  lowest: Int = 0,  // The lowest level at any of its gaps, measured in the same way.
+  lows: [Int; fanout] = [unused_low; fanout],  // The lowest level in each child, likewise.
+  least: Tournament<Item> = Tournament.new(),
+  greatest: Tournament<Item> = Tournament.new(),
+  // No id in a child is after its bound, and all those in the next child are. The last has no
+  // bound.
+  bounds: [Id<Time>; fanout],
+  children: [Node<Item, Time>; fanout] = [:empty; fanout],
+}
+
+// This is above any level, however many steps are added or removed after it's set.
+const unused_low = 1 << 62
+
+// Returns the gap after the ids that pass the test, all of which have to come before the others. If
+// an id is the first to fail, the same place is its step's.
+pub fn Node.partition_point(self, passes: fn(Id<Time>) -> Bool) -> Place {
+  match self {
+    :empty => 0
+    :leaf(leaf) => leaf.partition_point(passes)
+    :branch(branch) => {
+      child = branch.bounds[..branch.size - 1].partition_point(passes)
+      (child << branch.shift) | branch.children[child].partition_point(passes)
+    }
+  }
+}
+
+pub fn Node.leaf_at(self, place: Place) -> read Leaf<Item, Time> {
+  match self {
+    :empty => panic("a place is inside the tree")
+    :leaf(leaf) => leaf.value
+    :branch(branch) => branch.children[branch.child_at(place)].leaf_at(place)
+  }
+}
+
+// The least kept item, or the greatest removed one.
+pub inline fn Node.closest(self, fate: Fate) -> read Item? {
+  match self {
+    :empty => none
+    :leaf(leaf) => leaf.closest(fate)
+    :branch(branch) => branch.contest(fate).item(try branch.contest(fate).winner())
+  }
+}
+
+// Changes the leaf at this place, to which that may add one step.
+pub inline fn Node.edit_leaf(
+  edit self,
+  place: Place,
+  order: Order<Item>,
+  change: fn(edit Leaf<Item, Time>) -> Effect,
+) -> Effect {
+  match edit self {
+    :empty => panic("a place is inside the tree")
+    :leaf(leaf) => change(edit leaf.value)
+    :branch(branch) => branch.edit_leaf(place, order, change)
+  }
+}
+
+simd fn Branch.edit_leaf(
+  edit self,
+  place: Place,
+  order: Order<Item>,
+  change: fn(edit Leaf<Item, Time>) -> Effect,
+) -> Effect {
+  child = @child_at(place)
+  effect = @children[child].edit_leaf(place, order, change)
+  @absorb(child, effect, order)
+}
+
+// Brings the summaries up to date after an edit to a child, and returns the effect on this branch.
+inline fn Branch.absorb(edit self, child: Child, effect: Effect, order: Order<Item>) -> Effect {
+  var lowest = unused_low
+  for other in 0..fanout {
+    @lows[other] += if other > child {
+      effect.rise
+    } else if other == child {
+      effect.lowest
+    } else {
+      0
+    }
+
+    lowest = min(lowest, @lows[other])
+  }
+
+  @rise += effect.rise
+  Effect {
+    rise: effect.rise,
+    lowest: lowest - replace(edit @lowest, lowest),
+    has_new_least: effect.has_new_least
+      and @least.set(child, @children[child].closest(:kept), :kept, order),
+    has_new_greatest: effect.has_new_greatest
+      and @greatest.set(child, @children[child].closest(:removed), :removed, order),
+  }
+}
+
+// Adds a leaf at the end of a root. `bound` is at or after all of its ids, and before the leaf's.
+pub fn Node.push(edit self, take leaf: Leaf<Item, Time>, bound: Id<Time>, order: Order<Item>) {
+  if self is :empty {
+    self = :leaf(Box.of(leaf))
+    return
+  }
+
+  if self is :leaf(_) { @deepen(bound, order) }
+  @as_branch().push(Box.of(leaf), bound, order)
+  if @is_full() {
+    @deepen(bound, order)
+    @as_branch().split(0, pushed_fanout, order)
+  }
+}
+
+// A branch that's filled from its end keeps this many children, so it has room for a few more.
+const pushed_fanout = fanout - fanout / 8
+
+simd fn Branch.push(
+  edit self,
+  take leaf: Box<Leaf<Item, Time>>,
+  bound: Id<Time>,
+  order: Order<Item>,
+) {
+  last = @size - 1
+  if @shift == slot_bits {
+    @adopt(last, :leaf(leaf), bound)
+    return @summarize(last + 1, order)
+  }
+
+  @children[last].as_branch().push(leaf, bound, order)
+  if @children[last].is_full() {
+    @split(last, pushed_fanout, order)
+  } else {
+    @summarize(last, order)
+  }
+}
+
+// Puts a root under a new one. `filler` is any id.
+fn Node.deepen(edit self, filler: Id<Time>, order: Order<Item>) {
+  shift = if self is :branch(branch) { branch.shift + child_bits } else { slot_bits }
+  var root = Box.of(Branch<Item, Time> { size: 1, shift, bounds: [filler; fanout] })
+  root.children[0] = replace(edit self, :empty)
+  root.summarize(0, order)
+  self = :branch(root)
+}
+
+// Splits a child in two, of which the first keeps `count` of its steps or children.
+fn Branch.split(edit self, child: Child, count: Int, order: Order<Item>) {
+  (later, bound): (Node<Item, Time>, Id<Time>) = match edit @children[child] {
+    :empty => panic("a child isn't empty")
+    :leaf(leaf) => (:leaf(Box.of(leaf.split_off(count))), leaf.id(count - 1))
+    :branch(branch) => (:branch(branch.split_off(count, order)), branch.bounds[count - 1])
+  }
+
+  @adopt(child, later, bound)
+  @summarize(child, order)
+}
+
+fn Branch.split_off(edit self, count: Int, order: Order<Item>) -> Box<Branch<Item, Time>> {
+  var later = Box.of(Branch<Item, Time> { size: @size - count, shift: @shift, bounds: @bounds })
+  later.bounds.rotate_left(count)
+  for child in count..@size {
+    swap(edit @children[child], edit later.children[child - count])
+  }
+
+  @size = count
+  @summarize(count, order)
+  later.summarize(0, order)
+  later
+}
+
+// Adds a child after this one, with a bound between them. It leaves the summaries out of date.
+fn Branch.adopt(edit self, child: Child, take later: Node<Item, Time>, take bound: Id<Time>) {
+  @bounds[@size - 1] = bound
+  @bounds[child..@size].rotate_right(1)
+  @children[@size] = later
+  @size += 1
+  @children[child + 1..@size].rotate_right(1)
+}
+
+// Works out the summaries afresh for the children from this one on.
+simd fn Branch.summarize(edit self, from: Int, order: Order<Item>) {
+  var level = 0
+  if from > 0 {
+    level = @lows[from - 1] - @children[from - 1].lowest() + @children[from - 1].rise()
+  }
+
+  for child in from..fanout {
+    if child >= @size and @lows[child] > unused_low / 2 { break }
+    node = @children[child]
+    @lows[child] = if child < @size { level + node.lowest() } else { unused_low }
+    level += node.rise()
+    _ = @least.set(child, node.closest(:kept), :kept, order)
+    _ = @greatest.set(child, node.closest(:removed), :removed, order)
+  }
+
+  @rise = level
+  @lowest = 0
+  for low in @lows { @lowest = min(@lowest, low) }
+}
+
+inline fn Branch.child_at(self, place: Place) -> Child { (place >> @shift) & (fanout - 1) }
+
+inline fn Branch.contest(self, fate: Fate) -> read Tournament<Item> {
+  if fate is :kept { @least } else { @greatest }
+}
+
+inline fn Node.as_branch(self) -> edit Branch<Item, Time> {
+  if edit self is :branch(branch) { branch.value } else { panic("the leaves are all at one depth") }
+}
+
+// How many steps a leaf has, or how many children a branch has.
+inline fn Node.size(self) -> Int {
+  match self {
+    :empty => 0
+    :leaf(leaf) => leaf.size()
+    :branch(branch) => branch.size
+  }
+}
+
+inline fn Node.capacity(self) -> Int {
+  if self is :branch(_) { fanout } else { leaf_capacity }
+}
+
+inline fn Node.is_full(self) -> Bool { @size() == @capacity() }
+
+inline fn Node.rise(self) -> Int {
+  match self {
+    :empty => 0
+    :leaf(leaf) => leaf.rise()
+    :branch(branch) => branch.rise
+  }
+}
+
+inline fn Node.lowest(self) -> Int {
+  match self {
+    :empty => 0
+    :leaf(leaf) => leaf.lowest
+    :branch(branch) => branch.lowest
+  }
+}
+
+// Restores the sizes of the nodes on the way from a root to a place, after a step has been added or
+// removed there. Afterward none is full, and none but the root is less than a quarter full.
+pub fn Node.rebalance(edit self, place: Place, order: Order<Item>) {
+  if edit self is :branch(branch) { branch.rebalance(place, order) }
+  if @is_full() {
+    filler = copy @leaf_at(0).id(0)
+    half = @size() / 2
+    @deepen(filler, order)
+    @as_branch().split(0, half, order)
+  } else if @size() == 0 {
+    self = :empty
+  } else if self is :branch(_) and @size() == 1 {
+    self = replace(edit @as_branch().children[0], :empty)
+  }
+}
+
+fn Branch.rebalance(edit self, place: Place, order: Order<Item>) {
+  child = @child_at(place)
+  if edit @children[child] is :branch(branch) { branch.rebalance(place, order) }
+  (size, capacity) = (@children[child].size(), @children[child].capacity())
+  if size == capacity {
+    @split(child, size / 2, order)
+  } else if size <= capacity / 4 {
+    // The child is merged with its neighbor, or with half of it if the whole wouldn't fit.
+    neighbor = if child == 0 { 1 } else { child - 1 }
+    is_crowded = size + @children[neighbor].size() >= capacity
+    if is_crowded { @split(neighbor, @children[neighbor].size() / 2, order) }
+    @merge(if child == 0 { 0 } else { neighbor + Int(is_crowded) }, order)
+  }
+}
+
+// Merges a child with the next one.
+fn Branch.merge(edit self, child: Child, order: Order<Item>) {
+  match take replace(edit @children[child + 1], :empty) {
+    :empty => panic("a branch has two children or more")
+    :leaf(later) => if edit @children[child] is :leaf(leaf) { leaf.append(later.value, order) }
+    :branch(later) => @children[child].as_branch().append(later, @bounds[child], order)
+  }
+
+  @children[child + 1..@size].rotate_left(1)
+  @bounds[child..@size].rotate_left(1)
+  @size -= 1
+  @summarize(child, order)
+}
+
+fn Branch.append(
+  edit self,
+  take later: Box<Branch<Item, Time>>,
+  bound: Id<Time>,
+  order: Order<Item>,
+) {
+  from = @size
+  for child in 0..later.size {
+    node = replace(edit later.children[child], :empty)
+    @adopt(@size - 1, node, if child == 0 { bound } else { later.bounds[child - 1] })
+  }
+
+  @summarize(from, order)
+}
+
+// The steps that a tree holds, in order.
+pub spec fn Node.steps(self) -> [Step<Item, Id<Time>>] {
+  match self {
+    :empty => []
+    :leaf(leaf) => leaf.steps()
+    :branch(branch) => branch.children.flat_map(child => child.steps())
+  }
+}

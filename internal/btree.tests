@@ -1,0 +1,151 @@
+import random
+import ./leaf { sealed_size }
+import ./steps { Action }
+
+// Many items tie under this order, and can still be told apart.
+fn by_tens(a: Int, b: Int) -> Bool { a / 10 < b / 10 }
+
+fn order() -> Order<Int> { Order { before: by_tens } }
+
+type Steps = List<Step<Int, Id<Int>>>
+
+fn is_before(a: Id<Int>, b: Id<Int>) -> Bool { (a.time, a.serial) < (b.time, b.serial) }
+
+fn add(edit leaf: Leaf<Int, Int>, gap: Lane, step: Step<Int, Id<Int>>) -> Effect {
+  :insertion(item, fate) = step.action else return leaf.add_removal(gap, step.label)
+  leaf.add_insertion(gap, Entry { id: step.label, item: item.value }, fate, order())
+}
+
+// A tree, and a list that gets the same edits.
+type Trial { root: Node<Int, Int> = :empty, list: Steps = [], serial: Int = 0, rng: random.Rng }
+
+fn Trial.any_step(edit self, time: Int) -> Step<Int, Id<Int>> {
+  item = Frozen.of(@rng.below(3000))
+  action: Action<Int> = match @rng.below(3) {
+    0 => :removal
+    1 => :insertion(item, :kept)
+    else => :insertion(item, :removed)
+  }
+
+  @serial += 1
+  Step { label: Id.new(time, @serial), action }
+}
+
+fn Trial.place(self, at: Int) -> Place {
+  @root.partition_point(id => is_before(id, @list[at].label))
+}
+
+// Each step that's pushed has its serial as its time.
+fn Trial.push(edit self) {
+  bound = Id.new(@serial, Int.max_value())
+  var leaf = Leaf<Int, Int>.new()
+  for gap in 0..sealed_size {
+    step = @any_step(@serial + 1)
+    _ = add(edit leaf, gap, step)
+    @list.push(step)
+  }
+
+  @root.push(leaf, bound, order())
+}
+
+fn Trial.insert(edit self, time: Int) {
+  step = @any_step(time)
+  at = @list.partition_point(other => other.label.time <= time)
+  @list.insert(at, step)
+  place = @place(at)
+  _ = @root.edit_leaf(place, order(), (edit leaf) => add(edit leaf, slot_of(place), step))
+  @root.rebalance(place, order())
+}
+
+fn Trial.remove(edit self, at: Int) {
+  place = @place(at)
+  expect @root.leaf_at(place).id(slot_of(place)) == @list.remove(at).label
+  _ = @root.edit_leaf(place, order(), (edit leaf) => leaf.remove(slot_of(place)))
+  @root.rebalance(place, order())
+}
+
+fn Trial.flip(edit self, at: Int) {
+  :insertion(item, was) = @list[at].action else return
+  (place, fate): (Place, Fate) = (@place(at), if was is :kept { :removed } else { :kept })
+  @list[at].action = :insertion(item, fate)
+  _ = @root.edit_leaf(place, order(), (edit leaf) => leaf.set_fate(slot_of(place), fate))
+}
+
+// The position of the least kept item or the greatest removed one in from..to, found by a scan.
+fn scan(steps: [Step<Int, Id<Int>>], fate: Fate, from: Int, to: Int) -> Int? {
+  var found = List<(Int, Int)>()
+  for at in from..to {
+    if steps[at].action is :insertion(item, own) and own == fate {
+      found.push((item.value / 10, at))
+    }
+  }
+
+  (try if fate is :kept { found.min() } else { found.max() }).1
+}
+
+// Returns a node's steps, and expects its summaries to describe them and its shape to be sound.
+// `digit` is where its parent's digit is in a place.
+fn measured(node: Node<Int, Int>, digit: Int?, is_at_edge: Bool) -> Steps {
+  var steps = Steps()
+  expect not node.is_full() and (is_at_edge or node.size() > node.capacity() / 4)
+  match node {
+    :empty => expect digit is none
+    :leaf(leaf) => {
+      expect digit is none or digit == slot_bits
+      for slot in 0..leaf.size() {
+        action: Action<Int> = match leaf.fate(slot) {
+          some(fate) => :insertion(Frozen.of(leaf.item(slot)), fate)
+          none => :removal
+        }
+
+        steps.push(Step { label: leaf.id(slot), action })
+      }
+    }
+    :branch(branch) => {
+      expect branch.size >= 2 and (digit is none or digit == branch.shift + child_bits)
+      for child in 0..branch.size {
+        is_outer = is_at_edge and (child == 0 or child == branch.size - 1)
+        steps.append(measured(branch.children[child], branch.shift, is_outer))
+      }
+    }
+  }
+
+  var level = 0, lowest = 0
+  for step in steps {
+    level += step.rise()
+    lowest = min(lowest, level)
+  }
+
+  expect node.rise() == level and node.lowest() == lowest
+  for fate in Fate.all {
+    action = scan(steps, fate, 0, steps.size).map(at => steps[at].action)
+    expect action == node.closest(fate).map(item => Action.insertion(Frozen.of(item), fate))
+  }
+
+  steps
+}
+
+fn Trial.compare(edit self) { expect measured(@root, none, true) == @list }
+
+// The tree grows to three levels and shrinks to nothing, with its edits at the front, in the
+// middle, at the end or anywhere.
+test "a tree agrees with a list, and stays in balance" {
+  (pushes, grow_at, shrink_at) = (each(1, 70), each(0..=3), each(0..=3))
+  var trial = Trial { rng: random.new(grow_at * 4 + shrink_at) }
+  for _ in 0..pushes { trial.push() }
+  trial.compare()
+  for round in 0..2500 {
+    latest = trial.serial
+    trial.insert(if grow_at == 3 { trial.rng.below(latest) } else { latest * grow_at / 2 })
+    trial.flip(trial.rng.below(trial.list.size))
+    if round % 500 == 0 { trial.compare() }
+  }
+
+  trial.push()
+  for size in reverse 0..trial.list.size {
+    trial.remove(if shrink_at == 3 { trial.rng.below(size + 1) } else { size * shrink_at / 2 })
+    if size % 500 == 0 or size < 40 { trial.compare() }
+  }
+
+  expect trial.root is :empty
+}
