@@ -1,7 +1,8 @@
 // A sequence of steps in a B-tree, in the order of their ids. Each branch knows the lowest level
 // and the closest items of each of its children. Every call on one tree has to pass the same order.
+import masks { bitmask_x32 }
 import /retroqueue { Entry, Id }
-import ./bits { Lane }
+import ./bits { Lane, Side, nearest_bit }
 import ./leaf { Effect, Leaf, leaf_capacity, slot_bits }
 import ./steps { Fate, Order, Step }
 import ./tournament { Child, Tournament, child_bits, fanout }
@@ -11,6 +12,25 @@ import ./tournament { Child, Tournament, child_bits, fanout }
 pub type Place = Int where it >= 0
 
 pub inline fn slot_of(place: Place) -> Lane { place & ((1 << slot_bits) - 1) }
+
+// In a search, this stands for the last gap of any node.
+pub const last_place: Place = (1 << 62) - 1
+
+// An item, and the place of the step that inserted it.
+pub data Pick<Item: Owned> { place: Place, item: read Item }
+
+// Chooses the lesser of two kept items, or the greater of two removed ones. Of two equal items, the
+// earlier counts as the lesser.
+pub inline fn closer<Item: Owned>(
+  fate: Fate,
+  earlier: Pick<Item>?,
+  later: Pick<Item>?,
+  order: Order<Item>,
+) -> Pick<Item>? {
+  first = earlier else return later
+  second = later else return first
+  if order.before(second.item, first.item) == (fate is :kept) { second } else { first }
+}
 
 // Only a root or an unused child is empty.
 pub type Node<Item: Owned + Copy, Time: Owned + Copy> =
@@ -62,6 +82,88 @@ pub inline fn Node.closest(self, fate: Fate) -> read Item? {
     :empty => none
     :leaf(leaf) => leaf.closest(fate)
     :branch(branch) => branch.contest(fate).item(try branch.contest(fate).winner())
+  }
+}
+
+// The place of the least kept item or the greatest removed one, which has to exist.
+pub simd fn Node.closest_place(self, fate: Fate) -> Place {
+  match self {
+    :empty => panic("there's an item with that fate")
+    :leaf(leaf) => leaf.pick(fate) else panic("there's an item with that fate")
+    :branch(branch) => {
+      child = branch.contest(fate).winner() else panic("there's an item with that fate")
+      (child << branch.shift) | branch.children[child].closest_place(fate)
+    }
+  }
+}
+
+// The least kept item before this gap, or the greatest removed one after it.
+pub simd fn Node.pick_beside(self, fate: Fate, gap: Place, order: Order<Item>) -> Pick<Item>? {
+  match self {
+    :empty => none
+    :leaf(leaf) => {
+      slot = try leaf.pick_beside(fate, slot_of(gap))
+      Pick { place: slot, item: leaf.item(slot) }
+    }
+    :branch(branch) => branch.pick_beside(fate, gap, order)
+  }
+}
+
+inline fn Branch.pick_beside(self, fate: Fate, gap: Place, order: Order<Item>) -> Pick<Item>? {
+  (child, winner) = (@child_at(gap), try @contest(fate).winner())
+  is_in_range = if fate is :kept { winner < child } else { winner > child }
+  if is_in_range { return @pick_of(winner, fate) }
+
+  inside: Pick<Item>? = if @children[child].pick_beside(fate, gap, order) is some(pick) {
+    Pick { place: (child << @shift) | pick.place, item: pick.item }
+  } else {
+    none
+  }
+
+  rival = @contest(fate).winner_beside(child, fate, order) else return inside
+  beside = @pick_of(rival, fate)
+  if fate is :kept {
+    closer(fate, beside, inside, order)
+  } else {
+    closer(fate, inside, beside, order)
+  }
+}
+
+inline fn Branch.pick_of(self, child: Child, fate: Fate) -> Pick<Item>? {
+  item = try @contest(fate).item(child)
+  Pick { place: (child << @shift) | @children[child].closest_place(fate), item }
+}
+
+// Of the gaps at the lowest level, returns the first from this one on, or the last up to it.
+pub simd fn Node.nearest_low(self, side: Side, gap: Place) -> Place? {
+  match self {
+    :empty => none
+    :leaf(leaf) => leaf.nearest_low(side, slot_of(gap))
+    :branch(branch) => branch.nearest_low(side, gap)
+  }
+}
+
+inline fn Branch.nearest_low(self, side: Side, gap: Place) -> Place? {
+  var lowest_children = u64(bitmask_x32(child => @lows[child] == @lowest))
+  here = @child_at(gap)
+  if ((lowest_children >> here) & 1) == 1 {
+    if @children[here].nearest_low(side, gap) is some(found) { return (here << @shift) | found }
+    lowest_children ^= u64(1) << here
+  }
+
+  child = try nearest_bit(lowest_children, side, here)
+  (child << @shift)
+    | try @children[child].nearest_low(side, if side is :later { 0 } else { last_place })
+}
+
+// Adds the kept items to a list, with equal ones in the history's order.
+pub simd fn Node.collect_kept(self, edit found: List<Entry<Item, Time>>) {
+  match self {
+    :empty => {}
+    :leaf(leaf) => leaf.collect_kept(edit found)
+    :branch(branch) => for child in 0..branch.size {
+      if branch.least.item(child) is not none { branch.children[child].collect_kept(edit found) }
+    }
   }
 }
 

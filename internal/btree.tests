@@ -125,7 +125,39 @@ fn measured(node: Node<Int, Int>, digit: Int?, is_at_edge: Bool) -> Steps {
   steps
 }
 
-fn Trial.compare(edit self) { expect measured(@root, none, true) == @list }
+fn Trial.compare(edit self) {
+  expect measured(@root, none, true) == @list
+  if not @list.is_empty() { @search_from(@rng.below(@list.size)) }
+
+  var kept = List<Entry<Int, Int>>()
+  @root.collect_kept(edit kept)
+  present = @list.filter(step => step.action is :insertion(_, :kept))
+  expect kept.map(entry => entry.id).sorted_by(id => (id.time, id.serial))
+    == present.map(step => step.label)
+}
+
+// How many steps come before a gap.
+fn Trial.position(self, gap: Place) -> Int {
+  leaf = @root.leaf_at(gap)
+  start = @list.partition_point(step => is_before(step.label, leaf.id(0)))
+  start + min(slot_of(gap), leaf.size())
+}
+
+fn Trial.search_from(self, at: Int) {
+  var levels: List<Int> = [0]
+  for step in @list { levels.push(levels[levels.size - 1] + step.rise()) }
+  (gap, lowest) = (@place(at), @root.lowest())
+  expect @root.nearest_low(:earlier, gap).map(low => @position(low))
+    == levels[..at + 1].find_last(lowest)
+  expect @root.nearest_low(:later, gap).map(low => @position(low) - at) == levels[at..].find(lowest)
+  for (fate, from, to) in [(Fate.kept, 0, at), (Fate.removed, at, @list.size)] {
+    pick = @root.pick_beside(fate, gap, order())
+    expect pick?.place == scan(@list, fate, from, to).map(found => @place(found))
+    if pick is some(found) {
+      expect found.item == @root.leaf_at(found.place).item(slot_of(found.place))
+    }
+  }
+}
 
 // The tree grows to three levels and shrinks to nothing, with its edits at the front, in the
 // middle, at the end or anywhere.
