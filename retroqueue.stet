@@ -282,7 +282,7 @@ spec fn RetroQueue.with_operation(
 }
 
 // A new operation goes just before the first one that has a later time.
-spec fn gap_for<Item: Owned, Time: Owned>(
+internal spec fn gap_for<Item: Owned, Time: Owned>(
   steps: [Step<Item, Id<Time>>],
   time: Time,
   order: Order<Time>,
@@ -291,7 +291,7 @@ spec fn gap_for<Item: Owned, Time: Owned>(
 }
 
 // Whether the steps are in order of time, and those at equal times in the order of recording.
-spec fn is_chronological<Item: Owned, Time: Owned>(
+internal spec fn is_chronological<Item: Owned, Time: Owned>(
   steps: [Step<Item, Id<Time>>],
   order: Order<Time>,
 ) -> Bool {
@@ -303,7 +303,7 @@ spec fn is_chronological<Item: Owned, Time: Owned>(
   }
 }
 
-spec fn has_unique_serials<Item: Owned, Time: Owned>(
+internal spec fn has_unique_serials<Item: Owned, Time: Owned>(
   steps: [Step<Item, Id<Time>>],
   limit: Int,
 ) -> Bool {
@@ -313,18 +313,21 @@ spec fn has_unique_serials<Item: Owned, Time: Owned>(
   }
 }
 
-spec fn net_insertions<Item: Owned, Time: Owned>(steps: [Step<Item, Id<Time>>]) -> Int {
+internal spec fn net_insertions<Item: Owned, Time: Owned>(steps: [Step<Item, Id<Time>>]) -> Int {
   opaque
 
   steps.sum(step => if step.action is :removal { -1 } else { 1 })
 }
 
-spec fn has_serial<Item: Owned, Time: Owned>(steps: [Step<Item, Id<Time>>], serial: Int) -> Bool {
+internal spec fn has_serial<Item: Owned, Time: Owned>(
+  steps: [Step<Item, Id<Time>>],
+  serial: Int,
+) -> Bool {
   any step in steps { step.label.serial == serial }
 }
 
 // Whether this is the whole difference between what two histories leave in the queue.
-spec fn is_only_change<Item: Owned + Copy, Time: Owned + Copy>(
+internal spec fn is_only_change<Item: Owned + Copy, Time: Owned + Copy>(
   change: Change<Item, Time>,
   was: [Step<Item, Id<Time>>],
   now: [Step<Item, Id<Time>>],
@@ -335,6 +338,6 @@ spec fn is_only_change<Item: Owned + Copy, Time: Owned + Copy>(
   }
 }
 
-spec fn Entry.step<Item: Owned + Copy, Time: Owned + Copy>(self) -> Step<Item, Id<Time>> {
+internal spec fn Entry.step<Item: Owned + Copy, Time: Owned + Copy>(self) -> Step<Item, Id<Time>> {
   Step { label: @id, action: :insertion(Frozen.of(@item), :kept) }
 }

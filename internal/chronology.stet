@@ -1,7 +1,7 @@
 // Why recording or withdrawing an operation keeps the queue's claims. Only proofs use this.
 part of retroqueue
 
-proof fn recorded<Item: Owned, Time: Owned>(
+internal proof fn recorded<Item: Owned, Time: Owned>(
   was: [Step<Item, Id<Time>>],
   now: [Step<Item, Id<Time>>],
   gap: Int,
@@ -43,7 +43,7 @@ proof fn recorded<Item: Owned, Time: Owned>(
   }
 }
 
-proof fn withdrawn<Item: Owned, Time: Owned>(
+internal proof fn withdrawn<Item: Owned, Time: Owned>(
   was: [Step<Item, Id<Time>>],
   now: [Step<Item, Id<Time>>],
   at: Int,

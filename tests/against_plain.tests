@@ -1,0 +1,133 @@
+// Compares every answer with the plain version's, on histories that are too long to replay after
+// each amendment.
+import random
+import retroqueue { Id, RetroQueue }
+import ./plain/queue { PlainQueue }
+
+// Times and items are compared by their tens, so that ones that tie can still be told apart.
+fn by_tens(a: Int, b: Int) -> Bool { a / 10 < b / 10 }
+
+type Arrival = in_order | mostly_on_time | newest_first | all_at_once | shuffled
+type Trend = rising | falling | scattered | few | equal
+
+type Trial {
+  fast: RetroQueue<Int, Int> = RetroQueue<Int, Int>.new(by_tens, by_tens),
+  plain: PlainQueue<Int, Int> = PlainQueue<Int, Int>.new(by_tens, by_tens),
+  // Every id that the queues have given, even if it's been withdrawn.
+  ids: List<Id<Int>> = [],
+  rng: random.Rng,
+}
+
+fn Trial.any_time(edit self, arrival: Arrival) -> Int {
+  now = @ids.size * 7
+  match arrival {
+    :in_order => now
+    :mostly_on_time => match @rng.below(50) {
+      0 => @rng.below(now + 1)
+      1..=9 => now - @rng.below(1500)
+      else => now
+    }
+    :newest_first => @rng.below(100) - now
+    :all_at_once => 0
+    :shuffled => @rng.below(20_000)
+  }
+}
+
+fn Trial.any_item(edit self, trend: Trend) -> Int {
+  match trend {
+    :rising => @ids.size / 4 + @rng.below(400)
+    :falling => @rng.below(400) - @ids.size
+    :scattered => @rng.below(1_000_000)
+    :few => @rng.below(30)
+    :equal => @rng.below(10)
+  }
+}
+
+fn Trial.insert(edit self, time: Int, item: Int) {
+  receipt = @plain.insert(time, item)
+  expect @fast.insert(time, item) == receipt
+  @ids.push(receipt.id)
+}
+
+fn Trial.remove_min(edit self, time: Int) {
+  receipt = @plain.remove_min(time) catch _ {
+    expect @fast.remove_min(time) fails :empty_queue
+    return
+  }
+
+  expect @fast.remove_min(time) == receipt
+  @ids.push(receipt.id)
+}
+
+fn Trial.withdraw(edit self, number: Int) {
+  id = @ids.get(number) else return
+  expect @fast.has(id) == @plain.has(id)
+  change = @plain.withdraw(id) catch expected {
+    _ = @fast.withdraw(id) catch refusal {
+      expect refusal == expected
+      return
+    }
+
+    panic("only the plain version refused")
+  }
+
+  expect @fast.withdraw(id) == change
+}
+
+fn Trial.compare(self, round: Int) {
+  expect @fast.min() == @plain.min() and @fast.size == @plain.size
+  if round % 500 == 0 { expect @fast.entries() == @plain.entries() }
+}
+
+// With few removals the queue is long, and with many it's often empty and amendments are refused.
+fn Trial.grow(edit self, rounds: Int, arrival: Arrival, trend: Trend, removal_share: Int) {
+  for round in reverse 0..rounds {
+    time = @any_time(arrival)
+    if @rng.below(10) == 0 {
+      @withdraw(@rng.below(@ids.size + 1))
+    } else if @rng.below(100) < removal_share {
+      @remove_min(time)
+    } else {
+      @insert(time, @any_item(trend))
+    }
+
+    @compare(round)
+  }
+}
+
+// Tries to withdraw every operation, oldest first, newest first or in any order.
+fn Trial.shrink(edit self) {
+  var numbers = List.filled_by(@ids.size, number => number)
+  match @rng.below(3) {
+    0 => numbers.reverse()
+    1 => @rng.shuffle(edit numbers)
+    else => {}
+  }
+
+  for round, number in reverse numbers {
+    @withdraw(number)
+    @compare(round)
+  }
+}
+
+test "histories of every shape grow and shrink as the plain version's do" {
+  (arrival, trend, removal_share) = (each(Arrival.all), each(Trend.all), each(20, 48, 60))
+  var trial = Trial { rng: random.new(Int(arrival) * 1000 + Int(trend) * 100 + removal_share) }
+  trial.grow(3000, arrival, trend, removal_share)
+  trial.shrink()
+  trial.grow(300, arrival, trend, removal_share)
+}
+
+type Share = Int where 0 <= it <= 100
+data Phase { rounds: u8, arrival: Arrival, trend: Trend, removal_share: Share, shrinks: u8 }
+
+test "a history whose shape keeps changing agrees with the plain version" (
+  seed: u32,
+  phases: [Phase; 8],
+) {
+  var trial = Trial { rng: random.new(seed) }
+  for phase in phases {
+    trial.grow(phase.rounds, phase.arrival, phase.trend, phase.removal_share)
+    if phase.shrinks % 8 == 1 { trial.shrink() }
+  }
+}
