@@ -9,11 +9,11 @@ pub module
 
 part internal/chronology
 
-import ./internal/amend
+import ./internal/btree { Place }
+import ./internal/history { History }
 import ./internal/replay { have_same_operations, is_replay_of, keeps_one_more, present, starves }
 import ./internal/settled { settled_is_replay }
 import ./internal/steps { Action, Order, Step, inserted, is_closest }
-import ./internal/tree { Tree }
 
 // Identifies a recorded operation. Use it only with the queue that it came from.
 pub type Id<Time: Owned> { pub readonly time: Time, internal serial: Int }
@@ -45,21 +45,20 @@ Refusal is Shown {
 pub type RetroQueue<Item: Owned + Copy, Time: Owned + Copy> {
   item_order: Order<Item>,
   time_order: Order<Time>,
-  history: Tree<Item, Id<Time>>,
+  history: History<Item, Time>,
   next_serial: Int,
   // How many items the queue holds now.
   pub readonly size: Size,
 }
   // The queue holds what a replay of its history leaves, and no removal in that finds it empty.
-  claim if @item_order.is_valid() {
+  tested claim if @item_order.is_valid() {
     is_replay_of(@history.steps(), @history.steps(), @item_order)
   }
-  claim @size == present(@history.steps()).size
+  tested claim @size == present(@history.steps()).size
   // No item is lost or made up, whatever the comparisons do.
-  claim @size == net_insertions(@history.steps())
-  claim if @time_order.is_valid() { is_chronological(@history.steps(), @time_order) }
-  claim has_unique_serials(@history.steps(), @next_serial)
-  claim amend.is_consistent(@history, @item_order)
+  tested claim @size == net_insertions(@history.steps())
+  tested claim if @time_order.is_valid() { is_chronological(@history.steps(), @time_order) }
+  tested claim has_unique_serials(@history.steps(), @next_serial)
   claim every method {
     identical(@item_order, old @item_order) and identical(@time_order, old @time_order)
   }
@@ -71,14 +70,14 @@ pub fn RetroQueue.new(
   take item_before: fn(Item, Item) -> Bool,
   take time_before: fn(Time, Time) -> Bool,
 ) -> RetroQueue<Item, Time> {
-  claim result.steps().size == 0 and result.next_serial == 0
-  claim identical(result.item_order.before, old item_before)
-  claim identical(result.time_order.before, old time_before)
+  tested claim result.steps().size == 0 and result.next_serial == 0
+  tested claim identical(result.item_order.before, old item_before)
+  tested claim identical(result.time_order.before, old time_before)
 
   RetroQueue {
     item_order: Order { before: item_before },
     time_order: Order { before: time_before },
-    history: Tree.new(),
+    history: History.new(),
     next_serial: 0,
     size: 0,
   }
@@ -86,32 +85,30 @@ pub fn RetroQueue.new(
 
 // Records that an item was inserted at this time. The item that enters the present queue is either
 // that one, or one that a later removal no longer takes.
-pub fn RetroQueue.insert(edit self, take time: Time, take item: Item) -> Receipt<Item, Time> {
+pub simd fn RetroQueue.insert(edit self, take time: Time, take item: Item) -> Receipt<Item, Time> {
   spec amended = (old self).with_operation(old time, :insertion(Frozen.of(old item), :kept))
 
-  claim if @has_valid_orders() { is_replay_of(@steps(), amended, @item_order) }
-  claim result.change is :entered(_) and is_only_change(result.change, (old self).steps(), @steps())
-  claim identical(result.id, Id { time: old time, serial: old @next_serial })
+  tested claim if @has_valid_orders() { is_replay_of(@steps(), amended, @item_order) }
+  tested claim result.change is :entered(_)
+    and is_only_change(result.change, (old self).steps(), @steps())
+  tested claim identical(result.id, Id { time: old time, serial: old @next_serial })
     and @next_serial == old @next_serial + 1
 
   if @item_order.before(item, item) { panic("item_before has to be strict, as < is") }
   gap = @gap_after(time)
   id = @next_id(time)
-  spec was = @steps()
-  spec step = Step<Item, Id<Time>> { label: id, action: :insertion(Frozen.of(item), :kept) }
-  entered = amend.add_insertion(edit @history, gap, id, Frozen.of(item), @item_order)
-  proof recorded(was, @history.steps(), gap, step, @item_order, @time_order)
+  entered = @history.add_insertion(gap, Entry { id, item }, @item_order)
   @next_serial += 1
   @size += 1
-  Receipt { id, change: :entered(entry_of(entered)) }
+  Receipt { id, change: :entered(entered) }
 }
 
 // Records that the minimum was removed at this time. The item that leaves the present queue needn't
 // be the one that this removal takes, since each later removal may now take a different one too.
-pub fn RetroQueue.remove_min(edit self, take time: Time) -> Receipt<Item, Time> fails Refusal {
+pub simd fn RetroQueue.remove_min(edit self, take time: Time) -> Receipt<Item, Time> fails Refusal {
   spec amended = (old self).with_operation(old time, :removal)
 
-  claim if @has_valid_orders() {
+  tested claim if @has_valid_orders() {
     if starves(amended, amended.size, @item_order) {
       fails :empty_queue
     } else {
@@ -119,40 +116,31 @@ pub fn RetroQueue.remove_min(edit self, take time: Time) -> Receipt<Item, Time> 
     }
   }
 
-  claim if succeeds {
+  tested claim if succeeds {
     result.change is :left(_) and is_only_change(result.change, (old self).steps(), @steps())
   }
 
-  claim if succeeds {
+  tested claim if succeeds {
     identical(result.id, Id { time: old time, serial: old @next_serial })
       and @next_serial == old @next_serial + 1
   }
 
-  claim if fails { identical(self, old self) }
+  tested claim if fails { identical(self, old self) }
 
   gap = @gap_after(time)
   id = @next_id(time)
-  spec was = @steps()
-  left = amend.add_removal(edit @history, gap, id, @item_order) else fail Refusal.empty_queue
-  proof recorded(
-    was,
-    @history.steps(),
-    gap,
-    Step<Item, Id<Time>> { label: id, action: :removal },
-    @item_order,
-    @time_order,
-  )
+  left = @history.add_removal(gap, id, @item_order) else fail Refusal.empty_queue
   @next_serial += 1
   @size -= 1
-  Receipt { id, change: :left(entry_of(left)) }
+  Receipt { id, change: :left(left) }
 }
 
 // Takes an operation out of the history. Withdrawing a removal makes an item enter the present
 // queue, and withdrawing an insertion makes one leave.
-pub fn RetroQueue.withdraw(edit self, id: Id<Time>) -> Change<Item, Time> fails Refusal {
+pub simd fn RetroQueue.withdraw(edit self, id: Id<Time>) -> Change<Item, Time> fails Refusal {
   spec was = (old self).steps()
 
-  claim every at in 0..was.size {
+  tested claim every at in 0..was.size {
     if @has_valid_orders() and identical(was[at].label, id) {
       if starves(was.without(at), was.size - 1, @item_order) {
         fails :empty_queue
@@ -162,52 +150,51 @@ pub fn RetroQueue.withdraw(edit self, id: Id<Time>) -> Change<Item, Time> fails 
     }
   }
 
-  claim if not has_serial(was, id.serial) { fails :unknown_id }
-  claim if succeeds {
+  tested claim if not has_serial(was, id.serial) { fails :unknown_id }
+  tested claim if succeeds {
     is_only_change(result, was, @steps()) and not has_serial(@steps(), id.serial)
   }
 
-  claim if fails { identical(self, old self) }
-  claim @next_serial == old @next_serial
+  tested claim if fails { identical(self, old self) }
+  tested claim @next_serial == old @next_serial
 
-  at = @position_of(id) else fail Refusal.unknown_id
-  is_removal = @history.step(at).action is :removal
-  changed = amend.withdraw(edit @history, at, @item_order) else fail Refusal.empty_queue
-  proof withdrawn(was, @history.steps(), at, @item_order, @time_order)
+  place = @place_of(id) else fail Refusal.unknown_id
+  fate = @history.fate(place)
+  changed = @history.withdraw(place, fate, @item_order) else fail Refusal.empty_queue
+  is_removal = fate is none
   @size += if is_removal { 1 } else { -1 }
-  if is_removal { :entered(entry_of(changed)) } else { :left(entry_of(changed)) }
+  if is_removal { :entered(changed) } else { :left(changed) }
 }
 
 pub fn RetroQueue.is_empty(self) -> Bool { @size == 0 }
 
 // Whether this is the id of an insertion whose item is in the present queue.
 pub fn RetroQueue.has(self, id: Id<Time>) -> Bool {
-  claim if result { has_serial(present(@steps()), id.serial) }
-  claim every step in present(@steps()) {
+  tested claim if result { has_serial(present(@steps()), id.serial) }
+  tested claim every step in present(@steps()) {
     if @time_order.is_valid() and identical(step.label, id) { result }
   }
 
-  @position_of(id) is some(at) and @history.step(at).action is :insertion(_, :kept)
+  @place_of(id) is some(place) and @history.fate(place) == :kept
 }
 
 // The least item in the present queue.
 pub fn RetroQueue.min(self) -> Entry<Item, Time>? {
-  claim (result is none) == (@size == 0)
-  claim if @item_order.is_valid() and result is some(entry) {
+  tested claim (result is none) == (@size == 0)
+  tested claim if @item_order.is_valid() and result is some(entry) {
     any at, step in @steps() {
       identical(step, entry.step())
         and is_closest(@steps(), :kept, 0, @steps().size, at, @item_order)
     }
   }
 
-  least = try @history.pick(:kept, 0, @history.size(), @item_order)
-  entry_of(@history.step(least.at))
+  @history.least_kept(@item_order)
 }
 
 // All that's in the present queue, in the order that it would be removed.
 pub fn RetroQueue.entries(self) -> List<Entry<Item, Time>> {
-  claim is_permutation(result.map(entry => entry.step()), present(@steps()))
-  claim every later in 0..result.size {
+  tested claim is_permutation(result.map(entry => entry.step()), present(@steps()))
+  tested claim every later in 0..result.size {
     every earlier in 0..later {
       if @item_order.is_valid() {
         not @item_order.before(result[later].item, result[earlier].item)
@@ -215,53 +202,30 @@ pub fn RetroQueue.entries(self) -> List<Entry<Item, Time>> {
     }
   }
 
-  var kept = List<Step<Item, Id<Time>>>()
-  @history.collect_kept(edit kept, proof_only(@item_order))
-  var found = kept.map(step => entry_of(step))
-  prove identical(found.map(entry => entry.step()), kept)
+  var found = List<Entry<Item, Time>>()
+  found.reserve_exact(@size)
+  @history.collect_kept(edit found)
   found.sort_with((a, b) => @item_order.before(a.item, b.item))
   found
 }
 
-fn RetroQueue.position_of(self, id: Id<Time>) -> Size? {
-  claim if result is some(at) {
-    at < @steps().size and @steps()[at].label.serial == id.serial
-  }
-
-  claim every at in 0..@steps().size {
-    if @time_order.is_valid() and identical(@steps()[at].label, id) { result == at }
-  }
-
-  at = @history.partition_point(other => precedes(other, id, @time_order))
-  if at == @history.size() or precedes(id, @history.step(at).label, @time_order) {
-    none
-  } else {
-    at
-  }
+inline fn RetroQueue.place_of(self, id: Id<Time>) -> Place? {
+  place = @history.partition_point(other => precedes(other, id, @time_order))
+  if precedes(id, try @history.id(place), @time_order) { none } else { place }
 }
 
 // The order of the history, which is by time, and then by the order of recording.
-fn precedes<Time: Owned>(a: Id<Time>, b: Id<Time>, order: Order<Time>) -> Bool {
-  if a.serial < b.serial { not order.before(b.time, a.time) } else { order.before(a.time, b.time) }
+inline fn precedes<Time: Owned>(a: Id<Time>, b: Id<Time>, order: Order<Time>) -> Bool {
+  order.before(a.time, b.time) | ((a.serial < b.serial) & (not order.before(b.time, a.time)))
 }
 
 // Where a new operation at this time belongs, which is after any others at the same time.
-fn RetroQueue.gap_after(self, time: Time) -> Size {
-  claim result <= @steps().size
-  claim if @time_order.is_valid() { result == gap_for(@steps(), time, @time_order) }
-
+inline fn RetroQueue.gap_after(self, time: Time) -> Place {
   if @time_order.before(time, time) { panic("time_before has to be strict, as < is") }
   @history.partition_point(id => not @time_order.before(time, id.time))
 }
 
 fn RetroQueue.next_id(self, take time: Time) -> Id<Time> { Id { time, serial: @next_serial } }
-
-fn entry_of<Item: Owned + Copy, Time: Owned + Copy>(
-  step: Step<Item, Id<Time>>,
-) -> Entry<Item, Time> {
-  :insertion(item, _) = step.action else panic("only an insertion has an item")
-  Entry { id: step.label, item: item.value }
-}
 
 // The claims above are written in terms of these definitions, and those in internal/replay.stet.
 

@@ -37,6 +37,14 @@ pub data Effect {
 
 pub fn Leaf.new() -> Leaf<Item, Time> { Leaf {} }
 
+// Makes a leaf that's going to be filled, with room for about half of its steps to be insertions.
+pub fn Leaf.with_room() -> Leaf<Item, Time> {
+  var leaf = Leaf<Item, Time> {}
+  leaf.ids.reserve_exact(lanes)
+  leaf.items.reserve_exact(lanes / 2)
+  leaf
+}
+
 pub inline fn Leaf.size(self) -> Size { @ids.size }
 
 // The level at the last gap.

@@ -111,6 +111,7 @@ fn Trial.shrink(edit self) {
 }
 
 test "histories of every shape grow and shrink as the plain version's do" {
+  set_time_limit(120s)  // Most of the time goes to the tested claims.
   (arrival, trend, removal_share) = (each(Arrival.all), each(Trend.all), each(20, 48, 60))
   var trial = Trial { rng: random.new(Int(arrival) * 1000 + Int(trend) * 100 + removal_share) }
   trial.grow(3000, arrival, trend, removal_share)
