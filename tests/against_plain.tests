@@ -110,13 +110,23 @@ fn Trial.shrink(edit self) {
   }
 }
 
+// This uses loops in place of `each`, since every run spends about ten seconds on the tested claims
+// before it gives them up.
 test "histories of every shape grow and shrink as the plain version's do" {
-  set_time_limit(120s)  // Most of the time goes to the tested claims.
-  (arrival, trend, removal_share) = (each(Arrival.all), each(Trend.all), each(20, 48, 60))
-  var trial = Trial { rng: random.new(Int(arrival) * 1000 + Int(trend) * 100 + removal_share) }
-  trial.grow(3000, arrival, trend, removal_share)
-  trial.shrink()
-  trial.grow(300, arrival, trend, removal_share)
+  set_time_limit(120s)
+  for arrival in Arrival.all {
+    for trend in Trend.all {
+      for removal_share in [20, 48, 60] {
+        var trial = Trial {
+          rng: random.new(Int(arrival) * 1000 + Int(trend) * 100 + removal_share),
+        }
+
+        trial.grow(3000, arrival, trend, removal_share)
+        trial.shrink()
+        trial.grow(300, arrival, trend, removal_share)
+      }
+    }
+  }
 }
 
 type Share = Int where 0 <= it <= 100
