@@ -9,7 +9,6 @@ pub module
 
 part internal/chronology
 
-import ./internal/btree { Place }
 import ./internal/history { History }
 import ./internal/replay { have_same_operations, is_replay_of, keeps_one_more, present, starves }
 import ./internal/settled { settled_is_replay }
@@ -45,20 +44,19 @@ Refusal is Shown {
 pub type RetroQueue<Item: Owned + Copy, Time: Owned + Copy> {
   item_order: Order<Item>,
   time_order: Order<Time>,
-  history: History<Item, Time>,
+  // There's none before the first insertion, since it needs a time to fill its spare room with.
+  history: History<Item, Time>?,
   next_serial: Int,
   // How many items the queue holds now.
   pub readonly size: Size,
 }
   // The queue holds what a replay of its history leaves, and no removal in that finds it empty.
-  tested claim if @item_order.is_valid() {
-    is_replay_of(@history.steps(), @history.steps(), @item_order)
-  }
-  tested claim @size == present(@history.steps()).size
+  tested claim if @item_order.is_valid() { is_replay_of(@steps(), @steps(), @item_order) }
+  tested claim @size == present(@steps()).size
   // No item is lost or made up, whatever the comparisons do.
-  tested claim @size == net_insertions(@history.steps())
-  tested claim if @time_order.is_valid() { is_chronological(@history.steps(), @time_order) }
-  tested claim has_unique_serials(@history.steps(), @next_serial)
+  tested claim @size == net_insertions(@steps())
+  tested claim if @time_order.is_valid() { is_chronological(@steps(), @time_order) }
+  tested claim has_unique_serials(@steps(), @next_serial)
   claim every method {
     identical(@item_order, old @item_order) and identical(@time_order, old @time_order)
   }
@@ -77,7 +75,7 @@ pub fn RetroQueue.new(
   RetroQueue {
     item_order: Order { before: item_before },
     time_order: Order { before: time_before },
-    history: History.new(),
+    history: none,
     next_serial: 0,
     size: 0,
   }
@@ -95,9 +93,11 @@ pub simd fn RetroQueue.insert(edit self, take time: Time, take item: Item) -> Re
     and @next_serial == old @next_serial + 1
 
   if @item_order.before(item, item) { panic("item_before has to be strict, as < is") }
-  gap = @gap_after(time)
   id = @next_id(time)
-  entered = @history.add_insertion(gap, Entry { id, item }, @item_order)
+  if @history is none { @history = History.new(id.time) }
+  edit history = @history else panic("there's a history now")
+  entered =
+    history.add_insertion(history.gap_after(id.time, @time_order), Entry { id, item }, @item_order)
   @next_serial += 1
   @size += 1
   Receipt { id, change: :entered(entered) }
@@ -127,9 +127,10 @@ pub simd fn RetroQueue.remove_min(edit self, take time: Time) -> Receipt<Item, T
 
   tested claim if fails { identical(self, old self) }
 
-  gap = @gap_after(time)
   id = @next_id(time)
-  left = @history.add_removal(gap, id, @item_order) else fail Refusal.empty_queue
+  edit history = @history else fail Refusal.empty_queue
+  gap = history.gap_after(id.time, @time_order)
+  left = history.add_removal(gap, id, @item_order) else fail Refusal.empty_queue
   @next_serial += 1
   @size -= 1
   Receipt { id, change: :left(left) }
@@ -158,9 +159,10 @@ pub simd fn RetroQueue.withdraw(edit self, id: Id<Time>) -> Change<Item, Time> f
   tested claim if fails { identical(self, old self) }
   tested claim @next_serial == old @next_serial
 
-  place = @place_of(id) else fail Refusal.unknown_id
-  fate = @history.fate(place)
-  changed = @history.withdraw(place, fate, @item_order) else fail Refusal.empty_queue
+  edit history = @history else fail Refusal.unknown_id
+  place = history.find(id, @time_order) else fail Refusal.unknown_id
+  fate = history.fate(place)
+  changed = history.withdraw(place, fate, @item_order) else fail Refusal.empty_queue
   is_removal = fate is none
   @size += if is_removal { 1 } else { -1 }
   if is_removal { :entered(changed) } else { :left(changed) }
@@ -169,13 +171,14 @@ pub simd fn RetroQueue.withdraw(edit self, id: Id<Time>) -> Change<Item, Time> f
 pub fn RetroQueue.is_empty(self) -> Bool { @size == 0 }
 
 // Whether this is the id of an insertion whose item is in the present queue.
-pub fn RetroQueue.has(self, id: Id<Time>) -> Bool {
+pub simd fn RetroQueue.has(self, id: Id<Time>) -> Bool {
   tested claim if result { has_serial(present(@steps()), id.serial) }
   tested claim every step in present(@steps()) {
     if @time_order.is_valid() and identical(step.label, id) { result }
   }
 
-  @place_of(id) is some(place) and @history.fate(place) == :kept
+  history = @history else return false
+  history.find(id, @time_order) is some(place) and history.fate(place) == :kept
 }
 
 // The least item in the present queue.
@@ -188,7 +191,7 @@ pub fn RetroQueue.min(self) -> Entry<Item, Time>? {
     }
   }
 
-  @history.least_kept(@item_order)
+  (try @history).least_kept(@item_order)
 }
 
 // All that's in the present queue, in the order that it would be removed.
@@ -204,32 +207,22 @@ pub fn RetroQueue.entries(self) -> List<Entry<Item, Time>> {
 
   var found = List<Entry<Item, Time>>()
   found.reserve_exact(@size)
-  @history.collect_kept(edit found)
+  if @history is some(history) { history.collect_kept(edit found) }
   found.sort_with((a, b) => @item_order.before(a.item, b.item))
   found
 }
 
-inline fn RetroQueue.place_of(self, id: Id<Time>) -> Place? {
-  place = @history.partition_point(other => precedes(other, id, @time_order))
-  if precedes(id, try @history.id(place), @time_order) { none } else { place }
-}
-
-// The order of the history, which is by time, and then by the order of recording.
-inline fn precedes<Time: Owned>(a: Id<Time>, b: Id<Time>, order: Order<Time>) -> Bool {
-  order.before(a.time, b.time) | ((a.serial < b.serial) & (not order.before(b.time, a.time)))
-}
-
-// Where a new operation at this time belongs, which is after any others at the same time.
-inline fn RetroQueue.gap_after(self, time: Time) -> Place {
+inline fn RetroQueue.next_id(self, take time: Time) -> Id<Time> {
   if @time_order.before(time, time) { panic("time_before has to be strict, as < is") }
-  @history.partition_point(id => not @time_order.before(time, id.time))
+  Id { time, serial: @next_serial }
 }
-
-fn RetroQueue.next_id(self, take time: Time) -> Id<Time> { Id { time, serial: @next_serial } }
 
 // The claims above are written in terms of these definitions, and those in internal/replay.stet.
 
-spec fn RetroQueue.steps(self) -> [Step<Item, Id<Time>>] { @history.steps() }
+spec fn RetroQueue.steps(self) -> [Step<Item, Id<Time>>] {
+  history = @history else return []
+  history.steps()
+}
 
 spec fn RetroQueue.has_valid_orders(self) -> Bool {
   @item_order.is_valid() and @time_order.is_valid()

@@ -3,6 +3,7 @@
 import masks { bitmask_x32 }
 import /retroqueue { Entry, Id }
 import ./bits { Lane, Side, nearest_bit }
+import ./ids { Ids }
 import ./leaf { Effect, Leaf, leaf_capacity, slot_bits }
 import ./steps { Fate, Order, Step }
 import ./tournament { Child, Tournament, child_bits, fanout }
@@ -12,6 +13,8 @@ import ./tournament { Child, Tournament, child_bits, fanout }
 pub type Place = Int where it >= 0
 
 pub inline fn slot_of(place: Place) -> Lane { place & ((1 << slot_bits) - 1) }
+
+pub inline fn have_same_leaf(a: Place, b: Place) -> Bool { (a >> slot_bits) == (b >> slot_bits) }
 
 // In a search, this stands for the last gap of any node.
 pub const last_place: Place = (1 << 62) - 1
@@ -39,7 +42,6 @@ pub type Node<Item: Owned + Copy, Time: Owned + Copy> =
   | branch(Box<Branch<Item, Time>>)
 
 type Branch<Item: Owned + Copy, Time: Owned + Copy> {
-  size: Int,
   shift: Lane,  // Where this branch's digit is in a place.
   rise: Int = 0,  // The level at its last gap, taking the level at its first to be 0.
   lowest: Int = 0,  // The lowest level at any of its gaps, measured in the same way.
@@ -48,32 +50,42 @@ type Branch<Item: Owned + Copy, Time: Owned + Copy> {
   greatest: Tournament<Item> = Tournament.new(),
   // No id in a child is after its bound, and all those in the next child are. The last has no
   // bound.
-  bounds: [Id<Time>; fanout],
+  bounds: Ids<Time, fanout>,
   children: [Node<Item, Time>; fanout] = [:empty; fanout],
 }
 
 // This is above any level, however many steps are added or removed after it's set.
 const unused_low = 1 << 62
 
-// Returns the gap after the ids that pass the test, all of which have to come before the others. If
-// an id is the first to fail, the same place is its step's.
-pub fn Node.partition_point(self, passes: fn(Id<Time>) -> Bool) -> Place {
-  match self {
-    :empty => 0
-    :leaf(leaf) => leaf.partition_point(passes)
-    :branch(branch) => {
-      child = branch.bounds[..branch.size - 1].partition_point(passes)
-      (child << branch.shift) | branch.children[child].partition_point(passes)
-    }
-  }
+// The gap after all the steps whose times aren't after this one.
+pub inline fn Node.gap_after(self, time: Time, order: Order<Time>) -> Place {
+  (start, leaf) = @descend(branch => branch.bounds.count_until(time, order))
+  start | leaf.ids.count_until(time, order)
 }
 
-pub fn Node.leaf_at(self, place: Place) -> read Leaf<Item, Time> {
-  match self {
-    :empty => panic("a place is inside the tree")
-    :leaf(leaf) => leaf.value
-    :branch(branch) => branch.children[branch.child_at(place)].leaf_at(place)
+pub inline fn Node.find(self, id: Id<Time>, order: Order<Time>) -> Place? {
+  (start, leaf) = @descend(branch => branch.bounds.count_before(id, order))
+  start | try leaf.ids.find(id, order)
+}
+
+pub inline fn Node.leaf_at(self, place: Place) -> read Leaf<Item, Time> {
+  @descend(branch => branch.child_at(place)).1
+}
+
+// Goes down to a leaf by the child that's chosen at each branch, and also returns its first place.
+inline fn Node.descend(
+  self,
+  choose: fn(Branch<Item, Time>) -> Int,
+) -> (Place, read Leaf<Item, Time>) {
+  var node: read Node<Item, Time> = self, start = 0
+  while node is :branch(branch) {
+    child = choose(branch.value)
+    start |= child << branch.shift
+    node = branch.children[child]
   }
+
+  :leaf(leaf) = node else panic("the tree isn't empty")
+  (start, leaf.value)
 }
 
 // The least kept item, or the greatest removed one.
@@ -85,16 +97,11 @@ pub inline fn Node.closest(self, fate: Fate) -> read Item? {
   }
 }
 
-// The place of the least kept item or the greatest removed one, which has to exist.
-pub simd fn Node.closest_place(self, fate: Fate) -> Place {
-  match self {
-    :empty => panic("there's an item with that fate")
-    :leaf(leaf) => leaf.pick(fate) else panic("there's an item with that fate")
-    :branch(branch) => {
-      child = branch.contest(fate).winner() else panic("there's an item with that fate")
-      (child << branch.shift) | branch.children[child].closest_place(fate)
-    }
-  }
+// The place of the least kept item or the greatest removed one, which has to exist, and its leaf.
+pub inline fn Node.find_closest(self, fate: Fate) -> (Place, read Leaf<Item, Time>) {
+  (start, leaf) =
+    @descend(branch => branch.contest(fate).winner() else panic("an item has that fate"))
+  (start | (leaf.pick(fate) else panic("an item has that fate")), leaf)
 }
 
 // The least kept item before this gap, or the greatest removed one after it.
@@ -131,7 +138,7 @@ inline fn Branch.pick_beside(self, fate: Fate, gap: Place, order: Order<Item>) -
 
 inline fn Branch.pick_of(self, child: Child, fate: Fate) -> Pick<Item>? {
   item = try @contest(fate).item(child)
-  Pick { place: (child << @shift) | @children[child].closest_place(fate), item }
+  Pick { place: (child << @shift) | @children[child].find_closest(fate).0, item }
 }
 
 // Of the gaps at the lowest level, returns the first from this one on, or the last up to it.
@@ -161,7 +168,7 @@ pub simd fn Node.collect_kept(self, edit found: List<Entry<Item, Time>>) {
   match self {
     :empty => {}
     :leaf(leaf) => leaf.collect_kept(edit found)
-    :branch(branch) => for child in 0..branch.size {
+    :branch(branch) => for child in 0..branch.size() {
       if branch.least.item(child) is not none { branch.children[child].collect_kept(edit found) }
     }
   }
@@ -193,7 +200,7 @@ simd fn Branch.edit_leaf(
 }
 
 // Brings the summaries up to date after an edit to a child, and returns the effect on this branch.
-inline fn Branch.absorb(edit self, child: Child, effect: Effect, order: Order<Item>) -> Effect {
+inline fn Branch.absorb(edit self, child: Int, effect: Effect, order: Order<Item>) -> Effect {
   var lowest = unused_low
   for other in 0..fanout {
     @lows[other] += if other > child {
@@ -219,16 +226,16 @@ inline fn Branch.absorb(edit self, child: Child, effect: Effect, order: Order<It
 }
 
 // Adds a leaf at the end of a root. `bound` is at or after all of its ids, and before the leaf's.
-pub fn Node.push(edit self, take leaf: Leaf<Item, Time>, bound: Id<Time>, order: Order<Item>) {
+pub fn Node.push(edit self, take leaf: Box<Leaf<Item, Time>>, bound: Id<Time>, order: Order<Item>) {
   if self is :empty {
-    self = :leaf(Box.of(leaf))
+    self = :leaf(leaf)
     return
   }
 
-  if self is :leaf(_) { @deepen(bound, order) }
-  @as_branch().push(Box.of(leaf), bound, order)
+  if self is :leaf(_) { @deepen(bound.time, order) }
+  @as_branch().push(leaf, bound, order)
   if @is_full() {
-    @deepen(bound, order)
+    @deepen(bound.time, order)
     @as_branch().split(0, pushed_fanout, order)
   }
 }
@@ -242,7 +249,7 @@ simd fn Branch.push(
   bound: Id<Time>,
   order: Order<Item>,
 ) {
-  last = @size - 1
+  last = @size() - 1
   if @shift == slot_bits {
     @adopt(last, :leaf(leaf), bound)
     return @summarize(last + 1, order)
@@ -256,10 +263,10 @@ simd fn Branch.push(
   }
 }
 
-// Puts a root under a new one. `filler` is any id.
-fn Node.deepen(edit self, filler: Id<Time>, order: Order<Item>) {
+// Puts a root under a new one. `filler` is any time.
+fn Node.deepen(edit self, filler: Time, order: Order<Item>) {
   shift = if self is :branch(branch) { branch.shift + child_bits } else { slot_bits }
-  var root = Box.of(Branch<Item, Time> { size: 1, shift, bounds: [filler; fanout] })
+  var root = Box.of(Branch<Item, Time> { shift, bounds: Ids.new(filler) })
   root.children[0] = replace(edit self, :empty)
   root.summarize(0, order)
   self = :branch(root)
@@ -269,34 +276,34 @@ fn Node.deepen(edit self, filler: Id<Time>, order: Order<Item>) {
 fn Branch.split(edit self, child: Child, count: Int, order: Order<Item>) {
   (later, bound): (Node<Item, Time>, Id<Time>) = match edit @children[child] {
     :empty => panic("a child isn't empty")
-    :leaf(leaf) => (:leaf(Box.of(leaf.split_off(count))), leaf.id(count - 1))
-    :branch(branch) => (:branch(branch.split_off(count, order)), branch.bounds[count - 1])
+    :leaf(leaf) => (:leaf(Box.of(leaf.split_off(count))), leaf.ids.get(count - 1))
+    :branch(branch) => branch.split_off(count, order)
   }
 
   @adopt(child, later, bound)
   @summarize(child, order)
 }
 
-fn Branch.split_off(edit self, count: Int, order: Order<Item>) -> Box<Branch<Item, Time>> {
-  var later = Box.of(Branch<Item, Time> { size: @size - count, shift: @shift, bounds: @bounds })
-  later.bounds.rotate_left(count)
-  for child in count..@size {
-    swap(edit @children[child], edit later.children[child - count])
+// Removes the children after the first `count`, and returns them with the bound that was before
+// them.
+fn Branch.split_off(edit self, count: Int, order: Order<Item>) -> (Node<Item, Time>, Id<Time>) {
+  var later = Box.of(Branch<Item, Time> { shift: @shift, bounds: @bounds.split_off(count) })
+  for child in 0..later.size() {
+    swap(edit @children[count + child], edit later.children[child])
   }
 
-  @size = count
+  bound = @bounds.get(count - 1)
+  @bounds.remove(count - 1)
   @summarize(count, order)
   later.summarize(0, order)
-  later
+  (:branch(later), bound)
 }
 
 // Adds a child after this one, with a bound between them. It leaves the summaries out of date.
-fn Branch.adopt(edit self, child: Child, take later: Node<Item, Time>, take bound: Id<Time>) {
-  @bounds[@size - 1] = bound
-  @bounds[child..@size].rotate_right(1)
-  @children[@size] = later
-  @size += 1
-  @children[child + 1..@size].rotate_right(1)
+fn Branch.adopt(edit self, child: Child, take later: Node<Item, Time>, bound: Id<Time>) {
+  @children[@size()] = later
+  @bounds.insert(child, bound)
+  @children[child + 1..@size()].rotate_right(1)
 }
 
 // Works out the summaries afresh for the children from this one on.
@@ -307,9 +314,9 @@ simd fn Branch.summarize(edit self, from: Int, order: Order<Item>) {
   }
 
   for child in from..fanout {
-    if child >= @size and @lows[child] > unused_low / 2 { break }
+    if child >= @size() and @lows[child] > unused_low / 2 { break }
     node = @children[child]
-    @lows[child] = if child < @size { level + node.lowest() } else { unused_low }
+    @lows[child] = if child < @size() { level + node.lowest() } else { unused_low }
     level += node.rise()
     _ = @least.set(child, node.closest(:kept), :kept, order)
     _ = @greatest.set(child, node.closest(:removed), :removed, order)
@@ -319,6 +326,8 @@ simd fn Branch.summarize(edit self, from: Int, order: Order<Item>) {
   @lowest = 0
   for low in @lows { @lowest = min(@lowest, low) }
 }
+
+inline fn Branch.size(self) -> Int { @bounds.size + 1 }
 
 inline fn Branch.child_at(self, place: Place) -> Child { (place >> @shift) & (fanout - 1) }
 
@@ -335,7 +344,7 @@ inline fn Node.size(self) -> Int {
   match self {
     :empty => 0
     :leaf(leaf) => leaf.size()
-    :branch(branch) => branch.size
+    :branch(branch) => branch.size()
   }
 }
 
@@ -366,7 +375,7 @@ inline fn Node.lowest(self) -> Int {
 pub fn Node.rebalance(edit self, place: Place, order: Order<Item>) {
   if edit self is :branch(branch) { branch.rebalance(place, order) }
   if @is_full() {
-    filler = copy @leaf_at(0).id(0)
+    filler = copy @leaf_at(0).ids.time(0)
     half = @size() / 2
     @deepen(filler, order)
     @as_branch().split(0, half, order)
@@ -397,12 +406,11 @@ fn Branch.merge(edit self, child: Child, order: Order<Item>) {
   match take replace(edit @children[child + 1], :empty) {
     :empty => panic("a branch has two children or more")
     :leaf(later) => if edit @children[child] is :leaf(leaf) { leaf.append(later.value, order) }
-    :branch(later) => @children[child].as_branch().append(later, @bounds[child], order)
+    :branch(later) => @children[child].as_branch().append(later, @bounds.get(child), order)
   }
 
-  @children[child + 1..@size].rotate_left(1)
-  @bounds[child..@size].rotate_left(1)
-  @size -= 1
+  @children[child + 1..@size()].rotate_left(1)
+  @bounds.remove(child)
   @summarize(child, order)
 }
 
@@ -412,10 +420,10 @@ fn Branch.append(
   bound: Id<Time>,
   order: Order<Item>,
 ) {
-  from = @size
-  for child in 0..later.size {
+  from = @size()
+  for child in 0..later.size() {
     node = replace(edit later.children[child], :empty)
-    @adopt(@size - 1, node, if child == 0 { bound } else { later.bounds[child - 1] })
+    @adopt(@size() - 1, node, if child == 0 { bound } else { later.bounds.get(child - 1) })
   }
 
   @summarize(from, order)

@@ -7,6 +7,10 @@ fn by_tens(a: Int, b: Int) -> Bool { a / 10 < b / 10 }
 
 fn order() -> Order<Int> { Order { before: by_tens } }
 
+fn less(a: Int, b: Int) -> Bool { a < b }
+
+fn times() -> Order<Int> { Order { before: less } }
+
 type Steps = List<Step<Int, Id<Int>>>
 
 fn is_before(a: Id<Int>, b: Id<Int>) -> Bool { (a.time, a.serial) < (b.time, b.serial) }
@@ -32,34 +36,34 @@ fn Trial.any_step(edit self, time: Int) -> Step<Int, Id<Int>> {
 }
 
 fn Trial.place(self, at: Int) -> Place {
-  @root.partition_point(id => is_before(id, @list[at].label))
+  @root.find(@list[at].label, times()) else panic("the tree has each step of the list")
 }
 
 // Each step that's pushed has its serial as its time.
 fn Trial.push(edit self) {
-  bound = Id.new(@serial, Int.max_value())
-  var leaf = Leaf<Int, Int>.new()
+  bound = @list.last()?.label else Id.new(0, 0)
+  var leaf = Leaf<Int, Int>.new(0)
   for gap in 0..sealed_size {
     step = @any_step(@serial + 1)
     _ = add(edit leaf, gap, step)
     @list.push(step)
   }
 
-  @root.push(leaf, bound, order())
+  @root.push(Box.of(leaf), bound, order())
 }
 
 fn Trial.insert(edit self, time: Int) {
   step = @any_step(time)
   at = @list.partition_point(other => other.label.time <= time)
   @list.insert(at, step)
-  place = @place(at)
+  place = @root.gap_after(time, times())
   _ = @root.edit_leaf(place, order(), (edit leaf) => add(edit leaf, slot_of(place), step))
   @root.rebalance(place, order())
 }
 
 fn Trial.remove(edit self, at: Int) {
   place = @place(at)
-  expect @root.leaf_at(place).id(slot_of(place)) == @list.remove(at).label
+  expect @root.leaf_at(place).ids.get(slot_of(place)) == @list.remove(at).label
   _ = @root.edit_leaf(place, order(), (edit leaf) => leaf.remove(slot_of(place)))
   @root.rebalance(place, order())
 }
@@ -98,13 +102,13 @@ fn measured(node: Node<Int, Int>, digit: Int?, is_at_edge: Bool) -> Steps {
           none => :removal
         }
 
-        steps.push(Step { label: leaf.id(slot), action })
+        steps.push(Step { label: leaf.ids.get(slot), action })
       }
     }
     :branch(branch) => {
-      expect branch.size >= 2 and (digit is none or digit == branch.shift + child_bits)
-      for child in 0..branch.size {
-        is_outer = is_at_edge and (child == 0 or child == branch.size - 1)
+      expect branch.size() >= 2 and (digit is none or digit == branch.shift + child_bits)
+      for child in 0..branch.size() {
+        is_outer = is_at_edge and (child == 0 or child == branch.size() - 1)
         steps.append(measured(branch.children[child], branch.shift, is_outer))
       }
     }
@@ -139,7 +143,7 @@ fn Trial.compare(edit self) {
 // How many steps come before a gap.
 fn Trial.position(self, gap: Place) -> Int {
   leaf = @root.leaf_at(gap)
-  start = @list.partition_point(step => is_before(step.label, leaf.id(0)))
+  start = @list.partition_point(step => is_before(step.label, leaf.ids.get(0)))
   start + min(slot_of(gap), leaf.size())
 }
 

@@ -6,7 +6,7 @@
 // is below 0, and both ends of the history are bridges. So the bridges in the tree, which has one
 // end, are its lowest gaps, and the same goes for the tail, which has the other.
 import /retroqueue { Entry, Id }
-import ./btree { Node, Pick, Place, closer, last_place, slot_of }
+import ./btree { Node, Pick, Place, closer, have_same_leaf, last_place, slot_of }
 import ./leaf { Effect, Leaf, leaf_capacity, sealed_size }
 import ./steps { Fate, Order, Step }
 
@@ -17,40 +17,49 @@ const tail_place: Place = last_place + 1
 pub type History<Item: Owned + Copy, Time: Owned + Copy> {
   // The newest steps are outside the tree, so that one that's on time doesn't have to go through
   // it.
-  tail: Leaf<Item, Time> = Leaf.new(),
+  tail: Box<Leaf<Item, Time>>,
   tree: Node<Item, Time> = :empty,
   // No id in the tree is after this one, and all those in the tail are. It's none if there's no
   // tree.
   bound: Id<Time>? = none,
-  // A copy of the tree's least kept entry.
-  least_in_tree: Entry<Item, Time>? = none,
+  least_in_tree: Least<Item, Time>? = none,
 }
 
-pub fn History.new() -> History<Item, Time> { History {} }
+// A copy of the tree's least kept entry, and its place.
+type Least<Item: Owned, Time: Owned> { place: Place, entry: Entry<Item, Time> }
 
-// Returns the gap after the ids that pass the test, all of which have to come before the others. If
-// an id is the first to fail, the same place is its step's.
-pub inline fn History.partition_point(self, passes: fn(Id<Time>) -> Bool) -> Place {
+// `filler` is any time.
+pub fn History.new(filler: Time) -> History<Item, Time> {
+  History { tail: Box.of(Leaf.new(filler)) }
+}
+
+// The gap after all the steps whose times aren't after this one.
+pub inline fn History.gap_after(self, time: Time, order: Order<Time>) -> Place {
   size = @tail.size()
-  if size > 0 and passes(@tail.id(size - 1)) { return tail_place + size }
-  if @bound is some(bound) and not passes(bound) { return @tree.partition_point(passes) }
-  tail_place + @tail.partition_point(passes)
+  if size > 0 and not order.before(time, @tail.ids.time(size - 1)) { return tail_place + size }
+  if @bound is some(bound) and order.before(time, bound.time) {
+    return @tree.gap_after(time, order)
+  }
+
+  tail_place + @tail.ids.count_until(time, order)
 }
 
-// The id at a place, or none if that's only a gap.
-pub inline fn History.id(self, place: Place) -> read Id<Time>? {
-  leaf = @leaf_at(place)
-  if slot_of(place) < leaf.size() { leaf.id(slot_of(place)) } else { none }
+pub inline fn History.find(self, id: Id<Time>, order: Order<Time>) -> Place? {
+  if @tail.ids.find(id, order) is some(slot) { return tail_place + slot }
+  if @tree is :empty { none } else { @tree.find(id, order) }
 }
 
 // The fate of the item that's inserted at this place, or none if the step is a removal.
 pub inline fn History.fate(self, place: Place) -> Fate? { @leaf_at(place).fate(slot_of(place)) }
 
 pub inline fn History.least_kept(self, order: Order<Item>) -> Entry<Item, Time>? {
-  slot = @tail.pick(:kept) else return @least_in_tree
+  slot = @tail.pick(:kept) else return @least_in_tree?.entry
   item = @tail.closest(:kept) else panic("the tail has a kept item")
-  if @least_in_tree is some(least) and not order.before(item, least.item) { return least }
-  Entry { id: @tail.id(slot), item }
+  if @least_in_tree is some(least) and not order.before(item, least.entry.item) {
+    return least.entry
+  }
+
+  Entry { id: @tail.ids.get(slot), item }
 }
 
 // Lists the kept items, with equal ones in the history's order.
@@ -131,8 +140,8 @@ inline fn History.next_to_leave(self, gap: Place, order: Order<Item>) -> Pick<It
     @tail.nearest_low(:later, slot_of(max(gap, tail_place))) else panic("the end is a bridge")
   in_tail = @pick_in_tail(:kept, bridge)
   least = @least_in_tree else return in_tail
-  if in_tail is some(pick) and order.before(pick.item, least.item) { return pick }
-  Pick { place: @tree.closest_place(:kept), item: least.item }
+  if in_tail is some(pick) and order.before(pick.item, least.entry.item) { return pick }
+  Pick { place: least.place, item: least.entry.item }
 }
 
 inline fn History.pick_in_tail(self, fate: Fate, gap: Int) -> Pick<Item>? {
@@ -155,7 +164,7 @@ inline fn outlasts<Item: Owned>(
 }
 
 inline fn History.leaf_at(self, place: Place) -> read Leaf<Item, Time> {
-  if place >= tail_place { @tail } else { @tree.leaf_at(place) }
+  if place >= tail_place { @tail.value } else { @tree.leaf_at(place) }
 }
 
 // Gives this fate to the item that's inserted at this place, and returns its entry.
@@ -171,7 +180,12 @@ inline fn History.set_fate(
     return @tail.entry(slot)
   }
 
-  entry = @tree.leaf_at(place).entry(slot)
+  entry = if @least_in_tree is some(least) and least.place == place {
+    least.entry
+  } else {
+    @tree.leaf_at(place).entry(slot)
+  }
+
   effect = @tree.edit_leaf(place, order, (edit leaf) => leaf.set_fate(slot, fate))
   if effect.has_new_least { @find_least_in_tree() }
   entry
@@ -185,7 +199,7 @@ inline fn History.edit_leaf(
   change: fn(edit Leaf<Item, Time>) -> Effect,
 ) {
   if place >= tail_place {
-    _ = change(edit @tail)
+    _ = change(edit @tail.value)
     if @tail.size() == sealed_size { @seal_tail(order) }
     return
   }
@@ -197,18 +211,22 @@ inline fn History.edit_leaf(
     effect
   })
 
-  if not leaf_capacity / 4 < size < leaf_capacity {
+  is_unbalanced = not leaf_capacity / 4 < size < leaf_capacity
+  if is_unbalanced {
     @tree.rebalance(place, order)
     if @tree is :empty { @bound = none }
   }
 
-  if effect.has_new_least { @find_least_in_tree() }
+  may_have_moved =
+    is_unbalanced or (@least_in_tree is some(least) and have_same_leaf(least.place, place))
+  if effect.has_new_least or may_have_moved { @find_least_in_tree() }
 }
 
 // Moves the tail into the tree.
-fn History.seal_tail(edit self, order: Order<Item>) {
-  sealed = replace(edit @tail, Leaf.with_room())
-  last = copy sealed.id(sealed_size - 1)
+simd fn History.seal_tail(edit self, order: Order<Item>) {
+  last = @tail.ids.get(sealed_size - 1)
+  sealed = replace(edit @tail, Box.of(Leaf.new(last.time)))
+  @tail.reserve()
   @tree.push(sealed, @bound else last, order)
   @bound = last
   @find_least_in_tree()
@@ -220,8 +238,8 @@ simd fn History.find_least_in_tree(edit self) {
     return
   }
 
-  place = @tree.closest_place(:kept)
-  @least_in_tree = @tree.leaf_at(place).entry(slot_of(place))
+  (place, leaf) = @tree.find_closest(:kept)
+  @least_in_tree = Least { place, entry: leaf.entry(slot_of(place)) }
 }
 
 // The steps that a history holds, in order.

@@ -4,6 +4,7 @@
 import masks { bitmask_x64 }
 import /retroqueue { Entry, Id }
 import ./bits { Lane, Side, below, first_bit, last_bit, nearest_bit }
+import ./ids { Ids, close_lane, open_lane }
 import ./steps { Fate, Order, Step }
 
 pub const slot_bits = 6
@@ -15,16 +16,19 @@ pub const leaf_capacity = lanes - 1
 // A leaf that's filled from its end takes this many steps, so it has room for some late ones.
 pub const sealed_size = lanes * 3 / 4
 
+// The list of items grows by this many at a time, since doubling would leave much of it unused.
+const items_step = 4
+
 pub type Leaf<Item: Owned + Copy, Time: Owned + Copy> {
-  items: List<Item> = [],    // By rank.
-  ids: List<Id<Time>> = [],  // By slot.
-  kept: u64 = 0,             // A bit for each rank whose item is kept.
+  items: List<Item> = [],  // By rank.
+  kept: u64 = 0,           // A bit for each rank whose item is kept.
   // The lowest of `levels`.
   pub readonly lowest: Int = 0,
   // The slot that inserted each item, by rank. The lanes past the last rank mean nothing.
   slots: [u8; lanes] = [0; lanes],
   // The level at each gap, taking the first to be 0. The lanes past the last gap repeat its level.
   levels: [i8; lanes] = [0; lanes],
+  pub readonly ids: Ids<Time, lanes>,  // By slot.
 }
 
 // What an edit did to a part of the history, which is all that the part above it has to know.
@@ -35,27 +39,16 @@ pub data Effect {
   has_new_greatest: Bool,
 }
 
-pub fn Leaf.new() -> Leaf<Item, Time> { Leaf {} }
+// `filler` is any time.
+pub inline fn Leaf.new(filler: Time) -> Leaf<Item, Time> { Leaf { ids: Ids.new(filler) } }
 
-// Makes a leaf that's going to be filled, with room for about half of its steps to be insertions.
-pub fn Leaf.with_room() -> Leaf<Item, Time> {
-  var leaf = Leaf<Item, Time> {}
-  leaf.ids.reserve_exact(lanes)
-  leaf.items.reserve_exact(lanes / 2)
-  leaf
-}
+// Makes room for about half of a leaf's steps to be insertions, as they are in a long history.
+pub fn Leaf.reserve(edit self) { @items.reserve_exact(sealed_size / 2 + items_step) }
 
 pub inline fn Leaf.size(self) -> Size { @ids.size }
 
 // The level at the last gap.
 pub inline fn Leaf.rise(self) -> Int { Int(@levels[lanes - 1]) }
-
-pub inline fn Leaf.id(self, slot: Lane) -> read Id<Time> { @ids[slot] }
-
-// Returns how many ids pass the test, all of which have to come before those that don't.
-pub inline fn Leaf.partition_point(self, passes: fn(Id<Time>) -> Bool) -> Lane {
-  @ids.partition_point(passes)
-}
 
 // The fate of the item that's inserted at this slot, or none if the step is a removal.
 pub inline fn Leaf.fate(self, slot: Lane) -> Fate? {
@@ -66,7 +59,7 @@ pub inline fn Leaf.fate(self, slot: Lane) -> Fate? {
 pub inline fn Leaf.item(self, slot: Lane) -> read Item { @items[@rank_of(slot)] }
 
 pub inline fn Leaf.entry(self, slot: Lane) -> Entry<Item, Time> {
-  Entry { id: @ids[slot], item: @item(slot) }
+  Entry { id: @ids.get(slot), item: @item(slot) }
 }
 
 // Of the gaps at the lowest level, returns the first from this one on, or the last up to it.
@@ -98,7 +91,7 @@ pub inline fn Leaf.collect_kept(self, edit found: List<Entry<Item, Time>>) {
   var rest = @kept
   while rest != 0 {
     rank = rest.trailing_zeros()
-    found.push(Entry { id: @ids[@slots[rank]], item: @items[rank] })
+    found.push(Entry { id: @ids.get(@slots[rank]), item: @items[rank] })
     rest &= rest - 1
   }
 }
@@ -121,7 +114,7 @@ pub inline fn Leaf.set_fate(edit self, slot: Lane, fate: Fate) -> Effect {
   }
 }
 
-pub inline fn Leaf.add_removal(edit self, gap: Lane, take id: Id<Time>) -> Effect {
+pub inline fn Leaf.add_removal(edit self, gap: Lane, id: Id<Time>) -> Effect {
   lowest = @open_slot(gap, id, -1)
   Effect { rise: -1, lowest, has_new_least: false, has_new_greatest: false }
 }
@@ -141,8 +134,9 @@ pub inline fn Leaf.add_insertion(
 
   rise: i8 = if fate is :kept { 0 } else { 1 }
   lowest = @open_slot(gap, id, rise)
+  if @items.size % items_step == 0 { @items.reserve_exact(items_step) }
   @items.insert(rank, item)
-  @slots.copy_items(rank, rank + 1, lanes - 1 - rank)
+  open_lane(edit @slots, rank)
   @slots[rank] = u8(gap)
   @kept = (@kept & below(rank)) | ((@kept & ~below(rank)) << 1) | (u64(fate is :kept) << rank)
   @effect_of(rank, rise, lowest)
@@ -155,14 +149,14 @@ pub inline fn Leaf.remove(edit self, slot: Lane) -> Effect {
     rank = @rank_of(slot)
     effect = @effect_of(rank, rise, 0)
     @items.remove(rank)
-    @slots.copy_items(rank + 1, rank, lanes - 1 - rank)
+    close_lane(edit @slots, rank)
     @kept = (@kept & below(rank)) | ((@kept >> 1) & ~below(rank))
   }
 
   @ids.remove(slot)
   for edit other in @slots { other -%= u8(other > u8(slot)) }
-  @levels.copy_items(slot + 1, slot, lanes - 1 - slot)
   var levels = copy @levels
+  close_lane(edit levels, slot)
   for gap in 0..lanes {
     levels[gap] +%= if u8(gap) >= u8(slot) { rise } else { 0 }
   }
@@ -172,8 +166,8 @@ pub inline fn Leaf.remove(edit self, slot: Lane) -> Effect {
 
 // Removes the steps after this gap, and returns them.
 pub fn Leaf.split_off(edit self, gap: Lane) -> Leaf<Item, Time> {
-  var earlier = Leaf<Item, Time> {}, later = Leaf<Item, Time> { ids: @ids.split_off(gap) }
-  earlier.ids = @ids.take()
+  var later = Leaf<Item, Time> { ids: @ids.split_off(gap) }
+  var earlier = Leaf<Item, Time> { ids: @ids }
   for rank, item in take @items.take() {
     slot = Int(@slots[rank])
     edit side = if slot < gap { earlier } else { later }
@@ -195,17 +189,17 @@ pub fn Leaf.split_off(edit self, gap: Lane) -> Leaf<Item, Time> {
 
 // Adds the steps of the leaf that follows this one. They have to fit.
 pub fn Leaf.append(edit self, later: Leaf<Item, Time>, order: Order<Item>) {
-  for slot, id in later.ids {
+  for slot in 0..later.size() {
     _ = match later.fate(slot) {
       some(fate) => @add_insertion(@size(), later.entry(slot), fate, order)
-      none => @add_removal(@size(), id)
+      none => @add_removal(@size(), later.ids.get(slot))
     }
   }
 }
 
 pub spec fn Leaf.steps(self) -> [Step<Item, Id<Time>>] {
   range_list(0, @size()).map(slot => Step {
-    label: @ids[slot],
+    label: @ids.get(slot),
     action: if @fate(slot) is some(fate) {
       :insertion(Frozen.of(@item(slot)), fate)
     } else {
@@ -238,13 +232,13 @@ inline fn Leaf.effect_of(self, rank: Lane, rise: Int, lowest: Int) -> Effect {
 }
 
 // Makes a slot for a step with this rise, and returns what that adds to the lowest level.
-inline fn Leaf.open_slot(edit self, gap: Lane, take id: Id<Time>, rise: i8) -> Int {
+inline fn Leaf.open_slot(edit self, gap: Lane, id: Id<Time>, rise: i8) -> Int {
   require @size() < leaf_capacity
 
   @ids.insert(gap, id)
   for edit slot in @slots { slot +%= u8(slot >= u8(gap)) }
-  @levels.copy_items(gap, gap + 1, lanes - 1 - gap)
   var levels = copy @levels
+  open_lane(edit levels, gap)
   for at in 0..lanes {
     levels[at] +%= if u8(at) > u8(gap) { rise } else { 0 }
   }

@@ -9,7 +9,11 @@ fn by_last_bits(a: u8, b: u8) -> Bool { a % 4 < b % 4 }
 fn order() -> Order<u8> { Order { before: by_last_bits } }
 
 // A leaf, and a list that gets the same edits.
-type Trial { leaf: Leaf<u8, Int> = Leaf.new(), list: List<Step<u8, Id<Int>>> = [], serial: Int = 0 }
+type Trial {
+  leaf: Leaf<u8, Int> = Leaf.new(0),
+  list: List<Step<u8, Id<Int>>> = [],
+  serial: Int = 0,
+}
 
 fn Trial.levels(self) -> List<Int> {
   List.filled_by(@list.size + 1, gap => @list[..gap].sum(step => step.rise()))
@@ -27,7 +31,7 @@ fn Trial.ranked(self, fate: Fate, from: Int, to: Int) -> List<Int> {
   found.sorted().map(pair => pair.1)
 }
 
-fn Trial.closest_id(self, fate: Fate) -> Id<Int>? { @leaf.id(try @leaf.pick(fate)) }
+fn Trial.closest_id(self, fate: Fate) -> Id<Int>? { @leaf.ids.get(try @leaf.pick(fate)) }
 
 // Returns none if the edit doesn't apply, or reports no effect.
 fn Trial.apply(edit self, change: Edit) -> Effect? {
@@ -81,7 +85,7 @@ fn Trial.compare(self) {
   expect @leaf.size() == @list.size
   expect @leaf.rise() == levels.last() and @leaf.lowest == levels.min()
   for slot, step in @list {
-    expect @leaf.id(slot) == step.label
+    expect @leaf.ids.get(slot) == step.label
     match step.action {
       :insertion(item, fate) => expect @leaf.fate(slot) == fate and @leaf.item(slot) == item.value
       :removal => expect @leaf.fate(slot) is none
