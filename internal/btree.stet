@@ -1,6 +1,7 @@
 // A sequence of steps in a B-tree, in the order of their ids. Each branch knows the lowest level
 // and the closest items of each of its children. Every call on one tree has to pass the same order.
-import masks { bitmask_x32 }
+import masks { bitmask_x16, bitmask_x32 }
+import cpu/simd512
 import /retroqueue { Entry, Id }
 import ./bits { Lane, Side, nearest_bit }
 import ./ids { Ids }
@@ -42,10 +43,11 @@ pub type Node<Item: Owned + Copy, Time: Owned + Copy> =
   | branch(Box<Branch<Item, Time>>)
 
 type Branch<Item: Owned + Copy, Time: Owned + Copy> {
+  // The lowest level at any of its gaps, measured in the same way.
+  lows: [Int; fanout] = [unused_low; fanout],  // The lowest level in each child, likewise.
   shift: Lane,  // Where this branch's digit is in a place.
   rise: Int = 0,  // The level at its last gap, taking the level at its first to be 0.
-  lowest: Int = 0,  // The lowest level at any of its gaps, measured in the same way.
-  lows: [Int; fanout] = [unused_low; fanout],  // The lowest level in each child, likewise.
+  lowest: Int = 0,
   least: Tournament<Item> = Tournament.new(),
   greatest: Tournament<Item> = Tournament.new(),
   // No id in a child is after its bound, and all those in the next child are. The last has no
@@ -54,17 +56,21 @@ type Branch<Item: Owned + Copy, Time: Owned + Copy> {
   children: [Node<Item, Time>; fanout] = [:empty; fanout],
 }
 
+// A *twig* is a branch whose children are leaves. This is the shift of one whose children are
+// twigs.
+const lowest_fork = slot_bits + child_bits
+
 // This is above any level, however many steps are added or removed after it's set.
 const unused_low = 1 << 62
 
 // The gap after all the steps whose times aren't after this one.
 pub inline fn Node.gap_after(self, time: Time, order: Order<Time>) -> Place {
-  (start, leaf) = @descend(branch => branch.bounds.count_until(time, order))
+  (start, leaf) = @descend(branch => branch.bounds.count_until(time, order), is_cold: true)
   start | leaf.ids.count_until(time, order)
 }
 
 pub inline fn Node.find(self, id: Id<Time>, order: Order<Time>) -> Place? {
-  (start, leaf) = @descend(branch => branch.bounds.count_before(id, order))
+  (start, leaf) = @descend(branch => branch.bounds.count_before(id, order), is_cold: true)
   start | try leaf.ids.find(id, order)
 }
 
@@ -73,18 +79,22 @@ pub inline fn Node.leaf_at(self, place: Place) -> read Leaf<Item, Time> {
 }
 
 // Goes down to a leaf by the child that's chosen at each branch, and also returns its first place.
+// If the way `is_cold`, all that an edit will need of the twig and the leaf is loaded at once.
 inline fn Node.descend(
   self,
   choose: fn(Branch<Item, Time>) -> Int,
+  is_cold: Bool = false,
 ) -> (Place, read Leaf<Item, Time>) {
   var node: read Node<Item, Time> = self, start = 0
   while node is :branch(branch) {
     child = choose(branch.value)
     start |= child << branch.shift
     node = branch.children[child]
+    if is_cold and branch.shift == lowest_fork and node is :branch(twig) { twig.prefetch() }
   }
 
   :leaf(leaf) = node else panic("the tree isn't empty")
+  if is_cold { leaf.prefetch() }
   (start, leaf.value)
 }
 
@@ -106,6 +116,7 @@ pub inline fn Node.find_closest(self, fate: Fate) -> (Place, read Leaf<Item, Tim
 
 // The least kept item before this gap, or the greatest removed one after it.
 pub simd fn Node.pick_beside(self, fate: Fate, gap: Place, order: Order<Item>) -> Pick<Item>? {
+  simd512.enable()
   match self {
     :empty => none
     :leaf(leaf) => {
@@ -143,6 +154,7 @@ inline fn Branch.pick_of(self, child: Child, fate: Fate) -> Pick<Item>? {
 
 // Of the gaps at the lowest level, returns the first from this one on, or the last up to it.
 pub simd fn Node.nearest_low(self, side: Side, gap: Place) -> Place? {
+  simd512.enable()
   match self {
     :empty => none
     :leaf(leaf) => leaf.nearest_low(side, slot_of(gap))
@@ -163,8 +175,47 @@ inline fn Branch.nearest_low(self, side: Side, gap: Place) -> Place? {
     | try @children[child].nearest_low(side, if side is :later { 0 } else { last_place })
 }
 
+// Equal items leave in the history's order, each from a leaf that's unlikely to be in the cache.
+// This loads several of the next ones together, so that their waits overlap, and returns how many.
+pub simd fn Node.prefetch_ties(self, order: Order<Item>) -> Int {
+  simd512.enable()
+  :branch(branch) = self else return 0
+  winner = branch.least.winner() else return 0
+  if branch.shift > lowest_fork { return branch.children[winner].prefetch_ties(order) }
+  item = branch.least.item(winner) else return 0
+
+  var twigs = List<read Branch<Item, Time>>(), leaves = List<read Leaf<Item, Time>>()
+  twigs.reserve(fanout)
+  leaves.reserve(4 * fanout)
+  for child in winner..branch.size() {
+    if branch.least.item(child) is some(other)
+        and not order.before(item, other)
+        and branch.children[child] is :branch(twig) {
+      twig.least.prefetch()
+      for at in 0..fanout by 4 { twig.children.prefetch(at) }
+      twigs.push(twig.value)
+    }
+  }
+
+  for twig in twigs {
+    var ties = twig.least.most_ties(item, order)
+    while ties != 0 {
+      if twig.children[ties.trailing_zeros()] is :leaf(leaf) {
+        leaf.prefetch_head()
+        leaves.push(leaf.value)
+      }
+
+      ties &= ties - 1
+    }
+  }
+
+  for leaf in leaves { leaf.prefetch_least() }
+  leaves.size
+}
+
 // Adds the kept items to a list, with equal ones in the history's order.
 pub simd fn Node.collect_kept(self, edit found: List<Entry<Item, Time>>) {
+  simd512.enable()
   match self {
     :empty => {}
     :leaf(leaf) => leaf.collect_kept(edit found)
@@ -194,35 +245,44 @@ simd fn Branch.edit_leaf(
   order: Order<Item>,
   change: fn(edit Leaf<Item, Time>) -> Effect,
 ) -> Effect {
+  simd512.enable()
   child = @child_at(place)
   effect = @children[child].edit_leaf(place, order, change)
   @absorb(child, effect, order)
 }
 
 // Brings the summaries up to date after an edit to a child, and returns the effect on this branch.
-inline fn Branch.absorb(edit self, child: Int, effect: Effect, order: Order<Item>) -> Effect {
-  var lowest = unused_low
-  for other in 0..fanout {
-    @lows[other] += if other > child {
-      effect.rise
-    } else if other == child {
-      effect.lowest
-    } else {
-      0
-    }
-
-    lowest = min(lowest, @lows[other])
-  }
-
-  @rise += effect.rise
+inline fn Branch.absorb(edit self, child: Child, effect: Effect, order: Order<Item>) -> Effect {
   Effect {
     rise: effect.rise,
-    lowest: lowest - replace(edit @lowest, lowest),
+    moves_lowest: effect.rise != 0 and @raise(child + Int(not effect.moves_lowest), effect.rise),
     has_new_least: effect.has_new_least
       and @least.set(child, @children[child].closest(:kept), :kept, order),
     has_new_greatest: effect.has_new_greatest
       and @greatest.set(child, @children[child].closest(:removed), :removed, order),
   }
+}
+
+// Adds 1 or -1 to the levels from this child on, and returns whether the lowest moves with them.
+inline fn Branch.raise(edit self, from: Int, rise: Int) -> Bool {
+  // Without the shifts, the lanes are compared as bytes, and it's slow to widen the results.
+  var lows = copy @lows, least = [unused_low; 8]
+  for child in 0..fanout {
+    lows[child] +%= if (child << 32) >= (from << 32) { rise } else { 0 }
+  }
+
+  for k in 0..8 {
+    least[k] = min(min(lows[k], lows[8 + k]), min(lows[16 + k], lows[24 + k]))
+  }
+
+  @lows = lows
+  @rise += rise
+
+  // The lowest is now either this or one more, so a comparison finds it sooner than a minimum
+  // would.
+  floor = @lowest + min(rise, 0)
+  lowest = floor + Int(bitmask_x16(k => k < 8 and least[k] == floor) == 0)
+  replace(edit @lowest, lowest) != lowest
 }
 
 // Adds a leaf at the end of a root. `bound` is at or after all of its ids, and before the leaf's.
@@ -249,17 +309,18 @@ simd fn Branch.push(
   bound: Id<Time>,
   order: Order<Item>,
 ) {
+  simd512.enable()
   last = @size() - 1
-  if @shift == slot_bits {
-    @adopt(last, :leaf(leaf), bound)
-    return @summarize(last + 1, order)
-  }
-
-  @children[last].as_branch().push(leaf, bound, order)
-  if @children[last].is_full() {
-    @split(last, pushed_fanout, order)
+  if @shift > slot_bits {
+    @children[last].as_branch().push(leaf, bound, order)
+    if @children[last].is_full() {
+      @split(last, pushed_fanout, order)
+    } else {
+      @summarize(last, order)
+    }
   } else {
-    @summarize(last, order)
+    @adopt(last, :leaf(leaf), bound)
+    @summarize(last + 1, order)
   }
 }
 
@@ -308,6 +369,7 @@ fn Branch.adopt(edit self, child: Child, take later: Node<Item, Time>, bound: Id
 
 // Works out the summaries afresh for the children from this one on.
 simd fn Branch.summarize(edit self, from: Int, order: Order<Item>) {
+  simd512.enable()
   var level = 0
   if from > 0 {
     level = @lows[from - 1] - @children[from - 1].lowest() + @children[from - 1].rise()
@@ -323,8 +385,15 @@ simd fn Branch.summarize(edit self, from: Int, order: Order<Item>) {
   }
 
   @rise = level
-  @lowest = 0
-  for low in @lows { @lowest = min(@lowest, low) }
+  var lowest = 0
+  for low in @lows { lowest = min(lowest, low) }
+  @lowest = lowest
+}
+
+inline fn Branch.prefetch(self) {
+  for child in 0..fanout by 4 { @children.prefetch(child) }
+  for child in 0..fanout by 8 { @lows.prefetch(child) }
+  @bounds.prefetch()
 }
 
 inline fn Branch.size(self) -> Int { @bounds.size + 1 }

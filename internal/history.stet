@@ -5,6 +5,7 @@
 // The method is from Demaine, Iacono and Langerman, "Retroactive data structures" (2007). No level
 // is below 0, and both ends of the history are bridges. So the bridges in the tree, which has one
 // end, are its lowest gaps, and the same goes for the tail, which has the other.
+import cpu/simd512
 import /retroqueue { Entry, Id }
 import ./btree { Node, Pick, Place, closer, have_same_leaf, last_place, slot_of }
 import ./leaf { Effect, Leaf, leaf_capacity, sealed_size }
@@ -23,6 +24,8 @@ pub type History<Item: Owned + Copy, Time: Owned + Copy> {
   // tree.
   bound: Id<Time>? = none,
   least_in_tree: Least<Item, Time>? = none,
+  // How many more items can leave the tree before it's worth prefetching again.
+  prefetched: Int = 0,
 }
 
 // A copy of the tree's least kept entry, and its place.
@@ -75,6 +78,7 @@ pub inline fn History.add_insertion(
   order: Order<Item>,
 ) -> Entry<Item, Time> {
   if gap != tail_place + @tail.size()
+      and not @is_above_all_removed(entry.item, order)
       and @next_to_enter(gap, order) is some(rival)
       and outlasts(rival, entry.item, gap, order) {
     spared = @set_fate(rival.place, :kept, order)
@@ -144,6 +148,12 @@ inline fn History.next_to_leave(self, gap: Place, order: Order<Item>) -> Pick<It
   Pick { place: least.place, item: least.entry.item }
 }
 
+// If this is true the item is kept wherever it's inserted, so there's no need to find a bridge.
+inline fn History.is_above_all_removed(self, item: Item, order: Order<Item>) -> Bool {
+  (@tree.closest(:removed) is not some(in_tree) or order.before(in_tree, item))
+    and (@tail.closest(:removed) is not some(in_tail) or order.before(in_tail, item))
+}
+
 inline fn History.pick_in_tail(self, fate: Fate, gap: Int) -> Pick<Item>? {
   slot = try @tail.pick_beside(fate, gap)
   Pick { place: tail_place + slot, item: @tail.item(slot) }
@@ -188,6 +198,15 @@ inline fn History.set_fate(
 
   effect = @tree.edit_leaf(place, order, (edit leaf) => leaf.set_fate(slot, fate))
   if effect.has_new_least { @find_least_in_tree() }
+  if fate is :removed {
+    @prefetched -= 1
+    if @prefetched <= 0
+        and @least_in_tree is some(next)
+        and not order.before(entry.item, next.entry.item) {
+      @prefetched = @tree.prefetch_ties(order)
+    }
+  }
+
   entry
 }
 
@@ -224,6 +243,7 @@ inline fn History.edit_leaf(
 
 // Moves the tail into the tree.
 simd fn History.seal_tail(edit self, order: Order<Item>) {
+  simd512.enable()
   last = @tail.ids.get(sealed_size - 1)
   sealed = replace(edit @tail, Box.of(Leaf.new(last.time)))
   @tail.reserve()
@@ -233,6 +253,7 @@ simd fn History.seal_tail(edit self, order: Order<Item>) {
 }
 
 simd fn History.find_least_in_tree(edit self) {
+  simd512.enable()
   if @tree.closest(:kept) is none {
     @least_in_tree = none
     return

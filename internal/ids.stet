@@ -1,5 +1,6 @@
 // Up to n ids in the history's order, where n is 32 or 64. They're stored in place and by column,
 // so that a search waits for memory only once.
+import hint
 import masks { bitmask_x64 }
 import /retroqueue { Id }
 import ./bits { below }
@@ -7,20 +8,19 @@ import ./steps { Order }
 
 pub type Ids<Time: Owned + Copy, n> {
   pub readonly size: Count,
-  // The high halves of the serials, or none until a serial doesn't fit in its low half.
-  highs: Box<[u32; n]>?,
-  lows: [u32; n],
-  times: [Time; n],  // Those past the last id mean nothing.
+  // The serials that are too large for `serials`, or none until there is one.
+  large: Box<[Int; n]>?,
+  serials: [u32; n],  // Each serial, or `too_large`.
+  times: [Time; n],   // Those past the last id mean nothing.
 } where size <= n
 
 type Count = Int where 0 <= it < 64
 
-// A search first picks a group of this many times, which is a cache line of Ints.
-const group = 8
+const too_large = u32.max_value()
 
 // `filler` is any time.
 pub inline fn Ids.new<Time: Owned + Copy, n>(filler: Time) -> Ids<Time, n> {
-  Ids { size: 0, highs: none, lows: [0; n], times: [filler; n] }
+  Ids { size: 0, large: none, serials: [0; n], times: [filler; n] }
 }
 
 pub inline fn Ids.time(self, at: Int) -> read Time { @times[at] }
@@ -29,18 +29,7 @@ pub inline fn Ids.get(self, at: Int) -> Id<Time> { Id.new(@times[at], @serial(at
 
 // How many of the ids have a time that isn't after this one.
 pub inline fn Ids.count_until(self, time: Time, order: Order<Time>) -> Count {
-  var start = 0
-  for last in group - 1..n - 1 by group {
-    start += group * Int((last < @size) & (not order.before(time, @times[last])))
-  }
-
-  var count = start
-  for offset in 0..group - 1 {
-    at = start + offset
-    count += Int((at < @size) & (not order.before(time, @times[at])))
-  }
-
-  count
+  @times[..@size].partition_point(other => not order.before(time, other))
 }
 
 // How many of the ids come before this one.
@@ -60,8 +49,8 @@ pub inline fn Ids.count_before(self, id: Id<Time>, order: Order<Time>) -> Count 
 }
 
 pub inline fn Ids.find(self, id: Id<Time>, order: Order<Time>) -> Count? {
-  low = u32.wrap(id.serial)
-  var matches = bitmask_x64(at => at < n and @lows[at] == low) & below(@size)
+  short = u32(min(id.serial, too_large))
+  var matches = bitmask_x64(at => at < n and @serials[at] == short) & below(@size)
   while matches != 0 {
     at = matches.trailing_zeros()
     if @serial(at) == id.serial {
@@ -85,8 +74,8 @@ pub inline fn Ids.insert(edit self, at: Count, id: Id<Time>) {
   if at == @size { return @push(id) }
   var carried = id.time
   for edit time in @times[at..@size + 1] { swap(edit carried, edit time) }
-  open_lane(edit @lows, at)
-  if edit @highs is some(highs) { highs.value.copy_items(at, at + 1, @size - at) }
+  insert_lane(edit @serials, at, 0)
+  if edit @large is some(large) { large.value.copy_items(at, at + 1, @size - at) }
   @set_serial(at, id.serial)
   @size += 1
 }
@@ -95,8 +84,8 @@ pub inline fn Ids.remove(edit self, at: Count) {
   @size -= 1
   var carried = copy @times[@size]
   for edit time in reverse @times[at..@size] { swap(edit carried, edit time) }
-  close_lane(edit @lows, at)
-  if edit @highs is some(highs) { highs.value.copy_items(at + 1, at, @size - at) }
+  remove_lane(edit @serials, at)
+  if edit @large is some(large) { large.value.copy_items(at + 1, at, @size - at) }
 }
 
 // Removes the ids from this one on, and returns them.
@@ -108,30 +97,48 @@ pub fn Ids.split_off(edit self, from: Count) -> Ids<Time, n> {
 }
 
 inline fn Ids.serial(self, at: Int) -> Int {
-  low = Int(@lows[at])
-  if @highs is some(highs) { (Int(highs.value[at]) << 32) | low } else { low }
+  if @serials[at] != too_large { return @serials[at] }
+  (@large else panic("a large serial is stored")).value[at]
 }
 
 inline fn Ids.set_serial(edit self, at: Int, serial: Int) {
-  @lows[at] = u32.wrap(serial)
-  high = u32(serial >> 32)
-  if high != 0 and @highs is none { @highs = Box.of([u32(0); n]) }
-  if edit @highs is some(highs) { highs.value[at] = high }
+  @serials[at] = u32(min(serial, too_large))
+  if serial >= too_large { @set_large(at, serial) }
 }
 
-// Moves the lanes from this one on up by one, and drops the last.
-pub inline fn open_lane<T: Plain, n>(edit lanes: [T; n], at: Count) {
-  var moved = copy lanes
-  for lane in 1..n { moved[lane] = lanes[lane - 1] }
+fn Ids.set_large(edit self, at: Int, serial: Int) {
+  hint.no_inline()
+  if @large is none { @large = Box.of([0; n]) }
+  if edit @large is some(large) { large.value[at] = serial }
+}
+
+pub inline fn Ids.prefetch_id(self, at: Int) {
+  @serials.prefetch(at)
+  @times.prefetch(at)
+}
+
+pub inline fn Ids.prefetch(self) {
+  for at in 0..n by 16 { @serials.prefetch(at) }
+  for at in 0..n by 8 { @times.prefetch(at) }
+}
+
+// Puts a value in a lane, and moves the later lanes up by one. The last is dropped.
+pub inline fn insert_lane<T: Plain, n>(edit lanes: [T; n], at: Count, value: T) {
+  var moved = [value; n]
+  for lane in 0..n { moved[lane] = lanes[(lane + n - 1) % n] }
   for lane in 0..n {
-    lanes[lane] = if u8(lane) > u8(at) { moved[lane] } else { lanes[lane] }
+    moved[lane] = if u8(lane) == u8(at) { value } else { moved[lane] }
+  }
+
+  for lane in 0..n {
+    lanes[lane] = if u8(lane) >= u8(at) { moved[lane] } else { lanes[lane] }
   }
 }
 
 // Moves the lanes after this one down by one, and repeats the last.
-pub inline fn close_lane<T: Plain, n>(edit lanes: [T; n], at: Count) {
-  var moved = copy lanes
-  for lane in 1..n { moved[lane - 1] = lanes[lane] }
+pub inline fn remove_lane<T: Plain, n>(edit lanes: [T; n], at: Count) {
+  var moved = [lanes[0]; n]
+  for lane in 0..n { moved[lane] = lanes[min(lane + 1, n - 1)] }
   for lane in 0..n {
     lanes[lane] = if u8(lane) >= u8(at) { moved[lane] } else { lanes[lane] }
   }

@@ -38,7 +38,7 @@ fn check<n>(edits: [Edit], first_serial: Int, stride: Int) {
   }
 }
 
-// The serials are small, or pass 2^32 on the way, or all have the same low half.
+// The serials are small, or pass 2^32 on the way, or are all large.
 test "ids agree with a list, whatever their serials" (start: [u8; 60], edits: List<Edit>) {
   (first_serial, stride) = each((0, 1), ((1 << 32) - 20, 1), (7, 1 << 32))
   all = start.map(time => Edit.insert(time)) + edits

@@ -4,7 +4,7 @@
 import masks { bitmask_x64 }
 import /retroqueue { Entry, Id }
 import ./bits { Lane, Side, below, first_bit, last_bit, nearest_bit }
-import ./ids { Ids, close_lane, open_lane }
+import ./ids { Ids, insert_lane, remove_lane }
 import ./steps { Fate, Order, Step }
 
 pub const slot_bits = 6
@@ -21,7 +21,8 @@ const items_step = 4
 
 pub type Leaf<Item: Owned + Copy, Time: Owned + Copy> {
   items: List<Item> = [],  // By rank.
-  kept: u64 = 0,           // A bit for each rank whose item is kept.
+  // A bit for each rank whose item is kept. It's in an array only so that it can be prefetched.
+  kept: [u64; 1] = [0],
   // The lowest of `levels`.
   pub readonly lowest: Int = 0,
   // The slot that inserted each item, by rank. The lanes past the last rank mean nothing.
@@ -33,8 +34,8 @@ pub type Leaf<Item: Owned + Copy, Time: Owned + Copy> {
 
 // What an edit did to a part of the history, which is all that the part above it has to know.
 pub data Effect {
-  rise: Int,    // This was added to the level at its last gap.
-  lowest: Int,  // This was added to its lowest level.
+  rise: Int,           // This was added to the level at its last gap, and is 1, 0 or -1.
+  moves_lowest: Bool,  // Whether it changed the lowest level, which it can only do by `rise`.
   has_new_least: Bool,
   has_new_greatest: Bool,
 }
@@ -88,7 +89,7 @@ pub inline fn Leaf.pick_beside(self, fate: Fate, gap: Lane) -> Lane? {
 
 // Adds the kept items to a list, least first.
 pub inline fn Leaf.collect_kept(self, edit found: List<Entry<Item, Time>>) {
-  var rest = @kept
+  var rest = @kept[0]
   while rest != 0 {
     rank = rest.trailing_zeros()
     found.push(Entry { id: @ids.get(@slots[rank]), item: @items[rank] })
@@ -105,18 +106,18 @@ pub inline fn Leaf.set_fate(edit self, slot: Lane, fate: Fate) -> Effect {
     levels[gap] +%= if u8(gap) > u8(slot) { rise } else { 0 }
   }
 
-  @kept ^= u64(1) << rank
+  @kept[0] ^= u64(1) << rank
   Effect {
     rise,
-    lowest: @set_levels(levels),
-    has_new_least: (@kept & below(rank)) == 0,
+    moves_lowest: @set_levels(levels, rise),
+    has_new_least: (@kept[0] & below(rank)) == 0,
     has_new_greatest: (@ranks(:removed) >> rank) <= 1,
   }
 }
 
 pub inline fn Leaf.add_removal(edit self, gap: Lane, id: Id<Time>) -> Effect {
-  lowest = @open_slot(gap, id, -1)
-  Effect { rise: -1, lowest, has_new_least: false, has_new_greatest: false }
+  moves_lowest = @open_slot(gap, id, -1)
+  Effect { rise: -1, moves_lowest, has_new_least: false, has_new_greatest: false }
 }
 
 pub inline fn Leaf.add_insertion(
@@ -133,35 +134,35 @@ pub inline fn Leaf.add_insertion(
   }
 
   rise: i8 = if fate is :kept { 0 } else { 1 }
-  lowest = @open_slot(gap, id, rise)
+  moves_lowest = @open_slot(gap, id, rise)
   if @items.size % items_step == 0 { @items.reserve_exact(items_step) }
   @items.insert(rank, item)
-  open_lane(edit @slots, rank)
-  @slots[rank] = u8(gap)
-  @kept = (@kept & below(rank)) | ((@kept & ~below(rank)) << 1) | (u64(fate is :kept) << rank)
-  @effect_of(rank, rise, lowest)
+  insert_lane(edit @slots, rank, u8(gap))
+  @kept[0] =
+    (@kept[0] & below(rank)) | ((@kept[0] & ~below(rank)) << 1) | (u64(fate is :kept) << rank)
+  @effect_of(rank, rise, moves_lowest)
 }
 
 pub inline fn Leaf.remove(edit self, slot: Lane) -> Effect {
   rise = -@rise_at(slot)
-  var effect = Effect { rise, lowest: 0, has_new_least: false, has_new_greatest: false }
+  var effect = Effect { rise, moves_lowest: false, has_new_least: false, has_new_greatest: false }
   if rise <= 0 {
     rank = @rank_of(slot)
-    effect = @effect_of(rank, rise, 0)
+    effect = @effect_of(rank, rise, false)
     @items.remove(rank)
-    close_lane(edit @slots, rank)
-    @kept = (@kept & below(rank)) | ((@kept >> 1) & ~below(rank))
+    remove_lane(edit @slots, rank)
+    @kept[0] = (@kept[0] & below(rank)) | ((@kept[0] >> 1) & ~below(rank))
   }
 
   @ids.remove(slot)
   for edit other in @slots { other -%= u8(other > u8(slot)) }
   var levels = copy @levels
-  close_lane(edit levels, slot)
+  remove_lane(edit levels, slot)
   for gap in 0..lanes {
     levels[gap] +%= if u8(gap) >= u8(slot) { rise } else { 0 }
   }
 
-  Effect { ..effect, lowest: @set_levels(levels) }
+  Effect { ..effect, moves_lowest: @set_levels(levels, rise) }
 }
 
 // Removes the steps after this gap, and returns them.
@@ -172,17 +173,17 @@ pub fn Leaf.split_off(edit self, gap: Lane) -> Leaf<Item, Time> {
     slot = Int(@slots[rank])
     edit side = if slot < gap { earlier } else { later }
     side.slots[side.items.size] = u8(if slot < gap { slot } else { slot - gap })
-    side.kept |= ((@kept >> rank) & 1) << side.items.size
+    side.kept[0] |= ((@kept[0] >> rank) & 1) << side.items.size
     side.items.push(item)
   }
 
   for at in 0..lanes {
     earlier.levels[at] = @levels[min(at, gap)]
     later.levels[at] = @levels[min(gap + at, lanes - 1)] - @levels[gap]
+    earlier.lowest = min(earlier.lowest, earlier.levels[at])
+    later.lowest = min(later.lowest, later.levels[at])
   }
 
-  _ = earlier.set_levels(earlier.levels)
-  _ = later.set_levels(later.levels)
   self = earlier
   later
 }
@@ -208,11 +209,32 @@ pub spec fn Leaf.steps(self) -> [Step<Item, Id<Time>>] {
   })
 }
 
+// Starts to load what a change of fate needs.
+pub inline fn Leaf.prefetch_head(self) {
+  @kept.prefetch(0)
+  @slots.prefetch(0)
+  @levels.prefetch(0)
+}
+
+// Starts to load the least kept entry, and the item after it.
+pub inline fn Leaf.prefetch_least(self) {
+  rank = first_bit(@kept[0]) else return
+  @ids.prefetch_id(@slots[rank])
+  @items.prefetch(rank)
+  @items.prefetch(rank + 1)
+}
+
+pub inline fn Leaf.prefetch(self) {
+  @prefetch_head()
+  @ids.prefetch()
+  for rank in 0..lanes / 2 by 4 { @items.prefetch(rank) }
+}
+
 inline fn Leaf.rise_at(self, slot: Lane) -> i8 { @levels[slot + 1] - @levels[slot] }
 
 // A bit for each rank whose item has this fate.
 inline fn Leaf.ranks(self, fate: Fate) -> u64 {
-  if fate is :kept { @kept } else { below(@items.size) & ~@kept }
+  if fate is :kept { @kept[0] } else { below(@items.size) & ~@kept[0] }
 }
 
 inline fn Leaf.ranks_before(self, gap: Lane) -> u64 { bitmask_x64(rank => @slots[rank] < u8(gap)) }
@@ -222,36 +244,37 @@ inline fn Leaf.rank_of(self, slot: Lane) -> Lane {
 }
 
 // The effect of adding or removing the item at this rank, which has to be there at the time.
-inline fn Leaf.effect_of(self, rank: Lane, rise: Int, lowest: Int) -> Effect {
+inline fn Leaf.effect_of(self, rank: Lane, rise: Int, moves_lowest: Bool) -> Effect {
   Effect {
     rise,
-    lowest,
-    has_new_least: @kept.trailing_zeros() == rank,
+    moves_lowest,
+    has_new_least: @kept[0].trailing_zeros() == rank,
     has_new_greatest: (@ranks(:removed) >> rank) == 1,
   }
 }
 
-// Makes a slot for a step with this rise, and returns what that adds to the lowest level.
-inline fn Leaf.open_slot(edit self, gap: Lane, id: Id<Time>, rise: i8) -> Int {
+// Makes a slot for a step with this rise, and returns whether the lowest level changes.
+inline fn Leaf.open_slot(edit self, gap: Lane, id: Id<Time>, rise: i8) -> Bool {
   require @size() < leaf_capacity
 
   @ids.insert(gap, id)
   for edit slot in @slots { slot +%= u8(slot >= u8(gap)) }
   var levels = copy @levels
-  open_lane(edit levels, gap)
+  insert_lane(edit levels, gap, @levels[gap])
   for at in 0..lanes {
     levels[at] +%= if u8(at) > u8(gap) { rise } else { 0 }
   }
 
-  @set_levels(levels)
+  @set_levels(levels, rise)
 }
 
-// Returns what the new levels add to the lowest.
-inline fn Leaf.set_levels(edit self, levels: [i8; lanes]) -> Int {
-  var lowest: i8 = 0
-  for gap in 0..lanes { lowest = min(lowest, levels[gap]) }
+// Returns whether the lowest level changes. The new levels come from adding `rise` to some of the
+// old.
+inline fn Leaf.set_levels(edit self, levels: [i8; lanes], rise: i8) -> Bool {
+  floor = i8(@lowest + min(rise, 0))
+  lowest = floor + Int(bitmask_x64(gap => levels[gap] == floor) == 0)
   @levels = levels
-  Int(lowest) - replace(edit @lowest, Int(lowest))
+  replace(edit @lowest, lowest) != lowest
 }
 
 inline fn closest_rank(ranks: u64, fate: Fate) -> Lane? {

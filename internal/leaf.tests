@@ -69,9 +69,10 @@ fn Trial.apply(edit self, change: Edit) -> Effect? {
 fn Trial.check(edit self, change: Edit) {
   was = copy self
   if @apply(change) is some(effect) {
+    expect @leaf.lowest == was.leaf.lowest + effect.rise * Int(effect.moves_lowest)
     expect effect == Effect {
       rise: @leaf.rise() - was.leaf.rise(),
-      lowest: @leaf.lowest - was.leaf.lowest,
+      moves_lowest: @leaf.lowest != was.leaf.lowest,
       has_new_least: @closest_id(:kept) != was.closest_id(:kept),
       has_new_greatest: @closest_id(:removed) != was.closest_id(:removed),
     }

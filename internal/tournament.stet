@@ -23,6 +23,23 @@ pub fn Tournament.new() -> Tournament<Item> { Tournament {} }
 
 pub inline fn Tournament.winner(self) -> Child? { Child.of(@winners[1]) }
 
+// A bit for the children whose items tie with the winner's, which is passed. It only looks at the
+// best of each four, so it misses a few.
+pub inline fn Tournament.most_ties(self, item: Item, order: Order<Item>) -> u64 {
+  var found: u64 = 0
+  for player in @winners[fanout / 4..fanout / 2] {
+    best = if player == nobody { @winners[1] } else { player }
+    found |= u64(not order.before(item, @entrant(best))) << best
+  }
+
+  found
+}
+
+pub inline fn Tournament.prefetch(self) {
+  for child in 0..fanout by 3 { @items.prefetch(child) }
+  @winners.prefetch(0)
+}
+
 pub inline fn Tournament.item(self, child: Child) -> read Item? { @items[child] }
 
 // The winner among the children before this one if the items are kept, or else those after it.
@@ -49,12 +66,20 @@ pub inline fn Tournament.set(
   fate: Fate,
   order: Order<Item>,
 ) -> Bool {
-  had_won = @winners[1] == child
-  is_tie = item is some(now)
-    and @items[child] is some(was)
-    and not (order.before(was, now) | order.before(now, was))
+  champion = @winners[1]
+  had_won = champion == child
+  is_champion =
+    item is some(new) and champion != nobody and @beats(new, child, champion, fate, order)
   @items[child] = item
-  if is_tie { return had_won }
+
+  // An item that beats all the others needs no matches.
+  if is_champion {
+    if not had_won {
+      for round in 0..=child_bits { @winners[(fanout + child) >> round] = u8(child) }
+    }
+
+    return true
+  }
 
   var best: Player = if item is none { nobody } else { u8(child) }
   @winners[fanout + child] = best
@@ -65,6 +90,24 @@ pub inline fn Tournament.set(
   }
 
   had_won | (best == child)
+}
+
+// Whether a child's new item would beat a player's, or is as good as its own old one.
+inline fn Tournament.beats(
+  self,
+  item: Item,
+  child: Child,
+  player: Player,
+  fate: Fate,
+  order: Order<Item>,
+) -> Bool {
+  (is_less, is_greater) =
+    (order.before(item, @entrant(player)), order.before(@entrant(player), item))
+  if fate is :kept {
+    is_less | ((child <= player) & (not is_greater))
+  } else {
+    is_greater | ((child >= player) & (not is_less))
+  }
 }
 
 // Of two equal items, the earlier counts as the lesser.
