@@ -96,8 +96,14 @@ pub simd fn RetroQueue.insert(edit self, take time: Time, take item: Item) -> Re
   id = @next_id(time)
   if @history is none { @history = History.new(id.time) }
   edit history = @history else panic("there's a history now")
-  entered =
-    history.add_insertion(history.gap_after(id.time, @time_order), Entry { id, item }, @item_order)
+  entry = Entry { id, item }
+  entered = if history.is_newest(id.time, @time_order) {
+    history.push_insertion(entry, @item_order)
+    entry
+  } else {
+    history.add_insertion(history.gap_after(id.time, @time_order), entry, @item_order)
+  }
+
   @next_serial += 1
   @size += 1
   Receipt { id, change: :entered(entered) }
@@ -129,8 +135,13 @@ pub simd fn RetroQueue.remove_min(edit self, take time: Time) -> Receipt<Item, T
 
   id = @next_id(time)
   edit history = @history else fail Refusal.empty_queue
-  gap = history.gap_after(id.time, @time_order)
-  left = history.add_removal(gap, id, @item_order) else fail Refusal.empty_queue
+  taken = if history.is_newest(id.time, @time_order) {
+    history.push_removal(id, @item_order)
+  } else {
+    history.add_removal(history.gap_after(id.time, @time_order), id, @item_order)
+  }
+
+  left = taken else fail Refusal.empty_queue
   @next_serial += 1
   @size -= 1
   Receipt { id, change: :left(left) }

@@ -15,8 +15,6 @@ pub type Place = Int where it >= 0
 
 pub inline fn slot_of(place: Place) -> Lane { place & ((1 << slot_bits) - 1) }
 
-pub inline fn have_same_leaf(a: Place, b: Place) -> Bool { (a >> slot_bits) == (b >> slot_bits) }
-
 // In a search, this stands for the last gap of any node.
 pub const last_place: Place = (1 << 62) - 1
 
@@ -103,15 +101,21 @@ pub inline fn Node.closest(self, fate: Fate) -> read Item? {
   match self {
     :empty => none
     :leaf(leaf) => leaf.closest(fate)
-    :branch(branch) => branch.contest(fate).item(try branch.contest(fate).winner())
+    :branch(branch) => branch.closest(fate)
   }
 }
 
-// The place of the least kept item or the greatest removed one, which has to exist, and its leaf.
-pub inline fn Node.find_closest(self, fate: Fate) -> (Place, read Leaf<Item, Time>) {
+// The place of the least kept item or the greatest removed one, which has to exist.
+pub inline fn Node.closest_place(self, fate: Fate) -> Place {
   (start, leaf) =
     @descend(branch => branch.contest(fate).winner() else panic("an item has that fate"))
-  (start | (leaf.pick(fate) else panic("an item has that fate")), leaf)
+  start | (leaf.pick(fate) else panic("an item has that fate"))
+}
+
+pub inline fn Node.least_entry(self) -> Entry<Item, Time>? {
+  var node: read Node<Item, Time> = self
+  while node is :branch(branch) { node = branch.children[try branch.least.winner()] }
+  if node is :leaf(leaf) { leaf.least_entry() } else { none }
 }
 
 // The least kept item before this gap, or the greatest removed one after it.
@@ -149,7 +153,7 @@ inline fn Branch.pick_beside(self, fate: Fate, gap: Place, order: Order<Item>) -
 
 inline fn Branch.pick_of(self, child: Child, fate: Fate) -> Pick<Item>? {
   item = try @contest(fate).item(child)
-  Pick { place: (child << @shift) | @children[child].find_closest(fate).0, item }
+  Pick { place: (child << @shift) | @children[child].closest_place(fate), item }
 }
 
 // Of the gaps at the lowest level, returns the first from this one on, or the last up to it.
@@ -249,6 +253,45 @@ simd fn Branch.edit_leaf(
   child = @child_at(place)
   effect = @children[child].edit_leaf(place, order, change)
   @absorb(child, effect, order)
+}
+
+// Marks the least kept item, which is passed, as removed. It mustn't be less than any that's
+// removed already. That's the common case of `edit_leaf`, and most of what it would work out is
+// known.
+pub inline fn Node.remove_least(edit self, item: Item, order: Order<Item>) {
+  match edit self {
+    :empty => panic("the tree has a kept item")
+    :leaf(leaf) => _ = leaf.remove_least()
+    :branch(branch) => _ = branch.remove_least(item, order)
+  }
+}
+
+// Returns whether the lowest level changes.
+simd fn Branch.remove_least(edit self, item: Item, order: Order<Item>) -> Bool {
+  simd512.enable()
+  child = @least.winner() else panic("the tree has a kept item")
+  @greatest.crown(child, item)
+  moves_lowest = match edit @children[child] {
+    :empty => panic("a child that has an item isn't empty")
+    :leaf(leaf) => {
+      effect = leaf.remove_least()
+      @least.replay(child, leaf.closest(:kept), :kept, order)
+      effect.moves_lowest
+    }
+    :branch(branch) => {
+      moves = branch.remove_least(item, order)
+      next = branch.closest(:kept)
+      if next is some(tied) and not order.before(item, tied) {
+        @least.crown(child, tied)
+      } else {
+        @least.replay(child, next, :kept, order)
+      }
+
+      moves
+    }
+  }
+
+  @raise(child + Int(not moves_lowest), 1)
 }
 
 // Brings the summaries up to date after an edit to a child, and returns the effect on this branch.
@@ -399,6 +442,10 @@ inline fn Branch.prefetch(self) {
 inline fn Branch.size(self) -> Int { @bounds.size + 1 }
 
 inline fn Branch.child_at(self, place: Place) -> Child { (place >> @shift) & (fanout - 1) }
+
+inline fn Branch.closest(self, fate: Fate) -> read Item? {
+  @contest(fate).item(try @contest(fate).winner())
+}
 
 inline fn Branch.contest(self, fate: Fate) -> read Tournament<Item> {
   if fate is :kept { @least } else { @greatest }

@@ -7,7 +7,7 @@
 // end, are its lowest gaps, and the same goes for the tail, which has the other.
 import cpu/simd512
 import /retroqueue { Entry, Id }
-import ./btree { Node, Pick, Place, closer, have_same_leaf, last_place, slot_of }
+import ./btree { Node, Pick, Place, closer, last_place, slot_of }
 import ./leaf { Effect, Leaf, leaf_capacity, sealed_size }
 import ./steps { Fate, Order, Step }
 
@@ -23,23 +23,27 @@ pub type History<Item: Owned + Copy, Time: Owned + Copy> {
   // No id in the tree is after this one, and all those in the tail are. It's none if there's no
   // tree.
   bound: Id<Time>? = none,
-  least_in_tree: Least<Item, Time>? = none,
+  least_in_tree: Entry<Item, Time>? = none,  // This is a copy.
   // How many more items can leave the tree before it's worth prefetching again.
   prefetched: Int = 0,
 }
-
-// A copy of the tree's least kept entry, and its place.
-type Least<Item: Owned, Time: Owned> { place: Place, entry: Entry<Item, Time> }
 
 // `filler` is any time.
 pub fn History.new(filler: Time) -> History<Item, Time> {
   History { tail: Box.of(Leaf.new(filler)) }
 }
 
+// Whether no step has a later time than this.
+pub inline fn History.is_newest(self, time: Time, order: Order<Time>) -> Bool {
+  if @tail.size() > 0 {
+    return not order.before(time, @tail.ids.time(@tail.size() - 1))
+  }
+
+  @bound is not some(bound) or not order.before(time, bound.time)
+}
+
 // The gap after all the steps whose times aren't after this one.
 pub inline fn History.gap_after(self, time: Time, order: Order<Time>) -> Place {
-  size = @tail.size()
-  if size > 0 and not order.before(time, @tail.ids.time(size - 1)) { return tail_place + size }
   if @bound is some(bound) and order.before(time, bound.time) {
     return @tree.gap_after(time, order)
   }
@@ -56,13 +60,12 @@ pub inline fn History.find(self, id: Id<Time>, order: Order<Time>) -> Place? {
 pub inline fn History.fate(self, place: Place) -> Fate? { @leaf_at(place).fate(slot_of(place)) }
 
 pub inline fn History.least_kept(self, order: Order<Item>) -> Entry<Item, Time>? {
-  slot = @tail.pick(:kept) else return @least_in_tree?.entry
-  item = @tail.closest(:kept) else panic("the tail has a kept item")
-  if @least_in_tree is some(least) and not order.before(item, least.entry.item) {
-    return least.entry
-  }
+  if @is_least_in_tail(order) { @tail.least_entry() } else { @least_in_tree }
+}
 
-  Entry { id: @tail.ids.get(slot), item }
+inline fn History.is_least_in_tail(self, order: Order<Item>) -> Bool {
+  @tail.closest(:kept) is some(item)
+    and (@least_in_tree is not some(least) or order.before(item, least.item))
 }
 
 // Lists the kept items, with equal ones in the history's order.
@@ -71,14 +74,38 @@ pub fn History.collect_kept(self, edit found: List<Entry<Item, Time>>) {
   @tail.collect_kept(edit found)
 }
 
+// Adds an insertion at the end, where it's always kept.
+pub inline fn History.push_insertion(edit self, take entry: Entry<Item, Time>, order: Order<Item>) {
+  @tail.push_insertion(entry, order)
+  if @tail.size() == sealed_size { @seal_tail(order) }
+}
+
+// Adds a removal at the end, where it takes the least kept item.
+pub inline fn History.push_removal(
+  edit self,
+  id: Id<Time>,
+  order: Order<Item>,
+) -> Entry<Item, Time>? {
+  taken = if @is_least_in_tail(order) {
+    least = try @tail.least_entry()
+    _ = @tail.remove_least()
+    least
+  } else {
+    try @remove_least_in_tree(order)
+  }
+
+  @tail.push_removal(id)
+  if @tail.size() == sealed_size { @seal_tail(order) }
+  taken
+}
+
 pub inline fn History.add_insertion(
   edit self,
   gap: Place,
   take entry: Entry<Item, Time>,
   order: Order<Item>,
 ) -> Entry<Item, Time> {
-  if gap != tail_place + @tail.size()
-      and not @is_above_all_removed(entry.item, order)
+  if not @is_above_all_removed(entry.item, order)
       and @next_to_enter(gap, order) is some(rival)
       and outlasts(rival, entry.item, gap, order) {
     spared = @set_fate(rival.place, :kept, order)
@@ -96,7 +123,7 @@ pub inline fn History.add_removal(
   id: Id<Time>,
   order: Order<Item>,
 ) -> Entry<Item, Time>? {
-  taken = @set_fate((try @next_to_leave(gap, order)).place, :removed, order)
+  taken = try @remove_next(gap, order)
   @edit_leaf(gap, order, (edit leaf) => leaf.add_removal(slot_of(gap), id))
   taken
 }
@@ -111,7 +138,7 @@ pub inline fn History.withdraw(
   changed = match fate {
     some(:kept) => @leaf_at(place).entry(slot_of(place))
     // If the withdrawn item had been removed, another is taken in its place.
-    some(:removed) => @set_fate((try @next_to_leave(place + 1, order)).place, :removed, order)
+    some(:removed) => try @remove_next(place + 1, order)
     none => {
       spared = @next_to_enter(place, order) else panic("a removal takes an item")
       @set_fate(spared.place, :kept, order)
@@ -133,19 +160,38 @@ inline fn History.next_to_enter(self, gap: Place, order: Order<Item>) -> Pick<It
   closer(:removed, @tree.pick_beside(:removed, bridge, order), @pick_in_tail(:removed, 0), order)
 }
 
-// The item that would leave if there were one more removal at this gap. It's the least kept item
-// that's inserted before the next bridge. If there's none, the queue is empty at that bridge.
-inline fn History.next_to_leave(self, gap: Place, order: Order<Item>) -> Pick<Item>? {
+// Marks as removed the item that would leave if there were one more removal at this gap. It's the
+// least kept item that's inserted before the next bridge. If there's none, the queue is empty
+// there.
+inline fn History.remove_next(edit self, gap: Place, order: Order<Item>) -> Entry<Item, Time>? {
   if gap < tail_place and @tree.nearest_low(:later, gap) is some(bridge) {
-    return @tree.pick_beside(:kept, bridge, order)
+    return @set_fate((try @tree.pick_beside(:kept, bridge, order)).place, :removed, order)
   }
 
   bridge =
     @tail.nearest_low(:later, slot_of(max(gap, tail_place))) else panic("the end is a bridge")
-  in_tail = @pick_in_tail(:kept, bridge)
-  least = @least_in_tree else return in_tail
-  if in_tail is some(pick) and order.before(pick.item, least.entry.item) { return pick }
-  Pick { place: least.place, item: least.entry.item }
+  if @pick_in_tail(:kept, bridge) is some(pick)
+      and (@least_in_tree is not some(least) or order.before(pick.item, least.item)) {
+    return @set_fate(pick.place, :removed, order)
+  }
+
+  @remove_least_in_tree(order)
+}
+
+inline fn History.remove_least_in_tree(edit self, order: Order<Item>) -> Entry<Item, Time>? {
+  least = try @least_in_tree.take()
+  if @tree.closest(:removed) is some(greatest) and order.before(least.item, greatest) {
+    return @set_fate(@tree.closest_place(:kept), :removed, order)
+  }
+
+  @tree.remove_least(least.item, order)
+  @least_in_tree = @tree.least_entry()
+  @prefetched -= 1
+  if @prefetched <= 0 and @least_in_tree is some(next) and not order.before(least.item, next.item) {
+    @prefetched = @tree.prefetch_ties(order)
+  }
+
+  least
 }
 
 // If this is true the item is kept wherever it's inserted, so there's no need to find a bridge.
@@ -178,35 +224,22 @@ inline fn History.leaf_at(self, place: Place) -> read Leaf<Item, Time> {
 }
 
 // Gives this fate to the item that's inserted at this place, and returns its entry.
-inline fn History.set_fate(
+simd fn History.set_fate(
   edit self,
   place: Place,
   fate: Fate,
   order: Order<Item>,
 ) -> Entry<Item, Time> {
+  simd512.enable()
   slot = slot_of(place)
   if place >= tail_place {
     _ = @tail.set_fate(slot, fate)
     return @tail.entry(slot)
   }
 
-  entry = if @least_in_tree is some(least) and least.place == place {
-    least.entry
-  } else {
-    @tree.leaf_at(place).entry(slot)
-  }
-
+  entry = @tree.leaf_at(place).entry(slot)
   effect = @tree.edit_leaf(place, order, (edit leaf) => leaf.set_fate(slot, fate))
-  if effect.has_new_least { @find_least_in_tree() }
-  if fate is :removed {
-    @prefetched -= 1
-    if @prefetched <= 0
-        and @least_in_tree is some(next)
-        and not order.before(entry.item, next.entry.item) {
-      @prefetched = @tree.prefetch_ties(order)
-    }
-  }
-
+  if effect.has_new_least { @least_in_tree = @tree.least_entry() }
   entry
 }
 
@@ -236,9 +269,7 @@ inline fn History.edit_leaf(
     if @tree is :empty { @bound = none }
   }
 
-  may_have_moved =
-    is_unbalanced or (@least_in_tree is some(least) and have_same_leaf(least.place, place))
-  if effect.has_new_least or may_have_moved { @find_least_in_tree() }
+  if effect.has_new_least or is_unbalanced { @least_in_tree = @tree.least_entry() }
 }
 
 // Moves the tail into the tree.
@@ -249,18 +280,7 @@ simd fn History.seal_tail(edit self, order: Order<Item>) {
   @tail.reserve()
   @tree.push(sealed, @bound else last, order)
   @bound = last
-  @find_least_in_tree()
-}
-
-simd fn History.find_least_in_tree(edit self) {
-  simd512.enable()
-  if @tree.closest(:kept) is none {
-    @least_in_tree = none
-    return
-  }
-
-  (place, leaf) = @tree.find_closest(:kept)
-  @least_in_tree = Least { place, entry: leaf.entry(slot_of(place)) }
+  @least_in_tree = @tree.least_entry()
 }
 
 // The steps that a history holds, in order.

@@ -87,6 +87,11 @@ pub inline fn Leaf.pick_beside(self, fate: Fate, gap: Lane) -> Lane? {
   Int(@slots[try closest_rank(ranks, fate)])
 }
 
+pub inline fn Leaf.least_entry(self) -> Entry<Item, Time>? {
+  rank = try first_bit(@kept[0])
+  Entry { id: @ids.get(@slots[rank]), item: @items[rank] }
+}
+
 // Adds the kept items to a list, least first.
 pub inline fn Leaf.collect_kept(self, edit found: List<Entry<Item, Time>>) {
   var rest = @kept[0]
@@ -99,7 +104,16 @@ pub inline fn Leaf.collect_kept(self, edit found: List<Entry<Item, Time>>) {
 
 // Gives this fate to the item that's inserted at this slot, which has to have the other.
 pub inline fn Leaf.set_fate(edit self, slot: Lane, fate: Fate) -> Effect {
-  rank = @rank_of(slot)
+  @flip(slot, @rank_of(slot), fate)
+}
+
+// Marks the least kept item as removed. There has to be one.
+pub inline fn Leaf.remove_least(edit self) -> Effect {
+  rank = @kept[0].trailing_zeros()
+  @flip(@slots[rank], rank, :removed)
+}
+
+inline fn Leaf.flip(edit self, slot: Lane, rank: Lane, fate: Fate) -> Effect {
   rise: i8 = if fate is :kept { -1 } else { 1 }
   var levels = copy @levels
   for gap in 0..lanes {
@@ -135,12 +149,35 @@ pub inline fn Leaf.add_insertion(
 
   rise: i8 = if fate is :kept { 0 } else { 1 }
   moves_lowest = @open_slot(gap, id, rise)
+  @rank_item(rank, gap, item, fate)
+  @effect_of(rank, rise, moves_lowest)
+}
+
+// Adds a removal at the end.
+pub inline fn Leaf.push_removal(edit self, id: Id<Time>) {
+  slot = u8(@size())
+  @ids.push(id)
+  level = @levels[lanes - 1] - 1
+  for gap in 0..lanes {
+    @levels[gap] = if u8(gap) > slot { level } else { @levels[gap] }
+  }
+
+  @lowest = min(@lowest, level)
+}
+
+// Adds the insertion of a kept item at the end, which changes no level.
+pub inline fn Leaf.push_insertion(edit self, take entry: Entry<Item, Time>, order: Order<Item>) {
+  Entry { id, item } = take entry
+  rank = @items.partition_point(other => not order.before(item, other))
+  @rank_item(rank, @size(), item, :kept)
+  @ids.push(id)
+}
+
+inline fn Leaf.rank_item(edit self, rank: Lane, slot: Lane, take item: Item, fate: Fate) {
   if @items.size % items_step == 0 { @items.reserve_exact(items_step) }
   @items.insert(rank, item)
-  insert_lane(edit @slots, rank, u8(gap))
-  @kept[0] =
-    (@kept[0] & below(rank)) | ((@kept[0] & ~below(rank)) << 1) | (u64(fate is :kept) << rank)
-  @effect_of(rank, rise, moves_lowest)
+  insert_lane(edit @slots, rank, u8(slot))
+  @kept[0] += (@kept[0] & ~below(rank)) + (u64(fate is :kept) << rank)
 }
 
 pub inline fn Leaf.remove(edit self, slot: Lane) -> Effect {

@@ -67,20 +67,31 @@ pub inline fn Tournament.set(
   order: Order<Item>,
 ) -> Bool {
   champion = @winners[1]
-  had_won = champion == child
-  is_champion =
-    item is some(new) and champion != nobody and @beats(new, child, champion, fate, order)
-  @items[child] = item
-
-  // An item that beats all the others needs no matches.
-  if is_champion {
-    if not had_won {
-      for round in 0..=child_bits { @winners[(fanout + child) >> round] = u8(child) }
-    }
-
+  if item is some(new) and champion != nobody and @beats(new, child, champion, fate, order) {
+    @crown(child, new)
     return true
   }
 
+  @replay(child, item, fate, order)
+  (champion == child) | (@winners[1] == child)
+}
+
+// Gives a child an item that beats all the others, which needs no matches.
+pub inline fn Tournament.crown(edit self, child: Child, item: Item) {
+  @items[child] = item
+  if @winners[1] == child { return }
+  for round in 0..=child_bits { @winners[(fanout + child) >> round] = u8(child) }
+}
+
+// Changes a child's item, and plays its matches again.
+pub inline fn Tournament.replay(
+  edit self,
+  child: Child,
+  item: read Item?,
+  fate: Fate,
+  order: Order<Item>,
+) {
+  @items[child] = item
   var best: Player = if item is none { nobody } else { u8(child) }
   @winners[fanout + child] = best
   for round in 0..child_bits {
@@ -88,8 +99,6 @@ pub inline fn Tournament.set(
     best = @play(best, @winners[at ^ 1], fate, order)
     @winners[at >> 1] = best
   }
-
-  had_won | (best == child)
 }
 
 // Whether a child's new item would beat a player's, or is as good as its own old one.
