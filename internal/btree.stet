@@ -1,16 +1,18 @@
 // A sequence of steps in a B-tree, in the order of their ids. Each branch knows the lowest level
 // and the closest items of each of its children. Every call on one tree has to pass the same order.
+import hint
 import masks { bitmask_x16, bitmask_x32 }
 import cpu/simd512
 import /retroqueue { Entry, Id }
 import ./bits { Lane, Side, nearest_bit }
 import ./ids { Ids }
-import ./leaf { Effect, Leaf, leaf_capacity, slot_bits }
+import ./leaf { Edit, Effect, Leaf, leaf_capacity, slot_bits }
 import ./steps { Fate, Order, Step }
 import ./tournament { Child, Tournament, child_bits, fanout }
 
 // The way to a step or a gap, with a digit for the child at each branch and a last one for the
-// slot. Places compare as their steps do, and last until a step is added or removed.
+// slot. Places compare as their steps do, and last until a step is added or removed. There are
+// enough digits for eleven levels of branches, and a twelfth would take terabytes.
 pub type Place = Int where it >= 0
 
 pub inline fn slot_of(place: Place) -> Lane { place & ((1 << slot_bits) - 1) }
@@ -41,11 +43,11 @@ pub type Node<Item: Owned + Copy, Time: Owned + Copy> =
   | branch(Box<Branch<Item, Time>>)
 
 type Branch<Item: Owned + Copy, Time: Owned + Copy> {
-  // The lowest level at any of its gaps, measured in the same way.
-  lows: [Int; fanout] = [unused_low; fanout],  // The lowest level in each child, likewise.
-  shift: Lane,  // Where this branch's digit is in a place.
-  rise: Int = 0,  // The level at its last gap, taking the level at its first to be 0.
-  lowest: Int = 0,
+  // The lowest level in each child, taking the level at this branch's first gap to be 0.
+  lows: [Int; fanout] = [unused_low; fanout],
+  shift: Lane,      // Where this branch's digit is in a place.
+  rise: Int = 0,    // The level at its last gap.
+  lowest: Int = 0,  // The lowest of `lows`.
   least: Tournament<Item> = Tournament.new(),
   greatest: Tournament<Item> = Tournament.new(),
   // No id in a child is after its bound, and all those in the next child are. The last has no
@@ -224,39 +226,47 @@ pub simd fn Node.collect_kept(self, edit found: List<Entry<Item, Time>>) {
     :empty => {}
     :leaf(leaf) => leaf.collect_kept(edit found)
     :branch(branch) => for child in 0..branch.size() {
+      if branch.children.get(child + 2) is some(:leaf(ahead)) { ahead.prefetch() }
       if branch.least.item(child) is not none { branch.children[child].collect_kept(edit found) }
     }
   }
 }
 
-// Changes the leaf at this place, to which that may add one step.
-pub inline fn Node.edit_leaf(
+// If the effect says that the leaf is unbalanced, `rebalance` has to be called next.
+pub inline fn Node.apply(
   edit self,
   place: Place,
+  change: Edit<Item, Time>,
   order: Order<Item>,
-  change: fn(edit Leaf<Item, Time>) -> Effect,
 ) -> Effect {
   match edit self {
     :empty => panic("a place is inside the tree")
-    :leaf(leaf) => change(edit leaf.value)
-    :branch(branch) => branch.edit_leaf(place, order, change)
+    :leaf(leaf) => leaf.apply(slot_of(place), change, order)
+    :branch(branch) => branch.apply(place, change, order)
   }
 }
 
-simd fn Branch.edit_leaf(
+simd fn Branch.apply(
   edit self,
   place: Place,
+  change: Edit<Item, Time>,
   order: Order<Item>,
-  change: fn(edit Leaf<Item, Time>) -> Effect,
 ) -> Effect {
   simd512.enable()
   child = @child_at(place)
-  effect = @children[child].edit_leaf(place, order, change)
-  @absorb(child, effect, order)
+  effect = @children[child].apply(place, change, order)
+  Effect {
+    ..effect,
+    moves_lowest: effect.rise != 0 and @raise(child + Int(not effect.moves_lowest), effect.rise),
+    has_new_least: effect.has_new_least
+      and @least.set(child, @children[child].closest(:kept), :kept, order),
+    has_new_greatest: effect.has_new_greatest
+      and @greatest.set(child, @children[child].closest(:removed), :removed, order),
+  }
 }
 
 // Marks the least kept item, which is passed, as removed. It mustn't be less than any that's
-// removed already. That's the common case of `edit_leaf`, and most of what it would work out is
+// removed already. That's the common case of `apply`, and most of what it would work out is
 // known.
 pub inline fn Node.remove_least(edit self, item: Item, order: Order<Item>) {
   match edit self {
@@ -294,31 +304,23 @@ simd fn Branch.remove_least(edit self, item: Item, order: Order<Item>) -> Bool {
   @raise(child + Int(not moves_lowest), 1)
 }
 
-// Brings the summaries up to date after an edit to a child, and returns the effect on this branch.
-inline fn Branch.absorb(edit self, child: Child, effect: Effect, order: Order<Item>) -> Effect {
-  Effect {
-    rise: effect.rise,
-    moves_lowest: effect.rise != 0 and @raise(child + Int(not effect.moves_lowest), effect.rise),
-    has_new_least: effect.has_new_least
-      and @least.set(child, @children[child].closest(:kept), :kept, order),
-    has_new_greatest: effect.has_new_greatest
-      and @greatest.set(child, @children[child].closest(:removed), :removed, order),
-  }
-}
-
 // Adds 1 or -1 to the levels from this child on, and returns whether the lowest moves with them.
-inline fn Branch.raise(edit self, from: Int, rise: Int) -> Bool {
+simd fn Branch.raise(edit self, from: Int, rise: Int) -> Bool {
+  hint.no_inline()  // It's vectorized less well inside its callers.
+  simd512.enable()
+
   // Without the shifts, the lanes are compared as bytes, and it's slow to widen the results.
-  var lows = copy @lows, least = [unused_low; 8]
-  for child in 0..fanout {
-    lows[child] +%= if (child << 32) >= (from << 32) { rise } else { 0 }
+  var least = [unused_low; 8]
+  for row in 0..fanout by 8 {
+    var lows = [0; 8]
+    for k in 0..8 {
+      lows[k] = @lows[row + k] +% if ((row + k) << 32) >= (from << 32) { rise } else { 0 }
+    }
+
+    for k in 0..8 { @lows[row + k] = lows[k] }
+    for k in 0..8 { least[k] = min(least[k], lows[k]) }
   }
 
-  for k in 0..8 {
-    least[k] = min(min(lows[k], lows[8 + k]), min(lows[16 + k], lows[24 + k]))
-  }
-
-  @lows = lows
   @rise += rise
 
   // The lowest is now either this or one more, so a comparison finds it sooner than a minimum
@@ -487,7 +489,8 @@ inline fn Node.lowest(self) -> Int {
 }
 
 // Restores the sizes of the nodes on the way from a root to a place, after a step has been added or
-// removed there. Afterward none is full, and none but the root is less than a quarter full.
+// removed there. Afterward none is full, and all but the first and last at each depth are over a
+// quarter full.
 pub fn Node.rebalance(edit self, place: Place, order: Order<Item>) {
   if edit self is :branch(branch) { branch.rebalance(place, order) }
   if @is_full() {

@@ -15,9 +15,9 @@ type Steps = List<Step<Int, Id<Int>>>
 
 fn is_before(a: Id<Int>, b: Id<Int>) -> Bool { (a.time, a.serial) < (b.time, b.serial) }
 
-fn add(edit leaf: Leaf<Int, Int>, gap: Lane, step: Step<Int, Id<Int>>) -> Effect {
-  :insertion(item, fate) = step.action else return leaf.add_removal(gap, step.label)
-  leaf.add_insertion(gap, Entry { id: step.label, item: item.value }, fate, order())
+fn adding(step: Step<Int, Id<Int>>) -> Edit<Int, Int> {
+  :insertion(item, fate) = step.action else return :add_removal(step.label)
+  :add_insertion(Entry { id: step.label, item: item.value }, fate)
 }
 
 // A tree, and a list that gets the same edits.
@@ -45,34 +45,35 @@ fn Trial.push(edit self) {
   var leaf = Leaf<Int, Int>.new(0)
   for gap in 0..sealed_size {
     step = @any_step(@serial + 1)
-    _ = add(edit leaf, gap, step)
+    _ = leaf.apply(gap, adding(step), order())
     @list.push(step)
   }
 
   @root.push(Box.of(leaf), bound, order())
 }
 
+fn Trial.apply(edit self, place: Place, change: Edit<Int, Int>) {
+  if @root.apply(place, change, order()).is_unbalanced { @root.rebalance(place, order()) }
+}
+
 fn Trial.insert(edit self, time: Int) {
   step = @any_step(time)
   at = @list.partition_point(other => other.label.time <= time)
   @list.insert(at, step)
-  place = @root.gap_after(time, times())
-  _ = @root.edit_leaf(place, order(), (edit leaf) => add(edit leaf, slot_of(place), step))
-  @root.rebalance(place, order())
+  @apply(@root.gap_after(time, times()), adding(step))
 }
 
 fn Trial.remove(edit self, at: Int) {
   place = @place(at)
   expect @root.leaf_at(place).ids.get(slot_of(place)) == @list.remove(at).label
-  _ = @root.edit_leaf(place, order(), (edit leaf) => leaf.remove(slot_of(place)))
-  @root.rebalance(place, order())
+  @apply(place, :remove)
 }
 
 fn Trial.flip(edit self, at: Int) {
   :insertion(item, was) = @list[at].action else return
   (place, fate): (Place, Fate) = (@place(at), if was is :kept { :removed } else { :kept })
   @list[at].action = :insertion(item, fate)
-  _ = @root.edit_leaf(place, order(), (edit leaf) => leaf.set_fate(slot_of(place), fate))
+  @apply(place, :set_fate(fate))
 }
 
 // The position of the least kept item or the greatest removed one in from..to, found by a scan.

@@ -8,7 +8,7 @@
 import cpu/simd512
 import /retroqueue { Entry, Id }
 import ./btree { Node, Pick, Place, closer, last_place, slot_of }
-import ./leaf { Effect, Leaf, leaf_capacity, sealed_size }
+import ./leaf { Edit, Leaf, sealed_size }
 import ./steps { Fate, Order, Step }
 
 // The place of the tail's first step.
@@ -105,16 +105,17 @@ pub inline fn History.add_insertion(
   take entry: Entry<Item, Time>,
   order: Order<Item>,
 ) -> Entry<Item, Time> {
-  if not @is_above_all_removed(entry.item, order)
+  spared: Entry<Item, Time>? = if not @is_above_all_removed(entry.item, order)
       and @next_to_enter(gap, order) is some(rival)
       and outlasts(rival, entry.item, gap, order) {
-    spared = @set_fate(rival.place, :kept, order)
-    @edit_leaf(gap, order, (edit leaf) => leaf.add_insertion(slot_of(gap), entry, :removed, order))
-    return spared
+    @set_fate(rival.place, :kept, order)
+  } else {
+    none
   }
 
-  @edit_leaf(gap, order, (edit leaf) => leaf.add_insertion(slot_of(gap), entry, :kept, order))
-  entry
+  fate: Fate = if spared is none { :kept } else { :removed }
+  @apply(gap, :add_insertion(entry, fate), order)
+  spared else entry
 }
 
 pub inline fn History.add_removal(
@@ -124,7 +125,7 @@ pub inline fn History.add_removal(
   order: Order<Item>,
 ) -> Entry<Item, Time>? {
   taken = try @remove_next(gap, order)
-  @edit_leaf(gap, order, (edit leaf) => leaf.add_removal(slot_of(gap), id))
+  @apply(gap, :add_removal(id), order)
   taken
 }
 
@@ -145,7 +146,7 @@ pub inline fn History.withdraw(
     }
   }
 
-  @edit_leaf(place, order, (edit leaf) => leaf.remove(slot_of(place)))
+  @apply(place, :remove, order)
   changed
 }
 
@@ -231,45 +232,25 @@ simd fn History.set_fate(
   order: Order<Item>,
 ) -> Entry<Item, Time> {
   simd512.enable()
-  slot = slot_of(place)
-  if place >= tail_place {
-    _ = @tail.set_fate(slot, fate)
-    return @tail.entry(slot)
-  }
-
-  entry = @tree.leaf_at(place).entry(slot)
-  effect = @tree.edit_leaf(place, order, (edit leaf) => leaf.set_fate(slot, fate))
-  if effect.has_new_least { @least_in_tree = @tree.least_entry() }
+  entry = @leaf_at(place).entry(slot_of(place))
+  @apply(place, :set_fate(fate), order)
   entry
 }
 
-// Adds or removes a step in the leaf at this place.
-inline fn History.edit_leaf(
-  edit self,
-  place: Place,
-  order: Order<Item>,
-  change: fn(edit Leaf<Item, Time>) -> Effect,
-) {
+inline fn History.apply(edit self, place: Place, change: Edit<Item, Time>, order: Order<Item>) {
   if place >= tail_place {
-    _ = change(edit @tail.value)
+    _ = @tail.apply(slot_of(place), change, order)
     if @tail.size() == sealed_size { @seal_tail(order) }
     return
   }
 
-  var size = 0
-  effect = @tree.edit_leaf(place, order, (edit leaf) => {
-    effect = change(edit leaf)
-    size = leaf.size()
-    effect
-  })
-
-  is_unbalanced = not leaf_capacity / 4 < size < leaf_capacity
-  if is_unbalanced {
+  effect = @tree.apply(place, change, order)
+  if effect.is_unbalanced {
     @tree.rebalance(place, order)
     if @tree is :empty { @bound = none }
   }
 
-  if effect.has_new_least or is_unbalanced { @least_in_tree = @tree.least_entry() }
+  if effect.has_new_least or effect.is_unbalanced { @least_in_tree = @tree.least_entry() }
 }
 
 // Moves the tail into the tree.

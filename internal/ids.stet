@@ -74,7 +74,12 @@ pub inline fn Ids.insert(edit self, at: Count, id: Id<Time>) {
   if at == @size { return @push(id) }
   var carried = id.time
   for edit time in @times[at..@size + 1] { swap(edit carried, edit time) }
-  insert_lane(edit @serials, at, 0)
+  var moved = [u32(0); n]
+  for lane in 1..n { moved[lane] = @serials[lane - 1] }
+  for lane in 0..n {
+    @serials[lane] = if wide(lane) > wide(at) { moved[lane] } else { @serials[lane] }
+  }
+
   if edit @large is some(large) { large.value.copy_items(at, at + 1, @size - at) }
   @set_serial(at, id.serial)
   @size += 1
@@ -84,7 +89,12 @@ pub inline fn Ids.remove(edit self, at: Count) {
   @size -= 1
   var carried = copy @times[@size]
   for edit time in reverse @times[at..@size] { swap(edit carried, edit time) }
-  remove_lane(edit @serials, at)
+  var moved = [u32(0); n]
+  for lane in 1..n { moved[lane - 1] = @serials[lane] }
+  for lane in 0..n {
+    @serials[lane] = if wide(lane) >= wide(at) { moved[lane] } else { @serials[lane] }
+  }
+
   if edit @large is some(large) { large.value.copy_items(at + 1, at, @size - at) }
 }
 
@@ -95,6 +105,9 @@ pub fn Ids.split_off(edit self, from: Count) -> Ids<Time, n> {
   @size = from
   later
 }
+
+// Without this, lanes are compared as bytes, and it's slow to widen the results.
+inline fn wide(lane: Count) -> i32 { i32(lane << 16) }
 
 inline fn Ids.serial(self, at: Int) -> Int {
   if @serials[at] != too_large { return @serials[at] }
@@ -120,26 +133,4 @@ pub inline fn Ids.prefetch_id(self, at: Int) {
 pub inline fn Ids.prefetch(self) {
   for at in 0..n by 16 { @serials.prefetch(at) }
   for at in 0..n by 8 { @times.prefetch(at) }
-}
-
-// Puts a value in a lane, and moves the later lanes up by one. The last is dropped.
-pub inline fn insert_lane<T: Plain, n>(edit lanes: [T; n], at: Count, value: T) {
-  var moved = [value; n]
-  for lane in 0..n { moved[lane] = lanes[(lane + n - 1) % n] }
-  for lane in 0..n {
-    moved[lane] = if u8(lane) == u8(at) { value } else { moved[lane] }
-  }
-
-  for lane in 0..n {
-    lanes[lane] = if u8(lane) >= u8(at) { moved[lane] } else { lanes[lane] }
-  }
-}
-
-// Moves the lanes after this one down by one, and repeats the last.
-pub inline fn remove_lane<T: Plain, n>(edit lanes: [T; n], at: Count) {
-  var moved = [lanes[0]; n]
-  for lane in 0..n { moved[lane] = lanes[min(lane + 1, n - 1)] }
-  for lane in 0..n {
-    lanes[lane] = if u8(lane) >= u8(at) { moved[lane] } else { lanes[lane] }
-  }
 }

@@ -4,7 +4,7 @@
 import masks { bitmask_x64 }
 import /retroqueue { Entry, Id }
 import ./bits { Lane, Side, below, first_bit, last_bit, nearest_bit }
-import ./ids { Ids, insert_lane, remove_lane }
+import ./ids { Ids }
 import ./steps { Fate, Order, Step }
 
 pub const slot_bits = 6
@@ -14,7 +14,7 @@ const lanes = 1 << slot_bits
 pub const leaf_capacity = lanes - 1
 
 // A leaf that's filled from its end takes this many steps, so it has room for some late ones.
-pub const sealed_size = lanes * 3 / 4
+pub const sealed_size = lanes * 7 / 10
 
 // The list of items grows by this many at a time, since doubling would leave much of it unused.
 const items_step = 4
@@ -32,19 +32,30 @@ pub type Leaf<Item: Owned + Copy, Time: Owned + Copy> {
   pub readonly ids: Ids<Time, lanes>,  // By slot.
 }
 
+// What can be done at one slot. A new step takes the slot, and moves the later ones up.
+pub type Edit<Item: Owned, Time: Owned> =
+  | add_insertion(Entry<Item, Time>, Fate)
+  | add_removal(Id<Time>)
+  | remove
+  | set_fate(Fate)
+
 // What an edit did to a part of the history, which is all that the part above it has to know.
 pub data Effect {
   rise: Int,           // This was added to the level at its last gap, and is 1, 0 or -1.
   moves_lowest: Bool,  // Whether it changed the lowest level, which it can only do by `rise`.
   has_new_least: Bool,
   has_new_greatest: Bool,
+  // Whether the leaf is now full, or no more than a quarter full.
+  is_unbalanced: Bool = false,
 }
 
 // `filler` is any time.
 pub inline fn Leaf.new(filler: Time) -> Leaf<Item, Time> { Leaf { ids: Ids.new(filler) } }
 
 // Makes room for about half of a leaf's steps to be insertions, as they are in a long history.
-pub fn Leaf.reserve(edit self) { @items.reserve_exact(sealed_size / 2 + items_step) }
+pub fn Leaf.reserve(edit self) {
+  @items.reserve_exact((sealed_size / 2).round_up(items_step) + items_step)
+}
 
 pub inline fn Leaf.size(self) -> Size { @ids.size }
 
@@ -102,9 +113,20 @@ pub inline fn Leaf.collect_kept(self, edit found: List<Entry<Item, Time>>) {
   }
 }
 
-// Gives this fate to the item that's inserted at this slot, which has to have the other.
-pub inline fn Leaf.set_fate(edit self, slot: Lane, fate: Fate) -> Effect {
-  @flip(slot, @rank_of(slot), fate)
+pub simd fn Leaf.apply(
+  edit self,
+  slot: Lane,
+  change: Edit<Item, Time>,
+  order: Order<Item>,
+) -> Effect {
+  effect = match change {
+    :add_insertion(entry, fate) => @add_insertion(slot, entry, fate, order)
+    :add_removal(id) => @add_removal(slot, id)
+    :remove => @remove(slot)
+    :set_fate(fate) => return @flip(slot, @rank_of(slot), fate)
+  }
+
+  Effect { ..effect, is_unbalanced: not leaf_capacity / 4 < @size() < leaf_capacity }
 }
 
 // Marks the least kept item as removed. There has to be one.
@@ -113,6 +135,7 @@ pub inline fn Leaf.remove_least(edit self) -> Effect {
   @flip(@slots[rank], rank, :removed)
 }
 
+// Gives this fate to the item at this slot and rank, which has to have the other.
 inline fn Leaf.flip(edit self, slot: Lane, rank: Lane, fate: Fate) -> Effect {
   rise: i8 = if fate is :kept { -1 } else { 1 }
   var levels = copy @levels
@@ -129,12 +152,12 @@ inline fn Leaf.flip(edit self, slot: Lane, rank: Lane, fate: Fate) -> Effect {
   }
 }
 
-pub inline fn Leaf.add_removal(edit self, gap: Lane, id: Id<Time>) -> Effect {
+inline fn Leaf.add_removal(edit self, gap: Lane, id: Id<Time>) -> Effect {
   moves_lowest = @open_slot(gap, id, -1)
   Effect { rise: -1, moves_lowest, has_new_least: false, has_new_greatest: false }
 }
 
-pub inline fn Leaf.add_insertion(
+inline fn Leaf.add_insertion(
   edit self,
   gap: Lane,
   take entry: Entry<Item, Time>,
@@ -180,7 +203,7 @@ inline fn Leaf.rank_item(edit self, rank: Lane, slot: Lane, take item: Item, fat
   @kept[0] += (@kept[0] & ~below(rank)) + (u64(fate is :kept) << rank)
 }
 
-pub inline fn Leaf.remove(edit self, slot: Lane) -> Effect {
+inline fn Leaf.remove(edit self, slot: Lane) -> Effect {
   rise = -@rise_at(slot)
   var effect = Effect { rise, moves_lowest: false, has_new_least: false, has_new_greatest: false }
   if rise <= 0 {
@@ -228,10 +251,12 @@ pub fn Leaf.split_off(edit self, gap: Lane) -> Leaf<Item, Time> {
 // Adds the steps of the leaf that follows this one. They have to fit.
 pub fn Leaf.append(edit self, later: Leaf<Item, Time>, order: Order<Item>) {
   for slot in 0..later.size() {
-    _ = match later.fate(slot) {
-      some(fate) => @add_insertion(@size(), later.entry(slot), fate, order)
-      none => @add_removal(@size(), later.ids.get(slot))
+    change: Edit<Item, Time> = match later.fate(slot) {
+      some(fate) => :add_insertion(later.entry(slot), fate)
+      none => :add_removal(later.ids.get(slot))
     }
+
+    _ = @apply(@size(), change, order)
   }
 }
 
@@ -316,4 +341,26 @@ inline fn Leaf.set_levels(edit self, levels: [i8; lanes], rise: i8) -> Bool {
 
 inline fn closest_rank(ranks: u64, fate: Fate) -> Lane? {
   if fate is :kept { first_bit(ranks) } else { last_bit(ranks) }
+}
+
+// Puts a value in a lane, and moves the later lanes up by one. The last is dropped.
+inline fn insert_lane<T: Plain>(edit bytes: [T; lanes], at: Lane, value: T) {
+  var moved = [value; lanes]
+  for lane in 0..lanes { moved[lane] = bytes[(lane + lanes - 1) % lanes] }
+  for lane in 0..lanes {
+    moved[lane] = if u8(lane) == u8(at) { value } else { moved[lane] }
+  }
+
+  for lane in 0..lanes {
+    bytes[lane] = if u8(lane) >= u8(at) { moved[lane] } else { bytes[lane] }
+  }
+}
+
+// Moves the lanes after this one down by one, and repeats the last.
+inline fn remove_lane<T: Plain>(edit bytes: [T; lanes], at: Lane) {
+  var moved = [bytes[0]; lanes]
+  for lane in 0..lanes { moved[lane] = bytes[min(lane + 1, lanes - 1)] }
+  for lane in 0..lanes {
+    bytes[lane] = if u8(lane) >= u8(at) { moved[lane] } else { bytes[lane] }
+  }
 }

@@ -1,7 +1,7 @@
 import ./steps { Action }
 
-// An edit's first number picks a position.
-type Edit = insert(u8, Action<u8>) | remove(u8) | flip(u8) | split_and_join(u8)
+// A move's first number picks a position.
+type Move = insert(u8, Action<u8>) | remove(u8) | flip(u8) | split_and_join(u8)
 
 // Many items tie under this order, and can still be told apart.
 fn by_last_bits(a: u8, b: u8) -> Bool { a % 4 < b % 4 }
@@ -34,27 +34,27 @@ fn Trial.ranked(self, fate: Fate, from: Int, to: Int) -> List<Int> {
 fn Trial.closest_id(self, fate: Fate) -> Id<Int>? { @leaf.ids.get(try @leaf.pick(fate)) }
 
 // Returns none if the edit doesn't apply, or reports no effect.
-fn Trial.apply(edit self, change: Edit) -> Effect? {
+fn Trial.apply(edit self, change: Move) -> Effect? {
   match change {
     :insert(pick, action) => {
       if @list.size == leaf_capacity { return none }
       (gap, id) = (Int(pick) % (@list.size + 1), Id.new(0, @serial))
       @serial += 1
       @list.insert(gap, Step { label: id, action })
-      :insertion(item, fate) = action else return @leaf.add_removal(gap, id)
-      @leaf.add_insertion(gap, Entry { id, item: item.value }, fate, order())
+      :insertion(item, fate) = action else return @leaf.apply(gap, :add_removal(id), order())
+      @leaf.apply(gap, :add_insertion(Entry { id, item: item.value }, fate), order())
     }
     :remove(pick) => {
       if pick >= @list.size { return none }
       @list.remove(pick)
-      @leaf.remove(pick)
+      @leaf.apply(pick, :remove, order())
     }
     :flip(pick) => {
       slot = Int(pick) % (@list.size + 1)
       some(:insertion(item, was)) = @list.get(slot)?.action else return none
       fate: Fate = if was is :kept { :removed } else { :kept }
       @list[slot].action = :insertion(item, fate)
-      @leaf.set_fate(slot, fate)
+      @leaf.apply(slot, :set_fate(fate), order())
     }
     :split_and_join(pick) => {
       gap = Int(pick) % (@list.size + 1)
@@ -66,7 +66,7 @@ fn Trial.apply(edit self, change: Edit) -> Effect? {
   }
 }
 
-fn Trial.check(edit self, change: Edit) {
+fn Trial.check(edit self, change: Move) {
   was = copy self
   if @apply(change) is some(effect) {
     expect @leaf.lowest == was.leaf.lowest + effect.rise * Int(effect.moves_lowest)
@@ -75,6 +75,7 @@ fn Trial.check(edit self, change: Edit) {
       moves_lowest: @leaf.lowest != was.leaf.lowest,
       has_new_least: @closest_id(:kept) != was.closest_id(:kept),
       has_new_greatest: @closest_id(:removed) != was.closest_id(:removed),
+      is_unbalanced: change is not :flip(_) and (@list.size <= 15 or @list.size == 63),
     }
   }
 
@@ -106,7 +107,7 @@ fn Trial.compare(self) {
   expect kept == @ranked(:kept, 0, @list.size).map(slot => @leaf.entry(slot))
 }
 
-test "a leaf agrees with a list, and reports each edit's effect" (edits: List<Edit>) {
+test "a leaf agrees with a list, and reports each edit's effect" (edits: List<Move>) {
   var trial = Trial {}
   for change in edits { trial.check(change) }
 }
