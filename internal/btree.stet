@@ -1,6 +1,5 @@
 // A sequence of steps in a B-tree, in the order of their ids. Each branch knows the lowest level
 // and the closest items of each of its children. Every call on one tree has to pass the same order.
-import hint
 import masks { bitmask_x16, bitmask_x32 }
 import cpu/simd512
 import /retroqueue { Entry, Id }
@@ -306,7 +305,6 @@ simd fn Branch.remove_least(edit self, item: Item, order: Order<Item>) -> Bool {
 
 // Adds 1 or -1 to the levels from this child on, and returns whether the lowest moves with them.
 simd fn Branch.raise(edit self, from: Int, rise: Int) -> Bool {
-  hint.no_inline()  // It's vectorized less well inside its callers.
   simd512.enable()
 
   // Without the shifts, the lanes are compared as bytes, and it's slow to widen the results.

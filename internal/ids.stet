@@ -1,6 +1,5 @@
 // Up to n ids in the history's order, where n is 32 or 64. They're stored in place and by column,
 // so that a search waits for memory only once.
-import hint
 import masks { bitmask_x64 }
 import /retroqueue { Id }
 import ./bits { below }
@@ -120,7 +119,6 @@ inline fn Ids.set_serial(edit self, at: Int, serial: Int) {
 }
 
 fn Ids.set_large(edit self, at: Int, serial: Int) {
-  hint.no_inline()
   if @large is none { @large = Box.of([0; n]) }
   if edit @large is some(large) { large.value[at] = serial }
 }
