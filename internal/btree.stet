@@ -312,7 +312,7 @@ simd fn Branch.raise(edit self, from: Int, rise: Int) -> Bool {
   for row in 0..fanout by 8 {
     var lows = [0; 8]
     for k in 0..8 {
-      lows[k] = @lows[row + k] +% if ((row + k) << 32) >= (from << 32) { rise } else { 0 }
+      lows[k] = @lows[row + k] + if ((row + k) << 32) >= (from << 32) { rise } else { 0 }
     }
 
     for k in 0..8 { @lows[row + k] = lows[k] }

@@ -140,7 +140,7 @@ inline fn Leaf.flip(edit self, slot: Lane, rank: Lane, fate: Fate) -> Effect {
   rise: i8 = if fate is :kept { -1 } else { 1 }
   var levels = copy @levels
   for gap in 0..lanes {
-    levels[gap] +%= if u8(gap) > u8(slot) { rise } else { 0 }
+    levels[gap] += if u8(gap) > u8(slot) { rise } else { 0 }
   }
 
   @kept[0] ^= u64(1) << rank
@@ -215,11 +215,14 @@ inline fn Leaf.remove(edit self, slot: Lane) -> Effect {
   }
 
   @ids.remove(slot)
-  for edit other in @slots { other -%= u8(other > u8(slot)) }
+  for edit other in @slots {
+    other = if other > u8(slot) { other - 1 } else { other }
+  }
+
   var levels = copy @levels
   remove_lane(edit levels, slot)
   for gap in 0..lanes {
-    levels[gap] +%= if u8(gap) >= u8(slot) { rise } else { 0 }
+    levels[gap] += if u8(gap) >= u8(slot) { rise } else { 0 }
   }
 
   Effect { ..effect, moves_lowest: @set_levels(levels, rise) }
@@ -319,12 +322,16 @@ inline fn Leaf.effect_of(self, rank: Lane, rise: Int, moves_lowest: Bool) -> Eff
 inline fn Leaf.open_slot(edit self, gap: Lane, id: Id<Time>, rise: i8) -> Bool {
   require @size() < leaf_capacity
 
+  size = u8(@size())
+  for edit slot in @slots {
+    slot = if u8(gap) <= slot < size { slot + 1 } else { slot }
+  }
+
   @ids.insert(gap, id)
-  for edit slot in @slots { slot +%= u8(slot >= u8(gap)) }
   var levels = copy @levels
   insert_lane(edit levels, gap, @levels[gap])
   for at in 0..lanes {
-    levels[at] +%= if u8(at) > u8(gap) { rise } else { 0 }
+    levels[at] += if u8(at) > u8(gap) { rise } else { 0 }
   }
 
   @set_levels(levels, rise)
