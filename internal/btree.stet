@@ -203,7 +203,7 @@ pub simd fn Node.prefetch_ties(self, order: Order<Item>) -> Int {
   }
 
   for twig in twigs {
-    var ties = twig.least.most_ties(item, order)
+    var ties = twig.least.ties(item, order)
     while ties != 0 {
       if twig.children[ties.trailing_zeros()] is :leaf(leaf) {
         leaf.prefetch_head()

@@ -24,7 +24,7 @@ pub type History<Item: Owned + Copy, Time: Owned + Copy> {
   // tree.
   bound: Id<Time>? = none,
   least_in_tree: Entry<Item, Time>? = none,  // This is a copy.
-  // How many more items can leave the tree before it's worth prefetching again.
+  // How many more tied items can leave the tree before it's worth prefetching again.
   prefetched: Int = 0,
 }
 
@@ -187,9 +187,9 @@ inline fn History.remove_least_in_tree(edit self, order: Order<Item>) -> Entry<I
 
   @tree.remove_least(least.item, order)
   @least_in_tree = @tree.least_entry()
-  @prefetched -= 1
-  if @prefetched <= 0 and @least_in_tree is some(next) and not order.before(least.item, next.item) {
-    @prefetched = @tree.prefetch_ties(order)
+  if @least_in_tree is some(next) and not order.before(least.item, next.item) {
+    @prefetched -= 1
+    if @prefetched <= 0 { @prefetched = @tree.prefetch_ties(order) }
   }
 
   least

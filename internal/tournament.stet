@@ -23,13 +23,11 @@ pub fn Tournament.new() -> Tournament<Item> { Tournament {} }
 
 pub inline fn Tournament.winner(self) -> Child? { Child.of(@winners[1]) }
 
-// A bit for the children whose items tie with the winner's, which is passed. It only looks at the
-// best of each four, so it misses a few.
-pub inline fn Tournament.most_ties(self, item: Item, order: Order<Item>) -> u64 {
+// A bit for each child whose kept item ties with the winner's, which is passed.
+pub inline fn Tournament.ties(self, item: Item, order: Order<Item>) -> u64 {
   var found: u64 = 0
-  for player in @winners[fanout / 4..fanout / 2] {
-    best = if player == nobody { @winners[1] } else { player }
-    found |= u64(not order.before(item, @entrant(best))) << best
+  for child, entrant in @items {
+    if entrant is some(other) { found |= u64(not order.before(item, other)) << child }
   }
 
   found

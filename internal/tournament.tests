@@ -25,5 +25,12 @@ test "the winners are the ends of a stable sort" (fate: Fate, changes: List<(Chi
       expect tournament.winner_beside(child, fate, order) == sorted_winner(items, fate, from, to)
       expect tournament.item(child) == items[child]
     }
+
+    if fate is :kept and tournament.winner() is some(winner) and items[winner] is some(least) {
+      ties = tournament.ties(least, order)
+      for child, other in items {
+        expect ((ties >> child) & 1) == u64(other is some(rival) and rival % 4 == least % 4)
+      }
+    }
   }
 }
