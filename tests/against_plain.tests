@@ -129,6 +129,17 @@ test "histories of every shape grow and shrink as the plain version's do" {
   }
 }
 
+// Its tree has three levels of branches, so that branches above the twigs are split and merged too.
+test "a deep history grows and shrinks as the plain version's does" {
+  set_time_limit(120s)
+  var trial = Trial { rng: random.new(1) }
+  trial.grow(80_000, :mostly_on_time, :rising, 48)
+  trial.grow(20_000, :shuffled, :scattered, 48)
+  trial.shrink()
+  trial.shrink()
+  trial.grow(300, :in_order, :few, 48)
+}
+
 type Share = Int where 0 <= it <= 100
 data Phase { rounds: u8, arrival: Arrival, trend: Trend, removal_share: Share, shrinks: u8 }
 
