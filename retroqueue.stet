@@ -68,9 +68,9 @@ pub fn RetroQueue.new(
   take item_before: fn(Item, Item) -> Bool,
   take time_before: fn(Time, Time) -> Bool,
 ) -> RetroQueue<Item, Time> {
-  tested claim result.steps().size == 0 and result.next_serial == 0
-  tested claim identical(result.item_order.before, old item_before)
-  tested claim identical(result.time_order.before, old time_before)
+  claim result.steps().size == 0 and result.next_serial == 0
+  claim identical(result.item_order.before, old item_before)
+  claim identical(result.time_order.before, old time_before)
 
   RetroQueue {
     item_order: Order { before: item_before },
@@ -89,7 +89,7 @@ pub simd fn RetroQueue.insert(edit self, take time: Time, take item: Item) -> Re
   tested claim if @has_valid_orders() { is_replay_of(@steps(), amended, @item_order) }
   tested claim result.change is :entered(_)
     and is_only_change(result.change, (old self).steps(), @steps())
-  tested claim identical(result.id, Id { time: old time, serial: old @next_serial })
+  claim identical(result.id, Id { time: old time, serial: old @next_serial })
     and @next_serial == old @next_serial + 1
 
   if @item_order.before(item, item) { panic("item_before has to be strict, as < is") }
@@ -126,12 +126,12 @@ pub simd fn RetroQueue.remove_min(edit self, take time: Time) -> Receipt<Item, T
     result.change is :left(_) and is_only_change(result.change, (old self).steps(), @steps())
   }
 
-  tested claim if succeeds {
+  claim if succeeds {
     identical(result.id, Id { time: old time, serial: old @next_serial })
       and @next_serial == old @next_serial + 1
   }
 
-  tested claim if fails { identical(self, old self) }
+  claim if fails { identical(self, old self) }
 
   id = @next_id(time)
   edit history = @history else fail Refusal.empty_queue
@@ -167,8 +167,8 @@ pub simd fn RetroQueue.withdraw(edit self, id: Id<Time>) -> Change<Item, Time> f
     is_only_change(result, was, @steps()) and not has_serial(@steps(), id.serial)
   }
 
-  tested claim if fails { identical(self, old self) }
-  tested claim @next_serial == old @next_serial
+  claim if fails { identical(self, old self) }
+  claim @next_serial == old @next_serial
 
   edit history = @history else fail Refusal.unknown_id
   place = history.find(id, @time_order) else fail Refusal.unknown_id
@@ -208,7 +208,7 @@ pub fn RetroQueue.min(self) -> Entry<Item, Time>? {
 // All that's in the present queue, in the order that it would be removed.
 pub fn RetroQueue.entries(self) -> List<Entry<Item, Time>> {
   tested claim is_permutation(result.map(entry => entry.step()), present(@steps()))
-  tested claim every later in 0..result.size {
+  claim every later in 0..result.size {
     every earlier in 0..later {
       if @item_order.is_valid() {
         not @item_order.before(result[later].item, result[earlier].item)
