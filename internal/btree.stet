@@ -2,7 +2,7 @@
 // and the closest items of each of its children. Every call on one tree has to pass the same order.
 import masks { bitmask_x16, bitmask_x32 }
 import cpu/simd512
-import /retroqueue { Entry, Id }
+import ../retroqueue { Entry, Id }
 import ./bits { Lane, Side, nearest_bit }
 import ./ids { Ids }
 import ./leaf { Edit, Effect, Leaf, leaf_capacity, slot_bits }

@@ -6,7 +6,7 @@
 // is below 0, and both ends of the history are bridges. So the bridges in the tree, which has one
 // end, are its lowest gaps, and the same goes for the tail, which has the other.
 import cpu/simd512
-import /retroqueue { Entry, Id }
+import ../retroqueue { Entry, Id }
 import ./btree { Node, Pick, Place, closer, last_place, slot_of }
 import ./leaf { Edit, Leaf, sealed_size }
 import ./steps { Fate, Order, Step }

@@ -2,7 +2,7 @@
 // its position in the order that a replay would remove them. Whatever is known of each slot, rank
 // or gap fits in one vector or one mask, so that a search or a change of fate needs no loop.
 import masks { bitmask_x64 }
-import /retroqueue { Entry, Id }
+import ../retroqueue { Entry, Id }
 import ./bits { Lane, Side, below, first_bit, last_bit, nearest_bit }
 import ./ids { Ids }
 import ./steps { Fate, Order, Step }

@@ -3,15 +3,15 @@
 // removal facing an empty queue, it changes nothing and returns none.
 //
 // The method is from Demaine, Iacono and Langerman, "Retroactive data structures" (2007).
-import /internal/exchange
-import /internal/levels { first_bridge, last_bridge }
+import ../../internal/exchange
+import ../../internal/levels { first_bridge, last_bridge }
 import ./picks { Pick, is_pick }
-import /internal/replay {
+import ../../internal/replay {
   have_same_operations, keeps_one_more, present_of_inserted, present_of_refated, present_without,
   starves,
 }
-import /internal/settled { is_settled }
-import /internal/steps { Fate, Order, Step, inserted, refated }
+import ../../internal/settled { is_settled }
+import ../../internal/steps { Fate, Order, Step, inserted, refated }
 import ./tree { Tree }
 
 // What each amendment needs of a history, and leaves true of it.

@@ -1,5 +1,5 @@
 // Choosing the least kept item, or the greatest removed one, from the parts of a range.
-import /internal/steps { Fate, Order, Step, has_none, is_closest }
+import ../../internal/steps { Fate, Order, Step, has_none, is_closest }
 
 // An item, and the position of the step that inserted it.
 pub data Pick<Item: Owned> { at: Size, item: Frozen<Item> }

@@ -1,10 +1,12 @@
 // The plain version of RetroQueue, which has a node of an AVL tree for each operation. It's proved
 // to equal a replay, and the tests compare the fast version with it.
 import ./amend
-import /internal/replay { have_same_operations, is_replay_of, keeps_one_more, present, starves }
-import /internal/steps { Action, Order, Step, inserted, is_closest }
+import ../../internal/replay {
+  have_same_operations, is_replay_of, keeps_one_more, present, starves,
+}
+import ../../internal/steps { Action, Order, Step, inserted, is_closest }
 import ./tree { Tree }
-import /retroqueue {
+import ../../retroqueue {
   Change, Entry, Id, Receipt, Refusal, gap_for, has_serial, has_unique_serials, is_chronological,
   is_only_change, net_insertions, recorded, withdrawn,
 }

@@ -1,4 +1,4 @@
-import /internal/steps { Action }
+import ../../internal/steps { Action }
 
 // An edit's first number picks a position.
 type Edit = insert(u8, Action<u8>) | remove(u8) | set_fate(u8, Fate)
