@@ -15,3 +15,4 @@
 ## Other rules
 - The queue has no clock. The present is whatever follows the last operation, so one with a time far in the future counts at once.
 - The history is never trimmed, so an item's memory is held until its insertion is withdrawn, even after it's been removed.
+- The queue may keep a copy of an operation's time after that operation is withdrawn, and may still compare other times with it.

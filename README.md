@@ -41,25 +41,48 @@ A change is `:entered(entry)` or `:left(entry)`. An entry has a copy of the `ite
 - **Ties.** Operations at equal times happen in the order they were recorded. Of equal items, the one whose insertion is earlier in the history is removed first.
 - **Comparisons.** Each has to be a strict weak order, as a sort's does. `<` and `>` will do, but not `<=`, nor `<` on floats that may be NaN. Recording an operation panics if its item or time comes before itself, but no other mistake is caught.
 - **Ids.** An id is never reused, but nothing ties it to one queue, so use it only with the queue that it came from.
-- **Cost.** `size` and `is_empty` take constant time, `entries` takes O(log n) for each item that it lists, and the other calls take O(log n) at worst, for a history of n operations. In bench/main.stet, with Ints, an amendment took about 1 to 3 µs with a thousand operations, and up to about 10 µs with five million. The whole benchmark used about 200 bytes for each operation.
+- **Cost.** `size`, `is_empty` and `min` take constant time, `entries` takes O(log n) for each item that it lists, and the other calls take O(log n) at worst, for a history of n operations. The queue keeps copies of some items and times, so wrap a very large one in `Frozen`. From its first insertion it has room for 64 times, which is about 1 KB with Ints.
+
+## Speed
+These were measured on one busy machine with AVX-512, where times drift by half. With only AVX2, the warehouse's stream takes 8% longer. The plain version is the AVL tree that the package used to be.
+
+| Load | Program in bench/ | The plain version | Now |
+|-|-|-|-|
+| A warehouse's three million amendments, mostly on time | warehouse.stet | 9.4 s | 1.0 s |
+| Its peak memory, with the caller's 43 MB of ids | warehouse.stet | 416 MB | 137 MB |
+| A record at a random time, in a history of a million | main.stet | 8.9 µs | 1.5 µs |
+| A withdrawal from that history | main.stet | 11 µs | 1.8 µs |
+| 300,000 amendments, with texts as items and times | unusual.stet | 2.0 s | 0.7 s |
+| A new queue and four amendments, with Ints | unusual.stet | 0.8 µs | 0.3 µs |
+| The same, with texts as items and times | unusual.stet | 1.8 µs | 2.4 µs |
 
 ## What's proved and what's tested
-These are proved for any history, with Ints as items and times, under any valid comparisons. They cover the calls that return.
+These are proved for any history, with Ints as items and times. They cover the calls that return.
+- A refusal changes nothing.
+- An id has the time that its operation was recorded for, and a queue never gives the same id twice.
+- Under a valid comparison, `entries` never lists an item after a greater one. That it lists the right items is only tested.
+
+These are only tested. They're the claims marked `tested` in retroqueue.stet.
 - After each amendment, the queue holds exactly what a replay of the amended history leaves, with ties settled as above.
 - Each accepted amendment makes exactly one item enter or leave, and reports that item.
-- An amendment is refused with `:empty_queue` exactly when a removal in that replay would face an empty queue. A refusal changes nothing.
-- An id withdraws the operation that it was given for. After that it's refused with `:unknown_id`, and it's never given again.
-- `size` counts the present items, which is the number of insertions less the number of removals. `has` says whether an item is one of them, `min` returns the next to be removed, and `entries` lists them all, least first.
-- The tree that holds a history of n operations has at most 2 log2(n + 1) levels.
+- An amendment is refused with `:empty_queue` exactly when a removal in that replay would face an empty queue.
+- An id withdraws the operation that it was given for. After that it's refused with `:unknown_id`.
+- `size` counts the present items, which is the number of insertions less the number of removals. `has` says whether an item is one of them, `min` returns the next to be removed, and `entries` lists them all.
 
-These are only tested: that no call panics or runs forever, that `entries` lists equal items earliest first, and that other types work as Ints do. The tests compare every call with a separate replay, on generated amendments and on every run of five amendments in a small world, and check the contents of histories of 500,000 operations. The time that a call takes is only measured.
+That second list is proved of the plain version in tests/plain, with Ints and under any valid comparisons, but that the two versions agree is only tested. So is that no call panics or runs forever, that the tree stays balanced, that `entries` lists equal items earliest first, and that other types work as Ints do. The time that a call takes is only measured.
+
+The tests compare every call with a separate replay, on generated amendments and on every run of five amendments in a small world. They compare every answer with the plain version's on histories of many shapes, of up to 100,000 amendments before they're withdrawn again, and by a digest on the warehouse's stream. They also check the contents of histories of 500,000 operations.
 
 ## How it works
-The history is an AVL tree, in which each insertion is marked with whether its item is still in the queue. An amendment changes at most one other mark, and each node sums up enough of its subtree to find which. The method is from Demaine, Iacono and Langerman, "Retroactive data structures" (2007).
+Each insertion in the history is marked with whether its item is still in the queue. An amendment changes at most one other mark, and a tree over the history sums up enough to find which. The method is from Demaine, Iacono and Langerman, "Retroactive data structures" (2007).
+
+The tree is a B-tree. A leaf has up to 62 operations, and is searched with vector instructions. A branch has up to 31 children, and finds the one with the least kept or greatest removed item by a tournament. The newest operations wait in a leaf outside the tree, so an insertion that's on time seldom touches the tree.
 
 | Files | What they hold |
 |-|-|
 | retroqueue.stet | The interface, with its claims |
-| internal/steps, amend, tree and picks | The terms, the three amendments, and the tree with its summaries |
+| internal/steps and history | The terms, and the three amendments |
+| internal/btree, leaf, tournament, ids and bits | The tree and its parts |
 | internal/replay | The definition of a replay, which the claims rest on |
-| internal/levels, settled, exchange and chronology, and proved.stet | Proofs only |
+| tests/plain | The plain version |
+| internal/levels, settled, exchange and chronology, and proved.stet | Proofs about the method, which so far only the plain version uses |

@@ -179,6 +179,8 @@ inline fn History.remove_next(edit self, gap: Place, order: Order<Item>) -> Entr
   @remove_least_in_tree(order)
 }
 
+// Of two equal items, a kept one is always later in the history than a removed one. So unless the
+// least kept item is less than some removed one, it becomes the greatest of them.
 inline fn History.remove_least_in_tree(edit self, order: Order<Item>) -> Entry<Item, Time>? {
   least = try @least_in_tree.take()
   if @tree.closest(:removed) is some(greatest) and order.before(least.item, greatest) {
