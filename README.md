@@ -56,6 +56,8 @@ These were measured on one busy machine with AVX-512, where times drift by half.
 | A new queue and four amendments, with Ints | unusual.stet | 0.8 µs | 0.3 µs |
 | The same, with texts as items and times | unusual.stet | 1.8 µs | 2.4 µs |
 
+It's slower to compile. The first optimized build of a program with three types of queue took 24 s, against 1.4 s.
+
 ## What's proved and what's tested
 These are proved for any history, with Ints as items and times. They cover the calls that return.
 - A refusal changes nothing.
