@@ -83,8 +83,8 @@ The tree is a B-tree. A leaf has up to 62 operations, and is searched with vecto
 | Files | What they hold |
 |-|-|
 | retroqueue.stet | The interface, with its claims |
-| internal/steps and history | The terms, and the three amendments |
-| internal/btree, leaf, tournament, ids and bits | The tree and its parts |
+| internal/steps, and history | The terms, and the three amendments |
+| btree, leaf, tournament, ids and internal/bits | The tree and its parts |
 | internal/replay | The definition of a replay, which the claims rest on |
 | tests/plain | The plain version |
 | internal/levels, settled, exchange and chronology, and proved.stet | Proofs about the method, which so far only the plain version uses |

@@ -9,7 +9,7 @@ pub module
 
 part internal/chronology
 
-import ./internal/history { History }
+import ./history { History }
 import ./internal/replay { have_same_operations, is_replay_of, keeps_one_more, present, starves }
 import ./internal/settled { settled_is_replay }
 import ./internal/steps { Action, Order, Step, inserted, is_closest }

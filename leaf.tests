@@ -1,4 +1,4 @@
-import ./steps { Action }
+import ./internal/steps { Action }
 
 // A move's first number picks a position.
 type Move = insert(u8, Action<u8>) | remove(u8) | flip(u8) | split_and_join(u8)

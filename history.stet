@@ -6,16 +6,16 @@
 // is below 0, and both ends of the history are bridges. So the bridges in the tree, which has one
 // end, are its lowest gaps, and the same goes for the tail, which has the other.
 import cpu/simd512
-import ../retroqueue { Entry, Id }
+import ./retroqueue { Entry, Id }
 import ./btree { Node, Pick, Place, closer, last_place, slot_of }
 import ./leaf { Edit, Leaf, sealed_size }
-import ./steps { Fate, Order, Step }
+import ./internal/steps { Fate, Order, Step }
 
 // The place of the tail's first step.
 const tail_place: Place = last_place + 1
 
 // Every call on one history has to pass the same order.
-pub type History<Item: Owned + Copy, Time: Owned + Copy> {
+internal type History<Item: Owned + Copy, Time: Owned + Copy> {
   // The newest steps are outside the tree, so that one that's on time doesn't have to go through
   // it.
   tail: Box<Leaf<Item, Time>>,
@@ -29,12 +29,12 @@ pub type History<Item: Owned + Copy, Time: Owned + Copy> {
 }
 
 // `filler` is any time.
-pub fn History.new(filler: Time) -> History<Item, Time> {
+internal fn History.new(filler: Time) -> History<Item, Time> {
   History { tail: Box.of(Leaf.new(filler)) }
 }
 
 // Whether no step has a later time than this.
-pub inline fn History.is_newest(self, time: Time, order: Order<Time>) -> Bool {
+internal inline fn History.is_newest(self, time: Time, order: Order<Time>) -> Bool {
   if @tail.size() > 0 {
     return not order.before(time, @tail.ids.time(@tail.size() - 1))
   }
@@ -43,7 +43,7 @@ pub inline fn History.is_newest(self, time: Time, order: Order<Time>) -> Bool {
 }
 
 // The gap after all the steps whose times aren't after this one.
-pub inline fn History.gap_after(self, time: Time, order: Order<Time>) -> Place {
+internal inline fn History.gap_after(self, time: Time, order: Order<Time>) -> Place {
   if @bound is some(bound) and order.before(time, bound.time) {
     return @tree.gap_after(time, order)
   }
@@ -51,15 +51,17 @@ pub inline fn History.gap_after(self, time: Time, order: Order<Time>) -> Place {
   tail_place + @tail.ids.count_until(time, order)
 }
 
-pub inline fn History.find(self, id: Id<Time>, order: Order<Time>) -> Place? {
+internal inline fn History.find(self, id: Id<Time>, order: Order<Time>) -> Place? {
   if @tail.ids.find(id, order) is some(slot) { return tail_place + slot }
   if @tree is :empty { none } else { @tree.find(id, order) }
 }
 
 // The fate of the item that's inserted at this place, or none if the step is a removal.
-pub inline fn History.fate(self, place: Place) -> Fate? { @leaf_at(place).fate(slot_of(place)) }
+internal inline fn History.fate(self, place: Place) -> Fate? {
+  @leaf_at(place).fate(slot_of(place))
+}
 
-pub inline fn History.least_kept(self, order: Order<Item>) -> Entry<Item, Time>? {
+internal inline fn History.least_kept(self, order: Order<Item>) -> Entry<Item, Time>? {
   if @is_least_in_tail(order) { @tail.least_entry() } else { @least_in_tree }
 }
 
@@ -69,19 +71,23 @@ inline fn History.is_least_in_tail(self, order: Order<Item>) -> Bool {
 }
 
 // Lists the kept items, with equal ones in the history's order.
-pub fn History.collect_kept(self, edit found: List<Entry<Item, Time>>) {
+internal fn History.collect_kept(self, edit found: List<Entry<Item, Time>>) {
   @tree.collect_kept(edit found)
   @tail.collect_kept(edit found)
 }
 
 // Adds an insertion at the end, where it's always kept.
-pub inline fn History.push_insertion(edit self, take entry: Entry<Item, Time>, order: Order<Item>) {
+internal inline fn History.push_insertion(
+  edit self,
+  take entry: Entry<Item, Time>,
+  order: Order<Item>,
+) {
   @tail.push_insertion(entry, order)
   if @tail.size() == sealed_size { @seal_tail(order) }
 }
 
 // Adds a removal at the end, where it takes the least kept item.
-pub inline fn History.push_removal(
+internal inline fn History.push_removal(
   edit self,
   id: Id<Time>,
   order: Order<Item>,
@@ -99,7 +105,7 @@ pub inline fn History.push_removal(
   taken
 }
 
-pub inline fn History.add_insertion(
+internal inline fn History.add_insertion(
   edit self,
   gap: Place,
   take entry: Entry<Item, Time>,
@@ -118,7 +124,7 @@ pub inline fn History.add_insertion(
   spared else entry
 }
 
-pub inline fn History.add_removal(
+internal inline fn History.add_removal(
   edit self,
   gap: Place,
   id: Id<Time>,
@@ -130,7 +136,7 @@ pub inline fn History.add_removal(
 }
 
 // `fate` is that of the step at this place.
-pub inline fn History.withdraw(
+internal inline fn History.withdraw(
   edit self,
   place: Place,
   fate: Fate?,
@@ -267,4 +273,4 @@ simd fn History.seal_tail(edit self, order: Order<Item>) {
 }
 
 // The steps that a history holds, in order.
-pub spec fn History.steps(self) -> [Step<Item, Id<Time>>] { @tree.steps() + @tail.steps() }
+internal spec fn History.steps(self) -> [Step<Item, Id<Time>>] { @tree.steps() + @tail.steps() }

@@ -2,24 +2,24 @@
 // its position in the order that a replay would remove them. Whatever is known of each slot, rank
 // or gap fits in one vector or one mask, so that a search or a change of fate needs no loop.
 import masks { bitmask_x64 }
-import ../retroqueue { Entry, Id }
-import ./bits { Lane, Side, below, first_bit, last_bit, nearest_bit }
+import ./retroqueue { Entry, Id }
+import ./internal/bits { Lane, Side, below, first_bit, last_bit, nearest_bit }
 import ./ids { Ids }
-import ./steps { Fate, Order, Step }
+import ./internal/steps { Fate, Order, Step }
 
-pub const slot_bits = 6
+internal const slot_bits = 6
 const lanes = 1 << slot_bits
 
 // The most steps that a leaf can hold, since it has one gap more than it has steps.
-pub const leaf_capacity = lanes - 1
+internal const leaf_capacity = lanes - 1
 
 // A leaf that's filled from its end takes this many steps, so it has room for some late ones.
-pub const sealed_size = lanes * 7 / 10
+internal const sealed_size = lanes * 7 / 10
 
 // The list of items grows by this many at a time, since doubling would leave much of it unused.
 const items_step = 4
 
-pub type Leaf<Item: Owned + Copy, Time: Owned + Copy> {
+internal type Leaf<Item: Owned + Copy, Time: Owned + Copy> {
   items: List<Item> = [],  // By rank.
   // A bit for each rank whose item is kept. It's in an array only so that it can be prefetched.
   kept: [u64; 1] = [0],
@@ -33,14 +33,14 @@ pub type Leaf<Item: Owned + Copy, Time: Owned + Copy> {
 }
 
 // What can be done at one slot. A new step takes the slot, and moves the later ones up.
-pub type Edit<Item: Owned, Time: Owned> =
+internal type Edit<Item: Owned, Time: Owned> =
   | add_insertion(Entry<Item, Time>, Fate)
   | add_removal(Id<Time>)
   | remove
   | set_fate(Fate)
 
 // What an edit did to a part of the history, which is all that the part above it has to know.
-pub data Effect {
+internal data Effect {
   rise: Int,           // This was added to the level at its last gap, and is 1, 0 or -1.
   moves_lowest: Bool,  // Whether it changed the lowest level, which it can only do by `rise`.
   has_new_least: Bool,
@@ -50,61 +50,61 @@ pub data Effect {
 }
 
 // `filler` is any time.
-pub inline fn Leaf.new(filler: Time) -> Leaf<Item, Time> { Leaf { ids: Ids.new(filler) } }
+internal inline fn Leaf.new(filler: Time) -> Leaf<Item, Time> { Leaf { ids: Ids.new(filler) } }
 
 // Makes room for about half of a leaf's steps to be insertions, as they are in a long history.
-pub fn Leaf.reserve(edit self) {
+internal fn Leaf.reserve(edit self) {
   @items.reserve_exact((sealed_size / 2).round_up(items_step) + items_step)
 }
 
-pub inline fn Leaf.size(self) -> Size { @ids.size }
+internal inline fn Leaf.size(self) -> Size { @ids.size }
 
 // The level at the last gap.
-pub inline fn Leaf.rise(self) -> Int { Int(@levels[lanes - 1]) }
+internal inline fn Leaf.rise(self) -> Int { Int(@levels[lanes - 1]) }
 
 // The fate of the item that's inserted at this slot, or none if the step is a removal.
-pub inline fn Leaf.fate(self, slot: Lane) -> Fate? {
+internal inline fn Leaf.fate(self, slot: Lane) -> Fate? {
   rise = @rise_at(slot)
   if rise < 0 { none } else if rise == 0 { :kept } else { :removed }
 }
 
-pub inline fn Leaf.item(self, slot: Lane) -> read Item { @items[@rank_of(slot)] }
+internal inline fn Leaf.item(self, slot: Lane) -> read Item { @items[@rank_of(slot)] }
 
-pub inline fn Leaf.entry(self, slot: Lane) -> Entry<Item, Time> {
+internal inline fn Leaf.entry(self, slot: Lane) -> Entry<Item, Time> {
   Entry { id: @ids.get(slot), item: @item(slot) }
 }
 
 // Of the gaps at the lowest level, returns the first from this one on, or the last up to it.
-pub inline fn Leaf.nearest_low(self, side: Side, gap: Lane) -> Lane? {
+internal inline fn Leaf.nearest_low(self, side: Side, gap: Lane) -> Lane? {
   lowest = i8(@lowest)
   lows = bitmask_x64(at => @levels[at] == lowest)
   nearest_bit(lows, side, gap)
 }
 
 // The least kept item, or the greatest removed one.
-pub inline fn Leaf.closest(self, fate: Fate) -> read Item? {
+internal inline fn Leaf.closest(self, fate: Fate) -> read Item? {
   @items[try closest_rank(@ranks(fate), fate)]
 }
 
 // The slot of the least kept item, or the greatest removed one.
-pub inline fn Leaf.pick(self, fate: Fate) -> Lane? {
+internal inline fn Leaf.pick(self, fate: Fate) -> Lane? {
   Int(@slots[try closest_rank(@ranks(fate), fate)])
 }
 
 // The slot of the least kept item before this gap, or the greatest removed one after it.
-pub inline fn Leaf.pick_beside(self, fate: Fate, gap: Lane) -> Lane? {
+internal inline fn Leaf.pick_beside(self, fate: Fate, gap: Lane) -> Lane? {
   earlier = @ranks_before(gap)
   ranks = @ranks(fate) & if fate is :kept { earlier } else { ~earlier }
   Int(@slots[try closest_rank(ranks, fate)])
 }
 
-pub inline fn Leaf.least_entry(self) -> Entry<Item, Time>? {
+internal inline fn Leaf.least_entry(self) -> Entry<Item, Time>? {
   rank = try first_bit(@kept[0])
   Entry { id: @ids.get(@slots[rank]), item: @items[rank] }
 }
 
 // Adds the kept items to a list, least first.
-pub inline fn Leaf.collect_kept(self, edit found: List<Entry<Item, Time>>) {
+internal inline fn Leaf.collect_kept(self, edit found: List<Entry<Item, Time>>) {
   var rest = @kept[0]
   while rest != 0 {
     rank = rest.trailing_zeros()
@@ -113,7 +113,7 @@ pub inline fn Leaf.collect_kept(self, edit found: List<Entry<Item, Time>>) {
   }
 }
 
-pub simd fn Leaf.apply(
+internal simd fn Leaf.apply(
   edit self,
   slot: Lane,
   change: Edit<Item, Time>,
@@ -130,7 +130,7 @@ pub simd fn Leaf.apply(
 }
 
 // Marks the least kept item as removed. There has to be one.
-pub inline fn Leaf.remove_least(edit self) -> Effect {
+internal inline fn Leaf.remove_least(edit self) -> Effect {
   rank = @kept[0].trailing_zeros()
   @flip(@slots[rank], rank, :removed)
 }
@@ -177,7 +177,7 @@ inline fn Leaf.add_insertion(
 }
 
 // Adds a removal at the end.
-pub inline fn Leaf.push_removal(edit self, id: Id<Time>) {
+internal inline fn Leaf.push_removal(edit self, id: Id<Time>) {
   slot = u8(@size())
   @ids.push(id)
   level = @levels[lanes - 1] - 1
@@ -189,7 +189,11 @@ pub inline fn Leaf.push_removal(edit self, id: Id<Time>) {
 }
 
 // Adds the insertion of a kept item at the end, which changes no level.
-pub inline fn Leaf.push_insertion(edit self, take entry: Entry<Item, Time>, order: Order<Item>) {
+internal inline fn Leaf.push_insertion(
+  edit self,
+  take entry: Entry<Item, Time>,
+  order: Order<Item>,
+) {
   Entry { id, item } = take entry
   rank = @items.partition_point(other => not order.before(item, other))
   @rank_item(rank, @size(), item, :kept)
@@ -229,7 +233,7 @@ inline fn Leaf.remove(edit self, slot: Lane) -> Effect {
 }
 
 // Removes the steps after this gap, and returns them.
-pub fn Leaf.split_off(edit self, gap: Lane) -> Leaf<Item, Time> {
+internal fn Leaf.split_off(edit self, gap: Lane) -> Leaf<Item, Time> {
   var later = Leaf<Item, Time> { ids: @ids.split_off(gap) }
   var earlier = Leaf<Item, Time> { ids: @ids }
   for rank, item in take @items.take() {
@@ -252,7 +256,7 @@ pub fn Leaf.split_off(edit self, gap: Lane) -> Leaf<Item, Time> {
 }
 
 // Adds the steps of the leaf that follows this one. They have to fit.
-pub fn Leaf.append(edit self, later: Leaf<Item, Time>, order: Order<Item>) {
+internal fn Leaf.append(edit self, later: Leaf<Item, Time>, order: Order<Item>) {
   for slot in 0..later.size() {
     change: Edit<Item, Time> = match later.fate(slot) {
       some(fate) => :add_insertion(later.entry(slot), fate)
@@ -263,7 +267,7 @@ pub fn Leaf.append(edit self, later: Leaf<Item, Time>, order: Order<Item>) {
   }
 }
 
-pub spec fn Leaf.steps(self) -> [Step<Item, Id<Time>>] {
+internal spec fn Leaf.steps(self) -> [Step<Item, Id<Time>>] {
   range_list(0, @size()).map(slot => Step {
     label: @ids.get(slot),
     action: if @fate(slot) is some(fate) {
@@ -275,21 +279,21 @@ pub spec fn Leaf.steps(self) -> [Step<Item, Id<Time>>] {
 }
 
 // Starts to load what a change of fate needs.
-pub inline fn Leaf.prefetch_head(self) {
+internal inline fn Leaf.prefetch_head(self) {
   @kept.prefetch(0)
   @slots.prefetch(0)
   @levels.prefetch(0)
 }
 
 // Starts to load the least kept entry, and the item after it.
-pub inline fn Leaf.prefetch_least(self) {
+internal inline fn Leaf.prefetch_least(self) {
   rank = first_bit(@kept[0]) else return
   @ids.prefetch_id(@slots[rank])
   @items.prefetch(rank)
   @items.prefetch(rank + 1)
 }
 
-pub inline fn Leaf.prefetch(self) {
+internal inline fn Leaf.prefetch(self) {
   @prefetch_head()
   @ids.prefetch()
   for rank in 0..lanes / 2 by 4 { @items.prefetch(rank) }

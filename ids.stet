@@ -1,11 +1,11 @@
 // Up to n ids in the history's order, where n is 32 or 64. They're stored in place and by column,
 // so that a search waits for memory only once.
 import masks { bitmask_x64 }
-import ../retroqueue { Id }
-import ./bits { below }
-import ./steps { Order }
+import ./retroqueue { Id }
+import ./internal/bits { below }
+import ./internal/steps { Order }
 
-pub type Ids<Time: Owned + Copy, n> {
+internal type Ids<Time: Owned + Copy, n> {
   pub readonly size: Count,
   // The serials that are too large for `serials`, or none until there is one.
   large: Box<[Int; n]>?,
@@ -18,21 +18,21 @@ type Count = Int where 0 <= it < 64
 const too_large = u32.max_value()
 
 // `filler` is any time.
-pub inline fn Ids.new<Time: Owned + Copy, n>(filler: Time) -> Ids<Time, n> {
+internal inline fn Ids.new<Time: Owned + Copy, n>(filler: Time) -> Ids<Time, n> {
   Ids { size: 0, large: none, serials: [0; n], times: [filler; n] }
 }
 
-pub inline fn Ids.time(self, at: Int) -> read Time { @times[at] }
+internal inline fn Ids.time(self, at: Int) -> read Time { @times[at] }
 
-pub inline fn Ids.get(self, at: Int) -> Id<Time> { Id.new(@times[at], @serial(at)) }
+internal inline fn Ids.get(self, at: Int) -> Id<Time> { Id.new(@times[at], @serial(at)) }
 
 // How many of the ids have a time that isn't after this one.
-pub inline fn Ids.count_until(self, time: Time, order: Order<Time>) -> Count {
+internal inline fn Ids.count_until(self, time: Time, order: Order<Time>) -> Count {
   @times[..@size].partition_point(other => not order.before(time, other))
 }
 
 // How many of the ids come before this one.
-pub inline fn Ids.count_before(self, id: Id<Time>, order: Order<Time>) -> Count {
+internal inline fn Ids.count_before(self, id: Id<Time>, order: Order<Time>) -> Count {
   count = @count_until(id.time, order)
   if count == 0 or order.before(@times[count - 1], id.time) { return count }
 
@@ -47,7 +47,7 @@ pub inline fn Ids.count_before(self, id: Id<Time>, order: Order<Time>) -> Count 
   from
 }
 
-pub inline fn Ids.find(self, id: Id<Time>, order: Order<Time>) -> Count? {
+internal inline fn Ids.find(self, id: Id<Time>, order: Order<Time>) -> Count? {
   short = u32(min(id.serial, too_large))
   var matches = bitmask_x64(at => at < n and @serials[at] == short) & below(@size)
   while matches != 0 {
@@ -63,13 +63,13 @@ pub inline fn Ids.find(self, id: Id<Time>, order: Order<Time>) -> Count? {
   none
 }
 
-pub inline fn Ids.push(edit self, id: Id<Time>) {
+internal inline fn Ids.push(edit self, id: Id<Time>) {
   @times[@size] = id.time
   @set_serial(@size, id.serial)
   @size += 1
 }
 
-pub inline fn Ids.insert(edit self, at: Count, id: Id<Time>) {
+internal inline fn Ids.insert(edit self, at: Count, id: Id<Time>) {
   if at == @size { return @push(id) }
   var carried = id.time
   for edit time in @times[at..@size + 1] { swap(edit carried, edit time) }
@@ -84,7 +84,7 @@ pub inline fn Ids.insert(edit self, at: Count, id: Id<Time>) {
   @size += 1
 }
 
-pub inline fn Ids.remove(edit self, at: Count) {
+internal inline fn Ids.remove(edit self, at: Count) {
   @size -= 1
   var carried = copy @times[@size]
   for edit time in reverse @times[at..@size] { swap(edit carried, edit time) }
@@ -98,7 +98,7 @@ pub inline fn Ids.remove(edit self, at: Count) {
 }
 
 // Removes the ids from this one on, and returns them.
-pub fn Ids.split_off(edit self, from: Count) -> Ids<Time, n> {
+internal fn Ids.split_off(edit self, from: Count) -> Ids<Time, n> {
   var later = Ids<Time, n>.new(@times[from])
   for at in from..@size { later.push(@get(at)) }
   @size = from
@@ -123,12 +123,12 @@ fn Ids.set_large(edit self, at: Int, serial: Int) {
   if edit @large is some(large) { large.value[at] = serial }
 }
 
-pub inline fn Ids.prefetch_id(self, at: Int) {
+internal inline fn Ids.prefetch_id(self, at: Int) {
   @serials.prefetch(at)
   @times.prefetch(at)
 }
 
-pub inline fn Ids.prefetch(self) {
+internal inline fn Ids.prefetch(self) {
   for at in 0..n by 16 { @serials.prefetch(at) }
   for at in 0..n by 8 { @times.prefetch(at) }
 }

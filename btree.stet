@@ -2,29 +2,29 @@
 // and the closest items of each of its children. Every call on one tree has to pass the same order.
 import masks { bitmask_x16, bitmask_x32 }
 import cpu/simd512
-import ../retroqueue { Entry, Id }
-import ./bits { Lane, Side, nearest_bit }
+import ./retroqueue { Entry, Id }
+import ./internal/bits { Lane, Side, nearest_bit }
 import ./ids { Ids }
 import ./leaf { Edit, Effect, Leaf, leaf_capacity, slot_bits }
-import ./steps { Fate, Order, Step }
+import ./internal/steps { Fate, Order, Step }
 import ./tournament { Child, Tournament, child_bits, fanout }
 
 // The way to a step or a gap, with a digit for the child at each branch and a last one for the
 // slot. Places compare as their steps do, and last until a step is added or removed. There are
 // enough digits for eleven levels of branches, and a twelfth would take terabytes.
-pub type Place = Int where it >= 0
+internal type Place = Int where it >= 0
 
-pub inline fn slot_of(place: Place) -> Lane { place & ((1 << slot_bits) - 1) }
+internal inline fn slot_of(place: Place) -> Lane { place & ((1 << slot_bits) - 1) }
 
 // In a search, this stands for the last gap of any node.
-pub const last_place: Place = (1 << 62) - 1
+internal const last_place: Place = (1 << 62) - 1
 
 // An item, and the place of the step that inserted it.
-pub data Pick<Item: Owned> { place: Place, item: read Item }
+internal data Pick<Item: Owned> { place: Place, item: read Item }
 
 // Chooses the lesser of two kept items, or the greater of two removed ones. Of two equal items, the
 // earlier counts as the lesser.
-pub inline fn closer<Item: Owned>(
+internal inline fn closer<Item: Owned>(
   fate: Fate,
   earlier: Pick<Item>?,
   later: Pick<Item>?,
@@ -36,7 +36,7 @@ pub inline fn closer<Item: Owned>(
 }
 
 // Only a root or an unused child is empty.
-pub type Node<Item: Owned + Copy, Time: Owned + Copy> =
+internal type Node<Item: Owned + Copy, Time: Owned + Copy> =
   | empty
   | leaf(Box<Leaf<Item, Time>>)
   | branch(Box<Branch<Item, Time>>)
@@ -63,17 +63,17 @@ const lowest_fork = slot_bits + child_bits
 const unused_low = 1 << 62
 
 // The gap after all the steps whose times aren't after this one.
-pub inline fn Node.gap_after(self, time: Time, order: Order<Time>) -> Place {
+internal inline fn Node.gap_after(self, time: Time, order: Order<Time>) -> Place {
   (start, leaf) = @descend(branch => branch.bounds.count_until(time, order), is_cold: true)
   start | leaf.ids.count_until(time, order)
 }
 
-pub inline fn Node.find(self, id: Id<Time>, order: Order<Time>) -> Place? {
+internal inline fn Node.find(self, id: Id<Time>, order: Order<Time>) -> Place? {
   (start, leaf) = @descend(branch => branch.bounds.count_before(id, order), is_cold: true)
   start | try leaf.ids.find(id, order)
 }
 
-pub inline fn Node.leaf_at(self, place: Place) -> read Leaf<Item, Time> {
+internal inline fn Node.leaf_at(self, place: Place) -> read Leaf<Item, Time> {
   @descend(branch => branch.child_at(place)).1
 }
 
@@ -98,7 +98,7 @@ inline fn Node.descend(
 }
 
 // The least kept item, or the greatest removed one.
-pub inline fn Node.closest(self, fate: Fate) -> read Item? {
+internal inline fn Node.closest(self, fate: Fate) -> read Item? {
   match self {
     :empty => none
     :leaf(leaf) => leaf.closest(fate)
@@ -107,20 +107,20 @@ pub inline fn Node.closest(self, fate: Fate) -> read Item? {
 }
 
 // The place of the least kept item or the greatest removed one, which has to exist.
-pub inline fn Node.closest_place(self, fate: Fate) -> Place {
+internal inline fn Node.closest_place(self, fate: Fate) -> Place {
   (start, leaf) =
     @descend(branch => branch.contest(fate).winner() else panic("an item has that fate"))
   start | (leaf.pick(fate) else panic("an item has that fate"))
 }
 
-pub inline fn Node.least_entry(self) -> Entry<Item, Time>? {
+internal inline fn Node.least_entry(self) -> Entry<Item, Time>? {
   var node: read Node<Item, Time> = self
   while node is :branch(branch) { node = branch.children[try branch.least.winner()] }
   if node is :leaf(leaf) { leaf.least_entry() } else { none }
 }
 
 // The least kept item before this gap, or the greatest removed one after it.
-pub simd fn Node.pick_beside(self, fate: Fate, gap: Place, order: Order<Item>) -> Pick<Item>? {
+internal simd fn Node.pick_beside(self, fate: Fate, gap: Place, order: Order<Item>) -> Pick<Item>? {
   simd512.enable()
   match self {
     :empty => none
@@ -158,7 +158,7 @@ inline fn Branch.pick_of(self, child: Child, fate: Fate) -> Pick<Item>? {
 }
 
 // Of the gaps at the lowest level, returns the first from this one on, or the last up to it.
-pub simd fn Node.nearest_low(self, side: Side, gap: Place) -> Place? {
+internal simd fn Node.nearest_low(self, side: Side, gap: Place) -> Place? {
   simd512.enable()
   match self {
     :empty => none
@@ -182,7 +182,7 @@ inline fn Branch.nearest_low(self, side: Side, gap: Place) -> Place? {
 
 // Equal items leave in the history's order, each from a leaf that's unlikely to be in the cache.
 // This loads several of the next ones together, so that their waits overlap, and returns how many.
-pub simd fn Node.prefetch_ties(self, order: Order<Item>) -> Int {
+internal simd fn Node.prefetch_ties(self, order: Order<Item>) -> Int {
   simd512.enable()
   :branch(branch) = self else return 0
   winner = branch.least.winner() else return 0
@@ -219,7 +219,7 @@ pub simd fn Node.prefetch_ties(self, order: Order<Item>) -> Int {
 }
 
 // Adds the kept items to a list, with equal ones in the history's order.
-pub simd fn Node.collect_kept(self, edit found: List<Entry<Item, Time>>) {
+internal simd fn Node.collect_kept(self, edit found: List<Entry<Item, Time>>) {
   simd512.enable()
   match self {
     :empty => {}
@@ -232,7 +232,7 @@ pub simd fn Node.collect_kept(self, edit found: List<Entry<Item, Time>>) {
 }
 
 // If the effect says that the leaf is unbalanced, `rebalance` has to be called next.
-pub inline fn Node.apply(
+internal inline fn Node.apply(
   edit self,
   place: Place,
   change: Edit<Item, Time>,
@@ -267,7 +267,7 @@ simd fn Branch.apply(
 // Marks the least kept item, which is passed, as removed. It mustn't be less than any that's
 // removed already. That's the common case of `apply`, and most of what it would work out is
 // known.
-pub inline fn Node.remove_least(edit self, item: Item, order: Order<Item>) {
+internal inline fn Node.remove_least(edit self, item: Item, order: Order<Item>) {
   match edit self {
     :empty => panic("the tree has a kept item")
     :leaf(leaf) => _ = leaf.remove_least()
@@ -329,7 +329,12 @@ simd fn Branch.raise(edit self, from: Int, rise: Int) -> Bool {
 }
 
 // Adds a leaf at the end of a root. `bound` is at or after all of its ids, and before the leaf's.
-pub fn Node.push(edit self, take leaf: Box<Leaf<Item, Time>>, bound: Id<Time>, order: Order<Item>) {
+internal fn Node.push(
+  edit self,
+  take leaf: Box<Leaf<Item, Time>>,
+  bound: Id<Time>,
+  order: Order<Item>,
+) {
   if self is :empty {
     self = :leaf(leaf)
     return
@@ -489,7 +494,7 @@ inline fn Node.lowest(self) -> Int {
 // Restores the sizes of the nodes on the way from a root to a place, after a step has been added or
 // removed there. Afterward none is full, and all but the first and last at each depth are over a
 // quarter full.
-pub fn Node.rebalance(edit self, place: Place, order: Order<Item>) {
+internal fn Node.rebalance(edit self, place: Place, order: Order<Item>) {
   if edit self is :branch(branch) { branch.rebalance(place, order) }
   if @is_full() {
     filler = copy @leaf_at(0).ids.time(0)
@@ -547,7 +552,7 @@ fn Branch.append(
 }
 
 // The steps that a tree holds, in order.
-pub spec fn Node.steps(self) -> [Step<Item, Id<Time>>] {
+internal spec fn Node.steps(self) -> [Step<Item, Id<Time>>] {
   match self {
     :empty => []
     :leaf(leaf) => leaf.steps()

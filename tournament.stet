@@ -1,17 +1,17 @@
 // Finds which of a branch's children has the least kept item, or the greatest removed one. Every
 // call on one tournament has to pass the same fate and order.
-import ./steps { Fate, Order }
+import ./internal/steps { Fate, Order }
 
-pub const child_bits = 5
-pub const fanout = 1 << child_bits
+internal const child_bits = 5
+internal const fanout = 1 << child_bits
 
-pub type Child = Int where 0 <= it < fanout
+internal type Child = Int where 0 <= it < fanout
 
 // This wins a match only if neither side has an item.
 const nobody: u8 = fanout
 type Player = u8 where it <= nobody
 
-pub type Tournament<Item: Owned + Copy> {
+internal type Tournament<Item: Owned + Copy> {
   // Match 1 is the final, and match m is between the winners of 2m and 2m + 1. The second half has
   // each child, or nobody if it has no item.
   winners: [Player; 2 * fanout] = [nobody; 2 * fanout],
@@ -19,12 +19,12 @@ pub type Tournament<Item: Owned + Copy> {
   items: [Item?; fanout] = [none; fanout],
 }
 
-pub fn Tournament.new() -> Tournament<Item> { Tournament {} }
+internal fn Tournament.new() -> Tournament<Item> { Tournament {} }
 
-pub inline fn Tournament.winner(self) -> Child? { Child.of(@winners[1]) }
+internal inline fn Tournament.winner(self) -> Child? { Child.of(@winners[1]) }
 
 // A bit for each child whose kept item ties with the winner's, which is passed.
-pub inline fn Tournament.ties(self, item: Item, order: Order<Item>) -> u64 {
+internal inline fn Tournament.ties(self, item: Item, order: Order<Item>) -> u64 {
   var found: u64 = 0
   for child, entrant in @items {
     if entrant is some(other) { found |= u64(not order.before(item, other)) << child }
@@ -33,15 +33,15 @@ pub inline fn Tournament.ties(self, item: Item, order: Order<Item>) -> u64 {
   found
 }
 
-pub inline fn Tournament.prefetch(self) {
+internal inline fn Tournament.prefetch(self) {
   for child in 0..fanout by 3 { @items.prefetch(child) }
   @winners.prefetch(0)
 }
 
-pub inline fn Tournament.item(self, child: Child) -> read Item? { @items[child] }
+internal inline fn Tournament.item(self, child: Child) -> read Item? { @items[child] }
 
 // The winner among the children before this one if the items are kept, or else those after it.
-pub inline fn Tournament.winner_beside(
+internal inline fn Tournament.winner_beside(
   self,
   child: Child,
   fate: Fate,
@@ -57,7 +57,7 @@ pub inline fn Tournament.winner_beside(
 }
 
 // Changes a child's item. Returns false if the winner and its item are still the same.
-pub inline fn Tournament.set(
+internal inline fn Tournament.set(
   edit self,
   child: Child,
   item: read Item?,
@@ -75,14 +75,14 @@ pub inline fn Tournament.set(
 }
 
 // Gives a child an item that beats all the others, which needs no matches.
-pub inline fn Tournament.crown(edit self, child: Child, item: Item) {
+internal inline fn Tournament.crown(edit self, child: Child, item: Item) {
   @items[child] = item
   if @winners[1] == child { return }
   for round in 0..=child_bits { @winners[(fanout + child) >> round] = u8(child) }
 }
 
 // Changes a child's item, and plays its matches again.
-pub inline fn Tournament.replay(
+internal inline fn Tournament.replay(
   edit self,
   child: Child,
   item: read Item?,

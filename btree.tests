@@ -1,6 +1,6 @@
 import random
 import ./leaf { sealed_size }
-import ./steps { Action }
+import ./internal/steps { Action }
 
 // Many items tie under this order, and can still be told apart.
 fn by_tens(a: Int, b: Int) -> Bool { a / 10 < b / 10 }
