@@ -279,7 +279,7 @@ internal inline fn Node.remove_least(edit self, item: Item, order: Order<Item>) 
 simd fn Branch.remove_least(edit self, item: Item, order: Order<Item>) -> Bool {
   simd512.enable()
   child = @least.winner() else panic("the tree has a kept item")
-  @greatest.crown(child, item)
+  @greatest.crown(child, item, :removed, order)
   moves_lowest = match edit @children[child] {
     :empty => panic("a child that has an item isn't empty")
     :leaf(leaf) => {
@@ -291,7 +291,7 @@ simd fn Branch.remove_least(edit self, item: Item, order: Order<Item>) -> Bool {
       moves = branch.remove_least(item, order)
       next = branch.closest(:kept)
       if next is some(tied) and not order.before(item, tied) {
-        @least.crown(child, tied)
+        @least.crown(child, tied, :kept, order)
       } else {
         @least.replay(child, next, :kept, order)
       }

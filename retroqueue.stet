@@ -15,11 +15,13 @@ import ./internal/settled { settled_is_replay }
 import ./internal/steps { Action, Order, Step, inserted, is_closest }
 
 // Identifies a recorded operation. Use it only with the queue that it came from.
-pub type Id<Time: Owned> { pub readonly time: Time, internal serial: Int }
+pub type Id<Time: Owned> { pub readonly time: Time, internal serial: Serial }
+
+internal type Serial = Int where it >= 0
 
 Id is Equal
 
-internal fn Id.new(take time: Time, serial: Int) -> Id<Time> { Id { time, serial } }
+internal fn Id.new(take time: Time, serial: Serial) -> Id<Time> { Id { time, serial } }
 
 // An item, and the id of the insertion that brought it, which tells it from any equal item.
 pub data Entry<Item: Owned, Time: Owned> { id: Id<Time>, item: Item }
@@ -46,7 +48,7 @@ pub type RetroQueue<Item: Owned + Copy, Time: Owned + Copy> {
   time_order: Order<Time>,
   // There's none before the first insertion, since it needs a time to fill its spare room with.
   history: History<Item, Time>?,
-  next_serial: Int,
+  next_serial: Serial,
   // How many items the queue holds now.
   pub readonly size: Size,
 }

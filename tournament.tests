@@ -34,3 +34,15 @@ test "the winners are the ends of a stable sort" (fate: Fate, changes: List<(Chi
     }
   }
 }
+
+// Each of 0, 1 and 2 comes before the next, in a circle.
+fn in_a_circle(a: u8, b: u8) -> Bool { (a % 3 + 1) % 3 == b % 3 }
+
+test "a new winner is reported, even if the order isn't valid" {
+  order = Order<u8> { before: in_a_circle }
+  var tournament = Tournament<u8>.new()
+  for child in 0..3 { _ = tournament.set(child, u8(child), :kept, order) }
+  expect tournament.winner() == 2
+  expect tournament.set(0, none, :kept, order)
+  expect tournament.winner() == 1
+}

@@ -4,19 +4,43 @@ pub type Lane = Int where 0 <= it < 64
 
 pub type Side = earlier | later
 
+// Whether `at` is on this side of `from`, or is equal to it.
+pub spec fn Side.has(self, at: Int, from: Int) -> Bool {
+  if self is :earlier { at <= from } else { at >= from }
+}
+
 // A mask of the bits below this one.
-pub inline fn below(bit: Lane) -> u64 { (u64(1) << bit) - 1 }
+pub inline fn below(bit: Lane) -> u64 {
+  claim every k in 0..64 { has_bit(result, k) == (k < bit) }
+
+  (u64(1) << bit) - 1
+}
 
 pub inline fn first_bit(mask: u64) -> Lane? {
+  claim if result is some(first) { has_bit(mask, first) }
+  claim every k in 0..64 {
+    if has_bit(mask, k) { result is some(first) and first <= k }
+  }
+
   if mask == 0 { none } else { mask.trailing_zeros() }
 }
 
 pub inline fn last_bit(mask: u64) -> Lane? {
+  claim if result is some(last) { has_bit(mask, last) }
+  claim every k in 0..64 {
+    if has_bit(mask, k) { result is some(last) and k <= last }
+  }
+
   if mask == 0 { none } else { 63 - mask.leading_zeros() }
 }
 
 // The nearest bit that's set on this side of `bit`, which may be that bit itself.
 pub inline fn nearest_bit(mask: u64, side: Side, bit: Lane) -> Lane? {
+  claim if result is some(found) { has_bit(mask, found) and side.has(found, bit) }
+  claim every k in 0..64 {
+    if has_bit(mask, k) and side.has(k, bit) { result is some(found) and side.has(k, found) }
+  }
+
   match side {
     :earlier => last_bit(mask & (u64.max_value() >> (63 - bit)))
     :later => first_bit(mask & ~below(bit))

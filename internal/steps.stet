@@ -76,6 +76,22 @@ pub spec fn goes_first<Item: Owned, Label: Owned>(
     and if i < j { not order.before(b.value, a.value) } else { order.before(a.value, b.value) }
 }
 
+// Whether item `a`, at position `i`, is at least as close to having the other fate as `b`, at `j`.
+pub spec fn is_closer<Item: Owned>(
+  fate: Fate,
+  a: Item,
+  i: Int,
+  b: Item,
+  j: Int,
+  order: Order<Item>,
+) -> Bool {
+  if fate is :kept {
+    if i <= j { not order.before(b, a) } else { order.before(a, b) }
+  } else {
+    if i >= j { not order.before(a, b) } else { order.before(b, a) }
+  }
+}
+
 // Whether the step at this position inserts an item that has this fate.
 pub spec fn has_fate<Item: Owned, Label: Owned>(
   steps: [Step<Item, Label>],

@@ -7,15 +7,15 @@ import ../../internal/replay {
 import ../../internal/steps { Action, Order, Step, inserted, is_closest }
 import ./tree { Tree }
 import ../../retroqueue {
-  Change, Entry, Id, Receipt, Refusal, gap_for, has_serial, has_unique_serials, is_chronological,
-  is_only_change, net_insertions, recorded, withdrawn,
+  Change, Entry, Id, Receipt, Refusal, Serial, gap_for, has_serial, has_unique_serials,
+  is_chronological, is_only_change, net_insertions, recorded, withdrawn,
 }
 
 pub type PlainQueue<Item: Owned + Copy, Time: Owned + Copy> {
   item_order: Order<Item>,
   time_order: Order<Time>,
   history: Tree<Item, Id<Time>>,
-  next_serial: Int,
+  next_serial: Serial,
   // How many items the queue holds now.
   pub readonly size: Size,
 }
