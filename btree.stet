@@ -125,7 +125,7 @@ internal simd fn Node.pick_beside(self, fate: Fate, gap: Place, order: Order<Ite
   match self {
     :empty => none
     :leaf(leaf) => {
-      slot = try leaf.pick_beside(fate, slot_of(gap))
+      slot = try leaf.pick_beside(fate, slot_of(gap), order)
       Pick { place: slot, item: leaf.item(slot) }
     }
     :branch(branch) => branch.pick_beside(fate, gap, order)
@@ -270,7 +270,7 @@ simd fn Branch.apply(
 internal inline fn Node.remove_least(edit self, item: Item, order: Order<Item>) {
   match edit self {
     :empty => panic("the tree has a kept item")
-    :leaf(leaf) => _ = leaf.remove_least()
+    :leaf(leaf) => _ = leaf.remove_least(order)
     :branch(branch) => _ = branch.remove_least(item, order)
   }
 }
@@ -283,7 +283,7 @@ simd fn Branch.remove_least(edit self, item: Item, order: Order<Item>) -> Bool {
   moves_lowest = match edit @children[child] {
     :empty => panic("a child that has an item isn't empty")
     :leaf(leaf) => {
-      effect = leaf.remove_least()
+      effect = leaf.remove_least(order)
       @least.replay(child, leaf.closest(:kept), :kept, order)
       effect.moves_lowest
     }
@@ -385,7 +385,7 @@ fn Node.deepen(edit self, filler: Time, order: Order<Item>) {
 fn Branch.split(edit self, child: Child, count: Int, order: Order<Item>) {
   (later, bound): (Node<Item, Time>, Id<Time>) = match edit @children[child] {
     :empty => panic("a child isn't empty")
-    :leaf(leaf) => (:leaf(Box.of(leaf.split_off(count))), leaf.ids.get(count - 1))
+    :leaf(leaf) => (:leaf(Box.of(leaf.split_off(count, order))), leaf.ids.get(count - 1))
     :branch(branch) => branch.split_off(count, order)
   }
 

@@ -94,13 +94,13 @@ internal inline fn History.push_removal(
 ) -> Entry<Item, Time>? {
   taken = if @is_least_in_tail(order) {
     least = try @tail.least_entry()
-    _ = @tail.remove_least()
+    _ = @tail.remove_least(order)
     least
   } else {
     try @remove_least_in_tree(order)
   }
 
-  @tail.push_removal(id)
+  @tail.push_removal(id, order)
   if @tail.size() == sealed_size { @seal_tail(order) }
   taken
 }
@@ -160,11 +160,16 @@ internal inline fn History.withdraw(
 // removed item that's inserted after the last bridge.
 inline fn History.next_to_enter(self, gap: Place, order: Order<Item>) -> Pick<Item>? {
   if gap >= tail_place and @tail.nearest_low(:earlier, slot_of(gap)) is some(bridge) {
-    return @pick_in_tail(:removed, bridge)
+    return @pick_in_tail(:removed, bridge, order)
   }
 
   bridge = @tree.nearest_low(:earlier, min(gap, last_place)) else panic("the start is a bridge")
-  closer(:removed, @tree.pick_beside(:removed, bridge, order), @pick_in_tail(:removed, 0), order)
+  closer(
+    :removed,
+    @tree.pick_beside(:removed, bridge, order),
+    @pick_in_tail(:removed, 0, order),
+    order,
+  )
 }
 
 // Marks as removed the item that would leave if there were one more removal at this gap. It's the
@@ -177,7 +182,7 @@ inline fn History.remove_next(edit self, gap: Place, order: Order<Item>) -> Entr
 
   bridge =
     @tail.nearest_low(:later, slot_of(max(gap, tail_place))) else panic("the end is a bridge")
-  if @pick_in_tail(:kept, bridge) is some(pick)
+  if @pick_in_tail(:kept, bridge, order) is some(pick)
       and (@least_in_tree is not some(least) or order.before(pick.item, least.item)) {
     return @set_fate(pick.place, :removed, order)
   }
@@ -209,8 +214,8 @@ inline fn History.is_above_all_removed(self, item: Item, order: Order<Item>) -> 
     and (@tail.closest(:removed) is not some(in_tail) or order.before(in_tail, item))
 }
 
-inline fn History.pick_in_tail(self, fate: Fate, gap: Int) -> Pick<Item>? {
-  slot = try @tail.pick_beside(fate, gap)
+inline fn History.pick_in_tail(self, fate: Fate, gap: Int, order: Order<Item>) -> Pick<Item>? {
+  slot = try @tail.pick_beside(fate, gap, order)
   Pick { place: tail_place + slot, item: @tail.item(slot) }
 }
 

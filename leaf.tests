@@ -58,7 +58,7 @@ fn Trial.apply(edit self, change: Move) -> Effect? {
     }
     :split_and_join(pick) => {
       gap = Int(pick) % (@list.size + 1)
-      later = @leaf.split_off(gap)
+      later = @leaf.split_off(gap, order())
       Trial { leaf: later, list: copy @list[gap..] }.compare()
       @leaf.append(later, order())
       none
@@ -98,8 +98,8 @@ fn Trial.compare(self) {
     later = levels[gap..].find(@leaf.lowest).map(distance => gap + distance)
     expect @leaf.nearest_low(:later, gap) == later
     expect @leaf.nearest_low(:earlier, gap) == levels[..gap + 1].find_last(@leaf.lowest)
-    expect @leaf.pick_beside(:kept, gap) == @ranked(:kept, 0, gap).first()
-    expect @leaf.pick_beside(:removed, gap) == @ranked(:removed, gap, @list.size).last()
+    expect @leaf.pick_beside(:kept, gap, order()) == @ranked(:kept, 0, gap).first()
+    expect @leaf.pick_beside(:removed, gap, order()) == @ranked(:removed, gap, @list.size).last()
   }
 
   var kept = List<Entry<u8, Int>>()

@@ -4,6 +4,8 @@ import ./steps { Fate, Step, inserted, refated }
 pub spec fn level<Item: Owned, Label: Owned>(steps: [Step<Item, Label>], gap: Int) -> Int {
   opaque
 
+  claim -max(gap, 0) <= result <= max(gap, 0)
+
   if 0 < gap <= steps.size { level(steps, gap - 1) + steps[gap - 1].rise() } else { 0 }
 }
 
@@ -32,6 +34,17 @@ pub proof fn levels_of_join<Item: Owned, Label: Owned>(
   claim every gap in 0..=a.size { level(a + b, gap) == level(a, gap) }
   claim every gap in 0..=b.size {
     level(a + b, a.size + gap) == level(a, a.size) + level(b, gap)
+  }
+}
+
+pub proof fn levels_of_part<Item: Owned, Label: Owned>(
+  steps: [Step<Item, Label>],
+  from: Int,
+  to: Int,
+) {
+  require 0 <= from <= to <= steps.size
+  claim every gap in 0..=to - from {
+    level(steps[from..to], gap) == level(steps, from + gap) - level(steps, from)
   }
 }
 
