@@ -1,23 +1,39 @@
 // A sequence of steps in a B-tree, in the order of their ids. Each branch knows the lowest level
 // and the closest items of each of its children. Every call on one tree has to pass the same order.
+
+part proofs/btree_places, proofs/btree_summaries
+
 import masks { bitmask_x16, bitmask_x32 }
 import cpu/simd512
 import ./retroqueue { Entry, Id }
-import ./internal/bits { Lane, Side, nearest_bit }
+import ./internal/bits { Lane, Side, is_set, nearest_bit }
 import ./ids { Ids }
-import ./leaf { Edit, Effect, Leaf, leaf_capacity, slot_bits }
-import ./internal/steps { Fate, Order, Step }
-import ./tournament { Child, Tournament, child_bits, fanout }
+import ./leaf { Edit, Effect, Leaf, leaf_capacity, leaf_has_best, leaf_has_levels, slot_bits }
+import ./internal/levels { is_lowest, level }
+import ./internal/runs {
+  has_entry, has_item, is_nearest, is_part, is_pick, lacks, levels_in_part, nearest_in_part,
+  never_meets, outdoes, outdoes_in_turn, pick_in_part, pick_of_both,
+}
+import ./internal/steps { Fate, Order, Step, has_fate }
+import ./tournament { Child, Tournament, child_bits, fanout, is_best }
 
 // The way to a step or a gap, with a digit for the child at each branch and a last one for the
 // slot. Places compare as their steps do, and last until a step is added or removed. There are
 // enough digits for eleven levels of branches, and a twelfth would take terabytes.
 internal type Place = Int where it >= 0
 
-internal inline fn slot_of(place: Place) -> Lane { place & ((1 << slot_bits) - 1) }
+internal inline fn slot_of(place: Place) -> Lane {
+  claim result == place % (1 << slot_bits)
+
+  place & ((1 << slot_bits) - 1)
+}
 
 // In a search, this stands for the last gap of any node.
 internal const last_place: Place = (1 << 62) - 1
+
+const max_shift = slot_bits + 10 * child_bits
+
+type Shift = Int where slot_bits <= it <= max_shift
 
 // An item, and the place of the step that inserted it.
 internal data Pick<Item: Owned> { place: Place, item: read Item }
@@ -44,7 +60,7 @@ internal type Node<Item: Owned + Copy, Time: Owned + Copy> =
 type Branch<Item: Owned + Copy, Time: Owned + Copy> {
   // The lowest level in each child, taking the level at this branch's first gap to be 0.
   lows: [Int; fanout] = [unused_low; fanout],
-  shift: Lane,      // Where this branch's digit is in a place.
+  shift: Shift,     // Where this branch's digit is in a place.
   rise: Int = 0,    // The level at its last gap.
   lowest: Int = 0,  // The lowest of `lows`.
   least: Tournament<Item> = Tournament.new(),
@@ -74,7 +90,24 @@ internal inline fn Node.find(self, id: Id<Time>, order: Order<Time>) -> Place? {
 }
 
 internal inline fn Node.leaf_at(self, place: Place) -> read Leaf<Item, Time> {
-  @descend(branch => branch.child_at(place)).1
+  proved require @is_shaped() and @has_step(place)
+  claim never panics
+  claim result.is_laid_out() and slot_of(place) < result.size()
+  claim identical(@step(place), result.steps().get(slot_of(place)))
+
+  var node: read Node<Item, Time> = self, rest = place
+  while node is :branch(branch) {
+    invariant node.is_shaped() and node.has_step(rest) and identical(node.step(rest), @step(place))
+    invariant low_part(rest, slot_bits) == low_part(place, slot_bits)
+    decreases node.width()
+
+    proof lowered(branch.value, rest)
+    proof digits_of(rest, branch.shift)
+    node = branch.children[branch.child_at(rest)]
+    rest = branch.inside(rest)
+  }
+
+  node.as_leaf()
 }
 
 // Goes down to a leaf by the child that's chosen at each branch, and also returns its first place.
@@ -98,7 +131,13 @@ inline fn Node.descend(
 }
 
 // The least kept item, or the greatest removed one.
-internal inline fn Node.closest(self, fate: Fate) -> read Item? {
+internal inline fn Node.closest(self, fate: Fate, _order: Order<Item>) -> read Item? {
+  proved require @is_sound(_order)
+  claim never panics
+  claim is_copy(result, @best(fate), _order)
+
+  proof if self is :branch(branch) { prove branch.has_contest(fate, _order) }
+
   match self {
     :empty => none
     :leaf(leaf) => leaf.closest(fate)
@@ -107,20 +146,52 @@ internal inline fn Node.closest(self, fate: Fate) -> read Item? {
 }
 
 // The place of the least kept item or the greatest removed one, which has to exist.
-internal inline fn Node.closest_place(self, fate: Fate) -> Place {
-  (start, leaf) =
-    @descend(branch => branch.contest(fate).winner() else panic("an item has that fate"))
-  start | (leaf.pick(fate) else panic("an item has that fate"))
+internal inline fn Node.closest_place(self, fate: Fate, _order: Order<Item>) -> Place {
+  proved require @is_sound(_order) and @best(fate) is not none
+  claim never panics
+  claim result == @best_place(fate)
+
+  prove @best_place(fate) < last_place by { tree_knows_best(self, fate, _order) }
+  var node: read Node<Item, Time> = self, start: Place = 0
+  while node is :branch(branch) {
+    invariant node.is_shaped() and node.best(fate) is not none
+    invariant start + node.best_place(fate) == @best_place(fate)
+    decreases node.width()
+
+    child = branch.contest(fate).winner() else panic("an item has that fate")
+    start += branch.place_of(child)
+    node = branch.children[child]
+  }
+
+  start + (node.as_leaf().pick(fate) else panic("an item has that fate"))
 }
 
 internal inline fn Node.least_entry(self) -> Entry<Item, Time>? {
+  proved require @is_shaped()
+  claim never panics
+  claim identical(result, @best(:kept))
+
   var node: read Node<Item, Time> = self
-  while node is :branch(branch) { node = branch.children[try branch.least.winner()] }
+  while node is :branch(branch) {
+    invariant node.is_shaped() and identical(node.best(:kept), @best(:kept))
+    decreases node.width()
+
+    node = branch.children[try branch.least.winner()]
+  }
+
   if node is :leaf(leaf) { leaf.least_entry() } else { none }
 }
 
 // The least kept item before this gap, or the greatest removed one after it.
 internal simd fn Node.pick_beside(self, fate: Fate, gap: Place, order: Order<Item>) -> Pick<Item>? {
+  spec at = @position(gap)
+  spec from = if fate is :kept { 0 } else { at }
+  spec to = if fate is :kept { at } else { @steps().size }
+
+  proved require @is_sound(order)
+  claim never panics except ["deep recursion"]
+  claim @gives(result, fate, from, to, order)
+
   simd512.enable()
   match self {
     :empty => none
@@ -133,51 +204,126 @@ internal simd fn Node.pick_beside(self, fate: Fate, gap: Place, order: Order<Ite
 }
 
 inline fn Branch.pick_beside(self, fate: Fate, gap: Place, order: Order<Item>) -> Pick<Item>? {
-  (child, winner) = (@child_at(gap), try @contest(fate).winner())
-  is_in_range = if fate is :kept { winner < child } else { winner > child }
-  if is_in_range { return @pick_of(winner, fate) }
+  spec at = @node().position(gap)
+  spec from = if fate is :kept { 0 } else { at }
+  spec to = if fate is :kept { at } else { @steps().size }
 
-  inside: Pick<Item>? = if @children[child].pick_beside(fate, gap, order) is some(pick) {
-    Pick { place: (child << @shift) | pick.place, item: pick.item }
-  } else {
-    none
+  proved require @is_sound(order)
+  claim never panics except ["deep recursion"]
+  claim @node().gives(result, fate, from, to, order)
+
+  child = @child_at(gap)
+  proof beside_gap(self, fate, gap, order)
+  winner = try @contest(fate).winner()
+  is_in_range = if fate is :kept { winner < child } else { winner > child }
+  if is_in_range {
+    proof offsets_ascend(self, min(winner, child) + 1, max(winner, child))
+    return @pick_of(winner, fate, proof_only((0, fanout)), order)
   }
 
-  rival = @contest(fate).winner_beside(child, fate, order) else return inside
-  beside = @pick_of(rival, fate)
+  inside = @pick_inside(fate, gap, order)
+  rival = @contest(fate).winner_beside(child, fate, order)
   if fate is :kept {
+    beside = @pick_of(rival, fate, proof_only((0, child)), order)
+    proof closer_of_both(@node(), fate, 0, @offset(child), at, beside, inside, order)
     closer(fate, beside, inside, order)
   } else {
+    beside = @pick_of(rival, fate, proof_only((child + 1, fanout)), order)
+    proof closer_of_both(@node(), fate, at, @offset(child + 1), to, inside, beside, order)
     closer(fate, inside, beside, order)
   }
 }
 
-inline fn Branch.pick_of(self, child: Child, fate: Fate) -> Pick<Item>? {
+// The same, among the steps of the child that the gap is in.
+inline fn Branch.pick_inside(self, fate: Fate, gap: Place, order: Order<Item>) -> Pick<Item>? {
+  spec at = @node().position(gap)
+  spec from = if fate is :kept { @offset(digit(gap, @shift)) } else { at }
+  spec to = if fate is :kept { at } else { @offset(digit(gap, @shift) + 1) }
+
+  proved require @is_sound(order)
+  claim never panics except ["deep recursion"]
+  claim @node().gives(result, fate, from, to, order)
+
+  child = @child_at(gap)
+  found = @children[child].pick_beside(fate, @inside(gap), order)
+  proof position_is_inside(@children[child], low_part(gap, @shift))
+  proof child_lies_at(self, child)
+  proof pick_lifted(self, child, found, fate, from - @offset(child), to - @offset(child), order)
+  pick = try found
+  Pick { place: @place_of(child) + pick.place, item: pick.item }
+}
+
+// The closest item of the winner among a range of children.
+inline fn Branch.pick_of(
+  self,
+  winner: Child?,
+  fate: Fate,
+  range: ProofOnly<(Int, Int)>,
+  order: Order<Item>,
+) -> Pick<Item>? {
+  proved require @is_sound(order) and 0 <= range.0 <= range.1 <= fanout
+  proved require is_best(@contest(fate).items, range.0, range.1, winner else fanout, fate, order)
+  claim never panics
+  claim @node().gives(result, fate, @offset(range.0), @offset(range.1), order)
+  claim if winner is some(child) {
+    result is some(pick) and @offset(child) <= @node().position(pick.place) < @offset(child + 1)
+  }
+
+  proof children_know_best(self, fate, order)
+  proof best_of_children(self, fate, range.0, range.1, winner else fanout, order)
+  child = try winner
+  proof best_of_child(self, fate, child, order)
+  proof lifted(self, child, @children[child].best_place(fate))
   item = try @contest(fate).item(child)
-  Pick { place: (child << @shift) | @children[child].closest_place(fate), item }
+  Pick { place: @place_of(child) + @children[child].closest_place(fate, order), item }
 }
 
 // Of the gaps at the lowest level, returns the first from this one on, or the last up to it.
-internal simd fn Node.nearest_low(self, side: Side, gap: Place) -> Place? {
+internal simd fn Node.nearest_low(self, side: Side, gap: Place, order: Order<Item>) -> Place? {
+  proved require @is_sound(order) and (side is :earlier or gap == 0 or @has_gap(gap))
+  claim never panics except ["deep recursion"]
+  claim self is :empty or @has_nearest(result, side, @position(gap))
+
   simd512.enable()
   match self {
     :empty => none
     :leaf(leaf) => leaf.nearest_low(side, slot_of(gap))
-    :branch(branch) => branch.nearest_low(side, gap)
+    :branch(branch) => branch.nearest_low(side, gap, order)
   }
 }
 
-inline fn Branch.nearest_low(self, side: Side, gap: Place) -> Place? {
-  var lowest_children = u64(bitmask_x32(child => @lows[child] == @lowest))
-  here = @child_at(gap)
-  if ((lowest_children >> here) & 1) == 1 {
-    if @children[here].nearest_low(side, gap) is some(found) { return (here << @shift) | found }
-    lowest_children ^= u64(1) << here
+inline fn Branch.nearest_low(self, side: Side, gap: Place, order: Order<Item>) -> Place? {
+  proved require @is_sound(order) and (side is :earlier or gap == 0 or @node().has_gap(gap))
+  claim never panics except ["deep recursion"]
+  claim @node().has_nearest(result, side, @node().position(gap))
+
+  proof search_starts(self, side, gap, order)
+  (here, all) = (@child_at(gap), @lowest_children())
+  prove is_set(all, here) == (((all >> here) & 1) == 1)
+  if ((all >> here) & 1) == 1
+      and @children[here].nearest_low(side, @inside(gap), order) is some(found) {
+    proof found_here(self, side, gap, found)
+    return @place_of(here) + found
   }
 
-  child = try nearest_bit(lowest_children, side, here)
-  (child << @shift)
-    | try @children[child].nearest_low(side, if side is :later { 0 } else { last_place })
+  others = all & ~(u64(1) << here)
+  prove every k in 0..64 { is_set(others, k) == (k != here and is_set(all, k)) }
+  prove every k in 0..fanout { (k != here and @lows[k] == @lowest) == is_set(others, k) }
+  child = nearest_bit(others, side, here) else {
+    proof found_nowhere(self, side, gap)
+    return none
+  }
+
+  found = @children[child].nearest_low(side, if side is :later { 0 } else { last_place }, order)
+  proof found_beside(self, side, gap, child, found)
+  @place_of(child) + try found
+}
+
+// A bit for each child that has a gap at the lowest level.
+inline fn Branch.lowest_children(self) -> u64 {
+  claim every k in 0..64 { is_set(result, k) == (k < fanout and @lows[k] == @lowest) }
+
+  u64(bitmask_x32(child => @lows[child] == @lowest))
 }
 
 // Equal items leave in the history's order, each from a leaf that's unlikely to be in the cache.
@@ -258,9 +404,9 @@ simd fn Branch.apply(
     ..effect,
     moves_lowest: effect.rise != 0 and @raise(child + Int(not effect.moves_lowest), effect.rise),
     has_new_least: effect.has_new_least
-      and @least.set(child, @children[child].closest(:kept), :kept, order),
+      and @least.set(child, @children[child].closest(:kept, order), :kept, order),
     has_new_greatest: effect.has_new_greatest
-      and @greatest.set(child, @children[child].closest(:removed), :removed, order),
+      and @greatest.set(child, @children[child].closest(:removed, order), :removed, order),
   }
 }
 
@@ -418,21 +564,21 @@ fn Branch.adopt(edit self, child: Child, take later: Node<Item, Time>, bound: Id
 // Works out the summaries afresh for the children from this one on.
 simd fn Branch.summarize(edit self, from: Int, order: Order<Item>) {
   simd512.enable()
-  var level = 0
+  var start = 0
   if from > 0 {
-    level = @lows[from - 1] - @children[from - 1].lowest() + @children[from - 1].rise()
+    start = @lows[from - 1] - @children[from - 1].lowest() + @children[from - 1].rise()
   }
 
   for child in from..fanout {
     if child >= @size() and @lows[child] > unused_low / 2 { break }
     node = @children[child]
-    @lows[child] = if child < @size() { level + node.lowest() } else { unused_low }
-    level += node.rise()
-    _ = @least.set(child, node.closest(:kept), :kept, order)
-    _ = @greatest.set(child, node.closest(:removed), :removed, order)
+    @lows[child] = if child < @size() { start + node.lowest() } else { unused_low }
+    start += node.rise()
+    _ = @least.set(child, node.closest(:kept, order), :kept, order)
+    _ = @greatest.set(child, node.closest(:removed, order), :removed, order)
   }
 
-  @rise = level
+  @rise = start
   var lowest = 0
   for low in @lows { lowest = min(lowest, low) }
   @lowest = lowest
@@ -446,7 +592,24 @@ inline fn Branch.prefetch(self) {
 
 inline fn Branch.size(self) -> Int { @bounds.size + 1 }
 
-inline fn Branch.child_at(self, place: Place) -> Child { (place >> @shift) & (fanout - 1) }
+inline fn Branch.child_at(self, place: Place) -> Child {
+  claim result == digit(place, @shift) by { cases @shift }
+
+  (place >> @shift) & (fanout - 1)
+}
+
+// The rest of the way to a place, from the child that it's in.
+inline fn Branch.inside(self, place: Place) -> Place {
+  claim result == low_part(place, @shift) by { cases @shift }
+
+  place & ((1 << @shift) - 1)
+}
+
+inline fn Branch.place_of(self, child: Child) -> Place {
+  claim result == first_place(child, @shift) by { cases @shift }
+
+  child << @shift
+}
 
 inline fn Branch.closest(self, fate: Fate) -> read Item? {
   @contest(fate).item(try @contest(fate).winner())
@@ -454,6 +617,10 @@ inline fn Branch.closest(self, fate: Fate) -> read Item? {
 
 inline fn Branch.contest(self, fate: Fate) -> read Tournament<Item> {
   if fate is :kept { @least } else { @greatest }
+}
+
+inline fn Node.as_leaf(self) -> read Leaf<Item, Time> {
+  if self is :leaf(leaf) { leaf.value } else { panic("a way down ends at a leaf") }
 }
 
 inline fn Node.as_branch(self) -> edit Branch<Item, Time> {
@@ -549,13 +716,4 @@ fn Branch.append(
   }
 
   @summarize(from, order)
-}
-
-// The steps that a tree holds, in order.
-internal spec fn Node.steps(self) -> [Step<Item, Id<Time>>] {
-  match self {
-    :empty => []
-    :leaf(leaf) => leaf.steps()
-    :branch(branch) => branch.children.flat_map(child => child.steps())
-  }
 }

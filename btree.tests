@@ -89,14 +89,14 @@ fn scan(steps: [Step<Int, Id<Int>>], fate: Fate, from: Int, to: Int) -> Int? {
 }
 
 // Returns a node's steps, and expects its summaries to describe them and its shape to be sound.
-// `digit` is where its parent's digit is in a place.
-fn measured(node: Node<Int, Int>, digit: Int?, is_at_edge: Bool) -> Steps {
+// `shift` is where its parent's digit is in a place.
+fn measured(node: Node<Int, Int>, shift: Int?, is_at_edge: Bool) -> Steps {
   var steps = Steps()
   expect not node.is_full() and (is_at_edge or node.size() > node.capacity() / 4)
   match node {
-    :empty => expect digit is none
+    :empty => expect shift is none
     :leaf(leaf) => {
-      expect digit is none or digit == slot_bits
+      expect shift is none or shift == slot_bits
       for slot in 0..leaf.size() {
         action: Action<Int> = match leaf.fate(slot) {
           some(fate) => :insertion(Frozen.of(leaf.item(slot)), fate)
@@ -107,7 +107,7 @@ fn measured(node: Node<Int, Int>, digit: Int?, is_at_edge: Bool) -> Steps {
       }
     }
     :branch(branch) => {
-      expect branch.size() >= 2 and (digit is none or digit == branch.shift + child_bits)
+      expect branch.size() >= 2 and (shift is none or shift == branch.shift + child_bits)
       for child in 0..branch.size() {
         is_outer = is_at_edge and (child == 0 or child == branch.size() - 1)
         steps.append(measured(branch.children[child], branch.shift, is_outer))
@@ -124,7 +124,8 @@ fn measured(node: Node<Int, Int>, digit: Int?, is_at_edge: Bool) -> Steps {
   expect node.rise() == level and node.lowest() == lowest
   for fate in Fate.all {
     action = scan(steps, fate, 0, steps.size).map(at => steps[at].action)
-    expect action == node.closest(fate).map(item => Action.insertion(Frozen.of(item), fate))
+    expect action
+      == node.closest(fate, order()).map(item => Action.insertion(Frozen.of(item), fate))
   }
 
   steps
@@ -152,9 +153,10 @@ fn Trial.search_from(self, at: Int) {
   var levels: List<Int> = [0]
   for step in @list { levels.push(levels[levels.size - 1] + step.rise()) }
   (gap, lowest) = (@place(at), @root.lowest())
-  expect @root.nearest_low(:earlier, gap).map(low => @position(low))
+  expect @root.nearest_low(:earlier, gap, order()).map(low => @position(low))
     == levels[..at + 1].find_last(lowest)
-  expect @root.nearest_low(:later, gap).map(low => @position(low) - at) == levels[at..].find(lowest)
+  expect @root.nearest_low(:later, gap, order()).map(low => @position(low) - at)
+    == levels[at..].find(lowest)
   for (fate, from, to) in [(Fate.kept, 0, at), (Fate.removed, at, @list.size)] {
     pick = @root.pick_beside(fate, gap, order())
     expect pick?.place == scan(@list, fate, from, to).map(found => @place(found))

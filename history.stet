@@ -163,7 +163,8 @@ inline fn History.next_to_enter(self, gap: Place, order: Order<Item>) -> Pick<It
     return @pick_in_tail(:removed, bridge, order)
   }
 
-  bridge = @tree.nearest_low(:earlier, min(gap, last_place)) else panic("the start is a bridge")
+  bridge =
+    @tree.nearest_low(:earlier, min(gap, last_place), order) else panic("the start is a bridge")
   closer(
     :removed,
     @tree.pick_beside(:removed, bridge, order),
@@ -176,7 +177,7 @@ inline fn History.next_to_enter(self, gap: Place, order: Order<Item>) -> Pick<It
 // least kept item that's inserted before the next bridge. If there's none, the queue is empty
 // there.
 inline fn History.remove_next(edit self, gap: Place, order: Order<Item>) -> Entry<Item, Time>? {
-  if gap < tail_place and @tree.nearest_low(:later, gap) is some(bridge) {
+  if gap < tail_place and @tree.nearest_low(:later, gap, order) is some(bridge) {
     return @set_fate((try @tree.pick_beside(:kept, bridge, order)).place, :removed, order)
   }
 
@@ -194,8 +195,8 @@ inline fn History.remove_next(edit self, gap: Place, order: Order<Item>) -> Entr
 // least kept item is less than some removed one, it becomes the greatest of them.
 inline fn History.remove_least_in_tree(edit self, order: Order<Item>) -> Entry<Item, Time>? {
   least = try @least_in_tree.take()
-  if @tree.closest(:removed) is some(greatest) and order.before(least.item, greatest) {
-    return @set_fate(@tree.closest_place(:kept), :removed, order)
+  if @tree.closest(:removed, order) is some(greatest) and order.before(least.item, greatest) {
+    return @set_fate(@tree.closest_place(:kept, order), :removed, order)
   }
 
   @tree.remove_least(least.item, order)
@@ -210,7 +211,7 @@ inline fn History.remove_least_in_tree(edit self, order: Order<Item>) -> Entry<I
 
 // If this is true the item is kept wherever it's inserted, so there's no need to find a bridge.
 inline fn History.is_above_all_removed(self, item: Item, order: Order<Item>) -> Bool {
-  (@tree.closest(:removed) is not some(in_tree) or order.before(in_tree, item))
+  (@tree.closest(:removed, order) is not some(in_tree) or order.before(in_tree, item))
     and (@tail.closest(:removed) is not some(in_tail) or order.before(in_tail, item))
 }
 

@@ -1,9 +1,9 @@
 // What the tree's parts claim about the run of steps that they hold. Only proofs use this.
 import ../retroqueue { Entry, Id }
 import ./bits { Side }
-import ./levels { level }
+import ./levels { level, levels_of_part }
 import ./replay { present }
-import ./steps { Fate, Order, Step, has_fate, is_closest }
+import ./steps { Fate, Order, Step, goes_first, has_fate, has_none, is_closest }
 
 // Whether this is the position of the least kept item in from..to, or the greatest removed one. If
 // the order isn't valid, any item with that fate will do.
@@ -110,4 +110,163 @@ pub spec fn has_in_turn<Item: Owned, Label: Owned>(
       identical(steps[earlier].label, first) and identical(steps[later].label, second)
     }
   }
+}
+
+// This is `has_none`, for proofs that only pass it on.
+pub spec fn lacks<Item: Owned, Label: Owned>(
+  steps: [Step<Item, Label>],
+  fate: Fate,
+  from: Int,
+  to: Int,
+) -> Bool {
+  opaque
+
+  has_none(steps, fate, from, to)
+}
+
+// Whether the item at `a` is at least as close to having the other fate as the one at `b`.
+pub spec fn outdoes<Item: Owned, Label: Owned>(
+  steps: [Step<Item, Label>],
+  fate: Fate,
+  a: Int,
+  b: Int,
+  order: Order<Item>,
+) -> Bool {
+  a == b
+    or not order.is_valid()
+    or if fate is :kept { goes_first(steps, a, b, order) } else { goes_first(steps, b, a, order) }
+}
+
+pub proof fn outdoes_in_turn<Item: Owned, Label: Owned>(
+  steps: [Step<Item, Label>],
+  fate: Fate,
+  a: Int,
+  b: Int,
+  c: Int,
+  order: Order<Item>,
+) {
+  require outdoes(steps, fate, a, b, order), outdoes(steps, fate, b, c, order)
+  claim outdoes(steps, fate, a, c, order)
+
+  unfold order.is_valid()
+}
+
+// Whether `whole` has these steps, starting at this offset.
+pub spec fn is_part<Item: Owned, Label: Owned>(
+  run: [Step<Item, Label>],
+  whole: [Step<Item, Label>],
+  offset: Int,
+) -> Bool {
+  opaque
+
+  claim if result { 0 <= offset and offset + run.size <= whole.size }
+
+  0 <= offset
+    and offset + run.size <= whole.size
+    and identical(run, whole[offset..offset + run.size])
+}
+
+pub proof fn levels_in_part<Item: Owned, Label: Owned>(
+  run: [Step<Item, Label>],
+  whole: [Step<Item, Label>],
+  offset: Int,
+) {
+  require is_part(run, whole, offset)
+  claim every gap in 0..=run.size {
+    level(run, gap) == level(whole, offset + gap) - level(whole, offset)
+  }
+
+  claim every gap in offset..=offset + run.size {
+    level(whole, gap) == level(whole, offset) + level(run, gap - offset)
+  }
+
+  levels_of_part(whole, offset, offset + run.size)
+}
+
+pub proof fn pick_in_part<Item: Owned, Label: Owned>(
+  run: [Step<Item, Label>],
+  whole: [Step<Item, Label>],
+  offset: Int,
+  fate: Fate,
+  from: Int,
+  to: Int,
+  at: Int,
+  order: Order<Item>,
+) {
+  require is_part(run, whole, offset), 0 <= from, to <= run.size
+  claim if lacks(run, fate, from, to) { lacks(whole, fate, offset + from, offset + to) }
+  claim if is_pick(run, fate, from, to, at, order) {
+    is_pick(whole, fate, offset + from, offset + to, offset + at, order)
+      and identical(whole[offset + at], run[at])
+  }
+
+  prove every other in offset..offset + run.size { identical(whole[other], run[other - offset]) }
+}
+
+// The pick from a range is the closer of the picks from its two halves.
+pub proof fn pick_of_both<Item: Owned, Label: Owned>(
+  steps: [Step<Item, Label>],
+  fate: Fate,
+  from: Int,
+  middle: Int,
+  to: Int,
+  a: Int,
+  b: Int,
+  order: Order<Item>,
+) {
+  spec has_first = is_pick(steps, fate, from, middle, a, order)
+  spec has_second = is_pick(steps, fate, middle, to, b, order)
+
+  require from <= middle <= to
+
+  claim if lacks(steps, fate, from, middle) and lacks(steps, fate, middle, to) {
+    lacks(steps, fate, from, to)
+  }
+
+  claim if has_first and lacks(steps, fate, middle, to) { is_pick(steps, fate, from, to, a, order) }
+  claim if has_second and lacks(steps, fate, from, middle) {
+    is_pick(steps, fate, from, to, b, order)
+  }
+
+  claim if has_first and has_second and outdoes(steps, fate, a, b, order) {
+    is_pick(steps, fate, from, to, a, order)
+  } by {
+    prove every at in middle..to {
+      if has_fate(steps, at, fate) { outdoes(steps, fate, a, at, order) }
+    } by {
+      outdoes_in_turn(steps, fate, a, b, at, order)
+    }
+  }
+
+  claim if has_first and has_second and outdoes(steps, fate, b, a, order) {
+    is_pick(steps, fate, from, to, b, order)
+  } by {
+    prove every at in from..middle {
+      if has_fate(steps, at, fate) { outdoes(steps, fate, b, at, order) }
+    } by {
+      outdoes_in_turn(steps, fate, b, a, at, order)
+    }
+  }
+}
+
+// A gap that's the nearest in a part is the nearest of all, if there's none on the way to the part.
+pub proof fn nearest_in_part<Item: Owned, Label: Owned>(
+  run: [Step<Item, Label>],
+  whole: [Step<Item, Label>],
+  offset: Int,
+  low: Int,
+  side: Side,
+  from: Int,
+  entered: Int,
+  found: Int,
+) {
+  require is_part(run, whole, offset), 0 <= entered <= run.size, side.has(offset + entered, from)
+  require is_nearest(run, low - level(whole, offset), side, entered, found)
+  require every gap in 0..=whole.size {
+    if side.has(gap, from) and not side.has(gap, offset + entered) { level(whole, gap) != low }
+  }
+
+  claim is_nearest(whole, low, side, from, offset + found)
+
+  levels_in_part(run, whole, offset)
 }

@@ -543,10 +543,10 @@ proof fn rank_for<Item: Owned + Copy, Time: Owned + Copy>(
 
 // Whether this leaf has the items of `whole` from the slots in from..to, as far as this rank.
 spec fn Leaf.is_part_of(self, whole: Leaf<Item, Time>, from: Int, to: Int, count: Int) -> Bool {
-  is_part(@items, @slots, @kept[0], whole, from, to, count)
+  has_ranks_of(@items, @slots, @kept[0], whole, from, to, count)
 }
 
-spec fn is_part<Item: Owned + Copy, Time: Owned + Copy>(
+spec fn has_ranks_of<Item: Owned + Copy, Time: Owned + Copy>(
   items: [Item],
   slots: [u8; lanes],
   kept: u64,
@@ -632,7 +632,7 @@ proof fn parted<Item: Owned + Copy, Time: Owned + Copy>(
 
   prove whole.holds(whole.steps()) and whole.has_levels_of(whole.steps()) and whole.is_ranked(order)
   prove part.has_levels_of(steps) by { levels_of_part(whole.steps(), from, to) }
-  unfold is_part(part.items, part.slots, part.kept[0], whole, from, to, whole.items.size)
+  unfold has_ranks_of(part.items, part.slots, part.kept[0], whole, from, to, whole.items.size)
   prove every slot in 0..steps.size { steps[slot].action is :removal or part.rank(slot) >= 0 } by {
     prove whole.rank(from + slot) >= 0
   }
