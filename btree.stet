@@ -1,7 +1,7 @@
 // A sequence of steps in a B-tree, in the order of their ids. Each branch knows the lowest level
 // and the closest items of each of its children. Every call on one tree has to pass the same order.
 
-part proofs/btree_places, proofs/btree_summaries
+part proofs/btree_places, proofs/btree_summaries, proofs/btree_edits
 
 import masks { bitmask_x16, bitmask_x32 }
 import cpu/simd512
@@ -14,8 +14,8 @@ import ./internal/runs {
   has_entry, has_item, is_nearest, is_part, is_pick, lacks, levels_in_part, nearest_in_part,
   never_meets, outdoes, outdoes_in_turn, pick_in_part, pick_of_both,
 }
-import ./internal/steps { Fate, Order, Step, has_fate }
-import ./tournament { Child, Tournament, child_bits, fanout, is_best }
+import ./internal/steps { Fate, Order, Step, has_fate, is_closer, refated }
+import ./tournament { Child, Tournament, beats_the_rest, child_bits, fanout, is_best }
 
 // The way to a step or a gap, with a digit for the child at each branch and a last one for the
 // slot. Places compare as their steps do, and last until a step is added or removed. There are
@@ -384,6 +384,16 @@ internal inline fn Node.apply(
   change: Edit<Item, Time>,
   order: Order<Item>,
 ) -> Effect {
+  spec was = old self
+
+  proved require @is_sound(order) and @is_balanced() and @size() < @capacity()
+  proved require @allows(change, place)
+  claim never panics except ["deep recursion"]
+  claim @is_sound(order) and @is_edit_of(was, place, change, result)
+  claim self is not :empty and @width() == was.width() and @is_balanced_but(place)
+  claim if self is :leaf(_) { @size() >= was.size() - 1 } else { @size() == was.size() }
+  claim result.is_unbalanced or (@is_balanced() and (@size() == was.size() or @has_fair_size()))
+
   match edit self {
     :empty => panic("a place is inside the tree")
     :leaf(leaf) => leaf.apply(slot_of(place), change, order)
@@ -397,10 +407,39 @@ simd fn Branch.apply(
   change: Edit<Item, Time>,
   order: Order<Item>,
 ) -> Effect {
-  simd512.enable()
-  child = @child_at(place)
-  effect = @children[child].apply(place, change, order)
-  Effect {
+  spec was = (old self).node()
+
+  proved require @is_sound(order) and @node().is_balanced() and @node().allows(change, place)
+  claim never panics except ["deep recursion"]
+  claim @is_sound(order) and @node().is_edit_of(was, place, change, result)
+  claim @differs_in(old self, digit(place, @shift))
+  claim @node().is_balanced_but(place) and (result.is_unbalanced or @node().is_balanced())
+
+  (child, inner) = (@child_at(place), @inside(place))
+  proof edit_goes_down(self, change, place, order)
+  effect = @children[child].apply(inner, change, order)
+  noted = @note(child, effect, proof_only(old self), order)
+  proof edit_lifted(old self, self, child, change, (old @children)[child].position(inner))
+  noted
+}
+
+// Brings the summaries up to date, after an edit to one child of the branch that this `was`.
+inline fn Branch.note(
+  edit self,
+  child: Child,
+  effect: Effect,
+  was: ProofOnly<Branch<Item, Time>>,
+  order: Order<Item>,
+) -> Effect {
+  proved require was.is_sound(order) and identical(self, Branch { ..was, children: @children })
+  proved require @differs_in(was, child) and @children[child].is_sound(order)
+  proved require @children[child].differs_by(was.children[child], effect)
+  claim never panics
+  claim @is_sound(order) and @node().differs_by(was.node(), result)
+  claim result.is_unbalanced == effect.is_unbalanced
+
+  proof opened(was, order)
+  noted = Effect {
     ..effect,
     moves_lowest: effect.rise != 0 and @raise(child + Int(not effect.moves_lowest), effect.rise),
     has_new_least: effect.has_new_least
@@ -408,54 +447,79 @@ simd fn Branch.apply(
     has_new_greatest: effect.has_new_greatest
       and @greatest.set(child, @children[child].closest(:removed, order), :removed, order),
   }
+
+  proof resummed(was, self, child, effect.rise, effect.moves_lowest, order)
+  noted
 }
 
 // Marks the least kept item, which is passed, as removed. It mustn't be less than any that's
 // removed already. That's the common case of `apply`, and most of what it would work out is
-// known.
-internal inline fn Node.remove_least(edit self, item: Item, order: Order<Item>) {
+// known. Returns whether the lowest level changes.
+internal inline fn Node.remove_least(edit self, item: Item, order: Order<Item>) -> Bool {
+  spec was = old self
+
+  proved require @is_sound(order) and @best(:kept) is not none
+  proved require tops(@steps(), @best_at(:kept), item, order)
+  claim never panics except ["deep recursion"]
+  claim @is_sound(order) and identical(@steps(), refated(was.steps(), was.best_at(:kept), :removed))
+  claim @has_risen(was, 1, result) and @has_shape_of(was)
+
+  proof tree_knows_best(self, :kept, order)
   match edit self {
     :empty => panic("the tree has a kept item")
-    :leaf(leaf) => _ = leaf.remove_least(order)
-    :branch(branch) => _ = branch.remove_least(item, order)
+    :leaf(leaf) => leaf.remove_least(order).moves_lowest
+    :branch(branch) => branch.remove_least(item, order)
   }
 }
 
-// Returns whether the lowest level changes.
 simd fn Branch.remove_least(edit self, item: Item, order: Order<Item>) -> Bool {
-  simd512.enable()
-  child = @least.winner() else panic("the tree has a kept item")
-  @greatest.crown(child, item, :removed, order)
-  moves_lowest = match edit @children[child] {
-    :empty => panic("a child that has an item isn't empty")
-    :leaf(leaf) => {
-      effect = leaf.remove_least(order)
-      @least.replay(child, leaf.closest(:kept), :kept, order)
-      effect.moves_lowest
-    }
-    :branch(branch) => {
-      moves = branch.remove_least(item, order)
-      next = branch.closest(:kept)
-      if next is some(tied) and not order.before(item, tied) {
-        @least.crown(child, tied, :kept, order)
-      } else {
-        @least.replay(child, next, :kept, order)
-      }
+  spec was = (old self).node()
 
-      moves
-    }
+  proved require @is_sound(order) and @node().best(:kept) is not none
+  proved require tops(@steps(), @node().best_at(:kept), item, order)
+  claim never panics except ["deep recursion"]
+  claim @is_sound(order) and identical(@steps(), refated(was.steps(), was.best_at(:kept), :removed))
+  claim @node().has_risen(was, 1, result) and @node().has_shape_of(was)
+
+  proof opened(self, order)
+  proof least_goes_down(self, item, order)
+  child = @least.winner() else panic("the tree has a kept item")
+  spec node = @children[child]
+  @greatest.crown(child, item, :removed, order)
+  moves_lowest = @children[child].remove_least(item, order)
+  proof becomes_greatest(node.steps(), @children[child], node.best_at(:kept), item, order)
+  next = @children[child].closest(:kept, order)
+  if @shift > slot_bits and next is some(tied) and not order.before(item, tied) {
+    @least.crown(child, tied, :kept, order)
+  } else {
+    @least.replay(child, next, :kept, order)
   }
 
-  @raise(child + Int(not moves_lowest), 1)
+  moves = @raise(child + Int(not moves_lowest), 1)
+  proof resummed(old self, self, child, 1, moves_lowest, order)
+  proof edit_lifted(old self, self, child, :set_fate(:removed), node.best_at(:kept))
+  moves
 }
 
 // Adds 1 or -1 to the levels from this child on, and returns whether the lowest moves with them.
 simd fn Branch.raise(edit self, from: Int, rise: Int) -> Bool {
+  proved require 0 <= from <= fanout and -1 <= rise <= 1
+  proved require is_least(@lowest, @lows) and @has_modest_levels()
+  claim never panics
+  claim @is_raised(old self, from, rise) and @lowest == old @lowest + if result { rise } else { 0 }
+
   simd512.enable()
 
   // Without the shifts, the lanes are compared as bytes, and it's slow to widen the results.
   var least = [unused_low; 8]
-  for row in 0..fanout by 8 {
+  for quarter in 0..fanout / 8 {
+    invariant every child in 0..fanout {
+      @lows[child] == (old @lows)[child] + if from <= child < 8 * quarter { rise } else { 0 }
+    }
+
+    invariant every k in 0..8 { least[k] == least_in_column(@lows, k, quarter) }
+
+    row = 8 * quarter
     var lows = [0; 8]
     for k in 0..8 {
       lows[k] = @lows[row + k] + if ((row + k) << 32) >= (from << 32) { rise } else { 0 }
@@ -470,7 +534,15 @@ simd fn Branch.raise(edit self, from: Int, rise: Int) -> Bool {
   // The lowest is now either this or one more, so a comparison finds it sooner than a minimum
   // would.
   floor = @lowest + min(rise, 0)
-  lowest = floor + Int(bitmask_x16(k => k < 8 and least[k] == floor) == 0)
+  floors = bitmask_x16(k => k < 8 and least[k] == floor)
+  prove if floors == 0 {
+    every k in 0..8 { least[k] != floor }
+  } else {
+    has_bit(floors, floors.trailing_zeros())
+  }
+
+  prove every child in 0..fanout { floor <= least[child % 8] <= @lows[child] }
+  lowest = floor + Int(floors == 0)
   replace(edit @lowest, lowest) != lowest
 }
 

@@ -199,7 +199,7 @@ inline fn History.remove_least_in_tree(edit self, order: Order<Item>) -> Entry<I
     return @set_fate(@tree.closest_place(:kept, order), :removed, order)
   }
 
-  @tree.remove_least(least.item, order)
+  _ = @tree.remove_least(least.item, order)
   @least_in_tree = @tree.least_entry()
   if @least_in_tree is some(next) and not order.before(least.item, next.item) {
     @prefetched -= 1
