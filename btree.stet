@@ -1,14 +1,16 @@
 // A sequence of steps in a B-tree, in the order of their ids. Each branch knows the lowest level
 // and the closest items of each of its children. Every call on one tree has to pass the same order.
 
-part proofs/btree_places, proofs/btree_summaries, proofs/btree_edits
+part proofs/btree_places, proofs/btree_summaries, proofs/btree_edits, proofs/btree_balance
 
 import masks { bitmask_x16, bitmask_x32 }
 import cpu/simd512
 import ./retroqueue { Entry, Id }
 import ./internal/bits { Lane, Side, is_set, nearest_bit }
 import ./ids { Ids }
-import ./leaf { Edit, Effect, Leaf, leaf_capacity, leaf_has_best, leaf_has_levels, slot_bits }
+import ./leaf {
+  Edit, Effect, Leaf, leaf_capacity, leaf_has_best, leaf_has_levels, sealed_size, slot_bits,
+}
 import ./internal/levels { is_lowest, level }
 import ./internal/runs {
   has_entry, has_item, is_nearest, is_part, is_pick, lacks, levels_in_part, nearest_in_part,
@@ -75,7 +77,7 @@ type Branch<Item: Owned + Copy, Time: Owned + Copy> {
 // twigs.
 const lowest_fork = slot_bits + child_bits
 
-// This is above any level, however many steps are added or removed after it's set.
+// An unused child's low is this much above its branch's last level, so that it's never the lowest.
 const unused_low = 1 << 62
 
 // The gap after all the steps whose times aren't after this one.
@@ -553,21 +555,31 @@ internal fn Node.push(
   bound: Id<Time>,
   order: Order<Item>,
 ) {
+  spec was = old self
+
+  proved require @is_sound(order) and @is_balanced_root()
+  proved require leaf.is_sound(order) and leaf.size() == sealed_size
+  claim never panics except ["deep recursion", history_is_full]
+  claim @is_sound(order) and @is_balanced_root() and self is not :empty
+  claim identical(@steps(), was.steps() + (old leaf).steps())
+
   if self is :empty {
     self = :leaf(leaf)
     return
   }
 
-  if self is :leaf(_) { @deepen(bound.time, order) }
-  @as_branch().push(leaf, bound, order)
-  if @is_full() {
+  if self is :leaf(_) {
+    if @size() <= leaf_capacity / 4 { return @append(:leaf(leaf), bound, order) }
     @deepen(bound.time, order)
-    @as_branch().split(0, pushed_fanout, order)
   }
+
+  @as_branch().push(leaf, bound, order)
+  if @is_full() { @split_root(pushed_fanout, order) }
 }
 
-// A branch that's filled from its end keeps this many children, so it has room for a few more.
-const pushed_fanout = fanout - fanout / 8
+// A branch that's filled from its end keeps this many children, which leaves the next one just over
+// a quarter full.
+const pushed_fanout = fanout - (fanout / 4 + 1)
 
 simd fn Branch.push(
   edit self,
@@ -575,10 +587,20 @@ simd fn Branch.push(
   bound: Id<Time>,
   order: Order<Item>,
 ) {
-  simd512.enable()
+  proved require @is_sound(order) and @node().is_balanced() and @size() < fanout
+  proved require leaf.is_sound(order) and leaf.size() == sealed_size
+  claim never panics except ["deep recursion"]
+  claim @is_sound(order) and @node().is_balanced() and @shift == old @shift
+  claim Int(@shift == slot_bits) <= @size() - (old self).size() <= 1
+  claim identical(@steps(), (old self).steps() + (old leaf).steps())
+
+  proof opened(self, order)
+  proof steps_in_use(self)
   last = @size() - 1
   if @shift > slot_bits {
     @children[last].as_branch().push(leaf, bound, order)
+    proof child_replaced(old self, self, last, order)
+    proof steps_in_use(self)
     if @children[last].is_full() {
       @split(last, pushed_fanout, order)
     } else {
@@ -586,74 +608,269 @@ simd fn Branch.push(
     }
   } else {
     @adopt(last, :leaf(leaf), bound)
+    proof leaf_adopted(old self, self, order)
     @summarize(last + 1, order)
   }
 }
 
 // Puts a root under a new one. `filler` is any time.
 fn Node.deepen(edit self, filler: Time, order: Order<Item>) {
+  proved require @is_sound(order) and self is not :empty
+  claim never panics except [history_is_full]
+  claim @is_sound(order) and identical(@steps(), (old self).steps())
+  claim self is :branch(root)
+    and root.size() == 1
+    and root.is_packed()
+    and identical(root.children[0], old self)
+
   shift = if self is :branch(branch) { branch.shift + child_bits } else { slot_bits }
+  if shift > max_shift { history_is_full() }
   var root = Box.of(Branch<Item, Time> { shift, bounds: Ids.new(filler) })
   root.children[0] = replace(edit self, :empty)
+  prove root.has_sound_children(order)
+  proof steps_in_use(root.value)
   root.summarize(0, order)
   self = :branch(root)
 }
 
-// Splits a child in two, of which the first keeps `count` of its steps or children.
-fn Branch.split(edit self, child: Child, count: Int, order: Order<Item>) {
-  (later, bound): (Node<Item, Time>, Id<Time>) = match edit @children[child] {
-    :empty => panic("a child isn't empty")
-    :leaf(leaf) => (:leaf(Box.of(leaf.split_off(count, order))), leaf.ids.get(count - 1))
-    :branch(branch) => branch.split_off(count, order)
+fn history_is_full() -> never {
+  panic("the history is too long for a place to have enough digits")
+}
+
+// Splits a root that's full in two, under a new one. The first keeps `count` of its steps or
+// children.
+fn Node.split_root(edit self, count: Int, order: Order<Item>) {
+  proved require @is_sound(order) and @is_balanced() and @size() == @capacity()
+  proved require @capacity() / 4 < min(count, @size() - count)
+  claim never panics except [history_is_full]
+  claim @is_sound(order) and @is_balanced_root() and self is not :empty
+  claim identical(@steps(), (old self).steps())
+
+  filler = if self is :branch(branch) {
+    copy branch.bounds.time(0)
+  } else {
+    copy @as_leaf().ids.time(0)
   }
 
+  @deepen(filler, order)
+  @as_branch().split(0, count, order)
+}
+
+// Splits a child in two, of which the first keeps `count` of its steps or children.
+fn Branch.split(edit self, child: Child, count: Int, order: Order<Item>) {
+  spec node = (old @children)[child]
+
+  proved require @has_sound_children(order) and @is_summed_until(child, order)
+  proved require child < @size() < fanout
+    and node.is_balanced()
+    and node.capacity() / 4 < min(count, node.size() - count)
+  claim never panics
+  claim @is_sound(order)
+    and identical(@steps(), (old self).steps())
+    and @has_one_more(old self, child)
+  claim @children[child].is_fair() and @children[child].size() == count
+  claim @children[child + 1].is_fair() and @children[child + 1].size() == node.size() - count
+
+  (later, bound) = @children[child].split_off(count, order)
   @adopt(child, later, bound)
+  prove @has_one_more(old self, child) and @has_sound_children(order)
+  proof same_steps(self, old self, child)
+  proof still_summed(old self, self, child, order)
   @summarize(child, order)
 }
 
-// Removes the children after the first `count`, and returns them with the bound that was before
+// Removes the steps or children after the first `count`, and returns them with a bound to go before
 // them.
-fn Branch.split_off(edit self, count: Int, order: Order<Item>) -> (Node<Item, Time>, Id<Time>) {
-  var later = Box.of(Branch<Item, Time> { shift: @shift, bounds: @bounds.split_off(count) })
-  for child in 0..later.size() {
-    swap(edit @children[count + child], edit later.children[child])
-  }
+inline fn Node.split_off(
+  edit self,
+  count: Int,
+  order: Order<Item>,
+) -> (Node<Item, Time>, Id<Time>) {
+  spec was = old self
 
+  proved require @is_sound(order) and @is_balanced() and 0 < count < @size()
+  claim never panics
+  claim @is_sound(order) and @is_balanced() and @width() == was.width() and @size() == count
+  claim result.0.is_sound(order) and result.0.is_balanced() and result.0.width() == was.width()
+  claim result.0.size() == was.size() - count and was.size() <= was.capacity()
+  claim identical(@steps() + result.0.steps(), was.steps())
+
+  match edit self {
+    :empty => panic("a child isn't empty")
+    :leaf(leaf) => {
+      bound = leaf.ids.get(count - 1)
+      (:leaf(Box.of(leaf.split_off(count, order))), bound)
+    }
+    :branch(branch) => branch.split_off(count, order)
+  }
+}
+
+fn Branch.split_off(edit self, count: Int, order: Order<Item>) -> (Node<Item, Time>, Id<Time>) {
+  proved require @is_sound(order) and @node().is_balanced() and 0 < count < @size()
+  claim never panics
+  claim @is_sound(order) and @node().is_balanced() and @shift == old @shift and @size() == count
+  claim result.0.is_sound(order) and result.0.is_balanced() and result.0.width() == @node().width()
+  claim result.0.size() == (old self).size() - count
+  claim identical(@steps() + result.0.steps(), (old self).steps())
+
+  proof opened(self, order)
   bound = @bounds.get(count - 1)
-  @bounds.remove(count - 1)
+  var later = @disown_from(count)
+  proof halves(old self, self, later.value, order)
+  proof still_summed(old self, self, count, order)
   @summarize(count, order)
   later.summarize(0, order)
   (:branch(later), bound)
 }
 
+// Moves the children from this one on to a new branch. It leaves the summaries out of date.
+fn Branch.disown_from(edit self, from: Child) -> Box<Branch<Item, Time>> {
+  proved require @is_packed() and 0 < from < @size()
+  claim never panics
+  claim @size() == from and @is_run_of(old self, 0)
+  claim result.size() == (old self).size() - from and result.is_run_of(old self, from)
+  claim result.least.is_blank() and result.greatest.is_blank()
+
+  var later = Box.of(Branch<Item, Time> { shift: @shift, bounds: @bounds.split_off(from) })
+  for child in 0..later.size() {
+    invariant every at in 0..fanout {
+      if at < child {
+        identical(later.children[at], (old @children)[from + at])
+      } else {
+        later.children[at] is :empty
+      }
+    }
+
+    invariant every at in 0..fanout {
+      if from <= at < from + child {
+        @children[at] is :empty
+      } else {
+        identical(@children[at], (old @children)[at])
+      }
+    }
+
+    swap(edit @children[from + child], edit later.children[child])
+  }
+
+  @bounds.remove(from - 1)
+  later
+}
+
 // Adds a child after this one, with a bound between them. It leaves the summaries out of date.
 fn Branch.adopt(edit self, child: Child, take later: Node<Item, Time>, bound: Id<Time>) {
+  proved require child < @size() < fanout
+    and every at in @size()..fanout { @children[at] is :empty }
+  claim never panics
+  claim @has_one_more(old self, child) and identical(@bounds.id(child), bound)
+  claim identical(@children[child], (old @children)[child])
+    and identical(@children[child + 1], old later)
+
   @children[@size()] = later
   @bounds.insert(child, bound)
   @children[child + 1..@size()].rotate_right(1)
 }
 
+// Undoes `adopt`, and returns the child.
+fn Branch.disown(edit self, child: Child) -> Node<Item, Time> {
+  proved require @is_packed() and child + 1 < @size()
+  claim never panics
+  claim (old self).has_one_more(self, child)
+  claim identical(@children[child], (old @children)[child])
+    and identical(result, (old @children)[child + 1])
+
+  later = replace(edit @children[child + 1], :empty)
+  @children[child + 1..@size()].rotate_left(1)
+  @bounds.remove(child)
+  later
+}
+
 // Works out the summaries afresh for the children from this one on.
 simd fn Branch.summarize(edit self, from: Int, order: Order<Item>) {
+  proved require @has_sound_children(order)
+    and 0 <= from <= @size()
+    and @is_summed_until(from, order)
+  claim never panics
+  claim @is_sound(order) and identical(@steps(), (old self).steps())
+  claim @node().is_balanced() == (old self).node().is_balanced()
+
   simd512.enable()
+  @sum_levels(from, order)
+  enter_children(edit @least, @children, from, :kept, order)
+  enter_children(edit @greatest, @children, from, :removed, order)
+  prove @has_lows() and @has_contest(:kept, order) and @has_contest(:removed, order)
+}
+
+inline fn Branch.sum_levels(edit self, from: Int, _order: Order<Item>) {
+  proved require @has_sound_children(_order) and 0 <= from <= @size()
+  proved require every at in 0..from { @lows[at] == @start(at) + @children[at].lowest() }
+  claim never panics
+  claim @has_lows()
+
   var start = 0
   if from > 0 {
+    proof start_is_modest(self, from, _order)
     start = @lows[from - 1] - @children[from - 1].lowest() + @children[from - 1].rise()
   }
 
-  for child in from..fanout {
-    if child >= @size() and @lows[child] > unused_low / 2 { break }
-    node = @children[child]
-    @lows[child] = if child < @size() { start + node.lowest() } else { unused_low }
-    start += node.rise()
-    _ = @least.set(child, node.closest(:kept, order), :kept, order)
-    _ = @greatest.set(child, node.closest(:removed, order), :removed, order)
+  for child in from..@size() {
+    invariant start == @start(child)
+    invariant every at in 0..child { @lows[at] == @start(at) + @children[at].lowest() }
+
+    proof start_is_modest(self, child, _order)
+    @lows[child] = start + @children[child].lowest()
+    start += @children[child].rise()
+  }
+
+  proof start_is_modest(self, @size(), _order)
+  spec used = @lows
+  for child in @size()..fanout {
+    invariant every at in 0..child {
+      @lows[at] == if at < @size() { used[at] } else { unused_low + start }
+    }
+
+    @lows[child] = unused_low + start
   }
 
   @rise = start
-  var lowest = 0
-  for low in @lows { lowest = min(lowest, low) }
-  @lowest = lowest
+  @lowest = lowest_of(@lows)
+}
+
+inline fn lowest_of(lows: [Int; fanout]) -> Int {
+  claim is_least(result, lows)
+
+  var lowest = lows[0]
+  for child in 0..fanout {
+    invariant (every at in 0..child { lowest <= lows[at] })
+      and any at in 0..fanout { lowest == lows[at] }
+
+    lowest = min(lowest, lows[child])
+  }
+
+  lowest
+}
+
+// Gives a tournament the items of the children from this one on.
+inline fn enter_children<Item: Owned + Copy, Time: Owned + Copy>(
+  edit contest: Tournament<Item>,
+  children: [Node<Item, Time>; fanout],
+  from: Int,
+  fate: Fate,
+  order: Order<Item>,
+) {
+  proved require 0 <= from <= fanout and every node in children { node.is_sound(order) }
+  proved require contest.is_sound(fate, order)
+    and every at in 0..from { is_copy(contest.items[at], children[at].best(fate), order) }
+  claim never panics
+  claim contest.is_sound(fate, order)
+    and every at in 0..fanout { is_copy(contest.items[at], children[at].best(fate), order) }
+
+  for child in from..fanout {
+    invariant contest.is_sound(fate, order)
+      and every at in 0..child { is_copy(contest.items[at], children[at].best(fate), order) }
+
+    if children[child] is :empty and contest.item(child) is none { continue }
+    _ = contest.set(child, children[child].closest(fate, order), fate, order)
+  }
 }
 
 inline fn Branch.prefetch(self) {
@@ -731,48 +948,96 @@ inline fn Node.lowest(self) -> Int {
 }
 
 // Restores the sizes of the nodes on the way from a root to a place, after a step has been added or
-// removed there. Afterward none is full, and all but the first and last at each depth are over a
-// quarter full.
+// removed there. Afterward none is full, and all but the root are over a quarter full.
 internal fn Node.rebalance(edit self, place: Place, order: Order<Item>) {
+  proved require @is_sound(order) and @is_balanced_root_but(place)
+  claim never panics except ["deep recursion", history_is_full]
+  claim @is_sound(order) and @is_balanced_root() and identical(@steps(), (old self).steps())
+
   if edit self is :branch(branch) { branch.rebalance(place, order) }
   if @is_full() {
-    filler = copy @leaf_at(0).ids.time(0)
-    half = @size() / 2
-    @deepen(filler, order)
-    @as_branch().split(0, half, order)
+    @split_root(@size() / 2, order)
   } else if @size() == 0 {
     self = :empty
   } else if self is :branch(_) and @size() == 1 {
+    proof only_child(self, order)
     self = replace(edit @as_branch().children[0], :empty)
   }
 }
 
 fn Branch.rebalance(edit self, place: Place, order: Order<Item>) {
-  child = @child_at(place)
-  if edit @children[child] is :branch(branch) { branch.rebalance(place, order) }
+  proved require @is_sound(order) and @node().is_balanced_but(place) and 1 < @size() < fanout
+  claim never panics except ["deep recursion"]
+  claim @is_rebalanced(old self, order)
+
+  proof opened(self, order)
+  (child, inner) = (@child_at(place), @inside(place))
+  prove child < @size() and @is_fair_but(child)
+  if edit @children[child] is :branch(branch) { branch.rebalance(inner, order) }
+  proof regrouped(old self, self, child, order)
+  proof opened(self, order)
   (size, capacity) = (@children[child].size(), @children[child].capacity())
   if size == capacity {
     @split(child, size / 2, order)
   } else if size <= capacity / 4 {
-    // The child is merged with its neighbor, or with half of it if the whole wouldn't fit.
-    neighbor = if child == 0 { 1 } else { child - 1 }
-    is_crowded = size + @children[neighbor].size() >= capacity
-    if is_crowded { @split(neighbor, @children[neighbor].size() / 2, order) }
-    @merge(if child == 0 { 0 } else { neighbor + Int(is_crowded) }, order)
+    @refill(child, order)
   }
+}
+
+// Merges a child that's a quarter full with its neighbor, or with half of it if the whole wouldn't
+// fit.
+fn Branch.refill(edit self, child: Child, order: Order<Item>) {
+  proved require @is_sound(order) and max(child, 1) < @size() < fanout and @is_fair_but(child)
+  proved require @children[child].is_balanced()
+    and @children[child].size() == @children[child].capacity() / 4
+  claim never panics
+  claim @is_rebalanced(old self, order)
+
+  proof opened(self, order)
+  neighbor = if child == 0 { 1 } else { child - 1 }
+  is_crowded = @children[child].size() + @children[neighbor].size() >= @children[child].capacity()
+  if is_crowded { @split(neighbor, @children[neighbor].size() / 2, order) }
+  prove @is_packed()
+  @merge(if child == 0 { 0 } else { neighbor + Int(is_crowded) }, order)
 }
 
 // Merges a child with the next one.
 fn Branch.merge(edit self, child: Child, order: Order<Item>) {
-  match take replace(edit @children[child + 1], :empty) {
-    :empty => panic("a branch has two children or more")
-    :leaf(later) => if edit @children[child] is :leaf(leaf) { leaf.append(later.value, order) }
-    :branch(later) => @children[child].as_branch().append(later, @bounds.get(child), order)
-  }
+  spec first = (old @children)[child]
+  spec second = (old @children)[child + 1]
 
-  @children[child + 1..@size()].rotate_left(1)
-  @bounds.remove(child)
+  proved require @is_sound(order) and child + 1 < @size() <= fanout
+  proved require first.is_balanced() and second.is_balanced()
+  proved require first.capacity() / 4 < first.size() + second.size() < first.capacity()
+  proved require every at, node in @children { child <= at <= child + 1 or node.is_fair() }
+  claim never panics
+  claim @is_rebalanced(old self, order) and @size() == (old self).size() - 1
+
+  proof opened(self, order)
+  bound = @bounds.get(child)
+  later = @disown(child)
+  @children[child].append(later, bound, order)
+  proof merged(old self, self, child, order)
   @summarize(child, order)
+}
+
+// Adds the steps or children of the node that follows this one, after this bound.
+fn Node.append(edit self, take later: Node<Item, Time>, bound: Id<Time>, order: Order<Item>) {
+  spec was = old self
+
+  proved require @is_sound(order) and @is_balanced() and self is not :empty
+  proved require later.is_sound(order) and later.is_balanced() and later is not :empty
+  proved require later.width() == @width() and @size() + later.size() < @capacity()
+  claim never panics
+  claim @is_sound(order) and @is_balanced() and self is not :empty and @width() == was.width()
+  claim @size() == was.size() + (old later).size()
+    and identical(@steps(), was.steps() + (old later).steps())
+
+  match take later {
+    :empty => panic("a branch has two children or more")
+    :leaf(next) => if edit self is :leaf(leaf) { leaf.append(next.value, order) }
+    :branch(next) => @as_branch().append(next, bound, order)
+  }
 }
 
 fn Branch.append(
@@ -781,11 +1046,48 @@ fn Branch.append(
   bound: Id<Time>,
   order: Order<Item>,
 ) {
-  from = @size()
-  for child in 0..later.size() {
-    node = replace(edit later.children[child], :empty)
-    @adopt(@size() - 1, node, if child == 0 { bound } else { later.bounds.get(child - 1) })
-  }
+  spec second = (old later).value
 
+  proved require @is_sound(order) and later.is_sound(order) and @size() + later.size() < fanout
+  proved require @node().is_balanced() and later.node().is_balanced() and later.shift == @shift
+  claim never panics
+  claim @is_sound(order) and @node().is_balanced() and @shift == old @shift
+  claim @size() == (old self).size() + second.size()
+    and identical(@steps(), (old self).steps() + second.steps())
+
+  proof opened(self, order)
+  prove second.has_sound_children(order)
+  from = @size()
+  @adopt_all(later, bound)
+  proof halves(self, old self, second, order)
+  proof still_summed(old self, self, from, order)
   @summarize(from, order)
+}
+
+// Adds another branch's children at the end. It leaves the summaries out of date.
+fn Branch.adopt_all(edit self, take later: Box<Branch<Item, Time>>, bound: Id<Time>) {
+  spec second = (old later).value
+  spec from = (old self).size()
+
+  proved require @is_packed()
+    and later.is_packed()
+    and later.shift == @shift
+    and @size() + later.size() < fanout
+  claim never panics
+  claim @size() == from + second.size() and every at in @size()..fanout { @children[at] is :empty }
+  claim (old self).is_run_of(self, 0)
+    and second.is_run_of(self, from)
+    and identical(@bounds.id(from - 1), bound)
+
+  for child in 0..later.size() {
+    invariant @size() == from + child and every at in @size()..fanout { @children[at] is :empty }
+    invariant (old self).is_run_of(self, 0)
+      and (child == 0 or identical(@bounds.id(from - 1), bound))
+    invariant every at in 0..child { identical(second.children[at], @children[from + at]) }
+    invariant every at in 0..child - 1 { identical(second.bounds.id(at), @bounds.id(from + at)) }
+    invariant every at in child..fanout { identical(later.children[at], second.children[at]) }
+
+    @children[@size()] = replace(edit later.children[child], :empty)
+    @bounds.push(if child == 0 { bound } else { later.bounds.get(child - 1) })
+  }
 }

@@ -90,9 +90,9 @@ fn scan(steps: [Step<Int, Id<Int>>], fate: Fate, from: Int, to: Int) -> Int? {
 
 // Returns a node's steps, and expects its summaries to describe them and its shape to be sound.
 // `shift` is where its parent's digit is in a place.
-fn measured(node: Node<Int, Int>, shift: Int?, is_at_edge: Bool) -> Steps {
+fn measured(node: Node<Int, Int>, shift: Int?) -> Steps {
   var steps = Steps()
-  expect not node.is_full() and (is_at_edge or node.size() > node.capacity() / 4)
+  expect not node.is_full() and (shift is none or node.size() > node.capacity() / 4)
   match node {
     :empty => expect shift is none
     :leaf(leaf) => {
@@ -108,10 +108,7 @@ fn measured(node: Node<Int, Int>, shift: Int?, is_at_edge: Bool) -> Steps {
     }
     :branch(branch) => {
       expect branch.size() >= 2 and (shift is none or shift == branch.shift + child_bits)
-      for child in 0..branch.size() {
-        is_outer = is_at_edge and (child == 0 or child == branch.size() - 1)
-        steps.append(measured(branch.children[child], branch.shift, is_outer))
-      }
+      for child in 0..branch.size() { steps.append(measured(branch.children[child], branch.shift)) }
     }
   }
 
@@ -132,7 +129,7 @@ fn measured(node: Node<Int, Int>, shift: Int?, is_at_edge: Bool) -> Steps {
 }
 
 fn Trial.compare(edit self) {
-  expect measured(@root, none, true) == @list
+  expect measured(@root, none) == @list
   if not @list.is_empty() { @search_from(@rng.below(@list.size)) }
 
   var kept = List<Entry<Int, Int>>()
