@@ -1,20 +1,26 @@
 // A sequence of steps in a B-tree, in the order of their ids. Each branch knows the lowest level
 // and the closest items of each of its children. Every call on one tree has to pass the same order.
 
-part proofs/btree_places, proofs/btree_summaries, proofs/btree_edits, proofs/btree_balance
+part proofs/btree_places
+part proofs/btree_summaries
+part proofs/btree_edits
+part proofs/btree_balance
+part proofs/btree_spans
 
 import masks { bitmask_x16, bitmask_x32 }
 import cpu/simd512
 import ./retroqueue { Entry, Id }
 import ./internal/bits { Lane, Side, is_set, nearest_bit }
-import ./ids { Ids }
+import ./ids { Ids, precedes }
 import ./leaf {
-  Edit, Effect, Leaf, leaf_capacity, leaf_has_best, leaf_has_levels, sealed_size, slot_bits,
+  Edit, Effect, Leaf, leaf_capacity, leaf_has_best, leaf_has_ids, leaf_has_levels, leaf_is_listed,
+  sealed_size, slot_bits,
 }
 import ./internal/levels { is_lowest, level }
 import ./internal/runs {
-  has_entry, has_item, is_nearest, is_part, is_pick, lacks, levels_in_part, nearest_in_part,
-  never_meets, outdoes, outdoes_in_turn, pick_in_part, pick_of_both,
+  has_entry, has_item, has_label, is_listing, listings_join, nothing_to_list, is_nearest, is_part,
+  is_pick, lacks, levels_in_part, nearest_in_part, never_meets, outdoes, outdoes_in_turn,
+  pick_in_part, pick_of_both,
 }
 import ./internal/steps { Fate, Order, Step, has_fate, is_closer, refated }
 import ./tournament { Child, Tournament, beats_the_rest, child_bits, fanout, is_best }
@@ -82,13 +88,69 @@ const unused_low = 1 << 62
 
 // The gap after all the steps whose times aren't after this one.
 internal inline fn Node.gap_after(self, time: Time, order: Order<Time>) -> Place {
-  (start, leaf) = @descend(branch => branch.bounds.count_until(time, order), is_cold: true)
-  start | leaf.ids.count_until(time, order)
+  proved require @is_shaped() and self is not :empty
+  claim never panics
+  claim @is_gap_after(result, time, order)
+
+  var node: read Node<Item, Time> = self, start: Place = 0
+  while node is :branch(branch) {
+    invariant node.can_start_at(start) and @leads_to(node, start, time, order)
+    decreases node.width()
+
+    child = branch.bounds.count_until(time, order)
+    proof goes_down(branch.value, start, child)
+    proof time_goes_down(self, branch.value, start, child, time, order)
+    start += branch.place_of(child)
+    node = branch.cold_child(child)
+  }
+
+  slot = node.cold_leaf().ids.count_until(time, order)
+  prove node.is_gap_after(slot, time, order)
+  start + slot
 }
 
 internal inline fn Node.find(self, id: Id<Time>, order: Order<Time>) -> Place? {
-  (start, leaf) = @descend(branch => branch.bounds.count_before(id, order), is_cold: true)
-  start | try leaf.ids.find(id, order)
+  proved require @is_shaped() and self is not :empty
+  claim never panics
+  claim if result is some(place) {
+    @has_step(place) and @step(place)?.label.serial == id.serial
+  } else {
+    not @must_find(id, order)
+  }
+
+  var node: read Node<Item, Time> = self, start: Place = 0
+  while node is :branch(branch) {
+    invariant node.can_start_at(start) and @has_node(node, start)
+    invariant if @must_find(id, order) { node.must_find(id, order) }
+    decreases node.width()
+
+    child = branch.bounds.count_before(id, order)
+    proof goes_down(branch.value, start, child)
+    proof place_goes_down(self, branch.value, start, child)
+    proof if @must_find(id, order) { id_goes_down(branch.value, child, id, order) }
+    start += branch.place_of(child)
+    node = branch.cold_child(child)
+  }
+
+  leaf = node.cold_leaf()
+  proof leaf_has_ids(leaf)
+  slot = try leaf.ids.find(id, order)
+  prove node.has_step(slot) and node.position(slot) == slot
+  start + slot
+}
+
+// These two start to load all that an edit will need of a twig or a leaf, since a search by time
+// seldom finds them in the cache.
+inline fn Branch.cold_child(self, child: Child) -> read Node<Item, Time> {
+  node = @children[child]
+  if @shift == lowest_fork and node is :branch(twig) { twig.prefetch() }
+  node
+}
+
+inline fn Node.cold_leaf(self) -> read Leaf<Item, Time> {
+  leaf = @as_leaf()
+  leaf.prefetch()
+  leaf
 }
 
 internal inline fn Node.leaf_at(self, place: Place) -> read Leaf<Item, Time> {
@@ -330,7 +392,10 @@ inline fn Branch.lowest_children(self) -> u64 {
 
 // Equal items leave in the history's order, each from a leaf that's unlikely to be in the cache.
 // This loads several of the next ones together, so that their waits overlap, and returns how many.
-internal simd fn Node.prefetch_ties(self, order: Order<Item>) -> Int {
+internal simd fn Node.prefetch_ties(self, order: Order<Item>) -> Size {
+  proved require @is_shaped()
+  claim never panics except ["deep recursion"]
+
   simd512.enable()
   :branch(branch) = self else return 0
   winner = branch.least.winner() else return 0
@@ -341,6 +406,8 @@ internal simd fn Node.prefetch_ties(self, order: Order<Item>) -> Int {
   twigs.reserve(fanout)
   leaves.reserve(4 * fanout)
   for child in winner..branch.size() {
+    invariant twigs.size <= child
+
     if branch.least.item(child) is some(other)
         and not order.before(item, other)
         and branch.children[child] is :branch(twig) {
@@ -350,9 +417,14 @@ internal simd fn Node.prefetch_ties(self, order: Order<Item>) -> Int {
     }
   }
 
-  for twig in twigs {
+  for done, twig in twigs {
+    invariant leaves.size <= done << fanout
+
     var ties = twig.least.ties(item, order)
     while ties != 0 {
+      invariant leaves.size + ties <= (done + 1) << fanout
+      decreases ties
+
       if twig.children[ties.trailing_zeros()] is :leaf(leaf) {
         leaf.prefetch_head()
         leaves.push(leaf.value)
@@ -367,14 +439,22 @@ internal simd fn Node.prefetch_ties(self, order: Order<Item>) -> Int {
 }
 
 // Adds the kept items to a list, with equal ones in the history's order.
-internal simd fn Node.collect_kept(self, edit found: List<Entry<Item, Time>>) {
+internal simd fn Node.collect_kept(self, edit found: List<Entry<Item, Time>>, order: Order<Item>) {
+  proved require @is_sound(order)
+  claim identical(found, old found + @kept_entries())
+
   simd512.enable()
-  match self {
-    :empty => {}
-    :leaf(leaf) => leaf.collect_kept(edit found)
-    :branch(branch) => for child in 0..branch.size() {
-      if branch.children.get(child + 2) is some(:leaf(ahead)) { ahead.prefetch() }
-      if branch.least.item(child) is not none { branch.children[child].collect_kept(edit found) }
+  if self is :leaf(leaf) { return leaf.collect_kept(edit found) }
+  :branch(branch) = self else return
+  for child in 0..fanout {
+    invariant identical(found, old found + branch.kept_entries(child))
+
+    proof one_more_listed(branch.value, child)
+    proof tree_is_listed(branch.children[child], order)
+    prove is_copy(branch.least.items[child], branch.children[child].best(:kept), order)
+    if branch.children.get(child + 2) is some(:leaf(ahead)) { ahead.prefetch() }
+    if branch.least.item(child) is not none {
+      branch.children[child].collect_kept(edit found, order)
     }
   }
 }
@@ -395,12 +475,16 @@ internal inline fn Node.apply(
   claim self is not :empty and @width() == was.width() and @is_balanced_but(place)
   claim if self is :leaf(_) { @size() >= was.size() - 1 } else { @size() == was.size() }
   claim result.is_unbalanced or (@is_balanced() and (@size() == was.size() or @has_fair_size()))
+  claim @stays_in_spans(was, place, change)
 
-  match edit self {
+  effect = match edit self {
     :empty => panic("a place is inside the tree")
     :leaf(leaf) => leaf.apply(slot_of(place), change, order)
     :branch(branch) => branch.apply(place, change, order)
   }
+
+  proof if self is :leaf(_) { leaf_stays_in_spans(was, self, place, change) }
+  effect
 }
 
 simd fn Branch.apply(
@@ -416,11 +500,13 @@ simd fn Branch.apply(
   claim @is_sound(order) and @node().is_edit_of(was, place, change, result)
   claim @differs_in(old self, digit(place, @shift))
   claim @node().is_balanced_but(place) and (result.is_unbalanced or @node().is_balanced())
+  claim @node().stays_in_spans(was, place, change)
 
   (child, inner) = (@child_at(place), @inside(place))
   proof edit_goes_down(self, change, place, order)
   effect = @children[child].apply(inner, change, order)
   noted = @note(child, effect, proof_only(old self), order)
+  proof branch_stays_in_spans(old self, self, place, change)
   proof edit_lifted(old self, self, child, change, (old @children)[child].position(inner))
   noted
 }
@@ -465,13 +551,20 @@ internal inline fn Node.remove_least(edit self, item: Item, order: Order<Item>) 
   claim never panics except ["deep recursion"]
   claim @is_sound(order) and identical(@steps(), refated(was.steps(), was.best_at(:kept), :removed))
   claim @has_risen(was, 1, result) and @has_shape_of(was)
+  claim @keeps_spans_of(was)
 
   proof tree_knows_best(self, :kept, order)
-  match edit self {
+  moves_lowest = match edit self {
     :empty => panic("the tree has a kept item")
     :leaf(leaf) => leaf.remove_least(order).moves_lowest
     :branch(branch) => branch.remove_least(item, order)
   }
+
+  proof if self is :leaf(_) {
+    leaf_stays_in_spans(was, self, was.best_place(:kept), :set_fate(:removed))
+  }
+
+  moves_lowest
 }
 
 simd fn Branch.remove_least(edit self, item: Item, order: Order<Item>) -> Bool {
@@ -482,6 +575,7 @@ simd fn Branch.remove_least(edit self, item: Item, order: Order<Item>) -> Bool {
   claim never panics except ["deep recursion"]
   claim @is_sound(order) and identical(@steps(), refated(was.steps(), was.best_at(:kept), :removed))
   claim @node().has_risen(was, 1, result) and @node().has_shape_of(was)
+  claim @node().keeps_spans_of(was)
 
   proof opened(self, order)
   proof least_goes_down(self, item, order)
@@ -499,6 +593,7 @@ simd fn Branch.remove_least(edit self, item: Item, order: Order<Item>) -> Bool {
 
   moves = @raise(child + Int(not moves_lowest), 1)
   proof resummed(old self, self, child, 1, moves_lowest, order)
+  proof child_keeps_spans(old self, self, child)
   proof edit_lifted(old self, self, child, :set_fate(:removed), node.best_at(:kept))
   moves
 }
@@ -562,6 +657,11 @@ internal fn Node.push(
   claim never panics except ["deep recursion", history_is_full]
   claim @is_sound(order) and @is_balanced_root() and self is not :empty
   claim identical(@steps(), was.steps() + (old leaf).steps())
+  claim if was is :empty {
+    identical(self, :leaf(old leaf))
+  } else {
+    @joins(was, bound, :leaf(old leaf))
+  }
 
   if self is :empty {
     self = :leaf(leaf)
@@ -593,12 +693,14 @@ simd fn Branch.push(
   claim @is_sound(order) and @node().is_balanced() and @shift == old @shift
   claim Int(@shift == slot_bits) <= @size() - (old self).size() <= 1
   claim identical(@steps(), (old self).steps() + (old leaf).steps())
+  claim @node().joins((old self).node(), bound, :leaf(old leaf))
 
   proof opened(self, order)
   proof steps_in_use(self)
   last = @size() - 1
   if @shift > slot_bits {
     @children[last].as_branch().push(leaf, bound, order)
+    proof leaf_joins(old self, self, bound, :leaf(old leaf))
     proof child_replaced(old self, self, last, order)
     proof steps_in_use(self)
     if @children[last].is_full() {
@@ -608,6 +710,7 @@ simd fn Branch.push(
     }
   } else {
     @adopt(last, :leaf(leaf), bound)
+    proof leaf_joins(old self, self, bound, :leaf(old leaf))
     proof leaf_adopted(old self, self, order)
     @summarize(last + 1, order)
   }
@@ -622,6 +725,7 @@ fn Node.deepen(edit self, filler: Time, order: Order<Item>) {
     and root.size() == 1
     and root.is_packed()
     and identical(root.children[0], old self)
+  claim @keeps_spans_of(old self)
 
   shift = if self is :branch(branch) { branch.shift + child_bits } else { slot_bits }
   if shift > max_shift { history_is_full() }
@@ -629,6 +733,7 @@ fn Node.deepen(edit self, filler: Time, order: Order<Item>) {
   root.children[0] = replace(edit self, :empty)
   prove root.has_sound_children(order)
   proof steps_in_use(root.value)
+  prove root.node().keeps_spans_of(old self)
   root.summarize(0, order)
   self = :branch(root)
 }
@@ -645,6 +750,7 @@ fn Node.split_root(edit self, count: Int, order: Order<Item>) {
   claim never panics except [history_is_full]
   claim @is_sound(order) and @is_balanced_root() and self is not :empty
   claim identical(@steps(), (old self).steps())
+  claim @keeps_spans_of(old self)
 
   filler = if self is :branch(branch) {
     copy branch.bounds.time(0)
@@ -670,10 +776,12 @@ fn Branch.split(edit self, child: Child, count: Int, order: Order<Item>) {
     and @has_one_more(old self, child)
   claim @children[child].is_fair() and @children[child].size() == count
   claim @children[child + 1].is_fair() and @children[child + 1].size() == node.size() - count
+  claim @node().keeps_spans_of((old self).node())
 
   (later, bound) = @children[child].split_off(count, order)
   @adopt(child, later, bound)
   prove @has_one_more(old self, child) and @has_sound_children(order)
+  proof child_splits(self, old self, child)
   proof same_steps(self, old self, child)
   proof still_summed(old self, self, child, order)
   @summarize(child, order)
@@ -694,15 +802,20 @@ inline fn Node.split_off(
   claim result.0.is_sound(order) and result.0.is_balanced() and result.0.width() == was.width()
   claim result.0.size() == was.size() - count and was.size() <= was.capacity()
   claim identical(@steps() + result.0.steps(), was.steps())
+  claim was.splits_into(self, result.1, result.0)
 
-  match edit self {
+  cut: (Node<Item, Time>, Id<Time>) = match edit self {
     :empty => panic("a child isn't empty")
     :leaf(leaf) => {
+      proof leaf_has_ids(leaf.value)
       bound = leaf.ids.get(count - 1)
       (:leaf(Box.of(leaf.split_off(count, order))), bound)
     }
     :branch(branch) => branch.split_off(count, order)
   }
+
+  proof if self is :leaf(_) { leaf_splits(was, self, cut.1, cut.0) }
+  cut
 }
 
 fn Branch.split_off(edit self, count: Int, order: Order<Item>) -> (Node<Item, Time>, Id<Time>) {
@@ -712,6 +825,7 @@ fn Branch.split_off(edit self, count: Int, order: Order<Item>) -> (Node<Item, Ti
   claim result.0.is_sound(order) and result.0.is_balanced() and result.0.width() == @node().width()
   claim result.0.size() == (old self).size() - count
   claim identical(@steps() + result.0.steps(), (old self).steps())
+  claim (old self).node().splits_into(@node(), result.1, result.0)
 
   proof opened(self, order)
   bound = @bounds.get(count - 1)
@@ -720,6 +834,7 @@ fn Branch.split_off(edit self, count: Int, order: Order<Item>) -> (Node<Item, Ti
   proof still_summed(old self, self, count, order)
   @summarize(count, order)
   later.summarize(0, order)
+  proof branch_splits(old self, self, later.value)
   (:branch(later), bound)
 }
 
@@ -792,6 +907,7 @@ simd fn Branch.summarize(edit self, from: Int, order: Order<Item>) {
   claim never panics
   claim @is_sound(order) and identical(@steps(), (old self).steps())
   claim @node().is_balanced() == (old self).node().is_balanced()
+  claim @node().keeps_spans_of((old self).node())
 
   simd512.enable()
   @sum_levels(from, order)
@@ -953,6 +1069,7 @@ internal fn Node.rebalance(edit self, place: Place, order: Order<Item>) {
   proved require @is_sound(order) and @is_balanced_root_but(place)
   claim never panics except ["deep recursion", history_is_full]
   claim @is_sound(order) and @is_balanced_root() and identical(@steps(), (old self).steps())
+  claim self is :empty or @keeps_spans_of(old self)
 
   if edit self is :branch(branch) { branch.rebalance(place, order) }
   if @is_full() {
@@ -974,6 +1091,7 @@ fn Branch.rebalance(edit self, place: Place, order: Order<Item>) {
   (child, inner) = (@child_at(place), @inside(place))
   prove child < @size() and @is_fair_but(child)
   if edit @children[child] is :branch(branch) { branch.rebalance(inner, order) }
+  proof child_keeps_spans(old self, self, child)
   proof regrouped(old self, self, child, order)
   proof opened(self, order)
   (size, capacity) = (@children[child].size(), @children[child].capacity())
@@ -1017,6 +1135,7 @@ fn Branch.merge(edit self, child: Child, order: Order<Item>) {
   bound = @bounds.get(child)
   later = @disown(child)
   @children[child].append(later, bound, order)
+  proof children_join(old self, self, child)
   proof merged(old self, self, child, order)
   @summarize(child, order)
 }
@@ -1032,12 +1151,15 @@ fn Node.append(edit self, take later: Node<Item, Time>, bound: Id<Time>, order: 
   claim @is_sound(order) and @is_balanced() and self is not :empty and @width() == was.width()
   claim @size() == was.size() + (old later).size()
     and identical(@steps(), was.steps() + (old later).steps())
+  claim @joins(was, bound, old later)
 
   match take later {
     :empty => panic("a branch has two children or more")
     :leaf(next) => if edit self is :leaf(leaf) { leaf.append(next.value, order) }
     :branch(next) => @as_branch().append(next, bound, order)
   }
+
+  proof if self is :leaf(_) { leaves_join(self, was, bound, old later) }
 }
 
 fn Branch.append(
@@ -1054,6 +1176,7 @@ fn Branch.append(
   claim @is_sound(order) and @node().is_balanced() and @shift == old @shift
   claim @size() == (old self).size() + second.size()
     and identical(@steps(), (old self).steps() + second.steps())
+  claim @node().joins((old self).node(), bound, second.node())
 
   proof opened(self, order)
   prove second.has_sound_children(order)
@@ -1062,6 +1185,7 @@ fn Branch.append(
   proof halves(self, old self, second, order)
   proof still_summed(old self, self, from, order)
   @summarize(from, order)
+  proof branch_splits(self, old self, second)
 }
 
 // Adds another branch's children at the end. It leaves the summaries out of date.

@@ -133,7 +133,7 @@ fn Trial.compare(edit self) {
   if not @list.is_empty() { @search_from(@rng.below(@list.size)) }
 
   var kept = List<Entry<Int, Int>>()
-  @root.collect_kept(edit kept)
+  @root.collect_kept(edit kept, order())
   present = @list.filter(step => step.action is :insertion(_, :kept))
   expect kept.map(entry => entry.id).sorted_by(id => (id.time, id.serial))
     == present.map(step => step.label)

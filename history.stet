@@ -25,7 +25,7 @@ internal type History<Item: Owned + Copy, Time: Owned + Copy> {
   bound: Id<Time>? = none,
   least_in_tree: Entry<Item, Time>? = none,  // This is a copy.
   // How many more tied items can leave the tree before it's worth prefetching again.
-  prefetched: Int = 0,
+  prefetched: Size = 0,
 }
 
 // `filler` is any time.
@@ -71,8 +71,8 @@ inline fn History.is_least_in_tail(self, order: Order<Item>) -> Bool {
 }
 
 // Lists the kept items, with equal ones in the history's order.
-internal fn History.collect_kept(self, edit found: List<Entry<Item, Time>>) {
-  @tree.collect_kept(edit found)
+internal fn History.collect_kept(self, edit found: List<Entry<Item, Time>>, order: Order<Item>) {
+  @tree.collect_kept(edit found, order)
   @tail.collect_kept(edit found)
 }
 
@@ -202,8 +202,7 @@ inline fn History.remove_least_in_tree(edit self, order: Order<Item>) -> Entry<I
   _ = @tree.remove_least(least.item, order)
   @least_in_tree = @tree.least_entry()
   if @least_in_tree is some(next) and not order.before(least.item, next.item) {
-    @prefetched -= 1
-    if @prefetched <= 0 { @prefetched = @tree.prefetch_ties(order) }
+    @prefetched = if @prefetched > 1 { @prefetched - 1 } else { @tree.prefetch_ties(order) }
   }
 
   least

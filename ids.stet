@@ -119,8 +119,10 @@ internal inline fn Ids.find(self, id: Id<Time>, order: Order<Time>) -> Count? {
   claim terminates
   claim if result is some(at) { at < @size and @id(at).serial == id.serial }
   claim every at in 0..@size {
-    if order.is_valid() and identical(@id(at), id) {
-      result == at or any other in 0..at { @id(other).serial == id.serial }
+    if order.is_valid() and identical(@id(at), id) and result is none {
+      any other in 0..at {
+        @id(other).serial == id.serial and not identical(@id(other), id)
+      }
     }
   }
 

@@ -220,7 +220,7 @@ pub fn RetroQueue.entries(self) -> List<Entry<Item, Time>> {
 
   var found = List<Entry<Item, Time>>()
   found.reserve_exact(@size)
-  if @history is some(history) { history.collect_kept(edit found) }
+  if @history is some(history) { history.collect_kept(edit found, @item_order) }
   found.sort_with((a, b) => @item_order.before(a.item, b.item))
   found
 }

@@ -30,10 +30,10 @@ internal fn Tournament.new() -> Tournament<Item> {
 internal inline fn Tournament.winner(self) -> Child? { Child.of(@winners[1]) }
 
 // A bit for each child whose kept item ties with the winner's, which is passed.
-internal inline fn Tournament.ties(self, item: Item, order: Order<Item>) -> u64 {
-  var found: u64 = 0
+internal inline fn Tournament.ties(self, item: Item, order: Order<Item>) -> u32 {
+  var found: u32 = 0
   for child, entrant in @items {
-    if entrant is some(other) { found |= u64(not order.before(item, other)) << child }
+    if entrant is some(other) { found |= u32(not order.before(item, other)) << child }
   }
 
   found

@@ -270,3 +270,63 @@ pub proof fn nearest_in_part<Item: Owned, Label: Owned>(
 
   levels_in_part(run, whole, offset)
 }
+
+pub proof fn listings_join<Item: Owned + Copy, Time: Owned + Copy>(
+  a: [Entry<Item, Time>],
+  first: [Step<Item, Id<Time>>],
+  b: [Entry<Item, Time>],
+  second: [Step<Item, Id<Time>>],
+  order: Order<Item>,
+) {
+  require is_listing(a, first, order), is_listing(b, second, order)
+  claim is_listing(a + b, first + second, order)
+
+  (entries, steps) = (a + b, first + second)
+  prove is_permutation(entries.map(entry => entry.step()), present(steps)) by {
+    prove is_permutation(a.map(entry => entry.step()), present(first))
+    prove is_permutation(b.map(entry => entry.step()), present(second))
+  }
+
+  prove every entry in entries { has_label(steps, entry.id) } by {
+    labels_join(first, second, entry.id, entry.id)
+  }
+
+  prove every later in 0..entries.size {
+    every earlier in 0..later {
+      if order.is_valid() and not order.before(entries[earlier].item, entries[later].item) {
+        has_in_turn(steps, entries[earlier].id, entries[later].id)
+      }
+    }
+  } by {
+    labels_join(first, second, entries[earlier].id, entries[later].id)
+  }
+}
+
+proof fn labels_join<Item: Owned, Label: Owned>(
+  first: [Step<Item, Label>],
+  second: [Step<Item, Label>],
+  a: Label,
+  b: Label,
+) {
+  claim if has_label(first, a) or has_label(second, a) { has_label(first + second, a) }
+  claim if has_in_turn(first, a, b)
+      or has_in_turn(second, a, b)
+      or (has_label(first, a) and has_label(second, b)) {
+    has_in_turn(first + second, a, b)
+  }
+
+  prove every at, step in first { identical(step, (first + second)[at]) }
+  prove every at, step in second { identical(step, (first + second)[first.size + at]) }
+}
+
+pub proof fn nothing_to_list<Item: Owned + Copy, Time: Owned + Copy>(
+  entries: [Entry<Item, Time>],
+  steps: [Step<Item, Id<Time>>],
+  order: Order<Item>,
+) {
+  require is_listing(entries, steps, order), lacks(steps, :kept, 0, steps.size)
+  claim entries.size == 0
+
+  prove every step in steps { step.action is not :insertion(_, :kept) }
+  prove present(steps).size == 0
+}

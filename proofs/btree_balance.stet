@@ -161,6 +161,7 @@ spec fn Branch.is_rebalanced(self, was: Branch<Item, Time>, order: Order<Item>) 
   @is_sound(order)
     and @node().is_balanced()
     and identical(@steps(), was.steps())
+    and @node().keeps_spans_of(was.node())
     and @shift == was.shift
     and -1 <= @size() - was.size() <= 1
 }
@@ -283,7 +284,10 @@ proof fn only_child<Item: Owned + Copy, Time: Owned + Copy>(
   require root.is_sound(order), root.is_balanced(), root.size() == 1
   claim if root is :branch(branch) {
     child = branch.children[0]
-    child.is_sound(order) and child.is_balanced_root() and identical(child.steps(), root.steps())
+    child.is_sound(order)
+      and child.is_balanced_root()
+      and child.keeps_spans_of(root)
+      and identical(child.steps(), root.steps())
   }
 
   if root is :branch(branch) { steps_in_use(branch.value) }

@@ -338,3 +338,24 @@ internal proof fn next_place<Item: Owned + Copy, Time: Owned + Copy>(
     lifted(branch.value, child, inner + 1)
   }
 }
+
+// Whether a search can come to this node, with this as its first place.
+spec fn Node.can_start_at(self, start: Int) -> Bool {
+  @is_shaped()
+    and self is not :empty
+    and start + first_place(1, @width()) <= 1 << (max_shift + child_bits)
+}
+
+proof fn goes_down<Item: Owned + Copy, Time: Owned + Copy>(
+  branch: Branch<Item, Time>,
+  start: Int,
+  child: Int,
+) {
+  require branch.node().can_start_at(start), 0 <= child < branch.size()
+  claim branch.is_packed()
+    and branch.children[child].can_start_at(start + first_place(child, branch.shift))
+
+  prove branch.is_packed()
+
+  places_ascend(child, child + 1, branch.shift)
+}

@@ -747,3 +747,87 @@ proof fn found_nowhere<Item: Owned + Copy, Time: Owned + Copy>(
   offsets_ascend(branch, 0, 0)
   passed_over(branch, side, gap, if side is :later { fanout } else { -1 })
 }
+
+// The entries of the kept items, a leaf at a time.
+internal spec fn Node.kept_entries(self) -> [Entry<Item, Time>] {
+  opaque
+
+  match self {
+    :empty => []
+    :leaf(leaf) => leaf.kept_entries()
+    :branch(branch) => branch.children.flat_map(child => child.kept_entries())
+  }
+}
+
+spec fn Branch.kept_entries(self, count: Int) -> [Entry<Item, Time>] {
+  opaque
+
+  claim if count == 0 { result.size == 0 }
+
+  if 0 <= count <= fanout { @children[..count].flat_map(child => child.kept_entries()) } else { [] }
+}
+
+proof fn one_more_listed<Item: Owned + Copy, Time: Owned + Copy>(
+  branch: Branch<Item, Time>,
+  child: Int,
+) {
+  require 0 <= child < fanout
+  claim identical(
+    branch.kept_entries(child + 1),
+    branch.kept_entries(child) + branch.children[child].kept_entries(),
+  )
+  claim identical(
+    steps_of(branch.children[..child + 1]),
+    steps_of(branch.children[..child]) + branch.children[child].steps(),
+  )
+
+  prove identical(branch.children[..child + 1], branch.children[..child] + [branch.children[child]])
+}
+
+internal proof fn tree_is_listed<Item: Owned + Copy, Time: Owned + Copy>(
+  node: Node<Item, Time>,
+  order: Order<Item>,
+) {
+  require node.is_sound(order)
+  claim is_listing(node.kept_entries(), node.steps(), order)
+  claim if node.best(:kept) is none { node.kept_entries().size == 0 } by {
+    tree_knows_best(node, :kept, order)
+    nothing_to_list(node.kept_entries(), node.steps(), order)
+  }
+
+  if node is :leaf(leaf) { leaf_is_listed(leaf.value, order) }
+  if node is :branch(branch) {
+    prove every child in branch.children {
+      is_listing(child.kept_entries(), child.steps(), order)
+    } by {
+      tree_is_listed(child, order)
+    }
+
+    children_are_listed(branch.value, fanout, order)
+    prove identical(node.kept_entries(), branch.kept_entries(fanout))
+    prove identical(node.steps(), steps_of(branch.children[..fanout]))
+  }
+}
+
+proof fn children_are_listed<Item: Owned + Copy, Time: Owned + Copy>(
+  branch: Branch<Item, Time>,
+  count: Int,
+  order: Order<Item>,
+) {
+  require 0 <= count <= fanout,
+    every child in branch.children { is_listing(child.kept_entries(), child.steps(), order) }
+  decreases count
+  claim is_listing(branch.kept_entries(count), steps_of(branch.children[..count]), order)
+
+  if count == 0 { return }
+  last = branch.children[count - 1]
+  children_are_listed(branch, count - 1, order)
+  one_more_listed(branch, count - 1)
+  listings_join(
+    branch.kept_entries(count - 1),
+    steps_of(branch.children[..count - 1]),
+    last.kept_entries(),
+    last.steps(),
+    order,
+  )
+}

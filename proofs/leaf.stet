@@ -160,6 +160,14 @@ internal spec fn Edit.suits(self, steps: [Step<Item, Id<Time>>], at: Int) -> Boo
   }
 }
 
+internal spec fn Edit.new_id(self) -> Id<Time>? {
+  match self {
+    :add_insertion(entry, _) => entry.id
+    :add_removal(id) => id
+    :remove | :set_fate(_) => none
+  }
+}
+
 // The steps after an edit at this position.
 internal spec fn Edit.made<Item: Owned + Copy, Time: Owned + Copy>(
   self,

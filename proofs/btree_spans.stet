@@ -1,0 +1,825 @@
+// Why the bounds in a tree's branches lead to the right leaf for any id. Only proofs use this.
+part of btree
+
+// The ids after `low`, up to and including `high`, whose serials are under a limit.
+internal spec data Span<Time: Owned> {
+  low: Id<Time>?,
+  high: Id<Time>,
+  limit: Int,
+  order: Order<Time>,
+}
+
+spec fn Span.has(self, id: Id<Time>) -> Bool {
+  id.serial < @limit
+    and not precedes(@high, id, @order)
+    and if @low is some(low) { precedes(low, id, @order) }
+}
+
+internal spec fn Span.until(self, high: Id<Time>) -> Span<Time> { Span { ..self, high } }
+
+internal spec fn Span.past(self, low: Id<Time>) -> Span<Time> { Span { ..self, low } }
+
+spec fn Branch.span_of(self, child: Int, span: Span<Time>) -> Span<Time> {
+  Span {
+    ..span,
+    low: if child == 0 { span.low } else { @bounds.id(child - 1) },
+    high: if child == @bounds.size { span.high } else { @bounds.id(child) },
+  }
+}
+
+// Whether each leaf's ids are in order, and lie between the bounds on either side of it.
+internal spec fn Node.lies_in(self, span: Span<Time>) -> Bool {
+  opaque
+
+  match self {
+    :empty => false
+    :leaf(leaf) => span.holds(leaf.steps())
+    :branch(branch) => branch.size() <= fanout and every at, child in branch.children {
+      if at < branch.size() { child.lies_in(branch.span_of(at, span)) }
+    }
+  }
+}
+
+internal spec fn Span.holds<Time: Owned, Item: Owned>(self, steps: [Step<Item, Id<Time>>]) -> Bool {
+  opaque
+
+  @order.is_valid()
+    and @has(@high)
+    and is_in_order(steps, @order)
+    and every step in steps { @has(step.label) }
+}
+
+internal spec fn is_in_order<Item: Owned, Time: Owned>(
+  steps: [Step<Item, Id<Time>>],
+  order: Order<Time>,
+) -> Bool {
+  opaque
+
+  every later in 0..steps.size {
+    every earlier in 0..later { precedes(steps[earlier].label, steps[later].label, order) }
+  }
+}
+
+internal spec fn Node.keeps_spans_of(self, was: Node<Item, Time>) -> Bool {
+  opaque
+
+  every span: Span<Time> {
+    if was.lies_in(span) { @lies_in(span) }
+  }
+}
+
+spec fn Node.splits_into(
+  self,
+  first: Node<Item, Time>,
+  bound: Id<Time>,
+  second: Node<Item, Time>,
+) -> Bool {
+  opaque
+
+  every span: Span<Time> {
+    if @lies_in(span) {
+      first.lies_in(span.until(bound)) and second.lies_in(span.past(bound))
+    }
+  }
+}
+
+internal spec fn Node.joins(
+  self,
+  first: Node<Item, Time>,
+  bound: Id<Time>,
+  second: Node<Item, Time>,
+) -> Bool {
+  opaque
+
+  every span: Span<Time> {
+    if first.lies_in(span.until(bound)) and second.lies_in(span.past(bound)) { @lies_in(span) }
+  }
+}
+
+// Whether this is the place for a new step with this id.
+internal spec fn Node.admits(self, place: Int, id: Id<Time>, span: Span<Time>) -> Bool {
+  opaque
+
+  match self {
+    :empty => false
+    :leaf(leaf) => span.has(id) and belongs_at(leaf.steps(), place, id, span.order)
+    :branch(branch) => {
+      child = digit(place, branch.shift)
+      branch.children[child].admits(low_part(place, branch.shift), id, branch.span_of(child, span))
+    }
+  }
+}
+
+internal spec fn belongs_at<Item: Owned, Time: Owned>(
+  steps: [Step<Item, Id<Time>>],
+  gap: Int,
+  id: Id<Time>,
+  order: Order<Time>,
+) -> Bool {
+  opaque
+
+  every at, step in steps {
+    if at < gap { precedes(step.label, id, order) } else { precedes(id, step.label, order) }
+  }
+}
+
+// Whether an edit at this place has left a node in any span that `was` lay in.
+internal spec fn Node.stays_in_spans(
+  self,
+  was: Node<Item, Time>,
+  place: Int,
+  change: Edit<Item, Time>,
+) -> Bool {
+  opaque
+
+  every span: Span<Time> {
+    if was.lies_in(span) and (change.new_id() is not some(id) or was.admits(place, id, span)) {
+      @lies_in(span)
+    }
+  }
+}
+
+// Whether a search for this time could end at this place.
+internal spec fn Node.is_gap_after(self, place: Int, time: Time, order: Order<Time>) -> Bool {
+  opaque
+
+  claim if result { @has_gap(place) }
+
+  @has_gap(place) and match self {
+    :empty => false
+    :leaf(leaf) => leaf.ids.is_gap_after(place, time, order)
+    :branch(branch) => {
+      child = digit(place, branch.shift)
+      branch.bounds.is_gap_after(child, time, order)
+        and branch.children[child].is_gap_after(low_part(place, branch.shift), time, order)
+    }
+  }
+}
+
+// Whether a search for this id has to find it.
+internal spec fn Node.must_find(self, id: Id<Time>, order: Order<Time>) -> Bool {
+  opaque
+
+  has_label(@steps(), id)
+    and owns_serial(@steps(), id)
+    and any span: Span<Time> { identical(span.order, order) and @lies_in(span) }
+}
+
+internal spec fn owns_serial<Item: Owned, Time: Owned>(
+  steps: [Step<Item, Id<Time>>],
+  id: Id<Time>,
+) -> Bool {
+  opaque
+
+  every step in steps {
+    if step.label.serial == id.serial { identical(step.label, id) }
+  }
+}
+
+// Whether `node` is a part of this one, whose places begin at `start`.
+spec fn Node.has_node(self, node: Node<Item, Time>, start: Int) -> Bool {
+  opaque
+
+  every inner: Place {
+    if node.has_step(inner) {
+      @has_step(start + inner) and identical(@step(start + inner), node.step(inner))
+    }
+  }
+}
+
+// Whether a search for this time comes to `node`, whose places begin at `start`.
+spec fn Node.leads_to(
+  self,
+  node: Node<Item, Time>,
+  start: Int,
+  time: Time,
+  order: Order<Time>,
+) -> Bool {
+  opaque
+
+  every inner: Place {
+    if node.is_gap_after(inner, time, order) { @is_gap_after(start + inner, time, order) }
+  }
+}
+
+// A tree's ids are in its span.
+internal proof fn ids_are_in_span<Item: Owned + Copy, Time: Owned + Copy>(
+  node: Node<Item, Time>,
+  span: Span<Time>,
+) {
+  require node.lies_in(span), node.is_shaped()
+  claim node.is_inside(span)
+
+  if node is :branch(branch) {
+    prove branch.is_packed()
+    prove every at in 0..branch.size() {
+      branch.children[at].is_inside(branch.span_of(at, span))
+    } by {
+      ids_are_in_span(branch.children[at], branch.span_of(at, span))
+    }
+
+    prove branch.has_children_inside(span)
+    offsets_ascend(branch.value, branch.size(), fanout)
+    spans_nest(branch.value, branch.size() - 1, span.high, span)
+    prove every at, step in node.steps() { span.has(step.label) } by {
+      child = branch.owner(at, 0, branch.size())
+      id_of_child(branch.value, child, at, span)
+      spans_nest(branch.value, child, step.label, span)
+    }
+  }
+}
+
+internal spec fn Node.is_inside(self, span: Span<Time>) -> Bool {
+  opaque
+
+  claim if result { span.order.is_valid() and span.has(span.high) }
+
+  span.order.is_valid() and span.has(span.high) and every step in @steps() { span.has(step.label) }
+}
+
+spec fn Branch.has_children_inside(self, span: Span<Time>) -> Bool {
+  opaque
+
+  claim if result { @is_packed() }
+
+  @is_packed() and every at in 0..@size() { @children[at].is_inside(@span_of(at, span)) }
+}
+
+proof fn children_are_inside<Item: Owned + Copy, Time: Owned + Copy>(
+  branch: Branch<Item, Time>,
+  span: Span<Time>,
+) {
+  require branch.node().lies_in(span), branch.node().is_shaped()
+  claim branch.has_children_inside(span) and span.order.is_valid()
+
+  prove branch.is_packed()
+  prove every at in 0..branch.size() {
+    branch.children[at].is_inside(branch.span_of(at, span))
+  } by {
+    ids_are_in_span(branch.children[at], branch.span_of(at, span))
+  }
+
+  prove branch.children[0].is_inside(branch.span_of(0, span))
+}
+
+proof fn id_of_child<Item: Owned + Copy, Time: Owned + Copy>(
+  branch: Branch<Item, Time>,
+  child: Int,
+  at: Int,
+  span: Span<Time>,
+) {
+  require branch.has_children_inside(span),
+    0 <= child < branch.size(),
+    branch.offset(child) <= at < branch.offset(child + 1)
+  claim at < branch.steps().size
+    and branch.span_of(child, span).has(branch.steps()[at].label)
+    and has_label(branch.children[child].steps(), branch.steps()[at].label)
+
+  child_lies_at(branch, child)
+  prove identical(branch.steps()[at], branch.children[child].steps()[at - branch.offset(child)])
+  prove branch.children[child].is_inside(branch.span_of(child, span))
+}
+
+// An id that's in a child's span is after the bounds to its left, and isn't after the others.
+proof fn is_between_bounds<Item: Owned + Copy, Time: Owned + Copy>(
+  branch: Branch<Item, Time>,
+  child: Int,
+  id: Id<Time>,
+  other: Int,
+  span: Span<Time>,
+) {
+  spec beside = branch.span_of(other, span)
+
+  require branch.has_children_inside(span),
+    0 <= child < branch.size(),
+    0 <= other < branch.size(),
+    branch.span_of(child, span).has(id)
+  decreases (other - child).abs()
+
+  claim if other <= child and beside.low is some(low) { precedes(low, id, span.order) }
+  claim if other >= child { not precedes(beside.high, id, span.order) }
+
+  if other == child { return }
+  is_between_bounds(branch, child, id, if other < child { other + 1 } else { other - 1 }, span)
+  prove branch.children[other].is_inside(beside)
+  if beside.low is some(low) { precedes_in_turn(low, beside.high, id, span.order) }
+}
+
+proof fn spans_nest<Item: Owned + Copy, Time: Owned + Copy>(
+  branch: Branch<Item, Time>,
+  child: Int,
+  id: Id<Time>,
+  span: Span<Time>,
+) {
+  require branch.has_children_inside(span),
+    0 <= child < branch.size(),
+    branch.span_of(child, span).has(id)
+  claim span.has(id)
+
+  is_between_bounds(branch, child, id, 0, span)
+  is_between_bounds(branch, child, id, branch.size() - 1, span)
+}
+
+internal proof fn precedes_in_turn<Time: Owned>(
+  a: Id<Time>,
+  b: Id<Time>,
+  c: Id<Time>,
+  order: Order<Time>,
+) {
+  require order.is_valid()
+  claim if precedes(a, b, order) and not precedes(c, b, order) { precedes(a, c, order) }
+  claim if not precedes(b, a, order) and precedes(b, c, order) { precedes(a, c, order) }
+
+  unfold order.is_valid()
+}
+
+internal proof fn limit_raised<Item: Owned + Copy, Time: Owned + Copy>(
+  node: Node<Item, Time>,
+  span: Span<Time>,
+  limit: Int,
+) {
+  require node.lies_in(span), span.limit <= limit
+  claim node.lies_in(Span { ..span, limit })
+
+  if node is :branch(branch) {
+    prove every at, child in branch.children {
+      if at < branch.size() { child.lies_in(branch.span_of(at, Span { ..span, limit })) }
+    } by {
+      limit_raised(child, branch.span_of(at, span), limit)
+    }
+  }
+}
+
+// The newest id belongs after all the others that aren't at a later time.
+internal proof fn newest_in_leaf<Item: Owned + Copy, Time: Owned + Copy>(
+  leaf: Leaf<Item, Time>,
+  gap: Int,
+  id: Id<Time>,
+  order: Order<Time>,
+) {
+  require order.is_valid(),
+    is_in_order(leaf.steps(), order),
+    leaf.ids.is_gap_after(gap, id.time, order)
+  require every step in leaf.steps() { step.label.serial < id.serial }
+  claim belongs_at(leaf.steps(), gap, id, order)
+
+  steps = leaf.steps()
+  leaf_has_ids(leaf)
+  prove every at in 0..gap { precedes(steps[at].label, id, order) } by {
+    precedes_in_turn(steps[at].label, steps[gap - 1].label, id, order)
+  }
+
+  prove every at in gap..steps.size { precedes(id, steps[at].label, order) } by {
+    prove precedes(id, steps[gap].label, order)
+    precedes_in_turn(id, steps[gap].label, steps[at].label, order)
+  }
+}
+
+internal proof fn newest_in_tree<Item: Owned + Copy, Time: Owned + Copy>(
+  node: Node<Item, Time>,
+  place: Int,
+  id: Id<Time>,
+  span: Span<Time>,
+) {
+  spec wider = Span { ..span, limit: id.serial + 1 }
+
+  require node.is_shaped(),
+    node.lies_in(span),
+    span.limit == id.serial,
+    wider.has(id),
+    node.is_gap_after(place, id.time, span.order)
+
+  claim node.admits(place, id, wider)
+    and belongs_at(node.steps(), node.position(place), id, span.order)
+
+  if node is :leaf(leaf) { newest_in_leaf(leaf.value, place, id, span.order) }
+  if node is :branch(branch) {
+    (child, inner) = (digit(place, branch.shift), low_part(place, branch.shift))
+    children_are_inside(branch.value, span)
+    prove branch.bounds.is_gap_after(child, id.time, span.order)
+    prove child == 0 or branch.children[child - 1].is_inside(branch.span_of(child - 1, span))
+    prove branch.span_of(child, wider).has(id)
+    newest_in_tree(branch.children[child], inner, id, branch.span_of(child, span))
+    position_is_inside(branch.children[child], inner)
+    belongs_in_branch(branch.value, child, branch.children[child].position(inner), id, span)
+  }
+}
+
+proof fn belongs_in_branch<Item: Owned + Copy, Time: Owned + Copy>(
+  branch: Branch<Item, Time>,
+  child: Int,
+  gap: Int,
+  id: Id<Time>,
+  span: Span<Time>,
+) {
+  spec own = branch.children[child].steps()
+
+  require branch.has_children_inside(span),
+    0 <= child < branch.size(),
+    branch.span_of(child, Span { ..span, limit: id.serial + 1 }).has(id)
+  require 0 <= gap <= own.size, belongs_at(own, gap, id, span.order), span.order.is_valid()
+
+  claim belongs_at(branch.steps(), branch.offset(child) + gap, id, span.order)
+
+  child_lies_at(branch, child)
+  offsets_ascend(branch, branch.size(), fanout)
+  prove every at, step in branch.steps() {
+    if at < branch.offset(child) + gap {
+      precedes(step.label, id, span.order)
+    } else {
+      precedes(id, step.label, span.order)
+    }
+  } by {
+    other = branch.owner(at, 0, branch.size())
+    if other == child {
+      prove identical(step, own[at - branch.offset(child)])
+    } else {
+      offsets_ascend(branch, min(child, other) + 1, max(child, other))
+      id_of_child(branch, other, at, span)
+      if other < child {
+        is_between_bounds(branch, other, step.label, child - 1, span)
+        precedes_in_turn(step.label, branch.bounds.id(child - 1), id, span.order)
+      } else {
+        is_between_bounds(branch, other, step.label, child + 1, span)
+        precedes_in_turn(id, branch.bounds.id(child), step.label, span.order)
+      }
+    }
+  }
+}
+
+// Each of these takes a search one branch further down.
+proof fn time_goes_down<Item: Owned + Copy, Time: Owned + Copy>(
+  root: Node<Item, Time>,
+  branch: Branch<Item, Time>,
+  start: Int,
+  child: Int,
+  time: Time,
+  order: Order<Time>,
+) {
+  require branch.is_packed(),
+    root.leads_to(branch.node(), start, time, order),
+    branch.bounds.is_gap_after(child, time, order)
+  claim root.leads_to(branch.children[child], start + first_place(child, branch.shift), time, order)
+
+  prove every inner: Place {
+    if branch.children[child].is_gap_after(inner, time, order) {
+      root.is_gap_after(start + first_place(child, branch.shift) + inner, time, order)
+    }
+  } by {
+    lifted(branch, child, inner)
+    prove branch.node().is_gap_after(first_place(child, branch.shift) + inner, time, order)
+  }
+}
+
+proof fn place_goes_down<Item: Owned + Copy, Time: Owned + Copy>(
+  root: Node<Item, Time>,
+  branch: Branch<Item, Time>,
+  start: Int,
+  child: Int,
+) {
+  require branch.is_packed(), root.has_node(branch.node(), start), 0 <= child < branch.size()
+  claim root.has_node(branch.children[child], start + first_place(child, branch.shift))
+
+  first = start + first_place(child, branch.shift)
+  prove every inner: Place {
+    if branch.children[child].has_step(inner) {
+      root.has_step(first + inner)
+        and identical(root.step(first + inner), branch.children[child].step(inner))
+    }
+  } by {
+    lifted(branch, child, inner)
+    prove branch.node().has_step(first_place(child, branch.shift) + inner)
+  }
+}
+
+proof fn id_goes_down<Item: Owned + Copy, Time: Owned + Copy>(
+  branch: Branch<Item, Time>,
+  child: Int,
+  id: Id<Time>,
+  order: Order<Time>,
+) {
+  require branch.node().is_shaped(),
+    branch.node().must_find(id, order),
+    0 <= child < branch.size() <= fanout
+  require if order.is_valid() and branch.bounds.is_sorted(order) {
+    (child == 0 or precedes(branch.bounds.id(child - 1), id, order))
+      and (child == branch.bounds.size or not precedes(branch.bounds.id(child), id, order))
+  }
+
+  claim branch.children[child].must_find(id, order)
+
+  node = branch.children[child]
+  prove owns_serial(node.steps(), id) by {
+    child_lies_at(branch, child)
+    prove owns_serial(branch.steps(), id)
+    prove every at, step in node.steps() {
+      identical(step, branch.steps()[branch.offset(child) + at])
+    }
+  }
+
+  prove every span: Span<Time> {
+    if identical(span.order, order) and branch.node().lies_in(span) { node.must_find(id, order) }
+  } by {
+    children_are_inside(branch, span)
+    bounds_are_sorted(branch, span)
+    prove every at, step in branch.steps() {
+      if identical(step.label, id) { has_label(node.steps(), id) }
+    } by {
+      offsets_ascend(branch, branch.size(), fanout)
+      other = branch.owner(at, 0, branch.size())
+      id_of_child(branch, other, at, span)
+      if other != child {
+        is_between_bounds(
+          branch,
+          other,
+          id,
+          if other < child { child - 1 } else { child + 1 },
+          span,
+        )
+      }
+    }
+
+    prove has_label(branch.steps(), id)
+    prove has_label(node.steps(), id) and node.lies_in(branch.span_of(child, span))
+  }
+}
+
+proof fn bounds_are_sorted<Item: Owned + Copy, Time: Owned + Copy>(
+  branch: Branch<Item, Time>,
+  span: Span<Time>,
+) {
+  require branch.has_children_inside(span)
+  claim every later in 0..branch.bounds.size {
+    every earlier in 0..later {
+      precedes(branch.bounds.id(earlier), branch.bounds.id(later), span.order)
+    }
+  } by {
+    prove branch.children[later].is_inside(branch.span_of(later, span))
+    is_between_bounds(branch, later, branch.bounds.id(later), earlier + 1, span)
+  }
+}
+
+// An edit keeps steps in order, if any new one is put where it belongs.
+internal proof fn stays_in_order<Item: Owned + Copy, Time: Owned + Copy>(
+  was: [Step<Item, Id<Time>>],
+  change: Edit<Item, Time>,
+  at: Int,
+  order: Order<Time>,
+) {
+  spec now = change.made(was, at)
+
+  require change.suits(was, at),
+    is_in_order(was, order),
+    if change.new_id() is some(id) { belongs_at(was, at, id, order) }
+
+  claim is_in_order(now, order) by { cases change }
+  claim every step in now {
+    identical(change.new_id(), some(step.label))
+      or any other in was { identical(other.label, step.label) }
+  } by {
+    cases change
+  }
+}
+
+proof fn leaf_stays_in_spans<Item: Owned + Copy, Time: Owned + Copy>(
+  was: Node<Item, Time>,
+  now: Node<Item, Time>,
+  place: Int,
+  change: Edit<Item, Time>,
+) {
+  require was is :leaf(_),
+    now is :leaf(_),
+    was.allows(change, place),
+    identical(now.steps(), change.made(was.steps(), was.position(place)))
+  claim now.stays_in_spans(was, place, change)
+
+  prove was.position(place) == place
+  prove every span: Span<Time> {
+    if was.lies_in(span) and (change.new_id() is not some(id) or was.admits(place, id, span)) {
+      now.lies_in(span)
+    }
+  } by {
+    prove span.holds(was.steps())
+    stays_in_order(was.steps(), change, place, span.order)
+    prove span.holds(now.steps())
+  }
+}
+
+proof fn branch_stays_in_spans<Item: Owned + Copy, Time: Owned + Copy>(
+  was: Branch<Item, Time>,
+  now: Branch<Item, Time>,
+  place: Int,
+  change: Edit<Item, Time>,
+) {
+  spec child = digit(place, was.shift)
+
+  require now.differs_in(was, child),
+    now.children[child].stays_in_spans(was.children[child], low_part(place, was.shift), change)
+
+  claim now.node().stays_in_spans(was.node(), place, change)
+
+  prove every span: Span<Time> {
+    if was.node().lies_in(span)
+        and (change.new_id() is not some(id) or was.node().admits(place, id, span)) {
+      now.node().lies_in(span)
+    }
+  } by {
+    prove was.children[child].lies_in(was.span_of(child, span))
+    prove now.children[child].lies_in(was.span_of(child, span))
+  }
+}
+
+proof fn child_keeps_spans<Item: Owned + Copy, Time: Owned + Copy>(
+  was: Branch<Item, Time>,
+  now: Branch<Item, Time>,
+  child: Int,
+) {
+  require now.differs_in(was, child), now.children[child].keeps_spans_of(was.children[child])
+  claim now.node().keeps_spans_of(was.node())
+
+  prove every span: Span<Time> {
+    if was.node().lies_in(span) { now.node().lies_in(span) }
+  } by {
+    prove was.children[child].lies_in(was.span_of(child, span))
+  }
+}
+
+proof fn leaf_splits<Item: Owned + Copy, Time: Owned + Copy>(
+  whole: Node<Item, Time>,
+  first: Node<Item, Time>,
+  bound: Id<Time>,
+  second: Node<Item, Time>,
+) {
+  require whole is :leaf(_), first is :leaf(_), second is :leaf(_), second.size() > 0
+  require identical(first.steps() + second.steps(), whole.steps()),
+    identical(first.steps().last()?.label, some(bound))
+  claim whole.splits_into(first, bound, second)
+
+  (all, count) = (whole.steps(), first.steps().size)
+  prove identical(all[count - 1].label, bound)
+  prove every at, step in first.steps() { identical(step, all[at]) }
+  prove every at, step in second.steps() { identical(step, all[count + at]) }
+  prove every span: Span<Time> {
+    if span.holds(all) {
+      span.until(bound).holds(first.steps()) and span.past(bound).holds(second.steps())
+    }
+  }
+}
+
+proof fn leaves_join<Item: Owned + Copy, Time: Owned + Copy>(
+  whole: Node<Item, Time>,
+  first: Node<Item, Time>,
+  bound: Id<Time>,
+  second: Node<Item, Time>,
+) {
+  require whole is :leaf(_),
+    first is :leaf(_),
+    second is :leaf(_),
+    identical(first.steps() + second.steps(), whole.steps())
+  claim whole.joins(first, bound, second)
+
+  prove every span: Span<Time> {
+    if span.until(bound).holds(first.steps()) and span.past(bound).holds(second.steps()) {
+      span.holds(whole.steps())
+    }
+  } by {
+    prove every a in first.steps() {
+      every b in second.steps() { precedes(a.label, b.label, span.order) }
+    } by {
+      precedes_in_turn(a.label, bound, b.label, span.order)
+    }
+
+    prove every a in first.steps() { span.has(a.label) } by {
+      precedes_in_turn(a.label, bound, span.high, span.order)
+    }
+
+    if span.low is some(low) {
+      precedes_in_turn(low, bound, span.high, span.order)
+      prove every b in second.steps() { span.has(b.label) } by {
+        precedes_in_turn(low, bound, b.label, span.order)
+      }
+    }
+
+    prove is_in_order(whole.steps(), span.order)
+  }
+}
+
+proof fn branch_splits<Item: Owned + Copy, Time: Owned + Copy>(
+  whole: Branch<Item, Time>,
+  first: Branch<Item, Time>,
+  second: Branch<Item, Time>,
+) {
+  spec bound = whole.bounds.id(first.size() - 1)
+
+  require first.is_run_of(whole, 0),
+    second.is_run_of(whole, first.size()),
+    whole.size() == first.size() + second.size()
+
+  claim whole.node().splits_into(first.node(), bound, second.node())
+  claim whole.node().joins(first.node(), bound, second.node())
+
+  prove every span: Span<Time> {
+    whole.node().lies_in(span)
+      == (first.node().lies_in(span.until(bound)) and second.node().lies_in(span.past(bound)))
+  } by {
+    prove every at in 0..first.size() {
+      first.children[at].lies_in(first.span_of(at, span.until(bound)))
+        == whole.children[at].lies_in(whole.span_of(at, span))
+    }
+
+    prove every at in 0..second.size() {
+      second.children[at].lies_in(second.span_of(at, span.past(bound)))
+        == whole.children[first.size() + at].lies_in(whole.span_of(first.size() + at, span))
+    }
+
+    prove every at in first.size()..whole.size() {
+      whole.children[at].lies_in(whole.span_of(at, span))
+        == second.children[at - first.size()].lies_in(
+          second.span_of(at - first.size(), span.past(bound))
+        )
+    }
+  }
+}
+
+proof fn child_splits<Item: Owned + Copy, Time: Owned + Copy>(
+  more: Branch<Item, Time>,
+  fewer: Branch<Item, Time>,
+  child: Int,
+) {
+  require more.has_one_more(fewer, child)
+  require fewer.children[child].splits_into(
+    more.children[child],
+    more.bounds.id(child),
+    more.children[child + 1],
+  )
+  claim more.node().keeps_spans_of(fewer.node())
+
+  prove every span: Span<Time> {
+    if fewer.node().lies_in(span) { more.node().lies_in(span) }
+  } by {
+    prove fewer.children[child].lies_in(fewer.span_of(child, span))
+    prove every at in child + 2..more.size() {
+      fewer.children[at - 1].lies_in(fewer.span_of(at - 1, span))
+    }
+
+    prove every at in 0..more.size() { more.children[at].lies_in(more.span_of(at, span)) }
+  }
+}
+
+proof fn children_join<Item: Owned + Copy, Time: Owned + Copy>(
+  more: Branch<Item, Time>,
+  fewer: Branch<Item, Time>,
+  child: Int,
+) {
+  require more.has_one_more(fewer, child)
+  require fewer.children[child].joins(
+    more.children[child],
+    more.bounds.id(child),
+    more.children[child + 1],
+  )
+  claim fewer.node().keeps_spans_of(more.node())
+
+  prove every span: Span<Time> {
+    if more.node().lies_in(span) { fewer.node().lies_in(span) }
+  } by {
+    prove more.children[child].lies_in(more.span_of(child, span))
+    prove every at in child..fewer.size() {
+      more.children[at + 1].lies_in(more.span_of(at + 1, span))
+    }
+
+    prove every at in 0..fewer.size() { fewer.children[at].lies_in(fewer.span_of(at, span)) }
+  }
+}
+
+// A leaf that's pushed either joins the last child, or becomes the last child.
+proof fn leaf_joins<Item: Owned + Copy, Time: Owned + Copy>(
+  was: Branch<Item, Time>,
+  now: Branch<Item, Time>,
+  bound: Id<Time>,
+  leaf: Node<Item, Time>,
+) {
+  spec last = was.size() - 1
+
+  require was.size() < fanout
+  require if now.size() == was.size() {
+    now.differs_in(was, last) and now.children[last].joins(was.children[last], bound, leaf)
+  } else {
+    now.has_one_more(was, last)
+      and identical(now.children[last], was.children[last])
+      and identical(now.bounds.id(last), bound)
+      and identical(now.children[last + 1], leaf)
+  }
+
+  claim now.node().joins(was.node(), bound, leaf)
+
+  prove every span: Span<Time> {
+    if was.node().lies_in(span.until(bound)) and leaf.lies_in(span.past(bound)) {
+      now.node().lies_in(span)
+    }
+  } by {
+    own = was.span_of(last, span)
+    prove was.children[last].lies_in(own.until(bound)) and leaf.lies_in(own.past(bound))
+    prove now.size() != was.size() or now.children[last].lies_in(own)
+    prove every at in 0..now.size() { now.children[at].lies_in(now.span_of(at, span)) }
+  }
+}
