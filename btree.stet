@@ -476,6 +476,7 @@ internal inline fn Node.apply(
   claim if self is :leaf(_) { @size() >= was.size() - 1 } else { @size() == was.size() }
   claim result.is_unbalanced or (@is_balanced() and (@size() == was.size() or @has_fair_size()))
   claim @stays_in_spans(was, place, change)
+  claim if change is :set_fate(_) { @has_ids_of(was) and not result.is_unbalanced }
 
   effect = match edit self {
     :empty => panic("a place is inside the tree")
@@ -501,6 +502,7 @@ simd fn Branch.apply(
   claim @differs_in(old self, digit(place, @shift))
   claim @node().is_balanced_but(place) and (result.is_unbalanced or @node().is_balanced())
   claim @node().stays_in_spans(was, place, change)
+  claim if change is :set_fate(_) { @node().has_ids_of(was) and not result.is_unbalanced }
 
   (child, inner) = (@child_at(place), @inside(place))
   proof edit_goes_down(self, change, place, order)
@@ -552,6 +554,7 @@ internal inline fn Node.remove_least(edit self, item: Item, order: Order<Item>) 
   claim @is_sound(order) and identical(@steps(), refated(was.steps(), was.best_at(:kept), :removed))
   claim @has_risen(was, 1, result) and @has_shape_of(was)
   claim @keeps_spans_of(was)
+  claim @has_ids_of(was)
 
   proof tree_knows_best(self, :kept, order)
   moves_lowest = match edit self {
@@ -576,6 +579,7 @@ simd fn Branch.remove_least(edit self, item: Item, order: Order<Item>) -> Bool {
   claim @is_sound(order) and identical(@steps(), refated(was.steps(), was.best_at(:kept), :removed))
   claim @node().has_risen(was, 1, result) and @node().has_shape_of(was)
   claim @node().keeps_spans_of(was)
+  claim @node().has_ids_of(was)
 
   proof opened(self, order)
   proof least_goes_down(self, item, order)
@@ -738,7 +742,7 @@ fn Node.deepen(edit self, filler: Time, order: Order<Item>) {
   self = :branch(root)
 }
 
-fn history_is_full() -> never {
+internal fn history_is_full() -> never {
   panic("the history is too long for a place to have enough digits")
 }
 
@@ -1055,7 +1059,7 @@ inline fn Node.rise(self) -> Int {
   }
 }
 
-inline fn Node.lowest(self) -> Int {
+internal inline fn Node.lowest(self) -> Int {
   match self {
     :empty => 0
     :leaf(leaf) => leaf.lowest

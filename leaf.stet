@@ -240,8 +240,7 @@ internal simd fn Leaf.apply(
   claim @is_sound(order) and identical(@steps(), change.made((old self).steps(), slot))
   claim @differs_by(old self, result)
   claim result.is_unbalanced
-    or change is :set_fate(_)
-    or leaf_capacity / 4 < @size() < leaf_capacity
+    == (change is not :set_fate(_) and not leaf_capacity / 4 < @size() < leaf_capacity)
 
   effect = match change {
     :add_insertion(entry, fate) => @add_insertion(slot, entry, fate, order)

@@ -4,7 +4,9 @@ import ./levels {
 }
 import ./replay { starves }
 import ./settled { is_fair, is_settled, shortfall_starves }
-import ./steps { Order, Step, goes_first, has_fate, has_none, inserted, is_closest, refated }
+import ./steps {
+  Order, Step, goes_first, has_fate, has_none, inserted, is_closer, is_closest, refated,
+}
 
 // A new item is kept if it's greater than every removed item since the last bridge.
 pub proof fn new_item_is_kept<Item: Owned, Label: Owned>(
@@ -22,6 +24,28 @@ pub proof fn new_item_is_kept<Item: Owned, Label: Owned>(
   require has_none(steps, :removed, bridge, steps.size)
     or (is_closest(steps, :removed, bridge, steps.size, rival, order)
       and goes_first(now, if rival < gap { rival } else { rival + 1 }, gap, order))
+
+  claim is_settled(now, order)
+
+  new_item_is_last(steps, gap, step, order)
+}
+
+// The same, where the new item is compared with each of them, and not just the greatest.
+pub proof fn new_item_is_last<Item: Owned, Label: Owned>(
+  steps: [Step<Item, Label>],
+  gap: Int,
+  step: Step<Item, Label>,
+  order: Order<Item>,
+) {
+  spec bridge = last_bridge(steps, gap)
+  spec now = inserted(steps, gap, step)
+
+  require order.is_valid(), is_settled(steps, order), 0 <= gap <= steps.size
+  require step.action is :insertion(item, :kept) and every at in bridge..steps.size {
+    if steps[at].action is :insertion(rival, :removed) {
+      is_closer(:removed, item.value, gap - 1, rival.value, at, order)
+    }
+  }
 
   claim is_settled(now, order)
 

@@ -823,3 +823,87 @@ proof fn leaf_joins<Item: Owned + Copy, Time: Owned + Copy>(
     prove every at in 0..now.size() { now.children[at].lies_in(now.span_of(at, span)) }
   }
 }
+
+// Whether a node has the same ids and bounds as `was`, in the same places.
+internal spec fn Node.has_ids_of(self, was: Node<Item, Time>) -> Bool {
+  opaque
+
+  claim if identical(self, was) { result }
+
+  identical(self, was) or match self {
+    :empty => false
+    :leaf(leaf) => was is :leaf(other)
+      and leaf.size() == other.size()
+      and every at in 0..leaf.size() { identical(leaf.steps()[at].label, other.steps()[at].label) }
+    :branch(branch) => was is :branch(other)
+      and branch.shift == other.shift
+      and identical(branch.bounds, other.bounds)
+      and every at, child in branch.children { child.has_ids_of(other.children[at]) }
+  }
+}
+
+internal proof fn same_places<Item: Owned + Copy, Time: Owned + Copy>(
+  now: Node<Item, Time>,
+  was: Node<Item, Time>,
+  place: Int,
+) {
+  require now.has_ids_of(was)
+  claim now.steps().size == was.steps().size
+    and now.position(place) == was.position(place)
+    and now.steps_past(place) == was.steps_past(place)
+
+  if now is :branch(branch) and was is :branch(other) {
+    prove branch.shift == other.shift
+    inner = low_part(place, branch.shift)
+    prove every at, child in branch.children {
+      child.steps().size == other.children[at].steps().size
+    } by {
+      same_places(child, other.children[at], inner)
+    }
+
+    here = digit(place, branch.shift)
+    same_places(branch.children[here], other.children[here], inner)
+    same_offsets(branch.value, other.value, here)
+    same_offsets(branch.value, other.value, fanout)
+    offsets_ascend(branch.value, 0, 0)
+    offsets_ascend(other.value, 0, 0)
+  }
+}
+
+proof fn same_offsets<Item: Owned + Copy, Time: Owned + Copy>(
+  a: Branch<Item, Time>,
+  b: Branch<Item, Time>,
+  child: Int,
+) {
+  require 0 <= child <= fanout,
+    every at in 0..child { a.children[at].steps().size == b.children[at].steps().size }
+  decreases child
+  claim a.offset(child) == b.offset(child)
+
+  if child == 0 { return }
+  same_offsets(a, b, child - 1)
+  child_lies_at(a, child - 1)
+  child_lies_at(b, child - 1)
+}
+
+internal proof fn still_admits<Item: Owned + Copy, Time: Owned + Copy>(
+  now: Node<Item, Time>,
+  was: Node<Item, Time>,
+  place: Int,
+  id: Id<Time>,
+  span: Span<Time>,
+) {
+  require now.has_ids_of(was)
+  claim if was.admits(place, id, span) { now.admits(place, id, span) }
+
+  if now is :branch(branch) and was is :branch(other) {
+    here = digit(place, branch.shift)
+    still_admits(
+      branch.children[here],
+      other.children[here],
+      low_part(place, branch.shift),
+      id,
+      branch.span_of(here, span),
+    )
+  }
+}

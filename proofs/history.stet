@@ -1,0 +1,695 @@
+// What a history stands for, and how its tree and its tail fit together. Only proofs use this.
+part of history
+
+// The steps that a history holds, in order.
+internal spec fn History.steps(self) -> [Step<Item, Id<Time>>] {
+  joined(@tree.steps(), @tail.steps())
+}
+
+spec fn joined<Item: Owned, Label: Owned>(
+  a: [Step<Item, Label>],
+  b: [Step<Item, Label>],
+) -> [Step<Item, Label>] {
+  opaque
+
+  claim result.size == a.size + b.size and is_part(a, result, 0) and is_part(b, result, a.size)
+
+  a + b
+}
+
+internal spec fn History.is_sound(self, order: Order<Item>) -> Bool {
+  @has_sound_parts(order) and @tail.size() < sealed_size
+}
+
+spec fn History.has_sound_parts(self, order: Order<Item>) -> Bool {
+  @tail.is_sound(order)
+    and @tree.is_sound(order)
+    and @tree.is_balanced_root()
+    and (@bound is none) == (@tree is :empty)
+    and identical(@least_in_tree, @tree.best(:kept))
+}
+
+spec fn History.is_shaped(self) -> Bool {
+  @tail.is_laid_out() and @tree.is_shaped() and (@bound is none) == (@tree is :empty)
+}
+
+// How many levels of branches its tree has.
+internal spec fn History.height(self) -> Int { @tree.height() }
+
+internal proof fn history_is_shallow<Item: Owned + Copy, Time: Owned + Copy>(
+  history: History<Item, Time>,
+  order: Order<Item>,
+) {
+  require history.is_sound(order)
+  claim history.height() == 0 or history.steps().size >= 32 * 9.power(history.height() - 1)
+
+  btree.tree_is_shallow(history.tree)
+}
+
+// How many steps come before a place.
+internal spec fn History.position(self, place: Int) -> Int {
+  if place >= tail_place { @tree.steps().size + place - tail_place } else { @tree.position(place) }
+}
+
+spec fn History.has_gap(self, place: Int) -> Bool {
+  if place >= tail_place { place <= @end() } else { @tree.has_gap(place) }
+}
+
+internal spec fn History.has_step(self, place: Int) -> Bool {
+  if place >= tail_place { place < @end() } else { @tree.has_step(place) }
+}
+
+// The place of the last gap.
+internal spec fn History.end(self) -> Int { tail_place + @tail.size() }
+
+spec fn History.allows(self, change: Edit<Item, Time>, place: Int) -> Bool {
+  change.suits(@steps(), @position(place))
+    and if change is :remove | :set_fate(_) { @has_step(place) } else { @has_gap(place) }
+}
+
+proof fn located<Item: Owned + Copy, Time: Owned + Copy>(history: History<Item, Time>, place: Int) {
+  spec at = history.position(place)
+
+  require history.has_gap(place)
+
+  claim 0 <= at <= history.steps().size and (place >= tail_place or at <= history.tree.steps().size)
+  claim if history.has_step(place) {
+    at < history.steps().size
+      and if place >= tail_place {
+        identical(history.steps()[at], history.tail.steps()[place - tail_place])
+      } else {
+        at < history.tree.steps().size and identical(history.steps()[at], history.tree.steps()[at])
+      }
+  }
+
+  btree.position_is_inside(history.tree, place)
+}
+
+// An edit of the tree or the tail is the same edit of the whole.
+proof fn edited<Item: Owned + Copy, Time: Owned + Copy>(
+  was: History<Item, Time>,
+  place: Int,
+  change: Edit<Item, Time>,
+) {
+  spec tree = was.tree.steps()
+  spec tail = was.tail.steps()
+  spec now = change.made(was.steps(), was.position(place))
+
+  require was.allows(change, place)
+
+  claim if place >= tail_place {
+    change.suits(tail, place - tail_place)
+      and identical(now, joined(tree, change.made(tail, place - tail_place)))
+  } else {
+    was.tree.allows(change, place)
+      and identical(now, joined(change.made(tree, was.position(place)), tail))
+  }
+
+  located(was, place)
+  if place >= tail_place {
+    btree.made_between(tree, tail, [], change, place - tail_place)
+  } else {
+    btree.made_between([], tree, tail, change, was.position(place))
+  }
+}
+
+// Whether this is the closest item with this fate in from..to, or none if there isn't one.
+spec fn History.gives(
+  self,
+  pick: Pick<Item>?,
+  fate: Fate,
+  from: Int,
+  to: Int,
+  order: Order<Item>,
+) -> Bool {
+  found = pick else return lacks(@steps(), fate, from, to)
+  @has_step(found.place)
+    and is_pick(@steps(), fate, from, to, @position(found.place), order)
+    and if order.is_valid() { has_item(@steps(), @position(found.place), found.item) }
+}
+
+// What the tree's closest item and the tail's say about the whole.
+proof fn best_of_each<Item: Owned + Copy, Time: Owned + Copy>(
+  history: History<Item, Time>,
+  fate: Fate,
+  order: Order<Item>,
+) {
+  spec steps = history.steps()
+  spec middle = history.tree.steps().size
+  spec in_tree = history.tree.best_at(fate)
+  spec in_tail = middle + history.tail.best_slot(fate)
+
+  require history.is_sound(order)
+
+  claim if history.tree.best(fate) is some(entry) {
+    history.tree.has_step(history.tree.best_place(fate))
+      and is_pick(steps, fate, 0, middle, in_tree, order)
+      and has_entry(steps, in_tree, entry)
+  } else {
+    lacks(steps, fate, 0, middle)
+  } by {
+    btree.tree_knows_best(history.tree, fate, order)
+    pick_in_part(history.tree.steps(), steps, 0, fate, 0, middle, in_tree, order)
+  }
+
+  claim if history.tail.best(fate) is some(entry) {
+    is_pick(steps, fate, middle, steps.size, in_tail, order) and has_entry(steps, in_tail, entry)
+  } else {
+    lacks(steps, fate, middle, steps.size)
+  } by {
+    leaf.leaf_has_best(history.tail.value, fate, order)
+    pick_in_part(
+      history.tail.steps(),
+      steps,
+      middle,
+      fate,
+      0,
+      history.tail.size(),
+      in_tail - middle,
+      order,
+    )
+  }
+}
+
+proof fn least_of_both<Item: Owned + Copy, Time: Owned + Copy>(
+  history: History<Item, Time>,
+  order: Order<Item>,
+) {
+  spec steps = history.steps()
+  spec middle = history.tree.steps().size
+  spec is_in_tail = history.has_least_in_tail(order)
+  spec at = if is_in_tail {
+    middle + history.tail.best_slot(:kept)
+  } else {
+    history.tree.best_at(:kept)
+  }
+
+  spec least = if is_in_tail { history.tail.best(:kept) } else { history.least_in_tree }
+
+  require history.is_sound(order)
+
+  claim if least is some(entry) {
+    is_pick(steps, :kept, 0, steps.size, at, order) and has_entry(steps, at, entry)
+  } else {
+    lacks(steps, :kept, 0, steps.size)
+  }
+
+  best_of_each(history, :kept, order)
+  pick_of_both(
+    steps,
+    :kept,
+    0,
+    middle,
+    steps.size,
+    history.tree.best_at(:kept),
+    middle + history.tail.best_slot(:kept),
+    order,
+  )
+}
+
+spec fn History.has_least_in_tail(self, order: Order<Item>) -> Bool {
+  @tail.best(:kept) is some(entry)
+    and (@least_in_tree is not some(least) or order.before(entry.item, least.item))
+}
+
+// The bridges in the tree are its lowest gaps, and so are those in the tail.
+proof fn bridges_are_lowest<Item: Owned + Copy, Time: Owned + Copy>(
+  history: History<Item, Time>,
+  order: Order<Item>,
+) {
+  require history.is_sound(order), is_level(history.steps())
+
+  claim has_bridges_of(history.tree.steps(), history.tree.lowest(), history.steps(), 0)
+  claim has_bridges_of(
+    history.tail.steps(),
+    history.tail.lowest,
+    history.steps(),
+    history.tree.steps().size,
+  )
+
+  btree.tree_knows_levels(history.tree, order)
+  leaf.leaf_has_levels(history.tail.value)
+  end_has_bridges(history.tree.steps(), history.tree.lowest(), history.steps(), 0)
+  end_has_bridges(
+    history.tail.steps(),
+    history.tail.lowest,
+    history.steps(),
+    history.tree.steps().size,
+  )
+}
+
+spec fn has_bridges_of<Item: Owned, Label: Owned>(
+  run: [Step<Item, Label>],
+  lowest: Int,
+  whole: [Step<Item, Label>],
+  offset: Int,
+) -> Bool {
+  (every gap in 0..=run.size { level(run, gap) == lowest + level(whole, offset + gap) })
+    and every gap in offset..=offset + run.size {
+      level(whole, gap) == level(run, gap - offset) - lowest
+    }
+}
+
+proof fn end_has_bridges<Item: Owned, Label: Owned>(
+  run: [Step<Item, Label>],
+  lowest: Int,
+  whole: [Step<Item, Label>],
+  offset: Int,
+) {
+  require is_level(whole),
+    is_part(run, whole, offset),
+    is_lowest(run, lowest),
+    offset == 0 or offset + run.size == whole.size
+  claim has_bridges_of(run, lowest, whole, offset)
+
+  levels_in_part(run, whole, offset)
+  prove lowest <= level(run, 0) and lowest <= level(run, run.size) and level(whole, 0) == 0
+  prove lowest == -level(whole, offset) by { unfold is_level(whole) }
+}
+
+// Where the last bridge is, given the searches of the tail and then the tree.
+proof fn last_bridge_in_tail<Item: Owned + Copy, Time: Owned + Copy>(
+  history: History<Item, Time>,
+  slot: Int,
+  found: Int,
+  order: Order<Item>,
+) {
+  spec middle = history.tree.steps().size
+
+  require history.is_sound(order), is_level(history.steps()), 0 <= slot <= history.tail.size()
+  require is_nearest(history.tail.steps(), history.tail.lowest, :earlier, slot, found)
+
+  claim last_bridge(history.steps(), middle + slot) == middle + found
+
+  bridges_are_lowest(history, order)
+  unfold is_level(history.steps())
+  prove level(history.steps(), middle + found) == 0 and 0 <= found <= slot
+}
+
+proof fn last_bridge_in_tree<Item: Owned + Copy, Time: Owned + Copy>(
+  history: History<Item, Time>,
+  gap: Int,
+  found: Int?,
+  order: Order<Item>,
+) {
+  require history.is_sound(order), is_level(history.steps()), history.has_gap(gap)
+  require gap < tail_place
+    or never_meets(history.tail.steps(), history.tail.lowest, :earlier, gap - tail_place)
+  require history.tree is :empty
+    or history.tree.has_nearest(found, :earlier, history.tree.position(min(gap, last_place)))
+  claim found is some(place)
+    and last_bridge(history.steps(), history.position(gap))
+      == history.tree.position(place)
+      <= history.tree.steps().size
+
+  (steps, tree) = (history.steps(), history.tree)
+  bridge = last_bridge(steps, history.position(gap))
+  located(history, gap)
+  btree.ends_of(tree)
+  bridges_are_lowest(history, order)
+  prove level(steps, bridge) == 0
+  prove bridge <= tree.position(min(gap, last_place)) and tree is not :empty
+  prove level(tree.steps(), bridge) == tree.lowest()
+  prove found is some(place)
+    and bridge <= tree.position(place) <= tree.position(min(gap, last_place))
+    and level(steps, tree.position(place)) == 0
+}
+
+// Where the first bridge is, given the searches of the tree and then the tail.
+proof fn first_bridge_in_tree<Item: Owned + Copy, Time: Owned + Copy>(
+  history: History<Item, Time>,
+  from: Int,
+  found: Int,
+  order: Order<Item>,
+) {
+  require history.is_sound(order), is_level(history.steps()), 0 <= from
+  require is_nearest(history.tree.steps(), history.tree.lowest(), :later, from, found)
+  claim first_bridge(history.steps(), from) == found <= history.tree.steps().size
+
+  bridges_are_lowest(history, order)
+  unfold is_level(history.steps())
+  prove level(history.steps(), found) == 0 and from <= found <= history.tree.steps().size
+}
+
+proof fn first_bridge_in_tail<Item: Owned + Copy, Time: Owned + Copy>(
+  history: History<Item, Time>,
+  gap: Int,
+  found: Int?,
+  order: Order<Item>,
+) {
+  spec tail = history.tail.value
+  spec slot = max(gap - tail_place, 0)
+
+  require history.is_sound(order), is_level(history.steps()), history.has_gap(gap)
+  require gap >= tail_place or history.tree.has_nearest(none, :later, history.position(gap))
+  require if found is some(at) {
+    is_nearest(tail.steps(), tail.lowest, :later, slot, min(at, tail.size()))
+  } else {
+    never_meets(tail.steps(), tail.lowest, :later, slot)
+  }
+
+  claim found is some(at)
+    and first_bridge(history.steps(), history.position(gap))
+      == history.tree.steps().size + min(at, tail.size())
+
+  (steps, middle) = (history.steps(), history.tree.steps().size)
+  bridge = first_bridge(steps, history.position(gap))
+  located(history, gap)
+  bridges_are_lowest(history, order)
+  prove level(steps, bridge) == 0
+  prove bridge >= middle + slot
+  prove level(tail.steps(), bridge - middle) == tail.lowest
+  prove found is some(at)
+    and slot <= min(at, tail.size()) <= bridge - middle
+    and level(steps, middle + min(at, tail.size())) == 0
+}
+
+// Of two equal items, a kept one is always later in the history than a removed one.
+proof fn least_tops<Item: Owned + Copy, Time: Owned + Copy>(
+  history: History<Item, Time>,
+  least: Entry<Item, Time>,
+  order: Order<Item>,
+) {
+  require history.is_sound(order),
+    is_consistent(history.steps(), order),
+    identical(history.least_in_tree, some(least))
+  require if order.is_valid() and history.tree.best(:removed) is some(greatest) {
+    not order.before(least.item, greatest.item)
+  }
+
+  claim btree.tops(history.tree.steps(), history.tree.best_at(:kept), least.item, order)
+
+  if not order.is_valid() { return }
+  (steps, at) = (history.steps(), history.tree.best_at(:kept))
+  best_of_each(history, :kept, order)
+  best_of_each(history, :removed, order)
+  prove has_item(history.tree.steps(), at, least.item)
+  prove every other, step in history.tree.steps() {
+    if step.action is :insertion(rival, :removed) {
+      is_closer(:removed, least.item, at, rival.value, other, order)
+    }
+  } by {
+    prove identical(step, steps[other]) and has_fate(steps, other, :removed)
+    prove history.tree.best(:removed) is not none
+    prove outdoes(steps, :removed, history.tree.best_at(:removed), other, order)
+    prove is_fair(steps, at, other, order)
+    prove other < at or not goes_first(steps, at, other, order)
+    unfold order.is_valid()
+  }
+}
+
+// An order of times, and a limit on the serials that have been given.
+internal spec data Timing<Time: Owned> { order: Order<Time>, limit: Int }
+
+spec fn Timing.span(self, low: Id<Time>?, high: Id<Time>) -> Span<Time> {
+  Span { low, high, limit: @limit, order: @order }
+}
+
+spec fn Timing.follows(self, bound: Id<Time>?, id: Id<Time>) -> Bool {
+  id.serial < @limit and if bound is some(last) { precedes(last, id, @order) }
+}
+
+spec fn Timing.suits_tail<Time: Owned, Item: Owned>(
+  self,
+  bound: Id<Time>?,
+  steps: [Step<Item, Id<Time>>],
+) -> Bool {
+  opaque
+
+  claim if result { @order.is_valid() }
+
+  @order.is_valid()
+    and is_in_order(steps, @order)
+    and every step in steps { @follows(bound, step.label) }
+}
+
+// Whether the bounds lead to the right leaf for any id.
+internal spec fn History.is_bounded(self, timing: Timing<Time>) -> Bool {
+  opaque
+
+  timing.suits_tail(@bound, @tail.steps())
+    and if @bound is some(bound) { @tree.lies_in(timing.span(none, bound)) }
+}
+
+// Whether this is the place for a new step with this id.
+internal spec fn History.admits(self, place: Int, id: Id<Time>, timing: Timing<Time>) -> Bool {
+  opaque
+
+  if place >= tail_place {
+    timing.follows(@bound, id) and belongs_at(@tail.steps(), place - tail_place, id, timing.order)
+  } else {
+    @bound is some(bound) and @tree.admits(place, id, timing.span(none, bound))
+  }
+}
+
+// Whether a history is bounded if `was` is, provided that any new id has gone in its place.
+internal spec fn History.stays_bounded(
+  self,
+  was: History<Item, Time>,
+  place: Int,
+  new: Id<Time>?,
+) -> Bool {
+  opaque
+
+  every timing: Timing<Time> {
+    if was.is_ready(place, new, timing) { @is_bounded(timing) }
+  }
+}
+
+spec fn History.is_ready(self, place: Int, new: Id<Time>?, timing: Timing<Time>) -> Bool {
+  @is_bounded(timing) and if new is some(id) { @admits(place, id, timing) }
+}
+
+// Whether a search for this time could end at this place.
+internal spec fn History.is_gap_after(self, place: Int, time: Time, order: Order<Time>) -> Bool {
+  opaque
+
+  claim if result { @has_gap(place) }
+
+  is_in_tree = @bound is some(bound) and order.before(time, bound.time)
+  if place < tail_place { return is_in_tree and @tree.is_gap_after(place, time, order) }
+  @tail.ids.is_gap_after(place - tail_place, time, order) and (place > tail_place or not is_in_tree)
+}
+
+// The newest id belongs at the gap after its time.
+internal proof fn newest_in_history<Item: Owned + Copy, Time: Owned + Copy>(
+  history: History<Item, Time>,
+  place: Int,
+  id: Id<Time>,
+  order: Order<Time>,
+) {
+  spec wider = Timing { order, limit: id.serial + 1 }
+
+  require history.is_shaped(),
+    history.is_bounded(Timing { order, limit: id.serial }),
+    history.is_gap_after(place, id.time, order)
+
+  claim history.is_ready(place, id, wider)
+  claim belongs_at(history.steps(), history.position(place), id, order)
+
+  (timing, tree, tail) =
+    (Timing { order, limit: id.serial }, history.tree.steps(), history.tail.steps())
+  located(history, place)
+  unfold history.is_gap_after(place, id.time, order)
+  prove timing.suits_tail(history.bound, tail)
+  prove wider.suits_tail(history.bound, tail)
+  if place >= tail_place {
+    btree.newest_in_leaf(history.tail.value, place - tail_place, id, order)
+  }
+
+  if history.bound is some(bound) {
+    span = timing.span(none, bound)
+    btree.limit_raised(history.tree, span, wider.limit)
+    btree.ids_are_in_span(history.tree, span)
+    if place < tail_place {
+      btree.newest_in_tree(history.tree, place, id, span)
+      prove every step in tail { precedes(id, step.label, order) } by {
+        precedes_in_turn(id, bound, step.label, order)
+      }
+    } else {
+      if place > tail_place { precedes_in_turn(bound, tail[0].label, id, order) }
+      prove precedes(bound, id, order)
+      prove every step in tree { precedes(step.label, id, order) } by {
+        precedes_in_turn(step.label, bound, id, order)
+      }
+    }
+  }
+
+  belongs_in_both(tree, tail, history.position(place), id, order)
+}
+
+proof fn belongs_in_both<Item: Owned, Time: Owned>(
+  a: [Step<Item, Id<Time>>],
+  b: [Step<Item, Id<Time>>],
+  gap: Int,
+  id: Id<Time>,
+  order: Order<Time>,
+) {
+  require belongs_at(a, gap, id, order), belongs_at(b, gap - a.size, id, order)
+  claim belongs_at(joined(a, b), gap, id, order)
+}
+
+// Whether a search for this id has to find it.
+internal spec fn History.must_find(self, id: Id<Time>, order: Order<Time>) -> Bool {
+  opaque
+
+  has_label(@steps(), id)
+    and owns_serial(@steps(), id)
+    and any timing: Timing<Time> { identical(timing.order, order) and @is_bounded(timing) }
+}
+
+proof fn is_in_either<Item: Owned + Copy, Time: Owned + Copy>(
+  history: History<Item, Time>,
+  id: Id<Time>,
+  order: Order<Time>,
+) {
+  spec ids = history.tail.ids
+
+  require history.is_shaped(), history.must_find(id, order)
+
+  claim every slot in 0..ids.size {
+    if ids.id(slot).serial == id.serial { identical(ids.id(slot), id) }
+  }
+
+  claim history.tree.must_find(id, order) or any slot in 0..ids.size { identical(ids.id(slot), id) }
+  claim order.is_valid()
+
+  (tree, tail) = (history.tree.steps(), history.tail.steps())
+  leaf.leaf_has_ids(history.tail.value)
+  prove has_label(tree + tail, id) and owns_serial(tree + tail, id)
+  prove (has_label(tree, id) or has_label(tail, id))
+    and owns_serial(tree, id)
+    and owns_serial(tail, id)
+  prove if has_label(tree, id) { history.tree.must_find(id, order) }
+}
+
+proof fn tail_stays_bounded<Item: Owned + Copy, Time: Owned + Copy>(
+  was: History<Item, Time>,
+  now: History<Item, Time>,
+  place: Int,
+  change: Edit<Item, Time>,
+) {
+  require place >= tail_place, change.suits(was.tail.steps(), place - tail_place)
+  require identical(now.tail.steps(), change.made(was.tail.steps(), place - tail_place))
+  require identical(now.tree, was.tree), identical(now.bound, was.bound)
+  claim now.stays_bounded(was, place, change.new_id())
+
+  prove every timing: Timing<Time> {
+    if was.is_ready(place, change.new_id(), timing) { now.is_bounded(timing) }
+  } by {
+    prove timing.suits_tail(was.bound, was.tail.steps())
+    btree.stays_in_order(was.tail.steps(), change, place - tail_place, timing.order)
+    prove timing.suits_tail(was.bound, now.tail.steps())
+  }
+}
+
+proof fn tree_stays_bounded<Item: Owned + Copy, Time: Owned + Copy>(
+  was: History<Item, Time>,
+  unbalanced: Node<Item, Time>,
+  now: History<Item, Time>,
+  place: Int,
+  change: Edit<Item, Time>,
+) {
+  require place < tail_place,
+    unbalanced.stays_in_spans(was.tree, place, change),
+    identical(now.tail, was.tail)
+  require now.bound is none
+    or (identical(now.bound, was.bound)
+      and (identical(now.tree, unbalanced) or now.tree.keeps_spans_of(unbalanced)))
+  claim now.stays_bounded(was, place, change.new_id())
+
+  prove every timing: Timing<Time> {
+    if was.is_ready(place, change.new_id(), timing) { now.is_bounded(timing) }
+  } by {
+    prove timing.suits_tail(now.bound, was.tail.steps())
+    if now.bound is some(bound) { prove unbalanced.lies_in(timing.span(none, bound)) }
+  }
+}
+
+proof fn sealed_stays_bounded<Item: Owned + Copy, Time: Owned + Copy>(
+  was: History<Item, Time>,
+  now: History<Item, Time>,
+) {
+  spec last = was.tail.ids.id(sealed_size - 1)
+
+  require was.tail.size() == sealed_size, now.tail.size() == 0, identical(now.bound, some(last))
+  require if was.bound is some(bound) {
+    now.tree.joins(was.tree, bound, :leaf(was.tail))
+  } else {
+    identical(now.tree, :leaf(was.tail))
+  }
+
+  claim every timing: Timing<Time> {
+    if was.is_bounded(timing) { now.is_bounded(timing) }
+  } by {
+    prove identical(was.tail.steps()[sealed_size - 1].label, last) by {
+      leaf.leaf_has_ids(was.tail.value)
+    }
+
+    prove timing.suits_tail(was.bound, was.tail.steps())
+    prove timing.span(was.bound, last).holds(was.tail.steps())
+    prove Node.leaf(was.tail).lies_in(timing.span(was.bound, last))
+    prove now.tree.lies_in(timing.span(none, last))
+  }
+}
+
+// Whether a history differs from `was` in nothing but its items' fates.
+spec fn History.has_ids_of(self, was: History<Item, Time>) -> Bool {
+  opaque
+
+  @tree.has_ids_of(was.tree)
+    and Node.leaf(@tail).has_ids_of(:leaf(was.tail))
+    and identical(@bound, was.bound)
+    and every timing: Timing<Time> {
+      if was.is_bounded(timing) { @is_bounded(timing) }
+    }
+}
+
+// Whether a history comes from marking as removed the least kept item of `was` before `to`, which
+// has this entry. If there's none, nothing has changed.
+spec fn History.has_taken(
+  self,
+  was: History<Item, Time>,
+  entry: Entry<Item, Time>?,
+  to: Int,
+  order: Order<Item>,
+) -> Bool {
+  taken = entry else return identical(self, was) and lacks(was.steps(), :kept, 0, to)
+  @is_sound(order) and @has_ids_of(was) and is_taken(was.steps(), @steps(), to, taken, order)
+}
+
+// A place outlasts a change of fate.
+proof fn place_lasts<Item: Owned + Copy, Time: Owned + Copy>(
+  was: History<Item, Time>,
+  now: History<Item, Time>,
+  place: Int,
+) {
+  require now.has_ids_of(was)
+  claim now.position(place) == was.position(place)
+  claim now.has_gap(place) == was.has_gap(place) and now.has_step(place) == was.has_step(place)
+  claim now.end() == was.end()
+
+  btree.same_places(now.tree, was.tree, place)
+  btree.same_places(:leaf(now.tail), :leaf(was.tail), place)
+}
+
+proof fn bounds_last<Item: Owned + Copy, Time: Owned + Copy>(
+  was: History<Item, Time>,
+  marked: History<Item, Time>,
+  now: History<Item, Time>,
+  place: Int,
+  new: Id<Time>?,
+) {
+  require identical(marked, was) or marked.has_ids_of(was), now.stays_bounded(marked, place, new)
+  claim now.stays_bounded(was, place, new)
+
+  if identical(marked, was) { return }
+  prove every timing: Timing<Time> {
+    if was.is_ready(place, new, timing) { marked.is_ready(place, new, timing) }
+  } by {
+    unfold marked.has_ids_of(was)
+    if new is some(id) and was.bound is some(bound) {
+      btree.still_admits(marked.tree, was.tree, place, id, timing.span(none, bound))
+    }
+  }
+}
