@@ -9,7 +9,10 @@ pub module
 
 part internal/chronology
 
-import ./history { History }
+import ./btree { history_is_full, owns_serial }
+import ./history { History, Timing, located, newest_in_history }
+import ./internal/amendments { is_consistent }
+import ./internal/runs { has_in_turn, has_label, is_listing }
 import ./internal/replay { have_same_operations, is_replay_of, keeps_one_more, present, starves }
 import ./internal/settled { settled_is_replay }
 import ./internal/steps { Action, Order, Step, inserted, is_closest }
@@ -53,12 +56,26 @@ pub type RetroQueue<Item: Owned + Copy, Time: Owned + Copy> {
   pub readonly size: Size,
 }
   // The queue holds what a replay of its history leaves, and no removal in that finds it empty.
-  tested claim if @item_order.is_valid() { is_replay_of(@steps(), @steps(), @item_order) }
-  tested claim @size == present(@steps()).size
+  claim if @item_order.is_valid() {
+    is_replay_of(steps_in(@history), steps_in(@history), @item_order)
+  }
+  claim @size == present(steps_in(@history)).size
   // No item is lost or made up, whatever the comparisons do.
-  tested claim @size == net_insertions(@steps())
-  tested claim if @time_order.is_valid() { is_chronological(@steps(), @time_order) }
-  tested claim has_unique_serials(@steps(), @next_serial)
+  claim @size == net_insertions(steps_in(@history))
+  claim if @time_order.is_valid() { is_chronological(steps_in(@history), @time_order) }
+  claim has_unique_serials(steps_in(@history), @next_serial)
+  // The history's tree is in balance, so h levels of branches take at least 32 * 9^(h - 1) steps.
+  claim if @history is some(history) and history.height() > 0 {
+    32 * 9.power(history.height() - 1) <= steps_in(@history).size
+  }
+  // What the proofs of the others rely on.
+  claim is_consistent(steps_in(@history), @item_order)
+  claim if @history is some(history) {
+    history.is_sound(@item_order)
+      and if @time_order.is_valid() {
+        history.is_bounded(Timing { order: @time_order, limit: @next_serial })
+      }
+  }
   claim every method {
     identical(@item_order, old @item_order) and identical(@time_order, old @time_order)
   }
@@ -88,26 +105,36 @@ pub fn RetroQueue.new(
 pub simd fn RetroQueue.insert(edit self, take time: Time, take item: Item) -> Receipt<Item, Time> {
   spec amended = (old self).with_operation(old time, :insertion(Frozen.of(old item), :kept))
 
-  tested claim if @has_valid_orders() { is_replay_of(@steps(), amended, @item_order) }
-  tested claim result.change is :entered(_)
-    and is_only_change(result.change, (old self).steps(), @steps())
+  claim if @has_valid_orders() { is_replay_of(@steps(), amended, @item_order) }
+  claim result.change is :entered(_) and is_only_change(result.change, (old self).steps(), @steps())
   claim identical(result.id, Id { time: old time, serial: old @next_serial })
     and @next_serial == old @next_serial + 1
 
-  if @item_order.before(item, item) { panic("item_before has to be strict, as < is") }
+  claim never panics except [is_not_strict, history_is_full, "deep recursion"]
+  claim terminates
+
+  if @item_order.before(item, item) { is_not_strict("item_before") }
+  spec was = @steps()
   id = @next_id(time)
   if @history is none { @history = History.new(id.time) }
   edit history = @history else panic("there's a history now")
   entry = Entry { id, item }
+  spec step = entry.step()
+  spec var at = was.size
   entered = if history.is_newest(id.time, @time_order) {
+    proof gap_is_right(history, history.end(), id, @item_order, @time_order)
     history.push_insertion(entry, @item_order)
     entry
   } else {
-    history.add_insertion(history.gap_after(id.time, @time_order), entry, @item_order)
+    gap = history.gap_after(id.time, @time_order)
+    spec at = history.position(gap)
+    proof gap_is_right(history, gap, id, @item_order, @time_order)
+    history.add_insertion(gap, entry, @item_order)
   }
 
-  @next_serial += 1
-  @size += 1
+  proof recorded(was, history.steps(), at, step, @item_order, @time_order)
+  @next_serial = id.serial.checked_add(1) else history_is_full()
+  @size = Size.of(@size + 1) else history_is_full()
   Receipt { id, change: :entered(entered) }
 }
 
@@ -116,7 +143,7 @@ pub simd fn RetroQueue.insert(edit self, take time: Time, take item: Item) -> Re
 pub simd fn RetroQueue.remove_min(edit self, take time: Time) -> Receipt<Item, Time> fails Refusal {
   spec amended = (old self).with_operation(old time, :removal)
 
-  tested claim if @has_valid_orders() {
+  claim if @has_valid_orders() {
     if starves(amended, amended.size, @item_order) {
       fails :empty_queue
     } else {
@@ -124,7 +151,7 @@ pub simd fn RetroQueue.remove_min(edit self, take time: Time) -> Receipt<Item, T
     }
   }
 
-  tested claim if succeeds {
+  claim if succeeds {
     result.change is :left(_) and is_only_change(result.change, (old self).steps(), @steps())
   }
 
@@ -135,16 +162,27 @@ pub simd fn RetroQueue.remove_min(edit self, take time: Time) -> Receipt<Item, T
 
   claim if fails { identical(self, old self) }
 
+  claim never panics except [is_not_strict, history_is_full, "deep recursion"]
+  claim terminates
+
+  spec was = @steps()
+  spec var at = was.size
   id = @next_id(time)
   edit history = @history else fail Refusal.empty_queue
   taken = if history.is_newest(id.time, @time_order) {
+    proof gap_is_right(history, history.end(), id, @item_order, @time_order)
     history.push_removal(id, @item_order)
   } else {
-    history.add_removal(history.gap_after(id.time, @time_order), id, @item_order)
+    gap = history.gap_after(id.time, @time_order)
+    spec at = history.position(gap)
+    proof gap_is_right(history, gap, id, @item_order, @time_order)
+    history.add_removal(gap, id, @item_order)
   }
 
   left = taken else fail Refusal.empty_queue
-  @next_serial += 1
+  spec step = Step<Item, Id<Time>> { label: id, action: :removal }
+  proof recorded(was, history.steps(), at, step, @item_order, @time_order)
+  @next_serial = id.serial.checked_add(1) else history_is_full()
   @size -= 1
   Receipt { id, change: :left(left) }
 }
@@ -154,7 +192,7 @@ pub simd fn RetroQueue.remove_min(edit self, take time: Time) -> Receipt<Item, T
 pub simd fn RetroQueue.withdraw(edit self, id: Id<Time>) -> Change<Item, Time> fails Refusal {
   spec was = (old self).steps()
 
-  tested claim every at in 0..was.size {
+  claim every at in 0..was.size {
     if @has_valid_orders() and identical(was[at].label, id) {
       if starves(was.without(at), was.size - 1, @item_order) {
         fails :empty_queue
@@ -164,52 +202,69 @@ pub simd fn RetroQueue.withdraw(edit self, id: Id<Time>) -> Change<Item, Time> f
     }
   }
 
-  tested claim if not has_serial(was, id.serial) { fails :unknown_id }
-  tested claim if succeeds {
+  claim if not has_serial(was, id.serial) { fails :unknown_id }
+  claim if succeeds {
     is_only_change(result, was, @steps()) and not has_serial(@steps(), id.serial)
   }
 
   claim if fails { identical(self, old self) }
   claim @next_serial == old @next_serial
 
+  claim never panics except [history_is_full, "deep recursion"]
+  claim terminates
+
+  proof can_find(self, id)
   edit history = @history else fail Refusal.unknown_id
   place = history.find(id, @time_order) else fail Refusal.unknown_id
+  spec position = history.position(place)
   fate = history.fate(place)
   changed = history.withdraw(place, fate, @item_order) else fail Refusal.empty_queue
-  is_removal = fate is none
-  @size += if is_removal { 1 } else { -1 }
-  if is_removal { :entered(changed) } else { :left(changed) }
+  proof withdrawn(was, history.steps(), position, @item_order, @time_order)
+  if fate is none {
+    @size = Size.of(@size + 1) else history_is_full()
+    :entered(changed)
+  } else {
+    @size -= 1
+    :left(changed)
+  }
 }
 
 pub fn RetroQueue.is_empty(self) -> Bool { @size == 0 }
 
 // Whether this is the id of an insertion whose item is in the present queue.
 pub simd fn RetroQueue.has(self, id: Id<Time>) -> Bool {
-  tested claim if result { has_serial(present(@steps()), id.serial) }
-  tested claim every step in present(@steps()) {
+  claim if result { has_serial(present(@steps()), id.serial) }
+  claim every step in present(@steps()) {
     if @time_order.is_valid() and identical(step.label, id) { result }
   }
 
+  claim never panics
+  claim terminates
+
+  proof can_find(self, id)
   history = @history else return false
   history.find(id, @time_order) is some(place) and history.fate(place) == :kept
 }
 
 // The least item in the present queue.
 pub fn RetroQueue.min(self) -> Entry<Item, Time>? {
-  tested claim (result is none) == (@size == 0)
-  tested claim if @item_order.is_valid() and result is some(entry) {
+  claim (result is none) == (@size == 0)
+  claim if @item_order.is_valid() and result is some(entry) {
     any at, step in @steps() {
       identical(step, entry.step())
         and is_closest(@steps(), :kept, 0, @steps().size, at, @item_order)
     }
   }
 
+  claim never panics
+  claim terminates
+
   (try @history).least_kept(@item_order)
 }
 
 // All that's in the present queue, in the order that it would be removed.
 pub fn RetroQueue.entries(self) -> List<Entry<Item, Time>> {
-  tested claim is_permutation(result.map(entry => entry.step()), present(@steps()))
+  claim is_permutation(result.map(entry => entry.step()), present(@steps()))
   claim every later in 0..result.size {
     every earlier in 0..later {
       if @item_order.is_valid() {
@@ -218,23 +273,41 @@ pub fn RetroQueue.entries(self) -> List<Entry<Item, Time>> {
     }
   }
 
+  // Of two equal items, the one whose insertion is earlier in the history is listed first.
+  claim every later in 0..result.size {
+    every earlier in 0..later {
+      if @has_valid_orders() and not @item_order.before(result[earlier].item, result[later].item) {
+        is_earlier(result[earlier].id, result[later].id, @time_order)
+      }
+    }
+  }
+
+  claim never panics except ["deep recursion"]
+  claim terminates
+
   var found = List<Entry<Item, Time>>()
   found.reserve_exact(@size)
   if @history is some(history) { history.collect_kept(edit found, @item_order) }
+  proof ties_are_in_turn(found, @steps(), @item_order, @time_order)
   found.sort_with((a, b) => @item_order.before(a.item, b.item))
   found
 }
 
 inline fn RetroQueue.next_id(self, take time: Time) -> Id<Time> {
-  if @time_order.before(time, time) { panic("time_before has to be strict, as < is") }
+  if @time_order.before(time, time) { is_not_strict("time_before") }
   Id { time, serial: @next_serial }
 }
 
+fn is_not_strict(comparison: Str) -> never { panic("{comparison} has to be strict, as < is") }
+
 // The claims above are written in terms of these definitions, and those in internal/replay.stet.
 
-spec fn RetroQueue.steps(self) -> [Step<Item, Id<Time>>] {
-  history = @history else return []
-  history.steps()
+spec fn RetroQueue.steps(self) -> [Step<Item, Id<Time>>] { steps_in(@history) }
+
+spec fn steps_in<Item: Owned + Copy, Time: Owned + Copy>(
+  history: History<Item, Time>?,
+) -> [Step<Item, Id<Time>>] {
+  if history is some(own) { own.steps() } else { [] }
 }
 
 spec fn RetroQueue.has_valid_orders(self) -> Bool {
@@ -260,16 +333,17 @@ internal spec fn gap_for<Item: Owned, Time: Owned>(
   steps.find_where(step => order.before(time, step.label.time)) else steps.size
 }
 
-// Whether the steps are in order of time, and those at equal times in the order of recording.
+// Operations happen in order of time, and those at equal times in the order of recording.
+spec fn is_earlier<Time: Owned>(a: Id<Time>, b: Id<Time>, order: Order<Time>) -> Bool {
+  not order.before(b.time, a.time) and (order.before(a.time, b.time) or a.serial < b.serial)
+}
+
 internal spec fn is_chronological<Item: Owned, Time: Owned>(
   steps: [Step<Item, Id<Time>>],
   order: Order<Time>,
 ) -> Bool {
   every later in 0..steps.size {
-    every earlier in 0..later {
-      (a, b) = (steps[earlier].label, steps[later].label)
-      not order.before(b.time, a.time) and (order.before(a.time, b.time) or a.serial < b.serial)
-    }
+    every earlier in 0..later { is_earlier(steps[earlier].label, steps[later].label, order) }
   }
 }
 

@@ -68,3 +68,72 @@ internal proof fn withdrawn<Item: Owned, Time: Owned>(
 
   if items.is_valid() { settled_is_replay(now, amended, items) }
 }
+
+// A search by time ends where a new operation belongs.
+proof fn gap_is_right<Item: Owned + Copy, Time: Owned + Copy>(
+  history: History<Item, Time>,
+  gap: Int,
+  id: Id<Time>,
+  items: Order<Item>,
+  times: Order<Time>,
+) {
+  spec steps = history.steps()
+  spec wider = Timing { order: times, limit: id.serial + 1 }
+
+  require history.is_sound(items),
+    history.is_gap_after(gap, id.time, times),
+    has_unique_serials(steps, id.serial)
+  require if times.is_valid() {
+    history.is_bounded(Timing { order: times, limit: id.serial })
+  }
+
+  claim 0 <= history.position(gap) <= steps.size
+  claim if times.is_valid() { history.is_bounded(wider) and history.admits(gap, id, wider) }
+  claim if times.is_valid() { history.position(gap) == gap_for(steps, id.time, times) }
+
+  located(history, gap)
+  if times.is_valid() {
+    newest_in_history(history, gap, id, times)
+    prove every at, step in steps {
+      times.before(id.time, step.label.time) == (at >= history.position(gap))
+    }
+  }
+}
+
+// A search by id finds any operation that's in the history.
+proof fn can_find<Item: Owned + Copy, Time: Owned + Copy>(
+  queue: RetroQueue<Item, Time>,
+  id: Id<Time>,
+) {
+  claim every step in queue.steps() {
+    if queue.time_order.is_valid() and identical(step.label, id) {
+      queue.history is some(history) and history.must_find(id, queue.time_order)
+    }
+  } by {
+    prove identical(step.label, id)
+      and has_label(queue.steps(), id)
+      and owns_serial(queue.steps(), id)
+  }
+}
+
+proof fn ties_are_in_turn<Item: Owned + Copy, Time: Owned + Copy>(
+  entries: [Entry<Item, Time>],
+  steps: [Step<Item, Id<Time>>],
+  items: Order<Item>,
+  times: Order<Time>,
+) {
+  require is_listing(entries, steps, items), if times.is_valid() { is_chronological(steps, times) }
+
+  claim is_permutation(entries.map(entry => entry.step()), present(steps))
+  claim every later in 0..entries.size {
+    every earlier in 0..later {
+      if items.is_valid()
+          and times.is_valid()
+          and not items.before(entries[earlier].item, entries[later].item) {
+        is_earlier(entries[earlier].id, entries[later].id, times)
+      }
+    }
+  } by {
+    prove has_in_turn(steps, entries[earlier].id, entries[later].id)
+  }
+}

@@ -41,6 +41,8 @@ internal proof fn history_is_shallow<Item: Owned + Copy, Time: Owned + Copy>(
   order: Order<Item>,
 ) {
   require history.is_sound(order)
+
+  about history.height(), history.is_sound(order)
   claim history.height() == 0 or history.steps().size >= 32 * 9.power(history.height() - 1)
 
   btree.tree_is_shallow(history.tree)
@@ -67,7 +69,10 @@ spec fn History.allows(self, change: Edit<Item, Time>, place: Int) -> Bool {
     and if change is :remove | :set_fate(_) { @has_step(place) } else { @has_gap(place) }
 }
 
-proof fn located<Item: Owned + Copy, Time: Owned + Copy>(history: History<Item, Time>, place: Int) {
+internal proof fn located<Item: Owned + Copy, Time: Owned + Copy>(
+  history: History<Item, Time>,
+  place: Int,
+) {
   spec at = history.position(place)
 
   require history.has_gap(place)
