@@ -9,7 +9,7 @@
 part proofs/history
 
 import cpu/simd512
-import ./retroqueue { Entry, Id }
+import ./retroqueue { Entry, Id, Serial }
 import ./btree {
   Node, Pick, Place, Span, belongs_at, closer, history_is_full, is_in_order, last_place,
   owns_serial, precedes_in_turn, slot_of,
@@ -50,8 +50,10 @@ internal type History<Item: Owned + Copy, Time: Owned + Copy> {
 // `filler` is any time.
 internal fn History.new(filler: Time) -> History<Item, Time> {
   claim result.steps().size == 0 and every order: Order<Item> { result.is_sound(order) }
-  claim every timing: Timing<Time> {
-    if timing.order.is_valid() { result.is_bounded(timing) }
+  claim every order: Order<Time> {
+    every limit: Serial {
+      if order.is_valid() { result.is_bounded(limit, order) }
+    }
   }
 
   History { tail: Box.of(Leaf.new(filler)) }
@@ -675,8 +677,10 @@ simd fn History.seal_tail(edit self, order: Order<Item>) {
   proved require @has_sound_parts(order) and @tail.size() == sealed_size
   claim never panics except ["deep recursion", history_is_full]
   claim @is_sound(order) and identical(@steps(), (old self).steps())
-  claim every timing: Timing<Time> {
-    if (old self).is_bounded(timing) { @is_bounded(timing) }
+  claim every times: Order<Time> {
+    every limit: Serial {
+      if (old self).is_bounded(limit, times) { @is_bounded(limit, times) }
+    }
   }
 
   simd512.enable()

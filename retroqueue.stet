@@ -10,7 +10,7 @@ pub module
 part internal/chronology
 
 import ./btree { history_is_full, owns_serial }
-import ./history { History, Timing, located, newest_in_history }
+import ./history { History, located, newest_in_history }
 import ./internal/amendments { is_consistent }
 import ./internal/runs { has_in_turn, has_label, is_listing }
 import ./internal/replay { have_same_operations, is_replay_of, keeps_one_more, present, starves }
@@ -72,9 +72,7 @@ pub type RetroQueue<Item: Owned + Copy, Time: Owned + Copy> {
   claim is_consistent(steps_in(@history), @item_order)
   claim if @history is some(history) {
     history.is_sound(@item_order)
-      and if @time_order.is_valid() {
-        history.is_bounded(Timing { order: @time_order, limit: @next_serial })
-      }
+      and if @time_order.is_valid() { history.is_bounded(@next_serial, @time_order) }
   }
   claim every method {
     identical(@item_order, old @item_order) and identical(@time_order, old @time_order)
@@ -113,7 +111,7 @@ pub simd fn RetroQueue.insert(edit self, take time: Time, take item: Item) -> Re
   claim never panics except [is_not_strict, history_is_full, "deep recursion"]
   claim terminates
 
-  if @item_order.before(item, item) { is_not_strict("item_before") }
+  if @item_order.before(item, item) { is_not_strict(:item_before) }
   spec was = @steps()
   id = @next_id(time)
   if @history is none { @history = History.new(id.time) }
@@ -133,7 +131,7 @@ pub simd fn RetroQueue.insert(edit self, take time: Time, take item: Item) -> Re
   }
 
   proof recorded(was, history.steps(), at, step, @item_order, @time_order)
-  @next_serial = id.serial.checked_add(1) else history_is_full()
+  @next_serial += 1
   @size = Size.of(@size + 1) else history_is_full()
   Receipt { id, change: :entered(entered) }
 }
@@ -182,7 +180,7 @@ pub simd fn RetroQueue.remove_min(edit self, take time: Time) -> Receipt<Item, T
   left = taken else fail Refusal.empty_queue
   spec step = Step<Item, Id<Time>> { label: id, action: :removal }
   proof recorded(was, history.steps(), at, step, @item_order, @time_order)
-  @next_serial = id.serial.checked_add(1) else history_is_full()
+  @next_serial += 1
   @size -= 1
   Receipt { id, change: :left(left) }
 }
@@ -294,11 +292,17 @@ pub fn RetroQueue.entries(self) -> List<Entry<Item, Time>> {
 }
 
 inline fn RetroQueue.next_id(self, take time: Time) -> Id<Time> {
-  if @time_order.before(time, time) { is_not_strict("time_before") }
+  if @time_order.before(time, time) { is_not_strict(:time_before) }
+  if @next_serial == Int.max_value() { history_is_full() }
   Id { time, serial: @next_serial }
 }
 
-fn is_not_strict(comparison: Str) -> never { panic("{comparison} has to be strict, as < is") }
+type Comparison = item_before | time_before
+
+fn is_not_strict(comparison: Comparison) -> never {
+  if comparison is :item_before { panic("item_before has to be strict, as < is") }
+  panic("time_before has to be strict, as < is")
+}
 
 // The claims above are written in terms of these definitions, and those in internal/replay.stet.
 

@@ -78,17 +78,18 @@ proof fn gap_is_right<Item: Owned + Copy, Time: Owned + Copy>(
   times: Order<Time>,
 ) {
   spec steps = history.steps()
-  spec wider = Timing { order: times, limit: id.serial + 1 }
+  spec wider = id.serial + 1
 
   require history.is_sound(items),
     history.is_gap_after(gap, id.time, times),
     has_unique_serials(steps, id.serial)
-  require if times.is_valid() {
-    history.is_bounded(Timing { order: times, limit: id.serial })
-  }
+  require if times.is_valid() { history.is_bounded(id.serial, times) }
 
   claim 0 <= history.position(gap) <= steps.size
-  claim if times.is_valid() { history.is_bounded(wider) and history.admits(gap, id, wider) }
+  claim if times.is_valid() {
+    history.is_bounded(wider, times) and history.admits(gap, id, wider, times)
+  }
+
   claim if times.is_valid() { history.position(gap) == gap_for(steps, id.time, times) }
 
   located(history, gap)

@@ -2,17 +2,12 @@
 part of btree
 
 // The ids after `low`, up to and including `high`, whose serials are under a limit.
-internal spec data Span<Time: Owned> {
-  low: Id<Time>?,
-  high: Id<Time>,
-  limit: Int,
-  order: Order<Time>,
-}
+internal spec data Span<Time: Owned> { low: Id<Time>?, high: Id<Time>, limit: Int }
 
-spec fn Span.has(self, id: Id<Time>) -> Bool {
+spec fn Span.has(self, id: Id<Time>, order: Order<Time>) -> Bool {
   id.serial < @limit
-    and not precedes(@high, id, @order)
-    and if @low is some(low) { precedes(low, id, @order) }
+    and not precedes(@high, id, order)
+    and if @low is some(low) { precedes(low, id, order) }
 }
 
 internal spec fn Span.until(self, high: Id<Time>) -> Span<Time> { Span { ..self, high } }
@@ -28,25 +23,29 @@ spec fn Branch.span_of(self, child: Int, span: Span<Time>) -> Span<Time> {
 }
 
 // Whether each leaf's ids are in order, and lie between the bounds on either side of it.
-internal spec fn Node.lies_in(self, span: Span<Time>) -> Bool {
+internal spec fn Node.lies_in(self, span: Span<Time>, order: Order<Time>) -> Bool {
   opaque
 
   match self {
     :empty => false
-    :leaf(leaf) => span.holds(leaf.steps())
+    :leaf(leaf) => span.holds(leaf.steps(), order)
     :branch(branch) => branch.size() <= fanout and every at, child in branch.children {
-      if at < branch.size() { child.lies_in(branch.span_of(at, span)) }
+      if at < branch.size() { child.lies_in(branch.span_of(at, span), order) }
     }
   }
 }
 
-internal spec fn Span.holds<Time: Owned, Item: Owned>(self, steps: [Step<Item, Id<Time>>]) -> Bool {
+internal spec fn Span.holds<Time: Owned, Item: Owned>(
+  self,
+  steps: [Step<Item, Id<Time>>],
+  order: Order<Time>,
+) -> Bool {
   opaque
 
-  @order.is_valid()
-    and @has(@high)
-    and is_in_order(steps, @order)
-    and every step in steps { @has(step.label) }
+  order.is_valid()
+    and @has(@high, order)
+    and is_in_order(steps, order)
+    and every step in steps { @has(step.label, order) }
 }
 
 internal spec fn is_in_order<Item: Owned, Time: Owned>(
@@ -63,8 +62,10 @@ internal spec fn is_in_order<Item: Owned, Time: Owned>(
 internal spec fn Node.keeps_spans_of(self, was: Node<Item, Time>) -> Bool {
   opaque
 
-  every span: Span<Time> {
-    if was.lies_in(span) { @lies_in(span) }
+  every order: Order<Time> {
+    every span: Span<Time> {
+      if was.lies_in(span, order) { @lies_in(span, order) }
+    }
   }
 }
 
@@ -76,9 +77,11 @@ spec fn Node.splits_into(
 ) -> Bool {
   opaque
 
-  every span: Span<Time> {
-    if @lies_in(span) {
-      first.lies_in(span.until(bound)) and second.lies_in(span.past(bound))
+  every order: Order<Time> {
+    every span: Span<Time> {
+      if @lies_in(span, order) {
+        first.lies_in(span.until(bound), order) and second.lies_in(span.past(bound), order)
+      }
     }
   }
 }
@@ -91,21 +94,36 @@ internal spec fn Node.joins(
 ) -> Bool {
   opaque
 
-  every span: Span<Time> {
-    if first.lies_in(span.until(bound)) and second.lies_in(span.past(bound)) { @lies_in(span) }
+  every order: Order<Time> {
+    every span: Span<Time> {
+      if first.lies_in(span.until(bound), order) and second.lies_in(span.past(bound), order) {
+        @lies_in(span, order)
+      }
+    }
   }
 }
 
 // Whether this is the place for a new step with this id.
-internal spec fn Node.admits(self, place: Int, id: Id<Time>, span: Span<Time>) -> Bool {
+internal spec fn Node.admits(
+  self,
+  place: Int,
+  id: Id<Time>,
+  span: Span<Time>,
+  order: Order<Time>,
+) -> Bool {
   opaque
 
   match self {
     :empty => false
-    :leaf(leaf) => span.has(id) and belongs_at(leaf.steps(), place, id, span.order)
+    :leaf(leaf) => span.has(id, order) and belongs_at(leaf.steps(), place, id, order)
     :branch(branch) => {
       child = digit(place, branch.shift)
-      branch.children[child].admits(low_part(place, branch.shift), id, branch.span_of(child, span))
+      branch.children[child].admits(
+        low_part(place, branch.shift),
+        id,
+        branch.span_of(child, span),
+        order,
+      )
     }
   }
 }
@@ -132,9 +150,12 @@ internal spec fn Node.stays_in_spans(
 ) -> Bool {
   opaque
 
-  every span: Span<Time> {
-    if was.lies_in(span) and (change.new_id() is not some(id) or was.admits(place, id, span)) {
-      @lies_in(span)
+  every order: Order<Time> {
+    every span: Span<Time> {
+      if was.lies_in(span, order)
+          and (change.new_id() is not some(id) or was.admits(place, id, span, order)) {
+        @lies_in(span, order)
+      }
     }
   }
 }
@@ -162,7 +183,7 @@ internal spec fn Node.must_find(self, id: Id<Time>, order: Order<Time>) -> Bool 
 
   has_label(@steps(), id)
     and owns_serial(@steps(), id)
-    and any span: Span<Time> { identical(span.order, order) and @lies_in(span) }
+    and any span: Span<Time> { @lies_in(span, order) }
 }
 
 internal spec fn owns_serial<Item: Owned, Time: Owned>(
@@ -206,60 +227,64 @@ spec fn Node.leads_to(
 internal proof fn ids_are_in_span<Item: Owned + Copy, Time: Owned + Copy>(
   node: Node<Item, Time>,
   span: Span<Time>,
+  order: Order<Time>,
 ) {
-  require node.lies_in(span), node.is_shaped()
-  claim node.is_inside(span)
+  require node.lies_in(span, order), node.is_shaped()
+  claim node.is_inside(span, order)
 
   if node is :branch(branch) {
     prove branch.is_packed()
     prove every at in 0..branch.size() {
-      branch.children[at].is_inside(branch.span_of(at, span))
+      branch.children[at].is_inside(branch.span_of(at, span), order)
     } by {
-      ids_are_in_span(branch.children[at], branch.span_of(at, span))
+      ids_are_in_span(branch.children[at], branch.span_of(at, span), order)
     }
 
-    prove branch.has_children_inside(span)
+    prove branch.has_children_inside(span, order)
     offsets_ascend(branch.value, branch.size(), fanout)
-    spans_nest(branch.value, branch.size() - 1, span.high, span)
-    prove every at, step in node.steps() { span.has(step.label) } by {
+    spans_nest(branch.value, branch.size() - 1, span.high, span, order)
+    prove every at, step in node.steps() { span.has(step.label, order) } by {
       child = branch.owner(at, 0, branch.size())
-      id_of_child(branch.value, child, at, span)
-      spans_nest(branch.value, child, step.label, span)
+      id_of_child(branch.value, child, at, span, order)
+      spans_nest(branch.value, child, step.label, span, order)
     }
   }
 }
 
-internal spec fn Node.is_inside(self, span: Span<Time>) -> Bool {
+internal spec fn Node.is_inside(self, span: Span<Time>, order: Order<Time>) -> Bool {
   opaque
 
-  claim if result { span.order.is_valid() and span.has(span.high) }
+  claim if result { order.is_valid() and span.has(span.high, order) }
 
-  span.order.is_valid() and span.has(span.high) and every step in @steps() { span.has(step.label) }
+  order.is_valid()
+    and span.has(span.high, order)
+    and every step in @steps() { span.has(step.label, order) }
 }
 
-spec fn Branch.has_children_inside(self, span: Span<Time>) -> Bool {
+spec fn Branch.has_children_inside(self, span: Span<Time>, order: Order<Time>) -> Bool {
   opaque
 
   claim if result { @is_packed() }
 
-  @is_packed() and every at in 0..@size() { @children[at].is_inside(@span_of(at, span)) }
+  @is_packed() and every at in 0..@size() { @children[at].is_inside(@span_of(at, span), order) }
 }
 
 proof fn children_are_inside<Item: Owned + Copy, Time: Owned + Copy>(
   branch: Branch<Item, Time>,
   span: Span<Time>,
+  order: Order<Time>,
 ) {
-  require branch.node().lies_in(span), branch.node().is_shaped()
-  claim branch.has_children_inside(span) and span.order.is_valid()
+  require branch.node().lies_in(span, order), branch.node().is_shaped()
+  claim branch.has_children_inside(span, order) and order.is_valid()
 
   prove branch.is_packed()
   prove every at in 0..branch.size() {
-    branch.children[at].is_inside(branch.span_of(at, span))
+    branch.children[at].is_inside(branch.span_of(at, span), order)
   } by {
-    ids_are_in_span(branch.children[at], branch.span_of(at, span))
+    ids_are_in_span(branch.children[at], branch.span_of(at, span), order)
   }
 
-  prove branch.children[0].is_inside(branch.span_of(0, span))
+  prove branch.children[0].is_inside(branch.span_of(0, span), order)
 }
 
 proof fn id_of_child<Item: Owned + Copy, Time: Owned + Copy>(
@@ -267,17 +292,18 @@ proof fn id_of_child<Item: Owned + Copy, Time: Owned + Copy>(
   child: Int,
   at: Int,
   span: Span<Time>,
+  order: Order<Time>,
 ) {
-  require branch.has_children_inside(span),
+  require branch.has_children_inside(span, order),
     0 <= child < branch.size(),
     branch.offset(child) <= at < branch.offset(child + 1)
   claim at < branch.steps().size
-    and branch.span_of(child, span).has(branch.steps()[at].label)
+    and branch.span_of(child, span).has(branch.steps()[at].label, order)
     and has_label(branch.children[child].steps(), branch.steps()[at].label)
 
   child_lies_at(branch, child)
   prove identical(branch.steps()[at], branch.children[child].steps()[at - branch.offset(child)])
-  prove branch.children[child].is_inside(branch.span_of(child, span))
+  prove branch.children[child].is_inside(branch.span_of(child, span), order)
 }
 
 // An id that's in a child's span is after the bounds to its left, and isn't after the others.
@@ -287,22 +313,30 @@ proof fn is_between_bounds<Item: Owned + Copy, Time: Owned + Copy>(
   id: Id<Time>,
   other: Int,
   span: Span<Time>,
+  order: Order<Time>,
 ) {
   spec beside = branch.span_of(other, span)
 
-  require branch.has_children_inside(span),
+  require branch.has_children_inside(span, order),
     0 <= child < branch.size(),
     0 <= other < branch.size(),
-    branch.span_of(child, span).has(id)
+    branch.span_of(child, span).has(id, order)
   decreases (other - child).abs()
 
-  claim if other <= child and beside.low is some(low) { precedes(low, id, span.order) }
-  claim if other >= child { not precedes(beside.high, id, span.order) }
+  claim if other <= child and beside.low is some(low) { precedes(low, id, order) }
+  claim if other >= child { not precedes(beside.high, id, order) }
 
   if other == child { return }
-  is_between_bounds(branch, child, id, if other < child { other + 1 } else { other - 1 }, span)
-  prove branch.children[other].is_inside(beside)
-  if beside.low is some(low) { precedes_in_turn(low, beside.high, id, span.order) }
+  is_between_bounds(
+    branch,
+    child,
+    id,
+    if other < child { other + 1 } else { other - 1 },
+    span,
+    order,
+  )
+  prove branch.children[other].is_inside(beside, order)
+  if beside.low is some(low) { precedes_in_turn(low, beside.high, id, order) }
 }
 
 proof fn spans_nest<Item: Owned + Copy, Time: Owned + Copy>(
@@ -310,14 +344,15 @@ proof fn spans_nest<Item: Owned + Copy, Time: Owned + Copy>(
   child: Int,
   id: Id<Time>,
   span: Span<Time>,
+  order: Order<Time>,
 ) {
-  require branch.has_children_inside(span),
+  require branch.has_children_inside(span, order),
     0 <= child < branch.size(),
-    branch.span_of(child, span).has(id)
-  claim span.has(id)
+    branch.span_of(child, span).has(id, order)
+  claim span.has(id, order)
 
-  is_between_bounds(branch, child, id, 0, span)
-  is_between_bounds(branch, child, id, branch.size() - 1, span)
+  is_between_bounds(branch, child, id, 0, span, order)
+  is_between_bounds(branch, child, id, branch.size() - 1, span, order)
 }
 
 internal proof fn precedes_in_turn<Time: Owned>(
@@ -337,15 +372,18 @@ internal proof fn limit_raised<Item: Owned + Copy, Time: Owned + Copy>(
   node: Node<Item, Time>,
   span: Span<Time>,
   limit: Int,
+  order: Order<Time>,
 ) {
-  require node.lies_in(span), span.limit <= limit
-  claim node.lies_in(Span { ..span, limit })
+  require node.lies_in(span, order), span.limit <= limit
+  claim node.lies_in(Span { ..span, limit }, order)
 
   if node is :branch(branch) {
     prove every at, child in branch.children {
-      if at < branch.size() { child.lies_in(branch.span_of(at, Span { ..span, limit })) }
+      if at < branch.size() {
+        child.lies_in(branch.span_of(at, Span { ..span, limit }), order)
+      }
     } by {
-      limit_raised(child, branch.span_of(at, span), limit)
+      limit_raised(child, branch.span_of(at, span), limit, order)
     }
   }
 }
@@ -380,28 +418,29 @@ internal proof fn newest_in_tree<Item: Owned + Copy, Time: Owned + Copy>(
   place: Int,
   id: Id<Time>,
   span: Span<Time>,
+  order: Order<Time>,
 ) {
   spec wider = Span { ..span, limit: id.serial + 1 }
 
   require node.is_shaped(),
-    node.lies_in(span),
+    node.lies_in(span, order),
     span.limit == id.serial,
-    wider.has(id),
-    node.is_gap_after(place, id.time, span.order)
+    wider.has(id, order),
+    node.is_gap_after(place, id.time, order)
 
-  claim node.admits(place, id, wider)
-    and belongs_at(node.steps(), node.position(place), id, span.order)
+  claim node.admits(place, id, wider, order)
+    and belongs_at(node.steps(), node.position(place), id, order)
 
-  if node is :leaf(leaf) { newest_in_leaf(leaf.value, place, id, span.order) }
+  if node is :leaf(leaf) { newest_in_leaf(leaf.value, place, id, order) }
   if node is :branch(branch) {
     (child, inner) = (digit(place, branch.shift), low_part(place, branch.shift))
-    children_are_inside(branch.value, span)
-    prove branch.bounds.is_gap_after(child, id.time, span.order)
-    prove child == 0 or branch.children[child - 1].is_inside(branch.span_of(child - 1, span))
-    prove branch.span_of(child, wider).has(id)
-    newest_in_tree(branch.children[child], inner, id, branch.span_of(child, span))
+    children_are_inside(branch.value, span, order)
+    prove branch.bounds.is_gap_after(child, id.time, order)
+    prove child == 0 or branch.children[child - 1].is_inside(branch.span_of(child - 1, span), order)
+    prove branch.span_of(child, wider).has(id, order)
+    newest_in_tree(branch.children[child], inner, id, branch.span_of(child, span), order)
     position_is_inside(branch.children[child], inner)
-    belongs_in_branch(branch.value, child, branch.children[child].position(inner), id, span)
+    belongs_in_branch(branch.value, child, branch.children[child].position(inner), id, span, order)
   }
 }
 
@@ -411,23 +450,24 @@ proof fn belongs_in_branch<Item: Owned + Copy, Time: Owned + Copy>(
   gap: Int,
   id: Id<Time>,
   span: Span<Time>,
+  order: Order<Time>,
 ) {
   spec own = branch.children[child].steps()
 
-  require branch.has_children_inside(span),
+  require branch.has_children_inside(span, order),
     0 <= child < branch.size(),
-    branch.span_of(child, Span { ..span, limit: id.serial + 1 }).has(id)
-  require 0 <= gap <= own.size, belongs_at(own, gap, id, span.order), span.order.is_valid()
+    branch.span_of(child, Span { ..span, limit: id.serial + 1 }).has(id, order)
+  require 0 <= gap <= own.size, belongs_at(own, gap, id, order), order.is_valid()
 
-  claim belongs_at(branch.steps(), branch.offset(child) + gap, id, span.order)
+  claim belongs_at(branch.steps(), branch.offset(child) + gap, id, order)
 
   child_lies_at(branch, child)
   offsets_ascend(branch, branch.size(), fanout)
   prove every at, step in branch.steps() {
     if at < branch.offset(child) + gap {
-      precedes(step.label, id, span.order)
+      precedes(step.label, id, order)
     } else {
-      precedes(id, step.label, span.order)
+      precedes(id, step.label, order)
     }
   } by {
     other = branch.owner(at, 0, branch.size())
@@ -435,13 +475,13 @@ proof fn belongs_in_branch<Item: Owned + Copy, Time: Owned + Copy>(
       prove identical(step, own[at - branch.offset(child)])
     } else {
       offsets_ascend(branch, min(child, other) + 1, max(child, other))
-      id_of_child(branch, other, at, span)
+      id_of_child(branch, other, at, span, order)
       if other < child {
-        is_between_bounds(branch, other, step.label, child - 1, span)
-        precedes_in_turn(step.label, branch.bounds.id(child - 1), id, span.order)
+        is_between_bounds(branch, other, step.label, child - 1, span, order)
+        precedes_in_turn(step.label, branch.bounds.id(child - 1), id, order)
       } else {
-        is_between_bounds(branch, other, step.label, child + 1, span)
-        precedes_in_turn(id, branch.bounds.id(child), step.label, span.order)
+        is_between_bounds(branch, other, step.label, child + 1, span, order)
+        precedes_in_turn(id, branch.bounds.id(child), step.label, order)
       }
     }
   }
@@ -518,16 +558,16 @@ proof fn id_goes_down<Item: Owned + Copy, Time: Owned + Copy>(
   }
 
   prove every span: Span<Time> {
-    if identical(span.order, order) and branch.node().lies_in(span) { node.must_find(id, order) }
+    if branch.node().lies_in(span, order) { node.must_find(id, order) }
   } by {
-    children_are_inside(branch, span)
-    bounds_are_sorted(branch, span)
+    children_are_inside(branch, span, order)
+    bounds_are_sorted(branch, span, order)
     prove every at, step in branch.steps() {
       if identical(step.label, id) { has_label(node.steps(), id) }
     } by {
       offsets_ascend(branch, branch.size(), fanout)
       other = branch.owner(at, 0, branch.size())
-      id_of_child(branch, other, at, span)
+      id_of_child(branch, other, at, span, order)
       if other != child {
         is_between_bounds(
           branch,
@@ -535,27 +575,29 @@ proof fn id_goes_down<Item: Owned + Copy, Time: Owned + Copy>(
           id,
           if other < child { child - 1 } else { child + 1 },
           span,
+          order,
         )
       }
     }
 
     prove has_label(branch.steps(), id)
-    prove has_label(node.steps(), id) and node.lies_in(branch.span_of(child, span))
+    prove has_label(node.steps(), id) and node.lies_in(branch.span_of(child, span), order)
   }
 }
 
 proof fn bounds_are_sorted<Item: Owned + Copy, Time: Owned + Copy>(
   branch: Branch<Item, Time>,
   span: Span<Time>,
+  order: Order<Time>,
 ) {
-  require branch.has_children_inside(span)
+  require branch.has_children_inside(span, order)
   claim every later in 0..branch.bounds.size {
     every earlier in 0..later {
-      precedes(branch.bounds.id(earlier), branch.bounds.id(later), span.order)
+      precedes(branch.bounds.id(earlier), branch.bounds.id(later), order)
     }
   } by {
-    prove branch.children[later].is_inside(branch.span_of(later, span))
-    is_between_bounds(branch, later, branch.bounds.id(later), earlier + 1, span)
+    prove branch.children[later].is_inside(branch.span_of(later, span), order)
+    is_between_bounds(branch, later, branch.bounds.id(later), earlier + 1, span, order)
   }
 }
 
@@ -594,14 +636,17 @@ proof fn leaf_stays_in_spans<Item: Owned + Copy, Time: Owned + Copy>(
   claim now.stays_in_spans(was, place, change)
 
   prove was.position(place) == place
-  prove every span: Span<Time> {
-    if was.lies_in(span) and (change.new_id() is not some(id) or was.admits(place, id, span)) {
-      now.lies_in(span)
+  prove every order: Order<Time> {
+    every span: Span<Time> {
+      if was.lies_in(span, order)
+          and (change.new_id() is not some(id) or was.admits(place, id, span, order)) {
+        now.lies_in(span, order)
+      }
     }
   } by {
-    prove span.holds(was.steps())
-    stays_in_order(was.steps(), change, place, span.order)
-    prove span.holds(now.steps())
+    prove span.holds(was.steps(), order)
+    stays_in_order(was.steps(), change, place, order)
+    prove span.holds(now.steps(), order)
   }
 }
 
@@ -618,14 +663,16 @@ proof fn branch_stays_in_spans<Item: Owned + Copy, Time: Owned + Copy>(
 
   claim now.node().stays_in_spans(was.node(), place, change)
 
-  prove every span: Span<Time> {
-    if was.node().lies_in(span)
-        and (change.new_id() is not some(id) or was.node().admits(place, id, span)) {
-      now.node().lies_in(span)
+  prove every order: Order<Time> {
+    every span: Span<Time> {
+      if was.node().lies_in(span, order)
+          and (change.new_id() is not some(id) or was.node().admits(place, id, span, order)) {
+        now.node().lies_in(span, order)
+      }
     }
   } by {
-    prove was.children[child].lies_in(was.span_of(child, span))
-    prove now.children[child].lies_in(was.span_of(child, span))
+    prove was.children[child].lies_in(was.span_of(child, span), order)
+    prove now.children[child].lies_in(was.span_of(child, span), order)
   }
 }
 
@@ -637,10 +684,12 @@ proof fn child_keeps_spans<Item: Owned + Copy, Time: Owned + Copy>(
   require now.differs_in(was, child), now.children[child].keeps_spans_of(was.children[child])
   claim now.node().keeps_spans_of(was.node())
 
-  prove every span: Span<Time> {
-    if was.node().lies_in(span) { now.node().lies_in(span) }
+  prove every order: Order<Time> {
+    every span: Span<Time> {
+      if was.node().lies_in(span, order) { now.node().lies_in(span, order) }
+    }
   } by {
-    prove was.children[child].lies_in(was.span_of(child, span))
+    prove was.children[child].lies_in(was.span_of(child, span), order)
   }
 }
 
@@ -659,9 +708,12 @@ proof fn leaf_splits<Item: Owned + Copy, Time: Owned + Copy>(
   prove identical(all[count - 1].label, bound)
   prove every at, step in first.steps() { identical(step, all[at]) }
   prove every at, step in second.steps() { identical(step, all[count + at]) }
-  prove every span: Span<Time> {
-    if span.holds(all) {
-      span.until(bound).holds(first.steps()) and span.past(bound).holds(second.steps())
+  prove every order: Order<Time> {
+    every span: Span<Time> {
+      if span.holds(all, order) {
+        span.until(bound).holds(first.steps(), order)
+          and span.past(bound).holds(second.steps(), order)
+      }
     }
   }
 }
@@ -678,29 +730,32 @@ proof fn leaves_join<Item: Owned + Copy, Time: Owned + Copy>(
     identical(first.steps() + second.steps(), whole.steps())
   claim whole.joins(first, bound, second)
 
-  prove every span: Span<Time> {
-    if span.until(bound).holds(first.steps()) and span.past(bound).holds(second.steps()) {
-      span.holds(whole.steps())
+  prove every order: Order<Time> {
+    every span: Span<Time> {
+      if span.until(bound).holds(first.steps(), order)
+          and span.past(bound).holds(second.steps(), order) {
+        span.holds(whole.steps(), order)
+      }
     }
   } by {
     prove every a in first.steps() {
-      every b in second.steps() { precedes(a.label, b.label, span.order) }
+      every b in second.steps() { precedes(a.label, b.label, order) }
     } by {
-      precedes_in_turn(a.label, bound, b.label, span.order)
+      precedes_in_turn(a.label, bound, b.label, order)
     }
 
-    prove every a in first.steps() { span.has(a.label) } by {
-      precedes_in_turn(a.label, bound, span.high, span.order)
+    prove every a in first.steps() { span.has(a.label, order) } by {
+      precedes_in_turn(a.label, bound, span.high, order)
     }
 
     if span.low is some(low) {
-      precedes_in_turn(low, bound, span.high, span.order)
-      prove every b in second.steps() { span.has(b.label) } by {
-        precedes_in_turn(low, bound, b.label, span.order)
+      precedes_in_turn(low, bound, span.high, order)
+      prove every b in second.steps() { span.has(b.label, order) } by {
+        precedes_in_turn(low, bound, b.label, order)
       }
     }
 
-    prove is_in_order(whole.steps(), span.order)
+    prove is_in_order(whole.steps(), order)
   }
 }
 
@@ -718,24 +773,28 @@ proof fn branch_splits<Item: Owned + Copy, Time: Owned + Copy>(
   claim whole.node().splits_into(first.node(), bound, second.node())
   claim whole.node().joins(first.node(), bound, second.node())
 
-  prove every span: Span<Time> {
-    whole.node().lies_in(span)
-      == (first.node().lies_in(span.until(bound)) and second.node().lies_in(span.past(bound)))
+  prove every order: Order<Time> {
+    every span: Span<Time> {
+      whole.node().lies_in(span, order)
+        == (first.node().lies_in(span.until(bound), order)
+          and second.node().lies_in(span.past(bound), order))
+    }
   } by {
     prove every at in 0..first.size() {
-      first.children[at].lies_in(first.span_of(at, span.until(bound)))
-        == whole.children[at].lies_in(whole.span_of(at, span))
+      first.children[at].lies_in(first.span_of(at, span.until(bound)), order)
+        == whole.children[at].lies_in(whole.span_of(at, span), order)
     }
 
     prove every at in 0..second.size() {
-      second.children[at].lies_in(second.span_of(at, span.past(bound)))
-        == whole.children[first.size() + at].lies_in(whole.span_of(first.size() + at, span))
+      second.children[at].lies_in(second.span_of(at, span.past(bound)), order)
+        == whole.children[first.size() + at].lies_in(whole.span_of(first.size() + at, span), order)
     }
 
     prove every at in first.size()..whole.size() {
-      whole.children[at].lies_in(whole.span_of(at, span))
+      whole.children[at].lies_in(whole.span_of(at, span), order)
         == second.children[at - first.size()].lies_in(
-          second.span_of(at - first.size(), span.past(bound))
+          second.span_of(at - first.size(), span.past(bound)),
+          order,
         )
     }
   }
@@ -754,15 +813,17 @@ proof fn child_splits<Item: Owned + Copy, Time: Owned + Copy>(
   )
   claim more.node().keeps_spans_of(fewer.node())
 
-  prove every span: Span<Time> {
-    if fewer.node().lies_in(span) { more.node().lies_in(span) }
+  prove every order: Order<Time> {
+    every span: Span<Time> {
+      if fewer.node().lies_in(span, order) { more.node().lies_in(span, order) }
+    }
   } by {
-    prove fewer.children[child].lies_in(fewer.span_of(child, span))
+    prove fewer.children[child].lies_in(fewer.span_of(child, span), order)
     prove every at in child + 2..more.size() {
-      fewer.children[at - 1].lies_in(fewer.span_of(at - 1, span))
+      fewer.children[at - 1].lies_in(fewer.span_of(at - 1, span), order)
     }
 
-    prove every at in 0..more.size() { more.children[at].lies_in(more.span_of(at, span)) }
+    prove every at in 0..more.size() { more.children[at].lies_in(more.span_of(at, span), order) }
   }
 }
 
@@ -779,15 +840,17 @@ proof fn children_join<Item: Owned + Copy, Time: Owned + Copy>(
   )
   claim fewer.node().keeps_spans_of(more.node())
 
-  prove every span: Span<Time> {
-    if more.node().lies_in(span) { fewer.node().lies_in(span) }
+  prove every order: Order<Time> {
+    every span: Span<Time> {
+      if more.node().lies_in(span, order) { fewer.node().lies_in(span, order) }
+    }
   } by {
-    prove more.children[child].lies_in(more.span_of(child, span))
+    prove more.children[child].lies_in(more.span_of(child, span), order)
     prove every at in child..fewer.size() {
-      more.children[at + 1].lies_in(more.span_of(at + 1, span))
+      more.children[at + 1].lies_in(more.span_of(at + 1, span), order)
     }
 
-    prove every at in 0..fewer.size() { fewer.children[at].lies_in(fewer.span_of(at, span)) }
+    prove every at in 0..fewer.size() { fewer.children[at].lies_in(fewer.span_of(at, span), order) }
   }
 }
 
@@ -812,15 +875,18 @@ proof fn leaf_joins<Item: Owned + Copy, Time: Owned + Copy>(
 
   claim now.node().joins(was.node(), bound, leaf)
 
-  prove every span: Span<Time> {
-    if was.node().lies_in(span.until(bound)) and leaf.lies_in(span.past(bound)) {
-      now.node().lies_in(span)
+  prove every order: Order<Time> {
+    every span: Span<Time> {
+      if was.node().lies_in(span.until(bound), order) and leaf.lies_in(span.past(bound), order) {
+        now.node().lies_in(span, order)
+      }
     }
   } by {
     own = was.span_of(last, span)
-    prove was.children[last].lies_in(own.until(bound)) and leaf.lies_in(own.past(bound))
-    prove now.size() != was.size() or now.children[last].lies_in(own)
-    prove every at in 0..now.size() { now.children[at].lies_in(now.span_of(at, span)) }
+    prove was.children[last].lies_in(own.until(bound), order)
+      and leaf.lies_in(own.past(bound), order)
+    prove now.size() != was.size() or now.children[last].lies_in(own, order)
+    prove every at in 0..now.size() { now.children[at].lies_in(now.span_of(at, span), order) }
   }
 }
 
@@ -892,9 +958,10 @@ internal proof fn still_admits<Item: Owned + Copy, Time: Owned + Copy>(
   place: Int,
   id: Id<Time>,
   span: Span<Time>,
+  order: Order<Time>,
 ) {
   require now.has_ids_of(was)
-  claim if was.admits(place, id, span) { now.admits(place, id, span) }
+  claim if was.admits(place, id, span, order) { now.admits(place, id, span, order) }
 
   if now is :branch(branch) and was is :branch(other) {
     here = digit(place, branch.shift)
@@ -904,6 +971,7 @@ internal proof fn still_admits<Item: Owned + Copy, Time: Owned + Copy>(
       low_part(place, branch.shift),
       id,
       branch.span_of(here, span),
+      order,
     )
   }
 }

@@ -403,47 +403,56 @@ proof fn least_tops<Item: Owned + Copy, Time: Owned + Copy>(
   }
 }
 
-// An order of times, and a limit on the serials that have been given.
-internal spec data Timing<Time: Owned> { order: Order<Time>, limit: Int }
-
-spec fn Timing.span(self, low: Id<Time>?, high: Id<Time>) -> Span<Time> {
-  Span { low, high, limit: @limit, order: @order }
+spec fn between<Time: Owned>(low: Id<Time>?, high: Id<Time>, limit: Int) -> Span<Time> {
+  Span { low, high, limit }
 }
 
-spec fn Timing.follows(self, bound: Id<Time>?, id: Id<Time>) -> Bool {
-  id.serial < @limit and if bound is some(last) { precedes(last, id, @order) }
+spec fn follows<Time: Owned>(
+  bound: Id<Time>?,
+  id: Id<Time>,
+  limit: Int,
+  order: Order<Time>,
+) -> Bool {
+  id.serial < limit and if bound is some(last) { precedes(last, id, order) }
 }
 
-spec fn Timing.suits_tail<Time: Owned, Item: Owned>(
-  self,
+spec fn suits_tail<Item: Owned, Time: Owned>(
   bound: Id<Time>?,
   steps: [Step<Item, Id<Time>>],
+  limit: Int,
+  order: Order<Time>,
 ) -> Bool {
   opaque
 
-  claim if result { @order.is_valid() }
+  claim if result { order.is_valid() }
 
-  @order.is_valid()
-    and is_in_order(steps, @order)
-    and every step in steps { @follows(bound, step.label) }
+  order.is_valid()
+    and is_in_order(steps, order)
+    and every step in steps { follows(bound, step.label, limit, order) }
 }
 
-// Whether the bounds lead to the right leaf for any id.
-internal spec fn History.is_bounded(self, timing: Timing<Time>) -> Bool {
+// Whether the bounds lead to the right leaf for any id, and all serials are under this limit.
+internal spec fn History.is_bounded(self, limit: Int, order: Order<Time>) -> Bool {
   opaque
 
-  timing.suits_tail(@bound, @tail.steps())
-    and if @bound is some(bound) { @tree.lies_in(timing.span(none, bound)) }
+  suits_tail(@bound, @tail.steps(), limit, order)
+    and if @bound is some(bound) { @tree.lies_in(between(none, bound, limit), order) }
 }
 
 // Whether this is the place for a new step with this id.
-internal spec fn History.admits(self, place: Int, id: Id<Time>, timing: Timing<Time>) -> Bool {
+internal spec fn History.admits(
+  self,
+  place: Int,
+  id: Id<Time>,
+  limit: Int,
+  order: Order<Time>,
+) -> Bool {
   opaque
 
   if place >= tail_place {
-    timing.follows(@bound, id) and belongs_at(@tail.steps(), place - tail_place, id, timing.order)
+    follows(@bound, id, limit, order) and belongs_at(@tail.steps(), place - tail_place, id, order)
   } else {
-    @bound is some(bound) and @tree.admits(place, id, timing.span(none, bound))
+    @bound is some(bound) and @tree.admits(place, id, between(none, bound, limit), order)
   }
 }
 
@@ -456,13 +465,15 @@ internal spec fn History.stays_bounded(
 ) -> Bool {
   opaque
 
-  every timing: Timing<Time> {
-    if was.is_ready(place, new, timing) { @is_bounded(timing) }
+  every order: Order<Time> {
+    every limit: Serial {
+      if was.is_ready(place, new, limit, order) { @is_bounded(limit, order) }
+    }
   }
 }
 
-spec fn History.is_ready(self, place: Int, new: Id<Time>?, timing: Timing<Time>) -> Bool {
-  @is_bounded(timing) and if new is some(id) { @admits(place, id, timing) }
+spec fn History.is_ready(self, place: Int, new: Id<Time>?, limit: Int, order: Order<Time>) -> Bool {
+  @is_bounded(limit, order) and if new is some(id) { @admits(place, id, limit, order) }
 }
 
 // Whether a search for this time could end at this place.
@@ -483,31 +494,30 @@ internal proof fn newest_in_history<Item: Owned + Copy, Time: Owned + Copy>(
   id: Id<Time>,
   order: Order<Time>,
 ) {
-  spec wider = Timing { order, limit: id.serial + 1 }
+  spec wider = id.serial + 1
 
   require history.is_shaped(),
-    history.is_bounded(Timing { order, limit: id.serial }),
+    history.is_bounded(id.serial, order),
     history.is_gap_after(place, id.time, order)
 
-  claim history.is_ready(place, id, wider)
+  claim history.is_ready(place, id, wider, order)
   claim belongs_at(history.steps(), history.position(place), id, order)
 
-  (timing, tree, tail) =
-    (Timing { order, limit: id.serial }, history.tree.steps(), history.tail.steps())
+  (limit, tree, tail) = (id.serial, history.tree.steps(), history.tail.steps())
   located(history, place)
   unfold history.is_gap_after(place, id.time, order)
-  prove timing.suits_tail(history.bound, tail)
-  prove wider.suits_tail(history.bound, tail)
+  prove suits_tail(history.bound, tail, limit, order)
+  prove suits_tail(history.bound, tail, wider, order)
   if place >= tail_place {
     btree.newest_in_leaf(history.tail.value, place - tail_place, id, order)
   }
 
   if history.bound is some(bound) {
-    span = timing.span(none, bound)
-    btree.limit_raised(history.tree, span, wider.limit)
-    btree.ids_are_in_span(history.tree, span)
+    span = between(none, bound, limit)
+    btree.limit_raised(history.tree, span, wider, order)
+    btree.ids_are_in_span(history.tree, span, order)
     if place < tail_place {
-      btree.newest_in_tree(history.tree, place, id, span)
+      btree.newest_in_tree(history.tree, place, id, span, order)
       prove every step in tail { precedes(id, step.label, order) } by {
         precedes_in_turn(id, bound, step.label, order)
       }
@@ -540,7 +550,7 @@ internal spec fn History.must_find(self, id: Id<Time>, order: Order<Time>) -> Bo
 
   has_label(@steps(), id)
     and owns_serial(@steps(), id)
-    and any timing: Timing<Time> { identical(timing.order, order) and @is_bounded(timing) }
+    and any limit: Serial { @is_bounded(limit, order) }
 }
 
 proof fn is_in_either<Item: Owned + Copy, Time: Owned + Copy>(
@@ -579,12 +589,14 @@ proof fn tail_stays_bounded<Item: Owned + Copy, Time: Owned + Copy>(
   require identical(now.tree, was.tree), identical(now.bound, was.bound)
   claim now.stays_bounded(was, place, change.new_id())
 
-  prove every timing: Timing<Time> {
-    if was.is_ready(place, change.new_id(), timing) { now.is_bounded(timing) }
+  prove every order: Order<Time> {
+    every limit: Serial {
+      if was.is_ready(place, change.new_id(), limit, order) { now.is_bounded(limit, order) }
+    }
   } by {
-    prove timing.suits_tail(was.bound, was.tail.steps())
-    btree.stays_in_order(was.tail.steps(), change, place - tail_place, timing.order)
-    prove timing.suits_tail(was.bound, now.tail.steps())
+    prove suits_tail(was.bound, was.tail.steps(), limit, order)
+    btree.stays_in_order(was.tail.steps(), change, place - tail_place, order)
+    prove suits_tail(was.bound, now.tail.steps(), limit, order)
   }
 }
 
@@ -603,11 +615,13 @@ proof fn tree_stays_bounded<Item: Owned + Copy, Time: Owned + Copy>(
       and (identical(now.tree, unbalanced) or now.tree.keeps_spans_of(unbalanced)))
   claim now.stays_bounded(was, place, change.new_id())
 
-  prove every timing: Timing<Time> {
-    if was.is_ready(place, change.new_id(), timing) { now.is_bounded(timing) }
+  prove every order: Order<Time> {
+    every limit: Serial {
+      if was.is_ready(place, change.new_id(), limit, order) { now.is_bounded(limit, order) }
+    }
   } by {
-    prove timing.suits_tail(now.bound, was.tail.steps())
-    if now.bound is some(bound) { prove unbalanced.lies_in(timing.span(none, bound)) }
+    prove suits_tail(now.bound, was.tail.steps(), limit, order)
+    if now.bound is some(bound) { prove unbalanced.lies_in(between(none, bound, limit), order) }
   }
 }
 
@@ -624,17 +638,19 @@ proof fn sealed_stays_bounded<Item: Owned + Copy, Time: Owned + Copy>(
     identical(now.tree, :leaf(was.tail))
   }
 
-  claim every timing: Timing<Time> {
-    if was.is_bounded(timing) { now.is_bounded(timing) }
+  claim every order: Order<Time> {
+    every limit: Serial {
+      if was.is_bounded(limit, order) { now.is_bounded(limit, order) }
+    }
   } by {
     prove identical(was.tail.steps()[sealed_size - 1].label, last) by {
       leaf.leaf_has_ids(was.tail.value)
     }
 
-    prove timing.suits_tail(was.bound, was.tail.steps())
-    prove timing.span(was.bound, last).holds(was.tail.steps())
-    prove Node.leaf(was.tail).lies_in(timing.span(was.bound, last))
-    prove now.tree.lies_in(timing.span(none, last))
+    prove suits_tail(was.bound, was.tail.steps(), limit, order)
+    prove between(was.bound, last, limit).holds(was.tail.steps(), order)
+    prove Node.leaf(was.tail).lies_in(between(was.bound, last, limit), order)
+    prove now.tree.lies_in(between(none, last, limit), order)
   }
 }
 
@@ -645,8 +661,10 @@ spec fn History.has_ids_of(self, was: History<Item, Time>) -> Bool {
   @tree.has_ids_of(was.tree)
     and Node.leaf(@tail).has_ids_of(:leaf(was.tail))
     and identical(@bound, was.bound)
-    and every timing: Timing<Time> {
-      if was.is_bounded(timing) { @is_bounded(timing) }
+    and every order: Order<Time> {
+      every limit: Serial {
+        if was.is_bounded(limit, order) { @is_bounded(limit, order) }
+      }
     }
 }
 
@@ -689,12 +707,14 @@ proof fn bounds_last<Item: Owned + Copy, Time: Owned + Copy>(
   claim now.stays_bounded(was, place, new)
 
   if identical(marked, was) { return }
-  prove every timing: Timing<Time> {
-    if was.is_ready(place, new, timing) { marked.is_ready(place, new, timing) }
+  prove every order: Order<Time> {
+    every limit: Serial {
+      if was.is_ready(place, new, limit, order) { marked.is_ready(place, new, limit, order) }
+    }
   } by {
     unfold marked.has_ids_of(was)
     if new is some(id) and was.bound is some(bound) {
-      btree.still_admits(marked.tree, was.tree, place, id, timing.span(none, bound))
+      btree.still_admits(marked.tree, was.tree, place, id, between(none, bound, limit), order)
     }
   }
 }
