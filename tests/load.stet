@@ -1,0 +1,55 @@
+// Histories of several shapes and any length, for test/work.py to count the work of amending them.
+import random
+import retroqueue { Id, RetroQueue }
+
+pub type Shape = in_order | newest_first | all_at_once | shuffled | all_tied | often_empty
+
+// A comparison can't keep a count, so this one does extra work, which shows in the total.
+pub fn less(a: Int, b: Int, ballast: Size) -> Bool {
+  var state = a
+  for _ in 0..ballast { state = state *% 31 +% b }
+  a < b
+}
+
+pub type Load {
+  shape: Shape,
+  queue: RetroQueue<Int, Int>,
+  ids: List<Id<Int>> = [],
+  now: Int = 0,
+  rng: random.Rng = random.new(1),
+}
+
+pub fn Load.new(shape: Shape, ballast: Size) -> Load {
+  Load { shape, queue: RetroQueue<Int, Int>.new(less(_, _, ballast), less(_, _, ballast)) }
+}
+
+pub fn Load.grow_to(edit self, length: Size) {
+  while @ids.size < length { @record() }
+}
+
+// Makes one amendment, which may be refused.
+pub fn Load.record(edit self) {
+  @now += 1
+  is_removal = @rng.below(5) < if @shape is :often_empty { 3 } else { 2 }
+  time = match @shape {
+    :in_order => @now
+    :newest_first => if is_removal { -@now / 2 } else { -@now }
+    :all_at_once | :all_tied => 0
+    :shuffled | :often_empty => @rng.below(1_000_000)
+  }
+
+  receipt = if is_removal {
+    @queue.remove_min(time) catch _ { return }
+  } else {
+    @queue.insert(time, if @shape is :all_tied { 0 } else { @rng.below(1_000_000) })
+  }
+
+  @ids.push(receipt.id)
+}
+
+// Withdraws any operation, unless that's refused.
+pub fn Load.withdraw(edit self) {
+  drawn = @rng.below(@ids.size)
+  _ = @queue.withdraw(@ids[drawn]) catch _ { return }
+  @ids.swap_remove(drawn)
+}
