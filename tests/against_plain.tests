@@ -10,13 +10,35 @@ fn by_tens(a: Int, b: Int) -> Bool { a / 10 < b / 10 }
 type Arrival = in_order | mostly_on_time | newest_first | all_at_once | shuffled
 type Trend = rising | falling | scattered | few | equal
 
-type Trial {
-  fast: RetroQueue<Int, Int> = RetroQueue<Int, Int>.new(by_tens, by_tens),
-  plain: PlainQueue<Int, Int> = PlainQueue<Int, Int>.new(by_tens, by_tens),
+// A trial chooses each time and item as a number, and turns that into a T.
+type Trial<T: Owned + Copy + Equal> {
+  of: fn(Int) -> T,
+  fast: RetroQueue<T, T>,
+  plain: PlainQueue<T, T>,
   // Every id that the queues have given, even if it's been withdrawn.
-  ids: List<Id<Int>> = [],
+  ids: List<Id<T>> = [],
   rng: random.Rng,
 }
+
+fn Trial.new(seed: Int, take of: fn(Int) -> T, take before: fn(T, T) -> Bool) -> Trial<T> {
+  Trial {
+    of,
+    fast: RetroQueue<T, T>.new(before, before),
+    plain: PlainQueue<T, T>.new(before, before),
+    rng: random.new(seed),
+  }
+}
+
+fn itself(number: Int) -> Int { number }
+
+fn with_numbers(seed: Int) -> Trial<Int> { Trial<Int>.new(seed, itself, by_tens) }
+
+// These are long enough to own memory. Their last digits tell apart the ones that tie.
+fn text_of(number: Int) -> Text { (number + 1_000_000_000).zero_pad(40) }
+
+fn by_first_digits(a: Text, b: Text) -> Bool { a[..a.size - 1] < b[..b.size - 1] }
+
+fn with_texts(seed: Int) -> Trial<Text> { Trial<Text>.new(seed, text_of, by_first_digits) }
 
 fn Trial.any_time(edit self, arrival: Arrival) -> Int {
   now = @ids.size * 7
@@ -44,18 +66,18 @@ fn Trial.any_item(edit self, trend: Trend) -> Int {
 }
 
 fn Trial.insert(edit self, time: Int, item: Int) {
-  receipt = @plain.insert(time, item)
-  expect @fast.insert(time, item) == receipt
+  receipt = @plain.insert(@of(time), @of(item))
+  expect @fast.insert(@of(time), @of(item)) == receipt
   @ids.push(receipt.id)
 }
 
 fn Trial.remove_min(edit self, time: Int) {
-  receipt = @plain.remove_min(time) catch _ {
-    expect @fast.remove_min(time) fails :empty_queue
+  receipt = @plain.remove_min(@of(time)) catch _ {
+    expect @fast.remove_min(@of(time)) fails :empty_queue
     return
   }
 
-  expect @fast.remove_min(time) == receipt
+  expect @fast.remove_min(@of(time)) == receipt
   @ids.push(receipt.id)
 }
 
@@ -110,16 +132,12 @@ fn Trial.shrink(edit self) {
   }
 }
 
-// This uses loops in place of `each`, since every run spends about ten seconds on the tested claims
-// before it gives them up.
 test "histories of every shape grow and shrink as the plain version's do" {
   set_time_limit(120s)
   for arrival in Arrival.all {
     for trend in Trend.all {
       for removal_share in [20, 48, 60] {
-        var trial = Trial {
-          rng: random.new(Int(arrival) * 1000 + Int(trend) * 100 + removal_share),
-        }
+        var trial = with_numbers(Int(arrival) * 1000 + Int(trend) * 100 + removal_share)
 
         trial.grow(3000, arrival, trend, removal_share)
         trial.shrink()
@@ -132,12 +150,34 @@ test "histories of every shape grow and shrink as the plain version's do" {
 // Its tree has three levels of branches, so that branches above the twigs are split and merged too.
 test "a deep history grows and shrinks as the plain version's does" {
   set_time_limit(120s)
-  var trial = Trial { rng: random.new(1) }
+  var trial = with_numbers(1)
   trial.grow(80_000, :mostly_on_time, :rising, 48)
   trial.grow(20_000, :shuffled, :scattered, 48)
   trial.shrink()
   trial.shrink()
   trial.grow(300, :in_order, :few, 48)
+}
+
+// The queue keeps copies of items and times in its branches, and in the spare room of its leaves.
+test "histories of texts grow and shrink as the plain version's do" {
+  set_time_limit(120s)
+  (arrival, trend) = (each(Arrival.all), each(Trend.all))
+  var trial = with_texts(Int(arrival) * 10 + Int(trend))
+  trial.grow(3000, arrival, trend, 48)
+  trial.shrink()
+  trial.shrink()
+  trial.grow(300, arrival, trend, 48)
+}
+
+test "a deep history of texts outlasts the queue that it's copied from" {
+  set_time_limit(120s)
+  var original = with_texts(1)
+  original.grow(50_000, :mostly_on_time, :rising, 48)
+  var trial = copy original
+  original.shrink()
+  original.shrink()
+  trial.grow(5000, :shuffled, :scattered, 48)
+  trial.shrink()
 }
 
 type Share = Int where 0 <= it <= 100
@@ -147,7 +187,7 @@ test "a history whose shape keeps changing agrees with the plain version" (
   seed: u32,
   phases: [Phase; 8],
 ) {
-  var trial = Trial { rng: random.new(seed) }
+  var trial = with_numbers(seed)
   for phase in phases {
     trial.grow(phase.rounds, phase.arrival, phase.trend, phase.removal_share)
     if phase.shrinks % 8 == 1 { trial.shrink() }

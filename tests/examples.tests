@@ -1,4 +1,5 @@
-import retroqueue { Change, Refusal, RetroQueue }
+import random
+import retroqueue { Change, Id, Refusal, RetroQueue }
 import sim
 import tasks
 
@@ -147,4 +148,36 @@ test "the extremes of a type are ordinary items and times" {
   _ = queue.insert(low, high)
   expect shown(queue.remove_min(high).change) == "-{low} from {high}"
   expect shown(queue.remove_min(low).change) == "-{high} from {low}"
+}
+
+// This is strict, so the queue can't tell that it isn't valid.
+fn in_a_circle(a: Int, b: Int) -> Bool { (a + 1) % 3 == b % 3 }
+
+test "the reported changes add up to the present, even if the comparisons aren't valid" {
+  var queue = if each(true, false) {
+    RetroQueue<Int, Int>.new(in_a_circle, less)
+  } else {
+    RetroQueue<Int, Int>.new(in_a_circle, in_a_circle)
+  }
+
+  var rng = random.new(each(0..4)), present = Set<Int>(), ids = List<Id<Int>>()
+  for round in 0..4000 {
+    time = if rng.below(2) == 0 { round } else { rng.below(round + 1) }
+    change = match rng.below(10) {
+      0..=5 => {
+        receipt = queue.insert(time, round)
+        ids.push(receipt.id)
+        receipt.change
+      }
+      6..=8 => (queue.remove_min(time) catch _ { continue }).change
+      else => queue.withdraw(rng.choice(ids) else continue) catch _ { continue }
+    }
+
+    match change {
+      :entered(entry) => expect present.add(entry.item)
+      :left(entry) => expect present.swap_remove(entry.item)
+    }
+  }
+
+  expect Set.of(queue.entries().map(entry => entry.item)) == present
 }
