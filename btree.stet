@@ -504,6 +504,7 @@ simd fn Branch.apply(
   claim @node().stays_in_spans(was, place, change)
   claim if change is :set_fate(_) { @node().has_ids_of(was) and not result.is_unbalanced }
 
+  simd512.enable()
   (child, inner) = (@child_at(place), @inside(place))
   proof edit_goes_down(self, change, place, order)
   effect = @children[child].apply(inner, change, order)
@@ -581,6 +582,7 @@ simd fn Branch.remove_least(edit self, item: Item, order: Order<Item>) -> Bool {
   claim @node().keeps_spans_of(was)
   claim @node().has_ids_of(was)
 
+  simd512.enable()
   proof opened(self, order)
   proof least_goes_down(self, item, order)
   child = @least.winner() else panic("the tree has a kept item")
