@@ -174,26 +174,6 @@ internal inline fn Node.leaf_at(self, place: Place) -> read Leaf<Item, Time> {
   node.as_leaf()
 }
 
-// Goes down to a leaf by the child that's chosen at each branch, and also returns its first place.
-// If the way `is_cold`, all that an edit will need of the twig and the leaf is loaded at once.
-inline fn Node.descend(
-  self,
-  choose: fn(Branch<Item, Time>) -> Int,
-  is_cold: Bool = false,
-) -> (Place, read Leaf<Item, Time>) {
-  var node: read Node<Item, Time> = self, start = 0
-  while node is :branch(branch) {
-    child = choose(branch.value)
-    start |= child << branch.shift
-    node = branch.children[child]
-    if is_cold and branch.shift == lowest_fork and node is :branch(twig) { twig.prefetch() }
-  }
-
-  :leaf(leaf) = node else panic("the tree isn't empty")
-  if is_cold { leaf.prefetch() }
-  (start, leaf.value)
-}
-
 // The least kept item, or the greatest removed one.
 internal inline fn Node.closest(self, fate: Fate, _order: Order<Item>) -> read Item? {
   proved require @is_sound(_order)
@@ -240,7 +220,8 @@ internal inline fn Node.least_entry(self) -> Entry<Item, Time>? {
     invariant node.is_shaped() and identical(node.best(:kept), @best(:kept))
     decreases node.width()
 
-    node = branch.children[try branch.least.winner()]
+    child = try branch.least.winner()
+    node = branch.children[child]
   }
 
   if node is :leaf(leaf) { leaf.least_entry() } else { none }
@@ -701,6 +682,7 @@ simd fn Branch.push(
   claim identical(@steps(), (old self).steps() + (old leaf).steps())
   claim @node().joins((old self).node(), bound, :leaf(old leaf))
 
+  simd512.enable()
   proof opened(self, order)
   proof steps_in_use(self)
   last = @size() - 1

@@ -12,3 +12,8 @@ sed -n '/^```stet/,/^```$/p' "$package/README.md" | grep -v '^```' > src/main.st
 answer=$(stet run src/main.stet)
 echo "$answer"
 test "$answer" = "$(printf '5 entered\n5 left')"
+
+# A `proved require` on a pub function would have every user prove the package again.
+rm -f src/main.tests
+stet prove > ../proved 2>&1 || { cat ../proved; exit 1; }
+if grep "^Proved" ../proved; then exit 1; fi
