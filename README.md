@@ -41,6 +41,7 @@ A change is `:entered(entry)` or `:left(entry)`. An entry has a copy of the `ite
 - **Ties.** Operations at equal times happen in the order they were recorded. Of equal items, the one whose insertion is earlier in the history is removed first.
 - **Comparisons.** Each has to be a strict weak order, as a sort's does. `<` and `>` will do, but not `<=`, nor `<` on floats that may be NaN. Recording an operation panics if its item or time comes before itself, but no other mistake is caught.
 - **Ids.** An id is never reused, but nothing ties it to one queue, so use it only with the queue that it came from.
+- **Limits.** An amendment panics if the tree would need a twelfth level of branches, which takes over 100 billion operations, or once a queue has given 2^63 − 1 ids.
 - **Cost.** `size`, `is_empty` and `min` take constant time, `entries` takes O(log n) for each item that it lists, and the other calls take O(log n) at worst, for a history of n operations. The queue keeps copies of some items and times, so wrap a very large one in `Frozen`. From its first insertion it has room for 64 times, which is about 1 KB with Ints.
 
 ## Speed
@@ -59,21 +60,20 @@ These were measured on one busy machine with AVX-512, where times drift by half.
 It's slower to compile. The first optimized build of a program with three types of queue took 24 s, against 1.4 s.
 
 ## What's proved and what's tested
-These are proved for any history, with Ints as items and times. They cover the calls that return.
-- A refusal changes nothing.
-- An id has the time that its operation was recorded for, and a queue never gives the same id twice.
-- Under a valid comparison, `entries` never lists an item after a greater one. That it lists the right items is only tested.
-
-These are only tested. They're the claims marked `tested` in retroqueue.stet.
+These are proved of the queue that you import, for any history. They're the claims in retroqueue.stet. The proofs are for Ints as items and times, under any valid comparisons, and again for the types and comparisons in bench/ and demo/, which include texts and records. Other types aren't covered.
 - After each amendment, the queue holds exactly what a replay of the amended history leaves, with ties settled as above.
-- Each accepted amendment makes exactly one item enter or leave, and reports that item.
-- An amendment is refused with `:empty_queue` exactly when a removal in that replay would face an empty queue.
-- An id withdraws the operation that it was given for. After that it's refused with `:unknown_id`.
-- `size` counts the present items, which is the number of insertions less the number of removals. `has` says whether an item is one of them, `min` returns the next to be removed, and `entries` lists them all.
+- Each accepted amendment makes exactly one item enter or leave, and reports that item. That's so even if a comparison isn't valid.
+- An amendment is refused with `:empty_queue` exactly when a removal in that replay would face an empty queue. A refusal changes nothing.
+- An id has the time that its operation was recorded for, and a queue never gives the same id twice. It withdraws the operation that it was given for, and after that it's refused with `:unknown_id`.
+- `size` counts the present items, which is the number of insertions less the number of removals. `has` says whether an item is one of them, and `min` returns the next to be removed. `entries` lists them all, least first, with equal ones earliest first.
+- The tree is shallow after every call. If it has h levels of branches, the history has at least 32 × 9^(h − 1) operations.
+- Every call ends, if your comparisons do. None panics, unless a comparison panics or isn't strict, the history is too long (see Limits), or the stack or memory runs out.
 
-That second list is proved of the plain version in tests/plain, with Ints and under any valid comparisons, but that the two versions agree is only tested. So is that no call panics or runs forever, that the tree stays balanced, that `entries` lists equal items earliest first, and that other types work as Ints do. The time that a call takes is only measured.
+`stet add` still tells you of the package's calls of `panic`, its guards and one loop that may not terminate, since it counts them without using the proofs. The last claim above covers them all.
 
-The tests compare every call with a separate replay, on generated amendments and on every run of five amendments in a small world. They compare every answer with the plain version's on histories of many shapes, of up to 100,000 amendments before they're withdrawn again, and by a digest on the warehouse's stream. They also check the contents of histories of 500,000 operations.
+**Logarithmic time is only tested,** apart from the tree's height. test/work.py counts the work and the comparisons of 500 amendments, to histories of six shapes and of up to 64,000 operations, and limits their average to a multiple of log n. The counts are the same on any machine, and the limits are about half as much again as the costliest shape needs. Nothing limits a single amendment's work, or a query's. That the prefetching helps is only measured.
+
+The tests also compare every call with a separate replay, on generated amendments and on every run of five amendments in a small world. They compare every answer with that of the plain version in tests/plain, on histories of many shapes, of up to 100,000 amendments with Ints and 55,000 with texts, and by a digest on the warehouse's stream. They check the contents of histories of 500,000 operations.
 
 ## How it works
 Each insertion in the history is marked with whether its item is still in the queue. An amendment changes at most one other mark, and a tree over the history sums up enough to find which. The method is from Demaine, Iacono and Langerman, "Retroactive data structures" (2007).
@@ -87,4 +87,5 @@ The tree is a B-tree. A leaf has up to 62 operations, and is searched with vecto
 | btree, leaf, tournament, ids and internal/bits | The tree and its parts |
 | internal/replay | The definition of a replay, which the claims rest on |
 | tests/plain | The plain version |
-| internal/levels, settled, exchange and chronology, and proved.stet | Proofs about the method, which so far only the plain version uses |
+| internal/levels, settled, exchange, amendments and chronology, and proved.stet | Proofs about the method, on a plain list of steps |
+| proofs/, and internal/runs | What each part of the tree keeps true, and the lemmas that its code cites |
