@@ -105,7 +105,6 @@ internal inline fn Node.gap_after(self, time: Time, order: Order<Time>) -> Place
   }
 
   slot = node.cold_leaf().ids.count_until(time, order)
-  prove node.is_gap_after(slot, time, order)
   start + slot
 }
 
@@ -179,8 +178,6 @@ internal inline fn Node.closest(self, fate: Fate, _order: Order<Item>) -> read I
   proved require @is_sound(_order)
   claim never panics
   claim is_copy(result, @best(fate), _order)
-
-  proof if self is :branch(branch) { prove branch.has_contest(fate, _order) }
 
   match self {
     :empty => none
@@ -387,8 +384,6 @@ internal simd fn Node.prefetch_ties(self, order: Order<Item>) -> Size {
   twigs.reserve(fanout)
   leaves.reserve(4 * fanout)
   for child in winner..branch.size() {
-    invariant twigs.size <= child
-
     if branch.least.item(child) is some(other)
         and not order.before(item, other)
         and branch.children[child] is :branch(twig) {
@@ -430,7 +425,6 @@ internal simd fn Node.collect_kept(self, edit found: List<Entry<Item, Time>>, or
   for child in 0..fanout {
     invariant identical(found, old found + branch.kept_entries(child))
 
-    proof one_more_listed(branch.value, child)
     proof tree_is_listed(branch.children[child], order)
     prove is_copy(branch.least.items[child], branch.children[child].best(:kept), order)
     if branch.children.get(child + 2) is some(:leaf(ahead)) { ahead.prefetch() }
@@ -698,7 +692,6 @@ simd fn Branch.push(
     }
   } else {
     @adopt(last, :leaf(leaf), bound)
-    proof leaf_joins(old self, self, bound, :leaf(old leaf))
     proof leaf_adopted(old self, self, order)
     @summarize(last + 1, order)
   }
@@ -721,7 +714,6 @@ fn Node.deepen(edit self, filler: Time, order: Order<Item>) {
   root.children[0] = replace(edit self, :empty)
   prove root.has_sound_children(order)
   proof steps_in_use(root.value)
-  prove root.node().keeps_spans_of(old self)
   root.summarize(0, order)
   self = :branch(root)
 }
@@ -768,10 +760,8 @@ fn Branch.split(edit self, child: Child, count: Int, order: Order<Item>) {
 
   (later, bound) = @children[child].split_off(count, order)
   @adopt(child, later, bound)
-  prove @has_one_more(old self, child) and @has_sound_children(order)
   proof child_splits(self, old self, child)
   proof same_steps(self, old self, child)
-  proof still_summed(old self, self, child, order)
   @summarize(child, order)
 }
 
@@ -795,7 +785,6 @@ inline fn Node.split_off(
   cut: (Node<Item, Time>, Id<Time>) = match edit self {
     :empty => panic("a child isn't empty")
     :leaf(leaf) => {
-      proof leaf_has_ids(leaf.value)
       bound = leaf.ids.get(count - 1)
       (:leaf(Box.of(leaf.split_off(count, order))), bound)
     }
@@ -836,22 +825,6 @@ fn Branch.disown_from(edit self, from: Child) -> Box<Branch<Item, Time>> {
 
   var later = Box.of(Branch<Item, Time> { shift: @shift, bounds: @bounds.split_off(from) })
   for child in 0..later.size() {
-    invariant every at in 0..fanout {
-      if at < child {
-        identical(later.children[at], (old @children)[from + at])
-      } else {
-        later.children[at] is :empty
-      }
-    }
-
-    invariant every at in 0..fanout {
-      if from <= at < from + child {
-        @children[at] is :empty
-      } else {
-        identical(@children[at], (old @children)[at])
-      }
-    }
-
     swap(edit @children[from + child], edit later.children[child])
   }
 
@@ -901,7 +874,6 @@ simd fn Branch.summarize(edit self, from: Int, order: Order<Item>) {
   @sum_levels(from, order)
   enter_children(edit @least, @children, from, :kept, order)
   enter_children(edit @greatest, @children, from, :removed, order)
-  prove @has_lows() and @has_contest(:kept, order) and @has_contest(:removed, order)
 }
 
 inline fn Branch.sum_levels(edit self, from: Int, _order: Order<Item>) {
@@ -925,15 +897,7 @@ inline fn Branch.sum_levels(edit self, from: Int, _order: Order<Item>) {
     start += @children[child].rise()
   }
 
-  proof start_is_modest(self, @size(), _order)
-  spec used = @lows
-  for child in @size()..fanout {
-    invariant every at in 0..child {
-      @lows[at] == if at < @size() { used[at] } else { unused_low + start }
-    }
-
-    @lows[child] = unused_low + start
-  }
+  for child in @size()..fanout { @lows[child] = unused_low + start }
 
   @rise = start
   @lowest = lowest_of(@lows)
@@ -943,12 +907,7 @@ inline fn lowest_of(lows: [Int; fanout]) -> Int {
   claim is_least(result, lows)
 
   var lowest = lows[0]
-  for child in 0..fanout {
-    invariant (every at in 0..child { lowest <= lows[at] })
-      and any at in 0..fanout { lowest == lows[at] }
-
-    lowest = min(lowest, lows[child])
-  }
+  for child in 0..fanout { lowest = min(lowest, lows[child]) }
 
   lowest
 }
@@ -986,20 +945,20 @@ inline fn Branch.prefetch(self) {
 inline fn Branch.size(self) -> Int { @bounds.size + 1 }
 
 inline fn Branch.child_at(self, place: Place) -> Child {
-  claim result == digit(place, @shift) by { cases @shift }
+  claim result == digit(place, @shift)
 
   (place >> @shift) & (fanout - 1)
 }
 
 // The rest of the way to a place, from the child that it's in.
 inline fn Branch.inside(self, place: Place) -> Place {
-  claim result == low_part(place, @shift) by { cases @shift }
+  claim result == low_part(place, @shift)
 
   place & ((1 << @shift) - 1)
 }
 
 inline fn Branch.place_of(self, child: Child) -> Place {
-  claim result == first_place(child, @shift) by { cases @shift }
+  claim result == first_place(child, @shift)
 
   child << @shift
 }
@@ -1099,7 +1058,6 @@ fn Branch.refill(edit self, child: Child, order: Order<Item>) {
   claim never panics
   claim @is_rebalanced(old self, order)
 
-  proof opened(self, order)
   neighbor = if child == 0 { 1 } else { child - 1 }
   is_crowded = @children[child].size() + @children[neighbor].size() >= @children[child].capacity()
   if is_crowded { @split(neighbor, @children[neighbor].size() / 2, order) }
@@ -1119,7 +1077,6 @@ fn Branch.merge(edit self, child: Child, order: Order<Item>) {
   claim never panics
   claim @is_rebalanced(old self, order) and @size() == (old self).size() - 1
 
-  proof opened(self, order)
   bound = @bounds.get(child)
   later = @disown(child)
   @children[child].append(later, bound, order)
@@ -1195,9 +1152,6 @@ fn Branch.adopt_all(edit self, take later: Box<Branch<Item, Time>>, bound: Id<Ti
     invariant @size() == from + child and every at in @size()..fanout { @children[at] is :empty }
     invariant (old self).is_run_of(self, 0)
       and (child == 0 or identical(@bounds.id(from - 1), bound))
-    invariant every at in 0..child { identical(second.children[at], @children[from + at]) }
-    invariant every at in 0..child - 1 { identical(second.bounds.id(at), @bounds.id(from + at)) }
-    invariant every at in child..fanout { identical(later.children[at], second.children[at]) }
 
     @children[@size()] = replace(edit later.children[child], :empty)
     @bounds.push(if child == 0 { bound } else { later.bounds.get(child - 1) })

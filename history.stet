@@ -94,15 +94,10 @@ internal inline fn History.find(self, id: Id<Time>, order: Order<Time>) -> Place
   }
 
   proof if @must_find(id, order) { is_in_either(self, id, order) }
-  if @tail.ids.find(id, order) is some(slot) {
-    proof leaf.leaf_has_ids(@tail.value)
-    proof located(self, tail_place + slot)
-    return tail_place + slot
-  }
+  if @tail.ids.find(id, order) is some(slot) { return tail_place + slot }
 
   if @tree is :empty { return none }
   place = try @tree.find(id, order)
-  proof located(self, place)
   place
 }
 
@@ -182,7 +177,6 @@ internal inline fn History.push_insertion(
   proof edited(self, @end(), change)
   @tail.push_insertion(entry, order)
   proof tail_stays_bounded(old self, self, (old self).end(), change)
-  prove identical(@steps(), inserted(was, was.size, (old entry).step()))
   if @tail.size() == sealed_size { @seal_tail(order) }
 }
 
@@ -215,7 +209,6 @@ internal inline fn History.push_removal(
   }
 
   spec marked = self
-  proof place_lasts(old self, marked, 0)
   proof amendments.removal_takes(was, @steps(), was.size, id, taken, order)
   @push_to_tail(id, order)
   proof bounds_last(old self, marked, self, marked.end(), id)
@@ -286,7 +279,6 @@ internal inline fn History.add_insertion(
   spec marked = self
   fate: Fate = if spared is none { :kept } else { :removed }
   @apply(gap, :add_insertion(entry, fate), order)
-  prove identical(@steps(), inserted(marked.steps(), at, entry.step().with_fate(fate)))
   proof bounds_last(old self, marked, self, gap, entry.id)
   spared else entry
 }
@@ -314,7 +306,6 @@ inline fn History.spared_by(self, item: Item, gap: Place, order: Order<Item>) ->
   if greatest is some(rival) {
     prove (rival.place < gap) == (@position(rival.place) < at) by {
       located(self, gap)
-      located(self, rival.place)
       if max(gap, rival.place) < tail_place { btree.places_are_in_order(@tree, rival.place, gap) }
     }
 
@@ -364,7 +355,6 @@ internal inline fn History.add_removal(
   proof place_lasts(old self, marked, gap)
   proof amendments.removal_takes(was, @steps(), at, id, taken, order)
   @apply(gap, :add_removal(id), order)
-  prove identical(@steps(), inserted(marked.steps(), at, amended[at]))
   proof bounds_last(old self, marked, self, gap, id)
   taken
 }
@@ -429,7 +419,8 @@ internal inline fn History.withdraw(
   spec marked = self
   proof if fate != :kept { place_lasts(old self, marked, place) }
   @apply(place, :remove, order)
-  prove identical(@steps(), marked.steps().without(at))
+
+  // The change of fate moved no id, so the bounds are still right.
   proof bounds_last(old self, marked, self, place, none)
   changed
 }
@@ -559,15 +550,7 @@ inline fn History.is_above_all_removed(self, item: Item, order: Order<Item>) -> 
     }
   } by {
     best_of_each(self, :removed, order)
-    middle = @tree.steps().size
     prove has_fate(@steps(), at, :removed)
-    prove outdoes(
-      @steps(),
-      :removed,
-      if at < middle { @tree.best_at(:removed) } else { middle + @tail.best_slot(:removed) },
-      at,
-      order,
-    )
   }
 
   (@tree.closest(:removed, order) is not some(in_tree) or order.before(in_tree, item))
@@ -608,8 +591,6 @@ inline fn History.leaf_at(self, place: Place) -> read Leaf<Item, Time> {
   claim never panics
   claim result.is_laid_out() and slot_of(place) < result.size()
   claim identical(@steps().get(@position(place)), result.steps().get(slot_of(place)))
-
-  proof located(self, place)
 
   if place >= tail_place { @tail.value } else { @tree.leaf_at(place) }
 }

@@ -104,7 +104,6 @@ internal inline fn Ids.count_before(self, id: Id<Time>, order: Order<Time>) -> C
   var from = tied, to = count
   while from < to {
     invariant tied <= from <= to <= count
-    invariant from == tied or @id(from - 1).serial < id.serial
     invariant to == count or @id(to).serial >= id.serial
 
     middle = (from + to) / 2
@@ -129,10 +128,6 @@ internal inline fn Ids.find(self, id: Id<Time>, order: Order<Time>) -> Count? {
   short = u32(min(id.serial, too_large))
   var matches = bitmask_x64(at => at < n and @serials[at] == short) & below(@size)
   while matches != 0 {
-    invariant every at in 0..64 {
-      if has_bit(matches, at) { at < @size }
-    }
-
     invariant every at in 0..@size {
       if @id(at).serial == id.serial { has_bit(matches, at) }
     }
@@ -174,9 +169,6 @@ internal inline fn Ids.insert(edit self, at: Count, id: Id<Time>) {
   for lane in at..@size + 1 {
     invariant identical(carried, if lane == at { id.time } else { (old @times)[lane - 1] })
     invariant lane == at or identical(@times[at], id.time)
-    invariant every k in 0..n {
-      if k < at or k >= lane { identical(@times[k], (old @times)[k]) }
-    }
 
     invariant every k in at + 1..lane { identical(@times[k], (old @times)[k - 1]) }
 
@@ -205,7 +197,6 @@ internal inline fn Ids.remove(edit self, at: Count) {
   var carried = copy @times[@size]
   for lane in reverse at..@size {
     invariant identical(carried, (old @times)[lane])
-    invariant every k in 0..lane { identical(@times[k], (old @times)[k]) }
     invariant every k in lane..@size { identical(@times[k], (old @times)[k + 1]) }
 
     swap(edit carried, edit @times[lane])
@@ -231,7 +222,6 @@ internal fn Ids.split_off(edit self, from: Count) -> Ids<Time, n> {
   var later = Ids<Time, n>.new(@times[from])
   for at in from..@size {
     invariant later.size == at - from
-    invariant every k in 0..later.size { identical(later.id(k), @id(from + k)) }
 
     later.push(@get(at))
   }

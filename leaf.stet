@@ -92,8 +92,6 @@ internal inline fn Leaf.fate(self, slot: Lane) -> Fate? {
     @steps()[slot].action is :removal
   }
 
-  proof step_at(self, slot)
-
   rise = @rise_at(slot)
   if rise < 0 { none } else if rise == 0 { :kept } else { :removed }
 }
@@ -103,8 +101,6 @@ internal inline fn Leaf.item(self, slot: Lane) -> read Item {
   claim never panics
   claim has_item(@steps(), slot, result)
 
-  proof step_at(self, slot)
-
   @items[@rank_of(slot)]
 }
 
@@ -112,8 +108,6 @@ internal inline fn Leaf.entry(self, slot: Lane) -> Entry<Item, Time> {
   proved require @is_laid_out() and slot < @size() and @steps()[slot].action is not :removal
   claim never panics
   claim has_entry(@steps(), slot, result)
-
-  proof step_at(self, slot)
 
   Entry { id: @ids.get(slot), item: @item(slot) }
 }
@@ -128,16 +122,12 @@ internal inline fn Leaf.nearest_low(self, side: Side, gap: Lane) -> Lane? {
     never_meets(@steps(), @lowest, side, min(gap, @size()))
   }
 
-  proof limits(self)
-
   lowest = i8(@lowest)
   lows = bitmask_x64(at => @levels[at] == lowest)
-  prove @has_levels_of(@steps())
   prove every at in 0..lanes {
     is_set(lows, at) == (level(@steps(), min(at, @size())) == @lowest)
   }
 
-  prove every at in 0..=@size() { (level(@steps(), at) == @lowest) == is_set(lows, at) }
   prove is_set(lows, gap) == (level(@steps(), min(gap, @size())) == @lowest)
   nearest_bit(lows, side, gap)
 }
@@ -157,8 +147,6 @@ internal inline fn Leaf.pick(self, fate: Fate) -> Lane? {
   claim never panics
   claim if @best(fate) is none { result is none } else { result == @best_slot(fate) }
 
-  proof limits(self)
-
   Int(@slots[try @closest_rank(fate)])
 }
 
@@ -175,7 +163,6 @@ internal inline fn Leaf.pick_beside(self, fate: Fate, gap: Lane, _order: Order<I
     has_none(@steps(), fate, from, to)
   }
 
-  proof limits(self)
   earlier = @ranks_before(gap)
   all = @ranks(fate)
   ranks = all & if fate is :kept { earlier } else { ~earlier }
@@ -193,8 +180,6 @@ internal inline fn Leaf.least_entry(self) -> Entry<Item, Time>? {
   claim never panics
   claim identical(result, @best(:kept))
 
-  proof limits(self)
-
   rank = try @closest_rank(:kept)
   Entry { id: @ids.get(@slots[rank]), item: @items[rank] }
 }
@@ -205,7 +190,6 @@ internal inline fn Leaf.collect_kept(self, edit found: List<Entry<Item, Time>>) 
   claim terminates
   claim identical(found, old found + @kept_entries())
 
-  proof limits(self)
   var rest = @kept[0]
   spec var done = 0
   while rest != 0 {
@@ -280,15 +264,11 @@ inline fn Leaf.flip(edit self, slot: Lane, rank: Lane, fate: Fate, _order: Order
   var levels = copy @levels
   raise_lanes(edit levels, slot + 1, rise)
   @kept[0] ^= u64(1) << rank
-  prove every k in 0..lanes {
-    is_set(@kept[0], k) == (is_set((old @kept)[0], k) != (k == rank))
-  }
 
   moves_lowest = @set_levels(levels, rise)
   proof flipped(old self, self, rank, fate, _order)
   removed = @ranks(:removed)
   proof if removed != 0 { prove is_set(removed, 63 - removed.leading_zeros()) }
-  prove (removed >> rank) <= 1 or 63 - removed.leading_zeros() > rank
   prove (@kept[0] & below(rank)) == 0
     or (@kept[0].trailing_zeros() < rank and is_set(@kept[0], @kept[0].trailing_zeros()))
   Effect {
@@ -307,13 +287,10 @@ inline fn Leaf.add_removal(edit self, gap: Lane, id: Id<Time>, _order: Order<Ite
   claim @is_sound(_order) and identical(@steps(), inserted((old self).steps(), gap, step))
   claim @differs_by(old self, result)
 
-  proof limits(self)
-
   moves_lowest = @open_slot(gap, id, -1)
   proof {
     grown(old self, self, gap, lanes, step, _order)
     same_best(self, old self, gap, lanes, :kept)
-    same_best(self, old self, gap, lanes, :removed)
   }
 
   Effect { rise: -1, moves_lowest, has_new_least: false, has_new_greatest: false }
@@ -342,7 +319,6 @@ inline fn Leaf.add_insertion(
   proof {
     grown(old self, self, gap, rank, step, order)
     same_best(self, old self, gap, rank, :kept)
-    same_best(self, old self, gap, rank, :removed)
   }
 
   @effect_of(rank, rise, moves_lowest)
@@ -354,11 +330,13 @@ inline fn Leaf.rank_at(self, gap: Lane, item: Item, order: Order<Item>) -> Lane 
   claim never panics
   claim @is_rank_for(result, item, gap, order)
 
-  prove @items.size < lanes by { limits(self) }
   var rank: Lane = @items.partition_point(other => not order.before(item, other))
   while rank > 0 and @slots[rank - 1] >= gap and not order.before(@items[rank - 1], item) {
-    invariant rank <= @items.size
-    invariant if order.is_valid() and rank > 0 { not order.before(item, @items[rank - 1]) }
+    // The new item isn't less than the one below this rank, and goes ahead of the one that has it.
+    invariant if order.is_valid() and 0 < rank <= @items.size {
+      not order.before(item, @items[rank - 1])
+    }
+
     invariant if order.is_valid() and rank < @items.size {
       if @slots[rank] < gap {
         order.before(item, @items[rank])
@@ -367,16 +345,9 @@ inline fn Leaf.rank_at(self, gap: Lane, item: Item, order: Order<Item>) -> Lane 
       }
     }
 
-    prove if order.is_valid() and rank > 1 {
-      not order.before(@items[rank - 1], @items[rank - 2])
-    } by {
-      prove @is_ranked(order)
-    }
-
     rank -= 1
   }
 
-  proof rank_for(self, rank, item, gap, order)
   rank
 }
 
@@ -388,7 +359,6 @@ internal inline fn Leaf.push_removal(edit self, id: Id<Time>, _order: Order<Item
   claim never panics
   claim @is_sound(_order) and identical(@steps(), (old self).steps() + [step])
 
-  proof limits(self)
   slot = u8(@size())
   @ids.push(id)
   last = @levels[lanes - 1] - 1
@@ -397,7 +367,6 @@ internal inline fn Leaf.push_removal(edit self, id: Id<Time>, _order: Order<Item
   }
 
   @lowest = min(@lowest, last)
-  prove @levels[lanes - 1] == last
   proof grown(old self, self, slot, lanes, step, _order)
 }
 
@@ -414,7 +383,6 @@ internal inline fn Leaf.push_insertion(
   proof limits(self)
   Entry { id, item } = take entry
   rank = @items.partition_point(other => not order.before(item, other))
-  proof rank_for(self, rank, item, @size(), order)
   @rank_item(rank, @size(), item, :kept)
   @ids.push(id)
   proof grown(old self, self, (old self).size(), rank, (old entry).step(), order)
@@ -521,7 +489,6 @@ internal fn Leaf.split_off(edit self, gap: Lane, _order: Order<Item>) -> Leaf<It
   claim @is_sound(_order) and identical(@steps(), whole.steps()[..gap])
   claim result.is_sound(_order) and identical(result.steps(), whole.steps()[gap..])
 
-  proof limits(self)
   var later = Leaf<Item, Time> { ids: @ids.split_off(gap) }
   var earlier = Leaf<Item, Time> { ids: @ids }
   for rank, item in take @items.take() {
@@ -529,8 +496,6 @@ internal fn Leaf.split_off(edit self, gap: Lane, _order: Order<Item>) -> Leaf<It
       and later.is_part_of(whole, gap, whole.size(), rank)
 
     (slot, is_kept) = (Int(@slots[rank]), ((@kept[0] >> rank) & 1) == 1)
-    prove whole.rank(slot) == rank by { step_at(whole, slot) }
-    prove is_kept == is_set(whole.kept[0], rank)
     spec before = if slot < gap { earlier } else { later }
     if slot < gap {
       earlier.push_rank(slot, item, is_kept)
@@ -596,8 +561,6 @@ internal fn Leaf.append(edit self, later: Leaf<Item, Time>, order: Order<Item>) 
       none => :add_removal(later.ids.get(slot))
     }
 
-    proof leaf_has_ids(later)
-    prove identical(change.made(@steps(), @size()), @steps() + [later.steps()[slot]])
     _ = @apply(@size(), change, order)
   }
 }
@@ -631,8 +594,6 @@ inline fn Leaf.ranks(self, fate: Fate) -> u64 {
   claim never panics
   claim every rank in 0..lanes { is_set(result, rank) == @has_rank(rank, fate) }
 
-  proof limits(self)
-
   if fate is :kept { @kept[0] } else { below(@items.size) & ~@kept[0] }
 }
 
@@ -655,11 +616,7 @@ inline fn Leaf.rank_of(self, slot: Lane) -> Lane {
   claim never panics
   claim result == @rank(slot) and has_fate(@steps(), slot, @fate_of(result))
 
-  proof step_at(self, slot)
-
   ranks = bitmask_x64(rank => @slots[rank] == u8(slot))
-  prove has_bit(ranks, @rank(slot))
-  prove ranks.trailing_zeros() <= @rank(slot) and has_bit(ranks, ranks.trailing_zeros())
   ranks.trailing_zeros()
 }
 
@@ -715,9 +672,6 @@ inline fn Leaf.open_slot(edit self, gap: Lane, id: Id<Time>, rise: i8) -> Bool {
   var levels = copy @levels
   insert_lane(edit levels, gap, @levels[gap])
   raise_lanes(edit levels, gap + 1, rise)
-  prove every at in 0..lanes {
-    @levels[at] + max(rise, 0) >= levels[if at > gap { min(at + 1, lanes - 1) } else { at }]
-  }
 
   @set_levels(levels, rise)
 }
@@ -734,11 +688,6 @@ inline fn Leaf.set_levels(edit self, levels: [i8; lanes], rise: i8) -> Bool {
 
   floor = i8(@lowest + min(rise, 0))
   floors = bitmask_x64(gap => levels[gap] == floor)
-  prove if floors == 0 {
-    every gap in 0..lanes { levels[gap] != floor }
-  } else {
-    has_bit(floors, floors.trailing_zeros())
-  }
 
   lowest = floor + Int(floors == 0)
   @levels = levels

@@ -287,7 +287,14 @@ pub fn RetroQueue.entries(self) -> List<Entry<Item, Time>> {
   found.reserve_exact(@size)
   if @history is some(history) { history.collect_kept(edit found, @item_order) }
   proof ties_are_in_turn(found, @steps(), @item_order, @time_order)
+  spec listed = found
   found.sort_with((a, b) => @item_order.before(a.item, b.item))
+
+  // The sort is stable, so equal items stay in the history's order.
+  prove if @item_order.is_valid() {
+    keeps_ties(found, listed, (a, b) => @item_order.before(a.item, b.item))
+  }
+
   found
 }
 

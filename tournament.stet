@@ -116,7 +116,6 @@ internal inline fn Tournament.set(
   claim @is_sound(fate, order) and identical(@items, (old @items).with_item_at(child, item))
   claim if not result { @winner() == (old self).winner() and @winner() != child }
 
-  prove @is_decided(1, fate, order)
   champion = @winners[1]
   if item is some(new) and champion != nobody and @beats(new, child, champion, fate, order) {
     @crown(child, new, fate, order)
@@ -141,7 +140,6 @@ internal inline fn Tournament.crown(
   claim @winner() == child
 
   @items[child] = item
-  proof crowned(old self, @items, child, item, _fate, _order)
   if @winners[1] == child { return }
   for round in 0..child_bits + 1 {
     invariant every at in 1..2 * fanout {
@@ -153,7 +151,6 @@ internal inline fn Tournament.crown(
         }
     }
 
-    proof only_match(child, round, (fanout + child) >> round)
     @winners[(fanout + child) >> round] = u8(child)
   }
 }
@@ -171,7 +168,6 @@ internal inline fn Tournament.replay(
   claim @is_sound(fate, order) and identical(@items, (old @items).with_item_at(child, item))
 
   @items[child] = item
-  proof others_stand(old self, @items, child, fate, order)
   var best: Player = if item is none { nobody } else { u8(child) }
   @winners[fanout + child] = best
   for round in 0..child_bits {

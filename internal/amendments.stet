@@ -109,8 +109,6 @@ pub proof fn outlasts_greatest<Item: Owned, Label: Owned>(
       })
 
   claim outlasts_all(steps, from, gap, item, order)
-
-  unfold order.is_valid()
 }
 
 pub proof fn item_is_kept<Item: Owned + Copy, Time: Owned + Copy>(
@@ -216,7 +214,6 @@ proof fn one_is_taken<Item: Owned + Copy, Time: Owned + Copy>(
   prove every at in 0..was.size {
     if is_taken_at(was, marked, to, at, taken, order) { keeps_one_more(was, marked, taken.step()) }
   } by {
-    prove identical(marked[at].with_fate(:kept), taken.step())
     present_of_refated(was, at, :removed)
   }
 }
@@ -310,8 +307,6 @@ pub proof fn removal_has_item<Item: Owned, Label: Owned>(steps: [Step<Item, Labe
   if lacks(steps, :removed, last_bridge(steps, at), steps.size) {
     never_rises(steps, last_bridge(steps, at), at)
   }
-
-  unfold level(steps, at + 1)
 }
 
 proof fn never_rises<Item: Owned, Label: Owned>(steps: [Step<Item, Label>], from: Int, to: Int) {

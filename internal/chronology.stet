@@ -93,12 +93,7 @@ proof fn gap_is_right<Item: Owned + Copy, Time: Owned + Copy>(
   claim if times.is_valid() { history.position(gap) == gap_for(steps, id.time, times) }
 
   located(history, gap)
-  if times.is_valid() {
-    newest_in_history(history, gap, id, times)
-    prove every at, step in steps {
-      times.before(id.time, step.label.time) == (at >= history.position(gap))
-    }
-  }
+  if times.is_valid() { newest_in_history(history, gap, id, times) }
 }
 
 // A search by id finds any operation that's in the history.
@@ -110,10 +105,6 @@ proof fn can_find<Item: Owned + Copy, Time: Owned + Copy>(
     if queue.time_order.is_valid() and identical(step.label, id) {
       queue.history is some(history) and history.must_find(id, queue.time_order)
     }
-  } by {
-    prove identical(step.label, id)
-      and has_label(queue.steps(), id)
-      and owns_serial(queue.steps(), id)
   }
 }
 

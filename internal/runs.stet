@@ -147,8 +147,6 @@ pub proof fn outdoes_in_turn<Item: Owned, Label: Owned>(
 ) {
   require outdoes(steps, fate, a, b, order), outdoes(steps, fate, b, c, order)
   claim outdoes(steps, fate, a, c, order)
-
-  unfold order.is_valid()
 }
 
 // Whether `whole` has these steps, starting at this offset.
@@ -179,8 +177,6 @@ pub proof fn levels_in_part<Item: Owned, Label: Owned>(
   claim every gap in offset..=offset + run.size {
     level(whole, gap) == level(whole, offset) + level(run, gap - offset)
   }
-
-  levels_of_part(whole, offset, offset + run.size)
 }
 
 pub proof fn pick_in_part<Item: Owned, Label: Owned>(
@@ -199,8 +195,6 @@ pub proof fn pick_in_part<Item: Owned, Label: Owned>(
     is_pick(whole, fate, offset + from, offset + to, offset + at, order)
       and identical(whole[offset + at], run[at])
   }
-
-  prove every other in offset..offset + run.size { identical(whole[other], run[other - offset]) }
 }
 
 // The pick from a range is the closer of the picks from its two halves.
@@ -230,22 +224,10 @@ pub proof fn pick_of_both<Item: Owned, Label: Owned>(
 
   claim if has_first and has_second and outdoes(steps, fate, a, b, order) {
     is_pick(steps, fate, from, to, a, order)
-  } by {
-    prove every at in middle..to {
-      if has_fate(steps, at, fate) { outdoes(steps, fate, a, at, order) }
-    } by {
-      outdoes_in_turn(steps, fate, a, b, at, order)
-    }
   }
 
   claim if has_first and has_second and outdoes(steps, fate, b, a, order) {
     is_pick(steps, fate, from, to, b, order)
-  } by {
-    prove every at in from..middle {
-      if has_fate(steps, at, fate) { outdoes(steps, fate, b, at, order) }
-    } by {
-      outdoes_in_turn(steps, fate, b, a, at, order)
-    }
   }
 }
 
@@ -282,14 +264,6 @@ pub proof fn listings_join<Item: Owned + Copy, Time: Owned + Copy>(
   claim is_listing(a + b, first + second, order)
 
   (entries, steps) = (a + b, first + second)
-  prove is_permutation(entries.map(entry => entry.step()), present(steps)) by {
-    prove is_permutation(a.map(entry => entry.step()), present(first))
-    prove is_permutation(b.map(entry => entry.step()), present(second))
-  }
-
-  prove every entry in entries { has_label(steps, entry.id) } by {
-    labels_join(first, second, entry.id, entry.id)
-  }
 
   prove every later in 0..entries.size {
     every earlier in 0..later {
@@ -314,9 +288,6 @@ proof fn labels_join<Item: Owned, Label: Owned>(
       or (has_label(first, a) and has_label(second, b)) {
     has_in_turn(first + second, a, b)
   }
-
-  prove every at, step in first { identical(step, (first + second)[at]) }
-  prove every at, step in second { identical(step, (first + second)[first.size + at]) }
 }
 
 pub proof fn nothing_to_list<Item: Owned + Copy, Time: Owned + Copy>(
@@ -326,7 +297,4 @@ pub proof fn nothing_to_list<Item: Owned + Copy, Time: Owned + Copy>(
 ) {
   require is_listing(entries, steps, order), lacks(steps, :kept, 0, steps.size)
   claim entries.size == 0
-
-  prove every step in steps { step.action is not :insertion(_, :kept) }
-  prove present(steps).size == 0
 }

@@ -74,7 +74,7 @@ proof fn replay_follows<Item: Owned, Label: Owned>(
   replay_follows(steps, amended, last, order)
   replay_is_level(amended, last, order)
   if amended[last].action is :removal {
-    prove level(steps, last) > 0 by { unfold level(steps, count) }
+    prove level(steps, last) > 0
     least_is_removed(steps, was, order)
   }
 

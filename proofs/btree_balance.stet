@@ -24,7 +24,6 @@ proof fn children_are_long<Item: Owned + Copy, Time: Owned + Copy>(
 
   prove branch.is_packed()
 
-  offsets_ascend(branch, count, fanout)
   if count == 0 { return }
   children_are_long(branch, count - 1)
   child_lies_at(branch, count - 1)
@@ -34,7 +33,6 @@ proof fn children_are_long<Item: Owned + Copy, Time: Owned + Copy>(
     and last.is_balanced()
     and last.height() == branch.node().height() - 1
   if last is :branch(inner) { children_are_long(inner.value, 9) }
-  prove last.steps().size >= 16 * 9.power(last.height())
 }
 
 // Whether a branch has the children and bounds of `fewer`, apart from this child, and then a bound
@@ -76,14 +74,7 @@ proof fn same_steps<Item: Owned + Copy, Time: Owned + Copy>(
   child_is_part(more, child)
   child_is_part(fewer, child)
   rest = more.children[child + 2..]
-  prove identical(more.children[..child], fewer.children[..child])
-  prove identical(more.children[child + 1..], [more.children[child + 1]] + rest)
   prove identical(fewer.children[child + 1..], rest + [fewer.children[fanout - 1]])
-  prove identical(
-    steps_of(more.children[child + 1..]),
-    more.children[child + 1].steps() + steps_of(rest),
-  )
-  prove identical(steps_of(fewer.children[child + 1..]), steps_of(rest))
 }
 
 proof fn steps_in_use<Item: Owned + Copy, Time: Owned + Copy>(branch: Branch<Item, Time>) {
@@ -94,13 +85,7 @@ proof fn steps_in_use<Item: Owned + Copy, Time: Owned + Copy>(branch: Branch<Ite
   claim identical(branch.steps(), steps_of(branch.children[..last]) + branch.children[last].steps())
   claim identical(branch.steps(), steps_of(branch.children[..branch.size()]))
 
-  child_is_part(branch, last)
-  child_lies_at(branch, last)
   offsets_ascend(branch, branch.size(), fanout)
-  prove identical(
-    branch.children[..branch.size()],
-    branch.children[..last] + [branch.children[last]],
-  )
 }
 
 // What a branch has in common with its two halves.
@@ -133,8 +118,6 @@ proof fn halves<Item: Owned + Copy, Time: Owned + Copy>(
   prove every at in first.size()..whole.size() {
     identical(whole.children[at], second.children[at - first.size()])
   }
-
-  prove whole.is_packed() and first.is_packed() and second.is_packed()
 }
 
 // Changing the later children leaves the summaries of the earlier ones right.
@@ -179,7 +162,6 @@ proof fn child_replaced<Item: Owned + Copy, Time: Owned + Copy>(
   claim identical(now.children[..child], was.children[..child])
   claim identical(now.children[child + 1..], was.children[child + 1..])
 
-  opened(was, order)
   still_summed(was, now, child, order)
 }
 
@@ -199,8 +181,6 @@ proof fn regrouped<Item: Owned + Copy, Time: Owned + Copy>(
 
   claim now.is_sound(order) and identical(now.steps(), was.steps())
 
-  opened(was, order)
-  child_replaced(was, now, child, order)
   child_is_part(was, child)
   child_is_part(now, child)
   prove after.has_risen(before, 0, false) by {
@@ -243,12 +223,9 @@ proof fn leaf_adopted<Item: Owned + Copy, Time: Owned + Copy>(
   claim identical(now.steps(), was.steps() + now.children[last + 1].steps())
   claim if was.node().is_balanced() { now.node().is_balanced() }
 
-  opened(was, order)
   still_summed(was, now, last + 1, order)
-  prove now.has_sound_children(order)
   steps_in_use(was)
   steps_in_use(now)
-  prove identical(now.children[..last + 1], was.children[..last + 1])
 }
 
 proof fn merged<Item: Owned + Copy, Time: Owned + Copy>(
@@ -270,8 +247,6 @@ proof fn merged<Item: Owned + Copy, Time: Owned + Copy>(
   claim now.has_sound_children(order) and now.is_summed_until(child, order)
   claim identical(now.steps(), was.steps()) and now.node().is_balanced()
 
-  prove every at in child + 1..fanout - 1 { identical(now.children[at], was.children[at + 1]) }
-  opened(was, order)
   same_steps(was, now, child)
   still_summed(was, now, child, order)
 }

@@ -117,10 +117,8 @@ proof fn opened<Item: Owned + Copy, Time: Owned + Copy>(
 
   lows_are_true(branch, order)
   branch_knows_levels(branch)
-  prove branch.is_summed(order)
   prove every child in 0..branch.size() { branch.lows[child] <= 1 << 61 } by {
     levels_of_child(branch, child)
-    child_lies_at(branch, child)
   }
 }
 
@@ -186,7 +184,6 @@ proof fn edit_goes_down<Item: Owned + Copy, Time: Owned + Copy>(
   claim node.allows(change, inner)
   claim branch.node().position(place) == branch.offset(child) + node.position(inner)
 
-  prove branch.has_sound_children(order)
   lowered(branch, place)
   position_is_inside(node, inner)
 }
@@ -255,15 +252,6 @@ proof fn edit_lifted<Item: Owned + Copy, Time: Owned + Copy>(
 
   child_is_part(was, child)
   child_is_part(now, child)
-  prove identical(now.children[..child], was.children[..child])
-  prove identical(now.children[child + 1..], was.children[child + 1..])
-  made_between(
-    steps_of(was.children[..child]),
-    own,
-    steps_of(was.children[child + 1..]),
-    change,
-    at,
-  )
 }
 
 internal proof fn made_between<Item: Owned + Copy, Time: Owned + Copy>(
@@ -277,9 +265,7 @@ internal proof fn made_between<Item: Owned + Copy, Time: Owned + Copy>(
   claim identical(
     left + change.made(own, at) + right,
     change.made(left + own + right, left.size + at),
-  ) by {
-    cases change
-  }
+  )
 }
 
 // Whether a kept item at this position would be the greatest, if it were removed.
@@ -322,12 +308,7 @@ proof fn least_goes_down<Item: Owned + Copy, Time: Owned + Copy>(
   prove node.best(:kept) is not none and node.knows_best(:kept, order)
   lifted(branch, child, node.best_place(:kept))
   child_lies_at(branch, child)
-  prove branch.node().best_at(:kept) == branch.offset(child) + node.best_at(:kept)
-  prove every at, step in node.steps() {
-    identical(step, branch.steps()[branch.offset(child) + at])
-  }
 
-  prove tops(node.steps(), node.best_at(:kept), item, order)
   prove if order.is_valid() {
     branch.least.items[child] is some(own) and identical(own, item)
   }
@@ -337,10 +318,8 @@ proof fn least_goes_down<Item: Owned + Copy, Time: Owned + Copy>(
       is_closer(:removed, item, child, other, rival, order)
     }
   } by {
-    children_know_best(branch, :removed, order)
     best_of_child(branch, :removed, rival, order)
     offsets_ascend(branch, min(child, rival) + 1, max(child, rival))
-    unfold tops(branch.steps(), branch.node().best_at(:kept), item, order)
   }
 }
 
@@ -357,7 +336,4 @@ proof fn becomes_greatest<Item: Owned + Copy, Time: Owned + Copy>(
 
   tree_knows_best(now, :removed, order)
   prove has_fate(now.steps(), at, :removed)
-  prove now.best(:removed) is not none
-  prove outdoes(now.steps(), :removed, now.best_at(:removed), at, order)
-  prove if order.is_valid() { now.best_at(:removed) == at } by { unfold tops(was, at, item, order) }
 }

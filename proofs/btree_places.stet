@@ -129,19 +129,6 @@ proof fn digits_of(place: Int, shift: Shift) {
   claim if place < first_place(1, shift + child_bits) {
     place == first_place(digit(place, shift), shift) + low_part(place, shift)
   }
-
-  cases shift
-}
-
-proof fn place_of(child: Int, shift: Shift, inner: Int) {
-  spec place = first_place(child, shift) + inner
-
-  require 0 <= child < fanout, 0 <= inner < first_place(1, shift)
-
-  claim digit(place, shift) == child and low_part(place, shift) == inner
-  claim 0 <= place < first_place(1, shift + child_bits)
-
-  cases shift
 }
 
 proof fn places_ascend(a: Int, b: Int, shift: Shift) {
@@ -149,8 +136,6 @@ proof fn places_ascend(a: Int, b: Int, shift: Shift) {
   claim first_place(a, shift) + first_place(1, shift)
     <= first_place(b, shift)
     <= first_place(1, shift + child_bits)
-
-  cases shift
 }
 
 // A branch's steps are those of its children, one after another.
@@ -167,11 +152,6 @@ proof fn child_is_part<Item: Owned + Copy, Time: Owned + Copy>(
     steps_of(branch.children[..child]) + own + steps_of(branch.children[child + 1..]),
   )
   claim branch.offset(child) == steps_of(branch.children[..child]).size
-
-  prove identical(
-    branch.children[..],
-    branch.children[..child] + [branch.children[child]] + branch.children[child + 1..],
-  )
 }
 
 proof fn child_lies_at<Item: Owned + Copy, Time: Owned + Copy>(
@@ -184,9 +164,6 @@ proof fn child_lies_at<Item: Owned + Copy, Time: Owned + Copy>(
 
   claim is_part(own, branch.steps(), branch.offset(child))
   claim branch.offset(child + 1) == branch.offset(child) + own.size
-
-  child_is_part(branch, child)
-  prove identical(branch.children[..child + 1], branch.children[..child] + [branch.children[child]])
 }
 
 proof fn offsets_ascend<Item: Owned + Copy, Time: Owned + Copy>(
@@ -239,7 +216,6 @@ proof fn lifted<Item: Owned + Copy, Time: Owned + Copy>(
   claim branch.node().steps_past(place) == node.steps_past(inner)
   claim if node.has_step(inner) { identical(branch.node().step(place), node.step(inner)) }
 
-  place_of(child, branch.shift, inner)
   child_lies_at(branch, child)
   position_is_inside(node, inner)
 }
@@ -264,8 +240,6 @@ internal proof fn ends_of<Item: Owned + Copy, Time: Owned + Copy>(node: Node<Ite
   require node.is_shaped()
   claim node.position(0) == 0 and node.position(last_place) == node.steps().size
 
-  width = node.width()
-  prove low_part(last_place, width) == first_place(1, width) - 1 by { cases width }
   ends_by_digits(node, last_place)
 }
 
@@ -279,7 +253,6 @@ proof fn ends_by_digits<Item: Owned + Copy, Time: Owned + Copy>(node: Node<Item,
     (first, last, inner) =
       (branch.children[0], branch.children[fanout - 1], low_part(ones, branch.shift))
     digits_of_ends(ones, branch.shift)
-    prove branch.is_packed()
     ends_by_digits(first, inner)
     if last is not :empty { ends_by_digits(last, inner) }
     child_lies_at(branch.value, fanout - 1)
@@ -292,8 +265,6 @@ proof fn digits_of_ends(ones: Int, shift: Shift) {
   claim digit(0, shift) == 0 and low_part(0, shift) == 0
   claim digit(ones, shift) == fanout - 1
   claim low_part(low_part(ones, shift), shift) == first_place(1, shift) - 1
-
-  cases shift
 }
 
 internal proof fn places_are_in_order<Item: Owned + Copy, Time: Owned + Copy>(
@@ -333,7 +304,6 @@ internal proof fn next_place<Item: Owned + Copy, Time: Owned + Copy>(
   if node is :branch(branch) {
     (child, inner) = (digit(place, branch.shift), low_part(place, branch.shift))
     digits_of(place, branch.shift)
-    lowered(branch.value, place)
     next_place(branch.children[child], inner)
     lifted(branch.value, child, inner + 1)
   }
@@ -354,8 +324,6 @@ proof fn goes_down<Item: Owned + Copy, Time: Owned + Copy>(
   require branch.node().can_start_at(start), 0 <= child < branch.size()
   claim branch.is_packed()
     and branch.children[child].can_start_at(start + first_place(child, branch.shift))
-
-  prove branch.is_packed()
 
   places_ascend(child, child + 1, branch.shift)
 }

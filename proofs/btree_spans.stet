@@ -233,20 +233,17 @@ internal proof fn ids_are_in_span<Item: Owned + Copy, Time: Owned + Copy>(
   claim node.is_inside(span, order)
 
   if node is :branch(branch) {
-    prove branch.is_packed()
     prove every at in 0..branch.size() {
       branch.children[at].is_inside(branch.span_of(at, span), order)
     } by {
       ids_are_in_span(branch.children[at], branch.span_of(at, span), order)
     }
 
-    prove branch.has_children_inside(span, order)
     offsets_ascend(branch.value, branch.size(), fanout)
     spans_nest(branch.value, branch.size() - 1, span.high, span, order)
     prove every at, step in node.steps() { span.has(step.label, order) } by {
       child = branch.owner(at, 0, branch.size())
       id_of_child(branch.value, child, at, span, order)
-      spans_nest(branch.value, child, step.label, span, order)
     }
   }
 }
@@ -277,14 +274,11 @@ proof fn children_are_inside<Item: Owned + Copy, Time: Owned + Copy>(
   require branch.node().lies_in(span, order), branch.node().is_shaped()
   claim branch.has_children_inside(span, order) and order.is_valid()
 
-  prove branch.is_packed()
   prove every at in 0..branch.size() {
     branch.children[at].is_inside(branch.span_of(at, span), order)
   } by {
     ids_are_in_span(branch.children[at], branch.span_of(at, span), order)
   }
-
-  prove branch.children[0].is_inside(branch.span_of(0, span), order)
 }
 
 proof fn id_of_child<Item: Owned + Copy, Time: Owned + Copy>(
@@ -300,10 +294,6 @@ proof fn id_of_child<Item: Owned + Copy, Time: Owned + Copy>(
   claim at < branch.steps().size
     and branch.span_of(child, span).has(branch.steps()[at].label, order)
     and has_label(branch.children[child].steps(), branch.steps()[at].label)
-
-  child_lies_at(branch, child)
-  prove identical(branch.steps()[at], branch.children[child].steps()[at - branch.offset(child)])
-  prove branch.children[child].is_inside(branch.span_of(child, span), order)
 }
 
 // An id that's in a child's span is after the bounds to its left, and isn't after the others.
@@ -335,8 +325,6 @@ proof fn is_between_bounds<Item: Owned + Copy, Time: Owned + Copy>(
     span,
     order,
   )
-  prove branch.children[other].is_inside(beside, order)
-  if beside.low is some(low) { precedes_in_turn(low, beside.high, id, order) }
 }
 
 proof fn spans_nest<Item: Owned + Copy, Time: Owned + Copy>(
@@ -364,8 +352,6 @@ internal proof fn precedes_in_turn<Time: Owned>(
   require order.is_valid()
   claim if precedes(a, b, order) and not precedes(c, b, order) { precedes(a, c, order) }
   claim if not precedes(b, a, order) and precedes(b, c, order) { precedes(a, c, order) }
-
-  unfold order.is_valid()
 }
 
 internal proof fn limit_raised<Item: Owned + Copy, Time: Owned + Copy>(
@@ -401,16 +387,7 @@ internal proof fn newest_in_leaf<Item: Owned + Copy, Time: Owned + Copy>(
   require every step in leaf.steps() { step.label.serial < id.serial }
   claim belongs_at(leaf.steps(), gap, id, order)
 
-  steps = leaf.steps()
   leaf_has_ids(leaf)
-  prove every at in 0..gap { precedes(steps[at].label, id, order) } by {
-    precedes_in_turn(steps[at].label, steps[gap - 1].label, id, order)
-  }
-
-  prove every at in gap..steps.size { precedes(id, steps[at].label, order) } by {
-    prove precedes(id, steps[gap].label, order)
-    precedes_in_turn(id, steps[gap].label, steps[at].label, order)
-  }
 }
 
 internal proof fn newest_in_tree<Item: Owned + Copy, Time: Owned + Copy>(
@@ -435,9 +412,6 @@ internal proof fn newest_in_tree<Item: Owned + Copy, Time: Owned + Copy>(
   if node is :branch(branch) {
     (child, inner) = (digit(place, branch.shift), low_part(place, branch.shift))
     children_are_inside(branch.value, span, order)
-    prove branch.bounds.is_gap_after(child, id.time, order)
-    prove child == 0 or branch.children[child - 1].is_inside(branch.span_of(child - 1, span), order)
-    prove branch.span_of(child, wider).has(id, order)
     newest_in_tree(branch.children[child], inner, id, branch.span_of(child, span), order)
     position_is_inside(branch.children[child], inner)
     belongs_in_branch(branch.value, child, branch.children[child].position(inner), id, span, order)
@@ -471,17 +445,13 @@ proof fn belongs_in_branch<Item: Owned + Copy, Time: Owned + Copy>(
     }
   } by {
     other = branch.owner(at, 0, branch.size())
-    if other == child {
-      prove identical(step, own[at - branch.offset(child)])
-    } else {
+    if other == child {} else {
       offsets_ascend(branch, min(child, other) + 1, max(child, other))
       id_of_child(branch, other, at, span, order)
       if other < child {
         is_between_bounds(branch, other, step.label, child - 1, span, order)
-        precedes_in_turn(step.label, branch.bounds.id(child - 1), id, order)
       } else {
         is_between_bounds(branch, other, step.label, child + 1, span, order)
-        precedes_in_turn(id, branch.bounds.id(child), step.label, order)
       }
     }
   }
@@ -507,7 +477,6 @@ proof fn time_goes_down<Item: Owned + Copy, Time: Owned + Copy>(
     }
   } by {
     lifted(branch, child, inner)
-    prove branch.node().is_gap_after(first_place(child, branch.shift) + inner, time, order)
   }
 }
 
@@ -528,7 +497,6 @@ proof fn place_goes_down<Item: Owned + Copy, Time: Owned + Copy>(
     }
   } by {
     lifted(branch, child, inner)
-    prove branch.node().has_step(first_place(child, branch.shift) + inner)
   }
 }
 
@@ -549,13 +517,7 @@ proof fn id_goes_down<Item: Owned + Copy, Time: Owned + Copy>(
   claim branch.children[child].must_find(id, order)
 
   node = branch.children[child]
-  prove owns_serial(node.steps(), id) by {
-    child_lies_at(branch, child)
-    prove owns_serial(branch.steps(), id)
-    prove every at, step in node.steps() {
-      identical(step, branch.steps()[branch.offset(child) + at])
-    }
-  }
+  prove owns_serial(node.steps(), id) by { child_lies_at(branch, child) }
 
   prove every span: Span<Time> {
     if branch.node().lies_in(span, order) { node.must_find(id, order) }
@@ -579,9 +541,6 @@ proof fn id_goes_down<Item: Owned + Copy, Time: Owned + Copy>(
         )
       }
     }
-
-    prove has_label(branch.steps(), id)
-    prove has_label(node.steps(), id) and node.lies_in(branch.span_of(child, span), order)
   }
 }
 
@@ -596,7 +555,6 @@ proof fn bounds_are_sorted<Item: Owned + Copy, Time: Owned + Copy>(
       precedes(branch.bounds.id(earlier), branch.bounds.id(later), order)
     }
   } by {
-    prove branch.children[later].is_inside(branch.span_of(later, span), order)
     is_between_bounds(branch, later, branch.bounds.id(later), earlier + 1, span, order)
   }
 }
@@ -614,12 +572,10 @@ internal proof fn stays_in_order<Item: Owned + Copy, Time: Owned + Copy>(
     is_in_order(was, order),
     if change.new_id() is some(id) { belongs_at(was, at, id, order) }
 
-  claim is_in_order(now, order) by { cases change }
+  claim is_in_order(now, order)
   claim every step in now {
     identical(change.new_id(), some(step.label))
       or any other in was { identical(other.label, step.label) }
-  } by {
-    cases change
   }
 }
 
@@ -636,18 +592,6 @@ proof fn leaf_stays_in_spans<Item: Owned + Copy, Time: Owned + Copy>(
   claim now.stays_in_spans(was, place, change)
 
   prove was.position(place) == place
-  prove every order: Order<Time> {
-    every span: Span<Time> {
-      if was.lies_in(span, order)
-          and (change.new_id() is not some(id) or was.admits(place, id, span, order)) {
-        now.lies_in(span, order)
-      }
-    }
-  } by {
-    prove span.holds(was.steps(), order)
-    stays_in_order(was.steps(), change, place, order)
-    prove span.holds(now.steps(), order)
-  }
 }
 
 proof fn branch_stays_in_spans<Item: Owned + Copy, Time: Owned + Copy>(
@@ -662,18 +606,6 @@ proof fn branch_stays_in_spans<Item: Owned + Copy, Time: Owned + Copy>(
     now.children[child].stays_in_spans(was.children[child], low_part(place, was.shift), change)
 
   claim now.node().stays_in_spans(was.node(), place, change)
-
-  prove every order: Order<Time> {
-    every span: Span<Time> {
-      if was.node().lies_in(span, order)
-          and (change.new_id() is not some(id) or was.node().admits(place, id, span, order)) {
-        now.node().lies_in(span, order)
-      }
-    }
-  } by {
-    prove was.children[child].lies_in(was.span_of(child, span), order)
-    prove now.children[child].lies_in(was.span_of(child, span), order)
-  }
 }
 
 proof fn child_keeps_spans<Item: Owned + Copy, Time: Owned + Copy>(
@@ -683,14 +615,6 @@ proof fn child_keeps_spans<Item: Owned + Copy, Time: Owned + Copy>(
 ) {
   require now.differs_in(was, child), now.children[child].keeps_spans_of(was.children[child])
   claim now.node().keeps_spans_of(was.node())
-
-  prove every order: Order<Time> {
-    every span: Span<Time> {
-      if was.node().lies_in(span, order) { now.node().lies_in(span, order) }
-    }
-  } by {
-    prove was.children[child].lies_in(was.span_of(child, span), order)
-  }
 }
 
 proof fn leaf_splits<Item: Owned + Copy, Time: Owned + Copy>(
@@ -703,19 +627,6 @@ proof fn leaf_splits<Item: Owned + Copy, Time: Owned + Copy>(
   require identical(first.steps() + second.steps(), whole.steps()),
     identical(first.steps().last()?.label, some(bound))
   claim whole.splits_into(first, bound, second)
-
-  (all, count) = (whole.steps(), first.steps().size)
-  prove identical(all[count - 1].label, bound)
-  prove every at, step in first.steps() { identical(step, all[at]) }
-  prove every at, step in second.steps() { identical(step, all[count + at]) }
-  prove every order: Order<Time> {
-    every span: Span<Time> {
-      if span.holds(all, order) {
-        span.until(bound).holds(first.steps(), order)
-          and span.past(bound).holds(second.steps(), order)
-      }
-    }
-  }
 }
 
 proof fn leaves_join<Item: Owned + Copy, Time: Owned + Copy>(
@@ -780,22 +691,9 @@ proof fn branch_splits<Item: Owned + Copy, Time: Owned + Copy>(
           and second.node().lies_in(span.past(bound), order))
     }
   } by {
-    prove every at in 0..first.size() {
-      first.children[at].lies_in(first.span_of(at, span.until(bound)), order)
-        == whole.children[at].lies_in(whole.span_of(at, span), order)
-    }
-
     prove every at in 0..second.size() {
       second.children[at].lies_in(second.span_of(at, span.past(bound)), order)
         == whole.children[first.size() + at].lies_in(whole.span_of(first.size() + at, span), order)
-    }
-
-    prove every at in first.size()..whole.size() {
-      whole.children[at].lies_in(whole.span_of(at, span), order)
-        == second.children[at - first.size()].lies_in(
-          second.span_of(at - first.size(), span.past(bound)),
-          order,
-        )
     }
   }
 }
@@ -817,13 +715,6 @@ proof fn child_splits<Item: Owned + Copy, Time: Owned + Copy>(
     every span: Span<Time> {
       if fewer.node().lies_in(span, order) { more.node().lies_in(span, order) }
     }
-  } by {
-    prove fewer.children[child].lies_in(fewer.span_of(child, span), order)
-    prove every at in child + 2..more.size() {
-      fewer.children[at - 1].lies_in(fewer.span_of(at - 1, span), order)
-    }
-
-    prove every at in 0..more.size() { more.children[at].lies_in(more.span_of(at, span), order) }
   }
 }
 
@@ -844,13 +735,6 @@ proof fn children_join<Item: Owned + Copy, Time: Owned + Copy>(
     every span: Span<Time> {
       if more.node().lies_in(span, order) { fewer.node().lies_in(span, order) }
     }
-  } by {
-    prove more.children[child].lies_in(more.span_of(child, span), order)
-    prove every at in child..fewer.size() {
-      more.children[at + 1].lies_in(more.span_of(at + 1, span), order)
-    }
-
-    prove every at in 0..fewer.size() { fewer.children[at].lies_in(fewer.span_of(at, span), order) }
   }
 }
 
@@ -874,20 +758,6 @@ proof fn leaf_joins<Item: Owned + Copy, Time: Owned + Copy>(
   }
 
   claim now.node().joins(was.node(), bound, leaf)
-
-  prove every order: Order<Time> {
-    every span: Span<Time> {
-      if was.node().lies_in(span.until(bound), order) and leaf.lies_in(span.past(bound), order) {
-        now.node().lies_in(span, order)
-      }
-    }
-  } by {
-    own = was.span_of(last, span)
-    prove was.children[last].lies_in(own.until(bound), order)
-      and leaf.lies_in(own.past(bound), order)
-    prove now.size() != was.size() or now.children[last].lies_in(own, order)
-    prove every at in 0..now.size() { now.children[at].lies_in(now.span_of(at, span), order) }
-  }
 }
 
 // Whether a node has the same ids and bounds as `was`, in the same places.
@@ -931,8 +801,6 @@ internal proof fn same_places<Item: Owned + Copy, Time: Owned + Copy>(
     same_places(branch.children[here], other.children[here], inner)
     same_offsets(branch.value, other.value, here)
     same_offsets(branch.value, other.value, fanout)
-    offsets_ascend(branch.value, 0, 0)
-    offsets_ascend(other.value, 0, 0)
   }
 }
 
@@ -948,8 +816,6 @@ proof fn same_offsets<Item: Owned + Copy, Time: Owned + Copy>(
 
   if child == 0 { return }
   same_offsets(a, b, child - 1)
-  child_lies_at(a, child - 1)
-  child_lies_at(b, child - 1)
 }
 
 internal proof fn still_admits<Item: Owned + Copy, Time: Owned + Copy>(

@@ -135,7 +135,6 @@ internal proof fn tree_knows_best<Item: Owned + Copy, Time: Owned + Copy>(
       tree_knows_best(child, fate, order)
     }
 
-    prove branch.has_contest(fate, order) and branch.is_packed()
     best_of_children(
       branch.value,
       fate,
@@ -211,22 +210,8 @@ proof fn best_of_children<Item: Owned + Copy, Time: Owned + Copy>(
   }
 
   if winner != fanout {
-    prove from <= winner < to and items[winner] is not none
-    prove branch.children[winner].best(fate) is not none
-      and branch.children[winner].knows_best(fate, order)
     child_lies_at(branch, winner)
-    offsets_ascend(branch, from, winner)
     offsets_ascend(branch, winner + 1, to)
-    pick_in_part(
-      branch.children[winner].steps(),
-      steps,
-      branch.offset(winner),
-      fate,
-      0,
-      branch.children[winner].steps().size,
-      branch.children[winner].best_at(fate),
-      order,
-    )
   }
 }
 
@@ -259,19 +244,10 @@ proof fn winner_outdoes<Item: Owned + Copy, Time: Owned + Copy>(
     )
 
   best_of_child(branch, fate, child, order)
-  prove items[child] is not none
-  prove from <= winner < to and items[winner] is not none
   best_of_child(branch, fate, winner, order)
   if child != winner {
     offsets_ascend(branch, min(child, winner) + 1, max(child, winner))
   }
-
-  (best, own) = (
-    branch.offset(winner) + branch.children[winner].best_at(fate),
-    branch.offset(child) + branch.children[child].best_at(fate),
-  )
-  prove outdoes(steps, fate, best, own, order)
-  outdoes_in_turn(steps, fate, best, own, at, order)
 }
 
 // A branch's copy of a child's item is that of the closest among that child's steps.
@@ -293,7 +269,6 @@ proof fn best_of_child<Item: Owned + Copy, Time: Owned + Copy>(
     lacks(branch.steps(), fate, branch.offset(child), branch.offset(child + 1))
   }
 
-  prove is_copy(branch.contest(fate).items[child], node.best(fate), order)
   child_lies_at(branch, child)
   pick_in_part(
     node.steps(),
@@ -357,11 +332,9 @@ proof fn beside_gap<Item: Owned + Copy, Time: Owned + Copy>(
     lacks(branch.steps(), fate, 0, branch.steps().size)
   }
 
-  prove branch.has_contest(fate, order)
   tree_knows_best(branch.node(), fate, order)
   position_is_inside(branch.children[child], low_part(gap, branch.shift))
   child_lies_at(branch, child)
-  offsets_ascend(branch, child + 1, fanout)
 }
 
 proof fn pick_lifted<Item: Owned + Copy, Time: Owned + Copy>(
@@ -392,7 +365,6 @@ proof fn pick_lifted<Item: Owned + Copy, Time: Owned + Copy>(
     lacks(branch.steps(), fate, offset + from, offset + to)
   }
 
-  child_lies_at(branch, child)
   pick_in_part(
     node.steps(),
     branch.steps(),
@@ -420,17 +392,6 @@ proof fn closer_of_both<Item: Owned + Copy, Time: Owned + Copy>(
     node.gives(a, fate, from, middle, order),
     node.gives(b, fate, middle, to, order)
   claim node.gives(closer(fate, a, b, order), fate, from, to, order)
-
-  pick_of_both(
-    node.steps(),
-    fate,
-    from,
-    middle,
-    to,
-    node.position(a?.place else 0),
-    node.position(b?.place else 0),
-    order,
-  )
 }
 
 internal proof fn tree_knows_levels<Item: Owned + Copy, Time: Owned + Copy>(
@@ -440,7 +401,6 @@ internal proof fn tree_knows_levels<Item: Owned + Copy, Time: Owned + Copy>(
   require node.is_sound(order)
   claim node.knows_levels()
 
-  if node is :empty { prove level(node.steps(), 0) == 0 }
   if node is :leaf(leaf) { leaf_has_levels(leaf.value) }
   if node is :branch(branch) {
     prove every child in branch.children { child.knows_levels() } by {
@@ -475,15 +435,12 @@ proof fn branch_knows_levels<Item: Owned + Copy, Time: Owned + Copy>(branch: Bra
   start_is_level(branch, branch.size())
   offsets_ascend(branch, branch.size(), fanout)
   places_ascend(0, branch.size(), branch.shift)
-  prove is_least(branch.lowest, branch.lows) and branch.rise == branch.start(branch.size())
   stays_above(branch, 0, branch.size(), branch.lowest - 1)
-  prove branch.lows[branch.size() - 1] <= branch.rise
   prove every child in 0..fanout {
     if branch.lows[child] == branch.lowest {
       any gap in 0..=steps.size { branch.lowest == level(steps, gap) }
     }
   } by {
-    prove child < branch.size()
     levels_of_child(branch, child)
   }
 }
@@ -501,10 +458,7 @@ proof fn start_is_level<Item: Owned + Copy, Time: Owned + Copy>(
   own = branch.children[child - 1].steps()
   start_is_level(branch, child - 1)
   child_lies_at(branch, child - 1)
-  places_ascend(child - 1, child, branch.shift)
   levels_in_part(own, branch.steps(), branch.offset(child - 1))
-  prove branch.children[child - 1].rise() == level(own, own.size)
-  prove branch.lows[child - 1] == branch.start(child - 1) + branch.children[child - 1].lowest()
 }
 
 proof fn levels_of_child<Item: Owned + Copy, Time: Owned + Copy>(
@@ -527,7 +481,6 @@ proof fn levels_of_child<Item: Owned + Copy, Time: Owned + Copy>(
   child_lies_at(branch, child)
   levels_in_part(node.steps(), steps, branch.offset(child))
   prove is_lowest(node.steps(), node.lowest())
-  prove branch.lows[child] == branch.start(child) + node.lowest()
 }
 
 proof fn stays_above<Item: Owned + Copy, Time: Owned + Copy>(
@@ -576,11 +529,7 @@ proof fn lowest_child<Item: Owned + Copy, Time: Owned + Copy>(
   claim not never_meets(node.steps(), node.lowest(), :later, 0)
   claim not never_meets(node.steps(), node.lowest(), :earlier, node.steps().size)
 
-  prove branch.lowest <= branch.lows[branch.size() - 1] <= branch.rise
-  prove child < branch.size()
-  prove is_lowest(node.steps(), node.lowest())
   levels_of_child(branch, child)
-  child_lies_at(branch, child)
 }
 
 // No gap is at the lowest level, from where a search starts until it gets to this child. That may
@@ -616,7 +565,6 @@ proof fn passed_over<Item: Owned + Copy, Time: Owned + Copy>(
   (node, inner) = (branch.children[here], low_part(gap, branch.shift))
   (first, end) = (min(here, child) + 1, min(max(here, child), branch.size()))
   prove is_least(branch.lowest, branch.lows)
-  prove from == branch.offset(here) + node.position(inner)
   position_is_inside(node, inner)
   child_lies_at(branch, here)
   offsets_ascend(branch, first, max(here, child))
@@ -649,7 +597,6 @@ proof fn search_starts<Item: Owned + Copy, Time: Owned + Copy>(
     or (here < branch.size() and (inner == 0 or branch.children[here].has_gap(inner)))
 
   lows_are_true(branch, order)
-  if branch.node().has_gap(gap) { lowered(branch, gap) }
 }
 
 proof fn found_here<Item: Owned + Copy, Time: Owned + Copy>(
@@ -744,7 +691,6 @@ proof fn found_nowhere<Item: Owned + Copy, Time: Owned + Copy>(
 
   claim never_meets(branch.steps(), branch.lowest, side, branch.node().position(gap))
 
-  offsets_ascend(branch, 0, 0)
   passed_over(branch, side, gap, if side is :later { fanout } else { -1 })
 }
 
@@ -780,8 +726,6 @@ proof fn one_more_listed<Item: Owned + Copy, Time: Owned + Copy>(
     steps_of(branch.children[..child + 1]),
     steps_of(branch.children[..child]) + branch.children[child].steps(),
   )
-
-  prove identical(branch.children[..child + 1], branch.children[..child] + [branch.children[child]])
 }
 
 internal proof fn tree_is_listed<Item: Owned + Copy, Time: Owned + Copy>(

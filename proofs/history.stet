@@ -111,11 +111,6 @@ proof fn edited<Item: Owned + Copy, Time: Owned + Copy>(
   }
 
   located(was, place)
-  if place >= tail_place {
-    btree.made_between(tree, tail, [], change, place - tail_place)
-  } else {
-    btree.made_between([], tree, tail, change, was.position(place))
-  }
 }
 
 // Whether this is the closest item with this fate in from..to, or none if there isn't one.
@@ -163,16 +158,6 @@ proof fn best_of_each<Item: Owned + Copy, Time: Owned + Copy>(
     lacks(steps, fate, middle, steps.size)
   } by {
     leaf.leaf_has_best(history.tail.value, fate, order)
-    pick_in_part(
-      history.tail.steps(),
-      steps,
-      middle,
-      fate,
-      0,
-      history.tail.size(),
-      in_tail - middle,
-      order,
-    )
   }
 }
 
@@ -200,16 +185,6 @@ proof fn least_of_both<Item: Owned + Copy, Time: Owned + Copy>(
   }
 
   best_of_each(history, :kept, order)
-  pick_of_both(
-    steps,
-    :kept,
-    0,
-    middle,
-    steps.size,
-    history.tree.best_at(:kept),
-    middle + history.tail.best_slot(:kept),
-    order,
-  )
 }
 
 spec fn History.has_least_in_tail(self, order: Order<Item>) -> Bool {
@@ -235,12 +210,6 @@ proof fn bridges_are_lowest<Item: Owned + Copy, Time: Owned + Copy>(
   btree.tree_knows_levels(history.tree, order)
   leaf.leaf_has_levels(history.tail.value)
   end_has_bridges(history.tree.steps(), history.tree.lowest(), history.steps(), 0)
-  end_has_bridges(
-    history.tail.steps(),
-    history.tail.lowest,
-    history.steps(),
-    history.tree.steps().size,
-  )
 }
 
 spec fn has_bridges_of<Item: Owned, Label: Owned>(
@@ -268,8 +237,6 @@ proof fn end_has_bridges<Item: Owned, Label: Owned>(
   claim has_bridges_of(run, lowest, whole, offset)
 
   levels_in_part(run, whole, offset)
-  prove lowest <= level(run, 0) and lowest <= level(run, run.size) and level(whole, 0) == 0
-  prove lowest == -level(whole, offset) by { unfold is_level(whole) }
 }
 
 // Where the last bridge is, given the searches of the tail and then the tree.
@@ -287,8 +254,6 @@ proof fn last_bridge_in_tail<Item: Owned + Copy, Time: Owned + Copy>(
   claim last_bridge(history.steps(), middle + slot) == middle + found
 
   bridges_are_lowest(history, order)
-  unfold is_level(history.steps())
-  prove level(history.steps(), middle + found) == 0 and 0 <= found <= slot
 }
 
 proof fn last_bridge_in_tree<Item: Owned + Copy, Time: Owned + Copy>(
@@ -312,7 +277,6 @@ proof fn last_bridge_in_tree<Item: Owned + Copy, Time: Owned + Copy>(
   located(history, gap)
   btree.ends_of(tree)
   bridges_are_lowest(history, order)
-  prove level(steps, bridge) == 0
   prove bridge <= tree.position(min(gap, last_place)) and tree is not :empty
   prove level(tree.steps(), bridge) == tree.lowest()
   prove found is some(place)
@@ -332,8 +296,6 @@ proof fn first_bridge_in_tree<Item: Owned + Copy, Time: Owned + Copy>(
   claim first_bridge(history.steps(), from) == found <= history.tree.steps().size
 
   bridges_are_lowest(history, order)
-  unfold is_level(history.steps())
-  prove level(history.steps(), found) == 0 and from <= found <= history.tree.steps().size
 }
 
 proof fn first_bridge_in_tail<Item: Owned + Copy, Time: Owned + Copy>(
@@ -362,11 +324,6 @@ proof fn first_bridge_in_tail<Item: Owned + Copy, Time: Owned + Copy>(
   located(history, gap)
   bridges_are_lowest(history, order)
   prove level(steps, bridge) == 0
-  prove bridge >= middle + slot
-  prove level(tail.steps(), bridge - middle) == tail.lowest
-  prove found is some(at)
-    and slot <= min(at, tail.size()) <= bridge - middle
-    and level(steps, middle + min(at, tail.size())) == 0
 }
 
 // Of two equal items, a kept one is always later in the history than a removed one.
@@ -388,18 +345,12 @@ proof fn least_tops<Item: Owned + Copy, Time: Owned + Copy>(
   (steps, at) = (history.steps(), history.tree.best_at(:kept))
   best_of_each(history, :kept, order)
   best_of_each(history, :removed, order)
-  prove has_item(history.tree.steps(), at, least.item)
   prove every other, step in history.tree.steps() {
     if step.action is :insertion(rival, :removed) {
       is_closer(:removed, least.item, at, rival.value, other, order)
     }
   } by {
-    prove identical(step, steps[other]) and has_fate(steps, other, :removed)
-    prove history.tree.best(:removed) is not none
-    prove outdoes(steps, :removed, history.tree.best_at(:removed), other, order)
     prove is_fair(steps, at, other, order)
-    prove other < at or not goes_first(steps, at, other, order)
-    unfold order.is_valid()
   }
 }
 
@@ -506,7 +457,6 @@ internal proof fn newest_in_history<Item: Owned + Copy, Time: Owned + Copy>(
   (limit, tree, tail) = (id.serial, history.tree.steps(), history.tail.steps())
   located(history, place)
   unfold history.is_gap_after(place, id.time, order)
-  prove suits_tail(history.bound, tail, limit, order)
   prove suits_tail(history.bound, tail, wider, order)
   if place >= tail_place {
     btree.newest_in_leaf(history.tail.value, place - tail_place, id, order)
@@ -516,32 +466,8 @@ internal proof fn newest_in_history<Item: Owned + Copy, Time: Owned + Copy>(
     span = between(none, bound, limit)
     btree.limit_raised(history.tree, span, wider, order)
     btree.ids_are_in_span(history.tree, span, order)
-    if place < tail_place {
-      btree.newest_in_tree(history.tree, place, id, span, order)
-      prove every step in tail { precedes(id, step.label, order) } by {
-        precedes_in_turn(id, bound, step.label, order)
-      }
-    } else {
-      if place > tail_place { precedes_in_turn(bound, tail[0].label, id, order) }
-      prove precedes(bound, id, order)
-      prove every step in tree { precedes(step.label, id, order) } by {
-        precedes_in_turn(step.label, bound, id, order)
-      }
-    }
+    if place < tail_place { btree.newest_in_tree(history.tree, place, id, span, order) }
   }
-
-  belongs_in_both(tree, tail, history.position(place), id, order)
-}
-
-proof fn belongs_in_both<Item: Owned, Time: Owned>(
-  a: [Step<Item, Id<Time>>],
-  b: [Step<Item, Id<Time>>],
-  gap: Int,
-  id: Id<Time>,
-  order: Order<Time>,
-) {
-  require belongs_at(a, gap, id, order), belongs_at(b, gap - a.size, id, order)
-  claim belongs_at(joined(a, b), gap, id, order)
 }
 
 // Whether a search for this id has to find it.
@@ -568,14 +494,6 @@ proof fn is_in_either<Item: Owned + Copy, Time: Owned + Copy>(
 
   claim history.tree.must_find(id, order) or any slot in 0..ids.size { identical(ids.id(slot), id) }
   claim order.is_valid()
-
-  (tree, tail) = (history.tree.steps(), history.tail.steps())
-  leaf.leaf_has_ids(history.tail.value)
-  prove has_label(tree + tail, id) and owns_serial(tree + tail, id)
-  prove (has_label(tree, id) or has_label(tail, id))
-    and owns_serial(tree, id)
-    and owns_serial(tail, id)
-  prove if has_label(tree, id) { history.tree.must_find(id, order) }
 }
 
 proof fn tail_stays_bounded<Item: Owned + Copy, Time: Owned + Copy>(
@@ -594,9 +512,7 @@ proof fn tail_stays_bounded<Item: Owned + Copy, Time: Owned + Copy>(
       if was.is_ready(place, change.new_id(), limit, order) { now.is_bounded(limit, order) }
     }
   } by {
-    prove suits_tail(was.bound, was.tail.steps(), limit, order)
     btree.stays_in_order(was.tail.steps(), change, place - tail_place, order)
-    prove suits_tail(was.bound, now.tail.steps(), limit, order)
   }
 }
 
@@ -614,15 +530,6 @@ proof fn tree_stays_bounded<Item: Owned + Copy, Time: Owned + Copy>(
     or (identical(now.bound, was.bound)
       and (identical(now.tree, unbalanced) or now.tree.keeps_spans_of(unbalanced)))
   claim now.stays_bounded(was, place, change.new_id())
-
-  prove every order: Order<Time> {
-    every limit: Serial {
-      if was.is_ready(place, change.new_id(), limit, order) { now.is_bounded(limit, order) }
-    }
-  } by {
-    prove suits_tail(now.bound, was.tail.steps(), limit, order)
-    if now.bound is some(bound) { prove unbalanced.lies_in(between(none, bound, limit), order) }
-  }
 }
 
 proof fn sealed_stays_bounded<Item: Owned + Copy, Time: Owned + Copy>(
@@ -642,15 +549,6 @@ proof fn sealed_stays_bounded<Item: Owned + Copy, Time: Owned + Copy>(
     every limit: Serial {
       if was.is_bounded(limit, order) { now.is_bounded(limit, order) }
     }
-  } by {
-    prove identical(was.tail.steps()[sealed_size - 1].label, last) by {
-      leaf.leaf_has_ids(was.tail.value)
-    }
-
-    prove suits_tail(was.bound, was.tail.steps(), limit, order)
-    prove between(was.bound, last, limit).holds(was.tail.steps(), order)
-    prove Node.leaf(was.tail).lies_in(between(was.bound, last, limit), order)
-    prove now.tree.lies_in(between(none, last, limit), order)
   }
 }
 
@@ -693,7 +591,6 @@ proof fn place_lasts<Item: Owned + Copy, Time: Owned + Copy>(
   claim now.end() == was.end()
 
   btree.same_places(now.tree, was.tree, place)
-  btree.same_places(:leaf(now.tail), :leaf(was.tail), place)
 }
 
 proof fn bounds_last<Item: Owned + Copy, Time: Owned + Copy>(
@@ -712,7 +609,6 @@ proof fn bounds_last<Item: Owned + Copy, Time: Owned + Copy>(
       if was.is_ready(place, new, limit, order) { marked.is_ready(place, new, limit, order) }
     }
   } by {
-    unfold marked.has_ids_of(was)
     if new is some(id) and was.bound is some(bound) {
       btree.still_admits(marked.tree, was.tree, place, id, between(none, bound, limit), order)
     }

@@ -238,9 +238,6 @@ proof fn laid_out<Item: Owned + Copy, Time: Owned + Copy>(
 ) {
   require leaf.holds(steps), leaf.has_levels_of(steps)
   claim identical(leaf.steps(), steps) and leaf.is_laid_out()
-
-  prove every slot in 0..steps.size { identical(leaf.step(slot), steps[slot]) }
-  prove identical(leaf.steps(), steps)
 }
 
 // The limits that a leaf's indexes and sums rely on.
@@ -254,10 +251,8 @@ proof fn limits<Item: Owned + Copy, Time: Owned + Copy>(leaf: Leaf<Item, Time>) 
   claim every gap in leaf.size()..lanes { leaf.levels[gap] == leaf.rise() }
   claim is_least(leaf.lowest, leaf.levels) and -lanes < leaf.lowest <= 0
 
-  unfold leaf.is_laid_out()
-  unfold leaf.holds(leaf.steps())
-  unfold leaf.has_levels_of(leaf.steps())
   prove leaf.levels[0] == 0
+
   pigeonhole_in_range(leaf.slots[..leaf.items.size], slot => Int(slot), 0, leaf.size())
 }
 
@@ -268,9 +263,6 @@ proof fn step_at<Item: Owned + Copy, Time: Owned + Copy>(leaf: Leaf<Item, Time>,
   claim every rank in 0..min(leaf.items.size, lanes) {
     (leaf.slots[rank] == slot) == (rank == leaf.rank(slot))
   }
-
-  unfold leaf.is_laid_out()
-  unfold level(leaf.steps(), slot + 1)
 }
 
 // The first kept rank of a range of slots, or the last removed one, has its closest item.
@@ -297,10 +289,6 @@ proof fn picked<Item: Owned + Copy, Time: Owned + Copy>(
   }
 
   steps = leaf.steps()
-  prove leaf.is_ranked(order) and leaf.holds(steps)
-  prove rank < 0
-    or (has_fate(steps, leaf.slots[rank], fate)
-      and has_item(steps, leaf.slots[rank], leaf.items[rank]))
   prove every slot in 0..steps.size {
     if from <= slot < to and has_fate(steps, slot, fate) {
       rank >= 0
@@ -314,7 +302,6 @@ proof fn picked<Item: Owned + Copy, Time: Owned + Copy>(
     }
   } by {
     step_at(leaf, slot)
-    prove leaf.has_rank(leaf.rank(slot), fate)
   }
 }
 
@@ -334,7 +321,6 @@ internal proof fn leaf_has_best<Item: Owned + Copy, Time: Owned + Copy>(
 
   limits(leaf)
   picked(leaf, fate, 0, leaf.size(), leaf.best_rank(fate), order)
-  if leaf.best_rank(fate) >= 0 { step_at(leaf, leaf.best_slot(fate)) }
 }
 
 internal proof fn leaf_has_levels<Item: Owned + Copy, Time: Owned + Copy>(leaf: Leaf<Item, Time>) {
@@ -342,9 +328,7 @@ internal proof fn leaf_has_levels<Item: Owned + Copy, Time: Owned + Copy>(leaf: 
   claim leaf.rise() == level(leaf.steps(), leaf.size()) and is_lowest(leaf.steps(), leaf.lowest)
 
   prove leaf.has_levels_of(leaf.steps())
-  prove every gap in 0..=leaf.size() { leaf.lowest <= level(leaf.steps(), gap) } by {
-    prove leaf.levels[gap] == level(leaf.steps(), gap)
-  }
+  prove every gap in 0..=leaf.size() { leaf.lowest <= level(leaf.steps(), gap) }
 }
 
 internal proof fn leaf_has_ids<Item: Owned + Copy, Time: Owned + Copy>(leaf: Leaf<Item, Time>) {
@@ -392,19 +376,8 @@ proof fn grown<Item: Owned + Copy, Time: Owned + Copy>(
       and now.fate_of(other) == was.fate_of(other - 1)
   }
 
-  prove every slot in 0..steps.size { steps[slot].action is :removal or now.rank(slot) >= 0 } by {
-    if slot != gap {
-      source = was.rank(if slot < gap { slot } else { slot - 1 })
-      prove source >= 0 and now.slots[moved_up(source, rank)] == slot
-    }
-  }
+  prove every slot in 0..steps.size { steps[slot].action is :removal or now.rank(slot) >= 0 }
 
-  prove now.holds(steps) by {
-    unfold was.holds(was.steps())
-    unfold now.holds(steps)
-  }
-
-  prove now.is_ranked(order)
   laid_out(now, steps)
 }
 
@@ -434,17 +407,12 @@ proof fn shrunk<Item: Owned + Copy, Time: Owned + Copy>(
   prove now.has_levels_of(steps) by { levels_without(was.steps(), slot) }
   prove every at in 0..steps.size { steps[at].action is :removal or now.rank(at) >= 0 } by {
     source = was.rank(moved_up(at, slot))
-    prove source >= 0 and source != rank
     prove now.slots[if source < rank { source } else { source - 1 }] == at
   }
 
-  prove now.holds(steps) by {
-    unfold was.holds(was.steps())
-    unfold now.holds(steps)
-  }
+  prove now.holds(steps) by { unfold now.holds(steps) }
 
   prove now.is_ranked(order)
-  laid_out(now, steps)
 }
 
 // One step more makes no difference to the closest item, unless it has that item.
@@ -460,10 +428,7 @@ proof fn same_best<Item: Owned + Copy, Time: Owned + Copy>(
 
   (a, b) = (more.best_rank(fate), fewer.best_rank(fate))
   if a == rank { return }
-  prove b < 0 or fewer.slots[b] < fewer.size() by { limits(fewer) }
-  prove b < 0 or more.has_rank(moved_up(b, rank), fate)
   prove a < 0 or fewer.has_rank(if a < rank { a } else { a - 1 }, fate)
-  prove a == moved_up(b, rank)
 }
 
 proof fn flipped<Item: Owned + Copy, Time: Owned + Copy>(
@@ -494,59 +459,14 @@ proof fn flipped<Item: Owned + Copy, Time: Owned + Copy>(
     true
   } else {
     identical(now.best(:kept), was.best(:kept))
-  } by {
-    prove (every other in 0..rank { not is_set(now.kept[0], other) })
-      or now.best_rank(:kept) == was.best_rank(:kept)
   }
 
-  claim now.best_rank(:removed) <= rank or identical(now.best(:removed), was.best(:removed)) by {
-    prove now.best_rank(:removed) <= rank or now.best_rank(:removed) == was.best_rank(:removed)
-  }
+  claim now.best_rank(:removed) <= rank or identical(now.best(:removed), was.best(:removed))
 
   prove was.holds(was.steps()) and was.has_levels_of(was.steps()) and was.is_ranked(order)
-  prove has_fate(was.steps(), slot, was.fate_of(rank))
   prove now.has_levels_of(steps) by { levels_of_refated(was.steps(), slot, fate) }
-  prove every at in 0..steps.size { now.rank(at) == was.rank(at) }
-  prove now.holds(steps) by {
-    unfold was.holds(was.steps())
-    unfold now.holds(steps)
-  }
 
-  prove now.is_ranked(order)
   laid_out(now, steps)
-}
-
-// A new item belongs between two neighbors if it goes after the one and before the other.
-proof fn rank_for<Item: Owned + Copy, Time: Owned + Copy>(
-  leaf: Leaf<Item, Time>,
-  rank: Int,
-  item: Item,
-  gap: Int,
-  order: Order<Item>,
-) {
-  require leaf.is_sound(order), 0 <= rank <= leaf.items.size < lanes
-  require if order.is_valid() and rank > 0 {
-    if leaf.slots[rank - 1] < gap {
-      not order.before(item, leaf.items[rank - 1])
-    } else {
-      order.before(leaf.items[rank - 1], item)
-    }
-  }
-
-  require if order.is_valid() and rank < leaf.items.size {
-    if leaf.slots[rank] < gap {
-      order.before(item, leaf.items[rank])
-    } else {
-      not order.before(leaf.items[rank], item)
-    }
-  }
-
-  claim leaf.is_rank_for(rank, item, gap, order)
-
-  prove leaf.is_ranked(order)
-
-  unfold leaf.is_ranked(order)
-  unfold order.is_valid()
 }
 
 // Whether this leaf has the items of `whole` from the slots in from..to, as far as this rank.
@@ -641,17 +561,11 @@ proof fn parted<Item: Owned + Copy, Time: Owned + Copy>(
   prove whole.holds(whole.steps()) and whole.has_levels_of(whole.steps()) and whole.is_ranked(order)
   prove part.has_levels_of(steps) by { levels_of_part(whole.steps(), from, to) }
   unfold has_ranks_of(part.items, part.slots, part.kept[0], whole, from, to, whole.items.size)
-  prove every slot in 0..steps.size { steps[slot].action is :removal or part.rank(slot) >= 0 } by {
-    prove whole.rank(from + slot) >= 0
-  }
+  prove every slot in 0..steps.size { steps[slot].action is :removal or part.rank(slot) >= 0 }
 
-  prove part.holds(steps) by {
-    unfold whole.holds(whole.steps())
-    unfold part.holds(steps)
-  }
+  prove part.holds(steps) by { unfold part.holds(steps) }
 
   prove part.is_ranked(order)
-  laid_out(part, steps)
 }
 
 // The slots of the kept items that have one of the first `count` ranks, least first.
@@ -706,10 +620,6 @@ proof fn listed_by_rank<Item: Owned + Copy, Time: Owned + Copy>(
 
   if count == 0 { return }
   listed_by_rank(leaf, count - 1)
-  if leaf.has_rank(count - 1, :kept) {
-    prove leaf.slots[count - 1] < leaf.size() by { limits(leaf) }
-    step_at(leaf, leaf.slots[count - 1])
-  }
 }
 
 proof fn listed_once<Item: Owned + Copy, Time: Owned + Copy>(
@@ -752,8 +662,6 @@ proof fn present_once<Item: Owned + Copy, Time: Owned + Copy>(leaf: Leaf<Item, T
 
   if count == 0 { return }
   present_once(leaf, count - 1)
-  prove identical(leaf.steps()[count - 1], leaf.step(count - 1))
-  prove identical(leaf.steps()[..count], leaf.steps()[..count - 1] + [leaf.step(count - 1)])
 }
 
 internal proof fn leaf_is_listed<Item: Owned + Copy, Time: Owned + Copy>(
@@ -772,7 +680,6 @@ internal proof fn leaf_is_listed<Item: Owned + Copy, Time: Owned + Copy>(
       listed_once(leaf, lanes, slot)
     }
 
-    prove is_permutation(slots, positions)
     permutation_map(slots, positions, slot => leaf.step(slot))
     prove every at in 0..slots.size { identical(entries[at].step(), leaf.step(slots[at])) } by {
       step_at(leaf, slots[at])
@@ -781,9 +688,7 @@ internal proof fn leaf_is_listed<Item: Owned + Copy, Time: Owned + Copy>(
     prove identical(entries.map(entry => entry.step()), slots.map(slot => leaf.step(slot)))
   }
 
-  prove every at in 0..entries.size { has_label(steps, entries[at].id) } by {
-    prove has_entry(steps, slots[at], entries[at])
-  }
+  prove every at in 0..entries.size { has_label(steps, entries[at].id) }
 
   prove every later in 0..entries.size {
     every earlier in 0..later {
@@ -798,6 +703,6 @@ internal proof fn leaf_is_listed<Item: Owned + Copy, Time: Owned + Copy>(
     prove has_entry(steps, slots[earlier], entries[earlier])
       and has_entry(steps, slots[later], entries[later])
     prove 0 <= leaf.rank(slots[earlier]) < leaf.rank(slots[later])
-    prove slots[earlier] < slots[later] by { unfold leaf.is_ranked(order) }
+    prove slots[earlier] < slots[later]
   }
 }

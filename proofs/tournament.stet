@@ -162,8 +162,6 @@ proof fn next_round(child: Child, round: Int, at: Int, rival: Int) {
       and first_in(at >> 1) == first_in(at)
       and end_of(at >> 1) == end_of(rival)
   }
-
-  cases round
 }
 
 // A child has one match in each round.
@@ -175,8 +173,6 @@ proof fn only_match(child: Child, round: Int, at: Int) {
   claim every other in match_of(child, round + 1) + 1..at {
     not first_in(other) <= child < end_of(other)
   }
-
-  cases round
 }
 
 proof fn best_of_both<Item: Owned>(
@@ -194,9 +190,6 @@ proof fn best_of_both<Item: Owned>(
   claim is_best(items, from, to, winner_of(items, a, b, fate, order), fate, order)
   claim a == nobody or (0 <= a < fanout and items[a] is not none)
   claim b == nobody or (0 <= b < fanout and items[b] is not none)
-
-  unfold order.is_valid()
-  cases fate
 }
 
 proof fn decided<Item: Owned + Copy>(
@@ -221,64 +214,4 @@ proof fn decided<Item: Owned + Copy>(
   )
   claim (a == nobody or contest.items[a] is not none)
     and (b == nobody or contest.items[b] is not none)
-
-  prove first_in(2 * at) == first_in(at) and end_of(2 * at + 1) == end_of(at)
-  prove first_in(at) <= end_of(2 * at) <= end_of(at) and first_in(2 * at + 1) == end_of(2 * at)
-  best_of_both(contest.items, first_in(at), end_of(2 * at), end_of(at), a, b, fate, order)
-}
-
-// Changing a child's item doesn't affect the matches that it has no part in.
-proof fn others_stand<Item: Owned + Copy>(
-  was: Tournament<Item>,
-  items: [Item?],
-  child: Child,
-  fate: Fate,
-  order: Order<Item>,
-) {
-  require was.is_sound(fate, order), items.size == fanout
-  require every other in 0..fanout { other == child or identical(items[other], was.items[other]) }
-  claim every at in 1..2 * fanout {
-    first_in(at) <= child < end_of(at)
-      or is_best(items, first_in(at), end_of(at), was.winners[at], fate, order)
-  } by {
-    prove was.is_decided(at, fate, order)
-  }
-
-  claim every at in fanout + child + 1..2 * fanout { child < first_in(at) }
-}
-
-// A child that beats the rest wins all of its matches, and if it's the champion it already has.
-proof fn crowned<Item: Owned + Copy>(
-  was: Tournament<Item>,
-  items: [Item?],
-  child: Child,
-  item: Item,
-  fate: Fate,
-  order: Order<Item>,
-) {
-  require items.size == fanout, items[child] is some(own) and identical(own, item)
-  require every other in 0..fanout { other == child or identical(items[other], was.items[other]) }
-
-  require was.is_sound(fate, order), beats_the_rest(was.items, child, item, fate, order)
-
-  claim every at in 1..2 * fanout {
-    if first_in(at) <= child < end_of(at) {
-      is_best(items, first_in(at), end_of(at), child, fate, order)
-    } else {
-      is_best(items, first_in(at), end_of(at), was.winners[at], fate, order)
-    }
-  }
-
-  claim every at in 1..2 * fanout {
-    if was.winners[1] == child {
-      is_best(items, first_in(at), end_of(at), was.winners[at], fate, order)
-    }
-  } by {
-    prove was.is_decided(at, fate, order) and is_best(was.items, 0, fanout, child, fate, order)
-    prove if order.is_valid() and first_in(at) <= child < end_of(at) { was.winners[at] == child }
-  }
-
-  claim every at in fanout + child + 1..2 * fanout { child < first_in(at) }
-
-  others_stand(was, items, child, fate, order)
 }
