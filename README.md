@@ -57,7 +57,9 @@ These were measured on one busy machine with AVX-512, where times drift by half.
 | A new queue and four amendments, with Ints | unusual.stet | 0.8 µs | 0.3 µs |
 | The same, with texts as items and times | unusual.stet | 1.8 µs | 2.4 µs |
 
-It's slower to compile. The first optimized build of a program with three types of queue took 24 s, against 1.4 s.
+Those are from before the B-tree was proved. The changes for that cost the warehouse's stream about 3% in time, and 2 MB.
+
+It's slower to compile. The first optimized build of a program with three types of queue takes about 40 s, against 1.4 s. Proving this whole folder with no cache takes about nine minutes on four cores, but an importer doesn't have to.
 
 ## What's proved and what's tested
 These are proved of the queue that you import, for any history. They're the claims in retroqueue.stet. The proofs are for Ints as items and times, under any valid comparisons, and again for the types and comparisons in bench/ and demo/, which include texts and records. Other types aren't covered.
