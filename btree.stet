@@ -699,7 +699,7 @@ simd fn Branch.push(
 
 // Puts a root under a new one. `filler` is any time.
 fn Node.deepen(edit self, filler: Time, order: Order<Item>) {
-  proved require @is_sound(order) and self is not :empty
+  proved require @is_sound(order) and (self is :leaf(_) or (@is_balanced() and @is_full()))
   claim never panics except [history_is_full]
   claim @is_sound(order) and identical(@steps(), (old self).steps())
   claim self is :branch(root)
@@ -709,7 +709,11 @@ fn Node.deepen(edit self, filler: Time, order: Order<Item>) {
   claim @keeps_spans_of(old self)
 
   shift = if self is :branch(branch) { branch.shift + child_bits } else { slot_bits }
-  if shift > max_shift { history_is_full() }
+  if shift > max_shift {
+    proof tallest_is_long(self)
+    history_is_full(proof_only(Recorded { operations: @steps().size }))
+  }
+
   var root = Box.of(Branch<Item, Time> { shift, bounds: Ids.new(filler) })
   root.children[0] = replace(edit self, :empty)
   prove root.has_sound_children(order)
@@ -718,7 +722,14 @@ fn Node.deepen(edit self, filler: Time, order: Order<Item>) {
   self = :branch(root)
 }
 
-internal fn history_is_full() -> never {
+// A queue has recorded at least this many operations.
+internal spec data Recorded { operations: Int }
+
+// The claims that a call never panics let this one off, so each caller has to show that the history
+// really is long.
+internal fn history_is_full(recorded: ProofOnly<Recorded>) -> never {
+  proved require recorded.operations > 100_000_000_000
+
   panic("the history is too long for a place to have enough digits")
 }
 

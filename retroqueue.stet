@@ -9,7 +9,7 @@ pub module
 
 part internal/chronology
 
-import ./btree { history_is_full, owns_serial }
+import ./btree { Recorded, history_is_full, owns_serial }
 import ./history { History, located, newest_in_history }
 import ./internal/amendments { is_consistent }
 import ./internal/runs { has_in_turn, has_label, is_listing }
@@ -132,7 +132,7 @@ pub simd fn RetroQueue.insert(edit self, take time: Time, take item: Item) -> Re
 
   proof recorded(was, history.steps(), at, step, @item_order, @time_order)
   @next_serial += 1
-  @size = Size.of(@size + 1) else history_is_full()
+  @size = Size.of(@size + 1) else history_is_full(proof_only(Recorded { operations: @size }))
   Receipt { id, change: :entered(entered) }
 }
 
@@ -219,7 +219,7 @@ pub simd fn RetroQueue.withdraw(edit self, id: Id<Time>) -> Change<Item, Time> f
   changed = history.withdraw(place, fate, @item_order) else fail Refusal.empty_queue
   proof withdrawn(was, history.steps(), position, @item_order, @time_order)
   if fate is none {
-    @size = Size.of(@size + 1) else history_is_full()
+    @size = Size.of(@size + 1) else history_is_full(proof_only(Recorded { operations: @size }))
     :entered(changed)
   } else {
     @size -= 1
@@ -300,7 +300,10 @@ pub fn RetroQueue.entries(self) -> List<Entry<Item, Time>> {
 
 inline fn RetroQueue.next_id(self, take time: Time) -> Id<Time> {
   if @time_order.before(time, time) { is_not_strict(:time_before) }
-  if @next_serial == Int.max_value() { history_is_full() }
+  if @next_serial == Int.max_value() {
+    history_is_full(proof_only(Recorded { operations: @next_serial }))
+  }
+
   Id { time, serial: @next_serial }
 }
 

@@ -9,6 +9,25 @@ internal proof fn tree_is_shallow<Item: Owned + Copy, Time: Owned + Copy>(root: 
   if root is :branch(branch) { children_are_long(branch.value, 2) }
 }
 
+// A tree with as many levels as a place has digits for has over 100 billion steps.
+proof fn tallest_is_long<Item: Owned + Copy, Time: Owned + Copy>(root: Node<Item, Time>) {
+  require root.is_shaped(), root.is_balanced(), root.size() >= 2, root.width() > max_shift
+  claim root.steps().size > 100_000_000_000
+
+  digits_are_whole(root)
+  prove root.height() == 11
+  if root is :branch(branch) { children_are_long(branch.value, 2) }
+  prove 9.power(10) == 3_486_784_401 by { unfold 9.power(10) 11 }
+}
+
+proof fn digits_are_whole<Item: Owned + Copy, Time: Owned + Copy>(node: Node<Item, Time>) {
+  require node.is_shaped()
+  decreases node.width()
+  claim node.width() == slot_bits + node.height() * child_bits
+
+  if node is :branch(branch) { digits_are_whole(branch.children[0]) }
+}
+
 // How many levels of branches a tree has.
 internal spec fn Node.height(self) -> Int { (@width() - slot_bits) / child_bits }
 
