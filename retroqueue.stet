@@ -109,6 +109,11 @@ pub simd fn RetroQueue.insert(edit self, take time: Time, take item: Item) -> Re
     and @next_serial == old @next_serial + 1
 
   claim never panics except [is_not_strict, history_is_full, "deep recursion"]
+  claim before is_not_strict(_) {
+    (old self).item_order.before(old item, old item)
+      or (old self).time_order.before(old time, old time)
+  }
+
   claim terminates
 
   if @item_order.before(item, item) { is_not_strict(:item_before) }
@@ -161,6 +166,7 @@ pub simd fn RetroQueue.remove_min(edit self, take time: Time) -> Receipt<Item, T
   claim if fails { identical(self, old self) }
 
   claim never panics except [is_not_strict, history_is_full, "deep recursion"]
+  claim before is_not_strict(_) { (old self).time_order.before(old time, old time) }
   claim terminates
 
   spec was = @steps()
