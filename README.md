@@ -73,7 +73,7 @@ These are proved of the queue that you import, for any history. They're the clai
 
 `stet add` still tells you of the package's calls of `panic`, its guards and one loop that may not terminate, since it counts them without using the proofs. The last claim above covers them all.
 
-**Logarithmic time is only tested,** apart from the tree's height. test/work.py counts the work and the comparisons of 500 amendments, to histories of six shapes and of up to 64,000 operations, and limits their average to a multiple of log n. The counts are the same on any machine, and the limits are about half as much again as the costliest shape needs. Nothing limits a single amendment's work, or a query's. That the prefetching helps is only measured.
+**Logarithmic time is only tested,** apart from the tree's height. test/work.py counts the work and the comparisons of 500 amendments, to histories of six shapes and of up to 64,000 operations, and limits their average to a multiple of log n. test/costliest.py limits the comparisons of every single amendment and query, as histories of those shapes grow to 40,000 operations and are withdrawn again. The counts are the same on any machine, and the limits are about half as much again as the costliest shape needs. Apart from its comparisons, nothing limits a single call's work. That the prefetching helps is only measured.
 
 The tests also compare every call with a separate replay, on generated amendments and on every run of five amendments in a small world. They compare every answer with that of the plain version in tests/plain, on histories of many shapes, of up to 100,000 amendments with Ints and 55,000 with texts, and by a digest on the warehouse's stream. They check the contents of histories of 500,000 operations.
 

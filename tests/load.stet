@@ -1,4 +1,4 @@
-// Histories of several shapes and any length, for test/work.py to count the work of amending them.
+// Histories of several shapes and any length, for the scripts in test/ to count what calls cost.
 import random
 import retroqueue { Id, RetroQueue }
 
@@ -13,14 +13,16 @@ pub fn less(a: Int, b: Int, ballast: Size) -> Bool {
 
 pub type Load {
   shape: Shape,
-  queue: RetroQueue<Int, Int>,
-  ids: List<Id<Int>> = [],
+  pub readonly queue: RetroQueue<Int, Int>,
+  pub readonly ids: List<Id<Int>> = [],
   now: Int = 0,
   rng: random.Rng = random.new(1),
 }
 
-pub fn Load.new(shape: Shape, ballast: Size) -> Load {
-  Load { shape, queue: RetroQueue<Int, Int>.new(less(_, _, ballast), less(_, _, ballast)) }
+pub fn Load.new(shape: Shape, ballast: Size) -> Load { Load.ordered_by(shape, less(_, _, ballast)) }
+
+pub fn Load.ordered_by(shape: Shape, take before: fn(Int, Int) -> Bool) -> Load {
+  Load { shape, queue: RetroQueue<Int, Int>.new(before, before) }
 }
 
 pub fn Load.grow_to(edit self, length: Size) {
