@@ -39,8 +39,8 @@ A change is `:entered(entry)` or `:left(entry)`. An entry has a copy of the `ite
 
 - **Refusals.** `remove_min` and `withdraw` fail with `:empty_queue` if some removal would then face an empty queue. `withdraw` fails with `:unknown_id` if the operation is already gone. A refusal changes nothing.
 - **Ties.** Operations at equal times happen in the order they were recorded. Of equal items, the one whose insertion is earlier in the history is removed first.
-- **Comparisons.** Each has to be a strict weak order, as a sort's does. `<` and `>` will do, but not `<=`, nor `<` on floats that may be NaN. Recording an operation panics if its item or time comes before itself, but no other mistake is caught.
-- **Ids.** An id is never reused, but nothing ties it to one queue, so use it only with the queue that it came from.
+- **Comparisons.** Each has to be a strict weak order, as a sort's does. `<` and `>` will do, but not `<=`, nor `<` on floats that may be NaN. Recording an operation panics if its item or time comes before itself, but no other mistake is caught, and one NaN can make the answers for other items wrong, even after it's withdrawn. If a float may be NaN, compare its `ordered_bits()`.
+- **Ids.** Use an id only with the queue that it came from. Another queue may have given the same id, and then withdraws its own operation with no error. A copy of a queue accepts the ids from before it was made, and from then on is another queue. So if you go back to a saved copy, drop the ids that you got since.
 - **Limits.** An amendment panics if the tree would need a twelfth level of branches, which takes over 100 billion operations, or once a queue has given 2^63 − 1 ids.
 - **Cost.** `size`, `is_empty` and `min` take constant time, `entries` takes O(log n) for each item that it lists, and the other calls take O(log n) at worst, for a history of n operations. The queue keeps copies of some items and times, so wrap a very large one in `Frozen`. From its first insertion it has room for 64 times, which is about 1 KB with Ints.
 
@@ -66,7 +66,7 @@ These are proved of the queue that you import, for any history. They're the clai
 - After each amendment, the queue holds exactly what a replay of the amended history leaves, with ties settled as above.
 - Each accepted amendment makes exactly one item enter or leave, and reports that item. That's so even if a comparison isn't valid.
 - An amendment is refused with `:empty_queue` exactly when a removal in that replay would face an empty queue. A refusal changes nothing.
-- An id has the time that its operation was recorded for, and a queue never gives the same id twice. It withdraws the operation that it was given for, and after that it's refused with `:unknown_id`.
+- An id has the time that its operation was recorded for, and one queue never gives the same id twice. In that queue it withdraws the operation that it was given for, and after that it's refused with `:unknown_id`.
 - `size` counts the present items, which is the number of insertions less the number of removals. `has` says whether an item is one of them, and `min` returns the next to be removed. `entries` lists them all, least first, with equal ones earliest first.
 - The tree is shallow after every call. If it has h levels of branches, the history has at least 32 × 9^(h − 1) operations.
 - Every call ends, if your comparisons do. None panics, unless a comparison panics or isn't strict, the history is too long (see Limits), or the stack or memory runs out.

@@ -17,7 +17,8 @@ import ./internal/replay { have_same_operations, is_replay_of, keeps_one_more, p
 import ./internal/settled { settled_is_replay }
 import ./internal/steps { Action, Order, Step, inserted, is_closest }
 
-// Identifies a recorded operation. Use it only with the queue that it came from.
+// Identifies a recorded operation. Use it only with the queue that it came from, or a copy of that
+// queue that's made later. Any other queue may take it for one of its own.
 pub type Id<Time: Owned> { pub readonly time: Time, internal serial: Serial }
 
 internal type Serial = Int where it >= 0

@@ -141,6 +141,17 @@ test "a comparison that isn't strict panics at the first operation" {
   }) fails tasks.StopReport { .. }
 }
 
+fn by_ordered_bits(a: F64, b: F64) -> Bool { a.ordered_bits() < b.ordered_bits() }
+
+test "a NaN disturbs no other item or time if floats are compared by their ordered bits" {
+  var queue = RetroQueue<F64, F64>.new(by_ordered_bits, by_ordered_bits)
+  for item in [5.0, F64.nan(), 1.0] { _ = queue.insert(10.0, item) }
+  odd = queue.insert(F64.nan(), 2.0)
+  expect queue.remove_min(5.0) fails :empty_queue
+  expect queue.entries().map(entry => "{entry.item}") == ["1", "2", "5", "NaN"]
+  expect queue.withdraw(odd.id) is :left(entry) and entry.item == 2.0
+}
+
 test "the extremes of a type are ordinary items and times" {
   (low, high) = (Int.min_value(), Int.max_value())
   var queue = new_queue()
