@@ -716,7 +716,6 @@ fn Node.deepen(edit self, filler: Time, order: Order<Item>) {
 
   var root = Box.of(Branch<Item, Time> { shift, bounds: Ids.new(filler) })
   root.children[0] = replace(edit self, :empty)
-  prove root.has_sound_children(order)
   proof steps_in_use(root.value)
   root.summarize(0, order)
   self = :branch(root)

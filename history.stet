@@ -312,6 +312,7 @@ inline fn History.spared_by(self, item: Item, gap: Place, order: Order<Item>) ->
     if outlasts(rival, item, gap, order) { return rival.place }
   }
 
+  // An item that outlasts the greatest removed one outlasts them all.
   proof amendments.outlasts_greatest(
     all,
     bridge,

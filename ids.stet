@@ -104,6 +104,8 @@ internal inline fn Ids.count_before(self, id: Id<Time>, order: Order<Time>) -> C
   var from = tied, to = count
   while from < to {
     invariant tied <= from <= to <= count
+
+    // The answer is never past `to`.
     invariant to == count or @id(to).serial >= id.serial
 
     middle = (from + to) / 2

@@ -166,9 +166,6 @@ internal inline fn Leaf.pick_beside(self, fate: Fate, gap: Lane, _order: Order<I
   earlier = @ranks_before(gap)
   all = @ranks(fate)
   ranks = all & if fate is :kept { earlier } else { ~earlier }
-  prove every rank in 0..lanes {
-    is_set(ranks, rank) == (is_set(all, rank) and is_set(earlier, rank) == (fate is :kept))
-  }
 
   closest = closest_of(ranks, fate)
   proof picked(self, fate, from, to, if closest is some(rank) { Int(rank) } else { -1 }, _order)

@@ -14,10 +14,11 @@ proof fn tallest_is_long<Item: Owned + Copy, Time: Owned + Copy>(root: Node<Item
   require root.is_shaped(), root.is_balanced(), root.size() >= 2, root.width() > max_shift
   claim root.steps().size > 100_000_000_000
 
+  // It has eleven levels, so it has at least 32 * 9^10 steps.
   digits_are_whole(root)
   prove root.height() == 11
   if root is :branch(branch) { children_are_long(branch.value, 2) }
-  prove 9.power(10) == 3_486_784_401 by { unfold 9.power(10) 11 }
+  prove 9.power(10) == 3_486_784_401
 }
 
 proof fn digits_are_whole<Item: Owned + Copy, Time: Owned + Copy>(node: Node<Item, Time>) {
@@ -103,8 +104,6 @@ proof fn steps_in_use<Item: Owned + Copy, Time: Owned + Copy>(branch: Branch<Ite
 
   claim identical(branch.steps(), steps_of(branch.children[..last]) + branch.children[last].steps())
   claim identical(branch.steps(), steps_of(branch.children[..branch.size()]))
-
-  offsets_ascend(branch, branch.size(), fanout)
 }
 
 // What a branch has in common with its two halves.

@@ -270,16 +270,6 @@ proof fn best_of_child<Item: Owned + Copy, Time: Owned + Copy>(
   }
 
   child_lies_at(branch, child)
-  pick_in_part(
-    node.steps(),
-    branch.steps(),
-    branch.offset(child),
-    fate,
-    0,
-    node.steps().size,
-    node.best_at(fate),
-    order,
-  )
 }
 
 // Whether this is the closest item with this fate in from..to, or none if there isn't one.

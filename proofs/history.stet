@@ -456,7 +456,6 @@ internal proof fn newest_in_history<Item: Owned + Copy, Time: Owned + Copy>(
 
   (limit, tree, tail) = (id.serial, history.tree.steps(), history.tail.steps())
   located(history, place)
-  unfold history.is_gap_after(place, id.time, order)
   prove suits_tail(history.bound, tail, wider, order)
   if place >= tail_place {
     btree.newest_in_leaf(history.tail.value, place - tail_place, id, order)

@@ -251,8 +251,6 @@ proof fn limits<Item: Owned + Copy, Time: Owned + Copy>(leaf: Leaf<Item, Time>) 
   claim every gap in leaf.size()..lanes { leaf.levels[gap] == leaf.rise() }
   claim is_least(leaf.lowest, leaf.levels) and -lanes < leaf.lowest <= 0
 
-  prove leaf.levels[0] == 0
-
   pigeonhole_in_range(leaf.slots[..leaf.items.size], slot => Int(slot), 0, leaf.size())
 }
 
@@ -300,8 +298,6 @@ proof fn picked<Item: Owned + Copy, Time: Owned + Copy>(
           }
         }
     }
-  } by {
-    step_at(leaf, slot)
   }
 }
 
@@ -327,7 +323,6 @@ internal proof fn leaf_has_levels<Item: Owned + Copy, Time: Owned + Copy>(leaf: 
   require leaf.is_laid_out()
   claim leaf.rise() == level(leaf.steps(), leaf.size()) and is_lowest(leaf.steps(), leaf.lowest)
 
-  prove leaf.has_levels_of(leaf.steps())
   prove every gap in 0..=leaf.size() { leaf.lowest <= level(leaf.steps(), gap) }
 }
 
@@ -411,8 +406,6 @@ proof fn shrunk<Item: Owned + Copy, Time: Owned + Copy>(
   }
 
   prove now.holds(steps) by { unfold now.holds(steps) }
-
-  prove now.is_ranked(order)
 }
 
 // One step more makes no difference to the closest item, unless it has that item.
@@ -559,11 +552,8 @@ proof fn parted<Item: Owned + Copy, Time: Owned + Copy>(
   claim part.is_sound(order) and identical(part.steps(), steps)
 
   prove whole.holds(whole.steps()) and whole.has_levels_of(whole.steps()) and whole.is_ranked(order)
-  prove part.has_levels_of(steps) by { levels_of_part(whole.steps(), from, to) }
-  unfold has_ranks_of(part.items, part.slots, part.kept[0], whole, from, to, whole.items.size)
-  prove every slot in 0..steps.size { steps[slot].action is :removal or part.rank(slot) >= 0 }
 
-  prove part.holds(steps) by { unfold part.holds(steps) }
+  prove part.holds(steps)
 
   prove part.is_ranked(order)
 }
