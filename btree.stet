@@ -9,7 +9,7 @@ part proofs/btree_spans
 
 import masks { bitmask_x16, bitmask_x32 }
 import cpu/simd512
-import ./retroqueue { Entry, Id }
+import ./internal/local { Entry, Id }
 import ./internal/bits { Lane, Side, is_set, nearest_bit }
 import ./ids { Ids, precedes }
 import ./leaf {

@@ -9,7 +9,7 @@
 part proofs/history
 
 import cpu/simd512
-import ./retroqueue { Entry, Id, Serial }
+import ./internal/local { Entry, Id, Serial }
 import ./btree {
   Node, Pick, Place, Span, belongs_at, closer, history_is_full, is_in_order, last_place,
   owns_serial, precedes_in_turn, slot_of,

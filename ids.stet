@@ -1,7 +1,7 @@
 // Up to n ids in the history's order, where n is 32 or 64. They're stored in place and by column,
 // so that a search waits for memory only once.
 import masks { bitmask_x64 }
-import ./retroqueue { Id, Serial }
+import ./internal/local { Id, Serial }
 import ./internal/bits { below }
 import ./internal/steps { Order }
 

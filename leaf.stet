@@ -5,7 +5,7 @@
 part proofs/leaf
 
 import masks { bitmask_x64 }
-import ./retroqueue { Entry, Id }
+import ./internal/local { Entry, Id }
 import ./internal/bits {
   Lane, Side, below, first_bit, is_set, last_bit, nearest_bit, with_bit, without_bit,
 }

@@ -12,6 +12,7 @@ part internal/chronology
 import ./btree { Recorded, history_is_full, owns_serial }
 import ./history { History, located, newest_in_history }
 import ./internal/amendments { is_consistent }
+import ./internal/local { Serial }
 import ./internal/runs { has_in_turn, has_label, is_listing }
 import ./internal/replay { have_same_operations, is_replay_of, keeps_one_more, present, starves }
 import ./internal/settled { settled_is_replay }
@@ -21,14 +22,22 @@ import ./internal/steps { Action, Order, Step, inserted, is_closest }
 // queue that's made later. Any other queue may take it for one of its own.
 pub type Id<Time: Owned> { pub readonly time: Time, internal serial: Serial }
 
-internal type Serial = Int where it >= 0
-
 Id is Equal
 
-internal fn Id.new(take time: Time, serial: Serial) -> Id<Time> { Id { time, serial } }
+internal inline fn Id.of(take id: local.Id<Time>) -> Id<Time> {
+  Id { time: id.time, serial: id.serial }
+}
+
+internal inline fn Id.local<Time: Owned + Copy>(self) -> local.Id<Time> {
+  local.Id.new(@time, @serial)
+}
 
 // An item, and the id of the insertion that brought it, which tells it from any equal item.
 pub data Entry<Item: Owned, Time: Owned> { id: Id<Time>, item: Item }
+
+internal inline fn Entry.of(take entry: local.Entry<Item, Time>) -> Entry<Item, Time> {
+  Entry { id: Id.of(entry.id), item: entry.item }
+}
 
 // What an amendment did to the present queue.
 pub type Change<Item: Owned, Time: Owned> = entered(Entry<Item, Time>) | left(Entry<Item, Time>)
@@ -122,7 +131,7 @@ pub simd fn RetroQueue.insert(edit self, take time: Time, take item: Item) -> Re
   id = @next_id(time)
   if @history is none { @history = History.new(id.time) }
   edit history = @history else panic("there's a history now")
-  entry = Entry { id, item }
+  entry = local.Entry { id, item }
   spec step = entry.step()
   spec var at = was.size
   entered = if history.is_newest(id.time, @time_order) {
@@ -139,7 +148,7 @@ pub simd fn RetroQueue.insert(edit self, take time: Time, take item: Item) -> Re
   proof recorded(was, history.steps(), at, step, @item_order, @time_order)
   @next_serial += 1
   @size = Size.of(@size + 1) else history_is_full(proof_only(Recorded { operations: @size }))
-  Receipt { id, change: :entered(entered) }
+  Receipt { id: Id.of(id), change: :entered(Entry.of(entered)) }
 }
 
 // Records that the minimum was removed at this time. The item that leaves the present queue needn't
@@ -185,11 +194,11 @@ pub simd fn RetroQueue.remove_min(edit self, take time: Time) -> Receipt<Item, T
   }
 
   left = taken else fail Refusal.empty_queue
-  spec step = Step<Item, Id<Time>> { label: id, action: :removal }
+  spec step = Step<Item, local.Id<Time>> { label: id, action: :removal }
   proof recorded(was, history.steps(), at, step, @item_order, @time_order)
   @next_serial += 1
   @size -= 1
-  Receipt { id, change: :left(left) }
+  Receipt { id: Id.of(id), change: :left(Entry.of(left)) }
 }
 
 // Takes an operation out of the history. Withdrawing a removal makes an item enter the present
@@ -198,7 +207,7 @@ pub simd fn RetroQueue.withdraw(edit self, id: Id<Time>) -> Change<Item, Time> f
   spec was = (old self).steps()
 
   claim every at in 0..was.size {
-    if @has_valid_orders() and identical(was[at].label, id) {
+    if @has_valid_orders() and identical(was[at].label, id.local()) {
       if starves(was.without(at), was.size - 1, @item_order) {
         fails :empty_queue
       } else {
@@ -218,19 +227,19 @@ pub simd fn RetroQueue.withdraw(edit self, id: Id<Time>) -> Change<Item, Time> f
   claim never panics except [history_is_full, "deep recursion"]
   claim terminates
 
-  proof can_find(self, id)
+  proof can_find(self, id.local())
   edit history = @history else fail Refusal.unknown_id
-  place = history.find(id, @time_order) else fail Refusal.unknown_id
+  place = history.find(id.local(), @time_order) else fail Refusal.unknown_id
   spec position = history.position(place)
   fate = history.fate(place)
   changed = history.withdraw(place, fate, @item_order) else fail Refusal.empty_queue
   proof withdrawn(was, history.steps(), position, @item_order, @time_order)
   if fate is none {
     @size = Size.of(@size + 1) else history_is_full(proof_only(Recorded { operations: @size }))
-    :entered(changed)
+    :entered(Entry.of(changed))
   } else {
     @size -= 1
-    :left(changed)
+    :left(Entry.of(changed))
   }
 }
 
@@ -240,15 +249,15 @@ pub fn RetroQueue.is_empty(self) -> Bool { @size == 0 }
 pub simd fn RetroQueue.has(self, id: Id<Time>) -> Bool {
   claim if result { has_serial(present(@steps()), id.serial) }
   claim every step in present(@steps()) {
-    if @time_order.is_valid() and identical(step.label, id) { result }
+    if @time_order.is_valid() and identical(step.label, id.local()) { result }
   }
 
   claim never panics
   claim terminates
 
-  proof can_find(self, id)
+  proof can_find(self, id.local())
   history = @history else return false
-  history.find(id, @time_order) is some(place) and history.fate(place) == :kept
+  history.find(id.local(), @time_order) is some(place) and history.fate(place) == :kept
 }
 
 // The least item in the present queue.
@@ -264,7 +273,7 @@ pub fn RetroQueue.min(self) -> Entry<Item, Time>? {
   claim never panics
   claim terminates
 
-  (try @history).least_kept(@item_order)
+  Entry.of(try (try @history).least_kept(@item_order))
 }
 
 // All that's in the present queue, in the order that it would be removed.
@@ -282,7 +291,7 @@ pub fn RetroQueue.entries(self) -> List<Entry<Item, Time>> {
   claim every later in 0..result.size {
     every earlier in 0..later {
       if @has_valid_orders() and not @item_order.before(result[earlier].item, result[later].item) {
-        is_earlier(result[earlier].id, result[later].id, @time_order)
+        is_earlier(result[earlier].id.local(), result[later].id.local(), @time_order)
       }
     }
   }
@@ -290,7 +299,7 @@ pub fn RetroQueue.entries(self) -> List<Entry<Item, Time>> {
   claim never panics except ["deep recursion"]
   claim terminates
 
-  var found = List<Entry<Item, Time>>()
+  var found = List<local.Entry<Item, Time>>()
   found.reserve_exact(@size)
   if @history is some(history) { history.collect_kept(edit found, @item_order) }
   proof ties_are_in_turn(found, @steps(), @item_order, @time_order)
@@ -302,16 +311,19 @@ pub fn RetroQueue.entries(self) -> List<Entry<Item, Time>> {
     keeps_ties(found, listed, (a, b) => @item_order.before(a.item, b.item))
   }
 
-  found
+  var entries = List<Entry<Item, Time>>()
+  entries.reserve_exact(found.size)
+  for entry in take found { entries.push(Entry.of(entry)) }
+  entries
 }
 
-inline fn RetroQueue.next_id(self, take time: Time) -> Id<Time> {
+inline fn RetroQueue.next_id(self, take time: Time) -> local.Id<Time> {
   if @time_order.before(time, time) { is_not_strict(:time_before) }
   if @next_serial == Int.max_value() {
     history_is_full(proof_only(Recorded { operations: @next_serial }))
   }
 
-  Id { time, serial: @next_serial }
+  local.Id { time, serial: @next_serial }
 }
 
 type Comparison = item_before | time_before
@@ -323,11 +335,11 @@ fn is_not_strict(comparison: Comparison) -> never {
 
 // The claims above are written in terms of these definitions, and those in internal/replay.stet.
 
-spec fn RetroQueue.steps(self) -> [Step<Item, Id<Time>>] { steps_in(@history) }
+spec fn RetroQueue.steps(self) -> [Step<Item, local.Id<Time>>] { steps_in(@history) }
 
 spec fn steps_in<Item: Owned + Copy, Time: Owned + Copy>(
   history: History<Item, Time>?,
-) -> [Step<Item, Id<Time>>] {
+) -> [Step<Item, local.Id<Time>>] {
   if history is some(own) { own.steps() } else { [] }
 }
 
@@ -340,14 +352,14 @@ spec fn RetroQueue.with_operation(
   self,
   time: Time,
   action: Action<Item>,
-) -> [Step<Item, Id<Time>>] {
-  step = Step { label: Id { time, serial: @next_serial }, action }
+) -> [Step<Item, local.Id<Time>>] {
+  step = Step { label: local.Id { time, serial: @next_serial }, action }
   inserted(@steps(), gap_for(@steps(), time, @time_order), step)
 }
 
 // A new operation goes just before the first one that has a later time.
 internal spec fn gap_for<Item: Owned, Time: Owned>(
-  steps: [Step<Item, Id<Time>>],
+  steps: [Step<Item, local.Id<Time>>],
   time: Time,
   order: Order<Time>,
 ) -> Int {
@@ -355,12 +367,12 @@ internal spec fn gap_for<Item: Owned, Time: Owned>(
 }
 
 // Operations happen in order of time, and those at equal times in the order of recording.
-spec fn is_earlier<Time: Owned>(a: Id<Time>, b: Id<Time>, order: Order<Time>) -> Bool {
+spec fn is_earlier<Time: Owned>(a: local.Id<Time>, b: local.Id<Time>, order: Order<Time>) -> Bool {
   not order.before(b.time, a.time) and (order.before(a.time, b.time) or a.serial < b.serial)
 }
 
 internal spec fn is_chronological<Item: Owned, Time: Owned>(
-  steps: [Step<Item, Id<Time>>],
+  steps: [Step<Item, local.Id<Time>>],
   order: Order<Time>,
 ) -> Bool {
   every later in 0..steps.size {
@@ -369,7 +381,7 @@ internal spec fn is_chronological<Item: Owned, Time: Owned>(
 }
 
 internal spec fn has_unique_serials<Item: Owned, Time: Owned>(
-  steps: [Step<Item, Id<Time>>],
+  steps: [Step<Item, local.Id<Time>>],
   limit: Int,
 ) -> Bool {
   every later in 0..steps.size {
@@ -378,14 +390,16 @@ internal spec fn has_unique_serials<Item: Owned, Time: Owned>(
   }
 }
 
-internal spec fn net_insertions<Item: Owned, Time: Owned>(steps: [Step<Item, Id<Time>>]) -> Int {
+internal spec fn net_insertions<Item: Owned, Time: Owned>(
+  steps: [Step<Item, local.Id<Time>>],
+) -> Int {
   opaque
 
   steps.sum(step => if step.action is :removal { -1 } else { 1 })
 }
 
 internal spec fn has_serial<Item: Owned, Time: Owned>(
-  steps: [Step<Item, Id<Time>>],
+  steps: [Step<Item, local.Id<Time>>],
   serial: Int,
 ) -> Bool {
   any step in steps { step.label.serial == serial }
@@ -394,8 +408,8 @@ internal spec fn has_serial<Item: Owned, Time: Owned>(
 // Whether this is the whole difference between what two histories leave in the queue.
 internal spec fn is_only_change<Item: Owned + Copy, Time: Owned + Copy>(
   change: Change<Item, Time>,
-  was: [Step<Item, Id<Time>>],
-  now: [Step<Item, Id<Time>>],
+  was: [Step<Item, local.Id<Time>>],
+  now: [Step<Item, local.Id<Time>>],
 ) -> Bool {
   match change {
     :entered(entry) => keeps_one_more(now, was, entry.step())
@@ -403,6 +417,8 @@ internal spec fn is_only_change<Item: Owned + Copy, Time: Owned + Copy>(
   }
 }
 
-internal spec fn Entry.step<Item: Owned + Copy, Time: Owned + Copy>(self) -> Step<Item, Id<Time>> {
-  Step { label: @id, action: :insertion(Frozen.of(@item), :kept) }
+internal spec fn Entry.step<Item: Owned + Copy, Time: Owned + Copy>(
+  self,
+) -> Step<Item, local.Id<Time>> {
+  Step { label: @id.local(), action: :insertion(Frozen.of(@item), :kept) }
 }

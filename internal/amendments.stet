@@ -1,6 +1,6 @@
 // What each amendment does to a history's steps, whether or not the order is valid. Only proofs use
 // this.
-import ../retroqueue { Entry, Id }
+import ./local { Entry, Id }
 import ./exchange
 import ./levels {
   first_bridge, last_bridge, level, levels_of_inserted, levels_of_refated, levels_without,

@@ -2,10 +2,10 @@
 part of retroqueue
 
 internal proof fn recorded<Item: Owned, Time: Owned>(
-  was: [Step<Item, Id<Time>>],
-  now: [Step<Item, Id<Time>>],
+  was: [Step<Item, local.Id<Time>>],
+  now: [Step<Item, local.Id<Time>>],
   gap: Int,
-  step: Step<Item, Id<Time>>,
+  step: Step<Item, local.Id<Time>>,
   items: Order<Item>,
   times: Order<Time>,
 ) {
@@ -44,8 +44,8 @@ internal proof fn recorded<Item: Owned, Time: Owned>(
 }
 
 internal proof fn withdrawn<Item: Owned, Time: Owned>(
-  was: [Step<Item, Id<Time>>],
-  now: [Step<Item, Id<Time>>],
+  was: [Step<Item, local.Id<Time>>],
+  now: [Step<Item, local.Id<Time>>],
   at: Int,
   items: Order<Item>,
   times: Order<Time>,
@@ -73,7 +73,7 @@ internal proof fn withdrawn<Item: Owned, Time: Owned>(
 proof fn gap_is_right<Item: Owned + Copy, Time: Owned + Copy>(
   history: History<Item, Time>,
   gap: Int,
-  id: Id<Time>,
+  id: local.Id<Time>,
   items: Order<Item>,
   times: Order<Time>,
 ) {
@@ -99,7 +99,7 @@ proof fn gap_is_right<Item: Owned + Copy, Time: Owned + Copy>(
 // A search by id finds any operation that's in the history.
 proof fn can_find<Item: Owned + Copy, Time: Owned + Copy>(
   queue: RetroQueue<Item, Time>,
-  id: Id<Time>,
+  id: local.Id<Time>,
 ) {
   claim every step in queue.steps() {
     if queue.time_order.is_valid() and identical(step.label, id) {
@@ -109,8 +109,8 @@ proof fn can_find<Item: Owned + Copy, Time: Owned + Copy>(
 }
 
 proof fn ties_are_in_turn<Item: Owned + Copy, Time: Owned + Copy>(
-  entries: [Entry<Item, Time>],
-  steps: [Step<Item, Id<Time>>],
+  entries: [local.Entry<Item, Time>],
+  steps: [Step<Item, local.Id<Time>>],
   items: Order<Item>,
   times: Order<Time>,
 ) {

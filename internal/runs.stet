@@ -1,5 +1,5 @@
 // What the tree's parts claim about the run of steps that they hold. Only proofs use this.
-import ../retroqueue { Entry, Id }
+import ./local { Entry, Id }
 import ./bits { Side }
 import ./levels { level, levels_of_part }
 import ./replay { present }

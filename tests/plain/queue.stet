@@ -1,20 +1,21 @@
 // The plain version of RetroQueue, which has a node of an AVL tree for each operation. It's proved
 // to equal a replay, and the tests compare the fast version with it.
 import ./amend
+import ../../internal/local { Serial }
 import ../../internal/replay {
   have_same_operations, is_replay_of, keeps_one_more, present, starves,
 }
 import ../../internal/steps { Action, Order, Step, inserted, is_closest }
 import ./tree { Tree }
 import ../../retroqueue {
-  Change, Entry, Id, Receipt, Refusal, Serial, gap_for, has_serial, has_unique_serials,
-  is_chronological, is_only_change, net_insertions, recorded, withdrawn,
+  Change, Entry, Id, Receipt, Refusal, gap_for, has_serial, has_unique_serials, is_chronological,
+  is_only_change, net_insertions, recorded, withdrawn,
 }
 
 pub type PlainQueue<Item: Owned + Copy, Time: Owned + Copy> {
   item_order: Order<Item>,
   time_order: Order<Time>,
-  history: Tree<Item, Id<Time>>,
+  history: Tree<Item, local.Id<Time>>,
   next_serial: Serial,
   // How many items the queue holds now.
   pub readonly size: Size,
@@ -60,19 +61,19 @@ pub fn PlainQueue.insert(edit self, take time: Time, take item: Item) -> Receipt
 
   claim if @has_valid_orders() { is_replay_of(@steps(), amended, @item_order) }
   claim result.change is :entered(_) and is_only_change(result.change, (old self).steps(), @steps())
-  claim identical(result.id, Id.new(old time, old @next_serial))
+  claim identical(result.id.local(), local.Id.new(old time, old @next_serial))
     and @next_serial == old @next_serial + 1
 
   if @item_order.before(item, item) { panic("item_before has to be strict, as < is") }
   gap = @gap_after(time)
   id = @next_id(time)
   spec was = @steps()
-  spec step = Step<Item, Id<Time>> { label: id, action: :insertion(Frozen.of(item), :kept) }
+  spec step = Step<Item, local.Id<Time>> { label: id, action: :insertion(Frozen.of(item), :kept) }
   entered = amend.add_insertion(edit @history, gap, id, Frozen.of(item), @item_order)
   proof recorded(was, @history.steps(), gap, step, @item_order, @time_order)
   @next_serial += 1
   @size += 1
-  Receipt { id, change: :entered(entry_of(entered)) }
+  Receipt { id: Id.of(id), change: :entered(entry_of(entered)) }
 }
 
 // Records that the minimum was removed at this time. The item that leaves the present queue needn't
@@ -93,7 +94,7 @@ pub fn PlainQueue.remove_min(edit self, take time: Time) -> Receipt<Item, Time> 
   }
 
   claim if succeeds {
-    identical(result.id, Id.new(old time, old @next_serial))
+    identical(result.id.local(), local.Id.new(old time, old @next_serial))
       and @next_serial == old @next_serial + 1
   }
 
@@ -107,13 +108,13 @@ pub fn PlainQueue.remove_min(edit self, take time: Time) -> Receipt<Item, Time> 
     was,
     @history.steps(),
     gap,
-    Step<Item, Id<Time>> { label: id, action: :removal },
+    Step<Item, local.Id<Time>> { label: id, action: :removal },
     @item_order,
     @time_order,
   )
   @next_serial += 1
   @size -= 1
-  Receipt { id, change: :left(entry_of(left)) }
+  Receipt { id: Id.of(id), change: :left(entry_of(left)) }
 }
 
 // Takes an operation out of the history. Withdrawing a removal makes an item enter the present
@@ -122,7 +123,7 @@ pub fn PlainQueue.withdraw(edit self, id: Id<Time>) -> Change<Item, Time> fails 
   spec was = (old self).steps()
 
   claim every at in 0..was.size {
-    if @has_valid_orders() and identical(was[at].label, id) {
+    if @has_valid_orders() and identical(was[at].label, id.local()) {
       if starves(was.without(at), was.size - 1, @item_order) {
         fails :empty_queue
       } else {
@@ -139,7 +140,7 @@ pub fn PlainQueue.withdraw(edit self, id: Id<Time>) -> Change<Item, Time> fails 
   claim if fails { identical(self, old self) }
   claim @next_serial == old @next_serial
 
-  at = @position_of(id) else fail Refusal.unknown_id
+  at = @position_of(id.local()) else fail Refusal.unknown_id
   is_removal = @history.step(at).action is :removal
   changed = amend.withdraw(edit @history, at, @item_order) else fail Refusal.empty_queue
   proof withdrawn(was, @history.steps(), at, @item_order, @time_order)
@@ -153,10 +154,10 @@ pub fn PlainQueue.is_empty(self) -> Bool { @size == 0 }
 pub fn PlainQueue.has(self, id: Id<Time>) -> Bool {
   claim if result { has_serial(present(@steps()), id.serial) }
   claim every step in present(@steps()) {
-    if @time_order.is_valid() and identical(step.label, id) { result }
+    if @time_order.is_valid() and identical(step.label, id.local()) { result }
   }
 
-  @position_of(id) is some(at) and @history.step(at).action is :insertion(_, :kept)
+  @position_of(id.local()) is some(at) and @history.step(at).action is :insertion(_, :kept)
 }
 
 // The least item in the present queue.
@@ -184,7 +185,7 @@ pub fn PlainQueue.entries(self) -> List<Entry<Item, Time>> {
     }
   }
 
-  var kept = List<Step<Item, Id<Time>>>()
+  var kept = List<Step<Item, local.Id<Time>>>()
   @history.collect_kept(edit kept, proof_only(@item_order))
   var found = kept.map(step => entry_of(step))
   prove identical(found.map(entry => entry.step()), kept)
@@ -192,7 +193,7 @@ pub fn PlainQueue.entries(self) -> List<Entry<Item, Time>> {
   found
 }
 
-fn PlainQueue.position_of(self, id: Id<Time>) -> Size? {
+fn PlainQueue.position_of(self, id: local.Id<Time>) -> Size? {
   claim if result is some(at) {
     at < @steps().size and @steps()[at].label.serial == id.serial
   }
@@ -210,7 +211,7 @@ fn PlainQueue.position_of(self, id: Id<Time>) -> Size? {
 }
 
 // The order of the history, which is by time, and then by the order of recording.
-fn precedes<Time: Owned>(a: Id<Time>, b: Id<Time>, order: Order<Time>) -> Bool {
+fn precedes<Time: Owned>(a: local.Id<Time>, b: local.Id<Time>, order: Order<Time>) -> Bool {
   if a.serial < b.serial { not order.before(b.time, a.time) } else { order.before(a.time, b.time) }
 }
 
@@ -223,18 +224,18 @@ fn PlainQueue.gap_after(self, time: Time) -> Size {
   @history.partition_point(id => not @time_order.before(time, id.time))
 }
 
-fn PlainQueue.next_id(self, take time: Time) -> Id<Time> { Id.new(time, @next_serial) }
+fn PlainQueue.next_id(self, take time: Time) -> local.Id<Time> { local.Id.new(time, @next_serial) }
 
 fn entry_of<Item: Owned + Copy, Time: Owned + Copy>(
-  step: Step<Item, Id<Time>>,
+  step: Step<Item, local.Id<Time>>,
 ) -> Entry<Item, Time> {
   :insertion(item, _) = step.action else panic("only an insertion has an item")
-  Entry { id: step.label, item: item.value }
+  Entry { id: Id.of(step.label), item: item.value }
 }
 
 // The claims above are written in terms of these definitions, and those that are imported.
 
-spec fn PlainQueue.steps(self) -> [Step<Item, Id<Time>>] { @history.steps() }
+spec fn PlainQueue.steps(self) -> [Step<Item, local.Id<Time>>] { @history.steps() }
 
 spec fn PlainQueue.has_valid_orders(self) -> Bool {
   @item_order.is_valid() and @time_order.is_valid()
@@ -245,7 +246,7 @@ spec fn PlainQueue.with_operation(
   self,
   time: Time,
   action: Action<Item>,
-) -> [Step<Item, Id<Time>>] {
-  step = Step { label: Id.new(time, @next_serial), action }
+) -> [Step<Item, local.Id<Time>>] {
+  step = Step { label: local.Id.new(time, @next_serial), action }
   inserted(@steps(), gap_for(@steps(), time, @time_order), step)
 }
