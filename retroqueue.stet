@@ -57,6 +57,7 @@ Refusal is Shown {
 }
 
 pub type RetroQueue<Item: Owned + Copy, Time: Owned + Copy> {
+  number: Int,
   item_order: Order<Item>,
   time_order: Order<Time>,
   // There's none before the first insertion, since it needs a time to fill its spare room with.
@@ -94,12 +95,14 @@ pub type RetroQueue<Item: Owned + Copy, Time: Owned + Copy> {
 pub fn RetroQueue.new(
   take item_before: fn(Item, Item) -> Bool,
   take time_before: fn(Time, Time) -> Bool,
+  number: Int = 0,
 ) -> RetroQueue<Item, Time> {
   claim result.steps().size == 0 and result.next_serial == 0
   claim identical(result.item_order.before, old item_before)
   claim identical(result.time_order.before, old time_before)
 
   RetroQueue {
+    number,
     item_order: Order { before: item_before },
     time_order: Order { before: time_before },
     history: none,

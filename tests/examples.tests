@@ -7,6 +7,8 @@ fn less(a: Int, b: Int) -> Bool { a < b }
 
 fn new_queue() -> RetroQueue<Int, Int> { RetroQueue<Int, Int>.new(less, less) }
 
+fn numbered(number: Int) -> RetroQueue<Int, Int> { RetroQueue<Int, Int>.new(less, less, number) }
+
 // Describes a change by its direction, its item and the time of that item's insertion.
 fn shown(change: Change<Int, Int>) -> Text {
   match change {
@@ -95,6 +97,32 @@ test "a withdrawn id doesn't reach an identical operation that's recorded later"
   expect second.id != first.id
   expect queue.withdraw(first.id) fails :unknown_id
   expect queue.size == 1
+}
+
+test "a queue refuses another's id, and keeps its own item" {
+  var milk = numbered(1), eggs = numbered(2)
+  (m, e) = (milk.insert(10, 5).id, eggs.insert(10, 99).id)
+  expect eggs.withdraw(m) fails :unknown_id
+  expect not eggs.has(m) and eggs.has(e) and eggs.min()?.item == 99
+  expect shown(milk.withdraw(m)) == "-5 from 10"
+  expect shown(eggs.withdraw(e)) == "-99 from 10"
+}
+
+test "the ids of two queues differ" {
+  var milk = numbered(1), eggs = numbered(2)
+  (m, e) = (milk.insert(10, 5).id, eggs.insert(10, 99).id)
+  expect m != e and Set.of([m, e]).size == 2
+}
+
+test "another queue's id is unknown, even where the queue's own would leave it empty" {
+  var milk = numbered(1), eggs = numbered(2)
+  (m, e) = (milk.insert(10, 5).id, eggs.insert(10, 99).id)
+  (r, s) = (milk.remove_min(20).id, eggs.remove_min(20).id)
+  expect eggs.withdraw(m) fails :unknown_id
+  expect eggs.withdraw(e) fails :empty_queue
+  expect eggs.withdraw(r) fails :unknown_id
+  expect eggs.is_empty()
+  expect shown(eggs.withdraw(s)) == "+99 from 10"
 }
 
 expect "{Refusal.empty_queue}" == "a removal would face an empty queue"
