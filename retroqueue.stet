@@ -57,7 +57,7 @@ Refusal is Shown {
 }
 
 pub type RetroQueue<Item: Owned + Copy, Time: Owned + Copy> {
-  number: Int,
+  internal readonly number: Int,
   item_order: Order<Item>,
   time_order: Order<Time>,
   // There's none before the first insertion, since it needs a time to fill its spare room with.

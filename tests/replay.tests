@@ -89,14 +89,45 @@ fn Trial.compare(self) {
 type Small = Int where 0 <= it < 60
 type Amendment = insert(Small, Small) | remove_min(Small) | withdraw(Small)
 
+fn Trial.amend(edit self, amendment: Amendment) {
+  match amendment {
+    :insert(time, item) => @record(time, item)
+    :remove_min(time) => @record(time, none)
+    :withdraw(pick) => @withdraw(pick % (@ids.size + 1))
+  }
+}
+
 test "any amendments agree with a replay" (amendments: List<Amendment>) {
   var trial = Trial {}
-  for amendment in amendments {
-    match amendment {
-      :insert(time, item) => trial.record(time, item)
-      :remove_min(time) => trial.record(time, none)
-      :withdraw(pick) => trial.withdraw(pick % (trial.ids.size + 1))
-    }
+  for amendment in amendments { trial.amend(amendment) }
+}
+
+fn Trial.refuse(edit self, others_ids: [Id<Int>]) {
+  for id in others_ids {
+    expect not @queue.has(id) and not @ids.has(id)
+    expect @queue.withdraw(id) fails :unknown_id
+  }
+
+  @compare()
+}
+
+type Target = first | second | both
+type NonZero = Int where it != 0
+
+// The model knows nothing of numbers, so they can't affect a change either. An amendment to both
+// queues gives them operations that are alike.
+test "two queues each agree with a replay, and refuse all of the other's ids" (
+  number: Int,
+  difference: NonZero,
+  amendments: List<(Target, Amendment)>,
+) {
+  var first = Trial { queue: RetroQueue<Int, Int>.new(by_tens, by_tens, number) }
+  var second = Trial { queue: RetroQueue<Int, Int>.new(by_tens, by_tens, number +% difference) }
+  for (target, amendment) in amendments {
+    if target is not :second { first.amend(amendment) }
+    if target is not :first { second.amend(amendment) }
+    first.refuse(second.ids)
+    second.refuse(first.ids)
   }
 }
 
