@@ -16,7 +16,12 @@ type Queue = RetroQueue<Int, Int>
 // Whatever two queues have recorded, if their numbers differ then no id that one gives out can
 // reach anything in the other. There's a claim for each call that gives ids.
 
-pub fn ids_of_insert_are_refused(edit giver: Queue, edit other: Queue, time: Int, item: Int) -> Bool {
+pub fn ids_of_insert_are_refused(
+  edit giver: Queue,
+  edit other: Queue,
+  time: Int,
+  item: Int,
+) -> Bool {
   claim if giver.number != other.number { result and identical(other, old other) }
 
   receipt = giver.insert(time, item)

@@ -18,25 +18,29 @@ import ./internal/replay { have_same_operations, is_replay_of, keeps_one_more, p
 import ./internal/settled { settled_is_replay }
 import ./internal/steps { Action, Order, Step, inserted, is_closest }
 
-// Identifies a recorded operation. Use it only with the queue that it came from, or a copy of that
-// queue that's made later. Any other queue may take it for one of its own.
-pub type Id<Time: Owned> { pub readonly time: Time, internal serial: Serial }
+// Identifies a recorded operation. A queue with another number refuses it, but any queue with the
+// same number may take it for one of its own.
+pub type Id<Time: Owned> {
+  pub readonly time: Time,
+  // The number of the queue that gave it.
+  pub readonly queue_number: Int,
+  internal serial: Serial,
+}
 
 Id is Equal
 
-internal inline fn Id.of(take id: local.Id<Time>) -> Id<Time> {
-  Id { time: id.time, serial: id.serial }
-}
-
-internal inline fn Id.local<Time: Owned + Copy>(self) -> local.Id<Time> {
-  local.Id.new(@time, @serial)
+internal inline fn Id.of(take id: local.Id<Time>, queue_number: Int) -> Id<Time> {
+  Id { time: id.time, queue_number, serial: id.serial }
 }
 
 // An item, and the id of the insertion that brought it, which tells it from any equal item.
 pub data Entry<Item: Owned, Time: Owned> { id: Id<Time>, item: Item }
 
-internal inline fn Entry.of(take entry: local.Entry<Item, Time>) -> Entry<Item, Time> {
-  Entry { id: Id.of(entry.id), item: entry.item }
+internal inline fn Entry.of(
+  take entry: local.Entry<Item, Time>,
+  queue_number: Int,
+) -> Entry<Item, Time> {
+  Entry { id: Id.of(entry.id, queue_number), item: entry.item }
 }
 
 // What an amendment did to the present queue.
@@ -85,6 +89,7 @@ pub type RetroQueue<Item: Owned + Copy, Time: Owned + Copy> {
     history.is_sound(@item_order)
       and if @time_order.is_valid() { history.is_bounded(@next_serial, @time_order) }
   }
+  claim every method { @number == old @number }
   claim every method {
     identical(@item_order, old @item_order) and identical(@time_order, old @time_order)
   }
@@ -92,12 +97,15 @@ pub type RetroQueue<Item: Owned + Copy, Time: Owned + Copy> {
 // Each function says whether its first argument comes strictly before its second, as `<` does. A
 // comparison such as `<=` would give wrong answers, so recording an operation panics if it sees
 // one.
+//
+// The queue's ids carry its number, and it refuses those that carry another. So give each queue its
+// own. A copy has the same number as its original.
 pub fn RetroQueue.new(
   take item_before: fn(Item, Item) -> Bool,
   take time_before: fn(Time, Time) -> Bool,
   number: Int = 0,
 ) -> RetroQueue<Item, Time> {
-  claim result.steps().size == 0 and result.next_serial == 0
+  claim result.steps().size == 0 and result.next_serial == 0 and result.number == number
   claim identical(result.item_order.before, old item_before)
   claim identical(result.time_order.before, old time_before)
 
@@ -118,7 +126,8 @@ pub simd fn RetroQueue.insert(edit self, take time: Time, take item: Item) -> Re
 
   claim if @has_valid_orders() { is_replay_of(@steps(), amended, @item_order) }
   claim result.change is :entered(_) and is_only_change(result.change, (old self).steps(), @steps())
-  claim identical(result.id, Id { time: old time, serial: old @next_serial })
+  claim result.id.queue_number == @number and result.change.id().queue_number == @number
+  claim identical(result.id.label(), local.Id { time: old time, serial: old @next_serial })
     and @next_serial == old @next_serial + 1
 
   claim never panics except [is_not_strict, history_is_full, "deep recursion"]
@@ -151,7 +160,7 @@ pub simd fn RetroQueue.insert(edit self, take time: Time, take item: Item) -> Re
   proof recorded(was, history.steps(), at, step, @item_order, @time_order)
   @next_serial += 1
   @size = Size.of(@size + 1) else history_is_full(proof_only(Recorded { operations: @size }))
-  Receipt { id: Id.of(id), change: :entered(Entry.of(entered)) }
+  Receipt { id: Id.of(id, @number), change: :entered(Entry.of(entered, @number)) }
 }
 
 // Records that the minimum was removed at this time. The item that leaves the present queue needn't
@@ -172,7 +181,11 @@ pub simd fn RetroQueue.remove_min(edit self, take time: Time) -> Receipt<Item, T
   }
 
   claim if succeeds {
-    identical(result.id, Id { time: old time, serial: old @next_serial })
+    result.id.queue_number == @number and result.change.id().queue_number == @number
+  }
+
+  claim if succeeds {
+    identical(result.id.label(), local.Id { time: old time, serial: old @next_serial })
       and @next_serial == old @next_serial + 1
   }
 
@@ -201,7 +214,7 @@ pub simd fn RetroQueue.remove_min(edit self, take time: Time) -> Receipt<Item, T
   proof recorded(was, history.steps(), at, step, @item_order, @time_order)
   @next_serial += 1
   @size -= 1
-  Receipt { id: Id.of(id), change: :left(Entry.of(left)) }
+  Receipt { id: Id.of(id, @number), change: :left(Entry.of(left, @number)) }
 }
 
 // Takes an operation out of the history. Withdrawing a removal makes an item enter the present
@@ -210,7 +223,7 @@ pub simd fn RetroQueue.withdraw(edit self, id: Id<Time>) -> Change<Item, Time> f
   spec was = (old self).steps()
 
   claim every at in 0..was.size {
-    if @has_valid_orders() and identical(was[at].label, id.local()) {
+    if @has_valid_orders() and id.queue_number == @number and identical(was[at].label, id.label()) {
       if starves(was.without(at), was.size - 1, @item_order) {
         fails :empty_queue
       } else {
@@ -219,30 +232,32 @@ pub simd fn RetroQueue.withdraw(edit self, id: Id<Time>) -> Change<Item, Time> f
     }
   }
 
-  claim if not has_serial(was, id.serial) { fails :unknown_id }
+  claim if id.queue_number != @number or not has_serial(was, id.serial) { fails :unknown_id }
   claim if succeeds {
     is_only_change(result, was, @steps()) and not has_serial(@steps(), id.serial)
   }
 
+  claim if succeeds { result.id().queue_number == @number }
   claim if fails { identical(self, old self) }
   claim @next_serial == old @next_serial
 
   claim never panics except [history_is_full, "deep recursion"]
   claim terminates
 
-  proof can_find(self, id.local())
+  own = @own_id(id) else fail Refusal.unknown_id
+  proof can_find(self, own)
   edit history = @history else fail Refusal.unknown_id
-  place = history.find(id.local(), @time_order) else fail Refusal.unknown_id
+  place = history.find(own, @time_order) else fail Refusal.unknown_id
   spec position = history.position(place)
   fate = history.fate(place)
   changed = history.withdraw(place, fate, @item_order) else fail Refusal.empty_queue
   proof withdrawn(was, history.steps(), position, @item_order, @time_order)
   if fate is none {
     @size = Size.of(@size + 1) else history_is_full(proof_only(Recorded { operations: @size }))
-    :entered(Entry.of(changed))
+    :entered(Entry.of(changed, @number))
   } else {
     @size -= 1
-    :left(Entry.of(changed))
+    :left(Entry.of(changed, @number))
   }
 }
 
@@ -250,22 +265,29 @@ pub fn RetroQueue.is_empty(self) -> Bool { @size == 0 }
 
 // Whether this is the id of an insertion whose item is in the present queue.
 pub simd fn RetroQueue.has(self, id: Id<Time>) -> Bool {
-  claim if result { has_serial(present(@steps()), id.serial) }
+  claim if result {
+    id.queue_number == @number and has_serial(present(@steps()), id.serial)
+  }
+
   claim every step in present(@steps()) {
-    if @time_order.is_valid() and identical(step.label, id.local()) { result }
+    if @time_order.is_valid() and id.queue_number == @number and identical(step.label, id.label()) {
+      result
+    }
   }
 
   claim never panics
   claim terminates
 
-  proof can_find(self, id.local())
+  own = @own_id(id) else return false
+  proof can_find(self, own)
   history = @history else return false
-  history.find(id.local(), @time_order) is some(place) and history.fate(place) == :kept
+  history.find(own, @time_order) is some(place) and history.fate(place) == :kept
 }
 
 // The least item in the present queue.
 pub fn RetroQueue.min(self) -> Entry<Item, Time>? {
   claim (result is none) == (@size == 0)
+  claim if result is some(entry) { entry.id.queue_number == @number }
   claim if @item_order.is_valid() and result is some(entry) {
     any at, step in @steps() {
       identical(step, entry.step())
@@ -276,12 +298,14 @@ pub fn RetroQueue.min(self) -> Entry<Item, Time>? {
   claim never panics
   claim terminates
 
-  Entry.of(try (try @history).least_kept(@item_order))
+  least = try (try @history).least_kept(@item_order)
+  Entry.of(least, @number)
 }
 
 // All that's in the present queue, in the order that it would be removed.
 pub fn RetroQueue.entries(self) -> List<Entry<Item, Time>> {
   claim is_permutation(result.map(entry => entry.step()), present(@steps()))
+  claim every entry in result { entry.id.queue_number == @number }
   claim every later in 0..result.size {
     every earlier in 0..later {
       if @item_order.is_valid() {
@@ -294,7 +318,7 @@ pub fn RetroQueue.entries(self) -> List<Entry<Item, Time>> {
   claim every later in 0..result.size {
     every earlier in 0..later {
       if @has_valid_orders() and not @item_order.before(result[earlier].item, result[later].item) {
-        is_earlier(result[earlier].id.local(), result[later].id.local(), @time_order)
+        is_earlier(result[earlier].id.label(), result[later].id.label(), @time_order)
       }
     }
   }
@@ -316,7 +340,7 @@ pub fn RetroQueue.entries(self) -> List<Entry<Item, Time>> {
 
   var entries = List<Entry<Item, Time>>()
   entries.reserve_exact(found.size)
-  for entry in take found { entries.push(Entry.of(entry)) }
+  for entry in take found { entries.push(Entry.of(entry, @number)) }
   entries
 }
 
@@ -327,6 +351,11 @@ inline fn RetroQueue.next_id(self, take time: Time) -> local.Id<Time> {
   }
 
   local.Id { time, serial: @next_serial }
+}
+
+// The id as the history knows it, or none if it's from a queue with another number.
+inline fn RetroQueue.own_id(self, id: Id<Time>) -> local.Id<Time>? {
+  if id.queue_number == @number { local.Id.new(id.time, id.serial) } else { none }
 }
 
 type Comparison = item_before | time_before
@@ -423,5 +452,16 @@ internal spec fn is_only_change<Item: Owned + Copy, Time: Owned + Copy>(
 internal spec fn Entry.step<Item: Owned + Copy, Time: Owned + Copy>(
   self,
 ) -> Step<Item, local.Id<Time>> {
-  Step { label: @id.local(), action: :insertion(Frozen.of(@item), :kept) }
+  Step { label: @id.label(), action: :insertion(Frozen.of(@item), :kept) }
+}
+
+// What labels this id's step, in the history of the queue that gave it.
+internal spec fn Id.label<Time: Owned + Copy>(self) -> local.Id<Time> {
+  local.Id { time: @time, serial: @serial }
+}
+
+internal spec fn Change.id(self) -> Id<Time> {
+  match self {
+    :entered(entry) | :left(entry) => entry.id
+  }
 }

@@ -20,11 +20,12 @@ type Trial<T: Owned + Copy + Equal> {
   rng: random.Rng,
 }
 
+// The seed is also the number of both queues.
 fn Trial.new(seed: Int, take of: fn(Int) -> T, take before: fn(T, T) -> Bool) -> Trial<T> {
   Trial {
     of,
-    fast: RetroQueue<T, T>.new(before, before),
-    plain: PlainQueue<T, T>.new(before, before),
+    fast: RetroQueue<T, T>.new(before, before, seed),
+    plain: PlainQueue<T, T>.new(before, before, seed),
     rng: random.new(seed),
   }
 }
@@ -177,6 +178,14 @@ test "a deep history of texts outlasts the queue that it's copied from" {
   original.shrink()
   original.shrink()
   trial.grow(5000, :shuffled, :scattered, 48)
+  trial.shrink()
+}
+
+test "a long history refuses the ids of another, as the plain version's does" {
+  var trial = with_texts(1), other = with_texts(2)
+  trial.grow(5000, :in_order, :few, 48)
+  other.grow(5000, :in_order, :few, 48)
+  trial.ids.extend(other.ids)
   trial.shrink()
 }
 

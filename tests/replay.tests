@@ -129,6 +129,8 @@ test "two queues each agree with a replay, and refuse all of the other's ids" (
     first.refuse(second.ids)
     second.refuse(first.ids)
   }
+
+  expect first.ids.all(id => id.queue_number == number)
 }
 
 // Tries every amendment of a trial, with three times and two items, and then every one of those.

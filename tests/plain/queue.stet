@@ -13,6 +13,7 @@ import ../../retroqueue {
 }
 
 pub type PlainQueue<Item: Owned + Copy, Time: Owned + Copy> {
+  number: Int,
   item_order: Order<Item>,
   time_order: Order<Time>,
   history: Tree<Item, local.Id<Time>>,
@@ -30,6 +31,7 @@ pub type PlainQueue<Item: Owned + Copy, Time: Owned + Copy> {
   claim if @time_order.is_valid() { is_chronological(@history.steps(), @time_order) }
   claim has_unique_serials(@history.steps(), @next_serial)
   claim amend.is_consistent(@history, @item_order)
+  claim every method { @number == old @number }
   claim every method {
     identical(@item_order, old @item_order) and identical(@time_order, old @time_order)
   }
@@ -40,12 +42,14 @@ pub type PlainQueue<Item: Owned + Copy, Time: Owned + Copy> {
 pub fn PlainQueue.new(
   take item_before: fn(Item, Item) -> Bool,
   take time_before: fn(Time, Time) -> Bool,
+  number: Int = 0,
 ) -> PlainQueue<Item, Time> {
-  claim result.steps().size == 0 and result.next_serial == 0
+  claim result.steps().size == 0 and result.next_serial == 0 and result.number == number
   claim identical(result.item_order.before, old item_before)
   claim identical(result.time_order.before, old time_before)
 
   PlainQueue {
+    number,
     item_order: Order { before: item_before },
     time_order: Order { before: time_before },
     history: Tree.new(),
@@ -61,7 +65,8 @@ pub fn PlainQueue.insert(edit self, take time: Time, take item: Item) -> Receipt
 
   claim if @has_valid_orders() { is_replay_of(@steps(), amended, @item_order) }
   claim result.change is :entered(_) and is_only_change(result.change, (old self).steps(), @steps())
-  claim identical(result.id.local(), local.Id.new(old time, old @next_serial))
+  claim result.id.queue_number == @number and result.change.id().queue_number == @number
+  claim identical(result.id.label(), local.Id.new(old time, old @next_serial))
     and @next_serial == old @next_serial + 1
 
   if @item_order.before(item, item) { panic("item_before has to be strict, as < is") }
@@ -73,7 +78,7 @@ pub fn PlainQueue.insert(edit self, take time: Time, take item: Item) -> Receipt
   proof recorded(was, @history.steps(), gap, step, @item_order, @time_order)
   @next_serial += 1
   @size += 1
-  Receipt { id: Id.of(id), change: :entered(entry_of(entered)) }
+  Receipt { id: Id.of(id, @number), change: :entered(entry_of(entered, @number)) }
 }
 
 // Records that the minimum was removed at this time. The item that leaves the present queue needn't
@@ -94,7 +99,11 @@ pub fn PlainQueue.remove_min(edit self, take time: Time) -> Receipt<Item, Time> 
   }
 
   claim if succeeds {
-    identical(result.id.local(), local.Id.new(old time, old @next_serial))
+    result.id.queue_number == @number and result.change.id().queue_number == @number
+  }
+
+  claim if succeeds {
+    identical(result.id.label(), local.Id.new(old time, old @next_serial))
       and @next_serial == old @next_serial + 1
   }
 
@@ -114,7 +123,7 @@ pub fn PlainQueue.remove_min(edit self, take time: Time) -> Receipt<Item, Time> 
   )
   @next_serial += 1
   @size -= 1
-  Receipt { id: Id.of(id), change: :left(entry_of(left)) }
+  Receipt { id: Id.of(id, @number), change: :left(entry_of(left, @number)) }
 }
 
 // Takes an operation out of the history. Withdrawing a removal makes an item enter the present
@@ -123,7 +132,7 @@ pub fn PlainQueue.withdraw(edit self, id: Id<Time>) -> Change<Item, Time> fails 
   spec was = (old self).steps()
 
   claim every at in 0..was.size {
-    if @has_valid_orders() and identical(was[at].label, id.local()) {
+    if @has_valid_orders() and id.queue_number == @number and identical(was[at].label, id.label()) {
       if starves(was.without(at), was.size - 1, @item_order) {
         fails :empty_queue
       } else {
@@ -132,37 +141,47 @@ pub fn PlainQueue.withdraw(edit self, id: Id<Time>) -> Change<Item, Time> fails 
     }
   }
 
-  claim if not has_serial(was, id.serial) { fails :unknown_id }
+  claim if id.queue_number != @number or not has_serial(was, id.serial) { fails :unknown_id }
   claim if succeeds {
     is_only_change(result, was, @steps()) and not has_serial(@steps(), id.serial)
   }
 
+  claim if succeeds { result.id().queue_number == @number }
   claim if fails { identical(self, old self) }
   claim @next_serial == old @next_serial
 
-  at = @position_of(id.local()) else fail Refusal.unknown_id
+  if id.queue_number != @number { fail Refusal.unknown_id }
+  at = @position_of(local.Id.new(id.time, id.serial)) else fail Refusal.unknown_id
   is_removal = @history.step(at).action is :removal
   changed = amend.withdraw(edit @history, at, @item_order) else fail Refusal.empty_queue
   proof withdrawn(was, @history.steps(), at, @item_order, @time_order)
   @size += if is_removal { 1 } else { -1 }
-  if is_removal { :entered(entry_of(changed)) } else { :left(entry_of(changed)) }
+  if is_removal { :entered(entry_of(changed, @number)) } else { :left(entry_of(changed, @number)) }
 }
 
 pub fn PlainQueue.is_empty(self) -> Bool { @size == 0 }
 
 // Whether this is the id of an insertion whose item is in the present queue.
 pub fn PlainQueue.has(self, id: Id<Time>) -> Bool {
-  claim if result { has_serial(present(@steps()), id.serial) }
-  claim every step in present(@steps()) {
-    if @time_order.is_valid() and identical(step.label, id.local()) { result }
+  claim if result {
+    id.queue_number == @number and has_serial(present(@steps()), id.serial)
   }
 
-  @position_of(id.local()) is some(at) and @history.step(at).action is :insertion(_, :kept)
+  claim every step in present(@steps()) {
+    if @time_order.is_valid() and id.queue_number == @number and identical(step.label, id.label()) {
+      result
+    }
+  }
+
+  if id.queue_number != @number { return false }
+  @position_of(local.Id.new(id.time, id.serial)) is some(at)
+    and @history.step(at).action is :insertion(_, :kept)
 }
 
 // The least item in the present queue.
 pub fn PlainQueue.min(self) -> Entry<Item, Time>? {
   claim (result is none) == (@size == 0)
+  claim if result is some(entry) { entry.id.queue_number == @number }
   claim if @item_order.is_valid() and result is some(entry) {
     any at, step in @steps() {
       identical(step, entry.step())
@@ -171,12 +190,13 @@ pub fn PlainQueue.min(self) -> Entry<Item, Time>? {
   }
 
   least = try @history.pick(:kept, 0, @history.size(), @item_order)
-  entry_of(@history.step(least.at))
+  entry_of(@history.step(least.at), @number)
 }
 
 // All that's in the present queue, in the order that it would be removed.
 pub fn PlainQueue.entries(self) -> List<Entry<Item, Time>> {
   claim is_permutation(result.map(entry => entry.step()), present(@steps()))
+  claim every entry in result { entry.id.queue_number == @number }
   claim every later in 0..result.size {
     every earlier in 0..later {
       if @item_order.is_valid() {
@@ -187,7 +207,7 @@ pub fn PlainQueue.entries(self) -> List<Entry<Item, Time>> {
 
   var kept = List<Step<Item, local.Id<Time>>>()
   @history.collect_kept(edit kept, proof_only(@item_order))
-  var found = kept.map(step => entry_of(step))
+  var found = kept.map(step => entry_of(step, @number))
   prove identical(found.map(entry => entry.step()), kept)
   found.sort_with((a, b) => @item_order.before(a.item, b.item))
   found
@@ -228,9 +248,10 @@ fn PlainQueue.next_id(self, take time: Time) -> local.Id<Time> { local.Id.new(ti
 
 fn entry_of<Item: Owned + Copy, Time: Owned + Copy>(
   step: Step<Item, local.Id<Time>>,
+  number: Int,
 ) -> Entry<Item, Time> {
   :insertion(item, _) = step.action else panic("only an insertion has an item")
-  Entry { id: Id.of(step.label), item: item.value }
+  Entry { id: Id.of(step.label, number), item: item.value }
 }
 
 // The claims above are written in terms of these definitions, and those that are imported.
