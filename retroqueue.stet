@@ -338,10 +338,22 @@ pub fn RetroQueue.entries(self) -> List<Entry<Item, Time>> {
     keeps_ties(found, listed, (a, b) => @item_order.before(a.item, b.item))
   }
 
-  var entries = List<Entry<Item, Time>>()
-  entries.reserve_exact(found.size)
-  for entry in take found { entries.push(Entry.of(entry, @number)) }
-  entries
+  prove is_permutation(found.map(entry => entry.step()), present(@steps()))
+  all_numbered(found, @number)
+}
+
+// This moves the items and times, which `map` would copy.
+fn all_numbered<Item: Owned + Copy, Time: Owned + Copy>(
+  take entries: List<local.Entry<Item, Time>>,
+  queue_number: Int,
+) -> List<Entry<Item, Time>> {
+  claim identical(result, (old entries).map(entry => Entry.of(entry, queue_number)))
+  claim identical(result.map(entry => entry.step()), (old entries).map(entry => entry.step()))
+
+  var numbered = List<Entry<Item, Time>>()
+  numbered.reserve_exact(entries.size)
+  for entry in take entries { numbered.push(Entry.of(entry, queue_number)) }
+  numbered
 }
 
 inline fn RetroQueue.next_id(self, take time: Time) -> local.Id<Time> {
