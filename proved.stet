@@ -1,4 +1,5 @@
 // This file is only here for its proofs, and the package's users can't import it.
+import ./internal/local
 import ./internal/steps { Order }
 import ./retroqueue { Change, Id, RetroQueue }
 
@@ -66,5 +67,44 @@ fn refuses(edit queue: Queue, id: Id<Int>) -> Bool {
 fn id_in(change: Change<Int, Int>) -> Id<Int> {
   match change {
     :entered(entry) | :left(entry) => entry.id
+  }
+}
+
+// Two queues that differ only in their numbers report the same change for an amendment, and then
+// still differ only in their numbers.
+
+pub fn insert_ignores_number(
+  edit a: Queue,
+  edit b: Queue,
+  time: Int,
+  item: Int,
+) -> ProofOnly<Bool> {
+  claim if (old a).is_like(old b) { result and a.is_like(b) }
+
+  (first, second) = (a.insert(time, item), b.insert(time, item))
+  proof_only(are_alike(first.change, second.change))
+}
+
+pub fn remove_min_ignores_number(edit a: Queue, edit b: Queue, time: Int) -> ProofOnly<Bool> {
+  claim if (old a).is_like(old b) { result and a.is_like(b) }
+
+  first: Change<Int, Int>? = a.remove_min(time).change catch _ { none }
+  second: Change<Int, Int>? = b.remove_min(time).change catch _ { none }
+  proof_only(are_alike(first, second))
+}
+
+pub fn withdraw_ignores_number(edit a: Queue, edit b: Queue, id: local.Id<Int>) -> ProofOnly<Bool> {
+  claim if (old a).is_like(old b) { result and a.is_like(b) }
+
+  first: Change<Int, Int>? = a.withdraw(Id.of(id, a.number)) catch _ { none }
+  second: Change<Int, Int>? = b.withdraw(Id.of(id, b.number)) catch _ { none }
+  proof_only(are_alike(first, second))
+}
+
+spec fn are_alike(a: Change<Int, Int>?, b: Change<Int, Int>?) -> Bool {
+  match (a, b) {
+    (some(:entered(x)), some(:entered(y))) | (some(:left(x)), some(:left(y))) =>
+      identical(x.step(), y.step())
+    else => a is none and b is none
   }
 }

@@ -477,3 +477,12 @@ internal spec fn Change.id(self) -> Id<Time> {
     :entered(entry) | :left(entry) => entry.id
   }
 }
+
+// Whether two queues differ in nothing but their numbers.
+internal spec fn RetroQueue.is_like(self, other: RetroQueue<Item, Time>) -> Bool {
+  identical(@item_order, other.item_order)
+    and identical(@time_order, other.time_order)
+    and identical(@history, other.history)
+    and @next_serial == other.next_serial
+    and @size == other.size
+}
