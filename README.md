@@ -22,11 +22,29 @@ fn main() {
 }
 ```
 
+If you keep several queues, give each its own number, and it refuses the others' ids.
+
+```stet
+import local/retroqueue { RetroQueue }
+
+fn less(a: Int, b: Int) -> Bool { a < b }
+
+fn main() {
+  var milk = RetroQueue<Int, Int>.new(less, less, number: 1)
+  var eggs = RetroQueue<Int, Int>.new(less, less, number: 2)
+  id = milk.insert(10, 5).id
+  _ = eggs.insert(10, 99)
+
+  // This is the wrong queue, so it fails with :unknown_id, and the 99 stays.
+  _ = eggs.withdraw(id) catch _ { Console.print("that id is from queue {id.queue_number}") }
+}
+```
+
 demo/main.stet is a longer example, about a warehouse.
 
 | Call | What it does |
 |-|-|
-| `new(item_before, time_before)` | Makes an empty queue, from two named functions that compare items and times. |
+| `new(item_before, time_before, number = 0)` | Makes an empty queue, from two named functions that compare items and times. Its number can be any Int, and never changes. |
 | `insert(time, item)` | Records an insertion, and returns its `id` and the `change`. |
 | `remove_min(time)` | Records a removal of the minimum, and returns its `id` and the `change`. |
 | `withdraw(id)` | Takes an operation out of the history, and returns the change. |
@@ -35,12 +53,13 @@ demo/main.stet is a longer example, about a warehouse.
 | `entries()` | Lists the present queue, in the order that it would be removed. |
 | `size`, `is_empty()` | Say how many items the present queue holds. |
 
-A change is `:entered(entry)` or `:left(entry)`. An entry has a copy of the `item`, and the `id` of its insertion, whose `time` you can read.
+A change is `:entered(entry)` or `:left(entry)`. An entry has a copy of the `item`, and the `id` of its insertion, whose `time` and `queue_number` you can read.
 
-- **Refusals.** `remove_min` and `withdraw` fail with `:empty_queue` if some removal would then face an empty queue. `withdraw` fails with `:unknown_id` if the operation is already gone. A refusal changes nothing.
+- **Refusals.** `remove_min` and `withdraw` fail with `:empty_queue` if some removal would then face an empty queue. `withdraw` fails with `:unknown_id` if the operation is already gone, or the id has another queue's number. A refusal changes nothing.
 - **Ties.** Operations at equal times happen in the order they were recorded. Of equal items, the one whose insertion is earlier in the history is removed first.
 - **Comparisons.** Each has to be a strict weak order, as a sort's does. `<` and `>` will do, but not `<=`, nor `<` on floats that may be NaN. Recording an operation panics if its item or time comes before itself, but no other mistake is caught, and one NaN can make the answers for other items wrong, even after it's withdrawn. If a float may be NaN, compare its `ordered_bits()`.
-- **Ids.** Use an id only with the queue that it came from. Another queue may have given the same id, and then withdraws its own operation with no error. A copy of a queue accepts the ids from before it was made, and from then on is another queue. So if you go back to a saved copy, drop the ids that you got since.
+- **Ids.** Every id carries its queue's number. Ids with different numbers are never equal, and `has` says false of one with another number. The number has no effect on order, ties or changes.
+- **Queues that share a number can't be told apart.** One may take the other's id for its own, and withdraw the wrong operation with no error. That includes all the queues that you give no number. It also includes a queue and its copy, once both record more: a copy has the same number, and accepts the ids from before it was made. So if you go back to a saved copy, drop the ids that you got since.
 - **Limits.** An amendment panics if the tree would need a twelfth level of branches, which takes over 100 billion operations, or once a queue has given 2^63 − 1 ids.
 - **Cost.** `size`, `is_empty` and `min` take constant time, `entries` takes O(log n) for each item that it lists, and the other calls take O(log n) at worst, for a history of n operations. The queue keeps copies of some items and times, so wrap a very large one in `Frozen`. From its first insertion it has room for 64 times, which is about 1 KB with Ints.
 
@@ -57,16 +76,18 @@ These were measured on one busy machine with AVX-512, where times drift by half.
 | A new queue and four amendments, with Ints | unusual.stet | 0.8 µs | 0.3 µs |
 | The same, with texts as items and times | unusual.stet | 1.8 µs | 2.4 µs |
 
-Those are from before the B-tree was proved. The changes for that cost the warehouse's stream about 3% in time, and 2 MB.
+Those are from before the B-tree was proved. The changes for that cost the warehouse's stream about 3% in time, and 2 MB. The queue's number in each id costs it another 3%, and 22 MB for the caller's ids. The history doesn't store the number.
 
 It's slower to compile. The first optimized build of a program with three types of queue takes about 40 s, against 1.4 s. Proving this whole folder with no cache takes about nine minutes on four cores, but an importer doesn't have to.
 
 ## What's proved and what's tested
-These are proved of the queue that you import, for any history. They're the claims in retroqueue.stet. The proofs are for Ints as items and times, under any valid comparisons, and again for the types and comparisons in bench/ and demo/, which include texts and records. Other types aren't covered.
+These are proved of the queue that you import, for any history. They're the claims in retroqueue.stet and proved.stet. The proofs are for Ints as items and times, under any valid comparisons, and again for the types and comparisons in bench/ and demo/, which include texts and records. Other types aren't covered.
 - After each amendment, the queue holds exactly what a replay of the amended history leaves, with ties settled as above.
 - Each accepted amendment makes exactly one item enter or leave, and reports that item. That's so even if a comparison isn't valid.
 - An amendment is refused with `:empty_queue` exactly when a removal in that replay would face an empty queue. A refusal changes nothing.
 - An id has the time that its operation was recorded for, and one queue never gives the same id twice. In that queue it withdraws the operation that it was given for, and after that it's refused with `:unknown_id`.
+- A queue's number never changes, and every id that it gives out carries that number. Given an id with another number, `withdraw` fails with `:unknown_id` and changes nothing, and `has` says false. So no id reaches anything in a queue whose number differs from its own queue's.
+- Two queues that differ only in their numbers accept the same amendments, and report the same changes apart from those numbers. This is proved for Ints alone.
 - `size` counts the present items, which is the number of insertions less the number of removals. `has` says whether an item is one of them, and `min` returns the next to be removed. `entries` lists them all, least first, with equal ones earliest first.
 - The tree is shallow after every call. If it has h levels of branches, the history has at least 32 × 9^(h − 1) operations.
 - Every call ends, if your comparisons do. None panics, unless a comparison panics or isn't strict, the history is too long (see Limits), or the stack or memory runs out.
@@ -75,7 +96,7 @@ These are proved of the queue that you import, for any history. They're the clai
 
 **Logarithmic time is only tested,** apart from the tree's height. test/work.py counts the work and the comparisons of 500 amendments, to histories of six shapes and of up to 64,000 operations, and limits their average to a multiple of log n. test/costliest.py limits the comparisons of every single amendment and query, as histories of those shapes grow to 40,000 operations and are withdrawn again. The counts are the same on any machine, and the limits are about half as much again as the costliest shape needs. Apart from its comparisons, nothing limits a single call's work. That the prefetching helps is only measured.
 
-The tests also compare every call with a separate replay, on generated amendments and on every run of five amendments in a small world. They compare every answer with that of the plain version in tests/plain, on histories of many shapes, of up to 100,000 amendments with Ints and 55,000 with texts, and by a digest on the warehouse's stream. They check the contents of histories of 500,000 operations.
+The tests also compare every call with a separate replay, on generated amendments and on every run of five amendments in a small world. That ids with different numbers are unequal is only tested, on pairs of queues with generated numbers and amendments. The tests compare every answer with that of the plain version in tests/plain, on histories of many shapes, of up to 100,000 amendments with Ints and 55,000 with texts, and by a digest on the warehouse's stream. They check the contents of histories of 500,000 operations.
 
 ## How it works
 Each insertion in the history is marked with whether its item is still in the queue. An amendment changes at most one other mark, and a tree over the history sums up enough to find which. The method is from Demaine, Iacono and Langerman, "Retroactive data structures" (2007).
@@ -85,9 +106,10 @@ The tree is a B-tree. A leaf has up to 62 operations, and is searched with vecto
 | Files | What they hold |
 |-|-|
 | retroqueue.stet | The interface, with its claims |
-| internal/steps, and history | The terms, and the three amendments |
+| internal/steps, internal/local and history | The terms, ids without their queue's number, and the three amendments |
 | btree, leaf, tournament, ids and internal/bits | The tree and its parts |
 | internal/replay | The definition of a replay, which the claims rest on |
 | tests/plain | The plain version |
-| internal/levels, settled, exchange, amendments and chronology, and proved.stet | Proofs about the method, on a plain list of steps |
+| internal/levels, settled, exchange, amendments and chronology | Proofs about the method, on a plain list of steps |
+| proved.stet | Claims about two queues, and that a valid comparison exists |
 | proofs/, and internal/runs | What each part of the tree keeps true, and the lemmas that its code cites |

@@ -1,5 +1,5 @@
 #!/bin/sh
-# Adds the package to a new project, and runs the example in README.md there. An import that starts
+# Adds the package to a new project, and runs the examples in README.md there. An import that starts
 # at the project's root, for one, works in this folder and breaks in a user's.
 set -e
 package=$PWD
@@ -8,10 +8,18 @@ trap 'rm -rf "$scratch"' EXIT
 stet new "$scratch/user" tool empty
 cd "$scratch/user"
 stet add "$package" local/retroqueue
-sed -n '/^```stet/,/^```$/p' "$package/README.md" | grep -v '^```' > src/main.stet
-answer=$(stet run src/main.stet)
-echo "$answer"
-test "$answer" = "$(printf '5 entered\n5 left')"
+
+# Runs the example at this position, and compares what it prints.
+example() {
+  awk -v wanted="$1" '/^```/ { inside = /stet/ && ++seen == wanted; next } inside' \
+    "$package/README.md" > src/main.stet
+  answer=$(stet run src/main.stet)
+  echo "$answer"
+  test "$answer" = "$2"
+}
+
+example 1 "$(printf '5 entered\n5 left')"
+example 2 "that id is from queue 1"
 
 # A `proved require` on a pub function would have every user prove the package again.
 rm -f src/main.tests
