@@ -26,21 +26,21 @@ pub fn ids_of_insert_are_refused(
   claim if giver.number != other.number { result and identical(other, old other) }
 
   receipt = giver.insert(time, item)
-  refuses(edit other, receipt.id) and refuses(edit other, id_in(receipt.change))
+  refuses(edit other, receipt.id) and refuses(edit other, receipt.change.id())
 }
 
 pub fn ids_of_remove_min_are_refused(edit giver: Queue, edit other: Queue, time: Int) -> Bool {
   claim if giver.number != other.number { result and identical(other, old other) }
 
   receipt = giver.remove_min(time) catch _ { return true }
-  refuses(edit other, receipt.id) and refuses(edit other, id_in(receipt.change))
+  refuses(edit other, receipt.id) and refuses(edit other, receipt.change.id())
 }
 
 pub fn id_of_withdraw_is_refused(edit giver: Queue, edit other: Queue, id: Id<Int>) -> Bool {
   claim if giver.number != other.number { result and identical(other, old other) }
 
   change = giver.withdraw(id) catch _ { return true }
-  refuses(edit other, id_in(change))
+  refuses(edit other, change.id())
 }
 
 pub fn id_of_min_is_refused(giver: Queue, edit other: Queue) -> Bool {
@@ -62,12 +62,6 @@ fn refuses(edit queue: Queue, id: Id<Int>) -> Bool {
   if queue.has(id) { return false }
   _ = queue.withdraw(id) catch refusal { return refusal is :unknown_id }
   false
-}
-
-fn id_in(change: Change<Int, Int>) -> Id<Int> {
-  match change {
-    :entered(entry) | :left(entry) => entry.id
-  }
 }
 
 // Two queues that differ only in their numbers report the same change for an amendment, and then

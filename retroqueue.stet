@@ -472,7 +472,7 @@ internal spec fn Id.label<Time: Owned + Copy>(self) -> local.Id<Time> {
   local.Id { time: @time, serial: @serial }
 }
 
-internal spec fn Change.id(self) -> Id<Time> {
+internal fn Change.id(self) -> read Id<Time> {
   match self {
     :entered(entry) | :left(entry) => entry.id
   }
