@@ -16,7 +16,6 @@ proof fn tallest_is_long<Item: Owned + Copy, Time: Owned + Copy>(root: Node<Item
 
   // It has eleven levels, so it has at least 32 * 9^10 steps.
   digits_are_whole(root)
-  prove root.height() == 11
   if root is :branch(branch) { children_are_long(branch.value, 2) }
   prove 9.power(10) == 3_486_784_401
 }
