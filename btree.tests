@@ -21,9 +21,9 @@ fn adding(step: Step<Int, Id<Int>>) -> Edit<Int, Int> {
 }
 
 // A tree, and a list that gets the same edits.
-type Trial { root: Node<Int, Int> = :empty, list: Steps = [], serial: Int = 0, rng: random.Rng }
+type Harness { root: Node<Int, Int> = :empty, list: Steps = [], serial: Int = 0, rng: random.Rng }
 
-fn Trial.any_step(edit self, time: Int) -> Step<Int, Id<Int>> {
+fn Harness.any_step(edit self, time: Int) -> Step<Int, Id<Int>> {
   item = Frozen.of(@rng.below(3000))
   action: Action<Int> = match @rng.below(3) {
     0 => :removal
@@ -35,12 +35,12 @@ fn Trial.any_step(edit self, time: Int) -> Step<Int, Id<Int>> {
   Step { label: Id.new(time, @serial), action }
 }
 
-fn Trial.place(self, at: Int) -> Place {
+fn Harness.place(self, at: Int) -> Place {
   @root.find(@list[at].label, times()) else panic("the tree has each step of the list")
 }
 
 // Each step that's pushed has its serial as its time.
-fn Trial.push(edit self) {
+fn Harness.push(edit self) {
   bound = @list.last()?.label else Id.new(0, 0)
   var leaf = Leaf<Int, Int>.new(0)
   for gap in 0..sealed_size {
@@ -52,24 +52,24 @@ fn Trial.push(edit self) {
   @root.push(Box.of(leaf), bound, order())
 }
 
-fn Trial.apply(edit self, place: Place, change: Edit<Int, Int>) {
+fn Harness.apply(edit self, place: Place, change: Edit<Int, Int>) {
   if @root.apply(place, change, order()).is_unbalanced { @root.rebalance(place, order()) }
 }
 
-fn Trial.insert(edit self, time: Int) {
+fn Harness.insert(edit self, time: Int) {
   step = @any_step(time)
   at = @list.partition_point(other => other.label.time <= time)
   @list.insert(at, step)
   @apply(@root.gap_after(time, times()), adding(step))
 }
 
-fn Trial.remove(edit self, at: Int) {
+fn Harness.remove(edit self, at: Int) {
   place = @place(at)
   expect @root.leaf_at(place).ids.get(slot_of(place)) == @list.remove(at).label
   @apply(place, :remove)
 }
 
-fn Trial.flip(edit self, at: Int) {
+fn Harness.flip(edit self, at: Int) {
   :insertion(item, was) = @list[at].action else return
   (place, fate): (Place, Fate) = (@place(at), if was is :kept { :removed } else { :kept })
   @list[at].action = :insertion(item, fate)
@@ -128,7 +128,7 @@ fn measured(node: Node<Int, Int>, shift: Int?) -> Steps {
   steps
 }
 
-fn Trial.compare(edit self) {
+fn Harness.compare(edit self) {
   expect measured(@root, none) == @list
   if not @list.is_empty() { @search_from(@rng.below(@list.size)) }
 
@@ -140,13 +140,13 @@ fn Trial.compare(edit self) {
 }
 
 // How many steps come before a gap.
-fn Trial.position(self, gap: Place) -> Int {
+fn Harness.position(self, gap: Place) -> Int {
   leaf = @root.leaf_at(gap)
   start = @list.partition_point(step => is_before(step.label, leaf.ids.get(0)))
   start + min(slot_of(gap), leaf.size())
 }
 
-fn Trial.search_from(self, at: Int) {
+fn Harness.search_from(self, at: Int) {
   var levels: List<Int> = [0]
   for step in @list { levels.push(levels[levels.size - 1] + step.rise()) }
   (gap, lowest) = (@place(at), @root.lowest())
@@ -167,21 +167,21 @@ fn Trial.search_from(self, at: Int) {
 // middle, at the end or anywhere.
 test "a tree agrees with a list, and stays in balance" {
   (pushes, grow_at, shrink_at) = (each(1, 70), each(0..=3), each(0..=3))
-  var trial = Trial { rng: random.new(grow_at * 4 + shrink_at) }
-  for _ in 0..pushes { trial.push() }
-  trial.compare()
+  var harness = Harness { rng: random.new(grow_at * 4 + shrink_at) }
+  for _ in 0..pushes { harness.push() }
+  harness.compare()
   for round in 0..2500 {
-    latest = trial.serial
-    trial.insert(if grow_at == 3 { trial.rng.below(latest) } else { latest * grow_at / 2 })
-    trial.flip(trial.rng.below(trial.list.size))
-    if round % 500 == 0 { trial.compare() }
+    latest = harness.serial
+    harness.insert(if grow_at == 3 { harness.rng.below(latest) } else { latest * grow_at / 2 })
+    harness.flip(harness.rng.below(harness.list.size))
+    if round % 500 == 0 { harness.compare() }
   }
 
-  trial.push()
-  for size in reverse 0..trial.list.size {
-    trial.remove(if shrink_at == 3 { trial.rng.below(size + 1) } else { size * shrink_at / 2 })
-    if size % 500 == 0 or size < 40 { trial.compare() }
+  harness.push()
+  for size in reverse 0..harness.list.size {
+    harness.remove(if shrink_at == 3 { harness.rng.below(size + 1) } else { size * shrink_at / 2 })
+    if size % 500 == 0 or size < 40 { harness.compare() }
   }
 
-  expect trial.root is :empty
+  expect harness.root is :empty
 }

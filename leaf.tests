@@ -9,18 +9,18 @@ fn by_last_bits(a: u8, b: u8) -> Bool { a % 4 < b % 4 }
 fn order() -> Order<u8> { Order { before: by_last_bits } }
 
 // A leaf, and a list that gets the same edits.
-type Trial {
+type Harness {
   leaf: Leaf<u8, Int> = Leaf.new(0),
   list: List<Step<u8, Id<Int>>> = [],
   serial: Int = 0,
 }
 
-fn Trial.levels(self) -> List<Int> {
+fn Harness.levels(self) -> List<Int> {
   List.filled_by(@list.size + 1, gap => @list[..gap].sum(step => step.rise()))
 }
 
 // The slots in from..to whose items have this fate, in the order that they'd be removed.
-fn Trial.ranked(self, fate: Fate, from: Int, to: Int) -> List<Int> {
+fn Harness.ranked(self, fate: Fate, from: Int, to: Int) -> List<Int> {
   var found = List<(u8, Int)>()
   for slot in from..to {
     if @list[slot].action is :insertion(item, own) and own == fate {
@@ -31,10 +31,10 @@ fn Trial.ranked(self, fate: Fate, from: Int, to: Int) -> List<Int> {
   found.sorted().map(pair => pair.1)
 }
 
-fn Trial.closest_id(self, fate: Fate) -> Id<Int>? { @leaf.ids.get(try @leaf.pick(fate)) }
+fn Harness.closest_id(self, fate: Fate) -> Id<Int>? { @leaf.ids.get(try @leaf.pick(fate)) }
 
 // Returns none if the edit doesn't apply, or reports no effect.
-fn Trial.apply(edit self, change: Move) -> Effect? {
+fn Harness.apply(edit self, change: Move) -> Effect? {
   match change {
     :insert(pick, action) => {
       if @list.size == leaf_capacity { return none }
@@ -59,14 +59,14 @@ fn Trial.apply(edit self, change: Move) -> Effect? {
     :split_and_join(pick) => {
       gap = Int(pick) % (@list.size + 1)
       later = @leaf.split_off(gap, order())
-      Trial { leaf: later, list: copy @list[gap..] }.compare()
+      Harness { leaf: later, list: copy @list[gap..] }.compare()
       @leaf.append(later, order())
       none
     }
   }
 }
 
-fn Trial.check(edit self, change: Move) {
+fn Harness.check(edit self, change: Move) {
   was = copy self
   if @apply(change) is some(effect) {
     expect @leaf.lowest == was.leaf.lowest + effect.rise * Int(effect.moves_lowest)
@@ -82,7 +82,7 @@ fn Trial.check(edit self, change: Move) {
   @compare()
 }
 
-fn Trial.compare(self) {
+fn Harness.compare(self) {
   levels = @levels()
   expect @leaf.size() == @list.size
   expect @leaf.rise() == levels.last() and @leaf.lowest == levels.min()
@@ -108,16 +108,16 @@ fn Trial.compare(self) {
 }
 
 test "a leaf agrees with a list, and reports each edit's effect" (edits: List<Move>) {
-  var trial = Trial {}
-  for change in edits { trial.check(change) }
+  var harness = Harness {}
+  for change in edits { harness.check(change) }
 }
 
 test "a leaf can be filled with one kind of step, and emptied" {
   item = Frozen.of(u8(7))
   action: Action<u8> = each(:removal, :insertion(item, :kept), :insertion(item, :removed))
-  var trial = Trial {}
-  for size in 0..leaf_capacity { trial.check(:insert(u8(size * size % 251), action)) }
-  trial.check(:flip(u8(leaf_capacity - 1)))
-  for size in reverse 0..leaf_capacity { trial.check(:remove(u8(size * (size % 2)))) }
-  expect trial.leaf.size() == 0
+  var harness = Harness {}
+  for size in 0..leaf_capacity { harness.check(:insert(u8(size * size % 251), action)) }
+  harness.check(:flip(u8(leaf_capacity - 1)))
+  for size in reverse 0..leaf_capacity { harness.check(:remove(u8(size * (size % 2)))) }
+  expect harness.leaf.size() == 0
 }

@@ -10,8 +10,8 @@ fn by_tens(a: Int, b: Int) -> Bool { a / 10 < b / 10 }
 type Arrival = in_order | mostly_on_time | newest_first | all_at_once | shuffled
 type Trend = rising | falling | scattered | few | equal
 
-// A trial chooses each time and item as a number, and turns that into a T.
-type Trial<T: Owned + Copy + Equal> {
+// A harness chooses each time and item as a number, and turns that into a T.
+type Harness<T: Owned + Copy + Equal> {
   of: fn(Int) -> T,
   fast: RetroQueue<T, T>,
   plain: PlainQueue<T, T>,
@@ -21,8 +21,8 @@ type Trial<T: Owned + Copy + Equal> {
 }
 
 // The seed is also the number of both queues.
-fn Trial.new(seed: Int, take of: fn(Int) -> T, take before: fn(T, T) -> Bool) -> Trial<T> {
-  Trial {
+fn Harness.new(seed: Int, take of: fn(Int) -> T, take before: fn(T, T) -> Bool) -> Harness<T> {
+  Harness {
     of,
     fast: RetroQueue<T, T>.new(before, before, seed),
     plain: PlainQueue<T, T>.new(before, before, seed),
@@ -32,16 +32,16 @@ fn Trial.new(seed: Int, take of: fn(Int) -> T, take before: fn(T, T) -> Bool) ->
 
 fn itself(number: Int) -> Int { number }
 
-fn with_numbers(seed: Int) -> Trial<Int> { Trial<Int>.new(seed, itself, by_tens) }
+fn with_numbers(seed: Int) -> Harness<Int> { Harness<Int>.new(seed, itself, by_tens) }
 
 // These are long enough to own memory. Their last digits tell apart the ones that tie.
 fn text_of(number: Int) -> Text { (number + 1_000_000_000).zero_pad(40) }
 
 fn by_first_digits(a: Text, b: Text) -> Bool { a[..a.size - 1] < b[..b.size - 1] }
 
-fn with_texts(seed: Int) -> Trial<Text> { Trial<Text>.new(seed, text_of, by_first_digits) }
+fn with_texts(seed: Int) -> Harness<Text> { Harness<Text>.new(seed, text_of, by_first_digits) }
 
-fn Trial.any_time(edit self, arrival: Arrival) -> Int {
+fn Harness.any_time(edit self, arrival: Arrival) -> Int {
   now = @ids.size * 7
   match arrival {
     :in_order => now
@@ -56,7 +56,7 @@ fn Trial.any_time(edit self, arrival: Arrival) -> Int {
   }
 }
 
-fn Trial.any_item(edit self, trend: Trend) -> Int {
+fn Harness.any_item(edit self, trend: Trend) -> Int {
   match trend {
     :rising => @ids.size / 4 + @rng.below(400)
     :falling => @rng.below(400) - @ids.size
@@ -66,13 +66,13 @@ fn Trial.any_item(edit self, trend: Trend) -> Int {
   }
 }
 
-fn Trial.insert(edit self, time: Int, item: Int) {
+fn Harness.insert(edit self, time: Int, item: Int) {
   receipt = @plain.insert(@of(time), @of(item))
   expect @fast.insert(@of(time), @of(item)) == receipt
   @ids.push(receipt.id)
 }
 
-fn Trial.remove_min(edit self, time: Int) {
+fn Harness.remove_min(edit self, time: Int) {
   receipt = @plain.remove_min(@of(time)) catch _ {
     expect @fast.remove_min(@of(time)) fails :empty_queue
     return
@@ -82,7 +82,7 @@ fn Trial.remove_min(edit self, time: Int) {
   @ids.push(receipt.id)
 }
 
-fn Trial.withdraw(edit self, number: Int) {
+fn Harness.withdraw(edit self, number: Int) {
   id = @ids.get(number) else return
   expect @fast.has(id) == @plain.has(id)
   change = @plain.withdraw(id) catch expected {
@@ -97,13 +97,13 @@ fn Trial.withdraw(edit self, number: Int) {
   expect @fast.withdraw(id) == change
 }
 
-fn Trial.compare(self, round: Int) {
+fn Harness.compare(self, round: Int) {
   expect @fast.min() == @plain.min() and @fast.size == @plain.size
   if round % 500 == 0 { expect @fast.entries() == @plain.entries() }
 }
 
 // With few removals the queue is long, and with many it's often empty and amendments are refused.
-fn Trial.grow(edit self, rounds: Int, arrival: Arrival, trend: Trend, removal_share: Int) {
+fn Harness.grow(edit self, rounds: Int, arrival: Arrival, trend: Trend, removal_share: Int) {
   for round in reverse 0..rounds {
     time = @any_time(arrival)
     if @rng.below(10) == 0 {
@@ -119,7 +119,7 @@ fn Trial.grow(edit self, rounds: Int, arrival: Arrival, trend: Trend, removal_sh
 }
 
 // Tries to withdraw every operation, oldest first, newest first or in any order.
-fn Trial.shrink(edit self) {
+fn Harness.shrink(edit self) {
   var numbers = List.filled_by(@ids.size, number => number)
   match @rng.below(3) {
     0 => numbers.reverse()
@@ -138,11 +138,11 @@ test "histories of every shape grow and shrink as the plain version's do" {
   for arrival in Arrival.all {
     for trend in Trend.all {
       for removal_share in [20, 48, 60] {
-        var trial = with_numbers(Int(arrival) * 1000 + Int(trend) * 100 + removal_share)
+        var harness = with_numbers(Int(arrival) * 1000 + Int(trend) * 100 + removal_share)
 
-        trial.grow(3000, arrival, trend, removal_share)
-        trial.shrink()
-        trial.grow(300, arrival, trend, removal_share)
+        harness.grow(3000, arrival, trend, removal_share)
+        harness.shrink()
+        harness.grow(300, arrival, trend, removal_share)
       }
     }
   }
@@ -151,42 +151,42 @@ test "histories of every shape grow and shrink as the plain version's do" {
 // Its tree has three levels of branches, so that branches above the twigs are split and merged too.
 test "a deep history grows and shrinks as the plain version's does" {
   set_time_limit(120s)
-  var trial = with_numbers(1)
-  trial.grow(80_000, :mostly_on_time, :rising, 48)
-  trial.grow(20_000, :shuffled, :scattered, 48)
-  trial.shrink()
-  trial.shrink()
-  trial.grow(300, :in_order, :few, 48)
+  var harness = with_numbers(1)
+  harness.grow(80_000, :mostly_on_time, :rising, 48)
+  harness.grow(20_000, :shuffled, :scattered, 48)
+  harness.shrink()
+  harness.shrink()
+  harness.grow(300, :in_order, :few, 48)
 }
 
 // The queue keeps copies of items and times in its branches, and in the spare room of its leaves.
 test "histories of texts grow and shrink as the plain version's do" {
   set_time_limit(120s)
   (arrival, trend) = (each(Arrival.all), each(Trend.all))
-  var trial = with_texts(Int(arrival) * 10 + Int(trend))
-  trial.grow(3000, arrival, trend, 48)
-  trial.shrink()
-  trial.shrink()
-  trial.grow(300, arrival, trend, 48)
+  var harness = with_texts(Int(arrival) * 10 + Int(trend))
+  harness.grow(3000, arrival, trend, 48)
+  harness.shrink()
+  harness.shrink()
+  harness.grow(300, arrival, trend, 48)
 }
 
 test "a deep history of texts outlasts the queue that it's copied from" {
   set_time_limit(120s)
   var original = with_texts(1)
   original.grow(50_000, :mostly_on_time, :rising, 48)
-  var trial = copy original
+  var harness = copy original
   original.shrink()
   original.shrink()
-  trial.grow(5000, :shuffled, :scattered, 48)
-  trial.shrink()
+  harness.grow(5000, :shuffled, :scattered, 48)
+  harness.shrink()
 }
 
 test "a long history refuses the ids of another, as the plain version's does" {
-  var trial = with_texts(1), other = with_texts(2)
-  trial.grow(5000, :in_order, :few, 48)
+  var harness = with_texts(1), other = with_texts(2)
+  harness.grow(5000, :in_order, :few, 48)
   other.grow(5000, :in_order, :few, 48)
-  trial.ids.extend(other.ids)
-  trial.shrink()
+  harness.ids.extend(other.ids)
+  harness.shrink()
 }
 
 type Share = Int where 0 <= it <= 100
@@ -196,9 +196,9 @@ test "a history whose shape keeps changing agrees with the plain version" (
   seed: u32,
   phases: [Phase; 8],
 ) {
-  var trial = with_numbers(seed)
+  var harness = with_numbers(seed)
   for phase in phases {
-    trial.grow(phase.rounds, phase.arrival, phase.trend, phase.removal_share)
-    if phase.shrinks % 8 == 1 { trial.shrink() }
+    harness.grow(phase.rounds, phase.arrival, phase.trend, phase.removal_share)
+    if phase.shrinks % 8 == 1 { harness.shrink() }
   }
 }

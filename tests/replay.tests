@@ -24,19 +24,19 @@ fn replay(recorded: [Operation]) -> List<Operation>? {
   queue
 }
 
-type Trial {
+type Harness {
   queue: RetroQueue<Int, Int> = RetroQueue<Int, Int>.new(by_tens, by_tens),
   recorded: List<Operation> = [],
   // Every id that the queue has given, by its operation's number, even if it's been withdrawn.
   ids: List<Id<Int>> = [],
 }
 
-fn Trial.replayed(self) -> List<Entry<Int, Int>> {
+fn Harness.replayed(self) -> List<Entry<Int, Int>> {
   present = replay(@recorded) else panic("the model only accepts a history that replays")
   present.map(each => Entry { id: @ids[each.number], item: each.item else panic("it's inserted") })
 }
 
-fn Trial.record(edit self, time: Int, item: Int?) {
+fn Harness.record(edit self, time: Int, item: Int?) {
   amended = @recorded + [Operation { number: @ids.size, time, item }]
   if replay(amended) is none {
     expect @queue.remove_min(time) fails :empty_queue
@@ -49,7 +49,7 @@ fn Trial.record(edit self, time: Int, item: Int?) {
   @accept(amended, receipt.change)
 }
 
-fn Trial.withdraw(edit self, number: Int) {
+fn Harness.withdraw(edit self, number: Int) {
   id = @ids.get(number) else return
   amended = @recorded.filter(operation => operation.number != number)
   if amended.size == @recorded.size {
@@ -65,7 +65,7 @@ fn Trial.withdraw(edit self, number: Int) {
 }
 
 // Expects the reported change to be the only difference between the two replays.
-fn Trial.accept(edit self, take amended: List<Operation>, change: Change<Int, Int>) {
+fn Harness.accept(edit self, take amended: List<Operation>, change: Change<Int, Int>) {
   was = @replayed()
   @recorded = amended
   now = @replayed()
@@ -77,7 +77,7 @@ fn Trial.accept(edit self, take amended: List<Operation>, change: Change<Int, In
   @compare()
 }
 
-fn Trial.compare(self) {
+fn Harness.compare(self) {
   present = @replayed()
   expect @queue.entries() == present and @queue.min() == present.first()
   expect @queue.size == present.size and @queue.is_empty() == present.is_empty()
@@ -89,7 +89,7 @@ fn Trial.compare(self) {
 type Small = Int where 0 <= it < 60
 type Amendment = insert(Small, Small) | remove_min(Small) | withdraw(Small)
 
-fn Trial.amend(edit self, amendment: Amendment) {
+fn Harness.amend(edit self, amendment: Amendment) {
   match amendment {
     :insert(time, item) => @record(time, item)
     :remove_min(time) => @record(time, none)
@@ -98,11 +98,11 @@ fn Trial.amend(edit self, amendment: Amendment) {
 }
 
 test "any amendments agree with a replay" (amendments: List<Amendment>) {
-  var trial = Trial {}
-  for amendment in amendments { trial.amend(amendment) }
+  var harness = Harness {}
+  for amendment in amendments { harness.amend(amendment) }
 }
 
-fn Trial.refuse(edit self, others_ids: [Id<Int>]) {
+fn Harness.refuse(edit self, others_ids: [Id<Int>]) {
   for id in others_ids {
     expect not @queue.has(id) and not @ids.has(id)
     expect @queue.withdraw(id) fails :unknown_id
@@ -121,8 +121,8 @@ test "two queues each agree with a replay, and refuse all of the other's ids" (
   difference: NonZero,
   amendments: List<(Target, Amendment)>,
 ) {
-  var first = Trial { queue: RetroQueue<Int, Int>.new(by_tens, by_tens, number) }
-  var second = Trial { queue: RetroQueue<Int, Int>.new(by_tens, by_tens, number +% difference) }
+  var first = Harness { queue: RetroQueue<Int, Int>.new(by_tens, by_tens, number) }
+  var second = Harness { queue: RetroQueue<Int, Int>.new(by_tens, by_tens, number +% difference) }
   for (target, amendment) in amendments {
     if target is not :second { first.amend(amendment) }
     if target is not :first { second.amend(amendment) }
@@ -133,37 +133,37 @@ test "two queues each agree with a replay, and refuse all of the other's ids" (
   expect first.ids.all(id => id.queue_number == number)
 }
 
-// Tries every amendment of a trial, with three times and two items, and then every one of those.
-fn explore(trial: Trial, depth: Int) {
+// Tries every amendment of a harness, with three times and two items, and then every one of those.
+fn explore(harness: Harness, depth: Int) {
   if depth == 0 { return }
   for time in [0, 10, 20] {
     for item in [none, some(0), some(10)] {
-      var next = copy trial
+      var next = copy harness
       next.record(time, item)
-      if next.ids.size > trial.ids.size { explore(next, depth - 1) }
+      if next.ids.size > harness.ids.size { explore(next, depth - 1) }
     }
   }
 
-  for number in 0..trial.ids.size {
-    var next = copy trial
+  for number in 0..harness.ids.size {
+    var next = copy harness
     next.withdraw(number)
     explore(next, depth - 1)
   }
 }
 
-test "every run of five amendments in a small world agrees with a replay" { explore(Trial {}, 5) }
+test "every run of five amendments in a small world agrees with a replay" { explore(Harness {}, 5) }
 
 // With few removals the queue is long, and with many it's often empty and amendments are refused.
 test "a long history agrees with a replay" {
   (removal_share, spread) = (each(20, 40, 60), each(30, 10_000))
-  var trial = Trial {}, rng = random.new(removal_share + spread)
+  var harness = Harness {}, rng = random.new(removal_share + spread)
   for _ in 0..400 {
     if rng.below(5) == 0 {
-      trial.withdraw(rng.below(trial.ids.size + 1))
+      harness.withdraw(rng.below(harness.ids.size + 1))
     } else if rng.below(100) < removal_share {
-      trial.record(rng.below(spread), none)
+      harness.record(rng.below(spread), none)
     } else {
-      trial.record(rng.below(spread), rng.below(spread))
+      harness.record(rng.below(spread), rng.below(spread))
     }
   }
 }
