@@ -138,6 +138,23 @@ inline fn History.is_least_in_tail(self, order: Order<Item>) -> Bool {
     and (@least_in_tree is not some(least) or order.before(item, least.item))
 }
 
+// The first gap from this one on where the queue is empty, if there is one. That's the next bridge,
+// unless a kept item is inserted before it.
+internal inline fn History.next_empty(self, gap: Place, order: Order<Item>) -> Place? {
+  if gap < tail_place and @tree.nearest_low(:later, gap, order) is some(bridge) {
+    return if @tree.pick_beside(:kept, bridge, order) is none { bridge } else { none }
+  }
+
+  bridge =
+    @tail.nearest_low(:later, slot_of(max(gap, tail_place))) else panic("the end is a bridge")
+  if @least_in_tree is not none or @pick_in_tail(:kept, bridge, order) is not none { return none }
+  tail_place + bridge
+}
+
+internal inline fn History.id(self, place: Place) -> Id<Time> {
+  @leaf_at(place).ids.get(slot_of(place))
+}
+
 // Lists the kept items, with equal ones in the history's order.
 internal fn History.collect_kept(self, edit found: List<Entry<Item, Time>>, order: Order<Item>) {
   proved require @is_sound(order) and found.is_empty()

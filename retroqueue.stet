@@ -60,6 +60,10 @@ Refusal is Shown {
   }
 }
 
+// What's in the way of a new removal. Either it would itself be the first to face an empty queue,
+// or the recorded one with this id would.
+pub type Obstacle<Time: Owned> = itself | removal(Id<Time>)
+
 pub type RetroQueue<Item: Owned + Copy, Time: Owned + Copy> {
   internal readonly number: Int,
   item_order: Order<Item>,
@@ -259,6 +263,26 @@ pub simd fn RetroQueue.withdraw(edit self, id: Id<Time>) -> Change<Item, Time> f
     @size -= 1
     :left(Entry.of(changed, @number))
   }
+}
+
+// The id of the earliest removal that would face an empty queue if this operation were withdrawn,
+// or none if the withdrawal would be accepted. It's also accepted once that removal is withdrawn.
+pub simd fn RetroQueue.obstacle_to_withdrawal(self, id: Id<Time>) -> Id<Time>? fails Refusal {
+  own = @own_id(id) else fail Refusal.unknown_id
+  history = @history else fail Refusal.unknown_id
+  place = history.find(own, @time_order) else fail Refusal.unknown_id
+  if history.fate(place) != :removed { return none }
+  empty = try history.next_empty(place + 1, @item_order)
+  Id.of(history.id(empty - 1), @number)
+}
+
+// What's in the way of a removal at this time, or none if it would be accepted. If that's a
+// recorded removal, the new one is accepted once that's withdrawn.
+pub simd fn RetroQueue.obstacle_to_removal(self, time: Time) -> Obstacle<Time>? {
+  history = @history else return :itself
+  gap = history.gap_after(time, @time_order)
+  empty = try history.next_empty(gap, @item_order)
+  if empty == gap { :itself } else { :removal(Id.of(history.id(empty - 1), @number)) }
 }
 
 pub fn RetroQueue.is_empty(self) -> Bool { @size == 0 }

@@ -73,6 +73,7 @@ fn Harness.insert(edit self, time: Int, item: Int) {
 }
 
 fn Harness.remove_min(edit self, time: Int) {
+  expect @fast.obstacle_to_removal(@of(time)) == @plain.obstacle_to_removal(@of(time))
   receipt = @plain.remove_min(@of(time)) catch _ {
     expect @fast.remove_min(@of(time)) fails :empty_queue
     return
@@ -85,7 +86,10 @@ fn Harness.remove_min(edit self, time: Int) {
 fn Harness.withdraw(edit self, number: Int) {
   id = @ids.get(number) else return
   expect @fast.has(id) == @plain.has(id)
+  obstacle = @fast.obstacle_to_withdrawal(id) catch _ { none }
+  expect obstacle == (@plain.obstacle_to_withdrawal(id) catch _ { none })
   change = @plain.withdraw(id) catch expected {
+    expect (obstacle is not none) == (expected is :empty_queue)
     _ = @fast.withdraw(id) catch refusal {
       expect refusal == expected
       return

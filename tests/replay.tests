@@ -1,6 +1,6 @@
 // Compares the queue with a model that replays the whole history after every amendment.
 import random
-import retroqueue { Change, Entry, Id, RetroQueue }
+import retroqueue { Change, Entry, Id, Obstacle, RetroQueue }
 
 // Times and items are compared by their tens, so that ones that tie can still be told apart.
 fn by_tens(a: Int, b: Int) -> Bool { a / 10 < b / 10 }
@@ -8,10 +8,14 @@ fn by_tens(a: Int, b: Int) -> Bool { a / 10 < b / 10 }
 // An operation's number says when it was recorded. A removal has no item.
 data Operation { number: Int, time: Int, item: Int? }
 
+fn in_order(recorded: [Operation]) -> List<Operation> {
+  recorded.sorted_by(each => (each.time / 10, each.number))
+}
+
 // Returns what a history leaves in the queue, least first, or none if a removal finds it empty.
 fn replay(recorded: [Operation]) -> List<Operation>? {
   var queue = List<Operation>()
-  for operation in recorded.sorted_by(each => (each.time / 10, each.number)) {
+  for operation in in_order(recorded) {
     if operation.item is some(item) {
       ahead = queue.count(other => other.item is some(rival) and rival / 10 <= item / 10)
       queue.insert(ahead, operation)
@@ -22,6 +26,17 @@ fn replay(recorded: [Operation]) -> List<Operation>? {
   }
 
   queue
+}
+
+// The number of the earliest removal that finds the queue empty.
+fn first_starved(recorded: [Operation]) -> Int? {
+  var size = 0
+  for operation in in_order(recorded) {
+    size += if operation.item is none { -1 } else { 1 }
+    if size < 0 { return operation.number }
+  }
+
+  none
 }
 
 type Harness {
@@ -38,6 +53,15 @@ fn Harness.replayed(self) -> List<Entry<Int, Int>> {
 
 fn Harness.record(edit self, time: Int, item: Int?) {
   amended = @recorded + [Operation { number: @ids.size, time, item }]
+  if item is none {
+    obstacle = first_starved(amended).map(number => {
+      if @ids.get(number) is some(id) { Obstacle.removal(id) } else { Obstacle<Int>.itself }
+    })
+
+    expect @queue.obstacle_to_removal(time) == obstacle
+    if obstacle is some(:removal(id)) { _ = @without(id).remove_min(time) }
+  }
+
   if replay(amended) is none {
     expect @queue.remove_min(time) fails :empty_queue
     return @compare()
@@ -53,15 +77,27 @@ fn Harness.withdraw(edit self, number: Int) {
   id = @ids.get(number) else return
   amended = @recorded.filter(operation => operation.number != number)
   if amended.size == @recorded.size {
+    expect @queue.obstacle_to_withdrawal(id) fails :unknown_id
     expect @queue.withdraw(id) fails :unknown_id
   } else if replay(amended) is none {
+    obstacle = @ids[first_starved(amended) else panic("the replay failed")]
+    expect @queue.obstacle_to_withdrawal(id) == obstacle
+    _ = @without(obstacle).withdraw(id)
     expect @queue.withdraw(id) fails :empty_queue
   } else {
+    expect @queue.obstacle_to_withdrawal(id) is none
     change = @queue.withdraw(id)
     return @accept(amended, change)
   }
 
   @compare()
+}
+
+// A copy of the queue, with this operation withdrawn.
+fn Harness.without(self, id: Id<Int>) -> RetroQueue<Int, Int> {
+  var queue = copy @queue
+  _ = queue.withdraw(id)
+  queue
 }
 
 // Expects the reported change to be the only difference between the two replays.
@@ -105,6 +141,7 @@ test "any amendments agree with a replay" (amendments: List<Amendment>) {
 fn Harness.refuse(edit self, others_ids: [Id<Int>]) {
   for id in others_ids {
     expect not @queue.has(id) and not @ids.has(id)
+    expect @queue.obstacle_to_withdrawal(id) fails :unknown_id
     expect @queue.withdraw(id) fails :unknown_id
   }
 

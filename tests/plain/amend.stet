@@ -204,6 +204,15 @@ fn next_to_leave<Item: Owned, Label: Owned>(
   history.pick(:kept, 0, bridge, order)
 }
 
+// The first gap from this one on where the queue is empty, if there is one.
+pub fn next_empty<Item: Owned, Label: Owned>(
+  history: Tree<Item, Label>,
+  gap: Size,
+  order: Order<Item>,
+) -> Size? {
+  if next_to_leave(history, gap, order) is none { history.first_bridge(gap) } else { none }
+}
+
 // Whether a recorded item would be removed after a new one that's inserted at this gap.
 fn outlasts<Item: Owned>(
   rival: Pick<Item>,

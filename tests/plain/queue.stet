@@ -8,8 +8,8 @@ import ../../internal/replay {
 import ../../internal/steps { Action, Order, Step, inserted, is_closest }
 import ./tree { Tree }
 import ../../retroqueue {
-  Change, Entry, Id, Receipt, Refusal, gap_for, has_serial, has_unique_serials, is_chronological,
-  is_only_change, net_insertions, recorded, withdrawn,
+  Change, Entry, Id, Obstacle, Receipt, Refusal, gap_for, has_serial, has_unique_serials,
+  is_chronological, is_only_change, net_insertions, recorded, withdrawn,
 }
 
 pub type PlainQueue<Item: Owned + Copy, Time: Owned + Copy> {
@@ -157,6 +157,22 @@ pub fn PlainQueue.withdraw(edit self, id: Id<Time>) -> Change<Item, Time> fails 
   proof withdrawn(was, @history.steps(), at, @item_order, @time_order)
   @size += if is_removal { 1 } else { -1 }
   if is_removal { :entered(entry_of(changed, @number)) } else { :left(entry_of(changed, @number)) }
+}
+
+// The id of the earliest removal that would face an empty queue if this operation were withdrawn.
+pub fn PlainQueue.obstacle_to_withdrawal(self, id: Id<Time>) -> Id<Time>? fails Refusal {
+  if id.queue_number != @number { fail Refusal.unknown_id }
+  at = @position_of(local.Id.new(id.time, id.serial)) else fail Refusal.unknown_id
+  if @history.step(at).action is :removal { return none }
+  empty = try amend.next_empty(@history, at + 1, @item_order)
+  Id.of(@history.step(empty - 1).label, @number)
+}
+
+// What's in the way of a removal at this time.
+pub fn PlainQueue.obstacle_to_removal(self, time: Time) -> Obstacle<Time>? {
+  gap = @gap_after(time)
+  empty = try amend.next_empty(@history, gap, @item_order)
+  if empty == gap { :itself } else { :removal(Id.of(@history.step(empty - 1).label, @number)) }
 }
 
 pub fn PlainQueue.is_empty(self) -> Bool { @size == 0 }
