@@ -17,6 +17,7 @@ import ./internal/runs { has_in_turn, has_label, is_listing }
 import ./internal/replay { have_same_operations, is_replay_of, keeps_one_more, present, starves }
 import ./internal/settled { settled_is_replay }
 import ./internal/steps { Action, Order, Step, inserted, is_closest }
+import ./trials { Trials }
 
 // Identifies a recorded operation. A queue with another number refuses it, but any queue with the
 // same number may take it for one of its own.
@@ -64,6 +65,20 @@ Refusal is Shown {
 // or the recorded one with this id would.
 pub type Obstacle<Time: Owned> = itself | removal(Id<Time>)
 
+// What separates the present queue from an earlier one. Each list has the least item first, and of
+// equal items the earliest in the history.
+pub data Difference<Item: Owned, Time: Owned> {
+  entered: List<Entry<Item, Time>>,
+  left: List<Entry<Item, Time>>,
+}
+
+// This isn't a case of Refusal, since that would break a caller's `match`.
+pub type TrialError = no_trial
+
+TrialError is Shown {
+  fn text(self) -> Text { "no trial is open" }
+}
+
 pub type RetroQueue<Item: Owned + Copy, Time: Owned + Copy> {
   internal readonly number: Int,
   item_order: Order<Item>,
@@ -71,6 +86,7 @@ pub type RetroQueue<Item: Owned + Copy, Time: Owned + Copy> {
   // There's none before the first insertion, since it needs a time to fill its spare room with.
   history: History<Item, Time>?,
   next_serial: Serial,
+  trials: Trials<Item, Time>,
   // How many items the queue holds now.
   pub readonly size: Size,
 }
@@ -119,6 +135,7 @@ pub fn RetroQueue.new(
     time_order: Order { before: time_before },
     history: none,
     next_serial: 0,
+    trials: Trials.new(),
     size: 0,
   }
 }
@@ -164,7 +181,9 @@ pub simd fn RetroQueue.insert(edit self, take time: Time, take item: Item) -> Re
   proof recorded(was, history.steps(), at, step, @item_order, @time_order)
   @next_serial += 1
   @size = Size.of(@size + 1) else history_is_full(proof_only(Recorded { operations: @size }))
-  Receipt { id: Id.of(id, @number), change: :entered(Entry.of(entered, @number)) }
+  change = Change.entered(Entry.of(entered, @number))
+  if @trials.is_open() { @trials.note(change) }
+  Receipt { id: Id.of(id, @number), change }
 }
 
 // Records that the minimum was removed at this time. The item that leaves the present queue needn't
@@ -218,7 +237,9 @@ pub simd fn RetroQueue.remove_min(edit self, take time: Time) -> Receipt<Item, T
   proof recorded(was, history.steps(), at, step, @item_order, @time_order)
   @next_serial += 1
   @size -= 1
-  Receipt { id: Id.of(id, @number), change: :left(Entry.of(left, @number)) }
+  change = Change.left(Entry.of(left, @number))
+  if @trials.is_open() { @trials.note(change) }
+  Receipt { id: Id.of(id, @number), change }
 }
 
 // Takes an operation out of the history. Withdrawing a removal makes an item enter the present
@@ -256,13 +277,16 @@ pub simd fn RetroQueue.withdraw(edit self, id: Id<Time>) -> Change<Item, Time> f
   fate = history.fate(place)
   changed = history.withdraw(place, fate, @item_order) else fail Refusal.empty_queue
   proof withdrawn(was, history.steps(), position, @item_order, @time_order)
-  if fate is none {
+  change: Change<Item, Time> = if fate is none {
     @size = Size.of(@size + 1) else history_is_full(proof_only(Recorded { operations: @size }))
     :entered(Entry.of(changed, @number))
   } else {
     @size -= 1
     :left(Entry.of(changed, @number))
   }
+
+  if @trials.is_open() { @trials.note(change) }
+  change
 }
 
 // The id of the earliest removal that would face an empty queue if this operation were withdrawn,
@@ -283,6 +307,21 @@ pub simd fn RetroQueue.obstacle_to_removal(self, time: Time) -> Obstacle<Time>? 
   gap = history.gap_after(time, @time_order)
   empty = try history.next_empty(gap, @item_order)
   if empty == gap { :itself } else { :removal(Id.of(history.id(empty - 1), @number)) }
+}
+
+// Opens a trial, inside any that are open already. The calls below apply to the innermost.
+pub fn RetroQueue.open_trial(edit self) { @trials.open() }
+
+// What has entered and left the present queue since the trial opened.
+pub fn RetroQueue.trial_difference(self) -> Difference<Item, Time> fails TrialError {
+  if not @trials.is_open() { fail TrialError.no_trial }
+  @trials.tally().difference(@item_order, @time_order)
+}
+
+// Ends the trial. Its amendments stay, and become part of any trial around it.
+pub fn RetroQueue.keep_trial(edit self) fails TrialError {
+  if not @trials.is_open() { fail TrialError.no_trial }
+  @trials.close()
 }
 
 pub fn RetroQueue.is_empty(self) -> Bool { @size == 0 }

@@ -1,6 +1,6 @@
 // Compares the queue with a model that replays the whole history after every amendment.
 import random
-import retroqueue { Change, Entry, Id, Obstacle, RetroQueue }
+import retroqueue { Change, Difference, Entry, Id, Obstacle, RetroQueue }
 
 // Times and items are compared by their tens, so that ones that tie can still be told apart.
 fn by_tens(a: Int, b: Int) -> Bool { a / 10 < b / 10 }
@@ -44,10 +44,12 @@ type Harness {
   recorded: List<Operation> = [],
   // Every id that the queue has given, by its operation's number, even if it's been withdrawn.
   ids: List<Id<Int>> = [],
+  // What was recorded when each open trial opened, outermost first.
+  saved: List<List<Operation>> = [],
 }
 
-fn Harness.replayed(self) -> List<Entry<Int, Int>> {
-  present = replay(@recorded) else panic("the model only accepts a history that replays")
+fn Harness.replayed(self, recorded: [Operation]) -> List<Entry<Int, Int>> {
+  present = replay(recorded) else panic("the model only accepts a history that replays")
   present.map(each => Entry { id: @ids[each.number], item: each.item else panic("it's inserted") })
 }
 
@@ -102,9 +104,9 @@ fn Harness.without(self, id: Id<Int>) -> RetroQueue<Int, Int> {
 
 // Expects the reported change to be the only difference between the two replays.
 fn Harness.accept(edit self, take amended: List<Operation>, change: Change<Int, Int>) {
-  was = @replayed()
+  was = @replayed(@recorded)
   @recorded = amended
-  now = @replayed()
+  now = @replayed(@recorded)
   match change {
     :entered(entry) => expect now.has(entry) and now.filter(other => other != entry) == was
     :left(entry) => expect was.has(entry) and was.filter(other => other != entry) == now
@@ -113,8 +115,38 @@ fn Harness.accept(edit self, take amended: List<Operation>, change: Change<Int, 
   @compare()
 }
 
+fn Harness.open_trial(edit self) {
+  @queue.open_trial()
+  @saved.push(@recorded)
+  @compare()
+}
+
+fn Harness.keep_trial(edit self) {
+  if @saved.pop() is none {
+    expect @queue.keep_trial() fails :no_trial
+  } else {
+    @queue.keep_trial()
+  }
+
+  @compare()
+}
+
+fn Harness.difference(self, was: [Operation], now: [Operation]) -> Difference<Int, Int> {
+  (before, after) = (@replayed(was), @replayed(now))
+  Difference {
+    entered: after.filter(entry => not before.any(other => other.id == entry.id)),
+    left: before.filter(entry => not after.any(other => other.id == entry.id)),
+  }
+}
+
 fn Harness.compare(self) {
-  present = @replayed()
+  if @saved.last() is some(opened) {
+    expect @queue.trial_difference() == @difference(opened, @recorded)
+  } else {
+    expect @queue.trial_difference() fails :no_trial
+  }
+
+  present = @replayed(@recorded)
   expect @queue.entries() == present and @queue.min() == present.first()
   expect @queue.size == present.size and @queue.is_empty() == present.is_empty()
   for id in @ids {
@@ -136,6 +168,24 @@ fn Harness.amend(edit self, amendment: Amendment) {
 test "any amendments agree with a replay" (amendments: List<Amendment>) {
   var harness = Harness {}
   for amendment in amendments { harness.amend(amendment) }
+}
+
+// `amend_twice` makes amendments commoner, so that trials have several.
+type Call = amend(Amendment) | amend_twice(Amendment, Amendment) | open_trial | keep_trial
+
+fn Harness.call(edit self, call: Call) {
+  match call {
+    :amend(amendment) => @amend(amendment)
+    :amend_twice(first, second) => for amendment in [first, second] { @amend(amendment) }
+    :open_trial => @open_trial()
+    :keep_trial => @keep_trial()
+  }
+}
+
+test "any trials agree with a replay" (amendments: List<Amendment>, calls: List<Call>) {
+  var harness = Harness { queue: RetroQueue<Int, Int>.new(by_tens, by_tens, 7) }
+  for amendment in amendments { harness.amend(amendment) }
+  for call in calls { harness.call(call) }
 }
 
 fn Harness.refuse(edit self, others_ids: [Id<Int>]) {

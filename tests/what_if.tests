@@ -1,5 +1,5 @@
 // Examples of what's in the way of an amendment, and of trials.
-import retroqueue { Id, RetroQueue }
+import retroqueue { Change, Difference, Id, RetroQueue, TrialError }
 
 type Queue = RetroQueue<Int, Int>
 
@@ -8,6 +8,18 @@ fn less(a: Int, b: Int) -> Bool { a < b }
 fn new_queue(number: Int = 0) -> Queue { RetroQueue<Int, Int>.new(less, less, number) }
 
 fn items(queue: Queue) -> List<Int> { queue.entries().map(entry => entry.item) }
+
+fn shown(change: Change<Int, Int>) -> Text {
+  match change {
+    :entered(entry) => "+{entry.item}"
+    :left(entry) => "-{entry.item}"
+  }
+}
+
+fn listed(difference: Difference<Int, Int>) -> Text {
+  entered = difference.entered.map(entry => "+{entry.item}")
+  (entered + difference.left.map(entry => "-{entry.item}")).join(" ")
+}
 
 // A queue that runs empty twice. p is its first insertion, and r, s and t are its removals.
 data Router { queue: Queue, p: Id<Int>, r: Id<Int>, s: Id<Int>, t: Id<Int> }
@@ -55,3 +67,29 @@ test "the removal that's in the way is found wherever the queue runs empty" {
     expect queue.obstacle_to_removal(2 * i + 1) == :itself
   }
 }
+
+test "an item that enters and leaves again isn't in the difference" {
+  Router { queue: original, p, s, .. } = router()
+  var queue = original
+  queue.open_trial()
+  expect queue.withdraw(p) fails :empty_queue
+  expect shown(queue.withdraw(s)) == "+6" and listed(queue.trial_difference()) == "+6"
+  expect shown(queue.withdraw(p)) == "-6" and listed(queue.trial_difference()) == ""
+  queue.keep_trial()
+  expect queue.withdraw(p) fails :unknown_id
+  expect queue.keep_trial() fails :no_trial
+}
+
+test "a difference lists the least item first, and of equal items the earliest in the history" {
+  var queue = new_queue()
+  queue.open_trial()
+  records = [(30, 5), (10, 5), (40, 1), (10, 5), (20, 5)]
+  ids = records.map(((time, item)) => queue.insert(time, item).id)
+  in_order = [2, 1, 3, 4, 0].map(at => ids[at])
+  expect queue.trial_difference().entered.map(entry => entry.id) == in_order
+  queue.open_trial()
+  for id in ids { _ = queue.withdraw(id) }
+  expect queue.trial_difference().left.map(entry => entry.id) == in_order
+}
+
+expect "{TrialError.no_trial}" == "no trial is open"
