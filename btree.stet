@@ -108,6 +108,19 @@ internal inline fn Node.gap_after(self, time: Time, order: Order<Time>) -> Place
   start + slot
 }
 
+// The gap where a step with this id belongs. Unlike a new step's, it may be ahead of others that
+// have the same time.
+internal inline fn Node.gap_of(self, id: Id<Time>, order: Order<Time>) -> Place {
+  var node: read Node<Item, Time> = self, start: Place = 0
+  while node is :branch(branch) {
+    child = branch.bounds.count_before(id, order)
+    start += branch.place_of(child)
+    node = branch.children[child]
+  }
+
+  start + node.as_leaf().ids.count_before(id, order)
+}
+
 internal inline fn Node.find(self, id: Id<Time>, order: Order<Time>) -> Place? {
   proved require @is_shaped() and self is not :empty
   claim never panics

@@ -69,6 +69,13 @@ fn Harness.remove(edit self, at: Int) {
   @apply(place, :remove)
 }
 
+// Takes a step out, and puts it back by its id.
+fn Harness.put_back(edit self, at: Int) {
+  step = @list[at]
+  @apply(@place(at), :remove)
+  @apply(@root.gap_of(step.label, times()), adding(step))
+}
+
 fn Harness.flip(edit self, at: Int) {
   :insertion(item, was) = @list[at].action else return
   (place, fate): (Place, Fate) = (@place(at), if was is :kept { :removed } else { :kept })
@@ -174,6 +181,7 @@ test "a tree agrees with a list, and stays in balance" {
     latest = harness.serial
     harness.insert(if grow_at == 3 { harness.rng.below(latest) } else { latest * grow_at / 2 })
     harness.flip(harness.rng.below(harness.list.size))
+    harness.put_back(harness.rng.below(harness.list.size))
     if round % 500 == 0 { harness.compare() }
   }
 

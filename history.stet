@@ -14,7 +14,7 @@ import ./btree {
   Node, Pick, Place, Span, belongs_at, closer, history_is_full, is_in_order, last_place,
   owns_serial, precedes_in_turn, slot_of,
 }
-import ./ids { precedes }
+import ./ids { comes_before, precedes }
 import ./internal/amendments {
   is_consistent, is_level, is_taken, is_taken_at, outlasts_all, settles,
 }
@@ -82,6 +82,12 @@ internal inline fn History.gap_after(self, time: Time, order: Order<Time>) -> Pl
   }
 
   tail_place + @tail.ids.count_until(time, order)
+}
+
+// The gap where a step with this id belongs.
+internal inline fn History.gap_of(self, id: Id<Time>, order: Order<Time>) -> Place {
+  if @bound is some(bound) and not comes_before(bound, id, order) { return @tree.gap_of(id, order) }
+  tail_place + @tail.ids.count_before(id, order)
 }
 
 internal inline fn History.find(self, id: Id<Time>, order: Order<Time>) -> Place? {

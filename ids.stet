@@ -37,6 +37,10 @@ internal spec fn precedes<Time: Owned>(a: Id<Time>, b: Id<Time>, order: Order<Ti
   not order.before(b.time, a.time) and (order.before(a.time, b.time) or a.serial < b.serial)
 }
 
+internal fn comes_before<Time: Owned>(a: Id<Time>, b: Id<Time>, order: Order<Time>) -> Bool {
+  if a.serial < b.serial { not order.before(b.time, a.time) } else { order.before(a.time, b.time) }
+}
+
 internal spec fn Ids.is_sorted(self, order: Order<Time>) -> Bool {
   every later in 0..@size {
     every earlier in 0..later { precedes(@id(earlier), @id(later), order) }
