@@ -619,7 +619,7 @@ inline fn History.leaf_at(self, place: Place) -> read Leaf<Item, Time> {
   if place >= tail_place { @tail.value } else { @tree.leaf_at(place) }
 }
 
-inline fn History.entry(self, place: Place) -> Entry<Item, Time> {
+internal inline fn History.entry(self, place: Place) -> Entry<Item, Time> {
   proved require @is_shaped()
     and @has_step(place)
     and @steps().get(@position(place))?.action is some(:insertion(_, _))

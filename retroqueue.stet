@@ -9,15 +9,16 @@ pub module
 
 part internal/chronology
 
-import ./btree { Recorded, history_is_full, owns_serial }
+import ./btree { Place, Recorded, history_is_full, owns_serial }
 import ./history { History, located, newest_in_history }
 import ./internal/amendments { is_consistent }
 import ./internal/local { Serial }
 import ./internal/runs { has_in_turn, has_label, is_listing }
 import ./internal/replay { have_same_operations, is_replay_of, keeps_one_more, present, starves }
 import ./internal/settled { settled_is_replay }
-import ./internal/steps { Action, Order, Step, inserted, is_closest }
-import ./trials { Trials }
+import ./internal/steps { Action, Fate, Order, Step, inserted, is_closest }
+import ./tally { Tally }
+import ./trials { Inverse, Trials }
 
 // Identifies a recorded operation. A queue with another number refuses it, but any queue with the
 // same number may take it for one of its own.
@@ -182,7 +183,7 @@ pub simd fn RetroQueue.insert(edit self, take time: Time, take item: Item) -> Re
   @next_serial += 1
   @size = Size.of(@size + 1) else history_is_full(proof_only(Recorded { operations: @size }))
   change = Change.entered(Entry.of(entered, @number))
-  if @trials.is_open() { @trials.note(change) }
+  if @trials.is_open() { @trials.note(change, :withdraw(id)) }
   Receipt { id: Id.of(id, @number), change }
 }
 
@@ -238,7 +239,7 @@ pub simd fn RetroQueue.remove_min(edit self, take time: Time) -> Receipt<Item, T
   @next_serial += 1
   @size -= 1
   change = Change.left(Entry.of(left, @number))
-  if @trials.is_open() { @trials.note(change) }
+  if @trials.is_open() { @trials.note(change, :withdraw(id)) }
   Receipt { id: Id.of(id, @number), change }
 }
 
@@ -275,6 +276,12 @@ pub simd fn RetroQueue.withdraw(edit self, id: Id<Time>) -> Change<Item, Time> f
   place = history.find(own, @time_order) else fail Refusal.unknown_id
   spec position = history.position(place)
   fate = history.fate(place)
+  inverse: Inverse<Item, Time>? = if @trials.is_open() {
+    restoring(history, place, fate)
+  } else {
+    none
+  }
+
   changed = history.withdraw(place, fate, @item_order) else fail Refusal.empty_queue
   proof withdrawn(was, history.steps(), position, @item_order, @time_order)
   change: Change<Item, Time> = if fate is none {
@@ -285,8 +292,21 @@ pub simd fn RetroQueue.withdraw(edit self, id: Id<Time>) -> Change<Item, Time> f
     :left(Entry.of(changed, @number))
   }
 
-  if @trials.is_open() { @trials.note(change) }
+  if inverse is some(restore) { @trials.note(change, restore) }
   change
+}
+
+// What would put back the step at this place, which has this fate.
+fn restoring<Item: Owned + Copy, Time: Owned + Copy>(
+  history: History<Item, Time>,
+  place: Place,
+  fate: Fate?,
+) -> Inverse<Item, Time> {
+  if fate is none {
+    :restore_removal(history.id(place))
+  } else {
+    :restore_insertion(history.entry(place))
+  }
 }
 
 // The id of the earliest removal that would face an empty queue if this operation were withdrawn,
@@ -322,6 +342,51 @@ pub fn RetroQueue.trial_difference(self) -> Difference<Item, Time> fails TrialEr
 pub fn RetroQueue.keep_trial(edit self) fails TrialError {
   if not @trials.is_open() { fail TrialError.no_trial }
   @trials.close()
+}
+
+// Ends the trial, and takes back all of its amendments. Returns what that did to the present queue,
+// which is the trial's difference with its two lists swapped.
+pub fn RetroQueue.undo_trial(edit self) -> Difference<Item, Time> fails TrialError {
+  if not @trials.is_open() { fail TrialError.no_trial }
+  amendments = @trials.size()
+  var tally = Tally<Item, Time>.new()
+  for _ in 0..amendments {
+    if @undo_latest() is some(change) { tally.add(change) }
+  }
+
+  @trials.close()
+  @trials.release(amendments)
+  tally.difference(@item_order, @time_order)
+}
+
+// Takes back the trial's latest amendment. That leads to a history that the queue has had before,
+// so it's only refused if a comparison isn't valid.
+simd fn RetroQueue.undo_latest(edit self) -> Change<Item, Time>? {
+  inverse = @trials.pop()
+  edit history = @history else panic("an amendment leaves a history")
+  (changed, has_entered) = match take inverse {
+    :withdraw(id) => {
+      place = try history.find(id, @time_order)
+      fate = history.fate(place)
+      (try history.withdraw(place, fate, @item_order), fate is none)
+    }
+    :restore_insertion(entry) => {
+      gap = history.gap_of(entry.id, @time_order)
+      (history.add_insertion(gap, entry, @item_order), true)
+    }
+    :restore_removal(id) => {
+      gap = history.gap_of(id, @time_order)
+      (try history.add_removal(gap, id, @item_order), false)
+    }
+  }
+
+  if has_entered {
+    @size = Size.of(@size + 1) else history_is_full(proof_only(Recorded { operations: @size }))
+    :entered(Entry.of(changed, @number))
+  } else {
+    @size -= 1
+    :left(Entry.of(changed, @number))
+  }
 }
 
 pub fn RetroQueue.is_empty(self) -> Bool { @size == 0 }

@@ -131,6 +131,17 @@ fn Harness.keep_trial(edit self) {
   @compare()
 }
 
+fn Harness.undo_trial(edit self) {
+  opened = @saved.pop() else {
+    expect @queue.undo_trial() fails :no_trial
+    return @compare()
+  }
+
+  expect @queue.undo_trial() == @difference(@recorded, opened)
+  @recorded = opened
+  @compare()
+}
+
 fn Harness.difference(self, was: [Operation], now: [Operation]) -> Difference<Int, Int> {
   (before, after) = (@replayed(was), @replayed(now))
   Difference {
@@ -171,7 +182,12 @@ test "any amendments agree with a replay" (amendments: List<Amendment>) {
 }
 
 // `amend_twice` makes amendments commoner, so that trials have several.
-type Call = amend(Amendment) | amend_twice(Amendment, Amendment) | open_trial | keep_trial
+type Call =
+  | amend(Amendment)
+  | amend_twice(Amendment, Amendment)
+  | open_trial
+  | keep_trial
+  | undo_trial
 
 fn Harness.call(edit self, call: Call) {
   match call {
@@ -179,6 +195,7 @@ fn Harness.call(edit self, call: Call) {
     :amend_twice(first, second) => for amendment in [first, second] { @amend(amendment) }
     :open_trial => @open_trial()
     :keep_trial => @keep_trial()
+    :undo_trial => @undo_trial()
   }
 }
 
@@ -186,6 +203,10 @@ test "any trials agree with a replay" (amendments: List<Amendment>, calls: List<
   var harness = Harness { queue: RetroQueue<Int, Int>.new(by_tens, by_tens, 7) }
   for amendment in amendments { harness.amend(amendment) }
   for call in calls { harness.call(call) }
+  while not harness.saved.is_empty() { harness.undo_trial() }
+
+  // An operation that's back in the wrong place may only show once others are withdrawn.
+  for number in 0..harness.ids.size { harness.withdraw(number) }
 }
 
 fn Harness.refuse(edit self, others_ids: [Id<Int>]) {
@@ -251,6 +272,22 @@ test "a long history agrees with a replay" {
       harness.record(rng.below(spread), none)
     } else {
       harness.record(rng.below(spread), rng.below(spread))
+    }
+  }
+}
+
+// These are long enough to fill several leaves, and their times mostly tie.
+test "a long history with trials agrees with a replay" {
+  (removal_share, spread) = (each(20, 45, 60), each(30, 300))
+  var harness = Harness {}, rng = random.new(removal_share + spread)
+  for round in 0..400 {
+    match rng.below(if round < 150 { 10 } else { 25 }) {
+      0..=9 if rng.below(100) < removal_share => harness.record(rng.below(spread), none)
+      0..=9 => harness.record(rng.below(spread), rng.below(spread))
+      10..=19 => harness.withdraw(rng.below(harness.ids.size + 1))
+      20 | 21 => harness.open_trial()
+      22 => harness.keep_trial()
+      else => harness.undo_trial()
     }
   }
 }

@@ -1,5 +1,5 @@
 // Examples of what's in the way of an amendment, and of trials.
-import retroqueue { Change, Difference, Id, RetroQueue, TrialError }
+import retroqueue { Change, Difference, Entry, Id, RetroQueue, TrialError }
 
 type Queue = RetroQueue<Int, Int>
 
@@ -93,3 +93,95 @@ test "a difference lists the least item first, and of equal items the earliest i
 }
 
 expect "{TrialError.no_trial}" == "no trial is open"
+
+test "an undo puts an operation back with its old id, and its old place among equal times" {
+  var queue = new_queue()
+  (a, b, r) = (queue.insert(1, 3).id, queue.insert(1, 9).id, queue.remove_min(1).id)
+  queue.open_trial()
+  expect shown(queue.withdraw(a)) == "-9" and listed(queue.trial_difference()) == "-9"
+  expect listed(queue.undo_trial()) == "+9"
+  expect queue.entries() == [Entry { id: b, item: 9 }]
+  expect queue.withdraw(r) == :entered(Entry { id: a, item: 3 })
+}
+
+test "an undone operation's id is unknown, and isn't given again" {
+  var queue = new_queue()
+  queue.open_trial()
+  t = queue.insert(20, 7).id
+  expect listed(queue.undo_trial()) == "-7"
+  u = queue.insert(20, 8).id
+  expect t != u and not queue.has(t)
+  expect queue.withdraw(t) fails :unknown_id
+  expect items(queue) == [8]
+}
+
+test "a packet can be lost once the send that's in its way is withdrawn" {
+  Router { queue: original, p, s, .. } = router()
+  var queue = original
+  expect queue.withdraw(p) fails :empty_queue
+  expect queue.obstacle_to_withdrawal(p) == s
+  queue.open_trial()
+  expect shown(queue.withdraw(s)) == "+6" and queue.obstacle_to_withdrawal(p) is none
+  expect shown(queue.withdraw(p)) == "-6" and listed(queue.trial_difference()) == ""
+  expect listed(queue.undo_trial()) == ""
+  expect items(queue) == [9] and queue.obstacle_to_withdrawal(p) == s
+}
+
+test "a correction is undone if its second half is refused, and kept if it isn't" {
+  var queue = new_queue()
+  a = queue.insert(10, 5).id
+  _ = queue.insert(10, 8)
+  _ = queue.remove_min(20)
+  s = queue.remove_min(30).id
+
+  queue.open_trial()
+  expect shown(queue.insert(35, 5).change) == "+5"
+  expect queue.withdraw(a) fails :empty_queue
+  expect listed(queue.undo_trial()) == "-5"
+
+  queue.open_trial()
+  d = queue.insert(25, 5)
+  expect shown(d.change) == "+8" and shown(queue.withdraw(a)) == "-8"
+  queue.keep_trial()
+  expect queue.withdraw(a) fails :unknown_id
+  expect queue.withdraw(s) == :entered(Entry { id: d.id, item: 5 })
+}
+
+test "what an inner trial keeps is undone with the one around it" {
+  var queue = new_queue()
+  a = queue.insert(1, 1).id
+  queue.open_trial()
+  _ = queue.insert(2, 3)
+  queue.open_trial()
+  _ = queue.withdraw(a)
+  _ = queue.insert(3, 2)
+  expect listed(queue.trial_difference()) == "+2 -1"
+  queue.keep_trial()
+  expect listed(queue.trial_difference()) == "+2 +3 -1"
+
+  queue.open_trial()
+  expect shown(queue.remove_min(4).change) == "-2"
+  expect listed(queue.undo_trial()) == "+2"
+  expect listed(queue.undo_trial()) == "+1 -2 -3"
+  expect queue.undo_trial() fails :no_trial
+  expect queue.keep_trial() fails :no_trial
+  expect queue.trial_difference() fails :no_trial
+  expect queue.entries() == [Entry { id: a, item: 1 }]
+}
+
+test "a copy has the open trials, and each queue ends its own" {
+  var original = new_queue(7)
+  a = original.insert(10, 5).id
+  original.open_trial()
+  _ = original.withdraw(a)
+  b = original.insert(10, 5).id
+  expect original.trial_difference()
+    == Difference { entered: [Entry { id: b, item: 5 }], left: [Entry { id: a, item: 5 }] }
+  expect a.queue_number == 7 and b.queue_number == 7
+
+  var copied = copy original
+  _ = copied.undo_trial()
+  original.keep_trial()
+  expect copied.has(a) and not copied.has(b)
+  expect original.has(b) and not original.has(a)
+}
