@@ -17,6 +17,8 @@ type Harness<T: Owned + Copy + Equal> {
   plain: PlainQueue<T, T>,
   // Every id that the queues have given, even if it's been withdrawn.
   ids: List<Id<T>> = [],
+  // The plain queue as it was when each open trial opened, outermost first.
+  saved: List<PlainQueue<T, T>> = [],
   rng: random.Rng,
 }
 
@@ -137,6 +139,24 @@ fn Harness.shrink(edit self) {
   }
 }
 
+fn Harness.open_trial(edit self) {
+  @fast.open_trial()
+  @saved.push(@plain)
+}
+
+fn Harness.end_trial(edit self, is_kept: Bool) {
+  opened = @saved.pop() else return
+  expect @fast.trial_difference() == @plain.difference_from(opened)
+  if is_kept {
+    @fast.keep_trial()
+  } else {
+    expect @fast.undo_trial() == opened.difference_from(@plain)
+    @plain = @plain.back_to(opened)
+  }
+
+  @compare(0)
+}
+
 test "histories of every shape grow and shrink as the plain version's do" {
   set_time_limit(120s)
   for arrival in Arrival.all {
@@ -205,4 +225,48 @@ test "a history whose shape keeps changing agrees with the plain version" (
     harness.grow(phase.rounds, phase.arrival, phase.trend, phase.removal_share)
     if phase.shrinks % 8 == 1 { harness.shrink() }
   }
+}
+
+// Between a withdrawal and its undo, the leaves around it are split, merged and sealed, and the
+// tree may be emptied. The last shrink shows that each operation is back in its place.
+fn Harness.try_what_ifs(edit self, rounds: Int, arrival: Arrival, trend: Trend) {
+  @grow(rounds, arrival, trend, 48)
+  @open_trial()
+  for _ in 0..12 {
+    match @rng.below(6) {
+      0 | 1 => @open_trial()
+      2 => if @saved.size > 1 { @end_trial(@rng.below(2) == 0) }
+      3 => @shrink()
+      else => @grow(rounds / 8, arrival, trend, 48)
+    }
+  }
+
+  while not @saved.is_empty() { @end_trial(@saved.size % 2 == 0) }
+  @grow(rounds / 8, arrival, trend, 48)
+  @shrink()
+}
+
+test "trials on histories of every shape end as the plain version's do" {
+  set_time_limit(120s)
+  (arrival, trend) = (each(Arrival.all), each(Trend.all))
+  var harness = with_numbers(Int(arrival) * 10 + Int(trend))
+  harness.try_what_ifs(2000, arrival, trend)
+}
+
+test "trials on histories of texts end as the plain version's do" {
+  set_time_limit(120s)
+  arrival = each(Arrival.all)
+  var harness = with_texts(Int(arrival))
+  harness.try_what_ifs(2000, arrival, :few)
+}
+
+// Its tree has three levels of branches, and all of its times tie.
+test "a deep history is withdrawn in a trial, and comes back" {
+  set_time_limit(120s)
+  var harness = with_numbers(1)
+  harness.grow(50_000, :all_at_once, :scattered, 48)
+  harness.open_trial()
+  for _ in 0..2 { harness.shrink() }
+  harness.end_trial(false)
+  harness.shrink()
 }

@@ -258,3 +258,29 @@ test "the reported changes add up to the present, even if the comparisons aren't
 
   expect Set.of(queue.entries().map(entry => entry.item)) == present
 }
+
+test "an undo says what it did to the present, even if the comparisons aren't valid" {
+  var queue =
+    RetroQueue<Int, Int>.new(in_a_circle, if each(true, false) { less } else { in_a_circle })
+  var rng = random.new(each(0..4)), ids = List<Id<Int>>()
+  for round in 0..4000 {
+    if round % 200 == 100 { queue.open_trial() }
+    time = rng.below(round + 1)
+    match rng.below(10) {
+      0..=4 => ids.push(queue.insert(time, round).id)
+      5..=7 => _ = queue.remove_min(time) catch _ {}
+      else => if rng.choice(ids) is some(id) {
+        _ = queue.withdraw(id) catch _ {}
+      }
+    }
+
+    if round % 200 < 199 { continue }
+    var present = Set.of(queue.entries().map(entry => entry.item))
+    difference = queue.undo_trial()
+    for entry in difference.entered { expect present.add(entry.item) }
+    for entry in difference.left { expect present.swap_remove(entry.item) }
+    expect Set.of(queue.entries().map(entry => entry.item)) == present
+      and queue.size == present.size
+    expect queue.undo_trial() fails :no_trial
+  }
+}

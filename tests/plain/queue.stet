@@ -8,8 +8,8 @@ import ../../internal/replay {
 import ../../internal/steps { Action, Order, Step, inserted, is_closest }
 import ./tree { Tree }
 import ../../retroqueue {
-  Change, Entry, Id, Obstacle, Receipt, Refusal, gap_for, has_serial, has_unique_serials,
-  is_chronological, is_only_change, net_insertions, recorded, withdrawn,
+  Change, Difference, Entry, Id, Obstacle, Receipt, Refusal, gap_for, has_serial,
+  has_unique_serials, is_chronological, is_only_change, net_insertions, recorded, withdrawn,
 }
 
 pub type PlainQueue<Item: Owned + Copy, Time: Owned + Copy> {
@@ -173,6 +173,20 @@ pub fn PlainQueue.obstacle_to_removal(self, time: Time) -> Obstacle<Time>? {
   gap = @gap_after(time)
   empty = try amend.next_empty(@history, gap, @item_order)
   if empty == gap { :itself } else { :removal(Id.of(@history.step(empty - 1).label, @number)) }
+}
+
+// A trial is a saved copy of the queue. This returns that copy as an undo leaves it, when it can't
+// give any id that this queue has given.
+pub fn PlainQueue.back_to(self, take saved: PlainQueue<Item, Time>) -> PlainQueue<Item, Time> {
+  saved.next_serial = max(saved.next_serial, @next_serial)
+  saved
+}
+
+pub fn PlainQueue.difference_from(self, earlier: PlainQueue<Item, Time>) -> Difference<Item, Time> {
+  Difference {
+    entered: @entries().filter(entry => not earlier.has(entry.id)),
+    left: earlier.entries().filter(entry => not @has(entry.id)),
+  }
 }
 
 pub fn PlainQueue.is_empty(self) -> Bool { @size == 0 }
