@@ -12,7 +12,9 @@ LENGTH = 40_000  # Its tree has three levels of branches.
 
 # For each doubling of the history: the comparisons of a call, or of each item that it lists. Each
 # is about half as much again as the most that was counted.
-LIMITS = {"record": 130, "withdraw": 85, "has": 2.7, "min": 0.1, "entries": 1.3}
+LIMITS = {
+    "record": 130, "withdraw": 85, "has": 2.7, "min": 0.1, "entries": 1.3, "ask": 3.5, "undo": 36,
+}
 
 # A comparison can't use a port, so this one leaves a trace. A release refuses those, so the program
 # is written here and not kept in the project.
@@ -39,6 +41,12 @@ fn main() {
     Log.line("ended has 1")
     _ = load.queue.min()
     Log.line("ended min 1")
+    load.ask()
+    Log.line("ended ask 1")
+    load.open_trial()
+    Log.line("ended withdraw 1")
+    load.undo_trial()
+    Log.line("ended undo 1")
     load.withdraw()
     Log.line("ended withdraw 1")
   }

@@ -9,7 +9,7 @@ import sys
 
 ON_TIME_SHAPES = ["in_order", "all_at_once", "all_tied"]
 SHAPES = ON_TIME_SHAPES + ["newest_first", "shuffled", "often_empty"]
-KINDS = ["record", "withdraw"]
+KINDS = ["record", "withdraw", "ask", "what_if"]
 LENGTHS = [1_000, 8_000, 64_000]  # Their trees have one, two and three levels of branches.
 AMENDMENTS = 500
 BALLAST = 3
@@ -18,6 +18,8 @@ BALLAST = 3
 # about half as much again as the most that was counted.
 LIMITS = (2000, 6)
 ON_TIME_LIMITS = (400, 1.5)
+# The same for a question about what's in the way, and for a trial of one amendment with its undo.
+OTHER_LIMITS = {"ask": (400, 2.2), "what_if": (3800, 11)}
 
 
 def works(*lines):
@@ -45,7 +47,8 @@ def measure(shape, length, kind):
 failures = 0
 for shape, length, kind in itertools.product(SHAPES, LENGTHS, KINDS):
     counts = [round(count / math.log2(length), 1) for count in measure(shape, length, kind)]
-    limits = ON_TIME_LIMITS if kind == "record" and shape in ON_TIME_SHAPES else LIMITS
+    is_on_time = kind == "record" and shape in ON_TIME_SHAPES
+    limits = ON_TIME_LIMITS if is_on_time else OTHER_LIMITS.get(kind, LIMITS)
     is_cheap = all(0 < count <= limit for count, limit in zip(counts, limits))
     failures += not is_cheap
     print("ok:" if is_cheap else f"OVER {limits}:", kind, shape, length, counts)

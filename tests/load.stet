@@ -55,3 +55,29 @@ pub fn Load.withdraw(edit self) {
   _ = @queue.withdraw(@ids[drawn]) catch _ { return }
   @ids.swap_remove(drawn)
 }
+
+// Asks what's in the way of withdrawing any operation, or of a removal at its time.
+pub fn Load.ask(edit self) {
+  id = @ids[@rng.below(@ids.size)]
+  if @rng.below(2) == 0 {
+    _ = @queue.obstacle_to_removal(id.time)
+  } else {
+    _ = @queue.obstacle_to_withdrawal(id) catch _ { panic("the history has each of the ids") }
+  }
+}
+
+// Opens a trial, and withdraws any operation in it, unless that's refused.
+pub fn Load.open_trial(edit self) {
+  @queue.open_trial()
+  _ = @queue.withdraw(@ids[@rng.below(@ids.size)]) catch _ { return }
+}
+
+pub fn Load.undo_trial(edit self) {
+  _ = @queue.undo_trial() catch _ { panic("a trial is open") }
+}
+
+// Makes a trial of one amendment, and undoes it.
+pub fn Load.what_if(edit self) {
+  @open_trial()
+  @undo_trial()
+}
