@@ -338,6 +338,7 @@ internal simd fn Node.nearest_low(self, side: Side, gap: Place, order: Order<Ite
   proved require @is_sound(order) and (side is :earlier or gap == 0 or @has_gap(gap))
   claim never panics except ["deep recursion"]
   claim self is :empty or @has_nearest(result, side, @position(gap))
+  claim if side is :later and result is some(found) { @stops_after_step(gap, found) }
 
   simd512.enable()
   match self {
@@ -351,6 +352,7 @@ inline fn Branch.nearest_low(self, side: Side, gap: Place, order: Order<Item>) -
   proved require @is_sound(order) and (side is :earlier or gap == 0 or @node().has_gap(gap))
   claim never panics except ["deep recursion"]
   claim @node().has_nearest(result, side, @node().position(gap))
+  claim if side is :later and result is some(found) { @node().stops_after_step(gap, found) }
 
   proof search_starts(self, side, gap, order)
   (here, all) = (@child_at(gap), @lowest_children())
@@ -358,6 +360,7 @@ inline fn Branch.nearest_low(self, side: Side, gap: Place, order: Order<Item>) -
   if ((all >> here) & 1) == 1
       and @children[here].nearest_low(side, @inside(gap), order) is some(found) {
     proof found_here(self, side, gap, found)
+    proof if side is :later { stops_here(self, gap, found) }
     return @place_of(here) + found
   }
 
@@ -371,6 +374,7 @@ inline fn Branch.nearest_low(self, side: Side, gap: Place, order: Order<Item>) -
 
   found = @children[child].nearest_low(side, if side is :later { 0 } else { last_place }, order)
   proof found_beside(self, side, gap, child, found)
+  proof if side is :later and found is some(inner) { stops_beside(self, gap, child, inner) }
   @place_of(child) + try found
 }
 

@@ -147,17 +147,43 @@ inline fn History.is_least_in_tail(self, order: Order<Item>) -> Bool {
 // The first gap from this one on where the queue is empty, if there is one. That's the next bridge,
 // unless a kept item is inserted before it.
 internal inline fn History.next_empty(self, gap: Place, order: Order<Item>) -> Place? {
-  if gap < tail_place and @tree.nearest_low(:later, gap, order) is some(bridge) {
-    return if @tree.pick_beside(:kept, bridge, order) is none { bridge } else { none }
+  spec all = @steps()
+  spec to = first_bridge(all, @position(gap))
+
+  proved require @is_sound(order) and is_level(all) and @has_gap(gap)
+  claim never panics except ["deep recursion"]
+  claim (result is not none) == lacks(all, :kept, 0, to)
+  claim if result is some(empty) {
+    if empty == gap {
+      to == @position(gap)
+    } else {
+      empty > 0 and @has_step(empty - 1) and @position(gap) <= @position(empty - 1) == to - 1
+    }
   }
 
-  bridge =
-    @tail.nearest_low(:later, slot_of(max(gap, tail_place))) else panic("the end is a bridge")
+  proof located(self, gap)
+  if gap < tail_place and @tree.nearest_low(:later, gap, order) is some(bridge) {
+    proof first_bridge_in_tree(self, @position(gap), @tree.position(bridge), order)
+    proof if bridge != gap { btree.next_place(@tree, bridge - 1) }
+    place = @tree.pick_beside(:kept, bridge, order)?.place
+    proof pick_in_part(@tree.steps(), all, 0, :kept, 0, to, @tree.position(place else 0), order)
+    return if place is none { bridge } else { none }
+  }
+
+  found = @tail.nearest_low(:later, slot_of(max(gap, tail_place)))
+  proof first_bridge_in_tail(self, gap, found, order)
+  proof if gap < tail_place { no_bridge_in_tree(self, @position(gap), order) }
+  bridge = found else panic("the end is a bridge")
+  proof best_of_each(self, :kept, order)
   if @least_in_tree is not none or @pick_in_tail(:kept, bridge, order) is not none { return none }
   tail_place + bridge
 }
 
 internal inline fn History.id(self, place: Place) -> Id<Time> {
+  proved require @is_shaped() and @has_step(place)
+  claim never panics
+  claim identical(some(result), @steps().get(@position(place))?.label)
+
   @leaf_at(place).ids.get(slot_of(place))
 }
 

@@ -122,6 +122,8 @@ internal inline fn Leaf.nearest_low(self, side: Side, gap: Lane) -> Lane? {
     never_meets(@steps(), @lowest, side, min(gap, @size()))
   }
 
+  claim if side is :later and gap <= @size() and result is some(found) { gap <= found <= @size() }
+
   lowest = i8(@lowest)
   lows = bitmask_x64(at => @levels[at] == lowest)
   prove every at in 0..lanes {

@@ -10,11 +10,14 @@ pub module
 part internal/chronology
 
 import ./btree { Place, Recorded, history_is_full, owns_serial }
-import ./history { History, located, newest_in_history }
+import ./history { History, gap_after_step, located, newest_in_history }
 import ./internal/amendments { is_consistent }
 import ./internal/local { Serial }
+import ./internal/obstacles { in_way_of_removal, in_way_of_withdrawal }
 import ./internal/runs { has_in_turn, has_label, is_listing }
-import ./internal/replay { have_same_operations, is_replay_of, keeps_one_more, present, starves }
+import ./internal/replay {
+  have_same_operations, is_obstacle, is_replay_of, keeps_one_more, present, starves,
+}
 import ./internal/settled { settled_is_replay }
 import ./internal/steps { Action, Fate, Order, Step, inserted, is_closest }
 import ./tally { Tally }
@@ -312,21 +315,78 @@ fn restoring<Item: Owned + Copy, Time: Owned + Copy>(
 // The id of the earliest removal that would face an empty queue if this operation were withdrawn,
 // or none if the withdrawal would be accepted. It's also accepted once that removal is withdrawn.
 pub simd fn RetroQueue.obstacle_to_withdrawal(self, id: Id<Time>) -> Id<Time>? fails Refusal {
+  spec all = @steps()
+
+  claim every at in 0..all.size {
+    if @has_valid_orders() and id.queue_number == @number and identical(all[at].label, id.label()) {
+      succeeds
+        and if result is some(removal) {
+          is_in_way(all.without(at), removal.label(), @item_order)
+        } else {
+          not starves(all.without(at), all.size - 1, @item_order)
+        }
+    }
+  }
+
+  claim if id.queue_number != @number or not has_serial(all, id.serial) { fails :unknown_id }
+  claim if succeeds and result is some(removal) { removal.queue_number == @number }
+
+  claim never panics except ["deep recursion"]
+  claim terminates
+
   own = @own_id(id) else fail Refusal.unknown_id
+  proof can_find(self, own)
   history = @history else fail Refusal.unknown_id
   place = history.find(own, @time_order) else fail Refusal.unknown_id
+  spec position = history.position(place)
+  proof gap_after_step(history, place)
+  proof in_way_of_withdrawal(all, position, @item_order)
   if history.fate(place) != :removed { return none }
   empty = try history.next_empty(place + 1, @item_order)
-  Id.of(history.id(empty - 1), @number)
+  removal = history.id(empty - 1)
+  proof stands_in_way(all.without(position), history.position(empty - 1) - 1, removal, @item_order)
+  Id.of(removal, @number)
 }
 
 // What's in the way of a removal at this time, or none if it would be accepted. If that's a
 // recorded removal, the new one is accepted once that's withdrawn.
 pub simd fn RetroQueue.obstacle_to_removal(self, time: Time) -> Obstacle<Time>? {
+  spec amended = @with_operation(time, :removal)
+
+  claim if @has_valid_orders() {
+    match result {
+      none => not starves(amended, amended.size, @item_order)
+      some(:itself) => is_obstacle(amended, gap_for(@steps(), time, @time_order), @item_order)
+      some(:removal(id)) =>
+        is_in_way(amended, id.label(), @item_order) and has_label(@steps(), id.label())
+    }
+  }
+
+  claim if result is some(:removal(id)) { id.queue_number == @number }
+
+  claim never panics except ["deep recursion"]
+  claim terminates
+
+  spec step = Step<Item, local.Id<Time>> {
+    label: local.Id { time, serial: @next_serial },
+    action: :removal,
+  }
+
   history = @history else return :itself
   gap = history.gap_after(time, @time_order)
+  spec at = history.position(gap)
+  proof gap_is_right(history, gap, step.label, @item_order, @time_order)
+  proof in_way_of_removal(@steps(), at, step, @item_order)
   empty = try history.next_empty(gap, @item_order)
-  if empty == gap { :itself } else { :removal(Id.of(history.id(empty - 1), @number)) }
+  if empty == gap { return :itself }
+  removal = history.id(empty - 1)
+  proof stands_in_way(
+    inserted(@steps(), at, step),
+    history.position(empty - 1) + 1,
+    removal,
+    @item_order,
+  )
+  :removal(Id.of(removal, @number))
 }
 
 // Opens a trial, inside any that are open already. The calls below apply to the innermost.
@@ -575,6 +635,19 @@ internal spec fn has_serial<Item: Owned, Time: Owned>(
   serial: Int,
 ) -> Bool {
   any step in steps { step.label.serial == serial }
+}
+
+// Whether the removal with this id is the earliest in this history to face an empty queue.
+internal spec fn is_in_way<Item: Owned, Time: Owned>(
+  steps: [Step<Item, local.Id<Time>>],
+  removal: local.Id<Time>,
+  order: Order<Item>,
+) -> Bool {
+  opaque
+
+  any at in 0..steps.size {
+    identical(steps[at].label, removal) and is_obstacle(steps, at, order)
+  }
 }
 
 // Whether this is the whole difference between what two histories leave in the queue.

@@ -129,3 +129,13 @@ proof fn ties_are_in_turn<Item: Owned + Copy, Time: Owned + Copy>(
     prove has_in_turn(steps, entries[earlier].id, entries[later].id)
   }
 }
+
+proof fn stands_in_way<Item: Owned, Time: Owned>(
+  steps: [Step<Item, local.Id<Time>>],
+  at: Int,
+  removal: local.Id<Time>,
+  order: Order<Item>,
+) {
+  require is_obstacle(steps, at, order), identical(steps[at].label, removal)
+  claim is_in_way(steps, removal, order)
+}

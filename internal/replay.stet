@@ -30,6 +30,21 @@ pub spec fn starves<Item: Owned, Label: Owned>(
     or (steps[count - 1].action is :removal and least_kept(done, done.size, order) < 0)
 }
 
+// Whether the step at this position is the earliest removal to face an empty queue, and none would
+// if it were withdrawn.
+pub spec fn is_obstacle<Item: Owned, Label: Owned>(
+  steps: [Step<Item, Label>],
+  at: Int,
+  order: Order<Item>,
+) -> Bool {
+  0 <= at < steps.size
+    and steps[at].action is :removal
+    and not starves(steps, at, order)
+    and starves(steps, at + 1, order)
+    and starves(steps, steps.size, order)
+    and not starves(steps.without(at), steps.size - 1, order)
+}
+
 // Whether replaying `amended` meets no empty queue, and gives exactly `steps`.
 pub spec fn is_replay_of<Item: Owned, Label: Owned>(
   steps: [Step<Item, Label>],

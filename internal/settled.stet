@@ -126,7 +126,7 @@ proof fn least_kept_is_least<Item: Owned, Label: Owned>(
 }
 
 // Each removal that a replay has passed took exactly one item.
-proof fn replay_is_level<Item: Owned, Label: Owned>(
+pub proof fn replay_is_level<Item: Owned, Label: Owned>(
   steps: [Step<Item, Label>],
   count: Int,
   order: Order<Item>,

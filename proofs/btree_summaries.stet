@@ -497,6 +497,12 @@ internal spec fn Node.has_nearest(self, found: Int?, side: Side, from: Int) -> B
     and is_nearest(@steps(), @lowest(), side, from, @position(place))
 }
 
+// Whether a search from this gap stopped there, or else just after a later step, in that step's
+// leaf. Where two leaves meet, it finds the end of the first and not the start of the second.
+internal spec fn Node.stops_after_step(self, gap: Int, found: Int) -> Bool {
+  found == gap or (@has_step(found - 1) and @position(found - 1) >= @position(gap))
+}
+
 // Whether the search for a lowest gap finds none in the child where it starts.
 spec fn Branch.passes_over(self, side: Side, gap: Int) -> Bool {
   here = digit(gap, @shift)
@@ -665,6 +671,55 @@ proof fn found_beside<Item: Owned + Copy, Time: Owned + Copy>(
       node.position(inner),
     )
   }
+}
+
+proof fn stops_here<Item: Owned + Copy, Time: Owned + Copy>(
+  branch: Branch<Item, Time>,
+  gap: Int,
+  found: Int,
+) {
+  spec here = digit(gap, branch.shift)
+  spec inner = low_part(gap, branch.shift)
+
+  require branch.is_packed(), gap == 0 or branch.node().has_gap(gap)
+  require branch.children[here].stops_after_step(inner, found)
+
+  claim branch.node().stops_after_step(gap, first_place(here, branch.shift) + found)
+
+  digits_of(gap, branch.shift)
+  if found != inner { lifted(branch, here, found - 1) }
+}
+
+proof fn stops_beside<Item: Owned + Copy, Time: Owned + Copy>(
+  branch: Branch<Item, Time>,
+  gap: Int,
+  child: Int,
+  found: Int,
+) {
+  spec here = digit(gap, branch.shift)
+  spec node = branch.children[child]
+
+  require branch.has_true_lows(), branch.passes_over(:later, gap), here < child < fanout
+  require every other in here + 1..child { branch.lows[other] != branch.lowest }
+  require branch.lows[child] == branch.lowest, node.is_shaped()
+  require node is :empty or node.has_nearest(found, :later, node.position(0))
+  require node.stops_after_step(0, found)
+
+  claim branch.node().stops_after_step(gap, first_place(child, branch.shift) + found)
+
+  lowest_child(branch, child)
+  ends_of(node)
+  passed_over(branch, :later, gap, child)
+
+  // If the child's first gap were a lowest one, the last gap of the child before it would be too.
+  prove found != 0 by {
+    levels_of_child(branch, child - 1)
+    child_lies_at(branch, child - 1)
+    position_is_inside(branch.children[here], low_part(gap, branch.shift))
+    levels_in_part(branch.children[child - 1].steps(), branch.steps(), branch.offset(child - 1))
+  }
+
+  lifted(branch, child, found - 1)
 }
 
 proof fn found_nowhere<Item: Owned + Copy, Time: Owned + Copy>(

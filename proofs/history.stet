@@ -298,6 +298,29 @@ proof fn first_bridge_in_tree<Item: Owned + Copy, Time: Owned + Copy>(
   bridges_are_lowest(history, order)
 }
 
+proof fn no_bridge_in_tree<Item: Owned + Copy, Time: Owned + Copy>(
+  history: History<Item, Time>,
+  from: Int,
+  order: Order<Item>,
+) {
+  require history.is_sound(order), is_level(history.steps()), 0 <= from <= history.steps().size
+  require history.tree.has_nearest(none, :later, from)
+  claim first_bridge(history.steps(), from) > history.tree.steps().size
+
+  bridges_are_lowest(history, order)
+  prove level(history.steps(), first_bridge(history.steps(), from)) == 0
+}
+
+internal proof fn gap_after_step<Item: Owned + Copy, Time: Owned + Copy>(
+  history: History<Item, Time>,
+  place: Int,
+) {
+  require history.is_shaped(), history.has_step(place)
+  claim history.has_gap(place + 1) and history.position(place + 1) == history.position(place) + 1
+
+  if place < tail_place { btree.next_place(history.tree, place) }
+}
+
 proof fn first_bridge_in_tail<Item: Owned + Copy, Time: Owned + Copy>(
   history: History<Item, Time>,
   gap: Int,

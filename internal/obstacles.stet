@@ -1,0 +1,189 @@
+// Which removal is the first to face an empty queue, once a history is amended. Only proofs use
+// this.
+import ./amendments { is_level }
+import ./levels { first_bridge, level }
+import ./replay { have_same_operations, is_obstacle, least_kept, replay, starves }
+import ./runs { lacks }
+import ./settled { replay_is_level }
+import ./steps { Order, Step, has_fate, has_none, inserted }
+
+// How many more insertions than removals come before this gap.
+spec fn surplus<Item: Owned, Label: Owned>(steps: [Step<Item, Label>], gap: Int) -> Int {
+  opaque
+
+  if not 0 < gap <= steps.size { return 0 }
+  surplus(steps, gap - 1) + if steps[gap - 1].action is :removal { -1 } else { 1 }
+}
+
+// The surplus counts the kept items as well as those that the level does.
+proof fn surplus_and_level<Item: Owned, Label: Owned>(steps: [Step<Item, Label>], gap: Int) {
+  require 0 <= gap <= steps.size
+  decreases gap
+  claim surplus(steps, gap) >= level(steps, gap)
+  claim (surplus(steps, gap) == level(steps, gap)) == has_none(steps, :kept, 0, gap)
+
+  if gap > 0 { surplus_and_level(steps, gap - 1) }
+}
+
+proof fn same_surplus<Item: Owned, Label: Owned>(
+  a: [Step<Item, Label>],
+  b: [Step<Item, Label>],
+  gap: Int,
+) {
+  require 0 <= gap <= min(a.size, b.size)
+  require every at in 0..gap { (a[at].action is :removal) == (b[at].action is :removal) }
+  decreases gap
+  claim surplus(a, gap) == surplus(b, gap)
+
+  if gap > 0 { same_surplus(a, b, gap - 1) }
+}
+
+proof fn surplus_without<Item: Owned, Label: Owned>(steps: [Step<Item, Label>], at: Int) {
+  spec now = steps.without(at)
+  spec lost = if steps[at].action is :removal { -1 } else { 1 }
+
+  require 0 <= at < steps.size
+
+  claim every gap in 0..=at { surplus(now, gap) == surplus(steps, gap) }
+  claim every gap in at..=now.size { surplus(now, gap) == surplus(steps, gap + 1) - lost }
+  claim every gap in at + 1..=steps.size { surplus(now, gap - 1) == surplus(steps, gap) - lost }
+}
+
+// Whether a removal faces an empty queue doesn't depend on what the items are.
+proof fn starves_by_surplus<Item: Owned, Label: Owned>(
+  steps: [Step<Item, Label>],
+  count: Int,
+  order: Order<Item>,
+) {
+  require 0 <= count <= steps.size
+  decreases count
+  claim starves(steps, count, order) == any gap in 0..=count { surplus(steps, gap) < 0 }
+
+  if count == 0 { return }
+  last = count - 1
+  starves_by_surplus(steps, last, order)
+  if starves(steps, last, order) { return }
+  done = replay(steps, last, order)
+  replay_is_level(steps, last, order)
+  same_surplus(done, steps, last)
+  surplus_and_level(done, last)
+  prove (least_kept(done, done.size, order) < 0) == (surplus(steps, last) == 0)
+  prove starves(steps, count, order) == (surplus(steps, count) < 0)
+}
+
+// From any gap on, the queue is first empty at the next bridge, or else it never is.
+proof fn empty_at_bridge<Item: Owned, Label: Owned>(steps: [Step<Item, Label>], from: Int) {
+  spec bridge = first_bridge(steps, from)
+
+  require is_level(steps), 0 <= from <= steps.size
+
+  claim every gap in 0..=steps.size { surplus(steps, gap) >= 0 } by {
+    surplus_and_level(steps, gap)
+  }
+
+  claim every gap in from..bridge { surplus(steps, gap) > 0 } by { surplus_and_level(steps, gap) }
+  claim if lacks(steps, :kept, 0, bridge) { surplus(steps, bridge) == 0 } by {
+    surplus_and_level(steps, bridge)
+  }
+
+  claim every gap in bridge..=steps.size {
+    if not lacks(steps, :kept, 0, bridge) { surplus(steps, gap) > 0 }
+  } by {
+    surplus_and_level(steps, gap)
+  }
+}
+
+// A history that's never more than one item short is mended by withdrawing the first removal that
+// is.
+proof fn first_shortfall<Item: Owned, Label: Owned>(
+  steps: [Step<Item, Label>],
+  at: Int,
+  order: Order<Item>,
+) {
+  require 0 <= at < steps.size, surplus(steps, at + 1) < 0
+  require every gap in 0..=at { surplus(steps, gap) >= 0 }
+  require every gap in 0..=steps.size { surplus(steps, gap) >= -1 }
+  claim is_obstacle(steps, at, order)
+
+  prove steps[at].action is :removal
+
+  starves_by_surplus(steps, at, order)
+  starves_by_surplus(steps, at + 1, order)
+  starves_by_surplus(steps, steps.size, order)
+  surplus_without(steps, at)
+  starves_by_surplus(steps.without(at), steps.size - 1, order)
+}
+
+pub proof fn in_way_of_removal<Item: Owned, Label: Owned>(
+  steps: [Step<Item, Label>],
+  gap: Int,
+  step: Step<Item, Label>,
+  order: Order<Item>,
+) {
+  spec bridge = first_bridge(steps, gap)
+  spec amended = inserted(steps, gap, step)
+
+  require is_level(steps), 0 <= gap <= steps.size, step.action is :removal
+
+  claim if lacks(steps, :kept, 0, bridge) {
+    is_obstacle(amended, bridge, order)
+  } else {
+    not starves(amended, amended.size, order)
+  }
+
+  empty_at_bridge(steps, gap)
+  prove identical(amended.without(gap), steps)
+  surplus_without(amended, gap)
+  prove every at in 0..=amended.size {
+    surplus(amended, at) == if at <= gap { surplus(steps, at) } else { surplus(steps, at - 1) - 1 }
+  }
+
+  if lacks(steps, :kept, 0, bridge) {
+    first_shortfall(amended, bridge, order)
+  } else {
+    starves_by_surplus(amended, amended.size, order)
+  }
+}
+
+pub proof fn in_way_of_withdrawal<Item: Owned, Label: Owned>(
+  steps: [Step<Item, Label>],
+  at: Int,
+  order: Order<Item>,
+) {
+  spec bridge = first_bridge(steps, at + 1)
+  spec amended = steps.without(at)
+
+  require is_level(steps), 0 <= at < steps.size
+
+  claim if has_fate(steps, at, :removed) and lacks(steps, :kept, 0, bridge) {
+    bridge > at + 1 and is_obstacle(amended, bridge - 2, order)
+  } else {
+    not starves(amended, amended.size, order)
+  }
+
+  empty_at_bridge(steps, at + 1)
+  surplus_without(steps, at)
+  if has_fate(steps, at, :removed) and lacks(steps, :kept, 0, bridge) {
+    prove surplus(steps, at + 1) > 0
+    first_shortfall(amended, bridge - 2, order)
+  } else {
+    prove if has_fate(steps, at, :kept) { not lacks(steps, :kept, 0, bridge) }
+    starves_by_surplus(amended, amended.size, order)
+  }
+}
+
+pub proof fn starve_alike<Item: Owned, Label: Owned>(
+  a: [Step<Item, Label>],
+  b: [Step<Item, Label>],
+  order: Order<Item>,
+) {
+  require have_same_operations(a, b)
+  claim starves(a, a.size, order) == starves(b, b.size, order)
+
+  prove every gap in 0..=a.size { surplus(a, gap) == surplus(b, gap) } by {
+    same_surplus(a, b, gap)
+  }
+
+  starves_by_surplus(a, a.size, order)
+  starves_by_surplus(b, b.size, order)
+}
