@@ -110,15 +110,22 @@ internal inline fn Node.gap_after(self, time: Time, order: Order<Time>) -> Place
 
 // The gap where a step with this id belongs. Unlike a new step's, it may be ahead of others that
 // have the same time.
-internal inline fn Node.gap_of(self, id: Id<Time>, order: Order<Time>) -> Place {
-  var node: read Node<Item, Time> = self, start: Place = 0
-  while node is :branch(branch) {
-    child = branch.bounds.count_before(id, order)
-    start += branch.place_of(child)
-    node = branch.children[child]
+internal fn Node.gap_of(self, id: Id<Time>, order: Order<Time>) -> Place {
+  proved require @is_shaped() and self is not :empty
+  claim never panics except ["deep recursion"]
+  claim @has_gap(result) and @is_gap_of(result, id, order)
+
+  :branch(branch) = self else {
+    slot = @as_leaf().ids.count_before(id, order)
+    proof gap_in_leaf(self, slot, id, order)
+    return slot
   }
 
-  start + node.as_leaf().ids.count_before(id, order)
+  child = branch.bounds.count_before(id, order)
+  inner = branch.children[child].gap_of(id, order)
+  proof lifted(branch.value, child, inner)
+  proof gap_in_branch(branch.value, child, inner, id, order)
+  branch.place_of(child) + inner
 }
 
 internal inline fn Node.find(self, id: Id<Time>, order: Order<Time>) -> Place? {

@@ -11,7 +11,7 @@ part proofs/history
 import cpu/simd512
 import ./internal/local { Entry, Id, Serial }
 import ./btree {
-  Node, Pick, Place, Span, belongs_at, closer, history_is_full, is_in_order, last_place,
+  Node, Pick, Place, Span, belongs_at, closer, history_is_full, is_in_order, is_unused, last_place,
   owns_serial, precedes_in_turn, slot_of,
 }
 import ./ids { comes_before, precedes }
@@ -86,8 +86,18 @@ internal inline fn History.gap_after(self, time: Time, order: Order<Time>) -> Pl
 
 // The gap where a step with this id belongs.
 internal inline fn History.gap_of(self, id: Id<Time>, order: Order<Time>) -> Place {
-  if @bound is some(bound) and not comes_before(bound, id, order) { return @tree.gap_of(id, order) }
-  tail_place + @tail.ids.count_before(id, order)
+  proved require @is_shaped()
+  claim never panics except ["deep recursion"]
+  claim @has_gap(result) and @is_gap_of(result, id, order)
+
+  place = if @bound is some(bound) and not comes_before(bound, id, order) {
+    @tree.gap_of(id, order)
+  } else {
+    tail_place + @tail.ids.count_before(id, order)
+  }
+
+  proof gap_in_history(self, place, id, order)
+  place
 }
 
 internal inline fn History.find(self, id: Id<Time>, order: Order<Time>) -> Place? {

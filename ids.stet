@@ -38,6 +38,8 @@ internal spec fn precedes<Time: Owned>(a: Id<Time>, b: Id<Time>, order: Order<Ti
 }
 
 internal fn comes_before<Time: Owned>(a: Id<Time>, b: Id<Time>, order: Order<Time>) -> Bool {
+  claim if order.is_valid() { result == precedes(a, b, order) }
+
   if a.serial < b.serial { not order.before(b.time, a.time) } else { order.before(a.time, b.time) }
 }
 
@@ -86,10 +88,7 @@ internal inline fn Ids.count_before(self, id: Id<Time>, order: Order<Time>) -> C
   claim never panics
   claim terminates
   claim result <= @size
-  claim if order.is_valid() and @is_sorted(order) {
-    (result == 0 or precedes(@id(result - 1), id, order))
-      and (result == @size or not precedes(@id(result), id, order))
-  }
+  claim if order.is_valid() and @is_sorted(order) { @is_gap_of(result, id, order) }
 
   count = @count_until(id.time, order)
   if count == 0 or order.before(@times[count - 1], id.time) { return count }
@@ -117,6 +116,11 @@ internal inline fn Ids.count_before(self, id: Id<Time>, order: Order<Time>) -> C
   }
 
   from
+}
+
+internal spec fn Ids.is_gap_of(self, gap: Int, id: Id<Time>, order: Order<Time>) -> Bool {
+  (gap == 0 or precedes(@id(gap - 1), id, order))
+    and (gap == @size or not precedes(@id(gap), id, order))
 }
 
 internal inline fn Ids.find(self, id: Id<Time>, order: Order<Time>) -> Count? {

@@ -177,6 +177,26 @@ internal spec fn Node.is_gap_after(self, place: Int, time: Time, order: Order<Ti
   }
 }
 
+// Whether a step with this id can go at this place, if the node has none with its serial.
+internal spec fn Node.is_gap_of(self, place: Int, id: Id<Time>, order: Order<Time>) -> Bool {
+  opaque
+
+  every span: Span<Time> {
+    if @lies_in(span, order) and span.has(id, order) and is_unused(@steps(), id.serial) {
+      @admits(place, id, span, order) and belongs_at(@steps(), @position(place), id, order)
+    }
+  }
+}
+
+internal spec fn is_unused<Item: Owned, Time: Owned>(
+  steps: [Step<Item, Id<Time>>],
+  serial: Int,
+) -> Bool {
+  opaque
+
+  every step in steps { step.label.serial != serial }
+}
+
 // Whether a search for this id has to find it.
 internal spec fn Node.must_find(self, id: Id<Time>, order: Order<Time>) -> Bool {
   opaque
@@ -415,6 +435,93 @@ internal proof fn newest_in_tree<Item: Owned + Copy, Time: Owned + Copy>(
     newest_in_tree(branch.children[child], inner, id, branch.span_of(child, span), order)
     position_is_inside(branch.children[child], inner)
     belongs_in_branch(branch.value, child, branch.children[child].position(inner), id, span, order)
+  }
+}
+
+// An id that's put back belongs after the ids that precede it.
+internal proof fn belongs_in_leaf<Item: Owned + Copy, Time: Owned + Copy>(
+  leaf: Leaf<Item, Time>,
+  gap: Int,
+  id: Id<Time>,
+  order: Order<Time>,
+) {
+  require order.is_valid(), is_in_order(leaf.steps(), order), is_unused(leaf.steps(), id.serial)
+  require 0 <= gap <= leaf.size(),
+    if leaf.ids.is_sorted(order) { leaf.ids.is_gap_of(gap, id, order) }
+  claim belongs_at(leaf.steps(), gap, id, order)
+
+  leaf_has_ids(leaf)
+  prove leaf.ids.is_sorted(order)
+  prove every at, step in leaf.steps() {
+    if at < gap { precedes(step.label, id, order) } else { precedes(id, step.label, order) }
+  } by {
+    prove step.label.serial != id.serial
+    if at < gap {
+      precedes_in_turn(step.label, leaf.ids.id(gap - 1), id, order)
+    } else {
+      precedes_in_turn(id, leaf.ids.id(gap), step.label, order)
+    }
+  }
+}
+
+proof fn gap_in_leaf<Item: Owned + Copy, Time: Owned + Copy>(
+  node: Node<Item, Time>,
+  gap: Int,
+  id: Id<Time>,
+  order: Order<Time>,
+) {
+  require node is :leaf(leaf)
+    and 0 <= gap <= leaf.size()
+    and if order.is_valid() and leaf.ids.is_sorted(order) { leaf.ids.is_gap_of(gap, id, order) }
+
+  claim node.has_gap(gap) and node.is_gap_of(gap, id, order)
+
+  prove node.position(gap) == gap
+
+  if node is :leaf(leaf)
+      and order.is_valid()
+      and is_in_order(leaf.steps(), order)
+      and is_unused(leaf.steps(), id.serial) {
+    belongs_in_leaf(leaf.value, gap, id, order)
+  }
+}
+
+proof fn gap_in_branch<Item: Owned + Copy, Time: Owned + Copy>(
+  branch: Branch<Item, Time>,
+  child: Int,
+  inner: Int,
+  id: Id<Time>,
+  order: Order<Time>,
+) {
+  spec node = branch.children[child]
+  spec place = first_place(child, branch.shift) + inner
+
+  require branch.node().is_shaped(), 0 <= child < branch.size() <= fanout
+  require node.has_gap(inner), node.is_gap_of(inner, id, order)
+  require if order.is_valid() and branch.bounds.is_sorted(order) {
+    branch.bounds.is_gap_of(child, id, order)
+  }
+
+  claim branch.node().is_gap_of(place, id, order)
+
+  lifted(branch, child, inner)
+  position_is_inside(node, inner)
+  prove every span: Span<Time> {
+    if branch.node().lies_in(span, order)
+        and span.has(id, order)
+        and is_unused(branch.steps(), id.serial) {
+      branch.node().admits(place, id, span, order)
+        and belongs_at(branch.steps(), branch.node().position(place), id, order)
+    }
+  } by {
+    children_are_inside(branch, span, order)
+    bounds_are_sorted(branch, span, order)
+    prove is_unused(node.steps(), id.serial) by { child_lies_at(branch, child) }
+    own = branch.span_of(child, span)
+    prove node.lies_in(own, order) and own.has(id, order)
+    prove node.admits(inner, id, own, order)
+      and belongs_at(node.steps(), node.position(inner), id, order)
+    belongs_in_branch(branch, child, node.position(inner), id, span, order)
   }
 }
 

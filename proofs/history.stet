@@ -492,6 +492,69 @@ internal proof fn newest_in_history<Item: Owned + Copy, Time: Owned + Copy>(
   }
 }
 
+// Whether a step with this id can go at this place, if the history has none with its serial.
+internal spec fn History.is_gap_of(self, place: Int, id: Id<Time>, order: Order<Time>) -> Bool {
+  opaque
+
+  every limit: Serial {
+    if @is_bounded(limit, order) and id.serial < limit and is_unused(@steps(), id.serial) {
+      @admits(place, id, limit, order) and belongs_at(@steps(), @position(place), id, order)
+    }
+  }
+}
+
+proof fn gap_in_history<Item: Owned + Copy, Time: Owned + Copy>(
+  history: History<Item, Time>,
+  place: Int,
+  id: Id<Time>,
+  order: Order<Time>,
+) {
+  spec ids = history.tail.ids
+  spec is_in_tree = history.bound is some(bound) and not precedes(bound, id, order)
+
+  require history.is_shaped(), history.has_gap(place)
+  require if order.is_valid() { is_in_tree == (place < tail_place) }
+  require if place < tail_place {
+    history.tree.is_gap_of(place, id, order)
+  } else if order.is_valid() and ids.is_sorted(order) {
+    ids.is_gap_of(place - tail_place, id, order)
+  }
+
+  claim history.is_gap_of(place, id, order)
+
+  (steps, tree, tail) = (history.steps(), history.tree.steps(), history.tail.steps())
+  located(history, place)
+  prove every limit: Serial {
+    if history.is_bounded(limit, order) and id.serial < limit and is_unused(steps, id.serial) {
+      history.admits(place, id, limit, order)
+        and belongs_at(steps, history.position(place), id, order)
+    }
+  } by {
+    prove suits_tail(history.bound, tail, limit, order)
+    prove is_unused(tree, id.serial) and is_unused(tail, id.serial)
+    if place >= tail_place {
+      btree.belongs_in_leaf(history.tail.value, place - tail_place, id, order)
+    }
+
+    if history.bound is some(bound) {
+      span = between(none, bound, limit)
+      prove history.tree.lies_in(span, order)
+      btree.ids_are_in_span(history.tree, span, order)
+      if place < tail_place {
+        prove history.tree.admits(place, id, span, order)
+          and belongs_at(tree, history.position(place), id, order)
+        prove every step in tail { precedes(id, step.label, order) } by {
+          precedes_in_turn(id, bound, step.label, order)
+        }
+      } else {
+        prove every step in tree { precedes(step.label, id, order) } by {
+          precedes_in_turn(step.label, bound, id, order)
+        }
+      }
+    }
+  }
+}
+
 // Whether a search for this id has to find it.
 internal spec fn History.must_find(self, id: Id<Time>, order: Order<Time>) -> Bool {
   opaque
