@@ -8,10 +8,11 @@
 pub module
 
 part internal/chronology
+part proofs/undoing
 
-import ./btree { Place, Recorded, history_is_full, owns_serial }
+import ./btree { Place, Recorded, belongs_at, history_is_full, is_unused, owns_serial }
 import ./history { History, gap_after_step, located, newest_in_history }
-import ./internal/amendments { is_consistent }
+import ./internal/amendments { is_consistent, settles }
 import ./internal/local { Serial }
 import ./internal/obstacles { in_way_of_removal, in_way_of_withdrawal }
 import ./internal/runs { has_in_turn, has_label, is_listing }
@@ -20,8 +21,10 @@ import ./internal/replay {
 }
 import ./internal/settled { settled_is_replay }
 import ./internal/steps { Action, Fate, Order, Step, inserted, is_closest }
-import ./tally { Tally }
-import ./trials { Inverse, Trials }
+import ./tally { Tally, moves, nothing_tallied, only_change_moves, tallied, tally_is_difference }
+import ./trials {
+  Inverse, Standing, Trials, closed, innermost_began, is_amendment, noted, opened, popped, undone,
+}
 
 // Identifies a recorded operation. A queue with another number refuses it, but any queue with the
 // same number may take it for one of its own.
@@ -113,7 +116,15 @@ pub type RetroQueue<Item: Owned + Copy, Time: Owned + Copy> {
     history.is_sound(@item_order)
       and if @time_order.is_valid() { history.is_bounded(@next_serial, @time_order) }
   }
+  claim @trials.suits(
+    Standing { steps: steps_in(@history), next_serial: @next_serial, number: @number },
+    @item_order,
+    @time_order,
+  )
+  claim @history is not none or @trials.is_unamended()
   claim every method { @number == old @number }
+  // No id is given twice, since each call that gives one adds 1 to this, and none takes from it.
+  claim every method { @next_serial >= old @next_serial }
   claim every method {
     identical(@item_order, old @item_order) and identical(@time_order, old @time_order)
   }
@@ -130,6 +141,7 @@ pub fn RetroQueue.new(
   number: Int = 0,
 ) -> RetroQueue<Item, Time> {
   claim result.steps().size == 0 and result.next_serial == 0 and result.number == number
+  claim result.openings().size == 0
   claim identical(result.item_order.before, old item_before)
   claim identical(result.time_order.before, old time_before)
 
@@ -154,6 +166,7 @@ pub simd fn RetroQueue.insert(edit self, take time: Time, take item: Item) -> Re
   claim result.id.queue_number == @number and result.change.id().queue_number == @number
   claim identical(result.id.label(), local.Id { time: old time, serial: old @next_serial })
     and @next_serial == old @next_serial + 1
+  claim identical(@openings(), (old self).openings())
 
   claim never panics except [is_not_strict, history_is_full, "deep recursion"]
   claim before is_not_strict(_) {
@@ -186,7 +199,11 @@ pub simd fn RetroQueue.insert(edit self, take time: Time, take item: Item) -> Re
   @next_serial += 1
   @size = Size.of(@size + 1) else history_is_full(proof_only(Recorded { operations: @size }))
   change = Change.entered(Entry.of(entered, @number))
-  if @trials.is_open() { @trials.note(change, :withdraw(id)) }
+  if @trials.is_open() {
+    @trials.note(change, :withdraw(id), proof_only(was))
+    proof recording_is_noted(old self, @trials, change, at, step, history.steps())
+  }
+
   Receipt { id: Id.of(id, @number), change }
 }
 
@@ -217,6 +234,7 @@ pub simd fn RetroQueue.remove_min(edit self, take time: Time) -> Receipt<Item, T
   }
 
   claim if fails { identical(self, old self) }
+  claim identical(@openings(), (old self).openings())
 
   claim never panics except [is_not_strict, history_is_full, "deep recursion"]
   claim before is_not_strict(_) { (old self).time_order.before(old time, old time) }
@@ -242,7 +260,11 @@ pub simd fn RetroQueue.remove_min(edit self, take time: Time) -> Receipt<Item, T
   @next_serial += 1
   @size -= 1
   change = Change.left(Entry.of(left, @number))
-  if @trials.is_open() { @trials.note(change, :withdraw(id)) }
+  if @trials.is_open() {
+    @trials.note(change, :withdraw(id), proof_only(was))
+    proof recording_is_noted(old self, @trials, change, at, step, history.steps())
+  }
+
   Receipt { id: Id.of(id, @number), change }
 }
 
@@ -268,6 +290,7 @@ pub simd fn RetroQueue.withdraw(edit self, id: Id<Time>) -> Change<Item, Time> f
 
   claim if succeeds { result.id().queue_number == @number }
   claim if fails { identical(self, old self) }
+  claim identical(@openings(), (old self).openings())
   claim @next_serial == old @next_serial
 
   claim never panics except [history_is_full, "deep recursion"]
@@ -295,7 +318,11 @@ pub simd fn RetroQueue.withdraw(edit self, id: Id<Time>) -> Change<Item, Time> f
     :left(Entry.of(changed, @number))
   }
 
-  if inverse is some(restore) { @trials.note(change, restore) }
+  if inverse is some(restore) {
+    @trials.note(change, restore, proof_only(was))
+    proof withdrawal_is_noted(old self, @trials, change, position, restore, history.steps())
+  }
+
   change
 }
 
@@ -305,6 +332,13 @@ fn restoring<Item: Owned + Copy, Time: Owned + Copy>(
   place: Place,
   fate: Fate?,
 ) -> Inverse<Item, Time> {
+  spec step = history.steps().get(history.position(place))
+
+  proved require history.is_shaped() and history.has_step(place)
+  proved require step is some(own) and (fate is none) == (own.action is :removal)
+  claim never panics
+  claim identical(result.step(), step?.with_fate(:kept))
+
   if fate is none {
     :restore_removal(history.id(place))
   } else {
@@ -390,62 +424,196 @@ pub simd fn RetroQueue.obstacle_to_removal(self, time: Time) -> Obstacle<Time>? 
 }
 
 // Opens a trial, inside any that are open already. The calls below apply to the innermost.
-pub fn RetroQueue.open_trial(edit self) { @trials.open() }
+pub fn RetroQueue.open_trial(edit self) {
+  claim identical(@openings(), (old self).openings() + [@steps()])
+    and @is_same_but_for_trials(old self)
+
+  claim never panics
+  claim terminates
+
+  @trials.open(proof_only(@steps()))
+  proof opened(old @trials, @trials, (old self).standing(), @item_order, @time_order)
+}
 
 // What has entered and left the present queue since the trial opened.
 pub fn RetroQueue.trial_difference(self) -> Difference<Item, Time> fails TrialError {
+  claim fails == (@openings().size == 0)
+  claim if succeeds and @has_valid_orders() {
+    is_difference(result, @opening(), @steps(), @item_order, @time_order)
+  }
+
+  claim if succeeds { result.has_number(@number) }
+
+  claim never panics
+  claim terminates
+
   if not @trials.is_open() { fail TrialError.no_trial }
-  @trials.tally().difference(@item_order, @time_order)
+  tally = @trials.tally(proof_only(@standing()))
+  difference = tally.difference(@item_order, @time_order)
+  proof tally_is_difference(
+    tally,
+    difference,
+    @opening(),
+    @steps(),
+    @number,
+    @item_order,
+    @time_order,
+  )
+  difference
 }
 
 // Ends the trial. Its amendments stay, and become part of any trial around it.
 pub fn RetroQueue.keep_trial(edit self) fails TrialError {
+  spec open = (old self).openings()
+
+  claim fails == (open.size == 0) and if fails { identical(self, old self) }
+  claim if succeeds {
+    identical(@openings(), open[..open.size - 1]) and @is_same_but_for_trials(old self)
+  }
+
+  claim never panics
+  claim terminates
+
   if not @trials.is_open() { fail TrialError.no_trial }
   @trials.close()
+  proof closed(old @trials, @trials, (old self).standing(), @item_order, @time_order)
 }
 
 // Ends the trial, and takes back all of its amendments. Returns what that did to the present queue,
 // which is the trial's difference with its two lists swapped.
 pub fn RetroQueue.undo_trial(edit self) -> Difference<Item, Time> fails TrialError {
+  spec open = (old self).openings()
+  spec first = (old self).steps()
+
+  claim fails == (open.size == 0) and if fails { identical(self, old self) }
+  claim if succeeds { identical(@openings(), open[..open.size - 1]) }
+  claim if succeeds and @has_valid_orders() { identical(@steps(), (old self).opening()) }
+  claim if succeeds {
+    is_difference(result, first, @steps(), @item_order, @time_order) and result.has_number(@number)
+  }
+
+  claim @next_serial == old @next_serial
+
+  claim never panics except [history_is_full, "deep recursion"]
+  claim terminates
+
   if not @trials.is_open() { fail TrialError.no_trial }
   amendments = @trials.size()
   var tally = Tally<Item, Time>.new()
-  for _ in 0..amendments {
-    if @undo_latest() is some(change) { tally.add(change) }
+  proof nothing_tallied(tally, first, @number)
+  for done in 0..amendments {
+    invariant identical(@openings(), open) and @trials.size() == amendments - done
+    invariant @next_serial == old @next_serial and @number == old @number
+    invariant identical(@item_order, old @item_order) and identical(@time_order, old @time_order)
+    invariant tally.is_numbered(@number) and tally.spans(first, @steps())
+
+    spec before = tally
+    spec was = @steps()
+    change = @undo_latest() else continue
+    tally.add(change)
+    proof tallied(before, tally, change, first, was, @steps(), @number)
   }
 
-  @trials.close()
+  proof innermost_began(@trials, @steps())
+  @keep_trial()  // It has no amendments left.
   @trials.release(amendments)
-  tally.difference(@item_order, @time_order)
+  difference = tally.difference(@item_order, @time_order)
+  proof tally_is_difference(tally, difference, first, @steps(), @number, @item_order, @time_order)
+  difference
 }
 
 // Takes back the trial's latest amendment. That leads to a history that the queue has had before,
 // so it's only refused if a comparison isn't valid.
 simd fn RetroQueue.undo_latest(edit self) -> Change<Item, Time>? {
-  inverse = @trials.pop()
-  edit history = @history else panic("an amendment leaves a history")
-  (changed, has_entered) = match take inverse {
-    :withdraw(id) => {
-      place = try history.find(id, @time_order)
-      fate = history.fate(place)
-      (try history.withdraw(place, fate, @item_order), fate is none)
-    }
-    :restore_insertion(entry) => {
-      gap = history.gap_of(entry.id, @time_order)
-      (history.add_insertion(gap, entry, @item_order), true)
-    }
-    :restore_removal(id) => {
-      gap = history.gap_of(id, @time_order)
-      (try history.add_removal(gap, id, @item_order), false)
-    }
+  spec was = (old self).standing()
+
+  proved require @trials.is_open() and @trials.size() > 0
+  claim identical(@openings(), (old self).openings()) and @trials.size() == (old @trials).size() - 1
+  claim @next_serial == old @next_serial
+  claim if result is some(change) {
+    moves(change, was.steps, @steps()) and change.id().queue_number == @number
+  } else {
+    not @has_valid_orders() and identical(@steps(), was.steps)
   }
 
-  if has_entered {
+  claim never panics except [history_is_full, "deep recursion"]
+  claim terminates
+
+  inverse = @trials.pop()
+  proof popped(old @trials, @trials, inverse, was, @item_order, @time_order)
+  edit history = @history else panic("an amendment leaves a history")
+  change = try take_back(
+    edit history,
+    inverse,
+    @number,
+    @item_order,
+    @time_order,
+    proof_only(was),
+    proof_only((old @trials).previous()),
+  )
+  spec now = Standing { ..was, steps: history.steps() }
+  proof undone(old @trials, @trials, inverse, was, now, @item_order, @time_order)
+  if change is :entered(_) {
     @size = Size.of(@size + 1) else history_is_full(proof_only(Recorded { operations: @size }))
-    :entered(Entry.of(changed, @number))
   } else {
     @size -= 1
-    :left(Entry.of(changed, @number))
+  }
+
+  change
+}
+
+// Makes an amendment that leads back to the history `earlier`.
+inline fn take_back<Item: Owned + Copy, Time: Owned + Copy>(
+  edit history: History<Item, Time>,
+  inverse: Inverse<Item, Time>,
+  number: Int,
+  items: Order<Item>,
+  times: Order<Time>,
+  was: ProofOnly<Standing<Item, Time>>,
+  earlier: ProofOnly<List<Step<Item, local.Id<Time>>>>,
+) -> Change<Item, Time>? {
+  proved require was.number == number
+    and is_kept_by(history, was, items, times)
+    and inverse.has_room(was)
+  proved require if items.is_valid() and times.is_valid() {
+    inverse.leads_back(was.steps, earlier, items, times)
+  }
+
+  claim never panics except [history_is_full, "deep recursion"]
+  claim if result is some(change) {
+    is_kept_by(history, Standing { ..was, steps: history.steps() }, items, times)
+      and is_taken_back(change, inverse, was, history.steps(), earlier, items, times)
+  } else {
+    identical(history, old history) and not (items.is_valid() and times.is_valid())
+  }
+
+  match inverse {
+    :withdraw(id) => {
+      proof must_be_found(history, id, was, earlier, items, times)
+      place = try history.find(id, times)
+      spec at = history.position(place)
+      fate = history.fate(place)
+      changed = Entry.of(try history.withdraw(place, fate, items), number)
+      change: Change<Item, Time> = if fate is none { :entered(changed) } else { :left(changed) }
+      proof withdrawn_again(change, id, at, was, history.steps(), earlier, items, times)
+      change
+    }
+    :restore_insertion(entry) => {
+      gap = history.gap_of(entry.id, times)
+      spec at = history.position(gap)
+      proof has_old_place(history, gap, inverse, was, earlier, items, times)
+      change = Change.entered(Entry.of(history.add_insertion(gap, entry, items), number))
+      proof restored(change, inverse, at, was, history.steps(), earlier, items, times)
+      change
+    }
+    :restore_removal(id) => {
+      gap = history.gap_of(id, times)
+      spec at = history.position(gap)
+      proof has_old_place(history, gap, inverse, was, earlier, items, times)
+      change = Change.left(Entry.of(try history.add_removal(gap, id, items), number))
+      proof restored(change, inverse, at, was, history.steps(), earlier, items, times)
+      change
+    }
   }
 }
 
@@ -579,6 +747,20 @@ spec fn RetroQueue.has_valid_orders(self) -> Bool {
   @item_order.is_valid() and @time_order.is_valid()
 }
 
+// The history as it was when each open trial opened, outermost first.
+internal spec fn RetroQueue.openings(self) -> [List<Step<Item, local.Id<Time>>>] {
+  @trials.openings
+}
+
+// The history as it was when the innermost trial opened.
+internal spec fn RetroQueue.opening(self) -> [Step<Item, local.Id<Time>>] {
+  @openings().last() else []
+}
+
+spec fn RetroQueue.is_same_but_for_trials(self, other: RetroQueue<Item, Time>) -> Bool {
+  identical(@history, other.history) and @next_serial == other.next_serial and @size == other.size
+}
+
 // The history with one more operation in it.
 spec fn RetroQueue.with_operation(
   self,
@@ -599,7 +781,11 @@ internal spec fn gap_for<Item: Owned, Time: Owned>(
 }
 
 // Operations happen in order of time, and those at equal times in the order of recording.
-spec fn is_earlier<Time: Owned>(a: local.Id<Time>, b: local.Id<Time>, order: Order<Time>) -> Bool {
+internal spec fn is_earlier<Time: Owned>(
+  a: local.Id<Time>,
+  b: local.Id<Time>,
+  order: Order<Time>,
+) -> Bool {
   not order.before(b.time, a.time) and (order.before(a.time, b.time) or a.serial < b.serial)
 }
 
@@ -662,6 +848,80 @@ internal spec fn is_only_change<Item: Owned + Copy, Time: Owned + Copy>(
   }
 }
 
+// Whether this is exactly what separates two histories' presents, with each list in its order.
+internal spec fn is_difference<Item: Owned + Copy, Time: Owned + Copy>(
+  difference: Difference<Item, Time>,
+  was: [Step<Item, local.Id<Time>>],
+  now: [Step<Item, local.Id<Time>>],
+  items: Order<Item>,
+  times: Order<Time>,
+) -> Bool {
+  is_gain(difference.entered, was, now)
+    and is_gain(difference.left, now, was)
+    and if items.is_valid() and times.is_valid() {
+      is_in_turn(difference.entered, items, times) and is_in_turn(difference.left, items, times)
+    }
+}
+
+// Whether these are the entries of the present `now` whose ids aren't in that of `was`, once each.
+internal spec fn is_gain<Item: Owned + Copy, Time: Owned + Copy>(
+  entries: [Entry<Item, Time>],
+  was: [Step<Item, local.Id<Time>>],
+  now: [Step<Item, local.Id<Time>>],
+) -> Bool {
+  opaque
+
+  entries.all_distinct(entry => entry.id.serial)
+    and (every entry in entries { is_present(now, entry) and not holds(was, entry.id.serial) })
+    and every serial: Serial {
+      if holds(now, serial) and not holds(was, serial) {
+        any entry in entries { entry.id.serial == serial }
+      }
+    }
+}
+
+// Whether the least item is first, and of equal items the earliest in the history.
+internal spec fn is_in_turn<Item: Owned + Copy, Time: Owned + Copy>(
+  entries: [Entry<Item, Time>],
+  items: Order<Item>,
+  times: Order<Time>,
+) -> Bool {
+  opaque
+
+  every later in 0..entries.size {
+    every earlier in 0..later {
+      (a, b) = (entries[earlier], entries[later])
+      not items.before(b.item, a.item)
+        and (items.before(a.item, b.item) or is_earlier(a.id.label(), b.id.label(), times))
+    }
+  }
+}
+
+// Whether a history leaves this entry in the queue.
+internal spec fn is_present<Item: Owned + Copy, Time: Owned + Copy>(
+  steps: [Step<Item, local.Id<Time>>],
+  entry: Entry<Item, Time>,
+) -> Bool {
+  opaque
+
+  any step in present(steps) { identical(step, entry.step()) }
+}
+
+// Whether a history leaves an item in the queue whose id has this serial.
+internal spec fn holds<Item: Owned, Time: Owned>(
+  steps: [Step<Item, local.Id<Time>>],
+  serial: Int,
+) -> Bool {
+  opaque
+
+  has_serial(present(steps), serial)
+}
+
+internal spec fn Difference.has_number(self, number: Int) -> Bool {
+  (every entry in @entered { entry.id.queue_number == number })
+    and every entry in @left { entry.id.queue_number == number }
+}
+
 internal spec fn Entry.step<Item: Owned + Copy, Time: Owned + Copy>(
   self,
 ) -> Step<Item, local.Id<Time>> {
@@ -679,7 +939,7 @@ internal fn Change.id(self) -> read Id<Time> {
   }
 }
 
-// Whether two queues differ in nothing but their numbers.
+// Whether two queues differ in nothing but their numbers and their open trials.
 internal spec fn RetroQueue.is_like(self, other: RetroQueue<Item, Time>) -> Bool {
   identical(@item_order, other.item_order)
     and identical(@time_order, other.time_order)

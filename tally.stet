@@ -1,20 +1,33 @@
 // Adds up a run of changes to the present queue, to give their net effect.
-import ./internal/local { Serial }
-import ./internal/steps { Order }
-import ./retroqueue { Change, Difference, Entry }
 
-// The entries are by their ids' serials. One that has both entered and left is in neither map.
-internal type Tally<Item: Owned + Copy, Time: Owned + Copy> {
-  entered: Map<Serial, Entry<Item, Time>> = Map(),
-  left: Map<Serial, Entry<Item, Time>> = Map(),
+part proofs/tally
+
+import ./internal/local { Serial }
+import ./internal/replay { keeps_one_more, present }
+import ./internal/steps { Order, Step }
+import ./retroqueue {
+  Change, Difference, Entry, has_unique_serials, holds, is_difference, is_earlier, is_gain,
+  is_in_turn, is_only_change, is_present,
 }
 
-internal fn Tally.new() -> Tally<Item, Time> { Tally {} }
+// The entries are by their ids' serials. One that has left and come back is in both maps.
+internal type Tally<Item: Owned + Copy, Time: Owned + Copy> {
+  entered: Map<Serial, Entry<Item, Time>> = Map(),  // These have entered, and are still there.
+  left: Map<Serial, Entry<Item, Time>> = Map(),     // These were there at first, and have left.
+}
+
+internal fn Tally.new() -> Tally<Item, Time> {
+  claim result.is_blank()
+
+  Tally {}
+}
 
 internal fn Tally.add(edit self, change: Change<Item, Time>) {
+  claim @has_added(old self, change)
+
   serial = change.id().serial
   match change {
-    :entered(entry) => if @left.swap_remove(serial) is none { @entered[serial] = entry }
+    :entered(entry) => @entered[serial] = entry
     :left(entry) => if @entered.swap_remove(serial) is none { @left[serial] = entry }
   }
 }
@@ -24,15 +37,26 @@ internal fn Tally.difference(
   items: Order<Item>,
   times: Order<Time>,
 ) -> Difference<Item, Time> {
-  Difference { entered: listed(@entered, items, times), left: listed(@left, items, times) }
+  claim @gives(result, items, times)
+
+  Difference {
+    entered: listed(@entered, @left, items, times),
+    left: listed(@left, @entered, items, times),
+  }
 }
 
+// Lists the entries that are in the first map and not in the second.
 fn listed<Item: Owned + Copy, Time: Owned + Copy>(
   entries: Map<Serial, Entry<Item, Time>>,
+  others: Map<Serial, Entry<Item, Time>>,
   items: Order<Item>,
   times: Order<Time>,
 ) -> List<Entry<Item, Time>> {
+  claim lists(result, entries, others, items, times)
+
   var found = entries.values()
+  found.retain(entry => not others.has(entry.id.serial))
+  proof if items.is_valid() and times.is_valid() { is_fit_to_sort(found, items, times) }
   found.sort_with((a, b) => is_ahead(a, b, items, times))
   found
 }

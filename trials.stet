@@ -1,7 +1,14 @@
 // A queue's open trials. They share one log, so keeping an inner trial doesn't move its amendments.
+
+part proofs/trials
+
+import ./btree { belongs_at, is_unused }
 import ./internal/local { Entry, Id }
+import ./internal/replay { is_replay_of }
+import ./internal/runs { has_label }
+import ./internal/steps { Order, Step, inserted }
 import ./retroqueue { Change }
-import ./tally { Tally }
+import ./tally { Tally, moves, nothing_tallied, tallied }
 
 // The amendment that takes another back.
 internal type Inverse<Item: Owned, Time: Owned> =
@@ -9,9 +16,10 @@ internal type Inverse<Item: Owned, Time: Owned> =
   | restore_insertion(Entry<Item, Time>)
   | restore_removal(Id<Time>)
 
-data Amendment<Item: Owned, Time: Owned> {
+type Amendment<Item: Owned + Copy, Time: Owned + Copy> {
   change: Change<Item, Time>,
   inverse: Inverse<Item, Time>,
+  was: ProofOnly<List<Step<Item, Id<Time>>>>,  // The history that it amended.
 }
 
 internal type Trials<Item: Owned + Copy, Time: Owned + Copy> {
@@ -19,40 +27,92 @@ internal type Trials<Item: Owned + Copy, Time: Owned + Copy> {
   log: List<Amendment<Item, Time>> = [],
   // How long the log was when each trial opened, outermost first.
   starts: List<Size> = [],
+  // The history as it was at each of those points.
+  internal readonly openings: ProofOnly<List<List<Step<Item, Id<Time>>>>> = proof_only([]),
 }
+  claim @openings.size == @starts.size and (@starts.size > 0 or @log.size == 0)
+  claim every later in 0..@starts.size {
+    @starts[later] <= @log.size and every earlier in 0..later { @starts[earlier] <= @starts[later] }
+  }
 
 internal inline fn Trials.new() -> Trials<Item, Time> { Trials {} }
 
 internal inline fn Trials.is_open(self) -> Bool { not @starts.is_empty() }
 
-internal fn Trials.open(edit self) { @starts.push(@log.size) }
+internal fn Trials.open(edit self, now: ProofOnly<List<Step<Item, Id<Time>>>>) {
+  claim @has_opened(old self, now)
+
+  @starts.push(@log.size)
+  @openings = proof_only(@openings + [now])
+}
 
 // Adds an amendment to the innermost trial.
-internal fn Trials.note(edit self, change: Change<Item, Time>, take inverse: Inverse<Item, Time>) {
-  @log.push(Amendment { change, inverse })
+internal fn Trials.note(
+  edit self,
+  change: Change<Item, Time>,
+  take inverse: Inverse<Item, Time>,
+  was: ProofOnly<List<Step<Item, Id<Time>>>>,
+) {
+  proved require @is_open()
+  claim @has_noted(old self, change, old inverse, was)
+
+  @log.push(Amendment { change, inverse, was })
 }
 
 // How many amendments the innermost trial has.
-internal inline fn Trials.size(self) -> Size { @log.size - @start() }
+internal inline fn Trials.size(self) -> Size {
+  proved require @is_open()
+
+  @log.size - @start()
+}
 
 // Drops the innermost trial's latest amendment, and returns its inverse.
-internal fn Trials.pop(edit self) -> Inverse<Item, Time> { @log.remove(@log.size - 1).inverse }
+internal fn Trials.pop(edit self) -> Inverse<Item, Time> {
+  proved require @is_open() and @size() > 0
+  claim @has_popped(old self, result) and @size() == (old self).size() - 1
+
+  @log.remove(@log.size - 1).inverse
+}
 
 // What the innermost trial's amendments add up to.
-internal fn Trials.tally(self) -> Tally<Item, Time> {
+internal fn Trials.tally(self, now: ProofOnly<Standing<Item, Time>>) -> Tally<Item, Time> {
+  proved require @is_open() and @has_room(now)
+  claim result.is_numbered(now.number)
+  claim if @leads_to(now.steps) { result.spans(@innermost(), now.steps) }
+
   var tally = Tally<Item, Time>.new()
-  for amendment in @log[@start()..] { tally.add(amendment.change) }
+  spec first = @history_at(@start(), now.steps)
+  proof nothing_tallied(tally, first, now.number)
+  for at in @start()..@log.size {
+    invariant tally.is_numbered(now.number)
+    invariant if @leads_to(now.steps) { tally.spans(first, @history_at(at, now.steps)) }
+
+    spec before = tally
+    spec next = @history_at(at + 1, now.steps)
+    change = @log[at].change
+    tally.add(change)
+    proof logged(self, at, now)
+    proof tallied(before, tally, change, first, @log[at].was, next, now.number)
+  }
+
+  proof innermost_began(self, now.steps)
   tally
 }
 
 // Ends the innermost trial, whose amendments pass to the one around it.
 internal fn Trials.close(edit self) {
+  proved require @is_open()
+  claim @has_closed(old self)
+
   @starts.pop()
+  @openings = proof_only(@openings[..@starts.size])
   if @starts.is_empty() { self = Trials.new() }
 }
 
 // Frees the room that this many dropped amendments took, if that's most of the log's.
 internal fn Trials.release(edit self, dropped: Size) {
+  claim identical(self, old self)
+
   if dropped > @log.size { @log.shrink_to_fit() }
 }
 

@@ -29,7 +29,7 @@ spec fn History.has_sound_parts(self, order: Order<Item>) -> Bool {
     and identical(@least_in_tree, @tree.best(:kept))
 }
 
-spec fn History.is_shaped(self) -> Bool {
+internal spec fn History.is_shaped(self) -> Bool {
   @tail.is_laid_out() and @tree.is_shaped() and (@bound is none) == (@tree is :empty)
 }
 
@@ -53,7 +53,7 @@ internal spec fn History.position(self, place: Int) -> Int {
   if place >= tail_place { @tree.steps().size + place - tail_place } else { @tree.position(place) }
 }
 
-spec fn History.has_gap(self, place: Int) -> Bool {
+internal spec fn History.has_gap(self, place: Int) -> Bool {
   if place >= tail_place { place <= @end() } else { @tree.has_gap(place) }
 }
 
