@@ -1,7 +1,11 @@
 // This file is only here for its proofs, and the package's users can't import it.
 import ./internal/local
+import ./internal/runs { has_label }
 import ./internal/steps { Order }
-import ./retroqueue { Change, Id, RetroQueue }
+import ./retroqueue {
+  Change, Id, RetroQueue, cleared_for_removal, cleared_for_withdrawal, removal_is_in_way,
+  withdrawal_is_in_way,
+}
 
 fn less(a: Int, b: Int) -> Bool { a < b }
 
@@ -58,6 +62,37 @@ pub fn ids_of_entries_are_refused(giver: Queue, edit other: Queue, at: Int) -> B
   refuses(edit other, entry.id)
 }
 
+pub fn id_in_way_of_withdrawal_is_refused(giver: Queue, edit other: Queue, id: Id<Int>) -> Bool {
+  claim if giver.number != other.number { result and identical(other, old other) }
+
+  obstacle = giver.obstacle_to_withdrawal(id) catch _ { return true }
+  refuses(edit other, obstacle else return true)
+}
+
+pub fn id_in_way_of_removal_is_refused(giver: Queue, edit other: Queue, time: Int) -> Bool {
+  claim if giver.number != other.number { result and identical(other, old other) }
+
+  giver.obstacle_to_removal(time) is not some(:removal(id)) or refuses(edit other, id)
+}
+
+pub fn ids_of_differences_are_refused(
+  edit giver: Queue,
+  edit other: Queue,
+  is_undone: Bool,
+  has_entered: Bool,
+  at: Int,
+) -> Bool {
+  claim if giver.number != other.number { result and identical(other, old other) }
+
+  difference = (if is_undone { giver.undo_trial() } else { giver.trial_difference() }) catch _ {
+    return true
+  }
+
+  entries = if has_entered { difference.entered } else { difference.left }
+  entry = entries.get(at) else return true
+  refuses(edit other, entry.id)
+}
+
 fn refuses(edit queue: Queue, id: Id<Int>) -> Bool {
   if queue.has(id) { return false }
   _ = queue.withdraw(id) catch refusal { return refusal is :unknown_id }
@@ -101,4 +136,56 @@ spec fn are_alike(a: Change<Int, Int>?, b: Change<Int, Int>?) -> Bool {
       identical(x.step(), y.step())
     else => a is none and b is none
   }
+}
+
+// However a what-if goes, undoing it costs me nothing, and none of its ids is given again.
+pub fn what_if_leaves_no_trace(edit queue: Queue, time: Int, item: Int, id: Id<Int>) -> Bool {
+  claim if queue.has_valid_orders() {
+    result and identical(queue.steps(), (old queue).steps()) and queue.size == old queue.size
+  }
+
+  claim identical(queue.openings(), (old queue).openings())
+
+  queue.open_trial()
+  tried = queue.insert(time, item).id
+  queue.open_trial()
+  _ = queue.withdraw(id) catch _ {}
+  _ = queue.remove_min(time) catch _ {}
+  queue.keep_trial() catch _ { return false }
+  _ = queue.undo_trial() catch _ { return false }
+
+  var later = copy queue
+  not queue.has(tried) and later.insert(time, item).id != tried
+}
+
+// Once I withdraw the removal that's in the way, my amendment is accepted.
+
+pub fn clearing_the_way_allows_removal(edit queue: Queue, time: Int) -> Bool {
+  claim if queue.has_valid_orders() { result }
+
+  some(:removal(obstacle)) = queue.obstacle_to_removal(time) else return true
+  spec was = queue
+  proof if was.has_valid_orders() { removal_is_in_way(was, time, obstacle.label()) }
+  _ = queue.withdraw(obstacle) catch _ { return false }
+  proof if was.has_valid_orders() { cleared_for_removal(was, queue, time, obstacle.label()) }
+  _ = queue.remove_min(time) catch _ { return false }
+  true
+}
+
+pub fn clearing_the_way_allows_withdrawal(edit queue: Queue, id: Id<Int>) -> Bool {
+  spec is_known = (old queue).has_valid_orders() and has_label((old queue).steps(), id.label())
+
+  claim if is_known { result }
+
+  found = queue.obstacle_to_withdrawal(id) catch _ { return true }
+  obstacle = found else return true
+  spec was = queue
+  proof if is_known { withdrawal_is_in_way(was, id.label(), obstacle.label()) }
+  _ = queue.withdraw(obstacle) catch _ { return false }
+  proof if is_known {
+    cleared_for_withdrawal(was, queue, id.label(), obstacle.label())
+  }
+
+  _ = queue.withdraw(id) catch _ { return false }
+  true
 }

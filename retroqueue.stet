@@ -8,13 +8,16 @@
 pub module
 
 part internal/chronology
+part proofs/clearing
 part proofs/undoing
 
 import ./btree { Place, Recorded, belongs_at, history_is_full, is_unused, owns_serial }
 import ./history { History, gap_after_step, located, newest_in_history }
 import ./internal/amendments { is_consistent, settles }
 import ./internal/local { Serial }
-import ./internal/obstacles { in_way_of_removal, in_way_of_withdrawal }
+import ./internal/obstacles {
+  in_way_of_removal, in_way_of_withdrawal, removal_can_go, starve_alike,
+}
 import ./internal/runs { has_in_turn, has_label, is_listing }
 import ./internal/replay {
   have_same_operations, is_obstacle, is_replay_of, keeps_one_more, present, starves,
@@ -735,7 +738,7 @@ fn is_not_strict(comparison: Comparison) -> never {
 
 // The claims above are written in terms of these definitions, and those in internal/replay.stet.
 
-spec fn RetroQueue.steps(self) -> [Step<Item, local.Id<Time>>] { steps_in(@history) }
+internal spec fn RetroQueue.steps(self) -> [Step<Item, local.Id<Time>>] { steps_in(@history) }
 
 spec fn steps_in<Item: Owned + Copy, Time: Owned + Copy>(
   history: History<Item, Time>?,
@@ -743,7 +746,7 @@ spec fn steps_in<Item: Owned + Copy, Time: Owned + Copy>(
   if history is some(own) { own.steps() } else { [] }
 }
 
-spec fn RetroQueue.has_valid_orders(self) -> Bool {
+internal spec fn RetroQueue.has_valid_orders(self) -> Bool {
   @item_order.is_valid() and @time_order.is_valid()
 }
 

@@ -187,3 +187,15 @@ pub proof fn starve_alike<Item: Owned, Label: Owned>(
   starves_by_surplus(a, a.size, order)
   starves_by_surplus(b, b.size, order)
 }
+
+// Nothing is ever in the way of withdrawing a removal.
+pub proof fn removal_can_go<Item: Owned, Label: Owned>(
+  steps: [Step<Item, Label>],
+  at: Int,
+  order: Order<Item>,
+) {
+  require is_level(steps), 0 <= at < steps.size, steps[at].action is :removal
+  claim not starves(steps.without(at), steps.size - 1, order)
+
+  in_way_of_withdrawal(steps, at, order)
+}
