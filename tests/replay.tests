@@ -241,6 +241,21 @@ test "two queues each agree with a replay, and refuse all of the other's ids" (
   expect first.ids.all(id => id.queue_number == number)
 }
 
+test "two queues each end their own trials, and refuse the other's ids after any undo" (
+  number: Int,
+  difference: NonZero,
+  calls: List<(Target, Call)>,
+) {
+  var first = Harness { queue: RetroQueue<Int, Int>.new(by_tens, by_tens, number) }
+  var second = Harness { queue: RetroQueue<Int, Int>.new(by_tens, by_tens, number +% difference) }
+  for (target, call) in calls {
+    if target is not :second { first.call(call) }
+    if target is not :first { second.call(call) }
+    first.refuse(second.ids)
+    second.refuse(first.ids)
+  }
+}
+
 // Tries every amendment of a harness, with three times and two items, and then every one of those.
 fn explore(harness: Harness, depth: Int) {
   if depth == 0 { return }
