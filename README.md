@@ -40,6 +40,38 @@ fn main() {
 }
 ```
 
+To ask what a change would do, make it in a trial, and then keep it or undo it. Here a router loses a packet.
+
+```stet
+import local/retroqueue { RetroQueue }
+
+fn less(a: Int, b: Int) -> Bool { a < b }
+
+fn main() {
+  // Packets are the items, and a send is a removal.
+  var router = RetroQueue<Int, Int>.new(less, less)
+  packet = router.insert(1, 4).id
+  _ = router.remove_min(2)
+  _ = router.insert(3, 6)
+
+  // Without that packet, the send at time 2 has nothing to take.
+  _ = router.withdraw(packet) catch refusal { Console.print("refused: {refusal}") }
+
+  router.open_trial()
+  if router.obstacle_to_withdrawal(packet) is some(send) {
+    Console.print("the send at time {send.time} is in the way")
+    _ = router.withdraw(send)
+  }
+
+  _ = router.withdraw(packet)  // Now it's accepted.
+  _ = router.insert(5, 4)      // The packet arrives again later.
+  for entry in router.trial_difference().entered { Console.print("{entry.item} would be waiting") }
+
+  // The packet and the send are back, with their old ids.
+  for entry in router.undo_trial().left { Console.print("{entry.item} isn't waiting after all") }
+}
+```
+
 demo/main.stet is a longer example, about a warehouse.
 
 | Call | What it does |
@@ -48,6 +80,12 @@ demo/main.stet is a longer example, about a warehouse.
 | `insert(time, item)` | Records an insertion, and returns its `id` and the `change`. |
 | `remove_min(time)` | Records a removal of the minimum, and returns its `id` and the `change`. |
 | `withdraw(id)` | Takes an operation out of the history, and returns the change. |
+| `obstacle_to_withdrawal(id)` | Returns the id of the removal that's in the way of `withdraw(id)`, or none. |
+| `obstacle_to_removal(time)` | Returns what's in the way of `remove_min(time)`: `:removal(id)`, `:itself` or none. |
+| `open_trial()` | Opens a trial, inside any that are open already. |
+| `trial_difference()` | Returns the entries that have `entered` and `left` the present queue since the trial opened. |
+| `keep_trial()` | Ends the trial, and its amendments stay. |
+| `undo_trial()` | Ends the trial, takes back its amendments, and returns what that made enter and leave. |
 | `min()` | Returns the entry of the least item in the present queue, or none. |
 | `has(id)` | Says whether that insertion's item is in the present queue. |
 | `entries()` | Lists the present queue, in the order that it would be removed. |
@@ -56,12 +94,17 @@ demo/main.stet is a longer example, about a warehouse.
 A change is `:entered(entry)` or `:left(entry)`. An entry has a copy of the `item`, and the `id` of its insertion, whose `time` and `queue_number` you can read.
 
 - **Refusals.** `remove_min` and `withdraw` fail with `:empty_queue` if some removal would then face an empty queue. `withdraw` fails with `:unknown_id` if the operation is already gone, or the id has another queue's number. A refusal changes nothing.
+- **What's in the way** is the earliest removal that would face an empty queue. Once you withdraw it, your amendment is accepted. `:itself` means that the new removal would be the first, and none means that the amendment would be accepted. Asking changes nothing, and fails with `:unknown_id` where `withdraw` would.
+- **Trials.** Amendments and queries answer the same inside a trial, and a refusal leaves it open. Trials nest to any depth, and the calls apply to the innermost. What an inner one keeps is undone with the one around it. With none open, `trial_difference`, `keep_trial` and `undo_trial` fail with `:no_trial`, which is a `TrialError` and not a `Refusal`. A copy of a queue has its open trials, and each queue ends its own.
+- **A difference** tells entries apart by id. Each list has the least item first, and of equal items the earliest in the history. An undo's difference is the trial's with the two lists swapped.
+- **An undo** puts back each operation that the trial withdrew, with its old id and its old place among equal times. The ids that the trial recorded are unknown from then on, and are never given again.
 - **Ties.** Operations at equal times happen in the order they were recorded. Of equal items, the one whose insertion is earlier in the history is removed first.
-- **Comparisons.** Each has to be a strict weak order, as a sort's does. `<` and `>` will do, but not `<=`, nor `<` on floats that may be NaN. Recording an operation panics if its item or time comes before itself, but no other mistake is caught, and one NaN can make the answers for other items wrong, even after it's withdrawn. If a float may be NaN, compare its `ordered_bits()`.
+- **Comparisons.** Each has to be a strict weak order, as a sort's does. `<` and `>` will do, but not `<=`, nor `<` on floats that may be NaN. Recording an operation panics if its item or time comes before itself, but no other mistake is caught, and one NaN can make the answers for other items wrong, even after it's withdrawn. With such a comparison, an undo may not take everything back. If a float may be NaN, compare its `ordered_bits()`.
 - **Ids.** Every id carries its queue's number. Ids with different numbers are never equal, and `has` says false of one with another number. The number has no effect on order, ties or changes.
-- **Queues that share a number can't be told apart.** One may take the other's id for its own, and withdraw the wrong operation with no error. That includes all the queues that you give no number. It also includes a queue and its copy, once both record more: a copy has the same number, and accepts the ids from before it was made. So if you go back to a saved copy, drop the ids that you got since.
+- **Queues that share a number can't be told apart.** One may take the other's id for its own, and withdraw the wrong operation with no error. That includes all the queues that you give no number. It also includes a queue and its copy, once both record more: a copy has the same number, and accepts the ids from before it was made. So if you go back to a saved copy, drop the ids that you got since, or use a trial instead.
 - **Limits.** An amendment panics if the tree would need a twelfth level of branches, which takes over 100 billion operations, or once a queue has given 2^63 − 1 ids.
-- **Cost.** `size`, `is_empty` and `min` take constant time, `entries` takes O(log n) for each item that it lists, and the other calls take O(log n) at worst, for a history of n operations. The queue keeps copies of some items and times, so wrap a very large one in `Frozen`. From its first insertion it has room for 64 times, which is about 1 KB with Ints.
+- **Cost.** `size`, `is_empty` and `min` take constant time, `entries` takes O(log n) for each item that it lists, and amendments and the other queries take O(log n) at worst, for a history of n operations. The queue keeps copies of some items and times, so wrap a very large one in `Frozen`. From its first insertion it has room for 64 times, which is about 1 KB with Ints.
+- **A trial's cost.** Opening or keeping one takes constant time, apart from growing or freeing a list now and then. For a trial of k amendments, the difference takes O(k log k), and an undo O(log n) more for each. The queue logs each amendment until the outermost trial ends, in 72 bytes with Ints, and then frees the log.
 
 ## Speed
 These were measured on one busy machine with AVX-512, where times drift by half. With only AVX2, the warehouse's stream takes 8% longer. The plain version is the AVL tree that the package used to be.
@@ -78,38 +121,46 @@ These were measured on one busy machine with AVX-512, where times drift by half.
 
 Those are from before the B-tree was proved. The changes for that cost the warehouse's stream about 3% in time, and 2 MB. The queue's number in each id costs it another 3%, and 22 MB for the caller's ids. The history doesn't store the number.
 
+Outside a trial, trials cost nothing that could be told from noise. On a history of a million operations, bench/what_if.stet takes about 2 µs to ask what's in the way, open a trial, withdraw two operations and undo it.
+
 It's slower to compile. The first optimized build of a program with three types of queue takes about 40 s, against 1.4 s. Proving this whole folder with no cache takes about nine minutes on four cores, but an importer doesn't have to.
 
 ## What's proved and what's tested
-These are proved of the queue that you import, for any history. They're the claims in retroqueue.stet and proved.stet. The proofs are for Ints as items and times, under any valid comparisons, and again for the types and comparisons in bench/ and demo/, which include texts and records. Other types aren't covered.
+These are proved of the queue that you import, for any history. They're the claims in retroqueue.stet and proved.stet. The proofs are for Ints as items and times, under any valid comparisons, and again for the types and comparisons in bench/ and demo/, which include texts and records. Those programs only use trials and ask what's in the way with Ints. Other types aren't covered.
 - After each amendment, the queue holds exactly what a replay of the amended history leaves, with ties settled as above.
 - Each accepted amendment makes exactly one item enter or leave, and reports that item. That's so even if a comparison isn't valid.
 - An amendment is refused with `:empty_queue` exactly when a removal in that replay would face an empty queue. A refusal changes nothing.
-- An id has the time that its operation was recorded for, and one queue never gives the same id twice. In that queue it withdraws the operation that it was given for, and after that it's refused with `:unknown_id`.
+- An id has the time that its operation was recorded for, and one queue never gives the same id twice, whatever is undone. In that queue it withdraws the operation that it was given for, and while that's gone it's refused with `:unknown_id`.
 - A queue's number never changes, and every id that it gives out carries that number. Given an id with another number, `withdraw` fails with `:unknown_id` and changes nothing, and `has` says false. So no id reaches anything in a queue whose number differs from its own queue's.
-- Two queues that differ only in their numbers accept the same amendments, and report the same changes apart from those numbers. This is proved for Ints alone.
+- Two queues that differ only in their numbers and their open trials accept the same amendments, and report the same changes apart from those numbers. This is proved for Ints alone.
+- What's in the way is the earliest removal that would face an empty queue in a replay, and it's none exactly when the amendment would be accepted. Once that removal is withdrawn, the amendment is accepted, which is proved for Ints alone.
+- After an undo, the history and the present are exactly what they were when that trial opened, however trials are nested and kept. Opening or keeping one changes neither. The calls fail with `:no_trial` exactly when none is open, and then change nothing.
+- A trial's difference lists exactly the entries that are in the present queue and weren't when it opened, and those that were and aren't, once each and in the order above. An undo lists in the same way exactly what it made enter and leave. Apart from the order, that's so even if a comparison isn't valid.
 - `size` counts the present items, which is the number of insertions less the number of removals. `has` says whether an item is one of them, and `min` returns the next to be removed. `entries` lists them all, least first, with equal ones earliest first.
 - The tree is shallow after every call. If it has h levels of branches, the history has at least 32 × 9^(h − 1) operations.
 - Every call ends, if your comparisons do. None panics, unless a comparison panics or isn't strict, the history is too long (see Limits), or the stack or memory runs out.
 
 `stet add` still tells you of the package's calls of `panic`, its guards and one loop that may not terminate, since it counts them without using the proofs. The last claim above covers them all.
 
-**Logarithmic time is only tested,** apart from the tree's height. test/work.py counts the work and the comparisons of 500 amendments, to histories of six shapes and of up to 64,000 operations, and limits their average to a multiple of log n. test/costliest.py limits the comparisons of every single amendment and query, as histories of those shapes grow to 40,000 operations and are withdrawn again. The counts are the same on any machine, and the limits are about half as much again as the costliest shape needs. Apart from its comparisons, nothing limits a single call's work. That the prefetching helps is only measured.
+**Logarithmic time is only tested,** apart from the tree's height. test/work.py counts the work and the comparisons of 500 amendments, to histories of six shapes and of up to 64,000 operations, and limits their average to a multiple of log n. test/costliest.py limits the comparisons of every single amendment and query, as histories of those shapes grow to 40,000 operations and are withdrawn again. The counts are the same on any machine, and the limits are about half as much again as the costliest shape needs. Apart from its comparisons, nothing limits a single call's work. Both scripts also limit asking what's in the way, and undoing a trial of one withdrawal. test/what_if.sh times 100,000 small trials on a history of a million, and runs trials that are 500,000 deep and a million amendments long. That the log's memory is freed was only measured. That the prefetching helps is only measured.
 
-The tests also compare every call with a separate replay, on generated amendments and on every run of five amendments in a small world. That ids with different numbers are unequal is only tested, on pairs of queues with generated numbers and amendments. The tests compare every answer with that of the plain version in tests/plain, on histories of many shapes, of up to 100,000 amendments with Ints and 55,000 with texts, and by a digest on the warehouse's stream. They check the contents of histories of 500,000 operations.
+The tests also compare every call with a separate replay, on generated amendments and on every run of five amendments in a small world. That ids with different numbers are unequal is only tested, on pairs of queues with generated numbers and amendments. The tests compare every answer with that of the plain version in tests/plain, on histories of many shapes, of up to 100,000 amendments with Ints and 55,000 with texts, and by a digest on the warehouse's stream. Trials are compared with saved copies of the replay and of the plain version, on histories of up to 50,000 amendments. The tests check the contents of histories of 500,000 operations.
 
 ## How it works
 Each insertion in the history is marked with whether its item is still in the queue. An amendment changes at most one other mark, and a tree over the history sums up enough to find which. The method is from Demaine, Iacono and Langerman, "Retroactive data structures" (2007).
 
 The tree is a B-tree. A leaf has up to 62 operations, and is searched with vector instructions. A branch has up to 31 children, and finds the one with the least kept or greatest removed item by a tournament. The newest operations wait in a leaf outside the tree, so an insertion that's on time seldom touches the tree.
 
+The open trials share one log, which has each amendment's change and its inverse. A difference adds up the changes, and an undo makes the inverses, latest first. The queue first runs empty where the method would look for an item to take and finds none, so the removal that's in the way is the one just before that point.
+
 | Files | What they hold |
 |-|-|
 | retroqueue.stet | The interface, with its claims |
 | internal/steps, internal/local and history | The terms, ids without their queue's number, and the three amendments |
+| trials and tally | The log of the open trials, and the net effect of a run of changes |
 | btree, leaf, tournament, ids and internal/bits | The tree and its parts |
 | internal/replay | The definition of a replay, which the claims rest on |
 | tests/plain | The plain version |
-| internal/levels, settled, exchange, amendments and chronology | Proofs about the method, on a plain list of steps |
-| proved.stet | Claims about two queues, and that a valid comparison exists |
-| proofs/, and internal/runs | What each part of the tree keeps true, and the lemmas that its code cites |
+| internal/levels, settled, exchange, amendments, obstacles and chronology | Proofs about the method, on a plain list of steps |
+| proved.stet | Claims about two queues or several calls, and that a valid comparison exists |
+| proofs/, and internal/runs | What each part of the tree and of the trials keeps true, and the lemmas that its code cites |

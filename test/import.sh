@@ -20,6 +20,10 @@ example() {
 
 example 1 "$(printf '5 entered\n5 left')"
 example 2 "that id is from queue 1"
+example 3 "refused: a removal would face an empty queue
+the send at time 2 is in the way
+4 would be waiting
+4 isn't waiting after all"
 
 # A `proved require` on a pub function would have every user prove the package again.
 rm -f src/main.tests
