@@ -126,7 +126,7 @@ Outside a trial, trials cost nothing that could be told from noise. On a history
 It's slower to compile. The first optimized build of a program with three types of queue takes about 40 s, against 1.4 s. Proving this whole folder with no cache takes about nine minutes on four cores, but an importer doesn't have to.
 
 ## What's proved and what's tested
-These are proved of the queue that you import, for any history. They're the claims in retroqueue.stet and proved.stet. The proofs are for Ints as items and times, under any valid comparisons, and again for the types and comparisons in bench/ and demo/, which include texts and records. Those programs only use trials and ask what's in the way with Ints. Other types aren't covered.
+These are proved of the queue that you import, for any history. They're the claims in retroqueue.stet and proved.stet. The proofs are for Ints as items and times, under any valid comparisons, and again for the types and comparisons in bench/ and demo/, which include texts and records. Of those programs, only bench/what_if.stet uses trials or asks what's in the way, and it has Ints. Other types aren't covered.
 - After each amendment, the queue holds exactly what a replay of the amended history leaves, with ties settled as above.
 - Each accepted amendment makes exactly one item enter or leave, and reports that item. That's so even if a comparison isn't valid.
 - An amendment is refused with `:empty_queue` exactly when a removal in that replay would face an empty queue. A refusal changes nothing.
