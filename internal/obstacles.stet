@@ -2,7 +2,7 @@
 // this.
 import ./amendments { is_level }
 import ./levels { first_bridge, level }
-import ./replay { have_same_operations, is_obstacle, least_kept, replay, starves }
+import ./replay { have_same_operations, is_obstacle, replay, starves }
 import ./runs { lacks }
 import ./settled { replay_is_level }
 import ./steps { Order, Step, has_fate, has_none, inserted }
@@ -23,19 +23,6 @@ proof fn surplus_and_level<Item: Owned, Label: Owned>(steps: [Step<Item, Label>]
   claim (surplus(steps, gap) == level(steps, gap)) == has_none(steps, :kept, 0, gap)
 
   if gap > 0 { surplus_and_level(steps, gap - 1) }
-}
-
-proof fn same_surplus<Item: Owned, Label: Owned>(
-  a: [Step<Item, Label>],
-  b: [Step<Item, Label>],
-  gap: Int,
-) {
-  require 0 <= gap <= min(a.size, b.size)
-  require every at in 0..gap { (a[at].action is :removal) == (b[at].action is :removal) }
-  decreases gap
-  claim surplus(a, gap) == surplus(b, gap)
-
-  if gap > 0 { same_surplus(a, b, gap - 1) }
 }
 
 proof fn surplus_without<Item: Owned, Label: Owned>(steps: [Step<Item, Label>], at: Int) {
@@ -65,10 +52,7 @@ proof fn starves_by_surplus<Item: Owned, Label: Owned>(
   if starves(steps, last, order) { return }
   done = replay(steps, last, order)
   replay_is_level(steps, last, order)
-  same_surplus(done, steps, last)
   surplus_and_level(done, last)
-  prove (least_kept(done, done.size, order) < 0) == (surplus(steps, last) == 0)
-  prove starves(steps, count, order) == (surplus(steps, count) < 0)
 }
 
 // From any gap on, the queue is first empty at the next bridge, or else it never is.
@@ -77,19 +61,13 @@ proof fn empty_at_bridge<Item: Owned, Label: Owned>(steps: [Step<Item, Label>], 
 
   require is_level(steps), 0 <= from <= steps.size
 
-  claim every gap in 0..=steps.size { surplus(steps, gap) >= 0 } by {
-    surplus_and_level(steps, gap)
-  }
+  claim every gap in 0..=steps.size { surplus(steps, gap) >= 0 }
 
-  claim every gap in from..bridge { surplus(steps, gap) > 0 } by { surplus_and_level(steps, gap) }
-  claim if lacks(steps, :kept, 0, bridge) { surplus(steps, bridge) == 0 } by {
-    surplus_and_level(steps, bridge)
-  }
+  claim every gap in from..bridge { surplus(steps, gap) > 0 }
+  claim if lacks(steps, :kept, 0, bridge) { surplus(steps, bridge) == 0 }
 
   claim every gap in bridge..=steps.size {
     if not lacks(steps, :kept, 0, bridge) { surplus(steps, gap) > 0 }
-  } by {
-    surplus_and_level(steps, gap)
   }
 }
 
@@ -105,11 +83,7 @@ proof fn first_shortfall<Item: Owned, Label: Owned>(
   require every gap in 0..=steps.size { surplus(steps, gap) >= -1 }
   claim is_obstacle(steps, at, order)
 
-  prove steps[at].action is :removal
-
   starves_by_surplus(steps, at, order)
-  starves_by_surplus(steps, at + 1, order)
-  starves_by_surplus(steps, steps.size, order)
   surplus_without(steps, at)
   starves_by_surplus(steps.without(at), steps.size - 1, order)
 }
@@ -132,11 +106,7 @@ pub proof fn in_way_of_removal<Item: Owned, Label: Owned>(
   }
 
   empty_at_bridge(steps, gap)
-  prove identical(amended.without(gap), steps)
   surplus_without(amended, gap)
-  prove every at in 0..=amended.size {
-    surplus(amended, at) == if at <= gap { surplus(steps, at) } else { surplus(steps, at - 1) - 1 }
-  }
 
   if lacks(steps, :kept, 0, bridge) {
     first_shortfall(amended, bridge, order)
@@ -164,10 +134,8 @@ pub proof fn in_way_of_withdrawal<Item: Owned, Label: Owned>(
   empty_at_bridge(steps, at + 1)
   surplus_without(steps, at)
   if has_fate(steps, at, :removed) and lacks(steps, :kept, 0, bridge) {
-    prove surplus(steps, at + 1) > 0
     first_shortfall(amended, bridge - 2, order)
   } else {
-    prove if has_fate(steps, at, :kept) { not lacks(steps, :kept, 0, bridge) }
     starves_by_surplus(amended, amended.size, order)
   }
 }
@@ -180,12 +148,9 @@ pub proof fn starve_alike<Item: Owned, Label: Owned>(
   require have_same_operations(a, b)
   claim starves(a, a.size, order) == starves(b, b.size, order)
 
-  prove every gap in 0..=a.size { surplus(a, gap) == surplus(b, gap) } by {
-    same_surplus(a, b, gap)
-  }
+  prove every gap in 0..=a.size { surplus(a, gap) == surplus(b, gap) }
 
   starves_by_surplus(a, a.size, order)
-  starves_by_surplus(b, b.size, order)
 }
 
 // Nothing is ever in the way of withdrawing a removal.

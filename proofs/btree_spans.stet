@@ -451,17 +451,6 @@ internal proof fn belongs_in_leaf<Item: Owned + Copy, Time: Owned + Copy>(
   claim belongs_at(leaf.steps(), gap, id, order)
 
   leaf_has_ids(leaf)
-  prove leaf.ids.is_sorted(order)
-  prove every at, step in leaf.steps() {
-    if at < gap { precedes(step.label, id, order) } else { precedes(id, step.label, order) }
-  } by {
-    prove step.label.serial != id.serial
-    if at < gap {
-      precedes_in_turn(step.label, leaf.ids.id(gap - 1), id, order)
-    } else {
-      precedes_in_turn(id, leaf.ids.id(gap), step.label, order)
-    }
-  }
 }
 
 proof fn gap_in_leaf<Item: Owned + Copy, Time: Owned + Copy>(
@@ -475,8 +464,6 @@ proof fn gap_in_leaf<Item: Owned + Copy, Time: Owned + Copy>(
     and if order.is_valid() and leaf.ids.is_sorted(order) { leaf.ids.is_gap_of(gap, id, order) }
 
   claim node.has_gap(gap) and node.is_gap_of(gap, id, order)
-
-  prove node.position(gap) == gap
 
   if node is :leaf(leaf)
       and order.is_valid()
@@ -519,8 +506,6 @@ proof fn gap_in_branch<Item: Owned + Copy, Time: Owned + Copy>(
     prove is_unused(node.steps(), id.serial) by { child_lies_at(branch, child) }
     own = branch.span_of(child, span)
     prove node.lies_in(own, order) and own.has(id, order)
-    prove node.admits(inner, id, own, order)
-      and belongs_at(node.steps(), node.position(inner), id, order)
     belongs_in_branch(branch, child, node.position(inner), id, span, order)
   }
 }

@@ -715,7 +715,6 @@ proof fn stops_beside<Item: Owned + Copy, Time: Owned + Copy>(
   prove found != 0 by {
     levels_of_child(branch, child - 1)
     child_lies_at(branch, child - 1)
-    position_is_inside(branch.children[here], low_part(gap, branch.shift))
     levels_in_part(branch.children[child - 1].steps(), branch.steps(), branch.offset(child - 1))
   }
 

@@ -45,11 +45,6 @@ internal proof fn removal_is_in_way<Item: Owned + Copy, Time: Owned + Copy>(
 
   claim queue.can_withdraw(obstacle) and is_obstacle(amended, moved, queue.item_order)
 
-  prove every other in 0..amended.size {
-    if identical(amended[other].label, obstacle) { other == moved }
-  }
-
-  prove is_obstacle(amended, moved, queue.item_order)
   removal_can_go(steps, at, queue.item_order)
 }
 
@@ -78,9 +73,7 @@ internal proof fn cleared_for_removal<Item: Owned + Copy, Time: Owned + Copy>(
   (steps, times) = (was.steps(), was.time_order)
   (at, gap) = (position_of(steps, obstacle), gap_for(steps, time, times))
   moved = if at < gap { at } else { at + 1 }
-  removal_is_in_way(was, time, obstacle)
   gap_lasts(steps, now.steps(), at, time, times)
-  prove have_same_operations(amended, refused.without(moved))
   starve_alike(amended, refused.without(moved), was.item_order)
 }
 
@@ -99,17 +92,7 @@ proof fn gap_lasts<Item: Owned, Time: Owned>(
 
   claim gap_for(now, time, times) == if at < gap { gap - 1 } else { gap }
 
-  prove every other in 0..now.size {
-    identical(now[other].label, was[if other < at { other } else { other + 1 }].label)
-  }
-
-  prove every other in gap..was.size { times.before(time, was[other].label.time) } by {
-    unfold times.is_valid()
-  }
-
-  kept = if at < gap { gap - 1 } else { gap }
-  prove every other in 0..kept { not times.before(time, now[other].label.time) }
-  prove kept == now.size or times.before(time, now[kept].label.time)
+  prove every other in gap..was.size { times.before(time, was[other].label.time) }
 }
 
 internal proof fn withdrawal_is_in_way<Item: Owned + Copy, Time: Owned + Copy>(
@@ -127,13 +110,6 @@ internal proof fn withdrawal_is_in_way<Item: Owned + Copy, Time: Owned + Copy>(
   claim queue.can_withdraw(obstacle) and at != own
   claim is_obstacle(steps.without(own), moved, queue.item_order)
 
-  amended = steps.without(own)
-  prove has_label(steps, obstacle)
-  prove every other in 0..amended.size {
-    if identical(amended[other].label, obstacle) { at != own and other == moved }
-  }
-
-  prove at != own and is_obstacle(amended, moved, queue.item_order)
   removal_can_go(steps, at, queue.item_order)
 }
 

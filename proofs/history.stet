@@ -308,7 +308,6 @@ proof fn no_bridge_in_tree<Item: Owned + Copy, Time: Owned + Copy>(
   claim first_bridge(history.steps(), from) > history.tree.steps().size
 
   bridges_are_lowest(history, order)
-  prove level(history.steps(), first_bridge(history.steps(), from)) == 0
 }
 
 internal proof fn gap_after_step<Item: Owned + Copy, Time: Owned + Copy>(
@@ -530,7 +529,6 @@ proof fn gap_in_history<Item: Owned + Copy, Time: Owned + Copy>(
         and belongs_at(steps, history.position(place), id, order)
     }
   } by {
-    prove suits_tail(history.bound, tail, limit, order)
     prove is_unused(tree, id.serial) and is_unused(tail, id.serial)
     if place >= tail_place {
       btree.belongs_in_leaf(history.tail.value, place - tail_place, id, order)
@@ -538,18 +536,10 @@ proof fn gap_in_history<Item: Owned + Copy, Time: Owned + Copy>(
 
     if history.bound is some(bound) {
       span = between(none, bound, limit)
-      prove history.tree.lies_in(span, order)
       btree.ids_are_in_span(history.tree, span, order)
       if place < tail_place {
         prove history.tree.admits(place, id, span, order)
           and belongs_at(tree, history.position(place), id, order)
-        prove every step in tail { precedes(id, step.label, order) } by {
-          precedes_in_turn(id, bound, step.label, order)
-        }
-      } else {
-        prove every step in tree { precedes(step.label, id, order) } by {
-          precedes_in_turn(step.label, bound, id, order)
-        }
       }
     }
   }

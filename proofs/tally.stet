@@ -43,6 +43,8 @@ internal proof fn only_change_moves<Item: Owned + Copy, Time: Owned + Copy>(
   claim moves(change, was, now)
 
   if change is :entered(entry) { one_more_by_id(now, was, entry, limit) }
+
+  // An item that leaves is the same case, seen from the other end.
   if change is :left(entry) { one_more_by_id(was, now, entry, limit) }
 }
 
@@ -60,11 +62,9 @@ proof fn one_more_by_id<Item: Owned + Copy, Time: Owned + Copy>(
   prove is_permutation(all, joined)
   permutation_has_same_items(all, joined)
   prove all.all_distinct(step => step.label.serial)
+
+  // So none of the rest has the extra entry's serial.
   permutation_distinct(all, joined, step => step.label.serial)
-  prove identical(joined[rest.size], extra.step())
-  prove every at in 0..rest.size {
-    identical(joined[at], rest[at]) and rest[at].label.serial != extra.id.serial
-  }
 }
 
 internal spec fn Tally.is_blank(self) -> Bool { @entered.size == 0 and @left.size == 0 }
@@ -191,9 +191,6 @@ proof fn is_fit_to_sort<Item: Owned + Copy, Time: Owned + Copy>(
 ) {
   require items.is_valid(), times.is_valid()
   claim is_strict_weak_order(entries, (a, b) => is_ahead(a, b, items, times))
-
-  unfold items.is_valid()
-  unfold times.is_valid()
 }
 
 internal proof fn tally_is_difference<Item: Owned + Copy, Time: Owned + Copy>(
@@ -213,10 +210,6 @@ internal proof fn tally_is_difference<Item: Owned + Copy, Time: Owned + Copy>(
 
   has_entries(difference.entered, tally.entered, tally.left, number, items, times)
   has_entries(difference.left, tally.left, tally.entered, number, items, times)
-  if tally.spans(first, last) {
-    prove is_gain(difference.entered, first, last)
-    prove is_gain(difference.left, last, first)
-  }
 }
 
 proof fn has_entries<Item: Owned + Copy, Time: Owned + Copy>(
@@ -244,8 +237,5 @@ proof fn has_entries<Item: Owned + Copy, Time: Owned + Copy>(
 
   unsorted = entries.values().filter(entry => not others.has(entry.id.serial))
   prove every serial, entry in entries { entry.id.serial == serial }
-  prove entries.values().all_distinct(entry => entry.id.serial)
   prove is_permutation(found, unsorted)
-  permutation_has_same_items(found, unsorted)
-  permutation_distinct(found, unsorted, entry => entry.id.serial)
 }

@@ -172,13 +172,6 @@ internal proof fn opened<Item: Owned + Copy, Time: Owned + Copy>(
 ) {
   require before.suits(now, items, times), after.has_opened(before, now.steps)
   claim after.suits(now, items, times)
-
-  prove after.has_room(now)
-
-  if items.is_valid() and times.is_valid() {
-    prove after.leads_to(now.steps)
-    prove after.leads_back(now.steps, items, times)
-  }
 }
 
 internal spec fn Trials.has_closed(self, was: Trials<Item, Time>) -> Bool {
@@ -197,13 +190,6 @@ internal proof fn closed<Item: Owned + Copy, Time: Owned + Copy>(
 ) {
   require before.suits(now, items, times), after.has_closed(before)
   claim after.suits(now, items, times)
-
-  if not after.is_open() { return }
-  prove after.has_room(now)
-  if items.is_valid() and times.is_valid() {
-    prove after.leads_to(now.steps)
-    prove after.leads_back(now.steps, items, times)
-  }
 }
 
 // Whether a queue can stand so after an amendment that added no step but one with this serial.
@@ -265,19 +251,6 @@ internal proof fn noted<Item: Owned + Copy, Time: Owned + Copy>(
   require is_amendment(change, inverse, was, now, items, times)
 
   claim after.suits(now, items, times)
-
-  prove now.follows(was, was.next_serial) and before.has_room(was)
-  prove after.has_room(now)
-
-  if items.is_valid() and times.is_valid() {
-    prove before.leads_to(was.steps) and before.leads_back(was.steps, items, times)
-    prove every length in 0..=before.log.size {
-      identical(after.history_at(length, now.steps), before.history_at(length, was.steps))
-    }
-
-    prove after.leads_to(now.steps)
-    prove after.leads_back(now.steps, items, times)
-  }
 }
 
 // Whether this is what's left of `was` once the latest amendment, which had this inverse, is
@@ -314,9 +287,6 @@ internal proof fn popped<Item: Owned + Copy, Time: Owned + Copy>(
   } else {
     after.suits(was, items, times)
   }
-
-  prove before.has_room(was)
-  prove after.has_room(was)
 }
 
 // Once that inverse is made, the rest of the log suits the queue.
@@ -334,17 +304,4 @@ internal proof fn undone<Item: Owned + Copy, Time: Owned + Copy>(
   require if items.is_valid() and times.is_valid() { identical(now.steps, before.previous()) }
 
   claim after.suits(now, items, times)
-
-  prove before.has_room(was)
-  prove after.has_room(now)
-
-  if items.is_valid() and times.is_valid() {
-    prove before.leads_to(was.steps) and before.leads_back(was.steps, items, times)
-    prove every length in 0..=after.log.size {
-      identical(after.history_at(length, now.steps), before.history_at(length, was.steps))
-    }
-
-    prove after.leads_to(now.steps)
-    prove after.leads_back(now.steps, items, times)
-  }
 }

@@ -57,7 +57,6 @@ proof fn recording_is_noted<Item: Owned + Copy, Time: Owned + Copy>(
   }
 
   only_change_moves(change, was.steps, steps, now.next_serial)
-  prove now.follows(was, was.next_serial)
   if queue.has_valid_orders() {
     withdrawing_leads_back(was.steps, steps, gap, step, items, times)
   }
@@ -78,12 +77,7 @@ proof fn withdrawing_leads_back<Item: Owned + Copy, Time: Owned + Copy>(
 
   claim Inverse<Item, Time>.withdraw(step.label).leads_back(now, was, items, times)
 
-  prove every at in 0..now.size { identical(now[at].label, inserted(was, gap, step)[at].label) }
-  prove have_same_operations(was, now.without(gap))
-
   settled_is_replay(was, now.without(gap), items)
-  prove identical(now[gap].label, step.label) and has_label(now, step.label)
-  prove every at in 0..now.size { (now[at].label.serial == step.label.serial) == (at == gap) }
 }
 
 // The same goes for a withdrawal.
@@ -138,17 +132,10 @@ proof fn restoring_leads_back<Item: Owned + Copy, Time: Owned + Copy>(
   claim inverse.leads_back(now, was, items, times)
 
   step = was[at].with_fate(:kept)
-  prove every other in 0..now.size {
-    identical(now[other].label, was[if other < at { other } else { other + 1 }].label)
-  }
 
-  prove have_same_operations(was, inserted(now, at, step))
   settled_is_replay(was, inserted(now, at, step), items)
   prove every gap in 0..=now.size {
     if belongs_at(now, gap, step.label, times) { gap == at }
-  } by {
-    between = min(gap, at)
-    prove gap == at or is_earlier(now[between].label, step.label, times) == (between < at)
   }
 }
 
@@ -191,10 +178,6 @@ proof fn must_be_found<Item: Owned + Copy, Time: Owned + Copy>(
     if items.is_valid() and times.is_valid() and was.steps[at].label.serial == id.serial {
       is_replay_of(earlier, was.steps.without(at), items)
     }
-  }
-
-  if items.is_valid() and times.is_valid() {
-    prove has_label(was.steps, id) and owns_serial(was.steps, id)
   }
 }
 
@@ -280,12 +263,8 @@ proof fn restored<Item: Owned + Copy, Time: Owned + Copy>(
   prove has_unique_serials(now, was.next_serial)
   prove if times.is_valid() { is_chronological(now, times) }
   net_of_inserted(was.steps, now, gap, step)
-  prove Standing { ..was, steps: now }.follows(was, step.label.serial)
   only_change_moves(change, was.steps, now, was.next_serial)
-  if items.is_valid() {
-    settled_is_replay(now, amended, items)
-    settled_is_replay(now, now, items)
-  }
+  if items.is_valid() { settled_is_replay(now, amended, items) }
 }
 
 proof fn net_of_inserted<Item: Owned, Time: Owned>(
