@@ -123,7 +123,7 @@ Those are from before the B-tree was proved. The changes for that cost the wareh
 
 Outside a trial, trials cost nothing that could be told from noise. On a history of a million operations, bench/what_if.stet takes about 2 µs to ask what's in the way, open a trial, withdraw two operations and undo it.
 
-It's slower to compile. The first optimized build of a program with three types of queue takes about 40 s, against 1.4 s. Proving this whole folder with no cache takes about nine minutes on four cores, but an importer doesn't have to.
+It's slower to compile. The first optimized build of a program with three types of queue takes about 40 s, against 1.4 s. Proving this whole folder with no cache takes about ten minutes on four cores, but an importer doesn't have to.
 
 ## What's proved and what's tested
 These are proved of the queue that you import, for any history. They're the claims in retroqueue.stet and proved.stet. The proofs are for Ints as items and times, under any valid comparisons, and again for the types and comparisons in bench/ and demo/, which include texts and records. Of those programs, only bench/what_if.stet uses trials or asks what's in the way, and it has Ints. Other types aren't covered.
