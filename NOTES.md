@@ -1,7 +1,7 @@
 # Notes
 
 ## Open questions about the spec
-None.
+- What should forgetting do while a trial is open? The ticket says that I can forget at any point and that the memory is freed, but rule 9 needs the dropped operations for an undo. Rule 9 wins: forgetting answers just as it does outside a trial, an undo brings back what it dropped, and that memory isn't freed until the outermost trial ends.
 
 ## Rules that must always hold
 1. The queue holds exactly what I'd get by replaying my amended history from the start.
@@ -16,9 +16,11 @@ None.
 10. A queue never gives the same id twice, whatever I undo.
 11. A trial's difference is exactly what separates the present queue from the one when it opened.
 12. What's in the way of an amendment is the earliest removal that would face an empty queue. Once I withdraw that removal, my amendment is accepted.
+13. Forgetting never changes the present queue: it has the same entries, with the same ids, in the same order.
+14. Right after I forget, the history is exactly the insertions of those entries.
 
 ## Other rules
 - Equal items count as different items, so a change names the insertion that its item came from.
 - The queue has no clock. The present is whatever follows the last operation, so one with a time far in the future counts at once.
-- The history is never trimmed, so an item's memory is held until its insertion is withdrawn, even after it's been removed. A trial keeps a copy of each item that its amendments withdrew or reported, until it's undone or the outermost trial ends.
-- The queue may keep a copy of an operation's time after that operation is withdrawn, and may still compare other times with it.
+- The queue never forgets by itself, so an item's memory is held until its insertion is withdrawn or forgotten, even after it's been removed. A trial keeps a copy of each item that it forgot, or that its amendments withdrew or reported, until it's undone or the outermost trial ends.
+- The queue may keep a copy of an operation's time after that operation is withdrawn or forgotten, and may still compare other times with it.
