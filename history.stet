@@ -485,6 +485,44 @@ internal inline fn History.withdraw(
   changed
 }
 
+// The insertion of an item that has gone, and a removal that would spare that item if it were
+// withdrawn. Without the two of them, every other item has the same fate.
+internal data Pair<Item: Owned + Copy, Time: Owned + Copy> {
+  entry: Entry<Item, Time>,
+  removal: Id<Time>,
+  // The history with just the removal withdrawn.
+  halfway: ProofOnly<List<Step<Item, Id<Time>>>>,
+}
+
+// Drops the insertion of the greatest removed item, and the removal that's then the first to have
+// nothing to take. It returns none if no item has been removed.
+internal inline fn History.drop_pair(edit self, order: Order<Item>) -> Pair<Item, Time>? {
+  spec was = (old self).steps()
+
+  proved require @is_sound(order) and is_consistent(was, order)
+
+  in_tree = @tree.pick_beside(:removed, 0, order)
+  place = try closer(:removed, in_tree, @pick_in_tail(:removed, 0, order), order)?.place
+  spec at = @position(place)
+  entry = @entry(place)
+  @apply(place, :remove, order)
+
+  other = @first_shortfall(order) - 1
+  spec halfway = refated(was, at, :kept).without(@position(other) + 1)
+  removal = @id(other)
+  @apply(other, :remove, order)
+  Pair { entry, removal, halfway: proof_only(halfway) }
+}
+
+// The first gap whose level is below 0, in a history that has just lost a removed item.
+inline fn History.first_shortfall(self, order: Order<Item>) -> Place {
+  if @tree.lowest() < 0 {
+    return @tree.nearest_low(:later, 0, order) else panic("some gap is the lowest")
+  }
+
+  tail_place + (@tail.nearest_low(:later, 0) else panic("some gap is the lowest"))
+}
+
 // The item that would be spared if there were one removal fewer at this gap. It's the greatest
 // removed item that's inserted after the last bridge.
 inline fn History.next_to_enter(self, gap: Place, order: Order<Item>) -> Pick<Item>? {

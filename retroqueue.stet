@@ -426,6 +426,36 @@ pub simd fn RetroQueue.obstacle_to_removal(self, time: Time) -> Obstacle<Time>? 
   :removal(Id.of(removal, @number))
 }
 
+// Drops every removal from the history, and every insertion whose item isn't in the present queue,
+// and returns how many operations that was. No item enters or leaves, but a late record can no
+// longer reach what was dropped. In a trial, an undo brings it all back.
+pub fn RetroQueue.forget(edit self) -> Size {
+  var dropped: Size = 0
+  while @forget_pair() {
+    dropped =
+      Size.of(dropped + 2) else history_is_full(proof_only(Recorded { operations: dropped }))
+  }
+
+  dropped
+}
+
+// Drops a removal and the insertion of an item that has gone, or returns false if there are none.
+simd fn RetroQueue.forget_pair(edit self) -> Bool {
+  spec was = (old self).steps()
+
+  edit history = @history else return false
+  pair = history.drop_pair(@item_order) else return false
+
+  // To a trial, that's two withdrawals, by which the item enters and leaves again.
+  if @trials.is_open() {
+    entry = Entry.of(pair.entry, @number)
+    @trials.note(:entered(entry), :restore_removal(pair.removal), proof_only(was))
+    @trials.note(:left(entry), :restore_insertion(pair.entry), pair.halfway)
+  }
+
+  true
+}
+
 // Opens a trial, inside any that are open already. The calls below apply to the innermost.
 pub fn RetroQueue.open_trial(edit self) {
   claim identical(@openings(), (old self).openings() + [@steps()])
