@@ -139,6 +139,13 @@ fn Harness.shrink(edit self) {
   }
 }
 
+fn Harness.forget(edit self) {
+  entries = @fast.entries()
+  expect @fast.forget() == @plain.forget()
+  expect @fast.entries() == entries
+  @compare(0)
+}
+
 fn Harness.open_trial(edit self) {
   @fast.open_trial()
   @saved.push(@plain)
@@ -269,4 +276,44 @@ test "a deep history is withdrawn in a trial, and comes back" {
   for _ in 0..2 { harness.shrink() }
   harness.end_trial(false)
   harness.shrink()
+}
+
+// It forgets outside a trial, in one that's undone, and in one that's kept. The last shrink shows
+// which operations are left, and that each is in its place.
+fn Harness.take_stock(edit self, rounds: Int, arrival: Arrival, trend: Trend, removal_share: Int) {
+  @grow(rounds, arrival, trend, removal_share)
+  @forget()
+  for is_kept in [true, false] {
+    @grow(rounds / 2, arrival, trend, removal_share)
+    @open_trial()
+    for _ in 0..2 {
+      @grow(rounds / 8, arrival, trend, removal_share)
+      @forget()
+    }
+
+    @end_trial(is_kept)
+  }
+
+  @shrink()
+}
+
+test "histories of every shape forget as the plain version's do" {
+  set_time_limit(120s)
+  (arrival, trend, removal_share) = (each(Arrival.all), each(Trend.all), each(30, 55))
+  var harness = with_numbers(Int(arrival) * 1000 + Int(trend) * 100 + removal_share)
+  harness.take_stock(2000, arrival, trend, removal_share)
+}
+
+test "histories of texts forget as the plain version's do" {
+  set_time_limit(120s)
+  arrival = each(Arrival.all)
+  var harness = with_texts(Int(arrival))
+  harness.take_stock(2000, arrival, :few, 48)
+}
+
+// Its tree has three levels of branches, and loses some of them.
+test "a deep history forgets as the plain version's does" {
+  set_time_limit(120s)
+  var harness = with_numbers(1)
+  harness.take_stock(50_000, :mostly_on_time, :scattered, 48)
 }

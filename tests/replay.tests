@@ -115,6 +115,16 @@ fn Harness.accept(edit self, take amended: List<Operation>, change: Change<Int, 
   @compare()
 }
 
+// Only the insertions of the present items stay.
+fn Harness.forget(edit self) {
+  present = replay(@recorded) else panic("the model only accepts a history that replays")
+  entries = @queue.entries()
+  expect @queue.forget() == @recorded.size - present.size
+  expect @queue.entries() == entries
+  @recorded = present
+  @compare()
+}
+
 fn Harness.open_trial(edit self) {
   @queue.open_trial()
   @saved.push(@recorded)
@@ -188,6 +198,7 @@ type Call =
   | open_trial
   | keep_trial
   | undo_trial
+  | forget
 
 fn Harness.call(edit self, call: Call) {
   match call {
@@ -196,6 +207,7 @@ fn Harness.call(edit self, call: Call) {
     :open_trial => @open_trial()
     :keep_trial => @keep_trial()
     :undo_trial => @undo_trial()
+    :forget => @forget()
   }
 }
 
@@ -305,4 +317,24 @@ test "a long history with trials agrees with a replay" {
       else => harness.undo_trial()
     }
   }
+}
+
+// It forgets both in and out of trials, and seldom enough that several leaves have filled.
+test "a long history that forgets agrees with a replay" {
+  (removal_share, spread) = (each(20, 45, 60), each(30, 300))
+  var harness = Harness {}, rng = random.new(removal_share + spread)
+  for round in 1..=450 {
+    if round % 150 == 0 { harness.forget() }
+    match rng.below(50) {
+      0..=39 if rng.below(100) < removal_share => harness.record(rng.below(spread), none)
+      0..=39 => harness.record(rng.below(spread), rng.below(spread))
+      40..=45 => harness.withdraw(rng.below(harness.ids.size + 1))
+      46 | 47 => harness.open_trial()
+      48 => harness.keep_trial()
+      else => harness.undo_trial()
+    }
+  }
+
+  while not harness.saved.is_empty() { harness.undo_trial() }
+  for number in 0..harness.ids.size { harness.withdraw(number) }
 }

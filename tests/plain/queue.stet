@@ -175,6 +175,27 @@ pub fn PlainQueue.obstacle_to_removal(self, time: Time) -> Obstacle<Time>? {
   if empty == gap { :itself } else { :removal(Id.of(@history.step(empty - 1).label, @number)) }
 }
 
+// Withdraws every removal, and then every insertion whose item wasn't in the present queue. Returns
+// how many operations that was.
+pub fn PlainQueue.forget(edit self) -> Size {
+  var removals = List<Id<Time>>(), gone = List<Id<Time>>()
+  for at in 0..@history.size() {
+    step = @history.step(at)
+    match step.action {
+      :removal => removals.push(Id.of(step.label, @number))
+      :insertion(_, :removed) => gone.push(Id.of(step.label, @number))
+      :insertion(_, :kept) => {}
+    }
+  }
+
+  dropped = removals + gone
+  for id in dropped {
+    _ = @withdraw(id) catch _ { panic("no removal is left to face an empty queue") }
+  }
+
+  dropped.size
+}
+
 // A trial is a saved copy of the queue. This returns that copy as an undo leaves it, when it can't
 // give any id that this queue has given.
 pub fn PlainQueue.back_to(self, take saved: PlainQueue<Item, Time>) -> PlainQueue<Item, Time> {
