@@ -9,7 +9,7 @@ import sys
 
 ON_TIME_SHAPES = ["in_order", "all_at_once", "all_tied"]
 SHAPES = ON_TIME_SHAPES + ["newest_first", "shuffled", "often_empty"]
-KINDS = ["record", "withdraw", "ask", "what_if"]
+KINDS = ["record", "withdraw", "ask", "what_if", "forget"]
 LENGTHS = [1_000, 8_000, 64_000]  # Their trees have one, two and three levels of branches.
 AMENDMENTS = 500
 BALLAST = 3
@@ -20,6 +20,8 @@ LIMITS = (2000, 6)
 ON_TIME_LIMITS = (400, 1.5)
 # The same for a question about what's in the way, and for a trial of one amendment with its undo.
 OTHER_LIMITS = {"ask": (400, 2.2), "what_if": (3800, 11)}
+# The same for one call that forgets, for each operation in the history.
+OTHER_LIMITS["forget"] = (1250, 1.1)
 
 
 def works(*lines):
@@ -34,14 +36,15 @@ def works(*lines):
 
 def measure(shape, length, kind):
     """The counts that LIMITS is about."""
+    calls, shares = (1, length) if kind == "forget" else (AMENDMENTS, AMENDMENTS)
     comparison, grown, amended = works(
         f"less(1, 2, each(0, {BALLAST}))",
         f"var load = Load.new(:{shape}, each(0, {BALLAST})); load.grow_to({length})",
-        f"  for _ in 0..{AMENDMENTS} {{ load.{kind}() }}",
+        f"  for _ in 0..{calls} {{ load.{kind}() }}",
     )
     work = amended[0] - grown[0]
     comparisons = (amended[1] - grown[1] - work) / (comparison[1] - comparison[0])
-    return work / AMENDMENTS, comparisons / AMENDMENTS
+    return work / shares, comparisons / shares
 
 
 failures = 0

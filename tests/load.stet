@@ -81,3 +81,5 @@ pub fn Load.what_if(edit self) {
   @open_trial()
   @undo_trial()
 }
+
+pub fn Load.forget(edit self) { _ = @queue.forget() }
