@@ -21,7 +21,8 @@ import ./internal/amendments {
 import ./internal/bits { Lane }
 import ./internal/exchange
 import ./internal/levels { first_bridge, is_lowest, last_bridge, level }
-import ./internal/replay { keeps_one_more, starves }
+import ./internal/pairs { falls_short, is_pair_withdrawn, partner }
+import ./internal/replay { keeps_one_more, present, starves }
 import ./internal/runs {
   has_entry, has_item, has_label, is_listing, is_nearest, is_part, is_pick, lacks, levels_in_part,
   never_meets, outdoes, pick_in_part, pick_of_both,
@@ -490,8 +491,7 @@ internal inline fn History.withdraw(
 internal data Pair<Item: Owned + Copy, Time: Owned + Copy> {
   entry: Entry<Item, Time>,
   removal: Id<Time>,
-  // The history with just the removal withdrawn.
-  halfway: ProofOnly<List<Step<Item, Id<Time>>>>,
+  positions: ProofOnly<Positions>,
 }
 
 // Drops the insertion of the greatest removed item, and the removal that's then the first to have
@@ -500,27 +500,71 @@ internal inline fn History.drop_pair(edit self, order: Order<Item>) -> Pair<Item
   spec was = (old self).steps()
 
   proved require @is_sound(order) and is_consistent(was, order)
-
-  in_tree = @tree.pick_beside(:removed, 0, order)
-  place = try closer(:removed, in_tree, @pick_in_tail(:removed, 0, order), order)?.place
-  spec at = @position(place)
-  entry = @entry(place)
-  @apply(place, :remove, order)
-
-  other = @first_shortfall(order) - 1
-  spec halfway = refated(was, at, :kept).without(@position(other) + 1)
-  removal = @id(other)
-  @apply(other, :remove, order)
-  Pair { entry, removal, halfway: proof_only(halfway) }
-}
-
-// The first gap whose level is below 0, in a history that has just lost a removed item.
-inline fn History.first_shortfall(self, order: Order<Item>) -> Place {
-  if @tree.lowest() < 0 {
-    return @tree.nearest_low(:later, 0, order) else panic("some gap is the lowest")
+  claim never panics except ["deep recursion", history_is_full]
+  claim if result is some(pair) {
+    @is_sound(order) and @stays_bounded(old self, 0, none) and pair.separates(was, @steps(), order)
+  } else {
+    identical(self, old self) and identical(present(was), was)
   }
 
-  tail_place + (@tail.nearest_low(:later, 0) else panic("some gap is the lowest"))
+  place = @greatest_removed(order)?.place else {
+    proof pairs.all_are_present(was)
+    return none
+  }
+
+  spec at = @position(place)
+  spec positions = Positions { insertion: at, removal: partner(was, at) }
+  proof pairs.partner_falls_short(was, at)
+  entry = @entry(place)
+  proof pairs.pair_can_go(was, at, entry, order)
+  @apply(place, :remove, order)
+
+  spec short = self
+  other = @first_starved(proof_only(positions), order)
+  removal = @id(other)
+  @apply(other, :remove, order)
+  proof bounds_outlast_both(old self, short, self, place, other)
+  Pair { entry, removal, positions: proof_only(positions) }
+}
+
+inline fn History.greatest_removed(self, order: Order<Item>) -> Pick<Item>? {
+  spec all = @steps()
+
+  proved require @is_sound(order)
+  claim never panics except ["deep recursion"]
+  claim @gives(result, :removed, 0, all.size, order)
+
+  in_tree = @tree.pick_beside(:removed, 0, order)
+  in_tail = @pick_in_tail(:removed, 0, order)
+  proof {
+    (middle, first) = (@tree.steps().size, @position(in_tree?.place else 0))
+    btree.ends_of(@tree)
+    pick_in_part(@tree.steps(), all, 0, :removed, 0, middle, first, order)
+    pick_of_both(all, :removed, 0, middle, all.size, first, @position(in_tail?.place else 0), order)
+  }
+
+  closer(:removed, in_tree, in_tail, order)
+}
+
+// The place of the first removal that has nothing to take, in a history that has just lost a
+// pair's insertion. The gap after it is the first whose level is below 0.
+inline fn History.first_starved(self, pair: ProofOnly<Positions>, order: Order<Item>) -> Place {
+  spec gap = pair.removal
+
+  proved require @is_sound(order) and falls_short(@steps(), gap)
+  claim never panics except ["deep recursion"]
+  claim @has_step(result) and @position(result) == gap - 1
+
+  proof shortfall_is_lowest(self, gap, order)
+  if @tree.lowest() < 0 {
+    lowest = @tree.nearest_low(:later, 0, order) else panic("some gap is the lowest")
+    prove @tree.position(lowest) == gap
+    proof btree.next_place(@tree, lowest - 1)
+    return lowest - 1
+  }
+
+  slot = @tail.nearest_low(:later, 0) else panic("some gap is the lowest")
+  tail_place + slot - 1
 }
 
 // The item that would be spared if there were one removal fewer at this gap. It's the greatest

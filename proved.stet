@@ -3,8 +3,8 @@ import ./internal/local
 import ./internal/runs { has_label }
 import ./internal/steps { Order }
 import ./retroqueue {
-  Change, Id, RetroQueue, cleared_for_removal, cleared_for_withdrawal, removal_is_in_way,
-  withdrawal_is_in_way,
+  Change, Id, RetroQueue, cleared_for_removal, cleared_for_withdrawal, listed_alike,
+  owns_its_serial, removal_is_in_way, withdrawal_is_in_way,
 }
 
 fn less(a: Int, b: Int) -> Bool { a < b }
@@ -156,6 +156,41 @@ pub fn what_if_leaves_no_trace(edit queue: Queue, time: Int, item: Int, id: Id<I
 
   var later = copy queue
   not queue.has(tried) and later.insert(time, item).id != tried
+}
+
+// Nor does it cost me anything if the what-if forgets.
+pub fn forgetting_can_be_undone(edit queue: Queue, time: Int) -> Bool {
+  claim result and if queue.has_valid_orders() { identical(queue.steps(), (old queue).steps()) }
+
+  queue.open_trial()
+  _ = queue.forget()
+  _ = queue.remove_min(time) catch _ {}
+  _ = queue.forget()
+  _ = queue.undo_trial() catch _ { return false }
+  true
+}
+
+// After a stock-take I'm shown the same entries as before, in the same order.
+pub fn forgetting_keeps_the_entries(edit queue: Queue) -> Bool {
+  claim if queue.has_valid_orders() { result }
+
+  before = queue.entries()
+  _ = queue.forget()
+  after = queue.entries()
+  proof if queue.has_valid_orders() { listed_alike(before, after, queue) }
+  before == after
+}
+
+// An id that I've stored still finds its item if that's present, and otherwise reaches nothing.
+pub fn forgetting_keeps_just_the_present_ids(edit queue: Queue, id: Id<Int>) -> Bool {
+  spec is_own = id.queue_number == (old queue).number and has_label((old queue).steps(), id.label())
+
+  claim if is_own and queue.has_valid_orders() { result }
+
+  was_present = queue.has(id)
+  proof if is_own { owns_its_serial(queue, id.label()) }
+  _ = queue.forget()
+  if was_present { queue.has(id) } else { refuses(edit queue, id) }
 }
 
 // Once I withdraw the removal that's in the way, my amendment is accepted.

@@ -9,10 +9,11 @@ pub module
 
 part internal/chronology
 part proofs/clearing
+part proofs/forgetting
 part proofs/undoing
 
 import ./btree { Place, Recorded, belongs_at, history_is_full, is_unused, owns_serial }
-import ./history { History, gap_after_step, located, newest_in_history }
+import ./history { History, Pair, gap_after_step, located, newest_in_history }
 import ./internal/amendments { is_consistent, settles }
 import ./internal/local { Serial }
 import ./internal/obstacles {
@@ -323,7 +324,17 @@ pub simd fn RetroQueue.withdraw(edit self, id: Id<Time>) -> Change<Item, Time> f
 
   if inverse is some(restore) {
     @trials.note(change, restore, proof_only(was))
-    proof withdrawal_is_noted(old self, @trials, change, position, restore, history.steps())
+    proof withdrawal_is_noted(
+      old @trials,
+      @trials,
+      change,
+      position,
+      restore,
+      (old self).standing(),
+      history.steps(),
+      @item_order,
+      @time_order,
+    )
   }
 
   change
@@ -430,27 +441,60 @@ pub simd fn RetroQueue.obstacle_to_removal(self, time: Time) -> Obstacle<Time>? 
 // and returns how many operations that was. No item enters or leaves, but a late record can no
 // longer reach what was dropped. In a trial, an undo brings it all back.
 pub fn RetroQueue.forget(edit self) -> Size {
+  spec was = (old self).steps()
+
+  // These hold even if a comparison isn't valid.
+  claim identical(present(@steps()), present(was)) and @size == old @size
+  claim identical(@steps(), present(was))
+  claim result == was.size - @steps().size
+
+  claim identical(@openings(), (old self).openings())
+  claim @next_serial == old @next_serial
+
+  claim never panics except [history_is_full, "deep recursion"]
+  claim terminates
+
   var dropped: Size = 0
-  while @forget_pair() {
+  loop {
+    invariant identical(present(@steps()), present(was)) and dropped == was.size - @steps().size
+    invariant identical(@openings(), (old self).openings())
+    invariant @next_serial == old @next_serial and @number == old @number
+    invariant identical(@item_order, old @item_order) and identical(@time_order, old @time_order)
+    decreases @steps().size
+
+    if not @forget_pair() { return dropped }
     dropped =
       Size.of(dropped + 2) else history_is_full(proof_only(Recorded { operations: dropped }))
   }
-
-  dropped
 }
 
 // Drops a removal and the insertion of an item that has gone, or returns false if there are none.
 simd fn RetroQueue.forget_pair(edit self) -> Bool {
   spec was = (old self).steps()
 
+  claim if result {
+    @steps().size == was.size - 2 and identical(present(@steps()), present(was))
+  } else {
+    identical(@steps(), was) and identical(present(was), was)
+  }
+
+  claim identical(@openings(), (old self).openings()) and @next_serial == old @next_serial
+
+  claim never panics except [history_is_full, "deep recursion"]
+  claim terminates
+
   edit history = @history else return false
   pair = history.drop_pair(@item_order) else return false
+  proof pair_is_dropped(pair, (old self).standing(), history.steps(), @item_order, @time_order)
 
   // To a trial, that's two withdrawals, by which the item enters and leaves again.
   if @trials.is_open() {
+    spec dropped = pair
     entry = Entry.of(pair.entry, @number)
     @trials.note(:entered(entry), :restore_removal(pair.removal), proof_only(was))
-    @trials.note(:left(entry), :restore_insertion(pair.entry), pair.halfway)
+    spec between = @trials
+    @trials.note(:left(entry), :restore_insertion(pair.entry), proof_only(dropped.halfway(was)))
+    proof pair_is_noted(old self, between, @trials, dropped, history.steps())
   }
 
   true

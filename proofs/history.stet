@@ -689,3 +689,67 @@ proof fn bounds_last<Item: Owned + Copy, Time: Owned + Copy>(
     }
   }
 }
+
+proof fn bounds_outlast_both<Item: Owned + Copy, Time: Owned + Copy>(
+  was: History<Item, Time>,
+  short: History<Item, Time>,
+  now: History<Item, Time>,
+  first: Int,
+  second: Int,
+) {
+  require short.stays_bounded(was, first, none), now.stays_bounded(short, second, none)
+  claim now.stays_bounded(was, 0, none)
+}
+
+// Where a pair's steps were in the history.
+internal spec data Positions { insertion: Int, removal: Int }
+
+// The steps as they'd be if only this pair's removal were withdrawn.
+internal spec fn Pair.halfway(self, was: [Step<Item, Id<Time>>]) -> [Step<Item, Id<Time>>] {
+  (at, other) = (@positions.insertion, @positions.removal)
+  if 0 <= other < was.size { refated(was, at, :kept).without(other) } else { was }
+}
+
+// Whether this pair is all that separates two histories.
+internal spec fn Pair.separates(
+  self,
+  was: [Step<Item, Id<Time>>],
+  now: [Step<Item, Id<Time>>],
+  order: Order<Item>,
+) -> Bool {
+  opaque
+
+  claim if result {
+    now.size == was.size - 2 and identical(present(now), present(was))
+  }
+
+  (at, other) = (@positions.insertion, @positions.removal)
+  is_pair_withdrawn(was, @halfway(was), now, at, other, @entry, order)
+    and identical(was[other].label, @removal)
+}
+
+// The first gap below 0 is the tree's first lowest gap, or else the tail's.
+proof fn shortfall_is_lowest<Item: Owned + Copy, Time: Owned + Copy>(
+  history: History<Item, Time>,
+  gap: Int,
+  order: Order<Item>,
+) {
+  spec tree = history.tree
+  spec tail = history.tail.value
+  spec middle = tree.steps().size
+
+  require history.is_sound(order), falls_short(history.steps(), gap)
+
+  claim tree.position(0) == 0 and (tree.lowest() < 0) == (gap <= middle)
+  claim if gap <= middle {
+    is_nearest(tree.steps(), tree.lowest(), :later, 0, gap)
+  } else {
+    is_nearest(tail.steps(), tail.lowest, :later, 0, gap - middle)
+  }
+
+  btree.ends_of(tree)
+  btree.tree_knows_levels(tree, order)
+  leaf.leaf_has_levels(tail)
+  levels_in_part(tree.steps(), history.steps(), 0)
+  levels_in_part(tail.steps(), history.steps(), middle)
+}

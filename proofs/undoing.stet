@@ -82,24 +82,26 @@ proof fn withdrawing_leads_back<Item: Owned + Copy, Time: Owned + Copy>(
 
 // The same goes for a withdrawal.
 proof fn withdrawal_is_noted<Item: Owned + Copy, Time: Owned + Copy>(
-  queue: RetroQueue<Item, Time>,
+  before: Trials<Item, Time>,
   trials: Trials<Item, Time>,
   change: Change<Item, Time>,
   at: Int,
   inverse: Inverse<Item, Time>,
+  was: Standing<Item, Time>,
   steps: [Step<Item, local.Id<Time>>],
+  items: Order<Item>,
+  times: Order<Time>,
 ) {
-  spec was = queue.standing()
   spec now = Standing { ..was, steps }
 
-  require queue.trials.is_open(), trials.has_noted(queue.trials, change, inverse, was.steps)
+  require is_in_good_order(was, items, times), before.suits(was, items, times)
+  require before.is_open(), trials.has_noted(before, change, inverse, was.steps)
   require 0 <= at < was.steps.size, have_same_operations(steps, was.steps.without(at))
   require identical(inverse.step(), some(was.steps[at].with_fate(:kept)))
   require is_only_change(change, was.steps, steps), change.id().queue_number == was.number
 
-  claim trials.suits(now, queue.item_order, queue.time_order)
+  claim trials.suits(now, items, times)
 
-  (items, times) = (queue.item_order, queue.time_order)
   prove every other in 0..steps.size {
     identical(steps[other].label, was.steps[if other < at { other } else { other + 1 }].label)
   }
@@ -107,11 +109,11 @@ proof fn withdrawal_is_noted<Item: Owned + Copy, Time: Owned + Copy>(
   only_change_moves(change, was.steps, steps, now.next_serial)
   prove now.follows(was, was.next_serial)
   prove inverse.has_room(now) and not is_unused(was.steps, was.steps[at].label.serial)
-  if queue.has_valid_orders() {
+  if items.is_valid() and times.is_valid() {
     restoring_leads_back(was.steps, steps, at, inverse, items, times)
   }
 
-  noted(queue.trials, trials, change, inverse, was, now, items, times)
+  noted(before, trials, change, inverse, was, now, items, times)
 }
 
 proof fn restoring_leads_back<Item: Owned + Copy, Time: Owned + Copy>(
