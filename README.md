@@ -72,6 +72,27 @@ fn main() {
 }
 ```
 
+The history only grows until you forget its settled past, as you might after a stock-take. **A late record can no longer reach what was forgotten,** so only forget once you won't correct the records of items that have gone.
+
+```stet
+import local/retroqueue { RetroQueue }
+
+fn less(a: Int, b: Int) -> Bool { a < b }
+
+fn main() {
+  var stock = RetroQueue<Int, Int>.new(less, less)
+  five = stock.insert(10, 5).id
+  _ = stock.insert(20, 3)
+  _ = stock.remove_min(30)  // This takes the 3.
+
+  Console.print("{stock.forget()} operations dropped")
+  if stock.has(five) { Console.print("the 5 still has its id") }
+
+  // The removal at time 30 would have taken this 1 and spared the 3, but both are forgotten.
+  if stock.insert(25, 1).change is :entered(entry) { Console.print("{entry.item} entered") }
+}
+```
+
 demo/main.stet is a longer example, about a warehouse.
 
 | Call | What it does |
@@ -82,6 +103,7 @@ demo/main.stet is a longer example, about a warehouse.
 | `withdraw(id)` | Takes an operation out of the history, and returns the change. |
 | `obstacle_to_withdrawal(id)` | Returns the id of the removal that's in the way of `withdraw(id)`, or none. |
 | `obstacle_to_removal(time)` | Returns what's in the way of `remove_min(time)`: `:removal(id)`, `:itself` or none. |
+| `forget()` | Drops every removal, and every insertion whose item isn't in the present queue, and returns how many operations that was. |
 | `open_trial()` | Opens a trial, inside any that are open already. |
 | `trial_difference()` | Returns the entries that have `entered` and `left` the present queue since the trial opened. |
 | `keep_trial()` | Ends the trial, and its amendments stay. |
@@ -97,14 +119,16 @@ A change is `:entered(entry)` or `:left(entry)`. An entry has a copy of the `ite
 - **What's in the way** is the earliest removal that would face an empty queue. Once you withdraw it, your amendment is accepted. `:itself` means that the new removal would be the first, and none means that the amendment would be accepted. Asking changes nothing, and fails with `:unknown_id` where `withdraw` would.
 - **Trials.** Amendments and queries answer the same inside a trial, and a refusal leaves it open. Trials nest to any depth, and the calls apply to the innermost. What an inner one keeps is undone with the one around it. With none open, `trial_difference`, `keep_trial` and `undo_trial` fail with `:no_trial`, which is a `TrialError` and not a `Refusal`. A copy of a queue has its open trials, and each queue ends its own.
 - **A difference** tells entries apart by id. Each list has the least item first, and of equal items the earliest in the history. An undo's difference is the trial's with the two lists swapped.
-- **An undo** puts back each operation that the trial withdrew, with its old id and its old place among equal times. The ids that the trial recorded are unknown from then on, and are never given again.
+- **An undo** puts back each operation that the trial withdrew or forgot, with its old id and its old place among equal times. The ids that the trial recorded are unknown from then on, and are never given again.
+- **Forgetting** isn't an amendment, and no item enters or leaves. The present items' insertions keep their ids, their times and their places among equal times. A dropped operation's id is unknown, as a withdrawn one's is. You can still record an operation at any time, however early, and it's replayed with the history that's left, so it may make another change than it would have, or be refused. A copy that you made earlier keeps its own history.
+- **Forgetting in a trial** answers just the same, and adds nothing to the difference. But an undo has to bring back what it dropped, so that memory isn't freed until the outermost trial ends. To save memory, forget with no trial open.
 - **Ties.** Operations at equal times happen in the order they were recorded. Of equal items, the one whose insertion is earlier in the history is removed first.
 - **Comparisons.** Each has to be a strict weak order, as a sort's does. `<` and `>` will do, but not `<=`, nor `<` on floats that may be NaN. Recording an operation panics if its item or time comes before itself, but no other mistake is caught, and one NaN can make the answers for other items wrong, even after it's withdrawn. With such a comparison, an undo may not take everything back. If a float may be NaN, compare its `ordered_bits()`.
 - **Ids.** Every id carries its queue's number. Ids with different numbers are never equal, and `has` says false of one with another number. The number has no effect on order, ties or changes.
 - **Queues that share a number can't be told apart.** One may take the other's id for its own, and withdraw the wrong operation with no error. That includes all the queues that you give no number. It also includes a queue and its copy, once both record more: a copy has the same number, and accepts the ids from before it was made. So if you go back to a saved copy, drop the ids that you got since, or use a trial instead.
 - **Limits.** An amendment panics if the tree would need a twelfth level of branches, which takes over 100 billion operations, or once a queue has given 2^63 − 1 ids.
-- **Cost.** `size`, `is_empty` and `min` take constant time, `entries` takes O(log n) for each item that it lists, and amendments and the other queries take O(log n) at worst, for a history of n operations. The queue keeps copies of some items and times, so wrap a very large one in `Frozen`. From its first insertion it has room for 64 times, which is about 1 KB with Ints.
-- **A trial's cost.** Opening or keeping one takes constant time, apart from growing or freeing a list now and then. For a trial of k amendments, the difference takes O(k log k), and an undo O(log n) more for each. The queue logs each amendment until the outermost trial ends, in 72 bytes with Ints, and then frees the log.
+- **Cost.** `size`, `is_empty` and `min` take constant time, `entries` takes O(log n) for each item that it lists, and amendments and the other queries take O(log n) at worst, for a history of n operations. `forget` takes O(log n), and as much again for each operation that it drops. The queue keeps copies of some items and times, so wrap a very large one in `Frozen`. From its first insertion it has room for 64 times, which is about 1 KB with Ints.
+- **A trial's cost.** Opening or keeping one takes constant time, apart from growing or freeing a list now and then. For a trial of k amendments, the difference takes O(k log k), and an undo O(log n) more for each. The queue logs each amendment until the outermost trial ends, in 72 bytes with Ints, and then frees the log. Each operation that's forgotten in a trial costs as much as one of its amendments, in both time and memory.
 
 ## Speed
 These were measured on one busy machine with AVX-512, where times drift by half. With only AVX2, the warehouse's stream takes 8% longer. The plain version is the AVL tree that the package used to be.
@@ -123,10 +147,12 @@ Those are from before the B-tree was proved. The changes for that cost the wareh
 
 Outside a trial, trials cost nothing that could be told from noise. On a history of a million operations, bench/what_if.stet takes about 2 µs to ask what's in the way, open a trial, withdraw two operations and undo it.
 
+bench/stock_take.stet records ten million operations on a queue of 1,000 items, and forgets after each 200,000. That takes about 2.5 s and 7 MB, where keeping them all takes 300 MB.
+
 It's slower to compile. The first optimized build of a program with three types of queue takes about 40 s, against 1.4 s. Proving this whole folder with no cache takes about ten minutes on four cores, but an importer doesn't have to.
 
 ## What's proved and what's tested
-These are proved of the queue that you import, for any history. They're the claims in retroqueue.stet and proved.stet. The proofs are for Ints as items and times, under any valid comparisons, and again for the types and comparisons in bench/ and demo/, which include texts and records. Of those programs, only bench/what_if.stet uses trials or asks what's in the way, and it has Ints. Other types aren't covered.
+These are proved of the queue that you import, for any history. They're the claims in retroqueue.stet and proved.stet. The proofs are for Ints as items and times, under any valid comparisons, and again for the types and comparisons in bench/ and demo/, which include texts and records. Of those programs, only bench/what_if.stet uses trials or asks what's in the way, and only bench/stock_take.stet forgets. Both have Ints. Other types aren't covered.
 - After each amendment, the queue holds exactly what a replay of the amended history leaves, with ties settled as above.
 - Each accepted amendment makes exactly one item enter or leave, and reports that item. That's so even if a comparison isn't valid.
 - An amendment is refused with `:empty_queue` exactly when a removal in that replay would face an empty queue. A refusal changes nothing.
@@ -134,17 +160,18 @@ These are proved of the queue that you import, for any history. They're the clai
 - A queue's number never changes, and every id that it gives out carries that number. Given an id with another number, `withdraw` fails with `:unknown_id` and changes nothing, and `has` says false. So no id reaches anything in a queue whose number differs from its own queue's.
 - Two queues that differ only in their numbers and their open trials accept the same amendments, and report the same changes apart from those numbers. This is proved for Ints alone.
 - What's in the way is the earliest removal that would face an empty queue in a replay, and it's none exactly when the amendment would be accepted. Once that removal is withdrawn, the amendment is accepted, which is proved for Ints alone.
-- After an undo, the history and the present are exactly what they were when that trial opened, however trials are nested and kept. Opening or keeping one changes neither. The calls fail with `:no_trial` exactly when none is open, and then change nothing.
+- After an undo, the history and the present are exactly what they were when that trial opened, however trials are nested and kept, and whatever they forgot. Opening or keeping one changes neither. The calls fail with `:no_trial` exactly when none is open, and then change nothing.
 - A trial's difference lists exactly the entries that are in the present queue and weren't when it opened, and those that were and aren't, once each and in the order above. An undo lists in the same way exactly what it made enter and leave. Apart from the order, that's so even if a comparison isn't valid.
+- Forgetting leaves the same entries in the present queue. The history is then exactly their insertions, in the order that they had, and the call returns how much shorter that is. That's so even if a comparison isn't valid. With valid ones, `entries` gives the same list as before, `has` still says true of each present item's id, and each dropped operation's id is refused with `:unknown_id`, which is proved for Ints alone.
 - `size` counts the present items, which is the number of insertions less the number of removals. `has` says whether an item is one of them, and `min` returns the next to be removed. `entries` lists them all, least first, with equal ones earliest first.
 - The tree is shallow after every call. If it has h levels of branches, the history has at least 32 × 9^(h − 1) operations.
 - Every call ends, if your comparisons do. None panics, unless a comparison panics or isn't strict, the history is too long (see Limits), or the stack or memory runs out.
 
 `stet add` still tells you of the package's calls of `panic`, its guards and one loop that may not terminate, since it counts them without using the proofs. The last claim above covers them all.
 
-**Logarithmic time is only tested,** apart from the tree's height. test/work.py counts the work and the comparisons of 500 amendments, to histories of six shapes and of up to 64,000 operations, and limits their average to a multiple of log n. test/costliest.py limits the comparisons of every single amendment and query, as histories of those shapes grow to 40,000 operations and are withdrawn again. The counts are the same on any machine, and the limits are about half as much again as the costliest shape needs. Apart from its comparisons, nothing limits a single call's work. Both scripts also limit asking what's in the way, and undoing a trial of one withdrawal. test/what_if.sh times 100,000 small trials on a history of a million, and runs trials that are 500,000 deep and a million amendments long. That the log's memory is freed was only measured. That the prefetching helps is only measured.
+**Logarithmic time is only tested,** apart from the tree's height. test/work.py counts the work and the comparisons of 500 amendments, to histories of six shapes and of up to 64,000 operations, and limits their average to a multiple of log n. test/costliest.py limits the comparisons of every single amendment and query, as histories of those shapes grow to 40,000 operations and are withdrawn again. The counts are the same on any machine, and the limits are about half as much again as the costliest shape needs. Apart from its comparisons, nothing limits a single call's work. Both scripts also limit asking what's in the way, and undoing a trial of one withdrawal. test/work.py limits the work and the comparisons of forgetting, for each operation in the history, and test/stock_take.py limits the time and the peak memory of bench/stock_take.stet. That forgetting frees memory is only tested there. test/what_if.sh times 100,000 small trials on a history of a million, and runs trials that are 500,000 deep and a million amendments long. That the log's memory is freed was only measured. That the prefetching helps is only measured.
 
-The tests also compare every call with a separate replay, on generated amendments and on every run of five amendments in a small world. That ids with different numbers are unequal is only tested, on pairs of queues with generated numbers and amendments. The tests compare every answer with that of the plain version in tests/plain, on histories of many shapes, of up to 100,000 amendments with Ints and 55,000 with texts, and by a digest on the warehouse's stream. Trials are compared with saved copies of the replay and of the plain version, on histories of up to 50,000 amendments. The tests check the contents of histories of 500,000 operations.
+The tests also compare every call with a separate replay, on generated amendments and on every run of five amendments in a small world. That ids with different numbers are unequal is only tested, on pairs of queues with generated numbers and amendments. The tests compare every answer with that of the plain version in tests/plain, on histories of many shapes, of up to 100,000 amendments with Ints and 55,000 with texts, and by a digest on the warehouse's stream. Trials are compared with saved copies of the replay and of the plain version, on histories of up to 50,000 amendments, and forgetting is compared with both, in and out of trials. The tests check the contents of histories of 500,000 operations.
 
 ## How it works
 Each insertion in the history is marked with whether its item is still in the queue. An amendment changes at most one other mark, and a tree over the history sums up enough to find which. The method is from Demaine, Iacono and Langerman, "Retroactive data structures" (2007).
@@ -153,14 +180,16 @@ The tree is a B-tree. A leaf has up to 62 operations, and is searched with vecto
 
 The open trials share one log, which has each amendment's change and its inverse. A difference adds up the changes, and an undo makes the inverses, latest first. The queue first runs empty where the method would look for an item to take and finds none, so the removal that's in the way is the one just before that point.
 
+Forgetting drops two operations at a time: the insertion of the greatest removed item, and the removal that then has nothing to take. That changes no other mark, and the tree merges its nodes as it shrinks. A trial logs the pair as two withdrawals.
+
 | Files | What they hold |
 |-|-|
 | retroqueue.stet | The interface, with its claims |
-| internal/steps, internal/local and history | The terms, ids without their queue's number, and the three amendments |
+| internal/steps, internal/local and history | The terms, ids without their queue's number, the three amendments, and dropping a pair |
 | trials and tally | The log of the open trials, and the net effect of a run of changes |
 | btree, leaf, tournament, ids and internal/bits | The tree and its parts |
 | internal/replay | The definition of a replay, which the claims rest on |
 | tests/plain | The plain version |
-| internal/levels, settled, exchange, amendments, obstacles and chronology | Proofs about the method, on a plain list of steps |
+| internal/levels, settled, exchange, amendments, obstacles, pairs and chronology | Proofs about the method, on a plain list of steps |
 | proved.stet | Claims about two queues or several calls, and that a valid comparison exists |
 | proofs/, and internal/runs | What each part of the tree and of the trials keeps true, and the lemmas that its code cites |

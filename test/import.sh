@@ -24,6 +24,9 @@ example 3 "refused: a removal would face an empty queue
 the send at time 2 is in the way
 4 would be waiting
 4 isn't waiting after all"
+example 4 "2 operations dropped
+the 5 still has its id
+1 entered"
 
 # A `proved require` on a pub function would have every user prove the package again.
 rm -f src/main.tests
