@@ -1,8 +1,6 @@
 // Why a removal can be dropped together with a removed item's insertion. Only proofs use this.
 import ./local { Entry, Id }
-import ./amendments {
-  is_consistent, is_level, item_leaves, removal_has_item, removal_spares, settles,
-}
+import ./amendments { is_consistent, is_level, item_leaves, removal_spares, settles }
 import ./levels { first_bridge, last_bridge, level, levels_without }
 import ./replay { keeps_one_more, present, present_without }
 import ./runs { has_entry, is_pick, lacks }
@@ -34,8 +32,6 @@ pub proof fn partner_falls_short<Item: Owned, Label: Owned>(steps: [Step<Item, L
   claim last_bridge(steps, other) <= at
   claim falls_short(steps.without(at), other)
 
-  prove level(steps, at + 1) > 0
-  prove level(steps, other + 1) == 0 and level(steps, other) > 0
   levels_without(steps, at)
 }
 
@@ -75,8 +71,8 @@ pub proof fn pair_can_go<Item: Owned + Copy, Time: Owned + Copy>(
 
   claim is_pair_withdrawn(was, halfway, now, at, other, entry, order)
 
+  // The greatest removed item of all is also the greatest since the partner's last bridge.
   partner_falls_short(was, at)
-  prove is_pick(was, :removed, last_bridge(was, other), was.size, at, order)
   removal_spares(was, other, at, entry, order)
   prove identical(halfway[at], entry.step())
   prove identical(now, halfway.without(at))
@@ -90,7 +86,5 @@ pub proof fn all_are_present<Item: Owned, Label: Owned>(steps: [Step<Item, Label
   require is_level(steps), lacks(steps, :removed, 0, steps.size)
   claim identical(present(steps), steps)
 
-  prove every at in 0..steps.size { has_fate(steps, at, :kept) } by {
-    if steps[at].action is :removal { removal_has_item(steps, at) }
-  }
+  prove every at in 0..steps.size { has_fate(steps, at, :kept) }
 }

@@ -91,8 +91,6 @@ proof fn gap_lasts<Item: Owned, Time: Owned>(
   require 0 <= at < was.size, have_same_operations(now, was.without(at))
 
   claim gap_for(now, time, times) == if at < gap { gap - 1 } else { gap }
-
-  prove every other in gap..was.size { times.before(time, was[other].label.time) }
 }
 
 internal proof fn withdrawal_is_in_way<Item: Owned + Copy, Time: Owned + Copy>(

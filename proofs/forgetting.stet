@@ -17,6 +17,8 @@ proof fn pair_is_dropped<Item: Owned + Copy, Time: Owned + Copy>(
   claim net_insertions(now) == net_insertions(was.steps)
 
   (at, other) = (pair.positions.insertion, pair.positions.removal)
+
+  // The removal is withdrawn first, and then the insertion.
   stays_in_good_order(was, halfway.steps, other, items, times)
   stays_in_good_order(halfway, now, at, items, times)
 }
@@ -98,9 +100,6 @@ internal proof fn listed_alike<Item: Owned + Copy, Time: Owned + Copy>(
     second,
     (x, y) => leaves_sooner(x, y, queue.item_order, queue.time_order),
   )
-  prove every at in 0..a.size { identical(a[at], b[at]) } by {
-    prove identical(first[at], second[at])
-  }
 }
 
 spec fn leaves_sooner<Item: Owned, Time: Owned>(

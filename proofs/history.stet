@@ -529,7 +529,6 @@ proof fn gap_in_history<Item: Owned + Copy, Time: Owned + Copy>(
         and belongs_at(steps, history.position(place), id, order)
     }
   } by {
-    prove is_unused(tree, id.serial) and is_unused(tail, id.serial)
     if place >= tail_place {
       btree.belongs_in_leaf(history.tail.value, place - tail_place, id, order)
     }
@@ -537,10 +536,6 @@ proof fn gap_in_history<Item: Owned + Copy, Time: Owned + Copy>(
     if history.bound is some(bound) {
       span = between(none, bound, limit)
       btree.ids_are_in_span(history.tree, span, order)
-      if place < tail_place {
-        prove history.tree.admits(place, id, span, order)
-          and belongs_at(tree, history.position(place), id, order)
-      }
     }
   }
 }

@@ -60,7 +60,6 @@ proof fn one_more_by_id<Item: Owned + Copy, Time: Owned + Copy>(
   (all, rest) = (present(more), present(fewer))
   joined = rest + [extra.step()]
   prove is_permutation(all, joined)
-  permutation_has_same_items(all, joined)
   prove all.all_distinct(step => step.label.serial)
 
   // So none of the rest has the extra entry's serial.

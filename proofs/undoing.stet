@@ -107,8 +107,6 @@ proof fn withdrawal_is_noted<Item: Owned + Copy, Time: Owned + Copy>(
   }
 
   only_change_moves(change, was.steps, steps, now.next_serial)
-  prove now.follows(was, was.next_serial)
-  prove inverse.has_room(now) and not is_unused(was.steps, was.steps[at].label.serial)
   if items.is_valid() and times.is_valid() {
     restoring_leads_back(was.steps, steps, at, inverse, items, times)
   }
