@@ -123,7 +123,7 @@ A change is `:entered(entry)` or `:left(entry)`. An entry has a copy of the `ite
 - **Forgetting** isn't an amendment, and no item enters or leaves. The present items' insertions keep their ids, their times and their places among equal times. A dropped operation's id is unknown, as a withdrawn one's is. You can still record an operation at any time, however early, and it's replayed with the history that's left, so it may make another change than it would have, or be refused. A copy that you made earlier keeps its own history.
 - **Forgetting in a trial** answers just the same, and adds nothing to the difference. But an undo has to bring back what it dropped, so that memory isn't freed until the outermost trial ends. To save memory, forget with no trial open.
 - **Ties.** Operations at equal times happen in the order they were recorded. Of equal items, the one whose insertion is earlier in the history is removed first.
-- **Comparisons.** Each has to be a strict weak order, as a sort's does. `<` and `>` will do, but not `<=`, nor `<` on floats that may be NaN. Recording an operation panics if its item or time comes before itself, but no other mistake is caught, and one NaN can make the answers for other items wrong, even after it's withdrawn. With such a comparison, an undo may not take everything back. If a float may be NaN, compare its `ordered_bits()`.
+- **Comparisons.** Each has to be a strict weak order, as a sort's does. `<` and `>` will do, but not `<=`, nor `<` on floats that may be NaN. Recording an operation panics if its item or time comes before itself, but no other mistake is caught, and one NaN can make the answers for other items wrong, even after it's withdrawn. With such a comparison, an undo may not take everything back, and a trial's difference may be wrong. If a float may be NaN, compare its `ordered_bits()`.
 - **Ids.** Every id carries its queue's number. Ids with different numbers are never equal, and `has` says false of one with another number. The number has no effect on order, ties or changes.
 - **Queues that share a number can't be told apart.** One may take the other's id for its own, and withdraw the wrong operation with no error. That includes all the queues that you give no number. It also includes a queue and its copy, once both record more: a copy has the same number, and accepts the ids from before it was made. So if you go back to a saved copy, drop the ids that you got since, or use a trial instead.
 - **Limits.** An amendment panics if the tree would need a twelfth level of branches, which takes over 100 billion operations, or once a queue has given 2^63 − 1 ids.
@@ -152,26 +152,40 @@ bench/stock_take.stet records ten million operations on a queue of 1,000 items, 
 It's slower to compile. The first optimized build of a program with three types of queue takes about 40 s, against 1.4 s. Proving this whole folder with no cache takes about ten minutes on four cores, but an importer doesn't have to.
 
 ## What's proved and what's tested
-These are proved of the queue that you import, for any history. They're the claims in retroqueue.stet and proved.stet. The proofs are for Ints as items and times, under any valid comparisons, and again for the types and comparisons in bench/ and demo/, which include texts and records. Of those programs, only bench/what_if.stet uses trials or asks what's in the way, and only bench/stock_take.stet forgets. Both have Ints. Other types aren't covered.
-- After each amendment, the queue holds exactly what a replay of the amended history leaves, with ties settled as above.
-- Each accepted amendment makes exactly one item enter or leave, and reports that item. That's so even if a comparison isn't valid.
-- An amendment is refused with `:empty_queue` exactly when a removal in that replay would face an empty queue. A refusal changes nothing.
-- An id has the time that its operation was recorded for, and one queue never gives the same id twice, whatever is undone. In that queue it withdraws the operation that it was given for, and while that's gone it's refused with `:unknown_id`.
-- A queue's number never changes, and every id that it gives out carries that number. Given an id with another number, `withdraw` fails with `:unknown_id` and changes nothing, and `has` says false. So no id reaches anything in a queue whose number differs from its own queue's.
-- Two queues that differ only in their numbers and their open trials accept the same amendments, and report the same changes apart from those numbers. This is proved for Ints alone.
-- What's in the way is the earliest removal that would face an empty queue in a replay, and it's none exactly when the amendment would be accepted. Once that removal is withdrawn, the amendment is accepted, which is proved for Ints alone.
-- After an undo, the history and the present are exactly what they were when that trial opened, however trials are nested and kept, and whatever they forgot. Opening or keeping one changes neither. The calls fail with `:no_trial` exactly when none is open, and then change nothing.
-- A trial's difference lists exactly the entries that are in the present queue and weren't when it opened, and those that were and aren't, once each and in the order above. An undo lists in the same way exactly what it made enter and leave. Apart from the order, that's so even if a comparison isn't valid.
-- Forgetting leaves the same entries in the present queue. The history is then exactly their insertions, in the order that they had, and the call returns how much shorter that is. That's so even if a comparison isn't valid. With valid ones, `entries` gives the same list as before, `has` still says true of each present item's id, and each dropped operation's id is refused with `:unknown_id`, which is proved for Ints alone.
-- `size` counts the present items, which is the number of insertions less the number of removals. `has` says whether an item is one of them, and `min` returns the next to be removed. `entries` lists them all, least first, with equal ones earliest first.
-- The tree is shallow after every call. If it has h levels of branches, the history has at least 32 × 9^(h − 1) operations.
-- Every call ends, if your comparisons do. None panics, unless a comparison panics or isn't strict, the history is too long (see Limits), or the stack or memory runs out.
+These rules are proved of the queue that you import, for any history, **with Ints as items and times, and any valid comparisons** (see Comparisons). `insert`, `remove_min` and `withdraw` are proved again for the texts and records in bench/ and demo/. For your own types, the rules aren't proved. The claims are in retroqueue.stet and proved.stet.
+- **The present.** After each amendment, the queue holds exactly what a replay of the amended history leaves, with ties settled as above.
+- **Changes.** Each accepted amendment makes exactly one item enter or leave, and reports that item.
+- **Refusals.** An amendment is refused with `:empty_queue` exactly when a removal in that replay would face an empty queue. A refusal changes nothing.
+- **Ids.** An id has its operation's time, and a queue never gives the same id twice, whatever is undone. In that queue it withdraws the operation that it was given for. While that operation is gone, it's refused with `:unknown_id`.
+- **Numbers.** A queue's number never changes, and all of its ids carry it. Given an id with another number, `withdraw` fails with `:unknown_id`, and `has` says false. Nothing protects queues that share a number.
+- **The same answers.** Neither a queue's number nor its open trials affect which amendments it accepts, or which items enter and leave.
+- **What's in the way** is the earliest removal that would face an empty queue, and it's none exactly when the amendment would be accepted. Once you withdraw that removal, the amendment is accepted.
+- **Trials.** After an undo, the history and the present are exactly what they were when that trial opened, however trials are nested and kept, and whatever they forgot. Opening or keeping one changes neither. Keeping, undoing and asking for the difference fail with `:no_trial` exactly when none is open, and then change nothing.
+- **A difference** lists exactly the entries that the present queue has gained and lost since the trial opened, once each and in the order above. An undo lists in the same way what it made enter and leave.
+- **Forgetting** leaves the same entries in the present queue, with the same ids and in the same order. The history is then exactly their insertions, in their old order, and the call returns how many operations it dropped. Each of those has an unknown id.
+- **Queries.** `size` counts the present items, which is the number of insertions less the number of removals. `has` says whether an item is one of them, and `min` returns the next to be removed. `entries` lists them all, least first, with equal ones earliest first.
+- **The tree stays shallow.** If it has h levels of branches, the history has at least 32 × 9^(h − 1) operations.
+- **Every call ends,** if your comparisons do. None panics, unless a comparison panics or isn't strict, the history is too long (see Limits), or the stack or memory runs out.
 
-`stet add` still tells you of the package's calls of `panic`, its guards and one loop that may not terminate, since it counts them without using the proofs. The last claim above covers them all.
+If a comparison isn't valid, the queue may hold the wrong items, an undo may not take everything back, and `trial_difference` may be wrong. But it's still proved that each amendment and each undo reports exactly what entered and left, that a refusal changes nothing, and that forgetting keeps the present entries and drops the rest.
 
-**Logarithmic time is only tested,** apart from the tree's height. test/work.py counts the work and the comparisons of 500 amendments, to histories of six shapes and of up to 64,000 operations, and limits their average to a multiple of log n. test/costliest.py limits the comparisons of every single amendment and query, as histories of those shapes grow to 40,000 operations and are withdrawn again. The counts are the same on any machine, and the limits are about half as much again as the costliest shape needs. Apart from its comparisons, nothing limits a single call's work. Both scripts also limit asking what's in the way, and undoing a trial of one withdrawal. test/work.py limits the work and the comparisons of forgetting, for each operation in the history, and test/stock_take.py limits the time and the peak memory of bench/stock_take.stet. That forgetting frees memory is only tested there. test/what_if.sh times 100,000 small trials on a history of a million, and runs trials that are 500,000 deep and a million amendments long. That the log's memory is freed was only measured. That the prefetching helps is only measured.
+`stet add` still tells you of the package's calls of `panic`, its guards and two loops that may not terminate, since it counts them without using the proofs. The last rule above covers them all.
 
-The tests also compare every call with a separate replay, on generated amendments and on every run of five amendments in a small world. That ids with different numbers are unequal is only tested, on pairs of queues with generated numbers and amendments. The tests compare every answer with that of the plain version in tests/plain, on histories of many shapes, of up to 100,000 amendments with Ints and 55,000 with texts, and by a digest on the warehouse's stream. Trials are compared with saved copies of the replay and of the plain version, on histories of up to 50,000 amendments, and forgetting is compared with both, in and out of trials. The tests check the contents of histories of 500,000 operations.
+**Time and memory aren't proved,** apart from the tree's height. These scripts test them:
+- test/work.py counts the work and the comparisons of 500 amendments, and limits their average to a multiple of log n. It uses histories of six shapes, of up to 64,000 operations. It does the same for forgetting, for each operation in the history.
+- test/costliest.py limits the comparisons of every single amendment and query, as histories of those shapes grow to 40,000 operations and are withdrawn again. Nothing limits a single call's other work.
+- Both of those also limit asking what's in the way, and undoing a trial of one withdrawal. Their counts are the same on any machine, and their limits are about half as much again as the costliest shape needs.
+- test/stock_take.py limits the time and the peak memory of bench/stock_take.stet. It's the only test that forgetting frees memory.
+- test/what_if.sh times 100,000 small trials on a history of a million, and runs trials that are 500,000 deep and a million amendments long.
+
+That a trial's log is freed, and that the prefetching helps, were only measured by hand.
+
+**The other tests** check the answers:
+- They compare every call with a separate replay, on generated amendments and on every run of five amendments in a small world.
+- They compare every answer with that of the plain version in tests/plain, on histories of many shapes, of up to 100,000 amendments with Ints and 55,000 with texts. The warehouse's stream is compared by a digest.
+- They compare trials with saved copies of the replay and of the plain version, on histories of up to 50,000 amendments. Forgetting is compared with both, in and out of trials.
+- They check the contents of histories of 500,000 operations.
+- That ids with different numbers are unequal is only tested, on pairs of queues with generated numbers and amendments.
 
 ## How it works
 Each insertion in the history is marked with whether its item is still in the queue. An amendment changes at most one other mark, and a tree over the history sums up enough to find which. The method is from Demaine, Iacono and Langerman, "Retroactive data structures" (2007).
