@@ -1,8 +1,5 @@
 # Notes
 
-## Open questions about the spec
-- What should forgetting do while a trial is open? The ticket says that I can forget at any point and that the memory is freed, but rule 9 needs the dropped operations for an undo. Rule 9 wins: forgetting answers just as it does outside a trial, an undo brings back what it dropped, and that memory isn't freed until the outermost trial ends.
-
 ## Rules that must always hold
 1. The queue holds exactly what I'd get by replaying my amended history from the start.
 2. Each amendment that's accepted makes exactly one item enter or leave the present queue, and tells me which.
@@ -18,6 +15,7 @@
 12. What's in the way of an amendment is the earliest removal that would face an empty queue. Once I withdraw that removal, my amendment is accepted.
 13. Forgetting never changes the present queue: it has the same entries, with the same ids, in the same order.
 14. Right after I forget, the history is exactly the insertions of those entries.
+15. The count of open trials is the number that I've opened and not yet ended.
 
 ## Other rules
 - Equal items count as different items, so a change names the insertion that its item came from.
