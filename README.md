@@ -108,6 +108,7 @@ demo/main.stet is a longer example, about a warehouse.
 | `trial_difference()` | Returns the entries that have `entered` and `left` the present queue since the trial opened. |
 | `keep_trial()` | Ends the trial, and its amendments stay. |
 | `undo_trial()` | Ends the trial, takes back its amendments, and returns what that made enter and leave. |
+| `open_trial_count()` | Says how many trials are open. |
 | `min()` | Returns the entry of the least item in the present queue, or none. |
 | `has(id)` | Says whether that insertion's item is in the present queue. |
 | `entries()` | Lists the present queue, in the order that it would be removed. |
@@ -121,13 +122,13 @@ A change is `:entered(entry)` or `:left(entry)`. An entry has a copy of the `ite
 - **A difference** tells entries apart by id. Each list has the least item first, and of equal items the earliest in the history. An undo's difference is the trial's with the two lists swapped.
 - **An undo** puts back each operation that the trial withdrew or forgot, with its old id and its old place among equal times. The ids that the trial recorded are unknown from then on, and are never given again.
 - **Forgetting** isn't an amendment, and no item enters or leaves. The present items' insertions keep their ids, their times and their places among equal times. A dropped operation's id is unknown, as a withdrawn one's is. You can still record an operation at any time, however early, and it's replayed with the history that's left, so it may make another change than it would have, or be refused. A copy that you made earlier keeps its own history.
-- **Forgetting in a trial** answers just the same, and adds nothing to the difference. But an undo has to bring back what it dropped, so that memory isn't freed until the outermost trial ends. To save memory, forget with no trial open.
+- **Forgetting in a trial** answers just the same, and adds nothing to the difference. But an undo has to bring back what it dropped, so that memory isn't freed until the outermost trial ends. To save memory, forget with no trial open, which is when `open_trial_count()` is 0.
 - **Ties.** Operations at equal times happen in the order they were recorded. Of equal items, the one whose insertion is earlier in the history is removed first.
 - **Comparisons.** Each has to be a strict weak order, as a sort's does. `<` and `>` will do, but not `<=`, nor `<` on floats that may be NaN. Recording an operation panics if its item or time comes before itself, but no other mistake is caught, and one NaN can make the answers for other items wrong, even after it's withdrawn. With such a comparison, an undo may not take everything back, and a trial's difference may be wrong. If a float may be NaN, compare its `ordered_bits()`.
 - **Ids.** Every id carries its queue's number. Ids with different numbers are never equal, and `has` says false of one with another number. The number has no effect on order, ties or changes.
 - **Queues that share a number can't be told apart.** One may take the other's id for its own, and withdraw the wrong operation with no error. That includes all the queues that you give no number. It also includes a queue and its copy, once both record more: a copy has the same number, and accepts the ids from before it was made. So if you go back to a saved copy, drop the ids that you got since, or use a trial instead.
 - **Limits.** An amendment panics if the tree would need a twelfth level of branches, which takes over 100 billion operations, or once a queue has given 2^63 − 1 ids.
-- **Cost.** `size`, `is_empty` and `min` take constant time, `entries` takes O(log n) for each item that it lists, and amendments and the other queries take O(log n) at worst, for a history of n operations. `forget` takes O(log n), and as much again for each operation that it drops. The queue keeps copies of some items and times, so wrap a very large one in `Frozen`. From its first insertion it has room for 64 times, which is about 1 KB with Ints.
+- **Cost.** `size`, `is_empty`, `min` and `open_trial_count` take constant time, `entries` takes O(log n) for each item that it lists, and amendments and the other queries take O(log n) at worst, for a history of n operations. `forget` takes O(log n), and as much again for each operation that it drops. The queue keeps copies of some items and times, so wrap a very large one in `Frozen`. From its first insertion it has room for 64 times, which is about 1 KB with Ints.
 - **A trial's cost.** Opening or keeping one takes constant time, apart from growing or freeing a list now and then. For a trial of k amendments, the difference takes O(k log k), and an undo O(log n) more for each. The queue logs each amendment until the outermost trial ends, in 72 bytes with Ints, and then frees the log. Each operation that's forgotten in a trial costs as much as one of its amendments, in both time and memory.
 
 ## Speed

@@ -500,6 +500,16 @@ simd fn RetroQueue.forget_pair(edit self) -> Bool {
   true
 }
 
+// How many trials have been opened and not yet ended.
+pub fn RetroQueue.open_trial_count(self) -> Size {
+  claim result == @openings().size
+
+  claim never panics
+  claim terminates
+
+  @trials.count()
+}
+
 // Opens a trial, inside any that are open already. The calls below apply to the innermost.
 pub fn RetroQueue.open_trial(edit self) {
   claim identical(@openings(), (old self).openings() + [@steps()])

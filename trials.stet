@@ -39,6 +39,8 @@ internal inline fn Trials.new() -> Trials<Item, Time> { Trials {} }
 
 internal inline fn Trials.is_open(self) -> Bool { not @starts.is_empty() }
 
+internal inline fn Trials.count(self) -> Size { @starts.size }
+
 internal fn Trials.open(edit self, now: ProofOnly<List<Step<Item, Id<Time>>>>) {
   claim @has_opened(old self, now)
 

@@ -161,6 +161,7 @@ fn Harness.difference(self, was: [Operation], now: [Operation]) -> Difference<In
 }
 
 fn Harness.compare(self) {
+  expect @queue.open_trial_count() == @saved.size
   if @saved.last() is some(opened) {
     expect @queue.trial_difference() == @difference(opened, @recorded)
   } else {

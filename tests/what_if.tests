@@ -185,3 +185,23 @@ test "a copy has the open trials, and each queue ends its own" {
   expect copied.has(a) and not copied.has(b)
   expect original.has(b) and not original.has(a)
 }
+
+test "the count of open trials is those that were opened and haven't ended" {
+  var original = new_queue()
+  expect original.open_trial_count() == 0
+  for _ in 0..2 { original.open_trial() }
+  expect original.open_trial_count() == 2
+  expect original.remove_min(1) fails :empty_queue
+  expect original.open_trial_count() == 2
+  _ = original.forget()
+  expect original.open_trial_count() == 2
+
+  var copied = copy original
+  copied.keep_trial()
+  expect copied.open_trial_count() == 1 and original.open_trial_count() == 2
+
+  for _ in 0..2 { _ = original.undo_trial() }
+  expect original.open_trial_count() == 0
+  expect original.undo_trial() fails :no_trial
+  expect original.open_trial_count() == 0
+}
