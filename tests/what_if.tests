@@ -205,3 +205,25 @@ test "the count of open trials is those that were opened and haven't ended" {
   expect original.undo_trial() fails :no_trial
   expect original.open_trial_count() == 0
 }
+
+// This is written as README.md's lost packet is.
+fn lose(edit queue: Queue, packet: Id<Int>) {
+  queue.open_trial()
+  if queue.obstacle_to_withdrawal(packet) is some(send) { _ = queue.withdraw(send) }
+  _ = queue.withdraw(packet)
+  _ = queue.undo_trial()
+}
+
+test "after a what-if fails, my undo ends my own trial" {
+  var queue = new_queue()
+  g = queue.insert(1, 4).id
+  _ = queue.withdraw(g)
+  _ = queue.insert(2, 6)
+  queue.open_trial()
+  _ = queue.insert(3, 99)
+
+  expect lose(edit queue, g) fails :unknown_id
+  expect queue.open_trial_count() == 1
+  expect listed(queue.undo_trial()) == "-99"
+  expect items(queue) == [6] and queue.open_trial_count() == 0
+}
