@@ -39,13 +39,17 @@ fn first_starved(recorded: [Operation]) -> Int? {
   none
 }
 
+// A trial's number says when it was opened. It has what was recorded by then.
+data Trial { number: Int, recorded: List<Operation> }
+
 type Harness {
   queue: RetroQueue<Int, Int> = RetroQueue<Int, Int>.new(by_tens, by_tens),
   recorded: List<Operation> = [],
   // Every id that the queue has given, by its operation's number, even if it's been withdrawn.
   ids: List<Id<Int>> = [],
-  // What was recorded when each open trial opened, outermost first.
-  saved: List<List<Operation>> = [],
+  // The open trials, outermost first.
+  saved: List<Trial> = [],
+  trials_opened: Int = 0,
 }
 
 fn Harness.replayed(self, recorded: [Operation]) -> List<Entry<Int, Int>> {
@@ -127,7 +131,12 @@ fn Harness.forget(edit self) {
 
 fn Harness.open_trial(edit self) {
   @queue.open_trial()
-  @saved.push(@recorded)
+  @save()
+}
+
+fn Harness.save(edit self) {
+  @saved.push(Trial { number: @trials_opened, recorded: @recorded })
+  @trials_opened += 1
   @compare()
 }
 
@@ -147,8 +156,52 @@ fn Harness.undo_trial(edit self) {
     return @compare()
   }
 
-  expect @queue.undo_trial() == @difference(@recorded, opened)
-  @recorded = opened
+  expect @queue.undo_trial() == @difference(@recorded, opened.recorded)
+  @recorded = opened.recorded
+  @compare()
+}
+
+type Ending = keep | undo
+
+// This is written as README.md's lost packet is.
+fn in_trial<Answer, Failure>(
+  edit queue: RetroQueue<Int, Int>,
+  ending: Ending,
+  run: fn(edit RetroQueue<Int, Int>) -> Answer fails Failure,
+) -> Answer fails Failure {
+  queue.open_trial()
+  answer = run(edit queue)
+  (if ending is :keep { queue.keep_trial() } else { _ = queue.undo_trial() }) catch _ {}
+  answer
+}
+
+data GaveUp { trial: Int }
+
+// Runs a function in a new trial. It makes these calls, and then returns or fails.
+fn Harness.in_trial(edit self, ending: Ending, calls: [Call], gives_up: Bool) {
+  given = @trials_opened
+  var queue = copy @queue
+  answer: Int? = in_trial(edit queue, ending, (edit inside) => {
+    swap(edit @queue, edit inside)
+    @save()
+    for call in calls { @call(call) }
+    swap(edit @queue, edit inside)
+    if gives_up { fail GaveUp { trial: given } }
+    given
+  }) catch GaveUp(failure) {
+    expect failure.trial == given
+    none
+  }
+
+  expect answer == if gives_up { none } else { given }
+  @queue = queue
+
+  // No earlier trial ends, and only the one that the function was given may be kept.
+  while @saved.last() is some(trial) and trial.number >= given {
+    if trial.number > given or gives_up or ending is :undo { @recorded = trial.recorded }
+    @saved.pop()
+  }
+
   @compare()
 }
 
@@ -163,7 +216,7 @@ fn Harness.difference(self, was: [Operation], now: [Operation]) -> Difference<In
 fn Harness.compare(self) {
   expect @queue.open_trial_count() == @saved.size
   if @saved.last() is some(opened) {
-    expect @queue.trial_difference() == @difference(opened, @recorded)
+    expect @queue.trial_difference() == @difference(opened.recorded, @recorded)
   } else {
     expect @queue.trial_difference() fails :no_trial
   }
@@ -200,6 +253,7 @@ type Call =
   | keep_trial
   | undo_trial
   | forget
+  | in_trial(Ending, List<Call>, Bool)
 
 fn Harness.call(edit self, call: Call) {
   match call {
@@ -209,6 +263,7 @@ fn Harness.call(edit self, call: Call) {
     :keep_trial => @keep_trial()
     :undo_trial => @undo_trial()
     :forget => @forget()
+    :in_trial(ending, calls, gives_up) => @in_trial(ending, calls, gives_up)
   }
 }
 
@@ -288,6 +343,33 @@ fn explore(harness: Harness, depth: Int) {
 }
 
 test "every run of five amendments in a small world agrees with a replay" { explore(Harness {}, 5) }
+
+// Calls that open, end and run trials are common here, and an insertion shows what each one keeps.
+fn draw_calls(edit rng: random.Rng, depth: Int) -> List<Call> {
+  var calls = List<Call>()
+  for _ in 0..rng.below(6) {
+    calls.push(match rng.below(if depth > 0 { 8 } else { 6 }) {
+      0 | 1 => :amend(:insert(rng.below(60), rng.below(60)))
+      2 | 3 => :open_trial
+      4 => :keep_trial
+      5 => :undo_trial
+      else =>
+        :in_trial(Ending.all[rng.below(2)], draw_calls(edit rng, depth - 1), rng.below(3) == 0)
+    })
+  }
+
+  calls
+}
+
+test "functions that open and end trials as they please agree with a replay" {
+  var rng = random.new(1)
+  for _ in 0..3000 {
+    var harness = Harness {}
+    for _ in 0..rng.below(3) { harness.open_trial() }
+    for call in draw_calls(edit rng, 3) { harness.call(call) }
+    while not harness.saved.is_empty() { harness.undo_trial() }
+  }
+}
 
 // With few removals the queue is long, and with many it's often empty and amendments are refused.
 test "a long history agrees with a replay" {
