@@ -16,6 +16,8 @@
 13. Forgetting never changes the present queue: it has the same entries, with the same ids, in the same order.
 14. Right after I forget, the history is exactly the insertions of those entries.
 15. The count of open trials is the number that I've opened and not yet ended.
+16. So long as my function ends only the trials that it opens, `in_trial` leaves open exactly the trials that were open before it, whether it succeeds or fails.
+17. If such a function fails, or I chose to undo, the history and the present are then exactly what they were before the call.
 
 ## Other rules
 - Equal items count as different items, so a change names the insertion that its item came from.

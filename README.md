@@ -40,7 +40,7 @@ fn main() {
 }
 ```
 
-To ask what a change would do, make it in a trial, and then keep it or undo it. Here a router loses a packet.
+To ask what a change would do, make it in a trial. `in_trial` runs your function in one, and then undoes or keeps it, as you choose. If the function fails, the trial is always undone. Here a router loses a packet.
 
 ```stet
 import local/retroqueue { RetroQueue }
@@ -57,20 +57,26 @@ fn main() {
   // Without that packet, the send at time 2 has nothing to take.
   _ = router.withdraw(packet) catch refusal { Console.print("refused: {refusal}") }
 
-  router.open_trial()
-  if router.obstacle_to_withdrawal(packet) is some(send) {
-    Console.print("the send at time {send.time} is in the way")
-    _ = router.withdraw(send)
-  }
+  difference = router.in_trial(:undo, (edit trial) => {
+    if trial.obstacle_to_withdrawal(packet) is some(send) {
+      Console.print("the send at time {send.time} is in the way")
+      _ = trial.withdraw(send)
+    }
 
-  _ = router.withdraw(packet)  // Now it's accepted.
-  _ = router.insert(5, 4)      // The packet arrives again later.
-  for entry in router.trial_difference().entered { Console.print("{entry.item} would be waiting") }
+    _ = trial.withdraw(packet)  // Now it's accepted.
+    _ = trial.insert(5, 4)      // The packet arrives again later.
+    trial.trial_difference()
+  })
 
   // The packet and the send are back, with their old ids.
-  for entry in router.undo_trial().left { Console.print("{entry.item} isn't waiting after all") }
+  for entry in difference.entered {
+    Console.print("{entry.item} would be waiting")
+    if not router.has(entry.id) { Console.print("{entry.item} isn't waiting after all") }
+  }
 }
 ```
+
+You can also open and end a trial by hand, but **a failure leaves a trial open if you opened it by hand.** The failure passes up and skips your undo, so the what-if stays in the queue, and a caller's undo then ends that trial and not its own.
 
 The history only grows until you forget its settled past, as you might after a stock-take. **A late record can no longer reach what was forgotten,** so only forget once you won't correct the records of items that have gone.
 
@@ -104,6 +110,7 @@ demo/main.stet is a longer example, about a warehouse.
 | `obstacle_to_withdrawal(id)` | Returns the id of the removal that's in the way of `withdraw(id)`, or none. |
 | `obstacle_to_removal(time)` | Returns what's in the way of `remove_min(time)`: `:removal(id)`, `:itself` or none. |
 | `forget()` | Drops every removal, and every insertion whose item isn't in the present queue, and returns how many operations that was. |
+| `in_trial(ending, run)` | Runs a function in a new trial, and returns its answer. The `ending` is `:undo` or `:keep`. If the function fails, the trial is undone, and the call fails in the same way. |
 | `open_trial()` | Opens a trial, inside any that are open already. |
 | `trial_difference()` | Returns the entries that have `entered` and `left` the present queue since the trial opened. |
 | `keep_trial()` | Ends the trial, and its amendments stay. |
@@ -119,6 +126,8 @@ A change is `:entered(entry)` or `:left(entry)`. An entry has a copy of the `ite
 - **Refusals.** `remove_min` and `withdraw` fail with `:empty_queue` if some removal would then face an empty queue. `withdraw` fails with `:unknown_id` if the operation is already gone, or the id has another queue's number. A refusal changes nothing.
 - **What's in the way** is the earliest removal that would face an empty queue. Once you withdraw it, your amendment is accepted. `:itself` means that the new removal would be the first, and none means that the amendment would be accepted. Asking changes nothing, and fails with `:unknown_id` where `withdraw` would.
 - **Trials.** Amendments and queries answer the same inside a trial, and a refusal leaves it open. Trials nest to any depth, and the calls apply to the innermost. What an inner one keeps is undone with the one around it. With none open, `trial_difference`, `keep_trial` and `undo_trial` fail with `:no_trial`, which is a `TrialError` and not a `Refusal`. A copy of a queue has its open trials, and each queue ends its own.
+- **`in_trial`** passes your function the queue itself, to amend or to ask anything, and passes on any type of failure. These calls nest, and mix with trials that you open by hand. Any trial that your function opened and left open is undone first, even with `:keep`. A copy that your function makes has the trial too, and the call doesn't end that one.
+- **Leave it to `in_trial` to end its trial.** If your function ends the trial that it was given, the call ends none of your earlier trials in its place. So what the function kept stays, as does what it then amends outside a trial of its own, even if it fails or you chose `:undo`. Nor can the call take it back if your function assigns another queue to the one that it was given.
 - **A difference** tells entries apart by id. Each list has the least item first, and of equal items the earliest in the history. An undo's difference is the trial's with the two lists swapped.
 - **An undo** puts back each operation that the trial withdrew or forgot, with its old id and its old place among equal times. The ids that the trial recorded are unknown from then on, and are never given again.
 - **Forgetting** isn't an amendment, and no item enters or leaves. The present items' insertions keep their ids, their times and their places among equal times. A dropped operation's id is unknown, as a withdrawn one's is. You can still record an operation at any time, however early, and it's replayed with the history that's left, so it may make another change than it would have, or be refused. A copy that you made earlier keeps its own history.
@@ -129,7 +138,7 @@ A change is `:entered(entry)` or `:left(entry)`. An entry has a copy of the `ite
 - **Queues that share a number can't be told apart.** One may take the other's id for its own, and withdraw the wrong operation with no error. That includes all the queues that you give no number. It also includes a queue and its copy, once both record more: a copy has the same number, and accepts the ids from before it was made. So if you go back to a saved copy, drop the ids that you got since, or use a trial instead.
 - **Limits.** An amendment panics if the tree would need a twelfth level of branches, which takes over 100 billion operations, or once a queue has given 2^63 − 1 ids.
 - **Cost.** `size`, `is_empty`, `min` and `open_trial_count` take constant time, `entries` takes O(log n) for each item that it lists, and amendments and the other queries take O(log n) at worst, for a history of n operations. `forget` takes O(log n), and as much again for each operation that it drops. The queue keeps copies of some items and times, so wrap a very large one in `Frozen`. From its first insertion it has room for 64 times, which is about 1 KB with Ints.
-- **A trial's cost.** Opening or keeping one takes constant time, apart from growing or freeing a list now and then. For a trial of k amendments, the difference takes O(k log k), and an undo O(log n) more for each. The queue logs each amendment until the outermost trial ends, in 72 bytes with Ints, and then frees the log. Each operation that's forgotten in a trial costs as much as one of its amendments, in both time and memory.
+- **A trial's cost.** Opening or keeping one takes constant time, apart from growing or freeing a list now and then. For a trial of k amendments, the difference takes O(k log k), and an undo O(log n) more for each. The queue logs each amendment until the outermost trial ends, in 72 bytes with Ints, and then frees the log. Each operation that's forgotten in a trial costs as much as one of its amendments, in both time and memory. `in_trial` costs about the same as opening and ending its trials by hand.
 
 ## Speed
 These were measured on one busy machine with AVX-512, where times drift by half. With only AVX2, the warehouse's stream takes 8% longer. The plain version is the AVL tree that the package used to be.
@@ -194,6 +203,8 @@ Each insertion in the history is marked with whether its item is still in the qu
 The tree is a B-tree. A leaf has up to 62 operations, and is searched with vector instructions. A branch has up to 31 children, and finds the one with the least kept or greatest removed item by a tournament. The newest operations wait in a leaf outside the tree, so an insertion that's on time seldom touches the tree.
 
 The open trials share one log, which has each amendment's change and its inverse. A difference adds up the changes, and an undo makes the inverses, latest first. The queue first runs empty where the method would look for an item to take and finds none, so the removal that's in the way is the one just before that point.
+
+`in_trial` tracks the fewest trials that are open while its function runs. That tells the trial that it gave from one that the function opened in its place.
 
 Forgetting drops two operations at a time: the insertion of the greatest removed item, and the removal that then has nothing to take. That changes no other mark, and the tree merges its nodes as it shrinks. A trial logs the pair as two withdrawals.
 

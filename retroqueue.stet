@@ -90,6 +90,9 @@ TrialError is Shown {
   fn text(self) -> Text { "no trial is open" }
 }
 
+// How `in_trial` ends its trial if the function succeeds.
+pub type Ending = keep | undo
+
 pub type RetroQueue<Item: Owned + Copy, Time: Owned + Copy> {
   internal readonly number: Int,
   item_order: Order<Item>,
@@ -98,6 +101,10 @@ pub type RetroQueue<Item: Owned + Copy, Time: Owned + Copy> {
   history: History<Item, Time>?,
   next_serial: Serial,
   trials: Trials<Item, Time>,
+  // For each call of `in_trial` that's under way, outermost first, the fewest trials that have been
+  // open since its function began. Any beyond those are that function's own. Only the last is kept
+  // up to date, and the one before it catches up when that call ends.
+  internal readonly fewest_open: List<Size>,
   // How many items the queue holds now.
   pub readonly size: Size,
 }
@@ -156,6 +163,7 @@ pub fn RetroQueue.new(
     history: none,
     next_serial: 0,
     trials: Trials.new(),
+    fewest_open: [],
     size: 0,
   }
 }
@@ -564,6 +572,7 @@ pub fn RetroQueue.keep_trial(edit self) fails TrialError {
   if not @trials.is_open() { fail TrialError.no_trial }
   @trials.close()
   proof closed(old @trials, @trials, (old self).standing(), @item_order, @time_order)
+  @update_fewest_open()
 }
 
 // Ends the trial, and takes back all of its amendments. Returns what that did to the present queue,
@@ -702,6 +711,59 @@ inline fn take_back<Item: Owned + Copy, Time: Owned + Copy>(
       change
     }
   }
+}
+
+// Runs a function in a new trial, and returns its answer or passes on its failure. Any trials that
+// the function opened and left open are undone. Then its own is ended as `ending` says, or undone
+// if the function failed. If the function has ended that one itself, no earlier one ends in its
+// place.
+pub fn RetroQueue.in_trial<Item: Owned + Copy, Time: Owned + Copy, Answer, Failure>(
+  edit self,
+  ending: Ending,
+  run: fn(edit RetroQueue<Item, Time>) -> Answer fails Failure,
+) -> Answer fails Failure {
+  outside = @enter_trial()
+  answer = run(edit self) catch failure {
+    @leave_trial(outside, :undo)
+    fail failure
+  }
+
+  @leave_trial(outside, ending)
+  answer
+}
+
+// How many trials were open, and how many calls of `in_trial` were under way, when one began.
+data Outside { trials: Size, calls: Size }
+
+fn RetroQueue.enter_trial(edit self) -> Outside {
+  outside = Outside { trials: @open_trial_count(), calls: @fewest_open.size }
+  @open_trial()
+  @fewest_open.push(@open_trial_count())
+  outside
+}
+
+fn RetroQueue.leave_trial(edit self, outside: Outside, ending: Ending) {
+  // There's none if the function went back to a copy from before the call, which lacks its trial.
+  lasting = @fewest_open.get(outside.calls) else outside.trials
+  while @open_trial_count() > lasting { @end_trial(:undo) }
+  if @open_trial_count() > outside.trials { @end_trial(ending) }
+  @fewest_open.truncate(outside.calls)
+  @update_fewest_open()
+}
+
+fn RetroQueue.end_trial(edit self, ending: Ending) {
+  proved require @trials.is_open()
+
+  match ending {
+    :keep => @keep_trial()
+    :undo => _ = @undo_trial()
+  } catch :no_trial {
+    panic("a trial is open")
+  }
+}
+
+inline fn RetroQueue.update_fewest_open(edit self) {
+  if edit @fewest_open.last() is some(fewest) { fewest = min(fewest, @trials.count()) }
 }
 
 pub fn RetroQueue.is_empty(self) -> Bool { @size == 0 }

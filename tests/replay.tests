@@ -1,6 +1,6 @@
 // Compares the queue with a model that replays the whole history after every amendment.
 import random
-import retroqueue { Change, Difference, Entry, Id, Obstacle, RetroQueue }
+import retroqueue { Change, Difference, Ending, Entry, Id, Obstacle, RetroQueue }
 
 // Times and items are compared by their tens, so that ones that tie can still be told apart.
 fn by_tens(a: Int, b: Int) -> Bool { a / 10 < b / 10 }
@@ -161,27 +161,13 @@ fn Harness.undo_trial(edit self) {
   @compare()
 }
 
-type Ending = keep | undo
-
-// This is written as README.md's lost packet is.
-fn in_trial<Answer, Failure>(
-  edit queue: RetroQueue<Int, Int>,
-  ending: Ending,
-  run: fn(edit RetroQueue<Int, Int>) -> Answer fails Failure,
-) -> Answer fails Failure {
-  queue.open_trial()
-  answer = run(edit queue)
-  (if ending is :keep { queue.keep_trial() } else { _ = queue.undo_trial() }) catch _ {}
-  answer
-}
-
 data GaveUp { trial: Int }
 
 // Runs a function in a new trial. It makes these calls, and then returns or fails.
 fn Harness.in_trial(edit self, ending: Ending, calls: [Call], gives_up: Bool) {
   given = @trials_opened
   var queue = copy @queue
-  answer: Int? = in_trial(edit queue, ending, (edit inside) => {
+  answer: Int? = queue.in_trial(ending, (edit inside) => {
     swap(edit @queue, edit inside)
     @save()
     for call in calls { @call(call) }

@@ -1,5 +1,5 @@
 // Examples of what's in the way of an amendment, and of trials.
-import retroqueue { Change, Difference, Entry, Id, RetroQueue, TrialError }
+import retroqueue { Change, Difference, Ending, Entry, Id, RetroQueue, TrialError }
 
 type Queue = RetroQueue<Int, Int>
 
@@ -208,10 +208,10 @@ test "the count of open trials is those that were opened and haven't ended" {
 
 // This is written as README.md's lost packet is.
 fn lose(edit queue: Queue, packet: Id<Int>) {
-  queue.open_trial()
-  if queue.obstacle_to_withdrawal(packet) is some(send) { _ = queue.withdraw(send) }
-  _ = queue.withdraw(packet)
-  _ = queue.undo_trial()
+  queue.in_trial(:undo, (edit trial) => {
+    if trial.obstacle_to_withdrawal(packet) is some(send) { _ = trial.withdraw(send) }
+    _ = trial.withdraw(packet)
+  })
 }
 
 test "after a what-if fails, my undo ends my own trial" {
@@ -226,4 +226,130 @@ test "after a what-if fails, my undo ends my own trial" {
   expect queue.open_trial_count() == 1
   expect listed(queue.undo_trial()) == "-99"
   expect items(queue) == [6] and queue.open_trial_count() == 0
+}
+
+test "a what-if gives its answer, and is then undone" {
+  var queue = new_queue()
+  (p, s) = (queue.insert(1, 4).id, queue.remove_min(2).id)
+  _ = queue.insert(3, 6)
+  difference = queue.in_trial(:undo, (edit trial) => {
+    for id in [s, p] { _ = trial.withdraw(id) }
+    _ = trial.insert(5, 4)
+    trial.trial_difference()
+  })
+
+  expect listed(difference) == "+4" and difference.entered[0].id.time == 5
+  expect items(queue) == [6] and queue.open_trial_count() == 0
+  expect queue.obstacle_to_withdrawal(p) == s
+  expect queue.withdraw(difference.entered[0].id) fails :unknown_id
+}
+
+fn correct(edit queue: Queue, wrong: Id<Int>, time: Int, item: Int) {
+  queue.in_trial(:keep, (edit trial) => {
+    _ = trial.insert(time, item)
+    _ = trial.withdraw(wrong)
+  })
+}
+
+test "a correction that's run in a trial is made whole or not at all" {
+  var queue = new_queue()
+  (a, r) = (queue.insert(1, 5).id, queue.remove_min(2).id)
+  expect correct(edit queue, a, 3, 7) fails :empty_queue
+  expect queue.is_empty() and queue.open_trial_count() == 0
+  correct(edit queue, a, 1, 7)
+  expect queue.is_empty() and queue.open_trial_count() == 0
+  expect queue.withdraw(a) fails :unknown_id
+  expect shown(queue.withdraw(r)) == "+7"
+}
+
+data Spoiled { lot: Text }
+
+fn leave_two_open(edit queue: Queue) -> Size {
+  _ = queue.insert(2, 2)
+  queue.open_trial()
+  _ = queue.insert(3, 3)
+  queue.open_trial()
+  queue.open_trial_count()
+}
+
+test "the trials that a function leaves open are undone before its own is kept" {
+  var queue = new_queue()
+  _ = queue.insert(1, 1)
+  expect queue.in_trial(:keep, leave_two_open) == 3
+  expect items(queue) == [1, 2] and queue.open_trial_count() == 0
+}
+
+test "a failure of the caller's own type passes through, and every new trial is undone" {
+  var queue = new_queue()
+  _ = queue.insert(1, 1)
+  expect queue.in_trial(:keep, (edit trial) => {
+    _ = leave_two_open(edit trial)
+    fail Spoiled { lot: "A" }
+  }) fails Spoiled { lot: "A" }
+
+  expect items(queue) == [1] and queue.open_trial_count() == 0
+}
+
+test "what an inner function forgets and keeps comes back when the outer one fails" {
+  var queue = new_queue()
+  _ = queue.insert(1, 5)
+  _ = queue.insert(2, 3)
+  r = queue.remove_min(3).id
+  expect queue.in_trial(:undo, (edit outer) => {
+    expect outer.in_trial(:keep, (edit inner) => inner.forget()) == 2
+    outer.withdraw(r)
+  }) fails :unknown_id
+
+  expect queue.open_trial_count() == 0 and shown(queue.withdraw(r)) == "+3"
+}
+
+test "if a function ends the trial that it was given, no earlier one ends in its place" {
+  var queue = new_queue()
+  queue.open_trial()
+  queue.in_trial(:undo, (edit trial) => {
+    _ = trial.insert(1, 8)
+    trial.keep_trial()
+  })
+
+  expect queue.open_trial_count() == 1 and items(queue) == [8]
+  expect listed(queue.undo_trial()) == "-8"
+}
+
+test "a trial that a function opens in place of one that it ended is still undone" {
+  var queue = new_queue()
+  (ending, ended) = (each(Ending.all), each(1, 2))
+  queue.open_trial()
+  queue.in_trial(ending, (edit trial) => {
+    _ = trial.insert(1, 8)
+    for _ in 0..ended { trial.keep_trial() }
+    trial.open_trial()
+    _ = trial.insert(2, 9)
+  })
+
+  expect queue.open_trial_count() == 2 - ended and items(queue) == [8]
+}
+
+test "a function that goes back to a copy from before the call ends no earlier trial" {
+  var queue = new_queue()
+  queue.in_trial(:keep, (edit outer) => {
+    outer.open_trial()
+    _ = outer.insert(1, 8)
+    saved = copy outer
+    outer.in_trial(each(Ending.all), (edit inner) => inner = saved)
+    expect outer.open_trial_count() == 2 and items(outer) == [8]
+  })
+
+  expect queue.open_trial_count() == 0 and queue.is_empty()
+}
+
+test "a copy that a function makes has its trial, which only the original's call ends" {
+  var original = new_queue()
+  var copied = original.in_trial(:undo, (edit trial) => {
+    _ = trial.insert(1, 8)
+    copy trial
+  })
+
+  expect original.open_trial_count() == 0 and original.is_empty()
+  copied.in_trial(:keep, (edit trial) => _ = trial.insert(2, 9))
+  expect copied.open_trial_count() == 1 and listed(copied.undo_trial()) == "-8 -9"
 }
