@@ -184,9 +184,9 @@ If a comparison isn't valid, the queue may hold the wrong items, an undo may not
 **Time and memory aren't proved,** apart from the tree's height. These scripts test them:
 - test/work.py counts the work and the comparisons of 500 amendments, and limits their average to a multiple of log n. It uses histories of six shapes, of up to 64,000 operations. It does the same for forgetting, for each operation in the history.
 - test/costliest.py limits the comparisons of every single amendment and query, as histories of those shapes grow to 40,000 operations and are withdrawn again. Nothing limits a single call's other work.
-- Both of those also limit asking what's in the way, and undoing a trial of one withdrawal. Their counts are the same on any machine, and their limits are about half as much again as the costliest shape needs.
+- Both of those also limit asking what's in the way, and undoing a trial of one withdrawal. test/work.py gives `in_trial` the same limit as such a trial. Their counts are the same on any machine, and their limits are about half as much again as the costliest shape needs.
 - test/stock_take.py limits the time and the peak memory of bench/stock_take.stet. It's the only test that forgetting frees memory.
-- test/what_if.sh times 100,000 small trials on a history of a million, and runs trials that are 500,000 deep and a million amendments long.
+- test/what_if.sh times 100,000 small trials on a history of a million, both by hand and by `in_trial`, and runs trials that are 500,000 deep and a million amendments long.
 
 That a trial's log is freed, and that the prefetching helps, were only measured by hand.
 

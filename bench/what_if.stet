@@ -41,6 +41,24 @@ fn Router.try_losses(edit self) {
   }
 }
 
+// Each is inside all of the trials before it, which mustn't add to its cost.
+fn Router.run_losses(edit self) {
+  for turn in 0..100_000 {
+    i = turn * 104_729 % packets
+    (arrival, send) = (@arrivals[i], @sends[i])
+    check(@queue.obstacle_to_withdrawal(arrival) == send)
+    change = @queue.in_trial(:undo, (edit trial) => {
+      _ = trial.withdraw(send)
+      trial.withdraw(arrival)
+    })
+
+    check(change is :left(left) and left.item == packets - 1 and @queue.open_trial_count() == turn)
+    @queue.open_trial()
+  }
+
+  while @queue.open_trial_count() > 0 { @undo() }
+}
+
 // If keeping a trial moved its amendments, this would take quadratic time.
 fn Router.nest_losses(edit self) {
   for turn in 0..packets { _ = @lose(turn) }
@@ -69,6 +87,7 @@ fn main() {
   var router = Router {}
   report("A million operations", () => router.record())
   report("100,000 losses, each undone", () => router.try_losses())
+  report("100,000 losses, each run by in_trial", () => router.run_losses())
   report("500,000 losses in nested trials, kept and then undone", () => router.nest_losses())
   report("500,000 sends withdrawn, listed and undone", () => router.send_nothing())
 }

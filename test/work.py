@@ -9,7 +9,7 @@ import sys
 
 ON_TIME_SHAPES = ["in_order", "all_at_once", "all_tied"]
 SHAPES = ON_TIME_SHAPES + ["newest_first", "shuffled", "often_empty"]
-KINDS = ["record", "withdraw", "ask", "what_if", "forget"]
+KINDS = ["record", "withdraw", "ask", "what_if", "in_trial", "forget"]
 LENGTHS = [1_000, 8_000, 64_000]  # Their trees have one, two and three levels of branches.
 AMENDMENTS = 500
 BALLAST = 3
@@ -20,6 +20,7 @@ LIMITS = (2000, 6)
 ON_TIME_LIMITS = (400, 1.5)
 # The same for a question about what's in the way, and for a trial of one amendment with its undo.
 OTHER_LIMITS = {"ask": (400, 2.2), "what_if": (3800, 11)}
+OTHER_LIMITS["in_trial"] = OTHER_LIMITS["what_if"]
 # The same for one call that forgets, for each operation in the history.
 OTHER_LIMITS["forget"] = (1250, 1.1)
 

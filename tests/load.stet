@@ -82,4 +82,10 @@ pub fn Load.what_if(edit self) {
   @undo_trial()
 }
 
+// The same by `in_trial`, to which a refusal is the function's failure.
+pub fn Load.in_trial(edit self) {
+  id = @ids[@rng.below(@ids.size)]
+  _ = @queue.in_trial(:undo, (edit trial) => trial.withdraw(id)) catch _ {}
+}
+
 pub fn Load.forget(edit self) { _ = @queue.forget() }
