@@ -218,6 +218,14 @@ test "a NaN disturbs no other item or time if floats are compared by their order
   expect queue.withdraw(odd.id) is :left(entry) and entry.item == 2.0
 }
 
+test "a NaN time's id equals itself if I follow README.md's advice on floats" {
+  var queue = RetroQueue<Int, F64>.new(less, by_ordered_bits)
+  receipt = queue.insert(F64.nan(), 1)
+  least = queue.min() else panic("the 1 is there")
+  expect least.id == receipt.id
+  expect queue.withdraw(least.id) is :left(entry) and entry.item == 1
+}
+
 test "the extremes of a type are ordinary items and times" {
   (low, high) = (Int.min_value(), Int.max_value())
   var queue = new_queue()
