@@ -133,7 +133,8 @@ A change is `:entered(entry)` or `:left(entry)`. An entry has a copy of the `ite
 - **Forgetting** isn't an amendment, and no item enters or leaves. The present items' insertions keep their ids, their times and their places among equal times. A dropped operation's id is unknown, as a withdrawn one's is. You can still record an operation at any time, however early, and it's replayed with the history that's left, so it may make another change than it would have, or be refused. A copy that you made earlier keeps its own history.
 - **Forgetting in a trial** answers just the same, and adds nothing to the difference. But an undo has to bring back what it dropped, so that memory isn't freed until the outermost trial ends. To save memory, forget with no trial open, which is when `open_trial_count()` is 0.
 - **Ties.** Operations at equal times happen in the order they were recorded. Of equal items, the one whose insertion is earlier in the history is removed first.
-- **Comparisons.** Each has to be a strict weak order, as a sort's does. `<` and `>` will do, but not `<=`, nor `<` on floats that may be NaN. Recording an operation panics if its item or time comes before itself, but no other mistake is caught, and one NaN can make the answers for other items wrong, even after it's withdrawn. With such a comparison, an undo may not take everything back, and a trial's difference may be wrong. If a float may be NaN, compare its `ordered_bits()`.
+- **Comparisons.** Each has to be a strict weak order, as a sort's does. `<` and `>` will do, but not `<=`, nor `<` on floats that may be NaN. Recording an operation panics if its item or time comes before itself, but no other mistake is caught, and one NaN can make the answers for other items wrong, even after it's withdrawn. With such a comparison, an undo may not take everything back, and a trial's difference may be wrong. If a float may be NaN, compare its `ordered_bits()`, and see the next point if it's a time.
+- **An id whose time is NaN isn't `==` to itself,** however times are compared, so you'd miss it among your stored ids. The same goes for a time with a NaN inside it. To get round that, use the bits as the time: make a `RetroQueue<Item, u64>` that compares times by `<`, record at `time.ordered_bits()`, and read a time back by `F64.from_ordered_bits(id.time)`. Those ids work in sets and as keys too.
 - **Ids.** Every id carries its queue's number. Ids with different numbers are never equal, and `has` says false of one with another number. The number has no effect on order, ties or changes.
 - **Queues that share a number can't be told apart.** One may take the other's id for its own, and withdraw the wrong operation with no error. That includes all the queues that you give no number. It also includes a queue and its copy, once both record more: a copy has the same number, and accepts the ids from before it was made. So if you go back to a saved copy, drop the ids that you got since, or use a trial instead.
 - **Limits.** An amendment panics if the tree would need a twelfth level of branches, which takes over 100 billion operations, or once a queue has given 2^63 − 1 ids.

@@ -31,7 +31,8 @@ import ./trials {
 }
 
 // Identifies a recorded operation. A queue with another number refuses it, but any queue with the
-// same number may take it for one of its own.
+// same number may take it for one of its own. `==` compares the times too, so an id whose time is
+// NaN isn't equal to itself. To get round that, use a float's `ordered_bits()` as the time.
 pub type Id<Time: Owned> {
   pub readonly time: Time,
   // The number of the queue that gave it.

@@ -218,11 +218,15 @@ test "a NaN disturbs no other item or time if floats are compared by their order
   expect queue.withdraw(odd.id) is :left(entry) and entry.item == 2.0
 }
 
-test "a NaN time's id equals itself if I follow README.md's advice on floats" {
-  var queue = RetroQueue<Int, F64>.new(less, by_ordered_bits)
-  receipt = queue.insert(F64.nan(), 1)
+fn lower_bits(a: u64, b: u64) -> Bool { a < b }
+
+test "a float time's id equals itself, and can be a key, if the time is its ordered bits" {
+  time = each(F64.nan(), -F64.nan(), F64.infinity(), -0.0, 1.5)
+  var queue = RetroQueue<Int, u64>.new(less, lower_bits)
+  receipt = queue.insert(time.ordered_bits(), 1)
   least = queue.min() else panic("the 1 is there")
-  expect least.id == receipt.id
+  expect least.id == receipt.id and Set.of([receipt.id]).has(least.id)
+  expect "{F64.from_ordered_bits(least.id.time)}" == "{time}"
   expect queue.withdraw(least.id) is :left(entry) and entry.item == 1
 }
 
