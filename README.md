@@ -171,16 +171,17 @@ These rules are proved of the queue that you import, for any history, **with Int
 - **Numbers.** A queue's number never changes, and all of its ids carry it. Given an id with another number, `withdraw` fails with `:unknown_id`, and `has` says false. Nothing protects queues that share a number.
 - **The same answers.** Neither a queue's number nor its open trials affect which amendments it accepts, or which items enter and leave.
 - **What's in the way** is the earliest removal that would face an empty queue, and it's none exactly when the amendment would be accepted. Once you withdraw that removal, the amendment is accepted.
-- **Trials.** After an undo, the history and the present are exactly what they were when that trial opened, however trials are nested and kept, and whatever they forgot. Opening or keeping one changes neither. Keeping, undoing and asking for the difference fail with `:no_trial` exactly when none is open, and then change nothing.
+- **Trials.** After an undo, the history and the present are exactly what they were when that trial opened, however trials are nested and kept, and whatever they forgot. Opening or keeping one changes neither. Keeping, undoing and asking for the difference fail with `:no_trial` exactly when none is open, and then change nothing. `open_trial_count` is the number that have been opened and not yet ended.
+- **`in_trial`** leaves open exactly the trials that were open before it. If the function fails, or you chose `:undo`, the history and the present are exactly what they were before the call. Otherwise they're what the function made them, less the trials that it left open. That's proved for a function that makes any run of amendments, forgetting, trials by hand and nested calls, that may fail at any point, and that ends only the trials that it opens. If it ends the one that it was given too, the same trials are still open afterward. That you get the function's own answer or failure is only tested, as is a function that ends one of your earlier trials.
 - **A difference** lists exactly the entries that the present queue has gained and lost since the trial opened, once each and in the order above. An undo lists in the same way what it made enter and leave.
 - **Forgetting** leaves the same entries in the present queue, with the same ids and in the same order. The history is then exactly their insertions, in their old order, and the call returns how many operations it dropped. Each of those has an unknown id.
 - **Queries.** `size` counts the present items, which is the number of insertions less the number of removals. `has` says whether an item is one of them, and `min` returns the next to be removed. `entries` lists them all, least first, with equal ones earliest first.
 - **The tree stays shallow.** If it has h levels of branches, the history has at least 32 × 9^(h − 1) operations.
-- **Every call ends,** if your comparisons do. None panics, unless a comparison panics or isn't strict, the history is too long (see Limits), or the stack or memory runs out.
+- **Every call ends,** if your comparisons do. None panics, unless a comparison panics or isn't strict, the history is too long (see Limits), or the stack or memory runs out. For `in_trial`, that covers what it does before and after your function.
 
 If a comparison isn't valid, the queue may hold the wrong items, an undo may not take everything back, and `trial_difference` may be wrong. But it's still proved that each amendment and each undo reports exactly what entered and left, that a refusal changes nothing, and that forgetting keeps the present entries and drops the rest.
 
-`stet add` still tells you of the package's calls of `panic`, its guards and two loops that may not terminate, since it counts them without using the proofs. The last rule above covers them all.
+`stet add` still tells you of the package's calls of `panic`, its guards and three loops that may not terminate, since it counts them without using the proofs. The last rule above covers them all.
 
 **Time and memory aren't proved,** apart from the tree's height. These scripts test them:
 - test/work.py counts the work and the comparisons of 500 amendments, and limits their average to a multiple of log n. It uses histories of six shapes, of up to 64,000 operations. It does the same for forgetting, for each operation in the history.
@@ -195,6 +196,7 @@ That a trial's log is freed, and that the prefetching helps, were only measured 
 - They compare every call with a separate replay, on generated amendments and on every run of five amendments in a small world.
 - They compare every answer with that of the plain version in tests/plain, on histories of many shapes, of up to 100,000 amendments with Ints and 55,000 with texts. The warehouse's stream is compared by a digest.
 - They compare trials with saved copies of the replay and of the plain version, on histories of up to 50,000 amendments. Forgetting is compared with both, in and out of trials.
+- They compare `in_trial` with the replay, on generated functions that nest, fail, and open and end any trials.
 - They check the contents of histories of 500,000 operations.
 - That ids with different numbers are unequal is only tested, on pairs of queues with generated numbers and amendments.
 

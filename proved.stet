@@ -3,8 +3,8 @@ import ./internal/local
 import ./internal/runs { has_label }
 import ./internal/steps { Order }
 import ./retroqueue {
-  Change, Id, RetroQueue, cleared_for_removal, cleared_for_withdrawal, listed_alike,
-  owns_its_serial, removal_is_in_way, withdrawal_is_in_way,
+  Change, Ending, Id, Refusal, RetroQueue, cleared_for_removal, cleared_for_withdrawal,
+  listed_alike, owns_its_serial, removal_is_in_way, withdrawal_is_in_way,
 }
 
 fn less(a: Int, b: Int) -> Bool { a < b }
@@ -168,6 +168,107 @@ pub fn forgetting_can_be_undone(edit queue: Queue, time: Int) -> Bool {
   _ = queue.forget()
   _ = queue.undo_trial() catch _ { return false }
   true
+}
+
+// What a function in a trial can do to its queue.
+pub type Call =
+  | insert(Int, Int)
+  | remove_min(Int)
+  | withdraw(Id<Int>)
+  | forget
+  | open_trial
+  | keep_trial
+  | undo_trial
+  | in_trial(Ending, List<Call>, Bool)
+  | give_up
+
+// This stands for any function that ends only the trials that it opens. It may fail at any point,
+// and a function that it runs in a trial is another of these, whose failure it may catch.
+fn make(edit queue: Queue, calls: [Call]) fails Refusal {
+  claim follows(queue, old queue)
+
+  earlier = queue.open_trial_count()
+  for call in calls {
+    invariant follows(queue, old queue)
+
+    has_own = queue.open_trial_count() > earlier
+    match call {
+      :insert(time, item) => _ = queue.insert(time, item)
+      :remove_min(time) => _ = queue.remove_min(time)
+      :withdraw(id) => _ = queue.withdraw(id)
+      :forget => _ = queue.forget()
+      :open_trial => queue.open_trial()
+      :keep_trial => if has_own {
+        queue.keep_trial() catch _ {}
+      }
+      :undo_trial => if has_own {
+        _ = queue.undo_trial() catch _ {}
+      }
+      :in_trial(ending, inner, is_caught) => queue.in_trial(
+        ending,
+        (edit trial) => make(edit trial, inner),
+      ) catch failure {
+        if not is_caught { fail failure }
+      }
+      :give_up => fail Refusal.unknown_id
+    }
+  }
+}
+
+// Whether this is the same queue as `was`, and still has all of its trials open.
+spec fn follows(queue: Queue, was: Queue) -> Bool {
+  open = was.openings()
+  queue.is_later_than(was)
+    and queue.openings().size >= open.size
+    and (every at, opening in open { identical(queue.openings()[at], opening) })
+    and if (was.fewest_open.last() else 0) <= open.size {
+      identical(queue.fewest_open, was.fewest_open)
+    }
+}
+
+// Whatever my function does, the same trials are open afterward. Unless it succeeds and I chose to
+// keep it, nothing imaginary is left in the queue.
+pub fn in_trial_leaves_no_trace(edit queue: Queue, ending: Ending, calls: [Call]) fails Refusal {
+  claim identical(queue.openings(), (old queue).openings())
+  claim if queue.has_valid_orders() and (fails or ending is :undo) {
+    identical(queue.steps(), (old queue).steps()) and queue.size == old queue.size
+  }
+
+  queue.in_trial(ending, (edit trial) => make(edit trial, calls))
+}
+
+// If I chose to keep it, I keep what it did outside the trials that it left open.
+pub fn in_trial_keeps_what_succeeds(edit queue: Queue, calls: [Call]) -> ProofOnly<Bool>
+    fails Refusal {
+  claim if succeeds and queue.has_valid_orders() { result }
+
+  left = queue.in_trial(:keep, (edit trial) => {
+    make(edit trial, calls)
+    copy trial
+  })
+
+  proof_only(identical(queue.steps(), left.history_before((old queue).openings().size + 1)))
+}
+
+// If my function ends the trial that it was given, I still have my earlier ones, and no others.
+pub fn in_trial_spares_earlier_trials(
+  edit queue: Queue,
+  ending: Ending,
+  before: [Call],
+  is_kept: Bool,
+  after: [Call],
+) fails Refusal {
+  claim identical(queue.openings(), (old queue).openings())
+
+  queue.in_trial(ending, (edit trial) => {
+    given = trial.open_trial_count()
+    make(edit trial, before)
+    if trial.open_trial_count() == given {
+      (if is_kept { trial.keep_trial() } else { _ = trial.undo_trial() }) catch _ {}
+    }
+
+    make(edit trial, after)
+  })
 }
 
 // After a stock-take I'm shown the same entries as before, in the same order.

@@ -567,6 +567,10 @@ pub fn RetroQueue.keep_trial(edit self) fails TrialError {
     identical(@openings(), open[..open.size - 1]) and @is_same_but_for_trials(old self)
   }
 
+  claim if succeeds {
+    identical(@fewest_open, lowered(old @fewest_open, open.size - 1))
+  }
+
   claim never panics
   claim terminates
 
@@ -584,6 +588,10 @@ pub fn RetroQueue.undo_trial(edit self) -> Difference<Item, Time> fails TrialErr
 
   claim fails == (open.size == 0) and if fails { identical(self, old self) }
   claim if succeeds { identical(@openings(), open[..open.size - 1]) }
+  claim if succeeds {
+    identical(@fewest_open, lowered(old @fewest_open, open.size - 1))
+  }
+
   claim if succeeds and @has_valid_orders() { identical(@steps(), (old self).opening()) }
   claim if succeeds {
     is_difference(result, first, @steps(), @item_order, @time_order) and result.has_number(@number)
@@ -737,6 +745,14 @@ pub fn RetroQueue.in_trial<Item: Owned + Copy, Time: Owned + Copy, Answer, Failu
 data Outside { trials: Size, calls: Size }
 
 fn RetroQueue.enter_trial(edit self) -> Outside {
+  claim result.trials == (old self).openings().size and result.calls == old @fewest_open.size
+  claim identical(@openings(), (old self).openings() + [@steps()])
+    and @is_same_but_for_trials(old self)
+  claim identical(@fewest_open, old @fewest_open + [result.trials + 1])
+
+  claim never panics
+  claim terminates
+
   outside = Outside { trials: @open_trial_count(), calls: @fewest_open.size }
   @open_trial()
   @fewest_open.push(@open_trial_count())
@@ -744,9 +760,41 @@ fn RetroQueue.enter_trial(edit self) -> Outside {
 }
 
 fn RetroQueue.leave_trial(edit self, outside: Outside, ending: Ending) {
+  spec open = (old self).openings()
+  spec calls = old @fewest_open
+
+  // The trials from this one on are the function's own.
+  spec own = min(calls.get(outside.calls) else outside.trials, open.size)
+  spec has_given = own > outside.trials
+  spec first_undone = if has_given and ending is :undo { own - 1 } else { own }
+
+  claim identical(@openings(), open[..if has_given { own - 1 } else { own }])
+  claim if @has_valid_orders() { identical(@steps(), (old self).history_before(first_undone)) }
+  claim if outside.calls < calls.size {
+    identical(@fewest_open, lowered(calls[..outside.calls], @openings().size))
+  }
+
+  claim never panics except [history_is_full, "deep recursion"]
+  claim terminates
+
   // There's none if the function went back to a copy from before the call, which lacks its trial.
   lasting = @fewest_open.get(outside.calls) else outside.trials
-  while @open_trial_count() > lasting { @end_trial(:undo) }
+  while @open_trial_count() > lasting {
+    invariant own <= @openings().size <= open.size
+      and identical(@openings(), open[..@openings().size])
+    invariant if @has_valid_orders() {
+      identical(@steps(), (old self).history_before(@openings().size))
+    }
+
+    invariant @fewest_open.size == calls.size
+      and every at in 0..calls.size - 1 { @fewest_open[at] == calls[at] }
+    invariant @next_serial >= old @next_serial and @number == old @number
+    invariant identical(@item_order, old @item_order) and identical(@time_order, old @time_order)
+    decreases @openings().size
+
+    @end_trial(:undo)
+  }
+
   if @open_trial_count() > outside.trials { @end_trial(ending) }
   @fewest_open.truncate(outside.calls)
   @update_fewest_open()
@@ -905,6 +953,17 @@ internal spec fn RetroQueue.openings(self) -> [List<Step<Item, local.Id<Time>>>]
 // The history as it was when the innermost trial opened.
 internal spec fn RetroQueue.opening(self) -> [Step<Item, local.Id<Time>>] {
   @openings().last() else []
+}
+
+// The history as it was when the open trial at this position opened, or as it is if there's none.
+internal spec fn RetroQueue.history_before(self, trial: Int) -> [Step<Item, local.Id<Time>>] {
+  @openings().get(trial) else @steps()
+}
+
+// What `fewest_open` becomes when only this many trials are open.
+spec fn lowered(fewest_open: [Int], open: Int) -> [Int] {
+  last = fewest_open.last() else return []
+  fewest_open[..fewest_open.size - 1] + [min(last, open)]
 }
 
 spec fn RetroQueue.is_same_but_for_trials(self, other: RetroQueue<Item, Time>) -> Bool {
@@ -1096,4 +1155,12 @@ internal spec fn RetroQueue.is_like(self, other: RetroQueue<Item, Time>) -> Bool
     and identical(@history, other.history)
     and @next_serial == other.next_serial
     and @size == other.size
+}
+
+// Whether this could be that queue after some calls, as far as their numbers, ids and orders go.
+internal spec fn RetroQueue.is_later_than(self, was: RetroQueue<Item, Time>) -> Bool {
+  identical(@item_order, was.item_order)
+    and identical(@time_order, was.time_order)
+    and @number == was.number
+    and @next_serial >= was.next_serial
 }
