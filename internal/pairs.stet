@@ -74,7 +74,11 @@ pub proof fn pair_can_go<Item: Owned + Copy, Time: Owned + Copy>(
   // The greatest removed item of all is also the greatest since the partner's last bridge.
   partner_falls_short(was, at)
   removal_spares(was, other, at, entry, order)
+
+  // With the removal gone, the item is back in the queue.
   prove identical(halfway[at], entry.step())
+
+  // So dropping its insertion changes no other mark.
   prove identical(now, halfway.without(at))
   item_leaves(halfway, at, entry, order)
   present_without(was, at)
