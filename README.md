@@ -172,7 +172,7 @@ These rules are proved of the queue that you import, for any history, **with Int
 - **The same answers.** Neither a queue's number nor its open trials affect which amendments it accepts, or which items enter and leave.
 - **What's in the way** is the earliest removal that would face an empty queue, and it's none exactly when the amendment would be accepted. Once you withdraw that removal, the amendment is accepted.
 - **Trials.** After an undo, the history and the present are exactly what they were when that trial opened, however trials are nested and kept, and whatever they forgot. Opening or keeping one changes neither. Keeping, undoing and asking for the difference fail with `:no_trial` exactly when none is open, and then change nothing. `open_trial_count` is the number that have been opened and not yet ended.
-- **`in_trial`** leaves open exactly the trials that were open before it. If the function fails, or you chose `:undo`, the history and the present are exactly what they were before the call. Otherwise they're what the function made them, less the trials that it left open. That's proved for a function that makes any run of amendments, forgetting, trials by hand and nested calls, that may fail at any point, and that ends only the trials that it opens. If it ends the one that it was given too, the same trials are still open afterward. That you get the function's own answer or failure is only tested, as is a function that ends one of your earlier trials.
+- **`in_trial`** leaves open exactly the trials that were open before it. If the function fails, or you chose `:undo`, the history and the present are exactly what they were before the call. Otherwise they're what the function made them, less the trials that it left open. That's proved for a function that makes any run of amendments, forgetting, trials by hand and nested calls, that may fail at any point, and that ends only the trials that it opens. If it ends the one that it was given too, the same trials are still open afterward. That you get the function's own answer or failure is only tested, as is a function that ends one of your earlier trials. None of these rules covers a function that assigns another queue to the one that it was given.
 - **A difference** lists exactly the entries that the present queue has gained and lost since the trial opened, once each and in the order above. An undo lists in the same way what it made enter and leave.
 - **Forgetting** leaves the same entries in the present queue, with the same ids and in the same order. The history is then exactly their insertions, in their old order, and the call returns how many operations it dropped. Each of those has an unknown id.
 - **Queries.** `size` counts the present items, which is the number of insertions less the number of removals. `has` says whether an item is one of them, and `min` returns the next to be removed. `entries` lists them all, least first, with equal ones earliest first.
