@@ -1,13 +1,9 @@
 import random
 import ./leaf { sealed_size }
 import ./internal/steps { Action }
-
-// Many items tie under this order, and can still be told apart.
-fn by_tens(a: Int, b: Int) -> Bool { a / 10 < b / 10 }
+import ./tests/helpers { by_tens, less }
 
 fn order() -> Order<Int> { Order { before: by_tens } }
-
-fn less(a: Int, b: Int) -> Bool { a < b }
 
 fn times() -> Order<Int> { Order { before: less } }
 

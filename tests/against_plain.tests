@@ -2,10 +2,8 @@
 // each amendment.
 import random
 import retroqueue { Id, RetroQueue }
+import ./helpers { by_tens }
 import ./plain/queue { PlainQueue }
-
-// Times and items are compared by their tens, so that ones that tie can still be told apart.
-fn by_tens(a: Int, b: Int) -> Bool { a / 10 < b / 10 }
 
 type Arrival = in_order | mostly_on_time | newest_first | all_at_once | shuffled
 type Trend = rising | falling | scattered | few | equal

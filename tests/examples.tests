@@ -1,21 +1,8 @@
 import random
-import retroqueue { Change, Id, Refusal, RetroQueue }
+import retroqueue { Id, Refusal, RetroQueue }
 import sim
 import tasks
-
-fn less(a: Int, b: Int) -> Bool { a < b }
-
-fn new_queue() -> RetroQueue<Int, Int> { RetroQueue<Int, Int>.new(less, less) }
-
-fn numbered(number: Int) -> RetroQueue<Int, Int> { RetroQueue<Int, Int>.new(less, less, number) }
-
-// Describes a change by its direction, its item and the time of that item's insertion.
-fn shown(change: Change<Int, Int>) -> Text {
-  match change {
-    :entered(entry) => "+{entry.item} from {entry.id.time}"
-    :left(entry) => "-{entry.item} from {entry.id.time}"
-  }
-}
+import ./helpers { in_a_circle, less, new_queue, shown }
 
 test "a late insertion that a removal takes spares the item that it took before" {
   var queue = new_queue()
@@ -100,7 +87,7 @@ test "a withdrawn id doesn't reach an identical operation that's recorded later"
 }
 
 test "a queue refuses another's id, and keeps its own item" {
-  var milk = numbered(1), eggs = numbered(2)
+  var milk = new_queue(1), eggs = new_queue(2)
   (m, e) = (milk.insert(10, 5).id, eggs.insert(10, 99).id)
   expect eggs.withdraw(m) fails :unknown_id
   expect not eggs.has(m) and eggs.has(e) and eggs.min()?.item == 99
@@ -109,14 +96,14 @@ test "a queue refuses another's id, and keeps its own item" {
 }
 
 test "the ids of two queues differ, and say which they're from" {
-  var milk = numbered(1), eggs = numbered(2)
+  var milk = new_queue(1), eggs = new_queue(2)
   (m, e) = (milk.insert(10, 5).id, eggs.insert(10, 99).id)
   expect m != e and Set.of([m, e]).size == 2
   expect [m, e].map(id => (id.queue_number, id.time)) == [(1, 10), (2, 10)]
 }
 
 test "another queue's id is unknown, even where the queue's own would leave it empty" {
-  var milk = numbered(1), eggs = numbered(2)
+  var milk = new_queue(1), eggs = new_queue(2)
   (m, e) = (milk.insert(10, 5).id, eggs.insert(10, 99).id)
   (r, s) = (milk.remove_min(20).id, eggs.remove_min(20).id)
   expect eggs.withdraw(m) fails :unknown_id
@@ -127,7 +114,7 @@ test "another queue's id is unknown, even where the queue's own would leave it e
 }
 
 test "the ids in a change and from the queries carry the queue's number" {
-  var queue = numbered(7)
+  var queue = new_queue(7)
   a = queue.insert(10, 5).id
   _ = queue.remove_min(30)
   expect queue.insert(20, 3).change is :entered(entry) and entry.item == 5 and entry.id == a
@@ -139,7 +126,7 @@ test "the ids in a change and from the queries carry the queue's number" {
 
 test "any Int will do as a number, and a queue that's given none has 0" {
   numbers: List<Int> = [-1, 1 << 32, Int.min_value(), Int.max_value()]
-  var queues = [new_queue()] + numbers.map(number => numbered(number)), ids = List<Id<Int>>()
+  var queues = [new_queue()] + numbers.map(number => new_queue(number)), ids = List<Id<Int>>()
   for edit queue in queues { ids.push(queue.insert(10, 1).id) }
   expect ids.map(id => id.queue_number) == [0] + numbers
   for own, edit queue in queues {
@@ -150,12 +137,12 @@ test "any Int will do as a number, and a queue that's given none has 0" {
     expect shown(queue.withdraw(ids[own])) == "-1 from 10"
   }
 
-  var unused = numbered(6)
+  var unused = new_queue(6)
   for id in ids { expect unused.withdraw(id) fails :unknown_id }
 }
 
 test "a copy has the same number, and accepts the ids from before it was made" {
-  var original = numbered(3)
+  var original = new_queue(3)
   a = original.insert(10, 5).id
   var copied = copy original
   expect shown(copied.withdraw(a)) == "-5 from 10"
@@ -238,9 +225,6 @@ test "the extremes of a type are ordinary items and times" {
   expect shown(queue.remove_min(high).change) == "-{low} from {high}"
   expect shown(queue.remove_min(low).change) == "-{high} from {low}"
 }
-
-// This is strict, so the queue can't tell that it isn't valid.
-fn in_a_circle(a: Int, b: Int) -> Bool { (a + 1) % 3 == b % 3 }
 
 test "the reported changes add up to the present, even if the comparisons aren't valid" {
   var queue = if each(true, false) {

@@ -1,14 +1,7 @@
 // Examples of forgetting the settled past.
 import random
 import retroqueue { Difference, Entry, Id, RetroQueue }
-
-type Queue = RetroQueue<Int, Int>
-
-fn less(a: Int, b: Int) -> Bool { a < b }
-
-fn new_queue(number: Int = 0) -> Queue { RetroQueue<Int, Int>.new(less, less, number) }
-
-fn items(queue: Queue) -> List<Int> { queue.entries().map(entry => entry.item) }
+import ./helpers { Queue, in_a_circle, items, less, new_queue }
 
 // A queue that holds a's 5 and c's 8, since the removal r took b's 3.
 data Stock { queue: Queue, a: Id<Int>, b: Id<Int>, r: Id<Int>, c: Id<Int> }
@@ -116,9 +109,6 @@ test "what an inner trial forgets stays forgotten, unless the one around it is u
     expect queue.obstacle_to_withdrawal(r) is none and queue.forget() == 2
   }
 }
-
-// This is strict, so the queue can't tell that it isn't valid.
-fn in_a_circle(a: Int, b: Int) -> Bool { (a + 1) % 3 == b % 3 }
 
 test "forgetting leaves just the present items, even if the comparisons aren't valid" {
   var queue =

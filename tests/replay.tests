@@ -1,9 +1,7 @@
 // Compares the queue with a model that replays the whole history after every amendment.
 import random
 import retroqueue { Change, Difference, Ending, Entry, Id, Obstacle, RetroQueue }
-
-// Times and items are compared by their tens, so that ones that tie can still be told apart.
-fn by_tens(a: Int, b: Int) -> Bool { a / 10 < b / 10 }
+import ./helpers { by_tens }
 
 // An operation's number says when it was recorded. A removal has no item.
 data Operation { number: Int, time: Int, item: Int? }

@@ -1,25 +1,6 @@
 // Examples of what's in the way of an amendment, and of trials.
-import retroqueue { Change, Difference, Ending, Entry, Id, RetroQueue, TrialError }
-
-type Queue = RetroQueue<Int, Int>
-
-fn less(a: Int, b: Int) -> Bool { a < b }
-
-fn new_queue(number: Int = 0) -> Queue { RetroQueue<Int, Int>.new(less, less, number) }
-
-fn items(queue: Queue) -> List<Int> { queue.entries().map(entry => entry.item) }
-
-fn shown(change: Change<Int, Int>) -> Text {
-  match change {
-    :entered(entry) => "+{entry.item}"
-    :left(entry) => "-{entry.item}"
-  }
-}
-
-fn listed(difference: Difference<Int, Int>) -> Text {
-  entered = difference.entered.map(entry => "+{entry.item}")
-  (entered + difference.left.map(entry => "-{entry.item}")).join(" ")
-}
+import retroqueue { Difference, Ending, Entry, Id, TrialError }
+import ./helpers { Queue, items, listed, new_queue, shown }
 
 // A queue that runs empty twice. p is its first insertion, and r, s and t are its removals.
 data Router { queue: Queue, p: Id<Int>, r: Id<Int>, s: Id<Int>, t: Id<Int> }
@@ -73,8 +54,8 @@ test "an item that enters and leaves again isn't in the difference" {
   var queue = original
   queue.open_trial()
   expect queue.withdraw(p) fails :empty_queue
-  expect shown(queue.withdraw(s)) == "+6" and listed(queue.trial_difference()) == "+6"
-  expect shown(queue.withdraw(p)) == "-6" and listed(queue.trial_difference()) == ""
+  expect shown(queue.withdraw(s)) == "+6 from 2" and listed(queue.trial_difference()) == "+6"
+  expect shown(queue.withdraw(p)) == "-6 from 2" and listed(queue.trial_difference()) == ""
   queue.keep_trial()
   expect queue.withdraw(p) fails :unknown_id
   expect queue.keep_trial() fails :no_trial
@@ -98,7 +79,7 @@ test "an undo puts an operation back with its old id, and its old place among eq
   var queue = new_queue()
   (a, b, r) = (queue.insert(1, 3).id, queue.insert(1, 9).id, queue.remove_min(1).id)
   queue.open_trial()
-  expect shown(queue.withdraw(a)) == "-9" and listed(queue.trial_difference()) == "-9"
+  expect shown(queue.withdraw(a)) == "-9 from 1" and listed(queue.trial_difference()) == "-9"
   expect listed(queue.undo_trial()) == "+9"
   expect queue.entries() == [Entry { id: b, item: 9 }]
   expect queue.withdraw(r) == :entered(Entry { id: a, item: 3 })
@@ -121,8 +102,8 @@ test "a packet can be lost once the send that's in its way is withdrawn" {
   expect queue.withdraw(p) fails :empty_queue
   expect queue.obstacle_to_withdrawal(p) == s
   queue.open_trial()
-  expect shown(queue.withdraw(s)) == "+6" and queue.obstacle_to_withdrawal(p) is none
-  expect shown(queue.withdraw(p)) == "-6" and listed(queue.trial_difference()) == ""
+  expect shown(queue.withdraw(s)) == "+6 from 2" and queue.obstacle_to_withdrawal(p) is none
+  expect shown(queue.withdraw(p)) == "-6 from 2" and listed(queue.trial_difference()) == ""
   expect listed(queue.undo_trial()) == ""
   expect items(queue) == [9] and queue.obstacle_to_withdrawal(p) == s
 }
@@ -135,13 +116,13 @@ test "a correction is undone if its second half is refused, and kept if it isn't
   s = queue.remove_min(30).id
 
   queue.open_trial()
-  expect shown(queue.insert(35, 5).change) == "+5"
+  expect shown(queue.insert(35, 5).change) == "+5 from 35"
   expect queue.withdraw(a) fails :empty_queue
   expect listed(queue.undo_trial()) == "-5"
 
   queue.open_trial()
   d = queue.insert(25, 5)
-  expect shown(d.change) == "+8" and shown(queue.withdraw(a)) == "-8"
+  expect shown(d.change) == "+8 from 10" and shown(queue.withdraw(a)) == "-8 from 10"
   queue.keep_trial()
   expect queue.withdraw(a) fails :unknown_id
   expect queue.withdraw(s) == :entered(Entry { id: d.id, item: 5 })
@@ -160,7 +141,7 @@ test "what an inner trial keeps is undone with the one around it" {
   expect listed(queue.trial_difference()) == "+2 +3 -1"
 
   queue.open_trial()
-  expect shown(queue.remove_min(4).change) == "-2"
+  expect shown(queue.remove_min(4).change) == "-2 from 3"
   expect listed(queue.undo_trial()) == "+2"
   expect listed(queue.undo_trial()) == "+1 -2 -3"
   expect queue.undo_trial() fails :no_trial
@@ -259,7 +240,7 @@ test "a correction that's run in a trial is made whole or not at all" {
   correct(edit queue, a, 1, 7)
   expect queue.is_empty() and queue.open_trial_count() == 0
   expect queue.withdraw(a) fails :unknown_id
-  expect shown(queue.withdraw(r)) == "+7"
+  expect shown(queue.withdraw(r)) == "+7 from 1"
 }
 
 data Spoiled { lot: Text }
@@ -300,7 +281,7 @@ test "what an inner function forgets and keeps comes back when the outer one fai
     outer.withdraw(r)
   }) fails :unknown_id
 
-  expect queue.open_trial_count() == 0 and shown(queue.withdraw(r)) == "+3"
+  expect queue.open_trial_count() == 0 and shown(queue.withdraw(r)) == "+3 from 2"
 }
 
 test "if a function ends the trial that it was given, no earlier one ends in its place" {
