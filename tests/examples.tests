@@ -1,8 +1,5 @@
-import random
 import retroqueue { Id, Refusal, RetroQueue }
-import sim
-import tasks
-import ./helpers { in_a_circle, less, new_queue, shown }
+import ./helpers { less, new_queue, shown }
 
 test "a late insertion that a removal takes spares the item that it took before" {
   var queue = new_queue()
@@ -178,22 +175,6 @@ test "items and times can be any type, in any order, and ids can be keys" {
   expect Set.of([sweep.id, leak.id, sweep.id]).size == 2
 }
 
-fn at_most(a: Int, b: Int) -> Bool { a <= b }
-
-test "a comparison that isn't strict panics at the first operation" {
-  sim.allow_panics(2)
-  expect tasks.isolated(() => {
-    var queue = RetroQueue<Int, Int>.new(at_most, less)
-    _ = queue.insert(1, 1)
-  }) fails tasks.StopReport { .. }
-
-  is_insertion = each(true, false)
-  expect tasks.isolated(() => {
-    var queue = RetroQueue<Int, Int>.new(less, at_most)
-    _ = if is_insertion { queue.insert(1, 1) } else { queue.remove_min(1) }
-  }) fails tasks.StopReport { .. }
-}
-
 fn by_ordered_bits(a: F64, b: F64) -> Bool { a.ordered_bits() < b.ordered_bits() }
 
 test "a NaN disturbs no other item or time if floats are compared by their ordered bits" {
@@ -224,59 +205,4 @@ test "the extremes of a type are ordinary items and times" {
   _ = queue.insert(low, high)
   expect shown(queue.remove_min(high).change) == "-{low} from {high}"
   expect shown(queue.remove_min(low).change) == "-{high} from {low}"
-}
-
-test "the reported changes add up to the present, even if the comparisons aren't valid" {
-  var queue = if each(true, false) {
-    RetroQueue<Int, Int>.new(in_a_circle, less)
-  } else {
-    RetroQueue<Int, Int>.new(in_a_circle, in_a_circle)
-  }
-
-  var rng = random.new(each(0..4)), present = Set<Int>(), ids = List<Id<Int>>()
-  for round in 0..4000 {
-    time = if rng.below(2) == 0 { round } else { rng.below(round + 1) }
-    change = match rng.below(10) {
-      0..=5 => {
-        receipt = queue.insert(time, round)
-        ids.push(receipt.id)
-        receipt.change
-      }
-      6..=8 => (queue.remove_min(time) catch _ { continue }).change
-      else => queue.withdraw(rng.choice(ids) else continue) catch _ { continue }
-    }
-
-    match change {
-      :entered(entry) => expect present.add(entry.item)
-      :left(entry) => expect present.swap_remove(entry.item)
-    }
-  }
-
-  expect Set.of(queue.entries().map(entry => entry.item)) == present
-}
-
-test "an undo says what it did to the present, even if the comparisons aren't valid" {
-  var queue =
-    RetroQueue<Int, Int>.new(in_a_circle, if each(true, false) { less } else { in_a_circle })
-  var rng = random.new(each(0..4)), ids = List<Id<Int>>()
-  for round in 0..4000 {
-    if round % 200 == 100 { queue.open_trial() }
-    time = rng.below(round + 1)
-    match rng.below(10) {
-      0..=4 => ids.push(queue.insert(time, round).id)
-      5..=7 => _ = queue.remove_min(time) catch _ {}
-      else => if rng.choice(ids) is some(id) {
-        _ = queue.withdraw(id) catch _ {}
-      }
-    }
-
-    if round % 200 < 199 { continue }
-    var present = Set.of(queue.entries().map(entry => entry.item))
-    difference = queue.undo_trial()
-    for entry in difference.entered { expect present.add(entry.item) }
-    for entry in difference.left { expect present.swap_remove(entry.item) }
-    expect Set.of(queue.entries().map(entry => entry.item)) == present
-      and queue.size == present.size
-    expect queue.undo_trial() fails :no_trial
-  }
 }

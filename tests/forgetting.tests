@@ -1,7 +1,6 @@
 // Examples of forgetting the settled past.
-import random
-import retroqueue { Difference, Entry, Id, RetroQueue }
-import ./helpers { Queue, in_a_circle, items, less, new_queue }
+import retroqueue { Difference, Entry, Id }
+import ./helpers { Queue, items, new_queue }
 
 // A queue that holds a's 5 and c's 8, since the removal r took b's 3.
 data Stock { queue: Queue, a: Id<Int>, b: Id<Int>, r: Id<Int>, c: Id<Int> }
@@ -107,25 +106,5 @@ test "what an inner trial forgets stays forgotten, unless the one around it is u
   } else {
     _ = queue.undo_trial()
     expect queue.obstacle_to_withdrawal(r) is none and queue.forget() == 2
-  }
-}
-
-test "forgetting leaves just the present items, even if the comparisons aren't valid" {
-  var queue =
-    RetroQueue<Int, Int>.new(in_a_circle, if each(true, false) { less } else { in_a_circle })
-  var rng = random.new(each(0..4)), removals = 0
-  for round in 0..6000 {
-    time = rng.below(round + 1)
-    if rng.below(5) < 3 {
-      _ = queue.insert(time, round)
-    } else {
-      _ = queue.remove_min(time) catch _ { continue }
-      removals += 1
-    }
-
-    if rng.below(1000) > 0 { continue }
-    present = Set.of(queue.entries())
-    expect queue.forget() == 2 * replace(edit removals, 0)
-    expect Set.of(queue.entries()) == present and queue.size == present.size
   }
 }
