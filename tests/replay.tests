@@ -251,14 +251,18 @@ fn Harness.call(edit self, call: Call) {
   }
 }
 
+// Undoes the open trials, and tries to withdraw every operation. One that's back in the wrong place
+// may only show once others are withdrawn.
+fn Harness.unwind(edit self) {
+  while not @saved.is_empty() { @undo_trial() }
+  for number in 0..@ids.size { @withdraw(number) }
+}
+
 test "any trials agree with a replay" (amendments: List<Amendment>, calls: List<Call>) {
   var harness = Harness { queue: RetroQueue<Int, Int>.new(by_tens, by_tens, 7) }
   for amendment in amendments { harness.amend(amendment) }
   for call in calls { harness.call(call) }
-  while not harness.saved.is_empty() { harness.undo_trial() }
-
-  // An operation that's back in the wrong place may only show once others are withdrawn.
-  for number in 0..harness.ids.size { harness.withdraw(number) }
+  harness.unwind()
 }
 
 fn Harness.refuse(edit self, others_ids: [Id<Int>]) {
@@ -355,53 +359,62 @@ test "functions that open and end trials as they please agree with a replay" {
   }
 }
 
-// With few removals the queue is long, and with many it's often empty and amendments are refused.
-test "a long history agrees with a replay" {
-  (removal_share, spread) = (each(20, 40, 60), each(30, 10_000))
-  var harness = Harness {}, rng = random.new(removal_share + spread)
-  for _ in 0..400 {
-    if rng.below(5) == 0 {
-      harness.withdraw(rng.below(harness.ids.size + 1))
-    } else if rng.below(100) < removal_share {
-      harness.record(rng.below(spread), none)
+// How often each kind of call is drawn, relative to the others.
+data Mix { records: Int, withdrawals: Int = 0, opens: Int = 0, keeps: Int = 0, undos: Int = 0 }
+
+type LongHistory {
+  // The percentage of records that are removals. With few the queue is long, and with many it's
+  // often empty and amendments are refused.
+  removal_share: Int,
+  spread: Int,  // Times and items are below this, so with a small one they mostly tie.
+  rng: random.Rng,
+  harness: Harness = Harness {},
+}
+
+fn LongHistory.new(removal_share: Int, spread: Int) -> LongHistory {
+  LongHistory { removal_share, spread, rng: random.new(removal_share + spread) }
+}
+
+fn LongHistory.draw(edit self, rounds: Int, mix: Mix) {
+  withdrawals_end = mix.records + mix.withdrawals
+  opens_end = withdrawals_end + mix.opens
+  keeps_end = opens_end + mix.keeps
+  for _ in 0..rounds {
+    drawn = @rng.below(keeps_end + mix.undos)
+    if drawn < mix.records {
+      is_removal = @rng.below(100) < @removal_share
+      @harness.record(@rng.below(@spread), if is_removal { none } else { @rng.below(@spread) })
+    } else if drawn < withdrawals_end {
+      @harness.withdraw(@rng.below(@harness.ids.size + 1))
+    } else if drawn < opens_end {
+      @harness.open_trial()
+    } else if drawn < keeps_end {
+      @harness.keep_trial()
     } else {
-      harness.record(rng.below(spread), rng.below(spread))
+      @harness.undo_trial()
     }
   }
 }
 
-// These are long enough to fill several leaves, and their times mostly tie.
+test "a long history agrees with a replay" {
+  var history = LongHistory.new(each(20, 40, 60), each(30, 10_000))
+  history.draw(400, Mix { records: 4, withdrawals: 1 })
+}
+
+// It's long enough to fill several leaves before its first trial.
 test "a long history with trials agrees with a replay" {
-  (removal_share, spread) = (each(20, 45, 60), each(30, 300))
-  var harness = Harness {}, rng = random.new(removal_share + spread)
-  for round in 0..400 {
-    match rng.below(if round < 150 { 10 } else { 25 }) {
-      0..=9 if rng.below(100) < removal_share => harness.record(rng.below(spread), none)
-      0..=9 => harness.record(rng.below(spread), rng.below(spread))
-      10..=19 => harness.withdraw(rng.below(harness.ids.size + 1))
-      20 | 21 => harness.open_trial()
-      22 => harness.keep_trial()
-      else => harness.undo_trial()
-    }
-  }
+  var history = LongHistory.new(each(20, 45, 60), each(30, 300))
+  history.draw(150, Mix { records: 10 })
+  history.draw(250, Mix { records: 10, withdrawals: 10, opens: 2, keeps: 1, undos: 2 })
 }
 
 // It forgets both in and out of trials, and seldom enough that several leaves have filled.
 test "a long history that forgets agrees with a replay" {
-  (removal_share, spread) = (each(20, 45, 60), each(30, 300))
-  var harness = Harness {}, rng = random.new(removal_share + spread)
+  var history = LongHistory.new(each(20, 45, 60), each(30, 300))
   for round in 1..=450 {
-    if round % 150 == 0 { harness.forget() }
-    match rng.below(50) {
-      0..=39 if rng.below(100) < removal_share => harness.record(rng.below(spread), none)
-      0..=39 => harness.record(rng.below(spread), rng.below(spread))
-      40..=45 => harness.withdraw(rng.below(harness.ids.size + 1))
-      46 | 47 => harness.open_trial()
-      48 => harness.keep_trial()
-      else => harness.undo_trial()
-    }
+    if round % 150 == 0 { history.harness.forget() }
+    history.draw(1, Mix { records: 40, withdrawals: 6, opens: 2, keeps: 1, undos: 1 })
   }
 
-  while not harness.saved.is_empty() { harness.undo_trial() }
-  for number in 0..harness.ids.size { harness.withdraw(number) }
+  history.harness.unwind()
 }
