@@ -108,3 +108,12 @@ test "what an inner trial forgets stays forgotten, unless the one around it is u
     expect queue.obstacle_to_withdrawal(r) is none and queue.forget() == 2
   }
 }
+
+test "what a function forgets stays forgotten if its trial is kept" {
+  var queue = new_queue()
+  (a, b, r) = (queue.insert(1, 5).id, queue.insert(2, 3).id, queue.remove_min(3).id)
+  expect queue.in_trial(:keep, (edit trial) => trial.forget()) == 2
+  expect queue.open_trial_count() == 0
+  for id in [r, b] { expect queue.withdraw(id) fails :unknown_id }
+  expect queue.withdraw(a) == :left(Entry { id: a, item: 5 })
+}

@@ -1,6 +1,6 @@
 // Examples with unusual items and times, such as records, texts, floats and the extremes of Int.
-import retroqueue { RetroQueue }
-import ./helpers { less, new_queue, shown }
+import retroqueue { Entry, RetroQueue }
+import ./helpers { Queue, less, new_queue, shown }
 
 data Job { name: Text, urgency: Int }
 
@@ -15,6 +15,19 @@ test "items and times can be any type, in any order, and ids can be keys" {
   leak = queue.insert("2027-01-05", Job { name: "fix the leak", urgency: 9 })
   expect queue.entries().map(entry => entry.item.name) == ["sweep"]
   expect Set.of([sweep.id, leak.id, sweep.id]).size == 2
+}
+
+fn greater(a: Int, b: Int) -> Bool { a > b }
+
+test "if times are compared by >, a greater one is earlier" {
+  var queue = Queue.new(less, greater)
+  (a, r) = (queue.insert(30, 5).id, queue.remove_min(20).id)
+  expect queue.obstacle_to_removal(40) == :itself and queue.obstacle_to_removal(25) == :removal(r)
+  expect queue.insert(25, 3).change == :entered(Entry { id: a, item: 5 })
+  queue.open_trial()
+  (later, earlier) = (queue.insert(10, 7).id, queue.insert(15, 7).id)
+  expect queue.trial_difference().entered.map(entry => entry.id) == [earlier, later]
+  expect queue.entries().map(entry => (entry.item, entry.id.time)) == [(5, 30), (7, 15), (7, 10)]
 }
 
 fn by_ordered_bits(a: F64, b: F64) -> Bool { a.ordered_bits() < b.ordered_bits() }

@@ -108,6 +108,21 @@ test "a packet can be lost once the send that's in its way is withdrawn" {
   expect items(queue) == [9] and queue.obstacle_to_withdrawal(p) == s
 }
 
+test "what's in the way follows a trial's amendments, and its undo" {
+  var queue = new_queue()
+  p = queue.insert(1, 4).id
+  _ = queue.insert(2, 6)
+  _ = queue.remove_min(3)
+  s = queue.remove_min(5).id
+  n = queue.insert(4, 9)
+  expect shown(n.change) == "+9 from 4" and queue.obstacle_to_withdrawal(p) is none
+  queue.open_trial()
+  _ = queue.withdraw(n.id)
+  expect queue.obstacle_to_withdrawal(p) == s
+  expect listed(queue.undo_trial()) == "+9"
+  expect queue.obstacle_to_withdrawal(p) is none
+}
+
 test "a correction is undone if its second half is refused, and kept if it isn't" {
   var queue = new_queue()
   a = queue.insert(10, 5).id
@@ -333,4 +348,51 @@ test "a copy that a function makes has its trial, which only the original's call
   expect original.open_trial_count() == 0 and original.is_empty()
   copied.in_trial(:keep, (edit trial) => _ = trial.insert(2, 9))
   expect copied.open_trial_count() == 1 and listed(copied.undo_trial()) == "-8 -9"
+}
+
+test "an id that an inner function keeps is gone for good once the outer one is undone" {
+  var queue = new_queue()
+  a = queue.insert(1, 5).id
+  (b, difference) = queue.in_trial(:undo, (edit outer) => {
+    _ = outer.withdraw(a)
+    kept = outer.in_trial(:keep, (edit inner) => inner.insert(1, 5).id)
+    (kept, outer.trial_difference())
+  })
+
+  expect difference
+    == Difference { entered: [Entry { id: b, item: 5 }], left: [Entry { id: a, item: 5 }] }
+  c = queue.insert(1, 5).id
+  expect c != b
+  expect queue.withdraw(b) fails :unknown_id
+  expect queue.entries() == [Entry { id: a, item: 5 }, Entry { id: c, item: 5 }]
+}
+
+test "a function's failure doesn't undo what it kept in another queue" {
+  var first = new_queue(0), second = new_queue(2)
+  _ = first.insert(1, 5)
+  b = second.insert(1, 9).id
+  expect first.in_trial(:keep, (edit trial) => {
+    _ = trial.remove_min(2)
+    second.in_trial(:keep, (edit other) => _ = other.insert(2, 5))
+    trial.withdraw(b)
+  }) fails :unknown_id
+
+  expect items(first) == [5] and items(second) == [5, 9]
+  expect first.open_trial_count() == 0 and second.open_trial_count() == 0
+}
+
+test "what a function amends after undoing its own trial stays, even if it fails" {
+  var queue = new_queue()
+  _ = queue.insert(1, 5)
+  queue.open_trial()
+  _ = queue.insert(2, 6)
+  expect queue.in_trial(:keep, (edit trial) => {
+    _ = trial.insert(3, 7)
+    _ = trial.undo_trial()
+    _ = trial.insert(4, 8)
+    fail Spoiled { lot: "A" }
+  }) fails Spoiled { lot: "A" }
+
+  expect queue.open_trial_count() == 1 and items(queue) == [5, 6, 8]
+  expect listed(queue.undo_trial()) == "-6 -8"
 }
