@@ -7,7 +7,9 @@ import pathlib
 import subprocess
 import sys
 
-SHAPES = ["in_order", "all_at_once", "all_tied", "newest_first", "shuffled", "often_empty"]
+from shapes import shapes
+
+SHAPES = shapes()
 LENGTH = 40_000  # Its tree has three levels of branches.
 
 # For each doubling of the history: the comparisons of a call, or of each item that it lists. Each

@@ -7,22 +7,25 @@ import math
 import subprocess
 import sys
 
-ON_TIME_SHAPES = ["in_order", "all_at_once", "all_tied"]
-SHAPES = ON_TIME_SHAPES + ["newest_first", "shuffled", "often_empty"]
-KINDS = ["record", "withdraw", "ask", "what_if", "in_trial", "forget"]
+from shapes import shapes
+
+SHAPES, ON_TIME_SHAPES = shapes(), shapes("shape.is_on_time")
 LENGTHS = [1_000, 8_000, 64_000]  # Their trees have one, two and three levels of branches.
 AMENDMENTS = 500
 BALLAST = 3
 
-# For each doubling of the history: the work of an average amendment, and its comparisons. Each is
-# about half as much again as the most that was counted.
-LIMITS = (2000, 6)
-ON_TIME_LIMITS = (400, 1.5)
-# The same for a question about what's in the way, and for a trial of one amendment with its undo.
-OTHER_LIMITS = {"ask": (400, 2.2), "what_if": (3800, 11)}
-OTHER_LIMITS["in_trial"] = OTHER_LIMITS["what_if"]
-# The same for one call that forgets, for each operation in the history.
-OTHER_LIMITS["forget"] = (1250, 1.1)
+# Each row is a method of Load, the shapes that it's tried on, and limits on its average work and
+# comparisons for each doubling of the history. Each is about half as much again as the most that
+# was counted. `forget` is called once, so its average is over the operations in the history.
+LIMITS = [
+    ("record", ON_TIME_SHAPES, 400, 1.5),
+    ("record", [shape for shape in SHAPES if shape not in ON_TIME_SHAPES], 2000, 6),
+    ("withdraw", SHAPES, 2000, 6),
+    ("ask", SHAPES, 400, 2.2),
+    ("what_if", SHAPES, 3800, 11),
+    ("in_trial", SHAPES, 3800, 11),
+    ("forget", SHAPES, 1250, 1.1),
+]
 
 
 def works(*lines):
@@ -49,12 +52,11 @@ def measure(shape, length, kind):
 
 
 failures = 0
-for shape, length, kind in itertools.product(SHAPES, LENGTHS, KINDS):
-    counts = [round(count / math.log2(length), 1) for count in measure(shape, length, kind)]
-    is_on_time = kind == "record" and shape in ON_TIME_SHAPES
-    limits = ON_TIME_LIMITS if is_on_time else OTHER_LIMITS.get(kind, LIMITS)
-    is_cheap = all(0 < count <= limit for count, limit in zip(counts, limits))
-    failures += not is_cheap
-    print("ok:" if is_cheap else f"OVER {limits}:", kind, shape, length, counts)
+for kind, tried, *limits in LIMITS:
+    for shape, length in itertools.product(tried, LENGTHS):
+        counts = [round(count / math.log2(length), 1) for count in measure(shape, length, kind)]
+        is_cheap = all(0 < count <= limit for count, limit in zip(counts, limits))
+        failures += not is_cheap
+        print("ok:" if is_cheap else f"OVER {limits}:", kind, shape, length, counts)
 
 sys.exit(failures > 0)

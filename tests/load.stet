@@ -2,7 +2,15 @@
 import random
 import retroqueue { Id, RetroQueue }
 
-pub type Shape = in_order | newest_first | all_at_once | shuffled | all_tied | often_empty
+// A record is on time if none before it has a later time.
+pub table Shape | is_on_time: Bool {
+  in_order      | true
+  all_at_once   | true
+  all_tied      | true
+  newest_first  | false
+  shuffled      | false
+  often_empty   | false
+}
 
 // A comparison can't keep a count, so this one does extra work, which shows in the total.
 pub fn less(a: Int, b: Int, ballast: Size) -> Bool {
