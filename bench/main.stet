@@ -2,12 +2,11 @@
 // orders, and checks each result against a replay with a heap.
 import random
 import retroqueue { Id, RetroQueue }
+import ./measure { check, less }
 
 type Arrival = in_order | newest_first | all_at_once | shuffled
 
 data Operation { id: Id<Int>, item: Int? }
-
-fn less(a: Int, b: Int) -> Bool { a < b }
 
 // The operations have to be in the order they were recorded.
 fn replay(operations: [Operation]) -> List<Int> {
@@ -23,10 +22,8 @@ fn replay(operations: [Operation]) -> List<Int> {
   heap.into_list().sorted()
 }
 
-fn check(queue: RetroQueue<Int, Int>, operations: [Operation]) {
-  if queue.entries().map(entry => entry.item) != replay(operations) {
-    panic("the queue differs from a replay")
-  }
+fn matches_replay(queue: RetroQueue<Int, Int>, operations: [Operation]) -> Bool {
+  queue.entries().map(entry => entry.item) == replay(operations)
 }
 
 fn nanoseconds_each(since: MonotonicTime, count: Size) -> Int {
@@ -59,7 +56,7 @@ fn run(arrival: Arrival, length: Size) {
   }
 
   recording = nanoseconds_each(started, length)
-  check(queue, operations)
+  check(matches_replay(queue, operations))
 
   // Withdraws every other operation, in random order.
   var chosen = List.filled_by(length.ceil_div(2), i => 2 * i), is_gone = List.filled(length, false)
@@ -76,7 +73,7 @@ fn run(arrival: Arrival, length: Size) {
     if not is_gone[at] { rest.push(operation) }
   }
 
-  check(queue, rest)
+  check(matches_replay(queue, rest))
   Console.print("{arrival.name}: {recording} ns to record, {withdrawing} ns to withdraw")
 }
 

@@ -1,20 +1,14 @@
 // Records ten million operations on a queue that never holds more than 1,001 items, forgets
 // regularly, and checks each answer.
 import retroqueue { RetroQueue }
+import ./measure { check, less, report }
 
 const items = 5_000_000
 const in_stock = 1000
 const items_between_stock_takes = 100_000
 
-fn less(a: Int, b: Int) -> Bool { a < b }
-
-fn check(is_right: Bool) {
-  if not is_right { panic("an answer is wrong") }
-}
-
-fn main() {
+fn record_and_forget() {
   var queue = RetroQueue<Int, Int>.new(less, less)
-  started = Clock.monotonic()
   for i in 0..items {
     _ = queue.insert(2 * i, i)
     if i >= in_stock { _ = queue.remove_min(2 * i + 1) }
@@ -25,7 +19,8 @@ fn main() {
 
   last = List.filled_by(in_stock, at => items - in_stock + at)
   check(queue.entries().map(entry => entry.item) == last)
-  Console.print(
-    "Ten million operations, forgotten as they go: {(Clock.monotonic() - started).ms()} ms"
-  )
+}
+
+fn main() {
+  report("Ten million operations, forgotten as they go", record_and_forget)
 }

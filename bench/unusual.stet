@@ -2,12 +2,11 @@
 // to copy. It prints a digest of each one's answers, so that two builds can be compared.
 import random
 import retroqueue { Id, RetroQueue }
+import ./measure { less, report_digest }
 
 data Packet { priority: Int, payload: List<u8> }
 
 fn is_more_urgent(a: Packet, b: Packet) -> Bool { a.priority < b.priority }
-
-fn less(a: Int, b: Int) -> Bool { a < b }
 
 fn alphabetical(a: Text, b: Text) -> Bool { a < b }
 
@@ -35,15 +34,9 @@ fn amend<Item: Owned + Copy, Time: Owned + Copy>(
   ids.count(id => queue.has(id))
 }
 
-fn report(load: Str, run: fn() -> Int) {
-  started = Clock.monotonic()
-  digest = run()
-  Console.print("{load}: {(Clock.monotonic() - started).ms()} ms, digest {digest}")
-}
-
 fn main() {
   var rng = random.new(1)
-  report("300,000 queues of 4 amendments", () => {
+  report_digest("300,000 queues of 4 amendments", () => {
     var total = 0
     for _ in 0..300_000 {
       total += amend(RetroQueue<Int, Int>.new(less, less), 4, edit rng, n => n, n => n)
@@ -52,7 +45,7 @@ fn main() {
     total
   })
 
-  report("100,000 queues of 4 amendments, with texts", () => {
+  report_digest("100,000 queues of 4 amendments, with texts", () => {
     var total = 0
     for _ in 0..100_000 {
       queue = RetroQueue<Text, Text>.new(alphabetical, alphabetical)
@@ -62,12 +55,12 @@ fn main() {
     total
   })
 
-  report("300,000 amendments, with texts", () => {
+  report_digest("300,000 amendments, with texts", () => {
     queue = RetroQueue<Text, Text>.new(alphabetical, alphabetical)
     amend(queue, 300_000, edit rng, n => n.zero_pad(30), n => n.zero_pad(30))
   })
 
-  report("300,000 amendments, with 1.5 KB packets", () => {
+  report_digest("300,000 amendments, with 1.5 KB packets", () => {
     queue = RetroQueue<Packet, Int>.new(is_more_urgent, less)
     amend(
       queue,

@@ -1,9 +1,8 @@
 // Times what-ifs on a history of a million operations, and checks each of their answers.
 import retroqueue { Change, Id, RetroQueue }
+import ./measure { check, less, report }
 
 const packets = 500_000
-
-fn less(a: Int, b: Int) -> Bool { a < b }
 
 // Each packet is sent before the next arrives, so any loss leaves its own send with an empty queue.
 type Router {
@@ -71,16 +70,6 @@ fn Router.send_nothing(edit self) {
   for id in @sends { _ = @queue.withdraw(id) }
   check(@queue.trial_difference().entered.map(entry => entry.id) == @arrivals)
   check(@queue.undo_trial().left.map(entry => entry.id) == @arrivals)
-}
-
-fn check(is_right: Bool) {
-  if not is_right { panic("an answer is wrong") }
-}
-
-fn report<E>(load: Str, run: fn() fails E) fails E {
-  started = Clock.monotonic()
-  run()
-  Console.print("{load}: {(Clock.monotonic() - started).ms()} ms")
 }
 
 fn main() {
