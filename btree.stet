@@ -9,21 +9,21 @@ part proofs/btree_spans
 
 import masks { bitmask_x16, bitmask_x32 }
 import cpu/simd512
-import ./internal/local { Entry, Id }
-import ./internal/bits { Lane, Side, is_set, nearest_bit }
 import ./ids { Ids, precedes }
+import ./internal/bits { Lane, Side, is_set, nearest_bit }
+import ./internal/local { Entry, Id }
+import ./internal/steps { Fate, Order, Step, has_fate, is_closer, refated }
 import ./leaf {
   Edit, Effect, Leaf, leaf_capacity, leaf_has_best, leaf_has_ids, leaf_has_levels, leaf_is_listed,
   sealed_size, slot_bits,
 }
-import ./internal/levels { is_lowest, level }
-import ./internal/runs {
+import ./tournament { Child, Tournament, beats_the_rest, child_bits, fanout, is_best }
+import ./proofs/method/levels { is_lowest, level }
+import ./proofs/method/runs {
   has_entry, has_item, has_label, is_listing, listings_join, nothing_to_list, is_nearest, is_part,
   is_pick, lacks, levels_in_part, nearest_in_part, never_meets, outdoes, outdoes_in_turn,
   pick_in_part, pick_of_both,
 }
-import ./internal/steps { Fate, Order, Step, has_fate, is_closer, refated }
-import ./tournament { Child, Tournament, beats_the_rest, child_bits, fanout, is_best }
 
 // The way to a step or a gap, with a digit for the child at each branch and a last one for the
 // slot. Places compare as their steps do, and last until a step is added or removed. There are

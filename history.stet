@@ -9,27 +9,27 @@
 part proofs/history
 
 import cpu/simd512
-import ./internal/local { Entry, Id, Serial }
 import ./btree {
   Node, Pick, Place, Span, belongs_at, closer, history_is_full, is_in_order, is_unused, last_place,
   owns_serial, precedes_in_turn, slot_of,
 }
 import ./ids { comes_before, precedes }
-import ./internal/amendments {
+import ./internal/bits { Lane }
+import ./internal/local { Entry, Id, Serial }
+import ./internal/steps { Fate, Order, Step, goes_first, has_fate, inserted, is_closer, refated }
+import ./leaf { Edit, Leaf, sealed_size }
+import ./proofs/method/amendments {
   is_consistent, is_level, is_taken, is_taken_at, outlasts_all, settles,
 }
-import ./internal/bits { Lane }
-import ./internal/exchange
-import ./internal/levels { first_bridge, is_lowest, last_bridge, level }
-import ./internal/pairs { falls_short, is_pair_withdrawn, partner }
-import ./internal/replay { keeps_one_more, present, starves }
-import ./internal/runs {
+import ./proofs/method/exchange
+import ./proofs/method/levels { first_bridge, is_lowest, last_bridge, level }
+import ./proofs/method/pairs { falls_short, is_pair_withdrawn, partner }
+import ./proofs/method/replay { keeps_one_more, present, starves }
+import ./proofs/method/runs {
   has_entry, has_item, has_label, is_listing, is_nearest, is_part, is_pick, lacks, levels_in_part,
   never_meets, outdoes, pick_in_part, pick_of_both,
 }
-import ./internal/settled { is_fair }
-import ./leaf { Edit, Leaf, sealed_size }
-import ./internal/steps { Fate, Order, Step, goes_first, has_fate, inserted, is_closer, refated }
+import ./proofs/method/settled { is_fair }
 
 // The place of the tail's first step.
 const tail_place: Place = last_place + 1

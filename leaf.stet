@@ -5,20 +5,20 @@
 part proofs/leaf
 
 import masks { bitmask_x64 }
-import ./internal/local { Entry, Id }
+import ./ids { Ids }
 import ./internal/bits {
   Lane, Side, below, first_bit, is_set, last_bit, nearest_bit, with_bit, without_bit,
 }
-import ./ids { Ids }
-import ./internal/levels {
-  is_lowest, level, levels_of_inserted, levels_of_part, levels_of_refated, levels_without,
-}
-import ./internal/replay { present }
-import ./internal/runs {
-  has_entry, has_in_turn, has_item, has_label, is_listing, is_nearest, is_pick, never_meets,
-}
+import ./internal/local { Entry, Id }
 import ./internal/steps {
   Fate, Order, Step, goes_first, has_fate, has_none, inserted, is_closer, refated,
+}
+import ./proofs/method/levels {
+  is_lowest, level, levels_of_inserted, levels_of_part, levels_of_refated, levels_without,
+}
+import ./proofs/method/replay { present }
+import ./proofs/method/runs {
+  has_entry, has_in_turn, has_item, has_label, is_listing, is_nearest, is_pick, never_meets,
 }
 
 internal const slot_bits = 6

@@ -1,6 +1,6 @@
 // This file is only here for its proofs, and the package's users can't import it.
 import ./internal/local
-import ./internal/runs { has_label }
+import ./proofs/method/runs { has_label }
 import ./internal/steps { Order }
 import ./retroqueue {
   Change, Ending, Id, Refusal, RetroQueue, cleared_for_removal, cleared_for_withdrawal,

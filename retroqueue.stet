@@ -7,28 +7,28 @@
 
 pub module
 
-part internal/chronology
-part proofs/clearing
-part proofs/forgetting
-part proofs/undoing
+part proofs/retroqueue_chronology
+part proofs/retroqueue_clearing
+part proofs/retroqueue_forgetting
+part proofs/retroqueue_undoing
 
 import ./btree { Place, Recorded, belongs_at, history_is_full, is_unused, owns_serial }
 import ./history { History, Pair, gap_after_step, located, newest_in_history }
-import ./internal/amendments { is_consistent, settles }
 import ./internal/local { Serial }
-import ./internal/obstacles {
-  in_way_of_removal, in_way_of_withdrawal, removal_can_go, starve_alike,
-}
-import ./internal/runs { has_in_turn, has_label, is_listing }
-import ./internal/replay {
-  have_same_operations, is_obstacle, is_replay_of, keeps_one_more, present, starves,
-}
-import ./internal/settled { settled_is_replay }
 import ./internal/steps { Action, Fate, Order, Step, inserted, is_closest }
 import ./tally { Tally, moves, nothing_tallied, only_change_moves, tallied, tally_is_difference }
 import ./trials {
   Inverse, Standing, Trials, closed, innermost_began, is_amendment, noted, opened, popped, undone,
 }
+import ./proofs/method/amendments { is_consistent, settles }
+import ./proofs/method/obstacles {
+  in_way_of_removal, in_way_of_withdrawal, removal_can_go, starve_alike,
+}
+import ./proofs/method/replay {
+  have_same_operations, is_obstacle, is_replay_of, keeps_one_more, present, starves,
+}
+import ./proofs/method/runs { has_in_turn, has_label, is_listing }
+import ./proofs/method/settled { settled_is_replay }
 
 // Identifies a recorded operation. A queue with another number refuses it, but any queue with the
 // same number may take it for one of its own. `==` compares the times too, so an id whose time is
@@ -931,7 +931,7 @@ fn is_not_strict(comparison: Comparison) -> never {
   panic("time_before has to be strict, as < is")
 }
 
-// The claims above are written in terms of these definitions, and those in internal/replay.stet.
+// The claims above are written in terms of these definitions, and the replay in proofs/method.
 
 internal spec fn RetroQueue.steps(self) -> [Step<Item, local.Id<Time>>] { steps_in(@history) }
 

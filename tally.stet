@@ -3,12 +3,12 @@
 part proofs/tally
 
 import ./internal/local { Serial }
-import ./internal/replay { keeps_one_more, present }
 import ./internal/steps { Order, Step }
 import ./retroqueue {
   Change, Difference, Entry, has_unique_serials, holds, is_difference, is_earlier, is_gain,
   is_in_turn, is_only_change, is_present,
 }
+import ./proofs/method/replay { keeps_one_more, present }
 
 // The entries are by their ids' serials. One that has left and come back is in both maps.
 internal type Tally<Item: Owned + Copy, Time: Owned + Copy> {

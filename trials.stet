@@ -4,11 +4,11 @@ part proofs/trials
 
 import ./btree { belongs_at, is_unused }
 import ./internal/local { Entry, Id }
-import ./internal/replay { is_replay_of }
-import ./internal/runs { has_label }
 import ./internal/steps { Order, Step, inserted }
 import ./retroqueue { Change }
 import ./tally { Tally, moves, nothing_tallied, tallied }
+import ./proofs/method/replay { is_replay_of }
+import ./proofs/method/runs { has_label }
 
 // The amendment that takes another back.
 internal type Inverse<Item: Owned, Time: Owned> =

@@ -3,14 +3,14 @@
 // removal facing an empty queue, it changes nothing and returns none.
 //
 // The method is from Demaine, Iacono and Langerman, "Retroactive data structures" (2007).
-import ../../internal/exchange
-import ../../internal/levels { first_bridge, last_bridge }
+import ../../proofs/method/exchange
+import ../../proofs/method/levels { first_bridge, last_bridge }
 import ./picks { Pick, is_pick }
-import ../../internal/replay {
+import ../../proofs/method/replay {
   have_same_operations, keeps_one_more, present_of_inserted, present_of_refated, present_without,
   starves,
 }
-import ../../internal/settled { is_settled }
+import ../../proofs/method/settled { is_settled }
 import ../../internal/steps { Fate, Order, Step, inserted, refated }
 import ./tree { Tree }
 

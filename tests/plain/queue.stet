@@ -2,7 +2,7 @@
 // to equal a replay, and the tests compare the fast version with it.
 import ./amend
 import ../../internal/local { Serial }
-import ../../internal/replay {
+import ../../proofs/method/replay {
   have_same_operations, is_replay_of, keeps_one_more, present, starves,
 }
 import ../../internal/steps { Action, Order, Step, inserted, is_closest }

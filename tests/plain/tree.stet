@@ -6,9 +6,9 @@
 //
 // The claims here and in amend.stet say `if` in place of a `proved require`, which every program
 // that imports the package would have to prove again for its own types.
-import ../../internal/levels { is_lowest, level, levels_around }
+import ../../proofs/method/levels { is_lowest, level, levels_around }
 import ./picks { Pick, closer, is_pick, same_range, shifted }
-import ../../internal/replay { present }
+import ../../proofs/method/replay { present }
 import ../../internal/steps { Fate, Order, Step, inserted, refated }
 
 pub type Tree<Item: Owned, Label: Owned> { root: Box<Node<Item, Label>>? = none }

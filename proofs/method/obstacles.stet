@@ -5,7 +5,7 @@ import ./levels { first_bridge, level }
 import ./replay { have_same_operations, is_obstacle, replay, starves }
 import ./runs { lacks }
 import ./settled { replay_is_level }
-import ./steps { Order, Step, has_fate, has_none, inserted }
+import ../../internal/steps { Order, Step, has_fate, has_none, inserted }
 
 // How many more insertions than removals come before this gap.
 spec fn surplus<Item: Owned, Label: Owned>(steps: [Step<Item, Label>], gap: Int) -> Int {

@@ -1,10 +1,10 @@
 // Why a removal can be dropped together with a removed item's insertion. Only proofs use this.
-import ./local { Entry, Id }
+import ../../internal/local { Entry, Id }
 import ./amendments { is_consistent, is_level, item_leaves, removal_spares, settles }
 import ./levels { first_bridge, last_bridge, level, levels_without }
 import ./replay { keeps_one_more, present, present_without }
 import ./runs { has_entry, is_pick, lacks }
-import ./steps { Order, Step, has_fate, refated }
+import ../../internal/steps { Order, Step, has_fate, refated }
 
 // The position of the last step before the first bridge that follows this insertion.
 pub spec fn partner<Item: Owned, Label: Owned>(steps: [Step<Item, Label>], at: Int) -> Int {

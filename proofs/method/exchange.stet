@@ -4,7 +4,7 @@ import ./levels {
 }
 import ./replay { starves }
 import ./settled { is_fair, is_settled, shortfall_starves }
-import ./steps {
+import ../../internal/steps {
   Order, Step, goes_first, has_fate, has_none, inserted, is_closer, is_closest, refated,
 }
 

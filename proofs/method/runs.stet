@@ -1,9 +1,9 @@
 // What the tree's parts claim about the run of steps that they hold. Only proofs use this.
-import ./local { Entry, Id }
-import ./bits { Side }
+import ../../internal/local { Entry, Id }
+import ../../internal/bits { Side }
 import ./levels { level, levels_of_part }
 import ./replay { present }
-import ./steps { Fate, Order, Step, goes_first, has_fate, has_none, is_closest }
+import ../../internal/steps { Fate, Order, Step, goes_first, has_fate, has_none, is_closest }
 
 // Whether this is the position of the least kept item in from..to, or the greatest removed one. If
 // the order isn't valid, any item with that fate will do.

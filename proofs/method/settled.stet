@@ -2,7 +2,7 @@
 // comes to the same thing. Only proofs use this.
 import ./levels { compare_levels, level, levels_of_join, levels_of_refated }
 import ./replay { have_same_operations, is_replay_of, least_kept, replay, starves }
-import ./steps { Order, Step, goes_first, has_fate, has_none, is_closest, refated }
+import ../../internal/steps { Order, Step, goes_first, has_fate, has_none, is_closest, refated }
 
 // A history is settled if there's a removed item in the queue for each removal to take, every such
 // item is taken in the end, and no removal passes over a kept item that it should have taken.

@@ -1,5 +1,5 @@
 // The level at each gap of a history, and how edits change it. Only proofs use this.
-import ./steps { Fate, Step, inserted, refated }
+import ../../internal/steps { Fate, Step, inserted, refated }
 
 pub spec fn level<Item: Owned, Label: Owned>(steps: [Step<Item, Label>], gap: Int) -> Int {
   opaque

@@ -1,6 +1,6 @@
 // What each amendment does to a history's steps, whether or not the order is valid. Only proofs use
 // this.
-import ./local { Entry, Id }
+import ../../internal/local { Entry, Id }
 import ./exchange
 import ./levels {
   first_bridge, last_bridge, level, levels_of_inserted, levels_of_refated, levels_without,
@@ -11,7 +11,7 @@ import ./replay {
 }
 import ./runs { has_entry, is_pick, lacks }
 import ./settled { is_settled }
-import ./steps { Order, Step, goes_first, has_fate, inserted, is_closer, refated }
+import ../../internal/steps { Order, Step, goes_first, has_fate, inserted, is_closer, refated }
 
 // What each amendment needs of a history, and leaves true of it.
 pub spec fn is_consistent<Item: Owned, Label: Owned>(

@@ -1,5 +1,5 @@
 // What it means to replay a history. Only claims use this, so none of it is ever run.
-import ./steps { Fate, Order, Step, goes_first, has_fate, inserted, refated }
+import ../../internal/steps { Fate, Order, Step, goes_first, has_fate, inserted, refated }
 
 // Runs the first `count` steps in order, whatever fates they have, and returns them with the fates
 // that they get. The items that are kept are those in the queue at that point.
