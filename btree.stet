@@ -184,7 +184,7 @@ internal inline fn Node.leaf_at(self, place: Place) -> read Leaf<Item, Time> {
     invariant low_part(rest, slot_bits) == low_part(place, slot_bits)
     decreases node.width()
 
-    proof lowered(branch.value, rest)
+    proof gap_in_child(branch.value, rest)
     proof digits_of(rest, branch.shift)
     node = branch.children[branch.child_at(rest)]
     rest = branch.inside(rest)
@@ -528,7 +528,7 @@ inline fn Branch.note(
   claim @is_sound(order) and @node().differs_by(was.node(), result)
   claim result.is_unbalanced == effect.is_unbalanced
 
-  proof opened(was, order)
+  proof soundness_in_parts(was, order)
   noted = Effect {
     ..effect,
     moves_lowest: effect.rise != 0 and @raise(child + Int(not effect.moves_lowest), effect.rise),
@@ -582,7 +582,7 @@ simd fn Branch.remove_least(edit self, item: Item, order: Order<Item>) -> Bool {
   claim @node().has_ids_of(was)
 
   simd512.enable()
-  proof opened(self, order)
+  proof soundness_in_parts(self, order)
   proof least_goes_down(self, item, order)
   child = @least.winner() else panic("the tree has a kept item")
   spec node = @children[child]
@@ -701,7 +701,7 @@ simd fn Branch.push(
   claim @node().joins((old self).node(), bound, :leaf(old leaf))
 
   simd512.enable()
-  proof opened(self, order)
+  proof soundness_in_parts(self, order)
   proof steps_in_use(self)
   last = @size() - 1
   if @shift > slot_bits {
@@ -838,7 +838,7 @@ fn Branch.split_off(edit self, count: Int, order: Order<Item>) -> (Node<Item, Ti
   claim identical(@steps() + result.0.steps(), (old self).steps())
   claim (old self).node().splits_into(@node(), result.1, result.0)
 
-  proof opened(self, order)
+  proof soundness_in_parts(self, order)
   bound = @bounds.get(count - 1)
   var later = @disown_from(count)
   proof halves(old self, self, later.value, order)
@@ -1068,13 +1068,13 @@ fn Branch.rebalance(edit self, place: Place, order: Order<Item>) {
   claim never panics except ["deep recursion"]
   claim @is_rebalanced(old self, order)
 
-  proof opened(self, order)
+  proof soundness_in_parts(self, order)
   (child, inner) = (@child_at(place), @inside(place))
   prove child < @size() and @is_fair_but(child)
   if edit @children[child] is :branch(branch) { branch.rebalance(inner, order) }
   proof child_keeps_spans(old self, self, child)
   proof regrouped(old self, self, child, order)
-  proof opened(self, order)
+  proof soundness_in_parts(self, order)
   (size, capacity) = (@children[child].size(), @children[child].capacity())
   if size == capacity {
     @split(child, size / 2, order)
@@ -1157,7 +1157,7 @@ fn Branch.append(
     and identical(@steps(), (old self).steps() + second.steps())
   claim @node().joins((old self).node(), bound, second.node())
 
-  proof opened(self, order)
+  proof soundness_in_parts(self, order)
   prove second.has_sound_children(order)
   from = @size()
   @adopt_all(later, bound)

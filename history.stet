@@ -1,6 +1,10 @@
-// A history, and the three ways to amend it. Each changes the fate of at most one other item, and
-// returns the entry that enters or leaves the present queue. If it would leave some removal facing
-// an empty queue, it changes nothing and returns none.
+// A history, and what a queue does with it. It's amended by adding an insertion or a removal, or by
+// withdrawing either. Each of those changes the fate of at most one other item, and returns the
+// entry that enters or leaves the present queue. If it would leave some removal facing an empty
+// queue, it changes nothing and returns none.
+//
+// It also forgets, by dropping a pair of operations that no present item depends on, and finds
+// where the queue next runs empty, which tells what's in the way of an amendment.
 //
 // The method is from Demaine, Iacono and Langerman, "Retroactive data structures" (2007). No level
 // is below 0, and both ends of the history are bridges. So the bridges in the tree, which has one

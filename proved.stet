@@ -99,10 +99,10 @@ fn refuses(edit queue: Queue, id: Id<Int>) -> Bool {
   false
 }
 
-// Two queues that differ only in their numbers report the same change for an amendment, and then
-// still differ only in their numbers.
+// Two queues that differ only in their numbers and their open trials report the same change for an
+// amendment, and then still differ only in those.
 
-pub fn insert_ignores_number(
+pub fn insert_ignores_number_and_trials(
   edit a: Queue,
   edit b: Queue,
   time: Int,
@@ -114,7 +114,11 @@ pub fn insert_ignores_number(
   proof_only(are_alike(first.change, second.change))
 }
 
-pub fn remove_min_ignores_number(edit a: Queue, edit b: Queue, time: Int) -> ProofOnly<Bool> {
+pub fn remove_min_ignores_number_and_trials(
+  edit a: Queue,
+  edit b: Queue,
+  time: Int,
+) -> ProofOnly<Bool> {
   claim if (old a).is_like(old b) { result and a.is_like(b) }
 
   first: Change<Int, Int>? = a.remove_min(time).change catch _ { none }
@@ -122,7 +126,11 @@ pub fn remove_min_ignores_number(edit a: Queue, edit b: Queue, time: Int) -> Pro
   proof_only(are_alike(first, second))
 }
 
-pub fn withdraw_ignores_number(edit a: Queue, edit b: Queue, id: local.Id<Int>) -> ProofOnly<Bool> {
+pub fn withdraw_ignores_number_and_trials(
+  edit a: Queue,
+  edit b: Queue,
+  id: local.Id<Int>,
+) -> ProofOnly<Bool> {
   claim if (old a).is_like(old b) { result and a.is_like(b) }
 
   first: Change<Int, Int>? = a.withdraw(Id.of(id, a.number)) catch _ { none }
@@ -185,11 +193,11 @@ pub type Call =
 // This stands for any function that ends only the trials that it opens. It may fail at any point,
 // and a function that it runs in a trial is another of these, whose failure it may catch.
 fn make(edit queue: Queue, calls: [Call]) fails Refusal {
-  claim follows(queue, old queue)
+  claim has_trials_of(queue, old queue)
 
   earlier = queue.open_trial_count()
   for call in calls {
-    invariant follows(queue, old queue)
+    invariant has_trials_of(queue, old queue)
 
     has_own = queue.open_trial_count() > earlier
     match call {
@@ -216,7 +224,7 @@ fn make(edit queue: Queue, calls: [Call]) fails Refusal {
 }
 
 // Whether this is the same queue as `was`, and still has all of its trials open.
-spec fn follows(queue: Queue, was: Queue) -> Bool {
+spec fn has_trials_of(queue: Queue, was: Queue) -> Bool {
   open = was.openings()
   queue.is_later_than(was)
     and queue.openings().size >= open.size

@@ -105,7 +105,7 @@ spec fn Branch.has_contests_until(self, count: Int, order: Order<Item>) -> Bool 
 }
 
 // The parts of what makes a branch sound.
-proof fn opened<Item: Owned + Copy, Time: Owned + Copy>(
+proof fn soundness_in_parts<Item: Owned + Copy, Time: Owned + Copy>(
   branch: Branch<Item, Time>,
   order: Order<Item>,
 ) {
@@ -184,7 +184,7 @@ proof fn edit_goes_down<Item: Owned + Copy, Time: Owned + Copy>(
   claim node.allows(change, inner)
   claim branch.node().position(place) == branch.offset(child) + node.position(inner)
 
-  lowered(branch, place)
+  gap_in_child(branch, place)
   position_is_inside(node, inner)
 }
 

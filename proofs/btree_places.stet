@@ -220,7 +220,11 @@ proof fn lifted<Item: Owned + Copy, Time: Owned + Copy>(
   position_is_inside(node, inner)
 }
 
-proof fn lowered<Item: Owned + Copy, Time: Owned + Copy>(branch: Branch<Item, Time>, place: Int) {
+// The converse of `lifted`. A gap in a branch means the same in the child that it leads to.
+proof fn gap_in_child<Item: Owned + Copy, Time: Owned + Copy>(
+  branch: Branch<Item, Time>,
+  place: Int,
+) {
   spec child = digit(place, branch.shift)
   spec inner = low_part(place, branch.shift)
   spec node = branch.children[child]
@@ -280,8 +284,8 @@ internal proof fn places_are_in_order<Item: Owned + Copy, Time: Owned + Copy>(
     (inner_step, inner_gap) = (low_part(step, branch.shift), low_part(gap, branch.shift))
     digits_of(step, branch.shift)
     digits_of(gap, branch.shift)
-    lowered(branch.value, step)
-    lowered(branch.value, gap)
+    gap_in_child(branch.value, step)
+    gap_in_child(branch.value, gap)
     if a == b {
       places_are_in_order(branch.children[a], inner_step, inner_gap)
     } else {

@@ -380,7 +380,7 @@ spec fn between<Time: Owned>(low: Id<Time>?, high: Id<Time>, limit: Int) -> Span
   Span { low, high, limit }
 }
 
-spec fn follows<Time: Owned>(
+spec fn is_past_bound<Time: Owned>(
   bound: Id<Time>?,
   id: Id<Time>,
   limit: Int,
@@ -401,7 +401,7 @@ spec fn suits_tail<Item: Owned, Time: Owned>(
 
   order.is_valid()
     and is_in_order(steps, order)
-    and every step in steps { follows(bound, step.label, limit, order) }
+    and every step in steps { is_past_bound(bound, step.label, limit, order) }
 }
 
 // Whether the bounds lead to the right leaf for any id, and all serials are under this limit.
@@ -423,7 +423,8 @@ internal spec fn History.admits(
   opaque
 
   if place >= tail_place {
-    follows(@bound, id, limit, order) and belongs_at(@tail.steps(), place - tail_place, id, order)
+    is_past_bound(@bound, id, limit, order)
+      and belongs_at(@tail.steps(), place - tail_place, id, order)
   } else {
     @bound is some(bound) and @tree.admits(place, id, between(none, bound, limit), order)
   }

@@ -151,7 +151,7 @@ spec fn is_taken_back<Item: Owned + Copy, Time: Owned + Copy>(
 ) -> Bool {
   gained = if change is :entered(_) { 1 } else { -1 }
   is_in_good_order(Standing { ..was, steps: now }, items, times)
-    and Standing { ..was, steps: now }.follows(was, inverse.step()?.label.serial)
+    and Standing { ..was, steps: now }.is_amended_from(was, inverse.step()?.label.serial)
     and moves(change, was.steps, now)
     and change.id().queue_number == was.number
     and present(now).size == present(was.steps).size + gained

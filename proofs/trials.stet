@@ -193,7 +193,7 @@ internal proof fn closed<Item: Owned + Copy, Time: Owned + Copy>(
 }
 
 // Whether a queue can stand so after an amendment that added no step but one with this serial.
-internal spec fn Standing.follows(self, was: Standing<Item, Time>, added: Int?) -> Bool {
+internal spec fn Standing.is_amended_from(self, was: Standing<Item, Time>, added: Int?) -> Bool {
   @number == was.number and @next_serial >= was.next_serial and every serial: Int {
     if is_unused(was.steps, serial) and added != serial { is_unused(@steps, serial) }
   }
@@ -210,7 +210,7 @@ internal spec fn is_amendment<Item: Owned + Copy, Time: Owned + Copy>(
 ) -> Bool {
   opaque
 
-  now.follows(was, was.next_serial)
+  now.is_amended_from(was, was.next_serial)
     and change.id().queue_number == now.number
     and moves(change, was.steps, now.steps)
     and inverse.has_room(now)
@@ -300,7 +300,7 @@ internal proof fn undone<Item: Owned + Copy, Time: Owned + Copy>(
   times: Order<Time>,
 ) {
   require before.suits(was, items, times), after.has_popped(before, inverse)
-  require now.follows(was, inverse.step()?.label.serial)
+  require now.is_amended_from(was, inverse.step()?.label.serial)
   require if items.is_valid() and times.is_valid() { identical(now.steps, before.previous()) }
 
   claim after.suits(now, items, times)
