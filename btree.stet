@@ -17,6 +17,7 @@ import ./leaf {
   Edit, Effect, Leaf, leaf_capacity, leaf_has_best, leaf_has_ids, leaf_has_levels, leaf_is_listed,
   sealed_size, slot_bits,
 }
+import ./limits { Recorded, history_is_full }
 import ./tournament { Child, Tournament, beats_the_rest, child_bits, fanout, is_best }
 import ./proofs/method/levels { is_lowest, level }
 import ./proofs/method/runs {
@@ -743,17 +744,6 @@ fn Node.deepen(edit self, filler: Time, order: Order<Item>) {
   proof steps_in_use(root.value)
   root.summarize(0, order)
   self = :branch(root)
-}
-
-// A queue has recorded at least this many operations.
-internal spec data Recorded { operations: Int }
-
-// The claims that a call never panics let this one off, so each caller has to show that the history
-// really is long.
-internal fn history_is_full(recorded: ProofOnly<Recorded>) -> never {
-  proved require recorded.operations > 100_000_000_000
-
-  panic("the history is too long for a place to have enough digits")
 }
 
 // Splits a root that's full in two, under a new one. The first keeps `count` of its steps or

@@ -14,14 +14,15 @@ part proofs/history
 
 import cpu/simd512
 import ./btree {
-  Node, Pick, Place, Span, belongs_at, closer, history_is_full, is_in_order, is_unused, last_place,
-  owns_serial, precedes_in_turn, slot_of,
+  Node, Pick, Place, Span, belongs_at, closer, is_in_order, is_unused, last_place, owns_serial,
+  precedes_in_turn, slot_of,
 }
 import ./ids { comes_before, precedes }
 import ./internal/bits { Lane }
 import ./internal/local { Entry, Id, Serial }
 import ./internal/steps { Fate, Order, Step, goes_first, has_fate, inserted, is_closer, refated }
 import ./leaf { Edit, Leaf, sealed_size }
+import ./limits { history_is_full }
 import ./proofs/method/amendments {
   is_consistent, is_level, is_taken, is_taken_at, outlasts_all, settles,
 }

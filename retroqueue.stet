@@ -12,10 +12,11 @@ part proofs/retroqueue_clearing
 part proofs/retroqueue_forgetting
 part proofs/retroqueue_undoing
 
-import ./btree { Place, Recorded, belongs_at, history_is_full, is_unused, owns_serial }
+import ./btree { Place, belongs_at, is_unused, owns_serial }
 import ./history { History, Pair, gap_after_step, located, newest_in_history }
 import ./internal/local { Serial }
 import ./internal/steps { Action, Fate, Order, Step, inserted, is_closest }
+import ./limits { Recorded, history_is_full, increased }
 import ./tally { Tally, moves, nothing_tallied, only_change_moves, tallied, tally_is_difference }
 import ./trials {
   Inverse, Standing, Trials, closed, innermost_began, is_amendment, noted, opened, popped, undone,
@@ -58,6 +59,22 @@ internal inline fn Entry.of(
 
 // What an amendment did to the present queue.
 pub type Change<Item: Owned, Time: Owned> = entered(Entry<Item, Time>) | left(Entry<Item, Time>)
+
+internal fn Change.id(self) -> read Id<Time> {
+  match self {
+    :entered(entry) | :left(entry) => entry.id
+  }
+}
+
+// The change when a step with this fate is withdrawn. A removal has none, and gives an item back.
+inline fn Change.of_withdrawal(take entry: Entry<Item, Time>, fate: Fate?) -> Change<Item, Time> {
+  if fate is none { :entered(entry) } else { :left(entry) }
+}
+
+// How many items a queue of this size holds after the change.
+inline fn Change.size_after(self, size: Size) -> Size {
+  if self is :entered(_) { increased(size, 1) } else { size - 1 }
+}
 
 // The id of an operation that has just been recorded, and what it did to the present queue.
 pub data Receipt<Item: Owned, Time: Owned> { id: Id<Time>, change: Change<Item, Time> }
@@ -210,8 +227,8 @@ pub simd fn RetroQueue.insert(edit self, take time: Time, take item: Item) -> Re
 
   proof recorded(was, history.steps(), at, step, @item_order, @time_order)
   @next_serial += 1
-  @size = Size.of(@size + 1) else history_is_full(proof_only(Recorded { operations: @size }))
   change = Change.entered(Entry.of(entered, @number))
+  @size = change.size_after(@size)
   if @trials.is_open() {
     @trials.note(change, :withdraw(id), proof_only(was))
     proof recording_is_noted(old self, @trials, change, at, step, history.steps())
@@ -271,8 +288,8 @@ pub simd fn RetroQueue.remove_min(edit self, take time: Time) -> Receipt<Item, T
   spec step = Step<Item, local.Id<Time>> { label: id, action: :removal }
   proof recorded(was, history.steps(), at, step, @item_order, @time_order)
   @next_serial += 1
-  @size -= 1
   change = Change.left(Entry.of(left, @number))
+  @size = change.size_after(@size)
   if @trials.is_open() {
     @trials.note(change, :withdraw(id), proof_only(was))
     proof recording_is_noted(old self, @trials, change, at, step, history.steps())
@@ -323,14 +340,8 @@ pub simd fn RetroQueue.withdraw(edit self, id: Id<Time>) -> Change<Item, Time> f
 
   changed = history.withdraw(place, fate, @item_order) else fail Refusal.empty_queue
   proof withdrawn(was, history.steps(), position, @item_order, @time_order)
-  change: Change<Item, Time> = if fate is none {
-    @size = Size.of(@size + 1) else history_is_full(proof_only(Recorded { operations: @size }))
-    :entered(Entry.of(changed, @number))
-  } else {
-    @size -= 1
-    :left(Entry.of(changed, @number))
-  }
-
+  change = Change.of_withdrawal(Entry.of(changed, @number), fate)
+  @size = change.size_after(@size)
   if inverse is some(restore) {
     @trials.note(change, restore, proof_only(was))
     proof withdrawal_is_noted(
@@ -472,8 +483,7 @@ pub fn RetroQueue.forget(edit self) -> Size {
     decreases @steps().size
 
     if not @forget_pair() { return dropped }
-    dropped =
-      Size.of(dropped + 2) else history_is_full(proof_only(Recorded { operations: dropped }))
+    dropped = increased(dropped, 2)
   }
 }
 
@@ -658,12 +668,7 @@ simd fn RetroQueue.undo_latest(edit self) -> Change<Item, Time>? {
   )
   spec now = Standing { ..was, steps: history.steps() }
   proof undone(old @trials, @trials, inverse, was, now, @item_order, @time_order)
-  if change is :entered(_) {
-    @size = Size.of(@size + 1) else history_is_full(proof_only(Recorded { operations: @size }))
-  } else {
-    @size -= 1
-  }
-
+  @size = change.size_after(@size)
   change
 }
 
@@ -698,8 +703,8 @@ inline fn take_back<Item: Owned + Copy, Time: Owned + Copy>(
       place = try history.find(id, times)
       spec at = history.position(place)
       fate = history.fate(place)
-      changed = Entry.of(try history.withdraw(place, fate, items), number)
-      change: Change<Item, Time> = if fate is none { :entered(changed) } else { :left(changed) }
+      changed = try history.withdraw(place, fate, items)
+      change = Change.of_withdrawal(Entry.of(changed, number), fate)
       proof withdrawn_again(change, id, at, was, history.steps(), earlier, items, times)
       change
     }
@@ -1140,12 +1145,6 @@ internal spec fn Entry.step<Item: Owned + Copy, Time: Owned + Copy>(
 // What labels this id's step, in the history of the queue that gave it.
 internal spec fn Id.label<Time: Owned + Copy>(self) -> local.Id<Time> {
   local.Id { time: @time, serial: @serial }
-}
-
-internal fn Change.id(self) -> read Id<Time> {
-  match self {
-    :entered(entry) | :left(entry) => entry.id
-  }
 }
 
 // Whether two queues differ in nothing but their numbers and their open trials.
