@@ -96,7 +96,8 @@ internal inline fn History.gap_of(self, id: Id<Time>, order: Order<Time>) -> Pla
   claim never panics except ["deep recursion"]
   claim @has_gap(result) and @is_gap_of(result, id, order)
 
-  place = if @bound is some(bound) and not comes_before(bound, id, order) {
+  place = if @bound is some(bound)
+      and not comes_before(bound.time, bound.serial, id.time, id.serial, order) {
     @tree.gap_of(id, order)
   } else {
     tail_place + @tail.ids.count_before(id, order)

@@ -37,10 +37,21 @@ internal spec fn precedes<Time: Owned>(a: Id<Time>, b: Id<Time>, order: Order<Ti
   not order.before(b.time, a.time) and (order.before(a.time, b.time) or a.serial < b.serial)
 }
 
-internal fn comes_before<Time: Owned>(a: Id<Time>, b: Id<Time>, order: Order<Time>) -> Bool {
+// Whether id a precedes id b. It takes their fields, so that a caller with the queue's public ids
+// doesn't have to copy their times.
+internal fn comes_before<Time: Owned + Copy>(
+  a_time: Time,
+  a_serial: Serial,
+  b_time: Time,
+  b_serial: Serial,
+  order: Order<Time>,
+) -> Bool {
+  spec a = Id { time: a_time, serial: a_serial }
+  spec b = Id { time: b_time, serial: b_serial }
+
   claim if order.is_valid() { result == precedes(a, b, order) }
 
-  if a.serial < b.serial { not order.before(b.time, a.time) } else { order.before(a.time, b.time) }
+  if a_serial < b_serial { not order.before(b_time, a_time) } else { order.before(a_time, b_time) }
 }
 
 internal spec fn Ids.is_sorted(self, order: Order<Time>) -> Bool {

@@ -2,6 +2,7 @@
 
 part proofs/tally
 
+import ./ids { comes_before }
 import ./internal/local { Serial }
 import ./internal/steps { Order, Step }
 import ./retroqueue {
@@ -62,7 +63,7 @@ fn listed<Item: Owned + Copy, Time: Owned + Copy>(
 }
 
 // The lesser item is ahead, and of two equal ones, the earlier in the history.
-fn is_ahead<Item: Owned, Time: Owned>(
+fn is_ahead<Item: Owned, Time: Owned + Copy>(
   a: Entry<Item, Time>,
   b: Entry<Item, Time>,
   items: Order<Item>,
@@ -70,9 +71,5 @@ fn is_ahead<Item: Owned, Time: Owned>(
 ) -> Bool {
   if items.before(a.item, b.item) { return true }
   if items.before(b.item, a.item) { return false }
-  if a.id.serial < b.id.serial {
-    not times.before(b.id.time, a.id.time)
-  } else {
-    times.before(a.id.time, b.id.time)
-  }
+  comes_before(a.id.time, a.id.serial, b.id.time, b.id.serial, times)
 }
