@@ -526,7 +526,7 @@ pub fn RetroQueue.open_trial_count(self) -> Size {
   claim never panics
   claim terminates
 
-  @trials.count()
+  @trials.open_count()
 }
 
 // Opens a trial, inside any that are open already. The calls below apply to the innermost.
@@ -613,11 +613,11 @@ pub fn RetroQueue.undo_trial(edit self) -> Difference<Item, Time> fails TrialErr
   claim terminates
 
   if not @trials.is_open() { fail TrialError.no_trial }
-  amendments = @trials.size()
+  amendments = @trials.amendment_count()
   var tally = Tally<Item, Time>.new()
   proof nothing_tallied(tally, first, @number)
   for done in 0..amendments {
-    invariant identical(@openings(), open) and @trials.size() == amendments - done
+    invariant identical(@openings(), open) and @trials.amendment_count() == amendments - done
     invariant @next_serial == old @next_serial and @number == old @number
     invariant identical(@item_order, old @item_order) and identical(@time_order, old @time_order)
     invariant tally.is_numbered(@number) and tally.spans(first, @steps())
@@ -642,8 +642,9 @@ pub fn RetroQueue.undo_trial(edit self) -> Difference<Item, Time> fails TrialErr
 simd fn RetroQueue.undo_latest(edit self) -> Change<Item, Time>? {
   spec was = (old self).standing()
 
-  proved require @trials.is_open() and @trials.size() > 0
-  claim identical(@openings(), (old self).openings()) and @trials.size() == (old @trials).size() - 1
+  proved require @trials.is_open() and @trials.amendment_count() > 0
+  claim identical(@openings(), (old self).openings())
+    and @trials.amendment_count() == (old @trials).amendment_count() - 1
   claim @next_serial == old @next_serial
   claim if result is some(change) {
     moves(change, was.steps, @steps()) and change.id().queue_number == @number
@@ -817,7 +818,7 @@ fn RetroQueue.end_trial(edit self, ending: Ending) {
 }
 
 inline fn RetroQueue.update_fewest_open(edit self) {
-  if edit @fewest_open.last() is some(fewest) { fewest = min(fewest, @trials.count()) }
+  if edit @fewest_open.last() is some(fewest) { fewest = min(fewest, @trials.open_count()) }
 }
 
 pub fn RetroQueue.is_empty(self) -> Bool { @size == 0 }

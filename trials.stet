@@ -39,7 +39,7 @@ internal inline fn Trials.new() -> Trials<Item, Time> { Trials {} }
 
 internal inline fn Trials.is_open(self) -> Bool { not @starts.is_empty() }
 
-internal inline fn Trials.count(self) -> Size { @starts.size }
+internal inline fn Trials.open_count(self) -> Size { @starts.size }
 
 internal fn Trials.open(edit self, now: ProofOnly<List<Step<Item, Id<Time>>>>) {
   claim @has_opened(old self, now)
@@ -62,7 +62,7 @@ internal fn Trials.note(
 }
 
 // How many amendments the innermost trial has.
-internal inline fn Trials.size(self) -> Size {
+internal inline fn Trials.amendment_count(self) -> Size {
   proved require @is_open()
 
   @log.size - @start()
@@ -70,8 +70,8 @@ internal inline fn Trials.size(self) -> Size {
 
 // Drops the innermost trial's latest amendment, and returns its inverse.
 internal fn Trials.pop(edit self) -> Inverse<Item, Time> {
-  proved require @is_open() and @size() > 0
-  claim @has_popped(old self, result) and @size() == (old self).size() - 1
+  proved require @is_open() and @amendment_count() > 0
+  claim @has_popped(old self, result) and @amendment_count() == (old self).amendment_count() - 1
 
   @log.remove(@log.size - 1).inverse
 }
