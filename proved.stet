@@ -229,8 +229,8 @@ spec fn has_trials_of(queue: Queue, was: Queue) -> Bool {
   queue.is_later_than(was)
     and queue.openings().size >= open.size
     and (every at, opening in open { identical(queue.openings()[at], opening) })
-    and if (was.fewest_open.last() else 0) <= open.size {
-      identical(queue.fewest_open, was.fewest_open)
+    and if (was.trials.fewest_open.last() else 0) <= open.size {
+      identical(queue.trials.fewest_open, was.trials.fewest_open)
     }
 }
 

@@ -19,7 +19,8 @@ import ./internal/steps { Action, Fate, Order, Step, inserted, is_closest }
 import ./limits { Recorded, history_is_full, increased }
 import ./tally { Tally, moves, nothing_tallied, only_change_moves, tallied, tally_is_difference }
 import ./trials {
-  Inverse, Standing, Trials, closed, innermost_began, is_amendment, noted, opened, popped, undone,
+  CallStart, Inverse, Standing, Trials, closed, innermost_began, is_amendment, lowered, noted,
+  opened, popped, still_suits, undone,
 }
 import ./proofs/method/amendments { is_consistent, settles }
 import ./proofs/method/obstacles {
@@ -118,11 +119,7 @@ pub type RetroQueue<Item: Owned + Copy, Time: Owned + Copy> {
   // There's none before the first insertion, since it needs a time to fill its spare room with.
   history: History<Item, Time>?,
   next_serial: Serial,
-  trials: Trials<Item, Time>,
-  // For each call of `in_trial` that's under way, outermost first, the fewest trials that have been
-  // open since its function began. Any beyond those are that function's own. Only the last is kept
-  // up to date, and the one before it catches up when that call ends.
-  internal readonly fewest_open: List<Size>,
+  internal readonly trials: Trials<Item, Time>,
   // How many items the queue holds now.
   pub readonly size: Size,
 }
@@ -151,6 +148,9 @@ pub type RetroQueue<Item: Owned + Copy, Time: Owned + Copy> {
     @time_order,
   )
   claim @history is not none or @trials.is_unamended()
+  claim every method except [in_trial, enter_trial, leave_trial] {
+    @trials.has_tracked(old @trials)
+  }
   claim every method { @number == old @number }
   // No id is given twice, since each call that gives one adds 1 to this, and none takes from it.
   claim every method { @next_serial >= old @next_serial }
@@ -181,7 +181,6 @@ pub fn RetroQueue.new(
     history: none,
     next_serial: 0,
     trials: Trials.new(),
-    fewest_open: [],
     size: 0,
   }
 }
@@ -477,7 +476,7 @@ pub fn RetroQueue.forget(edit self) -> Size {
   var dropped: Size = 0
   loop {
     invariant identical(present(@steps()), present(was)) and dropped == was.size - @steps().size
-    invariant identical(@openings(), (old self).openings())
+    invariant identical(@openings(), (old self).openings()) and @trials.has_tracked(old @trials)
     invariant @next_serial == old @next_serial and @number == old @number
     invariant identical(@item_order, old @item_order) and identical(@time_order, old @time_order)
     decreases @steps().size
@@ -577,17 +576,12 @@ pub fn RetroQueue.keep_trial(edit self) fails TrialError {
     identical(@openings(), open[..open.size - 1]) and @is_same_but_for_trials(old self)
   }
 
-  claim if succeeds {
-    identical(@fewest_open, lowered(old @fewest_open, open.size - 1))
-  }
-
   claim never panics
   claim terminates
 
   if not @trials.is_open() { fail TrialError.no_trial }
   @trials.close()
   proof closed(old @trials, @trials, (old self).standing(), @item_order, @time_order)
-  @update_fewest_open()
 }
 
 // Ends the trial, and takes back all of its amendments. Returns what that did to the present queue,
@@ -598,9 +592,6 @@ pub fn RetroQueue.undo_trial(edit self) -> Difference<Item, Time> fails TrialErr
 
   claim fails == (open.size == 0) and if fails { identical(self, old self) }
   claim if succeeds { identical(@openings(), open[..open.size - 1]) }
-  claim if succeeds {
-    identical(@fewest_open, lowered(old @fewest_open, open.size - 1))
-  }
 
   claim if succeeds and @has_valid_orders() { identical(@steps(), (old self).opening()) }
   claim if succeeds {
@@ -620,6 +611,7 @@ pub fn RetroQueue.undo_trial(edit self) -> Difference<Item, Time> fails TrialErr
     invariant identical(@openings(), open) and @trials.amendment_count() == amendments - done
     invariant @next_serial == old @next_serial and @number == old @number
     invariant identical(@item_order, old @item_order) and identical(@time_order, old @time_order)
+    invariant @trials.has_tracked(old @trials)
     invariant tally.is_numbered(@number) and tally.spans(first, @steps())
 
     spec before = tally
@@ -737,73 +729,72 @@ pub fn RetroQueue.in_trial<Item: Owned + Copy, Time: Owned + Copy, Answer, Failu
   ending: Ending,
   run: fn(edit RetroQueue<Item, Time>) -> Answer fails Failure,
 ) -> Answer fails Failure {
-  outside = @enter_trial()
+  start = @enter_trial()
   answer = run(edit self) catch failure {
-    @leave_trial(outside, :undo)
+    @leave_trial(start, :undo)
     fail failure
   }
 
-  @leave_trial(outside, ending)
+  @leave_trial(start, ending)
   answer
 }
 
-// How many trials were open, and how many calls of `in_trial` were under way, when one began.
-data Outside { trials: Size, calls: Size }
+// Opens the trial that the function is given.
+fn RetroQueue.enter_trial(edit self) -> CallStart {
+  spec calls = old @trials.fewest_open
 
-fn RetroQueue.enter_trial(edit self) -> Outside {
-  claim result.trials == (old self).openings().size and result.calls == old @fewest_open.size
+  claim result.trials == (old self).openings().size and result.calls == calls.size
   claim identical(@openings(), (old self).openings() + [@steps()])
     and @is_same_but_for_trials(old self)
-  claim identical(@fewest_open, old @fewest_open + [result.trials + 1])
+  claim identical(@trials.fewest_open, calls + [result.trials + 1])
 
   claim never panics
   claim terminates
 
-  outside = Outside { trials: @open_trial_count(), calls: @fewest_open.size }
   @open_trial()
-  @fewest_open.push(@open_trial_count())
-  outside
+  spec before = self
+  start = @trials.begin_call()
+  proof still_suits(before.trials, @trials, before.standing(), @item_order, @time_order)
+  start
 }
 
-fn RetroQueue.leave_trial(edit self, outside: Outside, ending: Ending) {
+// Undoes the trials that the function left open, and then ends the one that it was given, if that's
+// still open. It ends no earlier trial.
+fn RetroQueue.leave_trial(edit self, start: CallStart, ending: Ending) {
   spec open = (old self).openings()
-  spec calls = old @fewest_open
+  spec calls = old @trials.fewest_open
 
   // The trials from this one on are the function's own.
-  spec own = min(calls.get(outside.calls) else outside.trials, open.size)
-  spec has_given = own > outside.trials
+  spec own = min(calls.get(start.calls) else start.trials, open.size)
+  spec has_given = own > start.trials
   spec first_undone = if has_given and ending is :undo { own - 1 } else { own }
 
   claim identical(@openings(), open[..if has_given { own - 1 } else { own }])
   claim if @has_valid_orders() { identical(@steps(), (old self).history_before(first_undone)) }
-  claim if outside.calls < calls.size {
-    identical(@fewest_open, lowered(calls[..outside.calls], @openings().size))
+  claim if start.calls < calls.size {
+    identical(@trials.fewest_open, lowered(calls[..start.calls], @openings().size))
   }
 
   claim never panics except [history_is_full, "deep recursion"]
   claim terminates
 
-  // There's none if the function went back to a copy from before the call, which lacks its trial.
-  lasting = @fewest_open.get(outside.calls) else outside.trials
-  while @open_trial_count() > lasting {
-    invariant own <= @openings().size <= open.size
-      and identical(@openings(), open[..@openings().size])
+  unended = @trials.unended(start)
+  for done in 0..unended.left_open {
+    invariant identical(@openings(), open[..open.size - done]) and @trials.has_tracked(old @trials)
     invariant if @has_valid_orders() {
-      identical(@steps(), (old self).history_before(@openings().size))
+      identical(@steps(), (old self).history_before(open.size - done))
     }
 
-    invariant @fewest_open.size == calls.size
-      and every at in 0..calls.size - 1 { @fewest_open[at] == calls[at] }
     invariant @next_serial >= old @next_serial and @number == old @number
     invariant identical(@item_order, old @item_order) and identical(@time_order, old @time_order)
-    decreases @openings().size
 
     @end_trial(:undo)
   }
 
-  if @open_trial_count() > outside.trials { @end_trial(ending) }
-  @fewest_open.truncate(outside.calls)
-  @update_fewest_open()
+  if unended.has_given { @end_trial(ending) }
+  spec before = self
+  @trials.end_call(start)
+  proof still_suits(before.trials, @trials, before.standing(), @item_order, @time_order)
 }
 
 fn RetroQueue.end_trial(edit self, ending: Ending) {
@@ -815,10 +806,6 @@ fn RetroQueue.end_trial(edit self, ending: Ending) {
   } catch :no_trial {
     panic("a trial is open")
   }
-}
-
-inline fn RetroQueue.update_fewest_open(edit self) {
-  if edit @fewest_open.last() is some(fewest) { fewest = min(fewest, @trials.open_count()) }
 }
 
 pub fn RetroQueue.is_empty(self) -> Bool { @size == 0 }
@@ -964,12 +951,6 @@ internal spec fn RetroQueue.opening(self) -> [Step<Item, local.Id<Time>>] {
 // The history as it was when the open trial at this position opened, or as it is if there's none.
 internal spec fn RetroQueue.history_before(self, trial: Int) -> [Step<Item, local.Id<Time>>] {
   @openings().get(trial) else @steps()
-}
-
-// What `fewest_open` becomes when only this many trials are open.
-spec fn lowered(fewest_open: [Int], open: Int) -> [Int] {
-  last = fewest_open.last() else return []
-  fewest_open[..fewest_open.size - 1] + [min(last, open)]
 }
 
 spec fn RetroQueue.is_same_but_for_trials(self, other: RetroQueue<Item, Time>) -> Bool {

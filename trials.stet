@@ -1,4 +1,5 @@
-// A queue's open trials. They share one log, so keeping an inner trial doesn't move its amendments.
+// A queue's open trials, and which of them belong to each call of `in_trial`. They share one log,
+// so keeping an inner trial doesn't move its amendments.
 
 part proofs/trials
 
@@ -29,6 +30,10 @@ internal type Trials<Item: Owned + Copy, Time: Owned + Copy> {
   starts: List<Size> = [],
   // The history as it was at each of those points.
   internal readonly openings: ProofOnly<List<List<Step<Item, Id<Time>>>>> = proof_only([]),
+  // For each call of `in_trial` that's under way, outermost first, the fewest trials that have been
+  // open since its function began. Any beyond those are that function's own. Only the last is kept
+  // up to date, and the one before it catches up when that call ends.
+  internal readonly fewest_open: List<Size> = [],
 }
   claim @openings.size == @starts.size and (@starts.size > 0 or @log.size == 0)
   claim every later in 0..@starts.size {
@@ -104,11 +109,18 @@ internal fn Trials.tally(self, now: ProofOnly<Standing<Item, Time>>) -> Tally<It
 // Ends the innermost trial, whose amendments pass to the one around it.
 internal fn Trials.close(edit self) {
   proved require @is_open()
-  claim @has_closed(old self)
+  claim @has_closed(old self) and @has_tracked(old self)
 
   @starts.pop()
   @openings = proof_only(@openings[..@starts.size])
-  if @starts.is_empty() { self = Trials.new() }
+
+  // With no trial open, nothing can be undone, so the memory is freed.
+  if @starts.is_empty() {
+    @log = []
+    @starts = []
+  }
+
+  @update_fewest_open()
 }
 
 // Frees the room that this many dropped amendments took, if that's most of the log's.
@@ -116,6 +128,45 @@ internal fn Trials.release(edit self, dropped: Size) {
   claim identical(self, old self)
 
   if dropped > @log.size { @log.shrink_to_fit() }
+}
+
+// How many trials were open, and how many calls of `in_trial` were under way, before one began.
+internal data CallStart { trials: Size, calls: Size }
+
+// Begins a call of `in_trial`, whose function is given the innermost trial.
+internal fn Trials.begin_call(edit self) -> CallStart {
+  proved require @is_open()
+  claim result.trials == @open_count() - 1 and result.calls == old @fewest_open.size
+  claim identical(@fewest_open, old @fewest_open + [@open_count()]) and @has_log_of(old self)
+
+  start = CallStart { trials: @open_count() - 1, calls: @fewest_open.size }
+  @fewest_open.push(@open_count())
+  start
+}
+
+// The open trials that a call of `in_trial` has to end. The innermost `left_open` are those that
+// its function opened. Outside them is the one that it was given, unless it has ended that itself.
+internal data Unended { left_open: Size, has_given: Bool }
+
+internal inline fn Trials.unended(self, start: CallStart) -> Unended {
+  // There's none if the function went back to a copy from before the call, which lacks its trial.
+  fewest = @fewest_open.get(start.calls) else start.trials
+  lasting = min(fewest, @open_count())
+  Unended { left_open: @open_count() - lasting, has_given: lasting > start.trials }
+}
+
+internal fn Trials.end_call(edit self, start: CallStart) {
+  spec calls = old @fewest_open
+
+  claim identical(@fewest_open, lowered(calls[..min(start.calls, calls.size)], @open_count()))
+  claim @has_log_of(old self)
+
+  @fewest_open.truncate(start.calls)
+  @update_fewest_open()
+}
+
+inline fn Trials.update_fewest_open(edit self) {
+  if edit @fewest_open.last() is some(fewest) { fewest = min(fewest, @starts.size) }
 }
 
 inline fn Trials.start(self) -> Size { @starts[@starts.size - 1] }

@@ -305,3 +305,35 @@ internal proof fn undone<Item: Owned + Copy, Time: Owned + Copy>(
 
   claim after.suits(now, items, times)
 }
+
+// What `fewest_open` becomes when only this many trials are open.
+internal spec fn lowered(fewest_open: [Int], open: Int) -> [Int] {
+  last = fewest_open.last() else return []
+  fewest_open[..fewest_open.size - 1] + [min(last, open)]
+}
+
+// Whether the same calls of `in_trial` are under way, and the innermost knows of any trials that
+// have ended since `was`.
+internal spec fn Trials.has_tracked(self, was: Trials<Item, Time>) -> Bool {
+  has_fewer = @starts.size < was.starts.size
+  identical(
+    @fewest_open,
+    if has_fewer { lowered(was.fewest_open, @starts.size) } else { was.fewest_open },
+  )
+}
+
+// Whether these differ in nothing but the calls of `in_trial` that are under way.
+internal spec fn Trials.has_log_of(self, was: Trials<Item, Time>) -> Bool {
+  identical(@log, was.log) and identical(@starts, was.starts) and identical(@openings, was.openings)
+}
+
+internal proof fn still_suits<Item: Owned + Copy, Time: Owned + Copy>(
+  before: Trials<Item, Time>,
+  after: Trials<Item, Time>,
+  now: Standing<Item, Time>,
+  items: Order<Item>,
+  times: Order<Time>,
+) {
+  require before.suits(now, items, times), after.has_log_of(before)
+  claim after.suits(now, items, times)
+}
