@@ -4,8 +4,17 @@
 //
 // Operations at equal times happen in the order they were recorded. Of equal items, the one whose
 // insertion is earlier in the history is removed first.
+//
+// This file has the public types and calls, with their claims. The terms that those use are defined
+// in proofs/retroqueue_terms.stet, and the calls' helpers are in retroqueue/.
 
 pub module
+
+part retroqueue/amending
+part retroqueue/forgetting
+part retroqueue/in_trial
+part retroqueue/numbering
+part retroqueue/undoing
 
 part proofs/retroqueue_terms
 part proofs/retroqueue_chronology
@@ -45,38 +54,11 @@ pub type Id<Time: Owned> {
 
 Id is Equal
 
-internal inline fn Id.of(take id: local.Id<Time>, queue_number: Int) -> Id<Time> {
-  Id { time: id.time, queue_number, serial: id.serial }
-}
-
 // An item, and the id of the insertion that brought it, which tells it from any equal item.
 pub data Entry<Item: Owned, Time: Owned> { id: Id<Time>, item: Item }
 
-internal inline fn Entry.of(
-  take entry: local.Entry<Item, Time>,
-  queue_number: Int,
-) -> Entry<Item, Time> {
-  Entry { id: Id.of(entry.id, queue_number), item: entry.item }
-}
-
 // What an amendment did to the present queue.
 pub type Change<Item: Owned, Time: Owned> = entered(Entry<Item, Time>) | left(Entry<Item, Time>)
-
-internal fn Change.id(self) -> read Id<Time> {
-  match self {
-    :entered(entry) | :left(entry) => entry.id
-  }
-}
-
-// The change when a step with this fate is withdrawn. A removal has none, and gives an item back.
-inline fn Change.of_withdrawal(take entry: Entry<Item, Time>, fate: Fate?) -> Change<Item, Time> {
-  if fate is none { :entered(entry) } else { :left(entry) }
-}
-
-// How many items a queue of this size holds after the change.
-inline fn Change.size_after(self, size: Size) -> Size {
-  if self is :entered(_) { increased(size, 1) } else { size - 1 }
-}
 
 // The id of an operation that has just been recorded, and what it did to the present queue.
 pub data Receipt<Item: Owned, Time: Owned> { id: Id<Time>, change: Change<Item, Time> }
@@ -360,26 +342,6 @@ pub simd fn RetroQueue.withdraw(edit self, id: Id<Time>) -> Change<Item, Time> f
   change
 }
 
-// What would put back the step at this place, which has this fate.
-fn restoring<Item: Owned + Copy, Time: Owned + Copy>(
-  history: History<Item, Time>,
-  place: Place,
-  fate: Fate?,
-) -> Inverse<Item, Time> {
-  spec step = history.steps().get(history.position(place))
-
-  proved require history.is_shaped() and history.has_step(place)
-  proved require step is some(own) and (fate is none) == (own.action is :removal)
-  claim never panics
-  claim identical(result.step(), step?.with_fate(:kept))
-
-  if fate is none {
-    :restore_removal(history.id(place))
-  } else {
-    :restore_insertion(history.entry(place))
-  }
-}
-
 // The id of the earliest removal that would face an empty queue if this operation were withdrawn,
 // or none if the withdrawal would be accepted. It's also accepted once that removal is withdrawn.
 pub simd fn RetroQueue.obstacle_to_withdrawal(self, id: Id<Time>) -> Id<Time>? fails Refusal {
@@ -485,38 +447,6 @@ pub fn RetroQueue.forget(edit self) -> Size {
     if not @forget_pair() { return dropped }
     dropped = increased(dropped, 2)
   }
-}
-
-// Drops a removal and the insertion of an item that has gone, or returns false if there are none.
-simd fn RetroQueue.forget_pair(edit self) -> Bool {
-  spec was = (old self).steps()
-
-  claim if result {
-    @steps().size == was.size - 2 and identical(present(@steps()), present(was))
-  } else {
-    identical(@steps(), was) and identical(present(was), was)
-  }
-
-  claim identical(@openings(), (old self).openings()) and @next_serial == old @next_serial
-
-  claim never panics except [history_is_full, "deep recursion"]
-  claim terminates
-
-  edit history = @history else return false
-  pair = history.drop_pair(@item_order) else return false
-  proof pair_is_dropped(pair, (old self).standing(), history.steps(), @item_order, @time_order)
-
-  // To a trial, that's two withdrawals, by which the item enters and leaves again.
-  if @trials.is_open() {
-    spec dropped = pair
-    entry = Entry.of(pair.entry, @number)
-    @trials.note(:entered(entry), :restore_removal(pair.removal), proof_only(was))
-    spec between = @trials
-    @trials.note(:left(entry), :restore_insertion(pair.entry), proof_only(dropped.halfway(was)))
-    proof pair_is_noted(old self, between, @trials, dropped, history.steps())
-  }
-
-  true
 }
 
 // How many trials have been opened and not yet ended.
@@ -630,97 +560,6 @@ pub fn RetroQueue.undo_trial(edit self) -> Difference<Item, Time> fails TrialErr
   difference
 }
 
-// Takes back the trial's latest amendment. That leads to a history that the queue has had before,
-// so it's only refused if a comparison isn't valid.
-simd fn RetroQueue.undo_latest(edit self) -> Change<Item, Time>? {
-  spec was = (old self).standing()
-
-  proved require @trials.is_open() and @trials.amendment_count() > 0
-  claim identical(@openings(), (old self).openings())
-    and @trials.amendment_count() == (old @trials).amendment_count() - 1
-  claim @next_serial == old @next_serial
-  claim if result is some(change) {
-    moves(change, was.steps, @steps()) and change.id().queue_number == @number
-  } else {
-    not @has_valid_orders() and identical(@steps(), was.steps)
-  }
-
-  claim never panics except [history_is_full, "deep recursion"]
-  claim terminates
-
-  inverse = @trials.pop()
-  proof popped(old @trials, @trials, inverse, was, @item_order, @time_order)
-  edit history = @history else panic("an amendment leaves a history")
-  change = try take_back(
-    edit history,
-    inverse,
-    @number,
-    @item_order,
-    @time_order,
-    proof_only(was),
-    proof_only((old @trials).previous()),
-  )
-  spec now = Standing { ..was, steps: history.steps() }
-  proof undone(old @trials, @trials, inverse, was, now, @item_order, @time_order)
-  @size = change.size_after(@size)
-  change
-}
-
-// Makes an amendment that leads back to the history `earlier`.
-inline fn take_back<Item: Owned + Copy, Time: Owned + Copy>(
-  edit history: History<Item, Time>,
-  inverse: Inverse<Item, Time>,
-  number: Int,
-  items: Order<Item>,
-  times: Order<Time>,
-  was: ProofOnly<Standing<Item, Time>>,
-  earlier: ProofOnly<List<Step<Item, local.Id<Time>>>>,
-) -> Change<Item, Time>? {
-  proved require was.number == number
-    and is_kept_by(history, was, items, times)
-    and inverse.has_room(was)
-  proved require if items.is_valid() and times.is_valid() {
-    inverse.leads_back(was.steps, earlier, items, times)
-  }
-
-  claim never panics except [history_is_full, "deep recursion"]
-  claim if result is some(change) {
-    is_kept_by(history, Standing { ..was, steps: history.steps() }, items, times)
-      and is_taken_back(change, inverse, was, history.steps(), earlier, items, times)
-  } else {
-    identical(history, old history) and not (items.is_valid() and times.is_valid())
-  }
-
-  match inverse {
-    :withdraw(id) => {
-      proof must_be_found(history, id, was, earlier, items, times)
-      place = try history.find(id, times)
-      spec at = history.position(place)
-      fate = history.fate(place)
-      changed = try history.withdraw(place, fate, items)
-      change = Change.of_withdrawal(Entry.of(changed, number), fate)
-      proof withdrawn_again(change, id, at, was, history.steps(), earlier, items, times)
-      change
-    }
-    :restore_insertion(entry) => {
-      gap = history.gap_of(entry.id, times)
-      spec at = history.position(gap)
-      proof has_old_place(history, gap, inverse, was, earlier, items, times)
-      change = Change.entered(Entry.of(history.add_insertion(gap, entry, items), number))
-      proof restored(change, inverse, at, was, history.steps(), earlier, items, times)
-      change
-    }
-    :restore_removal(id) => {
-      gap = history.gap_of(id, times)
-      spec at = history.position(gap)
-      proof has_old_place(history, gap, inverse, was, earlier, items, times)
-      change = Change.left(Entry.of(try history.add_removal(gap, id, items), number))
-      proof restored(change, inverse, at, was, history.steps(), earlier, items, times)
-      change
-    }
-  }
-}
-
 // Runs a function in a new trial, and returns its answer or passes on its failure. Any trials that
 // the function opened and left open are undone. Then its own is ended as `ending` says, or undone
 // if the function failed. If the function has ended that one itself, no earlier one ends in its
@@ -738,75 +577,6 @@ pub fn RetroQueue.in_trial<Item: Owned + Copy, Time: Owned + Copy, Answer, Failu
 
   @leave_trial(start, ending)
   answer
-}
-
-// Opens the trial that the function is given.
-fn RetroQueue.enter_trial(edit self) -> CallStart {
-  spec calls = old @trials.fewest_open
-
-  claim result.trials == (old self).openings().size and result.calls == calls.size
-  claim identical(@openings(), (old self).openings() + [@steps()])
-    and @is_same_but_for_trials(old self)
-  claim identical(@trials.fewest_open, calls + [result.trials + 1])
-
-  claim never panics
-  claim terminates
-
-  @open_trial()
-  spec before = self
-  start = @trials.begin_call()
-  proof still_suits(before.trials, @trials, before.standing(), @item_order, @time_order)
-  start
-}
-
-// Undoes the trials that the function left open, and then ends the one that it was given, if that's
-// still open. It ends no earlier trial.
-fn RetroQueue.leave_trial(edit self, start: CallStart, ending: Ending) {
-  spec open = (old self).openings()
-  spec calls = old @trials.fewest_open
-
-  // The trials from this one on are the function's own.
-  spec own = min(calls.get(start.calls) else start.trials, open.size)
-  spec has_given = own > start.trials
-  spec first_undone = if has_given and ending is :undo { own - 1 } else { own }
-
-  claim identical(@openings(), open[..if has_given { own - 1 } else { own }])
-  claim if @has_valid_orders() { identical(@steps(), (old self).history_before(first_undone)) }
-  claim if start.calls < calls.size {
-    identical(@trials.fewest_open, lowered(calls[..start.calls], @openings().size))
-  }
-
-  claim never panics except [history_is_full, "deep recursion"]
-  claim terminates
-
-  unended = @trials.unended(start)
-  for done in 0..unended.left_open {
-    invariant identical(@openings(), open[..open.size - done]) and @trials.has_tracked(old @trials)
-    invariant if @has_valid_orders() {
-      identical(@steps(), (old self).history_before(open.size - done))
-    }
-
-    invariant @next_serial >= old @next_serial and @number == old @number
-    invariant identical(@item_order, old @item_order) and identical(@time_order, old @time_order)
-
-    @end_trial(:undo)
-  }
-
-  if unended.has_given { @end_trial(ending) }
-  spec before = self
-  @trials.end_call(start)
-  proof still_suits(before.trials, @trials, before.standing(), @item_order, @time_order)
-}
-
-fn RetroQueue.end_trial(edit self, ending: Ending) {
-  proved require @trials.is_open()
-
-  match ending {
-    :keep => @keep_trial()
-    :undo => _ = @undo_trial()
-  } catch :no_trial {
-    panic("a trial is open")
-  }
 }
 
 pub fn RetroQueue.is_empty(self) -> Bool { @size == 0 }
@@ -888,39 +658,4 @@ pub fn RetroQueue.entries(self) -> List<Entry<Item, Time>> {
 
   prove is_permutation(found.map(entry => entry.step()), present(@steps()))
   all_numbered(found, @number)
-}
-
-// This moves the items and times, which `map` would copy.
-fn all_numbered<Item: Owned + Copy, Time: Owned + Copy>(
-  take entries: List<local.Entry<Item, Time>>,
-  queue_number: Int,
-) -> List<Entry<Item, Time>> {
-  claim identical(result, (old entries).map(entry => Entry.of(entry, queue_number)))
-  claim identical(result.map(entry => entry.step()), (old entries).map(entry => entry.step()))
-
-  var numbered = List<Entry<Item, Time>>()
-  numbered.reserve_exact(entries.size)
-  for entry in take entries { numbered.push(Entry.of(entry, queue_number)) }
-  numbered
-}
-
-inline fn RetroQueue.next_id(self, take time: Time) -> local.Id<Time> {
-  if @time_order.before(time, time) { is_not_strict(:time_before) }
-  if @next_serial == Int.max_value() {
-    history_is_full(proof_only(Recorded { operations: @next_serial }))
-  }
-
-  local.Id { time, serial: @next_serial }
-}
-
-// The id as the history knows it, or none if it's from a queue with another number.
-inline fn RetroQueue.own_id(self, id: Id<Time>) -> local.Id<Time>? {
-  if id.queue_number == @number { local.Id.new(id.time, id.serial) } else { none }
-}
-
-type Comparison = item_before | time_before
-
-fn is_not_strict(comparison: Comparison) -> never {
-  if comparison is :item_before { panic("item_before has to be strict, as < is") }
-  panic("time_before has to be strict, as < is")
 }
