@@ -342,6 +342,87 @@ pub simd fn RetroQueue.withdraw(edit self, id: Id<Time>) -> Change<Item, Time> f
   change
 }
 
+pub fn RetroQueue.is_empty(self) -> Bool { @size == 0 }
+
+// The least item in the present queue.
+pub fn RetroQueue.min(self) -> Entry<Item, Time>? {
+  claim (result is none) == (@size == 0)
+  claim if result is some(entry) { entry.id.queue_number == @number }
+  claim if @item_order.is_valid() and result is some(entry) {
+    any at, step in @steps() {
+      identical(step, entry.step())
+        and is_closest(@steps(), :kept, 0, @steps().size, at, @item_order)
+    }
+  }
+
+  claim never panics
+  claim terminates
+
+  least = try (try @history).least_kept(@item_order)
+  Entry.of(least, @number)
+}
+
+// Whether this is the id of an insertion whose item is in the present queue.
+pub simd fn RetroQueue.has(self, id: Id<Time>) -> Bool {
+  claim if result {
+    id.queue_number == @number and has_serial(present(@steps()), id.serial)
+  }
+
+  claim every step in present(@steps()) {
+    if @time_order.is_valid() and id.queue_number == @number and identical(step.label, id.label()) {
+      result
+    }
+  }
+
+  claim never panics
+  claim terminates
+
+  own = @own_id(id) else return false
+  proof can_find(self, own)
+  history = @history else return false
+  history.find(own, @time_order) is some(place) and history.fate(place) == :kept
+}
+
+// All that's in the present queue, in the order that it would be removed.
+pub fn RetroQueue.entries(self) -> List<Entry<Item, Time>> {
+  claim is_permutation(result.map(entry => entry.step()), present(@steps()))
+  claim every entry in result { entry.id.queue_number == @number }
+  claim every later in 0..result.size {
+    every earlier in 0..later {
+      if @item_order.is_valid() {
+        not @item_order.before(result[later].item, result[earlier].item)
+      }
+    }
+  }
+
+  // Of two equal items, the one whose insertion is earlier in the history is listed first.
+  claim every later in 0..result.size {
+    every earlier in 0..later {
+      if @has_valid_orders() and not @item_order.before(result[earlier].item, result[later].item) {
+        is_earlier(result[earlier].id.label(), result[later].id.label(), @time_order)
+      }
+    }
+  }
+
+  claim never panics except ["deep recursion"]
+  claim terminates
+
+  var found = List<local.Entry<Item, Time>>()
+  found.reserve_exact(@size)
+  if @history is some(history) { history.collect_kept(edit found, @item_order) }
+  proof ties_are_in_turn(found, @steps(), @item_order, @time_order)
+  spec listed = found
+  found.sort_with((a, b) => @item_order.before(a.item, b.item))
+
+  // The sort is stable, so equal items stay in the history's order.
+  prove if @item_order.is_valid() {
+    keeps_ties(found, listed, (a, b) => @item_order.before(a.item, b.item))
+  }
+
+  prove is_permutation(found.map(entry => entry.step()), present(@steps()))
+  all_numbered(found, @number)
+}
+
 // The id of the earliest removal that would face an empty queue if this operation were withdrawn,
 // or none if the withdrawal would be accepted. It's also accepted once that removal is withdrawn.
 pub simd fn RetroQueue.obstacle_to_withdrawal(self, id: Id<Time>) -> Id<Time>? fails Refusal {
@@ -577,85 +658,4 @@ pub fn RetroQueue.in_trial<Item: Owned + Copy, Time: Owned + Copy, Answer, Failu
 
   @leave_trial(start, ending)
   answer
-}
-
-pub fn RetroQueue.is_empty(self) -> Bool { @size == 0 }
-
-// Whether this is the id of an insertion whose item is in the present queue.
-pub simd fn RetroQueue.has(self, id: Id<Time>) -> Bool {
-  claim if result {
-    id.queue_number == @number and has_serial(present(@steps()), id.serial)
-  }
-
-  claim every step in present(@steps()) {
-    if @time_order.is_valid() and id.queue_number == @number and identical(step.label, id.label()) {
-      result
-    }
-  }
-
-  claim never panics
-  claim terminates
-
-  own = @own_id(id) else return false
-  proof can_find(self, own)
-  history = @history else return false
-  history.find(own, @time_order) is some(place) and history.fate(place) == :kept
-}
-
-// The least item in the present queue.
-pub fn RetroQueue.min(self) -> Entry<Item, Time>? {
-  claim (result is none) == (@size == 0)
-  claim if result is some(entry) { entry.id.queue_number == @number }
-  claim if @item_order.is_valid() and result is some(entry) {
-    any at, step in @steps() {
-      identical(step, entry.step())
-        and is_closest(@steps(), :kept, 0, @steps().size, at, @item_order)
-    }
-  }
-
-  claim never panics
-  claim terminates
-
-  least = try (try @history).least_kept(@item_order)
-  Entry.of(least, @number)
-}
-
-// All that's in the present queue, in the order that it would be removed.
-pub fn RetroQueue.entries(self) -> List<Entry<Item, Time>> {
-  claim is_permutation(result.map(entry => entry.step()), present(@steps()))
-  claim every entry in result { entry.id.queue_number == @number }
-  claim every later in 0..result.size {
-    every earlier in 0..later {
-      if @item_order.is_valid() {
-        not @item_order.before(result[later].item, result[earlier].item)
-      }
-    }
-  }
-
-  // Of two equal items, the one whose insertion is earlier in the history is listed first.
-  claim every later in 0..result.size {
-    every earlier in 0..later {
-      if @has_valid_orders() and not @item_order.before(result[earlier].item, result[later].item) {
-        is_earlier(result[earlier].id.label(), result[later].id.label(), @time_order)
-      }
-    }
-  }
-
-  claim never panics except ["deep recursion"]
-  claim terminates
-
-  var found = List<local.Entry<Item, Time>>()
-  found.reserve_exact(@size)
-  if @history is some(history) { history.collect_kept(edit found, @item_order) }
-  proof ties_are_in_turn(found, @steps(), @item_order, @time_order)
-  spec listed = found
-  found.sort_with((a, b) => @item_order.before(a.item, b.item))
-
-  // The sort is stable, so equal items stay in the history's order.
-  prove if @item_order.is_valid() {
-    keeps_ties(found, listed, (a, b) => @item_order.before(a.item, b.item))
-  }
-
-  prove is_permutation(found.map(entry => entry.step()), present(@steps()))
-  all_numbered(found, @number)
 }
