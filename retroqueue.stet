@@ -131,9 +131,11 @@ pub type RetroQueue<Item: Owned + Copy, Time: Owned + Copy> {
     @time_order,
   )
   claim @history is not none or @trials.is_unamended()
+  // A call of `in_trial` that's under way learns of every trial that ends.
   claim every method except [in_trial, enter_trial, leave_trial] {
     @trials.has_tracked(old @trials)
   }
+  // A queue's number never changes.
   claim every method { @number == old @number }
   // No id is given twice, since each call that gives one adds 1 to this, and none takes from it.
   claim every method { @next_serial >= old @next_serial }
