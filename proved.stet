@@ -146,38 +146,6 @@ spec fn are_alike(a: Change<Int, Int>?, b: Change<Int, Int>?) -> Bool {
   }
 }
 
-// However a what-if goes, undoing it costs me nothing, and none of its ids is given again.
-pub fn what_if_leaves_no_trace(edit queue: Queue, time: Int, item: Int, id: Id<Int>) -> Bool {
-  claim if queue.has_valid_orders() {
-    result and identical(queue.steps(), (old queue).steps()) and queue.size == old queue.size
-  }
-
-  claim identical(queue.openings(), (old queue).openings())
-
-  queue.open_trial()
-  tried = queue.insert(time, item).id
-  queue.open_trial()
-  _ = queue.withdraw(id) catch _ {}
-  _ = queue.remove_min(time) catch _ {}
-  queue.keep_trial() catch _ { return false }
-  _ = queue.undo_trial() catch _ { return false }
-
-  var later = copy queue
-  not queue.has(tried) and later.insert(time, item).id != tried
-}
-
-// Nor does it cost me anything if the what-if forgets.
-pub fn forgetting_can_be_undone(edit queue: Queue, time: Int) -> Bool {
-  claim result and if queue.has_valid_orders() { identical(queue.steps(), (old queue).steps()) }
-
-  queue.open_trial()
-  _ = queue.forget()
-  _ = queue.remove_min(time) catch _ {}
-  _ = queue.forget()
-  _ = queue.undo_trial() catch _ { return false }
-  true
-}
-
 // What a function in a trial can do to its queue.
 pub type Call =
   | insert(Int, Int)
@@ -243,6 +211,19 @@ pub fn in_trial_leaves_no_trace(edit queue: Queue, ending: Ending, calls: [Call]
   }
 
   queue.in_trial(ending, (edit trial) => make(edit trial, calls))
+}
+
+// However a what-if goes on, an id that it recorded finds nothing afterward, and isn't given again.
+pub fn undone_id_is_gone_for_good(edit queue: Queue, time: Int, item: Int, calls: [Call]) -> Bool {
+  claim if queue.has_valid_orders() { result }
+
+  tried = queue.in_trial(:undo, (edit trial) => {
+    id = trial.insert(time, item).id
+    make(edit trial, calls) catch _ {}
+    id
+  })
+
+  not queue.has(tried) and queue.insert(time, item).id != tried
 }
 
 // If I chose to keep it, I keep what it did outside the trials that it left open.
