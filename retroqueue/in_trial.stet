@@ -42,11 +42,13 @@ fn RetroQueue.leave_trial(edit self, start: CallStart, ending: Ending) {
 
   unended = @trials.unended(start)
   for done in 0..unended.left_open {
-    invariant identical(@openings(), open[..open.size - done]) and @trials.has_tracked(old @trials)
+    invariant identical(@openings(), open[..open.size - done])
     invariant if @has_valid_orders() {
       identical(@steps(), (old self).history_before(open.size - done))
     }
 
+    invariant @trials.fewest_open.size == calls.size
+      and every at in 0..calls.size - 1 { @trials.fewest_open[at] == calls[at] }
     invariant @next_serial >= old @next_serial and @number == old @number
     invariant identical(@item_order, old @item_order) and identical(@time_order, old @time_order)
 
